@@ -1,0 +1,36 @@
+# Notes
+
+## Open questions
+- **Does a flight depend on the parts of the steps below it?** We say yes. A flight at 2 m climbs through 1 m, so it depends on the parts of both steps, and likewise on all three ladders. The other reading would leave 2 m proven after a repair had put 1 m in doubt.
+- **What does the wind decide?** The brief doesn't say. Each step has a wind limit, and a card's limit is the lowest of its three steps'. Wind isn't a fourth ladder, so a clean flight in calm air counts in any wind.
+- **What does a troubled flight do?** It proves nothing, and withdraws no other result. But no card goes past it until it has been flown again cleanly, or a part that it depended on has been changed.
+- **Can several cards be open?** No. There's one aircraft, so there's one next flight.
+- **Who is "everyone"?** Anyone with an account, and anyone can make one. So the chart shows no people's names and no notes.
+
+## Rules that always hold
+Who may do what:
+- A **supporter** sees the chart, and nothing else. Everyone who joins starts as one.
+- The **crew** also see the ladders, the parts and the log. They get cards, and record how they went.
+- A **chief engineer** also sets the ladders, keeps the list of parts, logs changes to them, and gives out roles.
+- Only the crew and the chief engineer can find out who flew a card, or what was written about it.
+
+Cards:
+- A card goes at most one step, on one ladder, beyond the starting level or one clean flight that still counts. The best of several flights are never combined. That holds for as long as the card is open.
+- No card is issued in more wind than any of its steps allows.
+- No card goes past a troubled flight that hasn't been cleared.
+- Only one card is open at a time, and only that card can be recorded as clean.
+
+Changes:
+- When a part is changed, every result and open card that depended on it is withdrawn, and nothing else is.
+- What's withdrawn never counts again. It has to be flown again.
+- Nothing is ever removed from the log of cards or the log of changes, and what a card said is never altered.
+
+## Other rules
+- A ladder's first step is its starting level, which needs no proof. Each step is higher than the one before, and a ladder has at most 16.
+- An open card also depends on the parts of the flight that it builds on. Once it has been flown, its result stands by itself.
+- Trouble can be reported on any card at any time, even one that was withdrawn or recorded as clean. That flight then stops counting, and an open card that builds on it is withdrawn.
+- A card that won't be flown is scrubbed. Cards don't expire, but after 30 minutes the page says to read the wind again.
+- Changing a ladder withdraws the open card. Results keep the speed, height and distance that were flown, and prove whichever steps now lie within those.
+- A part that's newly named on a step applies to earlier results too, and withdraws those from before its last change. Taking a part off a step doesn't free earlier results from it.
+- A change can't be undone or backdated, and is never refused because a screen was out of date.
+- Two parts can't share a name. Renaming a part withdraws nothing, and a part can only be removed if no step, card or change names it.
