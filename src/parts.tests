@@ -1,0 +1,32 @@
+import test_tabs { css }
+import server/scenarios
+import ./account { joined, signed_in }
+import ./main { play }
+import ./people { invited }
+
+with scenarios
+
+test "the engineer lists the parts, in order and each only once" with test_tabs {
+  play(() => {
+    tab = signed_in("admin").open_tab("/parts")
+    expect tab.has_text(css(".empty"), "No parts yet")
+    for name in ["Wing", " chain ", "Rudder", "WING"] {
+      tab.type("New part", name)
+      tab.click("Add part")
+    }
+
+    expect tab.is_visible("There's already a part called Wing.")
+    expect tab.texts(css(".part-name")) == ["chain", "Rudder", "Wing"]
+  })
+}
+
+test "the crew can read the parts but not add one, and a supporter can do neither" with test_tabs {
+  play(() => {
+    ((crew, _), supporter) = (invited("bo", :crew), joined("sam"))
+    expect crew.send(Server.parts.list()).is_empty()
+    expect not crew.open_tab("/parts").is_visible("Add part")
+    expect crew.send(Server.parts.add("Wing")) fails e
+      and e.message == "Only the chief engineer can do that."
+    expect supporter.open_tab("/parts").has_text(css("h1"), "Only the crew can see this.")
+  })
+}
