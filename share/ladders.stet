@@ -1,4 +1,5 @@
 // The three ladders, and what it means to go one step beyond a flight.
+import json { Json }
 
 pub table Axis | title: Str | unit: Str | further: Str {
   speed        | "Speed"    | "m/s"     | "faster"
@@ -70,6 +71,9 @@ pub data Ladders {
   height: Ladder = Ladder {},
   distance: Ladder = Ladder {},
 }
+
+// The ladders are saved, and the crew are sent all of them.
+pub Ladders is Json
 
 pub fn Ladders.along(self, axis: Axis) -> read Ladder {
   match axis {

@@ -2,6 +2,9 @@
 
 @palette { color: #1d5f9e }
 
+.thirds { display: grid; grid-template-columns: repeat(auto-fit, minmax(min(17rem, 100%), 1fr)); gap: 1rem }
+.thirds > .card { align-content: start }
+.part-badges { display: flex; flex-wrap: wrap; gap: 0.3rem }
 .account { color: inherit; text-decoration: none }
 .refusal { max-width: 36rem; margin: 3rem auto; padding-inline: 1rem }
 

@@ -3,6 +3,7 @@
 import server/members
 import server/saved_state
 import server/store
+import ../share/ladders { Ladders }
 import ./records { Part, PartIndexes }
 import ./roles { Role }
 
@@ -14,6 +15,7 @@ pub type State {
   // By user id. Show these to others, and not email addresses.
   pub names: store.Table<Text, UserName> = store.Table(),
   pub parts: store.Table<Text, Part, store.InMemory, PartIndexes> = store.Table(),  // by id
+  pub ladders: Ladders = Ladders {},
 }
 
 pub State is store.Tables
@@ -38,13 +40,14 @@ pub State is saved_state.Stored {
   // This runs after every change, whichever mutation, job or sign-up made it. If a rule is broken,
   // nothing is saved.
   fn rules(before: State, after: State, edit tx: saved_state.Tx) {
-    State { names, parts } = after
+    State { names, parts, ladders: _ } = after
     is_engineer = tx.role >= Role.engineer.rank()
 
     only_own_name = names.all_changes(before.names, (member_id, _, _) => member_id == tx.user_id)
     tx.guard_rule("only an engineer can set someone else's name", only_own_name or is_engineer)
 
-    same_aircraft = parts.all_changes(before.parts, (_, _, _) => false)
+    same_aircraft =
+      parts.all_changes(before.parts, (_, _, _) => false) and after.ladders == before.ladders
     kept_engineer =
       tx.keeps_rule("only an engineer maintains the aircraft", same_aircraft or is_engineer)
     proved require kept_engineer

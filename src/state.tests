@@ -1,5 +1,6 @@
 // These tests break each rule in `State.rules` on purpose. The mutations never do, so nothing else
 // would notice if a rule were weakened or removed.
+import ../share/ladders { sample_ladders }
 
 fn is_allowed(role: Role, make_edit: fn(edit State)) -> Bool {
   before = State {}
@@ -18,4 +19,5 @@ test "only an engineer can set someone else's name" {
 test "only an engineer maintains the aircraft" {
   role = each(Role.supporter, Role.crew, Role.engineer)
   expect is_allowed(role, db => db.parts.put("fin", Part { name: "Fin" })) == (role is :engineer)
+  expect is_allowed(role, db => { db.ladders = sample_ladders() }) == (role is :engineer)
 }

@@ -4,6 +4,8 @@ import calls { CallError }
 import site
 import ./layout { Layout }
 import ./account_screen
+import ./ladder_editor
+import ./ladders_screen
 import ./parts_screen
 import ./people_screen
 import ./reset_screens

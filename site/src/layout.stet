@@ -39,6 +39,9 @@ pub view Shell(children: view()) in Layout {
       <nav>
         if @me.may_read_records {
           <a href="/parts" aria-current={current("parts")}><Icon name={icons.wrench}/>"Parts"</a>
+          <a href="/ladders" aria-current={current("ladders")}>
+            <Icon name={icons.chart_no_axes_column_increasing}/>"Ladders"
+          </a>
         }
         if @me.may_maintain {
           <a href="/people" aria-current={current("people")}><Icon name={icons.users}/>"People"</a>

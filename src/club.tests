@@ -1,0 +1,31 @@
+// A club for scenes to start from, with share/ladders.tests' ladders.
+import calls { Edit }
+import server/scenarios { TestClient }
+import ../share/ladders { Axis, sample_ladders, Step }
+import ./account { signed_in }
+import ./parts
+import ./people { invited }
+import ./test_plan { LadderForm }
+
+pub data Club { engineer: TestClient, crew: TestClient }
+
+pub fn new_club() -> Club {
+  club = Club { engineer: signed_in("admin"), crew: invited("bo", :crew).0 }
+  for name in ["Frame", "Chain", "Propeller", "Spar", "Elevator", "Rudder", "Saddle"] {
+    _ = club.engineer.send(Server.parts.add(name))
+  }
+
+  for axis in Axis.all { club.set_ladder(axis, sample_ladders().along(axis).steps) }
+  club
+}
+
+pub fn Club.part_id(self, name: Str) -> Text {
+  @engineer.send(Server.parts.list()).first_where(part => part.name == name)?.id else "no-such-part"
+}
+
+// These steps have their parts' names in place of ids.
+pub fn Club.set_ladder(self, axis: Axis, steps: [Step]) {
+  saved = LadderForm { steps: @engineer.send(Server.test_plan.get()).along(axis).steps }
+  typed = steps.map(step => Step { ..step, parts: step.parts.map(name => @part_id(name)) })
+  _ = @engineer.send(Server.test_plan.save(axis, Edit.of(saved, LadderForm { steps: typed })))
+}

@@ -1,0 +1,58 @@
+import test_tabs { css, role }
+import server/scenarios
+import ../share/ladders { step }
+import ./account { signed_in }
+import ./club { new_club }
+import ./main { play }
+import ./parts
+
+with scenarios
+
+test "the engineer sets a ladder, and is told of a step that's out of order" with test_tabs {
+  play(() => {
+    engineer = signed_in("admin")
+    _ = engineer.send(Server.parts.add("Spar"))
+    tab = engineer.open_tab("/ladders")
+    tab.click("Edit the height ladder")
+    tab.type("Height of start", "0.5")
+    tab.type("Wind limit of start", "4")
+    tab.click("Add a step after start")
+    tab.type("Height of step 1", "0.5")
+    tab.type("Parts of step 1", "sp")
+    tab.click(role(:option, name: "Spar"))
+    tab.click("Save ladder")
+    expect tab.is_visible("Enter more than 0.5 m.")
+    tab.type("Height of step 1", "1.5")
+    tab.click("Save ladder")
+    expect tab.texts(css(".height .amount")) == ["1.5 m", "0.5 m"]
+    expect tab.texts(css(".height small")) == ["Step 1 · wind to 4 m/s", "Start · wind to 4 m/s"]
+    expect tab.texts(css(".height li:first-child .badge")) == ["Spar"]
+  })
+}
+
+test "a ladder that makes no sense is refused" {
+  play(() => {
+    club = new_club()
+    expect club.set_ladder(:speed, []) fails e and e.message == "A ladder needs a starting level."
+    expect club.set_ladder(:speed, [step(6, 3, ["Sail"])]) fails e and e.message.contains("removed")
+    expect club.set_ladder(:speed, [step(6, 3, ["Spar", "Spar"])]) fails e
+      and e.message.contains("twice")
+    tall = List.filled_by(17, i => step(ladders.Tenths.units(i), 3))
+    expect club.set_ladder(:speed, tall) fails e and e.message.contains("16 steps at most")
+    club.set_ladder(:speed, tall[..16])
+  })
+}
+
+test "the crew can't edit a ladder, and nor can a screen that's out of date" with test_tabs {
+  play(() => {
+    club = new_club()
+    tab = club.crew.open_tab("/ladders")
+    expect tab.texts(css(".speed .amount")) == ["8 m/s", "7 m/s", "6 m/s"]
+    expect not tab.is_visible("Edit the speed ladder")
+    from_blank = Edit.of(LadderForm { steps: [] }, LadderForm { steps: [step(9, 9)] })
+    expect club.crew.send(Server.test_plan.save(:speed, from_blank)) fails e
+      and e.kind is :forbidden
+    expect club.engineer.send(Server.test_plan.save(:speed, from_blank)) fails e
+      and e.code == "changed_elsewhere"
+  })
+}
