@@ -3,7 +3,7 @@
 ## Open questions
 - **Does a flight depend on the parts of the steps below it?** We say yes. A flight at 2 m climbs through 1 m, so it depends on the parts of both steps, and likewise on all three ladders. The other reading would leave 2 m proven after a repair had put 1 m in doubt.
 - **What does the wind decide?** The brief doesn't say. Each step has a wind limit, and a card's limit is the lowest of its three steps'. Wind isn't a fourth ladder, so a clean flight in calm air counts in any wind.
-- **What does a troubled flight do?** It proves nothing, and withdraws no other result. But no card goes past it until it has been flown again cleanly, or a part that it depended on has been changed.
+- **What does a troubled flight do?** It proves nothing, and withdraws no other result. But no card goes past it (matching it on every ladder, and a step beyond on any) until it has been flown again cleanly, or a part that it depended on has been changed.
 - **Can several cards be open?** No. There's one aircraft, so there's one next flight.
 - **Who is "everyone"?** Anyone with an account, and anyone can make one. So the chart shows no people's names and no notes.
 

@@ -1,6 +1,7 @@
 // The club's records, as they're saved.
 import unicode
 import server/store
+import ../share/ladders { Point, Wind }
 
 pub type PartName = Text
   where not it.is_blank() and it.char_count() <= 40, "Enter a name of up to 40 characters."
@@ -12,3 +13,57 @@ pub data PartIndexes { name: store.Index<Text> }
 pub PartIndexes is store.Indexes<Text, Part> {
   fn add_keys(edit self, _id: Text, part: Part) { @name.add_unique(unicode.name_key(part.name)) }
 }
+
+// Who did something, by their account's id, and when.
+pub data Stamp { user_id: Text, at: Moment }
+
+// A test card, as it was issued. Cards and changes are each numbered from 1.
+pub data Card {
+  number: Int,
+  point: Point,
+  wind: Wind,
+  max_wind: Wind,
+  builds_on: Int?,  // a clean flight's number, or none for the starting level
+  parts: List<Text>,
+  changes_before: Int,  // how many changes had been logged
+  issued: Stamp,
+}
+
+// How a card stopped being open. The crew choose among the first three, and the rest are the
+// reasons for withdrawing it.
+pub type Ending =
+  | clean
+  | troubled
+  | scrubbed
+  | part_changed(change: Int)
+  | ladder_changed
+  | basis_troubled
+
+// A card that's no longer open.
+pub data Entry {
+  card: Card,
+  ending: Ending,
+  ended: Stamp,
+  late_trouble: Stamp? = none,  // a report that came after the ending
+  added_parts: List<Text> = [],  // those named on its steps since it was issued
+  withdrawn_by: Int? = none,  // the change that withdrew its result
+}
+
+pub fn Entry.is_troubled(self) -> Bool { @ending is :troubled or @late_trouble is not none }
+pub fn Entry.is_clean(self) -> Bool { @ending is :clean and not @is_troubled() }
+
+// Whether it has a result, good or bad, that hasn't been withdrawn.
+pub fn Entry.stands(self) -> Bool {
+  claim result
+    == (@withdrawn_by is none and (@ending is :clean | :troubled or @late_trouble is not none))
+
+  (@is_clean() or @is_troubled()) and @withdrawn_by is none
+}
+
+pub fn Entry.counts(self) -> Bool {
+  claim result == (@ending is :clean and @late_trouble is none and @withdrawn_by is none)
+
+  @is_clean() and @stands()
+}
+
+pub fn Entry.depends_on(self, part: Str) -> Bool { @card.parts.has(part) or @added_parts.has(part) }

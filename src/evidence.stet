@@ -1,0 +1,75 @@
+// What the log shows about the aircraft as it is now, and which flights that allows.
+import ../share/ladders { Axis, Ladders, Point, Wind }
+import ./records { Entry }
+
+pub data Flight { number: Int, point: Point }
+
+// `clean` has the flights that count, and `troubles` those that haven't been cleared.
+pub data Evidence { clean: List<Flight>, troubles: List<Flight> }
+
+fn flight_of(entry: Entry) -> Flight {
+  Flight { number: entry.card.number, point: entry.card.point }
+}
+
+pub fn Evidence.new(log: [Entry]) -> Evidence {
+  claim every flight in result.clean {
+    any entry in log { entry.counts() and flight_of(entry) == flight }
+  }
+
+  clean = log.filter(entry => entry.counts()).map(flight_of)
+  troubles = log
+    .filter(entry => entry.is_troubled() and entry.stands())
+    .map(flight_of)
+    .filter(
+      trouble => not clean.any(
+        later => later.number > trouble.number and later.point.covers(trouble.point)
+      )
+    )
+
+  Evidence { clean, troubles }
+}
+
+pub fn Evidence.proves(self, point: Point) -> Bool {
+  @clean.any(flight => flight.point.covers(point))
+}
+
+pub data Clearance { builds_on: Int?, max_wind: Wind }
+pub type Refusal = off_the_ladders | too_windy(limit: Wind) | past_trouble(card: Int) | too_far
+
+// Decides whether a flight may have a card. Whatever the planner proposes has to pass this.
+pub fn Evidence.clear(self, ladders: Ladders, point: Point, wind: Wind) -> Clearance {
+  spec is_near_start = ladders.start() is some(level) and ladders.is_within_a_step(level, point)
+  claim succeeds
+    == (ladders.max_wind(point) is some(limit)
+      and wind <= limit
+      and (every flight in @troubles { not goes_past(ladders, flight.point, point) })
+      and (is_near_start or any flight in @clean { ladders.is_within_a_step(flight.point, point) }))
+
+  max_wind = ladders.max_wind(point) else fail Refusal.off_the_ladders
+  if wind > max_wind { fail Refusal.too_windy(max_wind) }
+  if @troubles.last_where(flight => goes_past(ladders, flight.point, point)) is some(trouble) {
+    fail Refusal.past_trouble(trouble.number)
+  }
+
+  if ladders.start() is some(start) and ladders.is_within_a_step(start, point) {
+    return Clearance { builds_on: none, max_wind }
+  }
+
+  // A flight that went no further than this one is preferred, since it brings no other parts for
+  // the card to depend on.
+  near = @clean.filter(flight => ladders.is_within_a_step(flight.point, point))
+  basis =
+    near.max_by(flight => (point.covers(flight.point), flight.number)) else fail Refusal.too_far
+  Clearance { builds_on: basis.number, max_wind }
+}
+
+// If an edit has left the trouble between two steps, the step above it stays open to fly again.
+fn goes_past(ladders: Ladders, trouble: Point, point: Point) -> Bool {
+  claim if ladders.max_wind(trouble) is not none {
+    result == (point.covers(trouble) and point != trouble)
+  }
+
+  point.covers(trouble) and Axis.all.any(axis => {
+    ladders.along(axis).steps.any(step => trouble.along(axis) <= step.amount < point.along(axis))
+  })
+}
