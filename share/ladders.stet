@@ -62,8 +62,8 @@ fn Ladder.skips_a_step(self, from: Amount, to: Amount) -> Bool {
   @steps.any(step => from < step.amount < to)
 }
 
-pub fn Ladder.needs(self, amount: Amount, part: Str) -> Bool {
-  @steps.any(step => step.amount <= amount and step.parts.has(part))
+fn Ladder.parts_through(self, amount: Amount) -> List<Text> {
+  @steps.filter(step => step.amount <= amount).flat_map(step => step.parts)
 }
 
 pub data Ladders {
@@ -115,14 +115,29 @@ pub fn Ladders.max_wind(self, point: Point) -> Wind? {
 }
 
 // A flight passes through every step below its own, so it needs their parts too.
-pub fn Ladders.needs(self, point: Point, part: Str) -> Bool {
-  claim result == any axis: Axis {
-    any step in @along(axis).steps { step.amount <= point.along(axis) and step.parts.has(part) }
+pub fn Ladders.parts_for(self, point: Point) -> List<Text> {
+  claim every part: Text {
+    result.has(part) == any axis: Axis {
+      any step in @along(axis).steps { step.amount <= point.along(axis) and step.parts.has(part) }
+    }
   }
 
-  @speed.needs(point.speed, part)
-    or @height.needs(point.height, part)
-    or @distance.needs(point.distance, part)
+  distinct(
+    @speed.parts_through(point.speed)
+      + @height.parts_through(point.height)
+      + @distance.parts_through(point.distance)
+  )
+}
+
+fn distinct(ids: [Text]) -> List<Text> {
+  claim every part: Text { result.has(part) == ids.has(part) }
+
+  var found = List<Text>()
+  for id in ids {
+    if not found.has(id) { found.push(id) }
+  }
+
+  found
 }
 
 // Whether `to` is on the ladders, and at most one step, on one ladder, beyond `from`.

@@ -34,9 +34,7 @@ test "a flight that an edit has left between two steps leads only to the next on
 }
 
 test "a flight needs the parts of its steps and of those below" {
-  parts: List<Text> = ["Frame", "Chain", "Propeller", "Spar", "Elevator", "Rudder"]
-  needed = parts.filter(part => sample_ladders().needs(at(7, 0.5, 200), part))
-  expect needed == ["Frame", "Chain", "Rudder"]
+  expect sample_ladders().parts_for(at(7, 0.5, 200)) == ["Frame", "Chain", "Rudder"]
 }
 
 expect sample_ladders().start() == at(6, 0.5, 50)

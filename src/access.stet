@@ -1,5 +1,6 @@
 // Who may see and do what. Every export asks here first, and doesn't test the caller itself.
 import calls
+import server/private_rows { Private }
 import ./roles { Role }
 
 pub type Action = read_records | fly | maintain
@@ -20,3 +21,6 @@ pub fn may(rank: Int, action: Action) -> Bool { rank >= least_role(action).rank(
 pub fn permit(rank: Int, action: Action) {
   if not may(rank, action) { fail calls.forbidden(refusal(action)) }
 }
+
+// Wraps a pilot's name or a note, which supporters mustn't see.
+pub fn for_crew<T>(take row: T) -> Private<T> { Private("crew", row) }

@@ -28,8 +28,8 @@ test "only an engineer can tell what a member's email address is" with scenarios
 }
 
 // What a role may use comes after `except`, so that a route that's added later is refused too.
-const for_everyone = "/_calls/account/* /_calls/reset/* /_calls/session /_calls/sign_out"
-const for_crew = "/_calls/parts/list /_calls/test_plan/get"
+const open_routes = "/_calls/account/* /_calls/reset/* /_calls/session /_calls/sign_out"
+const crew_routes = "/_calls/field/* /_calls/parts/list /_calls/test_plan/get"
 
 // This is called twice, on one server.
 fn set_up_users(name: Str) -> Customer {
@@ -40,8 +40,8 @@ fn set_up_users(name: Str) -> Customer {
     people: [engineer, copy crew, copy supporter],
     refused: [
       (signed_out, "/_calls/account/me"),
-      (supporter, "/_calls/* except {for_everyone}"),
-      (crew, "/_calls/* except {for_everyone} {for_crew}"),
+      (supporter, "/_calls/* except {open_routes}"),
+      (crew, "/_calls/* except {open_routes} {crew_routes}"),
     ],
   }
 }

@@ -1,8 +1,9 @@
 // A club for scenes to start from, with share/ladders.tests' ladders.
-import calls { Edit }
+import calls { Edit, Seen }
 import server/scenarios { TestClient }
-import ../share/ladders { Axis, sample_ladders, Step }
+import ../share/ladders { Axis, Point, sample_ladders, Step, Wind }
 import ./account { signed_in }
+import ./field { Outcome }
 import ./parts
 import ./people { invited }
 import ./test_plan { LadderForm }
@@ -28,4 +29,16 @@ pub fn Club.set_ladder(self, axis: Axis, steps: [Step]) {
   saved = LadderForm { steps: @engineer.send(Server.test_plan.get()).along(axis).steps }
   typed = steps.map(step => Step { ..step, parts: step.parts.map(name => @part_id(name)) })
   _ = @engineer.send(Server.test_plan.save(axis, Edit.of(saved, LadderForm { steps: typed })))
+}
+
+pub fn Club.issue(self, point: Point, wind: Wind = 1) -> Int {
+  @crew.send(Server.field.issue(point, wind, "Pia"))
+}
+
+pub fn Club.record(self, number: Int, outcome: Outcome, note: Str = "Seen from the chase bike.") {
+  @crew.send(Server.field.record(Seen.of(number), outcome, note))
+}
+
+pub fn Club.fly_cleanly(self, points: [Point]) {
+  for point in points { @record(@issue(point), :clean) }
 }

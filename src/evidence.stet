@@ -1,5 +1,5 @@
 // What the log shows about the aircraft as it is now, and which flights that allows.
-import ../share/ladders { Axis, Ladders, Point, Wind }
+import ../share/ladders { Axis, Ladders, Point, Wind, wind_text }
 import ./records { Entry }
 
 pub data Flight { number: Int, point: Point }
@@ -33,8 +33,22 @@ pub fn Evidence.proves(self, point: Point) -> Bool {
   @clean.any(flight => flight.point.covers(point))
 }
 
-pub data Clearance { builds_on: Int?, max_wind: Wind }
+// The number of a troubled flight that this point goes past, if there is one.
+pub fn Evidence.trouble_before(self, ladders: Ladders, point: Point) -> Int? {
+  @troubles.last_where(flight => goes_past(ladders, flight.point, point))?.number
+}
+
+pub data Clearance { builds_on: Int?, from: Point, max_wind: Wind }
 pub type Refusal = off_the_ladders | too_windy(limit: Wind) | past_trouble(card: Int) | too_far
+
+pub fn Refusal.message(self) -> Text {
+  match self {
+    :off_the_ladders => "That flight isn't on the ladders as they are now."
+    :too_windy(limit) => "That flight may have {wind_text(limit)} of wind at most."
+    :past_trouble(card) => "That goes past the trouble on card {card}, which hasn't been cleared."
+    :too_far => "That's more than one step beyond any flight that still counts."
+  }
+}
 
 // Decides whether a flight may have a card. Whatever the planner proposes has to pass this.
 pub fn Evidence.clear(self, ladders: Ladders, point: Point, wind: Wind) -> Clearance {
@@ -47,12 +61,10 @@ pub fn Evidence.clear(self, ladders: Ladders, point: Point, wind: Wind) -> Clear
 
   max_wind = ladders.max_wind(point) else fail Refusal.off_the_ladders
   if wind > max_wind { fail Refusal.too_windy(max_wind) }
-  if @troubles.last_where(flight => goes_past(ladders, flight.point, point)) is some(trouble) {
-    fail Refusal.past_trouble(trouble.number)
-  }
+  if @trouble_before(ladders, point) is some(card) { fail Refusal.past_trouble(card) }
 
   if ladders.start() is some(start) and ladders.is_within_a_step(start, point) {
-    return Clearance { builds_on: none, max_wind }
+    return Clearance { builds_on: none, from: start, max_wind }
   }
 
   // A flight that went no further than this one is preferred, since it brings no other parts for
@@ -60,7 +72,7 @@ pub fn Evidence.clear(self, ladders: Ladders, point: Point, wind: Wind) -> Clear
   near = @clean.filter(flight => ladders.is_within_a_step(flight.point, point))
   basis =
     near.max_by(flight => (point.covers(flight.point), flight.number)) else fail Refusal.too_far
-  Clearance { builds_on: basis.number, max_wind }
+  Clearance { builds_on: basis.number, from: basis.point, max_wind }
 }
 
 // If an edit has left the trouble between two steps, the step above it stays open to fly again.

@@ -1,7 +1,7 @@
 // The club's records, as they're saved.
 import unicode
 import server/store
-import ../share/ladders { Point, Wind }
+import ../share/ladders { Amount, Axis, Point, Wind }
 
 pub type PartName = Text
   where not it.is_blank() and it.char_count() <= 40, "Enter a name of up to 40 characters."
@@ -17,6 +17,16 @@ pub PartIndexes is store.Indexes<Text, Part> {
 // Who did something, by their account's id, and when.
 pub data Stamp { user_id: Text, at: Moment }
 
+pub type PilotName = Text
+  where not it.is_blank() and it.char_count() <= 60, "Enter a name of up to 60 characters."
+
+pub type NoteText = Text where it.char_count() <= 1_000, "Keep this to 1,000 characters."
+
+pub data Note { text: NoteText, written: Stamp }
+
+// The one thing that's new about a flight.
+pub data StepUp { axis: Axis, from: Amount }
+
 // A test card, as it was issued. Cards and changes are each numbered from 1.
 pub data Card {
   number: Int,
@@ -24,6 +34,7 @@ pub data Card {
   wind: Wind,
   max_wind: Wind,
   builds_on: Int?,  // a clean flight's number, or none for the starting level
+  step_up: StepUp?,
   parts: List<Text>,
   changes_before: Int,  // how many changes had been logged
   issued: Stamp,
@@ -37,16 +48,16 @@ pub type Ending =
   | scrubbed
   | part_changed(change: Int)
   | ladder_changed
-  | basis_troubled
+  | trouble_reported(card: Int)
 
 // A card that's no longer open.
 pub data Entry {
   card: Card,
   ending: Ending,
   ended: Stamp,
-  late_trouble: Stamp? = none,  // a report that came after the ending
+  late_trouble: Stamp? = none,   // a report that came after the ending
   added_parts: List<Text> = [],  // those named on its steps since it was issued
-  withdrawn_by: Int? = none,  // the change that withdrew its result
+  withdrawn_by: Int? = none,     // the change that withdrew its result
 }
 
 pub fn Entry.is_troubled(self) -> Bool { @ending is :troubled or @late_trouble is not none }

@@ -1,11 +1,14 @@
 // What the server saves, and the rules that it follows. Rows are held in memory, and each change is
 // synced to a log on disk before the reply is sent.
 import server/members
+import server/private_rows { Private }
 import server/saved_state
 import server/store
 import ../share/ladders { Ladders }
-import ./records { Part, PartIndexes }
+import ./evidence { Evidence }
+import ./records { Card, Entry, Note, Part, PartIndexes, PilotName }
 import ./roles { Role }
+import ./rules
 
 // A form shows the message that follows each `where`.
 pub type UserName = Text
@@ -16,9 +19,15 @@ pub type State {
   pub names: store.Table<Text, UserName> = store.Table(),
   pub parts: store.Table<Text, Part, store.InMemory, PartIndexes> = store.Table(),  // by id
   pub ladders: Ladders = Ladders {},
+  pub open_card: Card? = none,
+  pub log: store.Table<Int, Entry> = store.Table(),  // by card number, as are the next two
+  pub pilots: store.Table<Int, Private<PilotName>> = store.Table(),
+  pub notes: store.Table<(Int, Text), Private<Note>> = store.Table(),
 }
 
 pub State is store.Tables
+
+pub fn State.evidence(self) -> Evidence { Evidence(@log.all().values()) }
 
 pub const database = saved_state.Database<State>.new()
 
@@ -40,7 +49,7 @@ pub State is saved_state.Stored {
   // This runs after every change, whichever mutation, job or sign-up made it. If a rule is broken,
   // nothing is saved.
   fn rules(before: State, after: State, edit tx: saved_state.Tx) {
-    State { names, parts, ladders: _ } = after
+    State { names, parts, ladders: _, open_card, log, pilots, notes } = after
     is_engineer = tx.role >= Role.engineer.rank()
 
     only_own_name = names.all_changes(before.names, (member_id, _, _) => member_id == tx.user_id)
@@ -51,5 +60,33 @@ pub State is saved_state.Stored {
     kept_engineer =
       tx.keeps_rule("only an engineer maintains the aircraft", same_aircraft or is_engineer)
     proved require kept_engineer
+
+    same_cards = open_card == before.open_card and log.all_changes(before.log, (_, _, _) => false)
+    kept_crew =
+      tx.keeps_rule("only the crew handle cards", same_cards or tx.role >= Role.crew.rank())
+    proved require kept_crew
+
+    only_added = rules.cards_are_kept(before, after)
+      and pilots.all_old_rows(before.pilots, _ => false)
+      and notes.all_old_rows(before.notes, _ => false)
+    kept_history = tx.keeps_rule("history is only added to", only_added)
+    proved require kept_history
+
+    is_clear = rules.open_card_is_clear_of_trouble(after)
+    tx.guard_rule("no card goes past trouble that hasn't been cleared", is_clear)
+  }
+
+  // These are also tested on all the saved rows when a new release starts.
+  fn invariants(before: State, after: State, edit checks: saved_state.Checks) {
+    is_filed = after.log.all_changes(
+      before.log,
+      (number, _, entry) => entry is none or entry?.card.number == number,
+    )
+    checks.guard_rule("a card is filed under its number", is_filed)
+    checks.guard_rule("a card goes one step at most", rules.open_card_is_one_step(after))
+    checks.guard_rule(
+      "a card has its steps' wind limit and parts",
+      rules.open_card_fits_its_steps(after),
+    )
   }
 }

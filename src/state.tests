@@ -1,23 +1,93 @@
 // These tests break each rule in `State.rules` on purpose. The mutations never do, so nothing else
 // would notice if a rule were weakened or removed.
-import ../share/ladders { sample_ladders }
+import ../share/ladders { at, Point, sample_ladders }
+import ./records { card_at, log_of, stamp }
 
-fn is_allowed(role: Role, make_edit: fn(edit State)) -> Bool {
-  before = State {}
+// Card 1 was clean at 7 m/s, and card 2 is open for 8 m/s.
+fn sample_state() -> State {
+  var db = State { ladders: sample_ladders(), open_card: card(2, at(8, 0.5, 50), 1) }
+  db.log.put(1, Entry { card: card(1, at(7, 0.5, 50), none), ending: :clean, ended: stamp })
+  db.pilots.put(1, Private("crew", "Pia"))
+  db
+}
+
+fn card(number: Int, point: Point, builds_on: Int?) -> Card {
+  Card {
+    ..card_at(number, point),
+    builds_on,
+    parts: sample_ladders().parts_for(point),
+    max_wind: sample_ladders().max_wind(point) else 0,
+  }
+}
+
+fn close(edit db: State, ending: records.Ending) {
+  if db.open_card.take() is some(open) { db.log.put(2, Entry { card: open, ending, ended: stamp }) }
+}
+
+// Returns the name of the first rule that an edit of the sample breaks.
+fn broken(make_edit: fn(edit State), role: Role = :engineer) -> Text? {
+  before = sample_state()
   var after = copy before, tx = saved_state.fake_tx("ann", Moment.epoch(), role.rank())
   make_edit(edit after)
   saved_state.run_rules(before, after, edit tx)
-  tx.broken_rule is none
+  tx.broken_rule.map(rule => Text("{rule.text()}"))
 }
 
 test "only an engineer can set someone else's name" {
-  expect is_allowed(:supporter, db => db.names.put("ann", "Ann"))
-  expect not is_allowed(:crew, db => db.names.put("bo", "Bo"))
-  expect is_allowed(:engineer, db => db.names.put("bo", "Bo"))
+  expect broken(db => db.names.put("ann", "Ann"), role: :supporter) is none
+  expect broken(db => db.names.put("bo", "Bo"), role: :crew) is not none
+  expect broken(db => db.names.put("bo", "Bo")) is none
 }
 
 test "only an engineer maintains the aircraft" {
-  role = each(Role.supporter, Role.crew, Role.engineer)
-  expect is_allowed(role, db => db.parts.put("fin", Part { name: "Fin" })) == (role is :engineer)
-  expect is_allowed(role, db => { db.ladders = sample_ladders() }) == (role is :engineer)
+  rule = "only an engineer maintains the aircraft"
+  expect broken(db => db.parts.put("fin", Part { name: "Fin" })) is none
+  expect broken(db => db.parts.put("fin", Part { name: "Fin" }), role: :crew) == rule
+  expect broken(db => { db.ladders = Ladders {} }, role: :crew) == rule
+}
+
+test "only the crew handle cards" {
+  expect broken(db => close(edit db, :clean), role: :crew) is none
+  expect broken(db => close(edit db, :clean), role: :supporter) == "only the crew handle cards"
+}
+
+test "history is only added to" {
+  rule = "history is only added to"
+  expect broken(db => db.log.remove(1)) == rule
+  expect broken(db => db.pilots.remove(1)) == rule
+  expect broken(db => { db.open_card = none }) == rule
+  expect broken(db => {
+    _ = db.log.update(1, entry => { entry.card.point.height = 2 })
+  }) == rule
+
+  expect broken(db => db.log.put(3, log_of([(at(8, 2, 400), :clean)])[0])) == rule
+}
+
+// Closes the sample's card, and opens another with none of `issue_card`'s checks.
+fn broken_by_next(ending: records.Ending, next: Card) -> Text? {
+  broken(db => {
+    close(edit db, ending)
+    db.open_card = next
+  })
+}
+
+test "a card goes one step at most" {
+  rule = "a card goes one step at most"
+  expect broken_by_next(:clean, card(3, at(8, 1, 50), 2)) is none
+  expect broken_by_next(:scrubbed, card(3, at(8, 1, 50), 2)) == rule
+  expect broken_by_next(:clean, card(3, at(8, 1, 50), each(1, 9))) == rule
+  expect broken_by_next(:clean, card(3, at(8, 1, 50), none)) == rule
+  expect broken_by_next(:clean, card(3, each(at(8, 2, 50), at(8, 1, 100)), 2)) == rule
+}
+
+test "a card has its steps' wind limit and parts" {
+  good = card(3, at(8, 1, 50), 2)
+  bad = each(Card { ..good, wind: 3.1 }, Card { ..good, max_wind: 4 }, Card { ..good, parts: [] })
+  expect broken_by_next(:clean, bad) == "a card has its steps' wind limit and parts"
+}
+
+test "no card goes past trouble" {
+  expect broken_by_next(:troubled, card(3, at(8, 0.5, 50), 1)) is none
+  expect broken_by_next(:troubled, card(3, at(8, 1, 50), 1))
+    == "no card goes past trouble that hasn't been cleared"
 }

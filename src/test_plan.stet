@@ -3,6 +3,7 @@ import calls { Edit }
 import server/backend { Tx, User }
 import ../share/ladders { Axis, first_out_of_order, Ladder, Ladders, max_steps, Step }
 import ./access
+import ./logbook
 import ./state { State }
 
 // A ladder as it's typed, which may be out of order.
@@ -21,7 +22,11 @@ export mutation save(
 ) -> LadderForm {
   access.permit(tx.role, :maintain)
   form = typed.over(LadderForm { steps: db.ladders.along(axis).steps })
-  db.ladders.set(axis, checked_ladder(db, axis, form.steps))
+  ladder = checked_ladder(db, axis, form.steps)
+  if ladder != db.ladders.along(axis) {
+    logbook.set_ladder(edit db, axis, ladder, logbook.stamp(tx))
+  }
+
   form
 }
 

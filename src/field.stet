@@ -1,0 +1,71 @@
+// What the crew do at the field: enter the wind, get a card, and say how it went.
+import calls { Seen }
+import server/backend { Tx, User }
+import ../share/ladders { Point, Wind }
+import ./access
+import ./logbook
+import ./planner
+import ./records { Ending, Note }
+import ./state { State }
+
+pub type Offer = planner.Offer
+pub type PilotName = records.PilotName
+pub type NoteText = records.NoteText
+pub type Outcome = clean | troubled | scrubbed
+
+table ending_for(outcome: Outcome) -> Ending {
+  :clean    => :clean
+  :troubled => :troubled
+  :scrubbed => :scrubbed
+}
+
+export query offers(user: User, db: State, wind: Wind?) -> List<Offer> {
+  access.permit(user.role, :fly)
+  planner.offers(db.ladders, db.evidence(), wind else return [])
+}
+
+// The page sends an offer's point, but that's checked afresh, since the offer may be out of date.
+export mutation issue(
+  edit db: State,
+  edit tx: Tx,
+  point: Point,
+  wind: Wind,
+  pilot: PilotName,
+) -> Int {
+  access.permit(tx.role, :fly)
+  number = logbook.issue_card(edit db, point, wind, logbook.stamp(tx))
+  db.pilots.insert(number, access.for_crew(pilot))
+  number
+}
+
+export mutation record(
+  edit db: State,
+  edit tx: Tx,
+  card: Seen<Int>,
+  outcome: Outcome,
+  note: NoteText,
+) {
+  access.permit(tx.role, :fly)
+  if outcome is :troubled and note.is_blank() {
+    fail calls.invalid("Say what went wrong.", field: "note")
+  }
+
+  (number, stamp) = (card.value, logbook.stamp(tx))
+  if db.open_card?.number == number {
+    logbook.close_card(edit db, ending_for(outcome), stamp)
+  } else {
+    entry = db.log.get(number) else fail calls.not_found("There's no card {number}.")
+    fail calls.invalid("Card {number} {why_closed(entry.ending)}.")
+  }
+
+  if not note.is_blank() {
+    db.notes.insert((number, tx.new_id()), access.for_crew(Note { text: note, written: stamp }))
+  }
+}
+
+table why_closed(ending: Ending) -> Str {
+  :clean    => "has already been recorded as clean"
+  :troubled => "has already been recorded as troubled"
+  :scrubbed => "has been scrubbed"
+  else      => "has been withdrawn, so it can't prove anything"
+}

@@ -1,0 +1,71 @@
+import tasks
+import server/scenarios { kill, start }
+import ../share/ladders { at, step }
+import ./club { new_club }
+import ./main { play }
+import ./people { invited }
+
+with scenarios
+
+test "a card that the rules don't allow is refused, with the reason" {
+  play(() => {
+    club = new_club()
+    expect club.issue(at(7, 1, 50)) fails e and e.message.contains("more than one step")
+    expect club.issue(at(6, 0.7, 50)) fails e and e.message.contains("isn't on the ladders")
+    expect club.issue(at(6, 1, 50), wind: 3.5) fails e
+      and e.message.contains("3 m/s of wind at most")
+    club.record(club.issue(at(6, 0.5, 50)), :troubled)
+    expect club.issue(at(6, 1, 50)) fails e and e.message.contains("trouble on card 1")
+  })
+}
+
+test "a card is recorded once, and trouble needs a note" {
+  play(() => {
+    club = new_club()
+    expect club.record(1, :clean) fails e and e.message == "There's no card 1."
+    number = club.issue(at(7, 0.5, 50))
+    expect club.record(number, :troubled, note: " ") fails e and e.message == "Say what went wrong."
+    club.record(number, :troubled)
+    expect club.record(number, :clean) fails e
+      and e.message == "Card 1 has already been recorded as troubled."
+  })
+}
+
+test "changing a ladder withdraws the open card, but saving it as it was doesn't" {
+  play(() => {
+    club = new_club()
+    first = club.issue(at(7, 0.5, 50))
+    club.set_ladder(:speed, ladders.sample_ladders().speed.steps)
+    club.record(first, :clean)
+    second = club.issue(at(8, 0.5, 50))
+    club.set_ladder(:speed, [step(7, 4), step(7.5, 4), step(8, 4)])
+    expect club.record(second, :clean) fails e and e.message.contains("withdrawn")
+  })
+}
+
+test "three people ask for a card at once, and one is issued" {
+  play(() => {
+    club = new_club()
+    crew = [copy club.crew, copy club.engineer, invited("cy", :crew).0]
+    simulate(only: [], () => {
+      asking = Server.field.issue(at(7, 0.5, 50), 1, "Pia")
+      replies = tasks.map_index(crew.size, i => crew[i].post_call(asking))
+      expect replies.count(reply => reply.status() == 200) == 1
+      expect replies.count(reply => reply.contains("Card 1 is already open")) == 2
+    })
+  })
+}
+
+test "a card is issued once and outlasts a restart, even if the server or its disk fails" {
+  play(() => {
+    club = new_club()
+    same_call = club.crew.with_header("idempotency-key", "first-card")
+    asking = Server.field.issue(at(7, 0.5, 50), 1, "Pia")
+    _ = simulate(() => same_call.post_call(asking))
+    expect same_call.send(asking) == 1
+    kill()
+    start([])
+    club.record(1, :clean)
+    expect club.issue(at(8, 0.5, 50)) == 2
+  })
+}
