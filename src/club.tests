@@ -3,6 +3,7 @@ import calls { Edit, Seen }
 import server/scenarios { TestClient }
 import ../share/ladders { Axis, Point, sample_ladders, Step, Wind }
 import ./account { signed_in }
+import ./changes { Withdrawal }
 import ./field { Outcome }
 import ./parts
 import ./people { invited }
@@ -41,4 +42,8 @@ pub fn Club.record(self, number: Int, outcome: Outcome, note: Str = "Seen from t
 
 pub fn Club.fly_cleanly(self, points: [Point]) {
   for point in points { @record(@issue(point), :clean) }
+}
+
+pub fn Club.change(self, part: Str, what: Str = "Replaced.") -> Withdrawal {
+  @engineer.send(Server.changes.add(@part_id(part), what))
 }

@@ -2,7 +2,7 @@
 import calls
 import server/backend { Tx }
 import ../share/ladders { Axis, Ladder, Point, Wind }
-import ./records { Card, Ending, Entry, Stamp, StepUp }
+import ./records { Card, Change, Ending, Entry, Stamp, StepUp }
 import ./state { State }
 
 pub fn stamp(tx: Tx) -> Stamp { Stamp { user_id: tx.user_id, at: tx.now } }
@@ -27,7 +27,7 @@ pub fn issue_card(edit db: State, point: Point, wind: Wind, issued: Stamp) -> In
     builds_on: clearance.builds_on,
     step_up: if known.proves(point) { none } else { step_up(clearance.from, point) },
     parts: db.ladders.parts_for(point),
-    changes_before: 0,
+    changes_before: db.changes.size(),
     issued,
   }
 
@@ -45,7 +45,50 @@ pub fn close_card(edit db: State, ending: Ending, ended: Stamp) {
   db.log.insert(card.number, Entry { card, ending, ended })
 }
 
+// Logs a change, withdraws what depended on the part, and returns the change's number.
+pub fn change_part(edit db: State, change: Change) -> Int {
+  number = db.changes.size() + 1
+  db.changes.insert(number, change)
+  if open_card_depends_on(db, change.part) {
+    close_card(edit db, :part_changed(number), change.logged)
+  }
+
+  for key in db.log.all().keys() {
+    _ = db.log.update(key, entry => {
+      if entry.stands() and entry.depends_on(change.part) { entry.withdrawn_by = number }
+    })
+  }
+
+  number
+}
+
+pub fn open_card_depends_on(db: State, part: Str) -> Bool {
+  card = db.open_card else return false
+  if card.parts.has(part) { return true }
+  card.builds_on is some(number) and db.log.get(number) is some(basis) and basis.depends_on(part)
+}
+
+// A part that's newly named was always needed, so it applies to the flights already in the log.
 pub fn set_ladder(edit db: State, axis: Axis, ladder: Ladder, changed: Stamp) {
   close_card(edit db, :ladder_changed, changed)
   db.ladders.set(axis, ladder)
+  for key in db.log.all().keys() {
+    var entry = db.log.get(key) else continue
+    new_parts = db.ladders.parts_for(entry.card.point).filter(part => not entry.depends_on(part))
+    if new_parts.is_empty() { continue }
+    entry.added_parts.extend(new_parts)
+    if entry.stands() {
+      entry.withdrawn_by = first_change_since(db, entry.card, new_parts)
+    }
+
+    db.log.put(key, entry)
+  }
+}
+
+fn first_change_since(db: State, card: Card, parts: [Text]) -> Int? {
+  for number in card.changes_before + 1..=db.changes.size() {
+    if db.changes.get(number) is some(change) and parts.has(change.part) { return number }
+  }
+
+  none
 }

@@ -17,6 +17,11 @@ pub PartIndexes is store.Indexes<Text, Part> {
 // Who did something, by their account's id, and when.
 pub data Stamp { user_id: Text, at: Moment }
 
+pub type ChangeText = Text
+  where not it.is_blank() and it.char_count() <= 500, "Say what was done, in up to 500 characters."
+
+pub data Change { part: Text, what: ChangeText, logged: Stamp }
+
 pub type PilotName = Text
   where not it.is_blank() and it.char_count() <= 60, "Enter a name of up to 60 characters."
 

@@ -1,7 +1,7 @@
 // The tests that `State.rules` makes of every change. They're written apart from the code that
 // makes the changes, so that one slip can't be in both.
 import ../share/ladders { Point }
-import ./records { Card, Entry }
+import ./records { Card, Ending, Entry }
 import ./state { State }
 
 pub fn open_card_is_one_step(db: State) -> Bool {
@@ -53,4 +53,47 @@ fn only_adds_to(earlier: Entry, entry: Entry) -> Bool {
     and (earlier.late_trouble is none or entry.late_trouble == earlier.late_trouble)
     and (earlier.withdrawn_by is none or entry.withdrawn_by == earlier.withdrawn_by)
     and earlier.added_parts.all(part => entry.added_parts.has(part))
+}
+
+// A new change withdraws every result and open card that depended on its part, and no others.
+pub fn withdraws_exactly(before: State, after: State, number: Int, part: Str) -> Bool {
+  results_are_right = before.log.all().keys().all(key => {
+    entry = before.log.get(key) else return true
+    expected = if entry.stands() and entry.depends_on(part) {
+      some(number)
+    } else {
+      entry.withdrawn_by
+    }
+
+    after.log.get(key) is some(saved) and saved.withdrawn_by == expected
+  })
+
+  card = before.open_card else return results_are_right
+  basis_depends =
+    card.builds_on is some(key) and before.log.get(key) is some(flight) and flight.depends_on(part)
+  is_withdrawn =
+    after.open_card is none and after.log.get(card.number)?.ending == Ending.part_changed(number)
+  results_are_right
+    and if card.parts.has(part) or basis_depends { is_withdrawn } else { after.open_card == card }
+}
+
+// A result is only ever withdrawn by a later change to a part that it depends on.
+pub fn withdrawals_have_a_cause(before: State, after: State) -> Bool {
+  after.log.all_changes(before.log, (_, earlier, later) => {
+    entry = later else return true
+    number = entry.withdrawn_by else return true
+    earlier?.withdrawn_by == number
+      or (number > entry.card.changes_before
+        and after.changes.get(number) is some(change)
+        and entry.depends_on(change.part))
+  })
+}
+
+// This is the harm that the rest are for: trusting a flight that was made on a part since changed.
+pub fn nothing_stale_counts(db: State) -> Bool {
+  last_change = Map.of(db.changes.all().to_list(), ((number, change)) => (change.part, number))
+  db.log.all().values().filter(entry => entry.counts()).all(entry => {
+    parts = entry.card.parts + db.ladders.parts_for(entry.card.point)
+    parts.all(part => (last_change.get(part) else 0) <= entry.card.changes_before)
+  })
 }

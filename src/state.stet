@@ -6,7 +6,7 @@ import server/saved_state
 import server/store
 import ../share/ladders { Ladders }
 import ./evidence { Evidence }
-import ./records { Card, Entry, Note, Part, PartIndexes, PilotName }
+import ./records { Card, Change, Entry, Note, Part, PartIndexes, PilotName }
 import ./roles { Role }
 import ./rules
 
@@ -18,6 +18,7 @@ pub type State {
   // By user id. Show these to others, and not email addresses.
   pub names: store.Table<Text, UserName> = store.Table(),
   pub parts: store.Table<Text, Part, store.InMemory, PartIndexes> = store.Table(),  // by id
+  pub changes: store.Table<Int, Change> = store.Table(),                            // by number
   pub ladders: Ladders = Ladders {},
   pub open_card: Card? = none,
   pub log: store.Table<Int, Entry> = store.Table(),  // by card number, as are the next two
@@ -28,6 +29,10 @@ pub type State {
 pub State is store.Tables
 
 pub fn State.evidence(self) -> Evidence { Evidence(@log.all().values()) }
+
+pub fn State.part_name(self, id: Str) -> Text {
+  @parts.get(id)?.name else panic("a part that anything names can't be removed")
+}
 
 pub const database = saved_state.Database<State>.new()
 
@@ -49,14 +54,15 @@ pub State is saved_state.Stored {
   // This runs after every change, whichever mutation, job or sign-up made it. If a rule is broken,
   // nothing is saved.
   fn rules(before: State, after: State, edit tx: saved_state.Tx) {
-    State { names, parts, ladders: _, open_card, log, pilots, notes } = after
+    State { names, parts, changes, ladders: _, open_card, log, pilots, notes } = after
     is_engineer = tx.role >= Role.engineer.rank()
 
     only_own_name = names.all_changes(before.names, (member_id, _, _) => member_id == tx.user_id)
     tx.guard_rule("only an engineer can set someone else's name", only_own_name or is_engineer)
 
-    same_aircraft =
-      parts.all_changes(before.parts, (_, _, _) => false) and after.ladders == before.ladders
+    same_aircraft = parts.all_changes(before.parts, (_, _, _) => false)
+      and changes.all_changes(before.changes, (_, _, _) => false)
+      and after.ladders == before.ladders
     kept_engineer =
       tx.keeps_rule("only an engineer maintains the aircraft", same_aircraft or is_engineer)
     proved require kept_engineer
@@ -67,10 +73,22 @@ pub State is saved_state.Stored {
     proved require kept_crew
 
     only_added = rules.cards_are_kept(before, after)
+      and changes.all_old_rows(before.changes, _ => false)
       and pilots.all_old_rows(before.pilots, _ => false)
       and notes.all_old_rows(before.notes, _ => false)
     kept_history = tx.keeps_rule("history is only added to", only_added)
     proved require kept_history
+
+    is_exact = rules.withdrawals_have_a_cause(before, after)
+      and changes.all_changes(before.changes, (number, _, added) => {
+        change = added else return true
+        rules.withdraws_exactly(before, after, number, change.part)
+      })
+
+    kept_exact = tx.keeps_rule("a change withdraws exactly what depended on the part", is_exact)
+    proved require kept_exact
+
+    tx.guard_rule("no flight on an old part counts", rules.nothing_stale_counts(after))
 
     is_clear = rules.open_card_is_clear_of_trouble(after)
     tx.guard_rule("no card goes past trouble that hasn't been cleared", is_clear)

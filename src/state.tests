@@ -91,3 +91,32 @@ test "no card goes past trouble" {
   expect broken_by_next(:troubled, card(3, at(8, 1, 50), 1))
     == "no card goes past trouble that hasn't been cleared"
 }
+
+fn broken_by_change(part: Str, withdraws_result: Bool, withdraws_card: Bool) -> Text? {
+  broken(db => {
+    db.changes.put(1, Change { part, what: "Replaced.", logged: stamp })
+    if withdraws_result {
+      _ = db.log.update(1, entry => { entry.withdrawn_by = 1 })
+    }
+
+    if withdraws_card { close(edit db, :part_changed(1)) }
+  })
+}
+
+test "a change withdraws exactly what depended on the part" {
+  (flight, open) = (each(false, true), each(false, true))
+  expect (broken_by_change("Chain", flight, open) is none) == (flight and open)
+  expect (broken_by_change("Propeller", flight, open) is none) == (open and not flight)
+  expect (broken_by_change("Spar", flight, open) is none) == not (flight or open)
+  expect broken(db => {
+    _ = db.log.update(1, entry => { entry.withdrawn_by = 1 })
+  }) == "a change withdraws exactly what depended on the part"
+}
+
+test "no flight on an old part counts" {
+  var db = sample_state()
+  db.changes.put(1, Change { part: "Saddle", what: "Replaced.", logged: stamp })
+  expect rules.nothing_stale_counts(db)
+  db.ladders.height = ladders.Ladder { steps: [ladders.step(0.5, 3, ["Saddle"])] }
+  expect not rules.nothing_stale_counts(db)
+}

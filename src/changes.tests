@@ -1,0 +1,65 @@
+import calls { Seen }
+import tasks
+import server/scenarios
+import ../share/ladders { at, step }
+import ./club { new_club }
+import ./field
+import ./main { play }
+
+with scenarios
+
+test "a change withdraws the results and the card that depended on the part, and no others" {
+  play(() => {
+    club = new_club()
+    club.fly_cleanly([at(7, 0.5, 50), at(7, 1, 50), at(7, 2, 50), at(6, 0.5, 100)])
+    _ = club.issue(at(7, 0.5, 100))
+    expect club.change("Saddle") == Withdrawal {}
+    expect club.change("Spar") == Withdrawal { results: [2, 3] }
+    expect club.change("Chain") == Withdrawal { results: [1], open_card: 5 }
+    expect club.change("Chain") == Withdrawal {}
+    expect club.record(5, :clean) fails e and e.message.contains("withdrawn")
+    expect club.issue(at(8, 0.5, 50)) fails e and e.message.contains("more than one step")
+    club.fly_cleanly([at(6, 0.5, 200), at(7, 0.5, 200), at(8, 0.5, 200)])
+    expect club.change("Sail") fails e and e.message == "That part has been removed."
+  })
+}
+
+test "a card goes with the flight that it builds on, but a result stands by itself" {
+  play(() => {
+    club = new_club()
+    club.fly_cleanly([at(6, 1, 50), at(6, 1, 100), at(6, 0.5, 200), at(7, 1, 50)])
+    _ = club.issue(at(8, 0.5, 50))
+    expect club.change("Spar") == Withdrawal { results: [1, 2, 4], open_card: 5 }
+  })
+}
+
+test "a part that's named later applies to earlier flights, and stays with them" {
+  play(() => {
+    club = new_club()
+    club.fly_cleanly([at(7, 0.5, 50), at(6, 1, 50)])
+    _ = club.change("Saddle")
+    club.fly_cleanly([at(7, 1, 50)])
+    club.set_ladder(:speed, [step(6, 4), step(7, 4, ["Saddle"])])
+    club.set_ladder(:speed, [step(6, 4), step(7, 4)])
+    expect club.crew.send(Server.changes.list())[0].withdrew.results == [1]
+    expect club.change("Saddle").results == [3]
+  })
+}
+
+test "a flight never counts if its part is changed just as it's recorded" {
+  play(() => {
+    club = new_club()
+    recording = Server.field.record(Seen.of(club.issue(at(7, 0.5, 50))), :clean, "")
+    changing = Server.changes.add(club.part_id("Chain"), "New links.")
+    first = each(0, 1)
+    simulate(only: [], () => {
+      _ = tasks.map_index(2, i => if i == first {
+        club.crew.post_call(recording)
+      } else {
+        club.engineer.post_call(changing)
+      })
+
+      expect club.issue(at(8, 0.5, 50)) fails e and e.message.contains("more than one step")
+    })
+  })
+}
