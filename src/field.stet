@@ -5,7 +5,7 @@ import ../share/ladders { Point, Wind }
 import ./access
 import ./logbook
 import ./planner
-import ./records { Ending, Note }
+import ./records { Ending, Entry, Note }
 import ./state { State }
 
 pub type Offer = planner.Offer
@@ -55,7 +55,10 @@ export mutation record(
     logbook.close_card(edit db, ending_for(outcome), stamp)
   } else {
     entry = db.log.get(number) else fail calls.not_found("There's no card {number}.")
-    fail calls.invalid("Card {number} {why_closed(entry.ending)}.")
+
+    // Bad news is never turned away, however late it comes.
+    if outcome is not :troubled { fail calls.invalid("Card {number} {why_closed(entry)}.") }
+    logbook.report_late_trouble(edit db, number, stamp)
   }
 
   if not note.is_blank() {
@@ -63,9 +66,11 @@ export mutation record(
   }
 }
 
-table why_closed(ending: Ending) -> Str {
-  :clean    => "has already been recorded as clean"
-  :troubled => "has already been recorded as troubled"
-  :scrubbed => "has been scrubbed"
-  else      => "has been withdrawn, so it can't prove anything"
+fn why_closed(entry: Entry) -> Text {
+  if entry.is_troubled() { return "has already been recorded as troubled" }
+  match entry.ending {
+    :clean => "has already been recorded as clean"
+    :scrubbed => "has been scrubbed"
+    else => "has been withdrawn, so it can't prove anything"
+  }
 }

@@ -31,6 +31,32 @@ test "a card is recorded once, and trouble needs a note" {
   })
 }
 
+test "trouble that's found later stops a flight counting, and withdraws a card that builds on it" {
+  play(() => {
+    club = new_club()
+    club.fly_cleanly([at(7, 0.5, 50), at(6, 1, 50), at(6, 0.5, 100)])
+    number = club.issue(at(8, 0.5, 50))
+    club.record(2, :troubled)
+    expect club.issue(at(6, 0.5, 50)) fails e and e.message.contains("Card 4 is already open")
+    club.record(1, :troubled)
+    expect club.record(number, :clean) fails e and e.message.contains("withdrawn")
+    expect club.issue(at(8, 0.5, 50)) fails e and e.message.contains("trouble on card 1")
+  })
+}
+
+test "if two people record a card at once and disagree, trouble wins" {
+  play(() => {
+    club = new_club()
+    card = Seen.of(club.issue(at(7, 0.5, 50)))
+    outcomes = each([Outcome.clean, Outcome.troubled], [Outcome.troubled, Outcome.clean])
+    crew = [copy club.crew, copy club.engineer]
+    simulate(only: [], () => {
+      _ = tasks.map_index(2, i => crew[i].post_call(Server.field.record(card, outcomes[i], "Hm.")))
+      expect club.issue(at(8, 0.5, 50)) fails e and e.message.contains("trouble on card 1")
+    })
+  })
+}
+
 test "changing a ladder withdraws the open card, but saving it as it was doesn't" {
   play(() => {
     club = new_club()

@@ -45,6 +45,19 @@ pub fn close_card(edit db: State, ending: Ending, ended: Stamp) {
   db.log.insert(card.number, Entry { card, ending, ended })
 }
 
+// Adds trouble to a card that's no longer open, as when a crack is found after the flight.
+pub fn report_late_trouble(edit db: State, number: Int, reported: Stamp) {
+  var entry = db.log.get(number) else return
+  if entry.is_troubled() { return }
+  entry.late_trouble = reported
+  db.log.put(number, entry)
+
+  card = db.open_card else return
+  if card.builds_on == number or db.evidence().trouble_before(db.ladders, card.point) is not none {
+    close_card(edit db, :trouble_reported(number), reported)
+  }
+}
+
 // Logs a change, withdraws what depended on the part, and returns the change's number.
 pub fn change_part(edit db: State, change: Change) -> Int {
   number = db.changes.size() + 1
