@@ -1,7 +1,9 @@
 // Who may see and do what. Every export asks here first, and doesn't test the caller itself.
 import calls
+import server/backend { User }
 import server/private_rows { Private }
 import ./roles { Role }
+import ./state { State }
 
 pub type Action = read_records | fly | maintain
 
@@ -24,3 +26,17 @@ pub fn permit(rank: Int, action: Action) {
 
 // Wraps a pilot's name or a note, which supporters mustn't see.
 pub fn for_crew<T>(take row: T) -> Private<T> { Private("crew", row) }
+
+pub fn as_crew<T>(user: User, stored: Private<T>) -> read T? {
+  from stored
+
+  claim if result is not none { user.role >= Role.crew.rank() }
+
+  if not may(user.role, :read_records) { return none }
+  stored.read(private_rows.read_as(stored.owner))
+}
+
+pub fn pilot(db: State, user: User, card: Int) -> Text {
+  stored = db.pilots.get(card) else return ""
+  as_crew(user, stored) else ""
+}

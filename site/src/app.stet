@@ -4,6 +4,7 @@ import calls { CallError }
 import site
 import ./layout { Layout }
 import ./account_screen
+import ./field_screen
 import ./ladder_editor
 import ./ladders_screen
 import ./parts_screen

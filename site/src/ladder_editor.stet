@@ -79,6 +79,9 @@ view LadderEditor(axis: Axis, saved: LadderForm, all_parts: [NamedPart]) {
         </div>
       </div>
     }
+    <p class="muted">
+      "Saving a change withdraws the open card. A part that you add applies to earlier flights too."
+    </p>
     <footer>
       <button type="button" on.click={router.push("/ladders")}>"Cancel"</button>
       <button class="primary">"Save ladder"</button>

@@ -37,6 +37,9 @@ pub view Shell(children: view()) in Layout {
     <header>
       <a class="brand" href="/"><Icon name={icons.plane_takeoff}/>"One Careful Flight Further"</a>
       <nav>
+        if @me.may_fly {
+          <a href="/field" aria-current={current("field")}><Icon name={icons.wind}/>"Field"</a>
+        }
         if @me.may_read_records {
           <a href="/parts" aria-current={current("parts")}><Icon name={icons.wrench}/>"Parts"</a>
           <a href="/ladders" aria-current={current("ladders")}>

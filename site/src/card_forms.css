@@ -1,0 +1,13 @@
+form { max-width: none }
+.pair { display: grid; grid-template-columns: 1fr 1fr; gap: 0.75rem }
+
+.offers { display: grid; gap: 0.5rem }
+.offers:not(:has(.offer)) { display: none }
+.offer { display: grid; grid-template-columns: 1fr; gap: 0.1rem; padding: 0.7rem 1rem; border: 1px solid var(--border); border-radius: var(--radius); text-align: start }
+.offer[aria-pressed=true] { border-color: var(--primary); box-shadow: 0 0 0 1px var(--primary); background: color-mix(in srgb, var(--primary) 7%, transparent) }
+
+/* These are pressed with cold fingers. */
+form > button, .outcomes button { width: 100%; min-height: 3rem }
+.outcomes button { min-height: 4rem; border: 0; font-size: 1.15rem; color: var(--background) }
+.is-clean { background: var(--proven) }
+.is-troubled { background: var(--trouble) }

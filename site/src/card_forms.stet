@@ -1,0 +1,99 @@
+// The two forms that the crew fill in: one before a flight, and one after it.
+import calls
+import ../../share/ladders { Point, Wind, wind_text }
+import ../../src/field { Offer }
+import ./layout { Field }
+
+pub view NewCardForm(last_pilot: Str) {
+  // An old reading mustn't be used again, so this starts blank and is never stored.
+  var wind: Wind? = none
+  var picked: Point? = none
+  live found = Server.field.offers(@wind)
+  live offers = @found else []
+  live chosen = (@offers.first_where(offer => offer.point == @picked) else @offers.first())?.point
+
+  <form
+    class="card"
+    on.submit={
+      reading = @wind else fail calls.invalid("Enter a wind from 0 to 40 m/s.")
+      point = @chosen else fail calls.invalid("There's no flight to issue a card for.")
+      _ = await Server.field.issue(point, reading, form)
+    }
+  >
+    <h2>"Next flight"</h2>
+    <div class="pair">
+      <Field
+        label="Wind now, m/s"
+        inputmode="decimal"
+        autocomplete="off"
+        data-never-store=""
+        value={edit @wind}
+        required
+      />
+      <Field label="Pilot" name="pilot" value={last_pilot} required/>
+    </div>
+    if @wind is none {
+      <p class="empty">"Enter the wind, gusts included, to see what can be flown."</p>
+    } else if @found is not none and @offers.is_empty() {
+      <p class="alert warning">"Nothing can be flown in this wind. Wait for it to drop."</p>
+    }
+    <div class="offers">
+      for i, offer in @offers key offer.point.text() {
+        <button
+          type="button"
+          class="plain offer"
+          aria-pressed={@chosen == offer.point}
+          on.click={@picked = offer.point}
+        >
+          <OfferText offer={offer} is_first={i == 0}/>
+        </button>
+      }
+    </div>
+    <button class="primary" disabled={@chosen is none}>"Get the test card"</button>
+  </form>
+}
+
+view OfferText(offer: Offer, is_first: Bool) {
+  basis: Text = if offer.builds_on is some(number) { "card {number}" } else { "the starting level" }
+
+  <span class="row">
+    <strong>
+      match offer.purpose {
+        :retry(number) => "Fly card {number} again"
+        :step(axis) => "One step {axis.further}"
+        :repeat => "Nothing new"
+      }
+    </strong>
+    if is_first { <span class="badge primary end">"Suggested"</span> }
+  </span>
+  <span class="point">{offer.point.text()}</span>
+  <small class="muted">"Builds on {basis} · wind to {wind_text(offer.max_wind)}"</small>
+}
+
+// If another card has taken this one's place while the phone was in a pocket, the first press is
+// stopped, so that one flight's result can't go on the other's card.
+pub view ResultForm(number: Int) {
+  live decision = calls.deciding_on(number)
+
+  <form class="card" on.submit={await Server.field.record(@decision.seen, form)}>
+    <h2>"How did card {number} go?"</h2>
+    <div>
+      <label>
+        "Notes"
+        <textarea
+          name="note"
+          rows="3"
+          placeholder="What the pilot felt, and what the crew saw"
+        ></textarea>
+      </label>
+    </div>
+    <div class="pair outcomes">
+      <button name="outcome" value="clean" class="is-clean">"Clean"</button>
+      <button name="outcome" value="troubled" class="is-troubled">"Troubled"</button>
+    </div>
+    <small class="muted">
+      "Clean means that all three figures were reached, and nothing went wrong."
+    </small>
+    <button name="outcome" value="scrubbed">"Scrub it, not flown"</button>
+  </form>
+}

@@ -1,0 +1,75 @@
+// The screen that the crew keep open at the field.
+import icons { Icon }
+import ../../share/ladders { wind_text }
+import ../../src/cards { Sheet }
+import ../../src/test_plan
+import ./card_forms { NewCardForm, ResultForm }
+import ./layout { Shell }
+import ./test_card { TestCard }
+
+const wind_lasts = 30m
+
+view FieldScreen() at "/field" in Shell {
+  live latest = await Server.cards.latest()
+  live plan = await Server.test_plan.get()
+
+  // A weak signal can stall the live connection unnoticed, and leave a withdrawn card on show.
+  task keep_fresh {
+    loop {
+      await sleep(5s)
+      Server.refresh()
+    }
+  }
+
+  <title>"At the field"</title>
+  <h1>"At the field"</h1>
+  if @latest.open is some(card) {
+    <OldWindWarning card={card}/>
+    <div class="main-and-side">
+      <TestCard card={card}/>
+      <ResultForm number={card.number}/>
+    </div>
+  } else if @plan.start() is none {
+    <p class="empty">"There are no cards until the chief engineer has set all three ladders."</p>
+  } else {
+    <BetweenFlights previous={@latest.previous}/>
+  }
+}
+
+view BetweenFlights(previous: Sheet?) {
+  if previous is some(card) and card.status is :withdrawn {
+    <div class="alert danger" role="alert">
+      <Icon name={icons.octagon_x}/>
+      <p><strong>"Card {card.number} is withdrawn. Don't fly it. "</strong>{card.reason}</p>
+    </div>
+  }
+  <div class="halves">
+    <NewCardForm last_pilot={previous?.pilot else ""}/>
+    if previous is some(card) {
+      <div class="stack">
+        <TestCard card={card}/>
+        if card.status is not :withdrawn { <p class="muted">{card.reason}</p> }
+      </div>
+    }
+  </div>
+}
+
+view OldWindWarning(card: Sheet) {
+  var now = Clock.now()
+
+  task tick {
+    loop {
+      await sleep(30s)
+      @now = Clock.now()
+    }
+  }
+
+  if @now - card.issued_at >= wind_lasts {
+    <div class="alert warning" role="status">
+      <Icon name={icons.wind}/>
+      <p>
+        "This card's wind reading is old. Scrub it if the wind is now over {wind_text(card.max_wind)}."
+      </p>
+    </div>
+  }
+}

@@ -1,0 +1,97 @@
+// Cards as the crew read them.
+import server/backend { User }
+import ../share/ladders { Point, Wind }
+import ../share/status { Status }
+import ./access
+import ./evidence { Evidence }
+import ./logbook
+import ./records { Card, Entry, StepUp }
+import ./state { State }
+
+// `reason` explains the status in a sentence.
+pub data Sheet {
+  number: Int,
+  point: Point,
+  wind: Wind,
+  max_wind: Wind,
+  builds_on: Int?,
+  step_up: StepUp?,
+  parts: List<Text>,
+  pilot: Text,
+  issued_at: Moment,
+  status: Status,
+  reason: Text,
+}
+
+// The open card, and the last one that was closed.
+pub data Latest { open: Sheet?, previous: Sheet? }
+
+export query latest(user: User, db: State) -> Latest {
+  access.permit(user.role, :read_records)
+  Latest { open: sheet(db, user, db.log.size() + 1), previous: sheet(db, user, db.log.size()) }
+}
+
+fn find_card(db: State, number: Int) -> Card? {
+  if db.open_card?.number == number { db.open_card } else { db.log.get(number)?.card }
+}
+
+fn sheet(db: State, user: User, number: Int) -> Sheet? {
+  card = try find_card(db, number)
+  entry = db.log.get(number)
+  parts = db.parts.all_by(it => it.name).keys().filter(id => {
+    if entry is some(closed) { closed.depends_on(id) } else { logbook.open_card_depends_on(db, id) }
+  })
+
+  status = if entry is some(closed) { status_of(closed, db.evidence()) } else { Status.open }
+  Sheet {
+    number,
+    point: card.point,
+    wind: card.wind,
+    max_wind: card.max_wind,
+    builds_on: card.builds_on,
+    step_up: card.step_up,
+    parts: parts.map(id => db.part_name(id)),
+    pilot: access.pilot(db, user, number),
+    issued_at: card.issued.at,
+    status,
+    reason: if entry is some(closed) { reason(db, closed, status) } else { "" },
+  }
+}
+
+fn status_of(entry: Entry, known: Evidence) -> Status {
+  claim (result is :clean) == entry.counts()
+
+  if entry.is_clean() {
+    return if entry.stands() { :clean } else { :in_doubt }
+  }
+
+  if not entry.is_troubled() {
+    return if entry.ending is :scrubbed { :scrubbed } else { :withdrawn }
+  }
+
+  if not entry.stands() { return :repaired }
+  if known.troubles.any(flight => flight.number == entry.card.number) {
+    :troubled
+  } else {
+    :cleared
+  }
+}
+
+fn reason(db: State, entry: Entry, status: Status) -> Text {
+  if entry.withdrawn_by is some(change) { return change_text(db, change) }
+  match (status, entry.ending) {
+    (:clean, _) => "This flight counts."
+    (:troubled, _) =>
+      "No card goes past this flight until it's flown cleanly, or a part is changed."
+    (:cleared, _) => "A later clean flight has gone at least as far."
+    (_, :part_changed(change)) => change_text(db, change)
+    (_, :ladder_changed) => "A ladder was changed."
+    (_, :trouble_reported(card)) => "Trouble was reported on card {card}."
+    else => "It wasn't flown."
+  }
+}
+
+fn change_text(db: State, number: Int) -> Text {
+  change = db.changes.get(number) else panic("changes are never removed")
+  "{db.part_name(change.part)} was changed: {change.what}"
+}

@@ -1,0 +1,128 @@
+import test_tabs { css }
+import server/scenarios { becomes_true, wait }
+import ../share/ladders { at }
+import ./account { signed_in }
+import ./club { new_club }
+import ./main { play }
+
+with scenarios, test_tabs
+
+test "the crew enter the wind, get a card, and record it" {
+  play(() => {
+    club = new_club()
+    club.fly_cleanly([at(7, 0.5, 50)])
+    tab = club.crew.open_tab("/field")
+    tab.type("Wind now, m/s", "4.5")
+    expect tab.is_visible("Nothing can be flown in this wind. Wait for it to drop.")
+    tab.type("Wind now, m/s", "2.5")
+    expect tab.texts(css(".offer strong"))
+      == ["One step higher", "One step further", "One step faster", "Nothing new"]
+    expect tab.texts(css(".offer .point"))[1] == "7 m/s, 0.5 m up, 100 m"
+    expect tab.texts(css(".offer small"))[0] == "Builds on card 1 · wind to 3 m/s"
+
+    tab.click(css(".offer:nth-of-type(2)"))
+    tab.type("Pilot", "Noor")
+    tab.click("Get the test card")
+    expect tab.texts(css(".figure")) == ["7 m/s", "0.5 m", "100 m"]
+    expect tab.texts(css(".is-new dd")) == ["100 m", "Up from 50 m"]
+    expect tab.texts(css(".facts dd"))[..3] == ["Noor", "2.5 m/s, limit 4 m/s", "Card 1"]
+    expect tab.texts(css(".facts .badge")) == ["Chain", "Frame", "Rudder"]
+
+    tab.click("Troubled")
+    expect tab.is_visible("Say what went wrong.")
+    tab.type("Notes", "It yawed left.")
+    tab.click("Troubled")
+    expect tab.texts(css(".stamp")) == ["Troubled"]
+    expect tab.value("Wind now, m/s") == "" and tab.value("Pilot") == "Noor"
+    tab.type("Wind now, m/s", "1")
+    expect tab.texts(css(".offer strong"))[0] == "Fly card 2 again"
+  })
+}
+
+test "a card that's on screen is withdrawn when its part is changed, and not before" {
+  play(() => {
+    club = new_club()
+    _ = club.issue(at(7, 0.5, 50))
+    tab = club.crew.open_tab("/field")
+    _ = club.change("Spar")
+    wait(1s)
+    expect tab.texts(css(".stamp")) == ["Open"]
+    _ = club.change("Chain", what: "New links.")
+    expect becomes_true(1s, () => tab.texts(css(".stamp")) == ["Withdrawn"])
+    expect tab.is_visible("Card 1 is withdrawn. Don't fly it. Chain was changed: New links.")
+    expect not tab.is_visible("Clean")
+  })
+}
+
+test "a screen with no signal says so, and catches up with a withdrawal" {
+  play(() => {
+    club = new_club()
+    _ = club.issue(at(7, 0.5, 50))
+    tab = club.crew.open_tab("/field")
+    tab.set_network(:offline)
+    _ = club.change("Chain")
+    expect becomes_true(15s, () => tab.has_text(css("body"), "couldn't be brought up to date"))
+    tab.set_network(:ok)
+    expect becomes_true(5s, () => tab.texts(css(".stamp")) == ["Withdrawn"])
+  })
+}
+
+test "a clean result that arrives after the change is refused, and the crew are told" {
+  play(() => {
+    club = new_club()
+    _ = club.issue(at(7, 0.5, 50))
+    tab = club.crew.open_tab("/field")
+    tab.set_network(:late_request(1s))
+    tab.click("Clean")
+    _ = club.change("Chain")
+    expect becomes_true(5s, () => tab.has_text(css("body"), "Card 1 has been withdrawn"))
+  })
+}
+
+test "a result doesn't go on a card that has replaced the one in someone's pocket" {
+  play(() => {
+    club = new_club()
+    _ = club.issue(at(7, 0.5, 50))
+    tab = club.crew.open_tab("/field")
+    tab.hide()
+    club.record(1, :clean)
+    _ = club.issue(at(8, 0.5, 50))
+    wait(each(0s, 1m))
+    tab.show()
+    wait(1s)
+    tab.click("Clean")
+    expect club.crew.send(Server.cards.latest()).open?.number == 2
+  })
+}
+
+test "a card is recorded once, whatever the network does" {
+  play(() => {
+    club = new_club()
+    _ = club.issue(at(7, 0.5, 50))
+    tab = club.crew.open_tab("/field")
+    tab.set_network(each(:lost_request(1), :lost_reply(1), :repeat(5s)))
+    tab.click("Clean")
+    wait(45s)
+    expect tab.texts(css(".stamp")) == ["Clean"] and not tab.has_text(css("body"), "already")
+  })
+}
+
+test "a card that's left open warns of its old wind reading, and can be scrubbed" {
+  play(() => {
+    club = new_club()
+    _ = club.issue(at(6, 1, 50))
+    wait(29m)
+    tab = club.crew.open_tab("/field")
+    expect tab.count(css(".alert")) == 0
+    wait(2m)
+    expect tab.has_text(css(".alert"), "Scrub it if the wind is now over 3 m/s.")
+    tab.click("Scrub it, not flown")
+    expect tab.texts(css(".stamp")) == ["Scrubbed"]
+  })
+}
+
+test "there's no card to get before the ladders are set" {
+  play(() => {
+    expect signed_in("admin").open_tab("/field").has_text(css(".empty"), "set all three ladders")
+  })
+}
