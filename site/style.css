@@ -15,8 +15,8 @@
   .main-and-side { grid-template-columns: minmax(0, 3fr) minmax(0, 2fr) }
 }
 
-.thirds { display: grid; grid-template-columns: repeat(auto-fit, minmax(min(17rem, 100%), 1fr)); gap: 1rem }
-.thirds > .card { align-content: start }
+.thirds { display: grid; grid-template-columns: repeat(auto-fill, minmax(min(17rem, 100%), 1fr)); gap: 1rem }
+.thirds > .card { align-content: start; overflow-wrap: anywhere }
 .part-badges { display: flex; flex-wrap: wrap; gap: 0.3rem }
 .account { color: inherit; text-decoration: none }
 .refusal { max-width: 36rem; margin: 3rem auto; padding-inline: 1rem }

@@ -30,8 +30,10 @@ test "only an engineer can tell what a member's email address is" with scenarios
 // What a role may use comes after `except`, so that a route that's added later is refused too.
 const open_routes = "/_calls/account/* /_calls/reset/* /_calls/session /_calls/sign_out"
 
-const crew_routes =
-  "/_calls/cards/* /_calls/changes/list /_calls/field/* /_calls/parts/list /_calls/test_plan/get"
+const crew_routes = """
+  /_calls/cards/* /_calls/field/* /_calls/changes/list /_calls/parts/list /_calls/parts/overview
+  /_calls/test_plan/get
+  """
 
 // This is called twice, on one server.
 fn set_up_users(name: Str) -> Customer {

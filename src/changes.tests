@@ -1,5 +1,6 @@
 import calls { Seen }
 import tasks
+import test_tabs { css }
 import server/scenarios
 import ../share/ladders { at, step }
 import ./club { new_club }
@@ -61,5 +62,36 @@ test "a flight never counts if its part is changed just as it's recorded" {
 
       expect club.issue(at(8, 0.5, 50)) fails e and e.message.contains("more than one step")
     })
+  })
+}
+
+test "the engineer sees what a change will withdraw, and the crew see what it did" with test_tabs {
+  play(() => {
+    club = new_club()
+    club.fly_cleanly([at(7, 0.5, 50), at(7, 1, 50)])
+    club.record(club.issue(at(7, 2, 50)), :troubled)
+    club.record(club.issue(at(8, 1, 50)), :scrubbed)
+    _ = club.issue(at(7, 1, 100))
+    tab = club.engineer.open_tab("/parts")
+    expect tab.texts(css(".part-name"))[..4] == ["Chain", "Elevator", "Frame", "Propeller"]
+    expect tab.texts(css(".at-stake"))[..4]
+      == ["3 results + open card", "1 result", "3 results + open card", "0 results"]
+    expect tab.texts(css(".part p"))[4..]
+      == ["Distance from 100 m", "No step names it", "Height from 1 m"]
+
+    withdrawn = "open card 5, and the results of cards 2 and 3"
+    tab.click("Log a change to Spar")
+    expect tab.is_visible("This withdraws {withdrawn}. It can't be undone.")
+    tab.type("What was done", "Spliced a crack.")
+    tab.click("Log the change")
+    expect tab.is_visible("Change logged. It withdrew {withdrawn}.")
+
+    crew = club.crew.open_tab("/parts")
+    expect crew.texts(css("tbody tr > *"))[..4]
+      == ["Spar", "Spliced a crack.", withdrawn, "Chief engineer"]
+    expect crew.texts(css(".at-stake"))[0] == "1 result"
+    expect not crew.is_visible("Log a change to Spar")
+    expect club.crew.send(Server.changes.add(club.part_id("Spar"), "Taped.")) fails e
+      and e.kind is :forbidden
   })
 }

@@ -2,7 +2,10 @@
 import calls
 import unicode
 import server/backend { Tx, User }
+import ../share/ladders { Axis }
 import ./access
+import ./changes { Withdrawal }
+import ./logbook
 import ./records { Part }
 import ./state { State }
 
@@ -12,7 +15,38 @@ pub data NamedPart { key id: Text, name: PartName }
 
 export query list(user: User, db: State) -> List<NamedPart> {
   access.permit(user.role, :read_records)
+  by_name(db)
+}
+
+fn by_name(db: State) -> List<NamedPart> {
   db.parts.all_by(it => it.name).map(row => NamedPart { id: row.key(), name: row.value().name })
+}
+
+// `needed_from` has the lowest step of each ladder that names the part, as in "Height from 1 m".
+pub data PartUse { part: NamedPart, needed_from: List<Text>, at_stake: Withdrawal }
+
+export query overview(user: User, db: State) -> List<PartUse> {
+  access.permit(user.role, :read_records)
+  standing = db.log.all().values().filter(entry => entry.stands())
+  by_name(db).map(part => PartUse {
+    part,
+    needed_from: needed_from(db, part.id),
+    at_stake: Withdrawal {
+      results: standing.filter(entry => entry.depends_on(part.id)).map(entry => entry.card.number),
+      open_card: if logbook.open_card_depends_on(db, part.id) {
+        db.open_card?.number
+      } else {
+        none
+      },
+    },
+  })
+}
+
+fn needed_from(db: State, id: Str) -> List<Text> {
+  Axis.all.filter_map(axis => {
+    lowest = try db.ladders.along(axis).steps.first_where(step => step.parts.has(id))
+    some(Text("{axis.title} from {axis.text(lowest.amount)}"))
+  })
 }
 
 export mutation add(edit db: State, edit tx: Tx, name: PartName) -> Text {

@@ -9,7 +9,7 @@ with scenarios
 test "the engineer lists the parts, in order and each only once" with test_tabs {
   play(() => {
     tab = signed_in("admin").open_tab("/parts")
-    expect tab.has_text(css(".empty"), "No parts yet")
+    expect tab.has_text(css("main"), "No parts yet")
     for name in ["Wing", " chain ", "Rudder", "WING"] {
       tab.type("New part", name)
       tab.click("Add part")

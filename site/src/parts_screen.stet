@@ -1,32 +1,70 @@
-// The aircraft's parts.
+// The aircraft's parts, what rests on each, and the log of changes to them.
 import ../../src/account
-import ../../src/parts
+import ../../src/changes
+import ../../src/parts { PartUse }
+import ./change_log { ChangeLog }
 import ./layout { Shell }
+import ./part_forms { ChangeDialog, NewPartForm }
 
 view PartsScreen() at "/parts" in Shell {
   live me = await Server.account.me()
-  live all_parts = await Server.parts.list()
+  live uses = await Server.parts.overview()
+  live history = await Server.changes.list()
 
   <title>"Parts"</title>
-  <h1>"Parts"</h1>
-  if @all_parts.is_empty() {
+  <header>
+    <hgroup>
+      <h1>"Parts"</h1>
+      <p>"Changing a part withdraws the results and the open card that depended on it."</p>
+    </hgroup>
+    if @me.may_maintain { <NewPartForm/> }
+  </header>
+  if @uses.is_empty() {
     <p class="empty">"No parts yet. List those that a flight depends on, such as the main spar."</p>
   }
-  <ul class="list">
-    for part in @all_parts { <li class="part-name">{part.name}</li> }
-  </ul>
-  if @me.may_maintain { <NewPartForm/> }
+  <div class="thirds">
+    for listed in @uses key listed.part.id {
+      <PartTile listed={listed} may_maintain={@me.may_maintain}/>
+    }
+  </div>
+  <section>
+    <h2>"Changes"</h2>
+    <ChangeLog history={@history}/>
+  </section>
 }
 
-view NewPartForm() {
-  <form
-    class="row"
-    on.submit={
-      _ = await Server.parts.add(form)
-      form.reset()
+view PartTile(listed: PartUse, may_maintain: Bool) {
+  live part = listed.part
+  var is_changing = false
+
+  <div class="card stack part">
+    <div>
+      <h3 class="part-name">{@part.name}</h3>
+      <p class="muted">
+        if listed.needed_from.is_empty() {
+          "No step names it"
+        } else {
+          {listed.needed_from.join(" · ")}
+        }
+      </p>
+    </div>
+    <div class="row">
+      <small class="at-stake">
+        {listed.at_stake.results.size.with_noun("result", "results")}
+        if listed.at_stake.open_card is not none { " + open card" }
+      </small>
+      if may_maintain {
+        <button
+          class="small end"
+          aria-label="Log a change to {@part.name}"
+          on.click={@is_changing = true}
+        >
+          "Log a change"
+        </button>
+      }
+    </div>
+    if @is_changing {
+      <ChangeDialog listed={listed} on.close={@is_changing = false}/>
     }
-  >
-    <div><input name="name" aria-label="New part" placeholder="New part" required/></div>
-    <button>"Add part"</button>
-  </form>
+  </div>
 }
