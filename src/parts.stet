@@ -1,5 +1,5 @@
 // The list of the aircraft's parts.
-import calls
+import calls { Edit, Seen }
 import unicode
 import server/backend { Tx, User }
 import ../share/ladders { Axis }
@@ -54,6 +54,26 @@ export mutation add(edit db: State, edit tx: Tx, name: PartName) -> Text {
   id = tx.new_id()
   db.parts.insert(id, Part { name: unused_name(db, id, name) })
   id
+}
+
+export mutation rename(edit db: State, edit tx: Tx, id: Text, typed: Edit<PartName>) -> PartName {
+  access.permit(tx.role, :maintain)
+  saved = db.parts.get(id) else fail calls.not_found("That part has been removed.")
+  name = unused_name(db, id, typed.over(saved.name))
+  db.parts.put(id, Part { name })
+  name
+}
+
+export mutation remove(edit db: State, edit tx: Tx, seen: Seen<NamedPart>) {
+  access.permit(tx.role, :maintain)
+  id = seen.value.id
+  saved = db.parts.get(id) else return
+  seen.check_unchanged(NamedPart { id, name: saved.name })
+  if db.names_part(id) {
+    fail calls.invalid("{saved.name} can't be removed, since a step, a card or a change names it.")
+  }
+
+  db.parts.remove(id)
 }
 
 // Trims a name for the part `id`, and refuses one that another part has.

@@ -1,6 +1,8 @@
 import test_tabs { css }
 import server/scenarios
+import ../share/ladders { at, step }
 import ./account { joined, signed_in }
+import ./club { new_club }
 import ./main { play }
 import ./people { invited }
 
@@ -28,5 +30,24 @@ test "the crew can read the parts but not add one, and a supporter can do neithe
     expect crew.send(Server.parts.add("Wing")) fails e
       and e.message == "Only the chief engineer can do that."
     expect supporter.open_tab("/parts").has_text(css("h1"), "Only the crew can see this.")
+  })
+}
+
+test "a renamed part keeps its results, and only an unused one can be removed" with test_tabs {
+  play(() => {
+    club = new_club()
+    club.fly_cleanly([at(7, 0.5, 50)])
+    club.set_ladder(:speed, [step(6, 4), step(7, 4)])
+    tab = club.engineer.open_tab("/parts")
+    tab.click("Edit Chain")
+    tab.click("Remove")
+    expect tab.has_text(css("body"), "Chain can't be removed")
+    tab.type("Name", "Belt")
+    tab.click("Rename")
+    tab.click("Edit Saddle")
+    tab.click("Remove")
+    expect tab.texts(css(".part-name"))
+      == ["Belt", "Elevator", "Frame", "Propeller", "Rudder", "Spar"]
+    expect club.change("Belt").results == [1]
   })
 }

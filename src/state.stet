@@ -4,7 +4,7 @@ import server/members
 import server/private_rows { Private }
 import server/saved_state
 import server/store
-import ../share/ladders { Ladders }
+import ../share/ladders { Axis, Ladders }
 import ./evidence { Evidence }
 import ./records { Card, Change, Entry, Note, Part, PartIndexes, PilotName }
 import ./roles { Role }
@@ -32,6 +32,12 @@ pub fn State.evidence(self) -> Evidence { Evidence(@log.all().values()) }
 
 pub fn State.part_name(self, id: Str) -> Text {
   @parts.get(id)?.name else panic("a part that anything names can't be removed")
+}
+
+pub fn State.names_part(self, id: Str) -> Bool {
+  Axis.all.any(axis => @ladders.along(axis).steps.any(step => step.parts.has(id)))
+    or @log.all().values().any(entry => entry.depends_on(id))
+    or @changes.all().values().any(change => change.part == id)
 }
 
 pub const database = saved_state.Database<State>.new()
@@ -87,6 +93,10 @@ pub State is saved_state.Stored {
 
     kept_exact = tx.keeps_rule("a change withdraws exactly what depended on the part", is_exact)
     proved require kept_exact
+
+    named_parts_stay =
+      parts.all_changes(before.parts, (id, _, part) => part is not none or not after.names_part(id))
+    tx.guard_rule("a part that anything names isn't removed", named_parts_stay)
 
     tx.guard_rule("no flight on an old part counts", rules.nothing_stale_counts(after))
 

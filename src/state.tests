@@ -7,6 +7,7 @@ import ./records { card_at, log_of, stamp }
 fn sample_state() -> State {
   var db = State { ladders: sample_ladders(), open_card: card(2, at(8, 0.5, 50), 1) }
   db.log.put(1, Entry { card: card(1, at(7, 0.5, 50), none), ending: :clean, ended: stamp })
+  for name in ["Saddle", "Spar"] { db.parts.put(name, Part { name }) }
   db.pilots.put(1, Private("crew", "Pia"))
   db
 }
@@ -119,4 +120,9 @@ test "no flight on an old part counts" {
   expect rules.nothing_stale_counts(db)
   db.ladders.height = ladders.Ladder { steps: [ladders.step(0.5, 3, ["Saddle"])] }
   expect not rules.nothing_stale_counts(db)
+}
+
+test "a part that anything names isn't removed" {
+  expect broken(db => db.parts.remove("Saddle")) is none
+  expect broken(db => db.parts.remove("Spar")) == "a part that anything names isn't removed"
 }

@@ -1,10 +1,11 @@
 // The aircraft's parts, what rests on each, and the log of changes to them.
+import icons { Icon }
 import ../../src/account
 import ../../src/changes
 import ../../src/parts { PartUse }
 import ./change_log { ChangeLog }
 import ./layout { Shell }
-import ./part_forms { ChangeDialog, NewPartForm }
+import ./part_forms { ChangeDialog, EditPartDialog, NewPartForm }
 
 view PartsScreen() at "/parts" in Shell {
   live me = await Server.account.me()
@@ -36,10 +37,22 @@ view PartsScreen() at "/parts" in Shell {
 view PartTile(listed: PartUse, may_maintain: Bool) {
   live part = listed.part
   var is_changing = false
+  var is_editing = false
 
   <div class="card stack part">
     <div>
-      <h3 class="part-name">{@part.name}</h3>
+      <div class="row">
+        <h3 class="part-name">{@part.name}</h3>
+        if may_maintain {
+          <button
+            class="ghost icon small end"
+            aria-label="Edit {@part.name}"
+            on.click={@is_editing = true}
+          >
+            <Icon name={icons.pencil}/>
+          </button>
+        }
+      </div>
       <p class="muted">
         if listed.needed_from.is_empty() {
           "No step names it"
@@ -63,6 +76,9 @@ view PartTile(listed: PartUse, may_maintain: Bool) {
         </button>
       }
     </div>
+    if @is_editing {
+      <EditPartDialog part={@part} on.close={@is_editing = false}/>
+    }
     if @is_changing {
       <ChangeDialog listed={listed} on.close={@is_changing = false}/>
     }
