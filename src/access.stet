@@ -2,6 +2,7 @@
 import calls
 import server/backend { User }
 import server/private_rows { Private }
+import ./records { Note }
 import ./roles { Role }
 import ./state { State }
 
@@ -39,4 +40,8 @@ pub fn as_crew<T>(user: User, stored: Private<T>) -> read T? {
 pub fn pilot(db: State, user: User, card: Int) -> Text {
   stored = db.pilots.get(card) else return ""
   as_crew(user, stored) else ""
+}
+
+pub fn notes(db: State, user: User, card: Int) -> List<Note> {
+  db.notes.all().under(card).values().filter_map(stored => copy as_crew(user, stored))
 }

@@ -32,7 +32,7 @@ const open_routes = "/_calls/account/* /_calls/reset/* /_calls/session /_calls/s
 
 const crew_routes = """
   /_calls/cards/* /_calls/field/* /_calls/changes/list /_calls/parts/list /_calls/parts/overview
-  /_calls/test_plan/get
+  /_calls/flight_log/* /_calls/test_plan/get
   """
 
 // This is called twice, on one server.

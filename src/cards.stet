@@ -28,37 +28,43 @@ pub data Latest { open: Sheet?, previous: Sheet? }
 
 export query latest(user: User, db: State) -> Latest {
   access.permit(user.role, :read_records)
-  Latest { open: sheet(db, user, db.log.size() + 1), previous: sheet(db, user, db.log.size()) }
+  Latest {
+    open: db.open_card.map(card => sheet(db, user, card)),
+    previous: find(db, db.log.size()).map(card => sheet(db, user, card)),
+  }
 }
 
-fn find_card(db: State, number: Int) -> Card? {
+pub fn find(db: State, number: Int) -> Card? {
   if db.open_card?.number == number { db.open_card } else { db.log.get(number)?.card }
 }
 
-fn sheet(db: State, user: User, number: Int) -> Sheet? {
-  card = try find_card(db, number)
-  entry = db.log.get(number)
+pub fn sheet(db: State, user: User, card: Card) -> Sheet {
+  entry = db.log.get(card.number)
   parts = db.parts.all_by(it => it.name).keys().filter(id => {
     if entry is some(closed) { closed.depends_on(id) } else { logbook.open_card_depends_on(db, id) }
   })
 
   status = if entry is some(closed) { status_of(closed, db.evidence()) } else { Status.open }
   Sheet {
-    number,
+    number: card.number,
     point: card.point,
     wind: card.wind,
     max_wind: card.max_wind,
     builds_on: card.builds_on,
     step_up: card.step_up,
     parts: parts.map(id => db.part_name(id)),
-    pilot: access.pilot(db, user, number),
+    pilot: access.pilot(db, user, card.number),
     issued_at: card.issued.at,
     status,
-    reason: if entry is some(closed) { reason(db, closed, status) } else { "" },
+    reason: if entry is some(closed) {
+      reason(db, closed, status)
+    } else {
+      "This is the next flight."
+    },
   }
 }
 
-fn status_of(entry: Entry, known: Evidence) -> Status {
+pub fn status_of(entry: Entry, known: Evidence) -> Status {
   claim (result is :clean) == entry.counts()
 
   if entry.is_clean() {

@@ -6,6 +6,7 @@ import ./account_mail
 import ./cards
 import ./changes
 import ./field
+import ./flight_log
 import ./parts
 import ./people
 import ./reset
@@ -25,6 +26,7 @@ pub fn add(edit router: backend.Router) {
   cards.add_routes(edit router)
   changes.add_routes(edit router)
   field.add_routes(edit router)
+  flight_log.add_routes(edit router)
   parts.add_routes(edit router)
   people.add_routes(edit router)
   reset.add_routes(edit router)

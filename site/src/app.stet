@@ -4,9 +4,11 @@ import calls { CallError }
 import site
 import ./layout { Layout }
 import ./account_screen
+import ./card_screen
 import ./field_screen
 import ./ladder_editor
 import ./ladders_screen
+import ./log_screen
 import ./parts_screen
 import ./people_screen
 import ./reset_screens

@@ -48,7 +48,10 @@ view BetweenFlights(previous: Sheet?) {
     if previous is some(card) {
       <div class="stack">
         <TestCard card={card}/>
-        if card.status is not :withdrawn { <p class="muted">{card.reason}</p> }
+        <p class="muted">
+          if card.status is not :withdrawn { "{card.reason} " }
+          <a href="/log/{card.number}">"Read its notes, or report trouble."</a>
+        </p>
       </div>
     }
   </div>

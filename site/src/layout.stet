@@ -41,6 +41,7 @@ pub view Shell(children: view()) in Layout {
           <a href="/field" aria-current={current("field")}><Icon name={icons.wind}/>"Field"</a>
         }
         if @me.may_read_records {
+          <a href="/log" aria-current={current("log")}><Icon name={icons.notebook_text}/>"Log"</a>
           <a href="/parts" aria-current={current("parts")}><Icon name={icons.wrench}/>"Parts"</a>
           <a href="/ladders" aria-current={current("ladders")}>
             <Icon name={icons.chart_no_axes_column_increasing}/>"Ladders"

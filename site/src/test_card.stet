@@ -27,7 +27,11 @@ pub view TestCard(card: Sheet) {
       <div>
         <dt>"Builds on"</dt>
         <dd>
-          if card.builds_on is some(number) { "Card {number}" } else { "The starting level" }
+          if card.builds_on is some(number) {
+            <a href="/log/{number}">"Card {number}"</a>
+          } else {
+            "The starting level"
+          }
         </dd>
       </div>
       <div><dt>"Issued"</dt><dd>{locale.date_time(card.issued_at)}</dd></div>
