@@ -4,9 +4,17 @@
 
 :root {
   --proven: light-dark(#17734a, #5fcf98);
-  --doubt: light-dark(#9a5b00, #f0b552);
   --trouble: light-dark(#b42318, #ff8f85);
 }
+
+/* Doubt is hatched, so that it can be told from proof without color. */
+.mark-proven { background: color-mix(in srgb, #22b573 42%, var(--card)); color: var(--foreground) }
+.mark-in_doubt {
+  background: repeating-linear-gradient(135deg, light-dark(#fcd98a, #6b4a12) 0 5px, light-dark(#fff0cc, #44310f) 5px 10px);
+  color: var(--foreground);
+}
+.mark-start { background: color-mix(in srgb, var(--primary) 22%, var(--card)) }
+.mark-unproven { background: var(--muted); color: var(--muted-foreground) }
 
 .halves, .main-and-side { display: grid; grid-template-columns: minmax(0, 1fr); gap: 1.25rem; align-items: start }
 

@@ -28,7 +28,9 @@ test "only an engineer can tell what a member's email address is" with scenarios
 }
 
 // What a role may use comes after `except`, so that a route that's added later is refused too.
-const open_routes = "/_calls/account/* /_calls/reset/* /_calls/session /_calls/sign_out"
+const open_routes = """
+  /_calls/account/* /_calls/chart/get /_calls/reset/* /_calls/session /_calls/sign_out
+  """
 
 const crew_routes = """
   /_calls/cards/* /_calls/field/* /_calls/changes/list /_calls/parts/list /_calls/parts/overview

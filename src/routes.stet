@@ -5,6 +5,7 @@ import ./account
 import ./account_mail
 import ./cards
 import ./changes
+import ./chart
 import ./field
 import ./flight_log
 import ./parts
@@ -25,6 +26,7 @@ pub fn add(edit router: backend.Router) {
   account.add_routes(edit router)
   cards.add_routes(edit router)
   changes.add_routes(edit router)
+  chart.add_routes(edit router)
   field.add_routes(edit router)
   flight_log.add_routes(edit router)
   parts.add_routes(edit router)

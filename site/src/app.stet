@@ -5,6 +5,7 @@ import site
 import ./layout { Layout }
 import ./account_screen
 import ./card_screen
+import ./chart_screen
 import ./field_screen
 import ./ladder_editor
 import ./ladders_screen

@@ -37,6 +37,7 @@ pub view Shell(children: view()) in Layout {
     <header>
       <a class="brand" href="/"><Icon name={icons.plane_takeoff}/>"One Careful Flight Further"</a>
       <nav>
+        <a href="/" aria-current={current("")}><Icon name={icons.chart_area}/>"Chart"</a>
         if @me.may_fly {
           <a href="/field" aria-current={current("field")}><Icon name={icons.wind}/>"Field"</a>
         }

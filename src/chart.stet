@@ -1,0 +1,95 @@
+// The chart of what has been proven and what's back in doubt. Anyone who joins can see it, so it
+// has no people's names, and nothing that was written about a flight or a change.
+import server/backend { User }
+import ../share/ladders { Amount, Axis, Ladder, Point }
+import ./evidence { Evidence, Flight }
+import ./records { Entry }
+import ./state { State }
+
+pub type Standing = start | proven | in_doubt | unproven
+
+pub data Rung { amount: Amount, standing: Standing }
+
+// `best` is the most that any flight which counts has reached.
+pub data LadderChart { axis: Axis, best: Amount?, rungs: List<Rung> }
+
+// One height and distance. `proven` is the fastest that they've been flown together by a flight
+// that counts, and `in_doubt` is a faster speed whose proof has been withdrawn.
+pub data Cell { distance: Amount, proven: Amount?, in_doubt: Amount? }
+
+pub data Level { height: Amount, cells: List<Cell> }
+
+// A part whose change withdrew clean flights, and how many of those haven't been made good.
+pub data Doubt { part: Text, flights: Int }
+
+pub data Chart {
+  ladders: List<LadderChart>,
+  levels: List<Level>,
+  doubts: List<Doubt>,
+  troubles: List<Flight>,
+  next: Flight?,
+}
+
+// Gives none until the ladders are set.
+export query get(_user: User, db: State) -> Chart? {
+  if db.ladders.start() is none { return none }
+  known = db.evidence()
+  lost =
+    db.log.all().values().filter(entry => entry.is_clean() and not known.proves(entry.card.point))
+  (proven, doubted) = (known.clean.map(flight => flight.point), lost.map(entry => entry.card.point))
+  Chart {
+    ladders: Axis.all.map(axis => ladder_chart(axis, db.ladders.along(axis), proven, doubted)),
+    levels: db.ladders.height.steps.map(level => Level {
+      height: level.amount,
+      cells: db.ladders.distance.steps.map(
+        step => cell(level.amount, step.amount, proven, doubted)
+      ),
+    }),
+    doubts: doubts(db, lost),
+    troubles: known.troubles,
+    next: db.open_card.map(card => Flight { number: card.number, point: card.point }),
+  }
+}
+
+fn ladder_chart(axis: Axis, ladder: Ladder, proven: [Point], doubted: [Point]) -> LadderChart {
+  var rungs = List<Rung>()
+  for i, step in ladder.steps {
+    is_proven = proven.any(point => point.along(axis) >= step.amount)
+    was_proven = doubted.any(point => point.along(axis) >= step.amount)
+    rungs.push(Rung { amount: step.amount, standing: standing(i == 0, is_proven, was_proven) })
+  }
+
+  LadderChart { axis, best: proven.map(point => point.along(axis)).max(), rungs }
+}
+
+table standing(is_start: Bool, is_proven: Bool, was_proven: Bool) -> Standing {
+  _    | true | _    => :proven
+  true | _    | _    => :start
+  _    | _    | true => :in_doubt
+  _    | _    | _    => :unproven
+}
+
+fn cell(height: Amount, distance: Amount, proven: [Point], doubted: [Point]) -> Cell {
+  best = fastest(proven, height, distance)
+  lost = fastest(doubted, height, distance)
+  is_made_good = best is some(kept) and lost is some(speed) and speed <= kept
+  Cell { distance, proven: best, in_doubt: if is_made_good { none } else { lost } }
+}
+
+fn fastest(flights: [Point], height: Amount, distance: Amount) -> Amount? {
+  flights
+    .filter(point => point.covers(Point { speed: 0, height, distance }))
+    .map(point => point.speed)
+    .max()
+}
+
+fn doubts(db: State, lost: [Entry]) -> List<Doubt> {
+  var counts = Map<Text, Int>()
+  for entry in lost {
+    if entry.withdrawn_by is some(number) and db.changes.get(number) is some(change) {
+      counts.get_or_insert(change.part, 0) += 1
+    }
+  }
+
+  counts.map((part, flights) => Doubt { part: db.part_name(part), flights })
+}
