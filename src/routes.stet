@@ -6,6 +6,7 @@ import ./account_mail
 import ./cards
 import ./changes
 import ./chart
+import ./example_plan
 import ./field
 import ./flight_log
 import ./parts
@@ -27,6 +28,7 @@ pub fn add(edit router: backend.Router) {
   cards.add_routes(edit router)
   changes.add_routes(edit router)
   chart.add_routes(edit router)
+  example_plan.add_routes(edit router)
   field.add_routes(edit router)
   flight_log.add_routes(edit router)
   parts.add_routes(edit router)

@@ -1,8 +1,10 @@
 // The first screen: what has been proven, and what's back in doubt.
 import icons { Icon }
+import router
 import ../../share/ladders { plain }
 import ../../src/account { Me }
 import ../../src/chart { Chart, LadderChart, Standing }
+import ../../src/example_plan
 import ./envelope { Envelope }
 import ./layout { Shell }
 import ./pieces { AxisIcon }
@@ -104,6 +106,19 @@ view NotSetUp(me: Me) {
         <li><a href="/ladders">"Set the ladders"</a>" for speed, height and distance."</li>
         <li><a href="/people">"Choose the crew"</a>", who get the cards and record them."</li>
       </ol>
+      <div class="row">
+        <button
+          on.click={
+            await Server.example_plan.load()
+            router.push("/ladders")
+          }
+        >
+          "Start from an example"
+        </button>
+        <small class="muted">
+          "Its figures are made up, so replace them with your aircraft's."
+        </small>
+      </div>
     </div>
   } else {
     <p class="empty">"The chart begins when the chief engineer has set all three ladders."</p>
