@@ -3,7 +3,7 @@
 pub table Status | label: Str          | tone: Literal {
   open           | "Open"              | "primary"
   clean          | "Clean"             | "success"
-  in_doubt       | "Back in doubt"     | "warning"
+  in_doubt       | "Proof withdrawn"   | "warning"
   troubled       | "Troubled"          | "danger"
   cleared        | "Trouble cleared"   | "quiet"
   repaired       | "Trouble withdrawn" | "quiet"

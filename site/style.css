@@ -2,10 +2,9 @@
 
 @palette { color: #1d5f9e }
 
-:root {
-  --proven: light-dark(#17734a, #5fcf98);
-  --trouble: light-dark(#b42318, #ff8f85);
-}
+body { background: color-mix(in srgb, var(--primary) 4%, var(--background)) }
+.card { background: var(--card) }
+.aircraft { width: 100%; height: auto; border-radius: var(--radius) }
 
 /* Doubt is hatched, so that it can be told from proof without color. */
 .mark-proven { background: color-mix(in srgb, #22b573 42%, var(--card)); color: var(--foreground) }
@@ -23,9 +22,11 @@
   .main-and-side { grid-template-columns: minmax(0, 3fr) minmax(0, 2fr) }
 }
 
-.thirds { display: grid; grid-template-columns: repeat(auto-fill, minmax(min(17rem, 100%), 1fr)); gap: 1rem }
+.thirds { display: grid; grid-template-columns: repeat(auto-fill, minmax(min(20rem, 100%), 1fr)); gap: 1rem }
 .thirds > .card { align-content: start; overflow-wrap: anywhere }
 .part-badges { display: flex; flex-wrap: wrap; gap: 0.3rem }
+.part-badges .badge { height: auto; max-width: 100%; white-space: normal }
+.list > .person > div:first-child { flex: 1 1 16rem }
 .account { color: inherit; text-decoration: none }
 .refusal { max-width: 36rem; margin: 3rem auto; padding-inline: 1rem }
 

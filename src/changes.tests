@@ -74,8 +74,12 @@ test "the engineer sees what a change will withdraw, and the crew see what it di
     _ = club.issue(at(7, 1, 100))
     tab = club.engineer.open_tab("/parts")
     expect tab.texts(css(".part-name"))[..4] == ["Chain", "Elevator", "Frame", "Propeller"]
-    expect tab.texts(css(".at-stake"))[..4]
-      == ["3 results + open card", "1 result", "3 results + open card", "0 results"]
+    expect tab.texts(css(".at-stake"))[..4] == [
+      "At stake: 3 results + open card",
+      "At stake: 1 result",
+      "At stake: 3 results + open card",
+      "At stake: 0 results",
+    ]
     expect tab.texts(css(".part p"))[4..]
       == ["Distance from 100 m", "No step names it", "Height from 1 m"]
 
@@ -89,7 +93,7 @@ test "the engineer sees what a change will withdraw, and the crew see what it di
     crew = club.crew.open_tab("/parts")
     expect crew.texts(css("tbody tr > *"))[..4]
       == ["Spar", "Spliced a crack.", withdrawn, "Chief engineer"]
-    expect crew.texts(css(".at-stake"))[0] == "1 result"
+    expect crew.texts(css(".at-stake"))[0] == "At stake: 1 result"
     expect not crew.is_visible("Log a change to Spar")
     expect club.crew.send(Server.changes.add(club.part_id("Spar"), "Taped.")) fails e
       and e.kind is :forbidden

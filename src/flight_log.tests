@@ -21,7 +21,7 @@ test "the log shows where each card stands, newest first" {
 
     tab = club.crew.open_tab("/log")
     expect tab.texts(css("tbody .badge")) == [
-      "Open", "Withdrawn", "Scrubbed", "Troubled", "Trouble withdrawn", "Back in doubt", "Clean",
+      "Open", "Withdrawn", "Scrubbed", "Troubled", "Trouble withdrawn", "Proof withdrawn", "Clean",
       "Trouble cleared",
     ]
     expect tab.texts(css("tbody tr > *"))[..7]

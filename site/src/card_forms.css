@@ -8,6 +8,6 @@ form { max-width: none }
 
 /* These are pressed with cold fingers. */
 form > button, .outcomes button { width: 100%; min-height: 3rem }
-.outcomes button { min-height: 4rem; border: 0; font-size: 1.15rem; color: var(--background) }
-.is-clean { background: var(--proven) }
-.is-troubled { background: var(--trouble) }
+.outcomes button { min-height: 4rem; border: 0; font-size: 1.15rem; color: #fff }
+.is-clean { background: #17734a }
+.is-troubled { background: #b42318 }

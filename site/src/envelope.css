@@ -8,6 +8,11 @@
 .cell { display: flex; flex-wrap: wrap; align-items: center; place-content: center; gap: 0 0.35rem; min-height: 2.6rem; border-radius: 4px; font-size: clamp(0.72rem, 2vw, 0.95rem) }
 .cell.mark-unproven { background: light-dark(#ffffff80, #ffffff0d) }
 .cell s { padding-inline: 0.25rem; border-radius: 3px }
+
+@media (width >= 64rem) {
+  .cell :is(b, s)::after { content: " m/s"; font-size: 0.75rem; font-weight: 400 }
+}
+
 .has-trouble { box-shadow: inset 0 0 0 2px var(--trouble) }
 .is-next { outline: 2px solid var(--primary-text) }
 .trouble-icon { color: var(--trouble) }
@@ -15,4 +20,4 @@
 
 .legend { gap: 0.4rem 1.1rem; font-size: 0.85rem }
 .legend span { display: flex; align-items: center; gap: 0.4rem }
-.legend i { width: 1.2rem; height: 0.9rem; border-radius: 3px }
+.legend i { width: 1.2rem; height: 0.9rem; border: 1px solid var(--border); border-radius: 3px }

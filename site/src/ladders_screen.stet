@@ -39,12 +39,12 @@ view LaddersScreen() at "/ladders" in Shell {
 
 view Steps(axis: Axis, ladder: Ladder, all_parts: [NamedPart]) {
   if ladder.steps.is_empty() { <p class="empty">"Not set yet."</p> }
-  <ul class="list">
+  <ul class="ladder">
     for i, step in reverse ladder.steps {
       <li>
         <div>
           <strong class="amount">{axis.text(step.amount)}</strong>
-          <small>"{step_name(i)} · wind to {wind_text(step.max_wind)}"</small>
+          <small class="muted">"{step_name(i)} · wind to {wind_text(step.max_wind)}"</small>
         </div>
         if not step.parts.is_empty() {
           <PartBadges names={step.parts.map(id => part_name(all_parts, id))}/>

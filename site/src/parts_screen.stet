@@ -63,7 +63,7 @@ view PartTile(listed: PartUse, may_maintain: Bool) {
     </div>
     <div class="row">
       <small class="at-stake">
-        {listed.at_stake.results.size.with_noun("result", "results")}
+        "At stake: {listed.at_stake.results.size.with_noun("result", "results")}"
         if listed.at_stake.open_card is not none { " + open card" }
       </small>
       if may_maintain {
