@@ -23,15 +23,27 @@ pub data Sheet {
   reason: Text,
 }
 
+// What was written about trouble that the open card will meet again.
+pub data Caution { card: Int, notes: List<Text> }
+
 // The open card, and the last one that was closed.
-pub data Latest { open: Sheet?, previous: Sheet? }
+pub data Latest { open: Sheet?, cautions: List<Caution>, previous: Sheet? }
 
 export query latest(user: User, db: State) -> Latest {
   access.permit(user.role, :read_records)
   Latest {
     open: db.open_card.map(card => sheet(db, user, card)),
+    cautions: cautions(db, user),
     previous: find(db, db.log.size()).map(card => sheet(db, user, card)),
   }
+}
+
+fn cautions(db: State, user: User) -> List<Caution> {
+  card = db.open_card else return []
+  db.evidence().troubles.filter(flight => card.point.covers(flight.point)).map(flight => Caution {
+    card: flight.number,
+    notes: access.notes(db, user, flight.number).map(note => Text(note.text)),
+  })
 }
 
 pub fn find(db: State, number: Int) -> Card? {
@@ -88,7 +100,7 @@ fn reason(db: State, entry: Entry, status: Status) -> Text {
   match (status, entry.ending) {
     (:clean, _) => "This flight counts."
     (:troubled, _) =>
-      "No card goes past this flight until it's flown cleanly, or a part is changed."
+      "No card goes past this flight until it's flown cleanly, or one of its parts is changed."
     (:cleared, _) => "A later clean flight has gone at least as far."
     (_, :part_changed(change)) => change_text(db, change)
     (_, :ladder_changed) => "A ladder was changed."

@@ -36,6 +36,8 @@ test "the crew enter the wind, get a card, and record it" {
     expect tab.value("Wind now, m/s") == "" and tab.value("Pilot") == "Noor"
     tab.type("Wind now, m/s", "1")
     expect tab.texts(css(".offer strong"))[0] == "Fly card 2 again"
+    tab.click("Get the test card")
+    expect tab.texts(css(".alert")) == ["Card 2 had trouble here. It yawed left."]
   })
 }
 
@@ -51,6 +53,9 @@ test "a card that's on screen is withdrawn when its part is changed, and not bef
     expect becomes_true(1s, () => tab.texts(css(".stamp")) == ["Withdrawn"])
     expect tab.is_visible("Card 1 is withdrawn. Don't fly it. Chain was changed: New links.")
     expect not tab.is_visible("Clean")
+    _ = club.issue(at(6, 1, 50))
+    expect becomes_true(1s, () => tab.is_visible("Test card 2"))
+    expect tab.has_text(css(".alert"), "Card 1 is withdrawn.")
   })
 }
 

@@ -82,6 +82,7 @@ pub view ResultForm(number: Int) {
         "Notes"
         <textarea
           name="note"
+          key={number}
           rows="3"
           placeholder="What the pilot felt, and what the crew saw"
         ></textarea>

@@ -23,8 +23,22 @@ view FieldScreen() at "/field" in Shell {
 
   <title>"At the field"</title>
   <h1>"At the field"</h1>
+
+  // This stays beside the next card, for anyone who last saw the old one.
+  if @latest.previous is some(card) and card.status is :withdrawn {
+    <div class="alert danger" role="alert">
+      <Icon name={icons.octagon_x}/>
+      <p><strong>"Card {card.number} is withdrawn. Don't fly it. "</strong>{card.reason}</p>
+    </div>
+  }
   if @latest.open is some(card) {
     <OldWindWarning card={card}/>
+    for caution in @latest.cautions key caution.card {
+      <div class="alert warning">
+        <Icon name={icons.triangle_alert}/>
+        <p><strong>"Card {caution.card} had trouble here. "</strong>{caution.notes.join(" ")}</p>
+      </div>
+    }
     <div class="main-and-side">
       <TestCard card={card}/>
       <ResultForm number={card.number}/>
@@ -37,12 +51,6 @@ view FieldScreen() at "/field" in Shell {
 }
 
 view BetweenFlights(previous: Sheet?) {
-  if previous is some(card) and card.status is :withdrawn {
-    <div class="alert danger" role="alert">
-      <Icon name={icons.octagon_x}/>
-      <p><strong>"Card {card.number} is withdrawn. Don't fly it. "</strong>{card.reason}</p>
-    </div>
-  }
   <div class="halves">
     <NewCardForm last_pilot={previous?.pilot else ""}/>
     if previous is some(card) {
