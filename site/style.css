@@ -2,14 +2,12 @@
 
 @palette { color: #1d5f9e }
 
-body { background: color-mix(in srgb, var(--primary) 4%, var(--background)) }
-.card { background: var(--card) }
 .aircraft { width: 100%; height: auto; border-radius: var(--radius) }
 
 /* Doubt is hatched, so that it can be told from proof without color. */
 .mark-proven { background: color-mix(in srgb, #22b573 42%, var(--card)); color: var(--foreground) }
 .mark-in_doubt {
-  background: repeating-linear-gradient(135deg, light-dark(#fcd98a, #6b4a12) 0 5px, light-dark(#fff0cc, #44310f) 5px 10px);
+  background: repeating-linear-gradient(135deg, #f5a80066 0 5px, #f5a8002e 5px 10px) var(--card);
   color: var(--foreground);
 }
 .mark-start { background: color-mix(in srgb, var(--primary) 22%, var(--card)) }
@@ -24,6 +22,7 @@ body { background: color-mix(in srgb, var(--primary) 4%, var(--background)) }
 
 .thirds { display: grid; grid-template-columns: repeat(auto-fill, minmax(min(20rem, 100%), 1fr)); gap: 1rem }
 .thirds > .card { align-content: start; overflow-wrap: anywhere }
+.alert, hgroup { overflow-wrap: anywhere }
 .part-badges { display: flex; flex-wrap: wrap; gap: 0.3rem }
 .part-badges .badge { height: auto; max-width: 100%; white-space: normal }
 .list > .person > div:first-child { flex: 1 1 16rem }

@@ -111,5 +111,5 @@ fn reason(db: State, entry: Entry, status: Status) -> Text {
 
 fn change_text(db: State, number: Int) -> Text {
   change = db.changes.get(number) else panic("changes are never removed")
-  "{db.part_name(change.part)} was changed: {change.what}"
+  "{db.part_name(change.part)} changed: {change.what}"
 }

@@ -51,7 +51,7 @@ test "a card that's on screen is withdrawn when its part is changed, and not bef
     expect tab.texts(css(".stamp")) == ["Open"]
     _ = club.change("Chain", what: "New links.")
     expect becomes_true(1s, () => tab.texts(css(".stamp")) == ["Withdrawn"])
-    expect tab.is_visible("Card 1 is withdrawn. Don't fly it. Chain was changed: New links.")
+    expect tab.is_visible("Card 1 is withdrawn. Don't fly it. Chain changed: New links.")
     expect not tab.is_visible("Clean")
     _ = club.issue(at(6, 1, 50))
     expect becomes_true(1s, () => tab.is_visible("Test card 2"))

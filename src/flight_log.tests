@@ -27,7 +27,7 @@ test "the log shows where each card stands, newest first" {
     expect tab.texts(css("tbody tr > *"))[..7]
       == ["Card 8", "Open", "7 m/s", "0.5 m", "100 m", "2.5 m/s", "Pia"]
     tab.click("Card 3")
-    expect tab.is_visible("Spar was changed: Replaced.")
+    expect tab.is_visible("Spar changed: Replaced.")
     expect tab.texts(css(".event p")).last() == "Result withdrawn"
     tab.visit("/log/9")
     expect tab.is_visible("There's no card 9.")

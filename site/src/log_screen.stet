@@ -38,11 +38,11 @@ view LogScreen() at "/log" in Shell {
   live statuses = Status.all.map(it => data_table.FilterOption { value: it.name, label: it.label })
   live columns = [
     data_table.column("number", "Card"),
-    data_table.column("status", "Status", options: @statuses),
+    data_table.column("status", "Status", options: @statuses, cell_class: "card-top"),
     data_table.column("speed", "Speed"),
     data_table.column("height", "Height"),
     data_table.column("distance", "Distance"),
-    data_table.column("wind", "Wind"),
+    data_table.column("wind", "Wind", cell_class: "wide-only"),
     data_table.column("pilot", "Pilot", filter: true),
     data_table.column("at", "Issued"),
   ]
