@@ -1,15 +1,26 @@
+import calls { Edit, Seen }
 import server/access_test { Customer }
-import server/scenarios { anonymous }
+import server/scenarios { anonymous, Reply, TestClient }
 import server/two_worlds
+import ../share/ladders { at, Axis, step }
 import ./account { joined, signed_in }
+import ./changes
+import ./club { Club, new_club }
+import ./field
 import ./main { play }
 import ./people { invited }
+import ./test_plan { LadderForm }
+import ./parts
 
 // The whole club works on the same records, so this tests the roles. It finds each export by
 // itself.
 test "each role is refused what isn't theirs" with scenarios {
   set_time_limit(5m)
-  access_test.run(play, set_up_users, [:shared("/*")])
+  access_test.run(play, set_up_users, [
+    :shared("/*"),
+    // This only works before the set-up has added anything, so example_plan.tests tries each role.
+    :untested("/_calls/example_plan/load"),
+  ])
 }
 
 // This plays a scene twice, changing only a secret, and fails if any route then sends an outsider
@@ -24,7 +35,35 @@ test "only an engineer can tell what a member's email address is" with scenarios
       () => admin.post_call(Server.people.invite("Ann", "ann@example.com", :supporter)),
       () => admin.post_call(Server.people.invite("Ann", "amy@example.com", :supporter)),
     )
+    try_to_write(bo)
   })
+}
+
+test "only the crew can tell who flew, or what was written" with scenarios {
+  set_time_limit(5m)
+  two_worlds.run(play, worlds => {
+    (club, supporter) = (new_club(), joined("sam"))
+    _ = worlds.secretly_either(
+      owner: club.crew,
+      outsiders: [supporter, anonymous()],
+      () => have_a_bad_day(club, "Pia", "The pilot froze."),
+      () => have_a_bad_day(club, "Noor", "A wing runner tripped."),
+    )
+    try_to_write(supporter)
+  })
+}
+
+fn have_a_bad_day(club: Club, pilot: Str, story: Str) -> Reply {
+  club.fly_cleanly([at(6, 1, 50)])
+  club.record(club.crew.send(Server.field.issue(at(7, 0.5, 50), 1, pilot)), :troubled, note: story)
+  club.engineer.post_call(Server.changes.add(club.part_id("Spar"), story))
+}
+
+// two_worlds can't make up arguments for these calls, whose refusals might leak too.
+fn try_to_write(outsider: TestClient) {
+  _ = outsider.post_call(Server.field.issue(at(7, 0.5, 50), 1, "Sam"))
+  typed = Edit.of(LadderForm { steps: [] }, LadderForm { steps: [step(6, 3)] })
+  _ = outsider.post_call(Server.test_plan.save(:speed, typed))
 }
 
 // What a role may use comes after `except`, so that a route that's added later is refused too.
@@ -42,6 +81,12 @@ fn set_up_users(name: Str) -> Customer {
   (supporter, signed_out, engineer) = (joined(name), joined("old-{name}"), signed_in("admin"))
   expect signed_out.post("/_calls/sign_out", "").status() == 204
   (crew, _) = invited("crew-{name}", :crew)
+  club = Club { engineer, crew }
+  part: Text = "{name}'s wing"
+  _ = engineer.send(Server.parts.add(part))
+  for axis in Axis.all { club.set_ladder(axis, [step(1, 3, [part]), step(2, 3)]) }
+  club.fly_cleanly([at(2, 1, 1)])
+  _ = club.change(part)
   Customer {
     people: [engineer, copy crew, copy supporter],
     refused: [

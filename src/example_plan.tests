@@ -2,10 +2,14 @@ import test_tabs { css }
 import server/scenarios
 import ./account { joined, signed_in }
 import ./main { play }
+import ./people { invited }
 
 test "the engineer of a new club can load the example, once" with scenarios, test_tabs {
   play(() => {
-    expect joined("sam").send(Server.example_plan.load()) fails e and e.kind is :forbidden
+    for other in [joined("sam"), invited("bo", :crew).0] {
+      expect other.send(Server.example_plan.load()) fails e and e.kind is :forbidden
+    }
+
     engineer = signed_in("admin")
     tab = engineer.open_tab("/")
     tab.click("Start from an example")

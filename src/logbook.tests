@@ -1,0 +1,71 @@
+import server/saved_state
+import ../share/ladders { step, Tenths }
+import ./planner
+import ./roles { Role }
+
+type PartId = frame | chain | spar | rudder
+type Small = Int where 0 <= it < 4
+
+type Happening =
+  | issue(offer: Small, wind: Small)
+  | land_cleanly
+  | have_trouble
+  | scrub
+  | find_trouble(cards_ago: Small)
+  | change(PartId)
+  | edit_ladder(Axis, List<(Small, PartId?)>)
+
+// Each row has the gap above the last step, and the part that it names.
+fn ladder_of(rows: [(Small, PartId?)]) -> Ladder {
+  var steps: List<ladders.Step> = [], amount = 0
+  for (gap, part) in rows[..min(rows.size, ladders.max_steps)] {
+    amount += 1 + gap
+    parts: List<Text> = if part is some(id) { [id.name] } else { [] }
+    steps.push(step(Tenths.units(amount), Tenths.units(gap), parts))
+  }
+
+  Ladder { steps }
+}
+
+fn issue_offer(edit db: State, choice: Small, wind: Wind) {
+  offers = planner.offers(db.ladders, db.evidence(), wind)
+  if db.open_card is not none or offers.is_empty() { return }
+  _ = issue_card(edit db, offers[choice % offers.size].point, wind, records.stamp)
+}
+
+fn apply(edit db: State, happening: Happening) {
+  match happening {
+    :issue(choice, wind) => issue_offer(edit db, choice, Tenths.units(wind))
+    :land_cleanly => close_card(edit db, :clean, records.stamp)
+    :have_trouble => close_card(edit db, :troubled, records.stamp)
+    :scrub => close_card(edit db, :scrubbed, records.stamp)
+    :find_trouble(ago) => report_late_trouble(edit db, db.log.size() - ago, records.stamp)
+    :change(part) => {
+      _ = change_part(edit db, Change { part: part.name, what: "New.", logged: records.stamp })
+    }
+    :edit_ladder(axis, rows) => set_ladder(edit db, axis, ladder_of(rows), records.stamp)
+  }
+}
+
+fn apply_and_check(edit db: State, happening: Happening) {
+  before = copy db
+  apply(edit db, happening)
+  var tx = saved_state.fake_tx("ann", Moment.epoch(), Role.engineer.rank())
+  saved_state.run_rules(before, db, edit tx)
+  expect tx.broken_rule is none
+}
+
+// Each happening follows a clean flight and a new card, since most do little without those.
+test "through any season, every offer can be issued and no rule is broken" (
+  season: List<(Small, Small, Happening)>,
+) {
+  var db = State {}
+  db.ladders.speed = ladder_of([(3, :frame), (2, none), (1, :chain)])
+  db.ladders.height = ladder_of([(3, none), (1, :spar), (0, none)])
+  db.ladders.distance = ladder_of([(3, none), (3, :rudder), (2, :chain)])
+  for (choice, wind, happening) in season {
+    for next in [Happening.issue(choice, 0), :land_cleanly, :issue(choice, wind), happening] {
+      apply_and_check(edit db, next)
+    }
+  }
+}
