@@ -28,7 +28,7 @@ Changes:
 ## Other rules
 - A ladder's first step is its starting level, which needs no proof. Each step is higher than the one before, and a ladder has at most 16.
 - An open card also depends on the parts of the flight that it builds on. Once it has been flown, its result stands by itself.
-- Trouble can be reported on any card at any time, even one that was withdrawn or recorded as clean. That flight then stops counting, and an open card that builds on it is withdrawn.
+- Trouble can be reported on any card at any time, even one that was withdrawn or recorded as clean. That flight then stops counting, and an open card that builds on it or goes past it is withdrawn. Only a flight that's recorded after the report can clear it.
 - A card that won't be flown is scrubbed. Cards don't expire, but after 30 minutes the page says to read the wind again.
 - Changing a ladder withdraws the open card. Results keep the speed, height and distance that were flown, and prove whichever steps now lie within those.
 - A part that's newly named on a step applies to earlier results too, and withdraws those from before its last change. Taking a part off a step doesn't free earlier results from it.

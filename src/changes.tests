@@ -47,6 +47,18 @@ test "a part that's named later applies to earlier flights, and stays with them"
   })
 }
 
+test "withdrawing the flight that cleared some trouble doesn't bring the trouble back" {
+  play(() => {
+    club = new_club()
+    club.record(club.issue(at(7, 0.5, 50)), :troubled)
+    club.set_ladder(:speed, [step(6, 4), step(7.5, 4, ["Saddle"])])
+    club.fly_cleanly([at(7.5, 0.5, 50), at(6, 0.5, 100)])
+    club.set_ladder(:speed, [step(6, 4), step(7, 4)])
+    _ = club.issue(at(7, 0.5, 100))
+    expect club.change("Saddle") == Withdrawal { results: [2] }
+  })
+}
+
 test "a flight never counts if its part is changed just as it's recorded" {
   play(() => {
     club = new_club()

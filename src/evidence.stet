@@ -17,16 +17,20 @@ pub fn Evidence.new(log: [Entry]) -> Evidence {
   }
 
   clean = log.filter(entry => entry.counts()).map(flight_of)
-  troubles = log
-    .filter(entry => entry.is_troubled() and entry.stands())
-    .map(flight_of)
-    .filter(
-      trouble => not clean.any(
-        later => later.number > trouble.number and later.point.covers(trouble.point)
-      )
-    )
+  troubles =
+    log.filter(entry => entry.is_troubled() and entry.stands() and not is_cleared(log, entry))
+  Evidence { clean, troubles: troubles.map(flight_of) }
+}
 
-  Evidence { clean, troubles }
+// Only a flight that's made once the trouble is known can clear it. It then stays cleared even if
+// that flight is withdrawn, so that a change never strands a card which didn't depend on the part.
+fn is_cleared(log: [Entry], trouble: Entry) -> Bool {
+  known_since = trouble.late_trouble?.last_card else trouble.card.number
+  log.any(
+    later => later.card.number > known_since
+      and later.is_clean()
+      and later.card.point.covers(trouble.card.point)
+  )
 }
 
 pub fn Evidence.proves(self, point: Point) -> Bool {

@@ -27,7 +27,7 @@ test "only a clean flight that still counts is built on" {
   expect basis(log, at(8, 0.5, 50)) == 1
   match each(0..3) {
     0 => log[0].withdrawn_by = 1
-    1 => log[0].late_trouble = records.stamp
+    1 => log[0].late_trouble = records.LateTrouble { reported: records.stamp, last_card: 1 }
     else => log[0].ending = :scrubbed
   }
 

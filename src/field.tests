@@ -44,6 +44,17 @@ test "trouble that's found later stops a flight counting, and withdraws a card t
   })
 }
 
+test "flights from before trouble was found don't clear it" {
+  play(() => {
+    club = new_club()
+    club.fly_cleanly([at(7, 0.5, 50), at(7, 1, 50)])
+    _ = club.issue(at(7, 2, 50))
+    club.record(1, :troubled)
+    expect club.issue(at(7, 2, 50)) fails e and e.message.contains("trouble on card 1")
+    club.fly_cleanly([at(7, 0.5, 50), at(7, 2, 50)])
+  })
+}
+
 test "if two people record a card at once and disagree, trouble wins" {
   play(() => {
     club = new_club()

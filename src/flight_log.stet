@@ -43,7 +43,7 @@ export query story(user: User, db: State, number: Int) -> Story {
 
 fn later_events(db: State, entry: Entry) -> List<Event> {
   var events: List<Event> = [event(db, ending_text(entry.ending), entry.ended)]
-  if entry.late_trouble is some(reported) { events.push(event(db, "Trouble reported", reported)) }
+  if entry.late_trouble is some(late) { events.push(event(db, "Trouble reported", late.reported)) }
   if entry.withdrawn_by is some(number) and db.changes.get(number) is some(change) {
     events.push(event(db, "Result withdrawn", change.logged))
   }

@@ -2,7 +2,7 @@
 import calls
 import server/backend { Tx }
 import ../share/ladders { Axis, Ladder, Point, Wind }
-import ./records { Card, Change, Ending, Entry, Stamp, StepUp }
+import ./records { Card, Change, Ending, Entry, LateTrouble, Stamp, StepUp }
 import ./state { State }
 
 pub fn stamp(tx: Tx) -> Stamp { Stamp { user_id: tx.user_id, at: tx.now } }
@@ -49,7 +49,7 @@ pub fn close_card(edit db: State, ending: Ending, ended: Stamp) {
 pub fn report_late_trouble(edit db: State, number: Int, reported: Stamp) {
   var entry = db.log.get(number) else return
   if entry.is_troubled() { return }
-  entry.late_trouble = reported
+  entry.late_trouble = LateTrouble { reported, last_card: db.log.size() }
   db.log.put(number, entry)
 
   card = db.open_card else return

@@ -55,12 +55,16 @@ pub type Ending =
   | ladder_changed
   | trouble_reported(card: Int)
 
+// Trouble that was reported after a card had been closed, when `last_card` was the newest in the
+// log.
+pub data LateTrouble { reported: Stamp, last_card: Int }
+
 // A card that's no longer open.
 pub data Entry {
   card: Card,
   ending: Ending,
   ended: Stamp,
-  late_trouble: Stamp? = none,   // a report that came after the ending
+  late_trouble: LateTrouble? = none,
   added_parts: List<Text> = [],  // those named on its steps since it was issued
   withdrawn_by: Int? = none,     // the change that withdrew its result
 }
