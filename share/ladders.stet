@@ -158,6 +158,7 @@ pub fn Ladders.is_within_a_step(self, from: Point, to: Point) -> Bool {
   }
 
   claim result == (one_new_thing and no_jump)
+  claim never panics
 
   raised = Axis.all.count(axis => to.along(axis) > from.along(axis))
   raised <= 1 and Axis.all.all(axis => {

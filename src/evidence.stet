@@ -62,6 +62,16 @@ pub fn Evidence.clear(self, ladders: Ladders, point: Point, wind: Wind) -> Clear
       and wind <= limit
       and (every flight in @troubles { not goes_past(ladders, flight.point, point) })
       and (is_near_start or any flight in @clean { ladders.is_within_a_step(flight.point, point) }))
+  claim if succeeds {
+    ladders.max_wind(point) == result.max_wind
+      and ladders.is_within_a_step(result.from, point)
+      and match result.builds_on {
+        some(number) => any flight in @clean {
+          flight.number == number and flight.point == result.from
+        }
+        none => ladders.start() == result.from
+      }
+  }
 
   max_wind = ladders.max_wind(point) else fail Refusal.off_the_ladders
   if wind > max_wind { fail Refusal.too_windy(max_wind) }

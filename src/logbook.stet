@@ -4,11 +4,14 @@ import server/backend { Tx }
 import ../share/ladders { Axis, Ladder, Point, Wind }
 import ./records { Card, Change, Ending, Entry, LateTrouble, Stamp, StepUp }
 import ./state { State }
+import ./withdrawing
 
 pub fn stamp(tx: Tx) -> Stamp { Stamp { user_id: tx.user_id, at: tx.now } }
 
 // Returns the new card's number.
 pub fn issue_card(edit db: State, point: Point, wind: Wind, issued: Stamp) -> Int {
+  claim if (old db).is_valid() { db.is_valid() }
+
   if db.open_card is some(open) {
     fail calls.invalid("Card {open.number} is already open. Record it or scrub it first.")
   }
@@ -66,12 +69,7 @@ pub fn change_part(edit db: State, change: Change) -> Int {
     close_card(edit db, :part_changed(number), change.logged)
   }
 
-  for key in db.log.all().keys() {
-    _ = db.log.update(key, entry => {
-      if entry.stands() and entry.depends_on(change.part) { entry.withdrawn_by = number }
-    })
-  }
-
+  withdrawing.withdraw_results(edit db.log, change.part, number)
   number
 }
 
@@ -81,27 +79,9 @@ pub fn open_card_depends_on(db: State, part: Str) -> Bool {
   card.builds_on is some(number) and db.log.get(number) is some(basis) and basis.depends_on(part)
 }
 
-// A part that's newly named was always needed, so it applies to the flights already in the log.
+// The open card was worked out from the old ladder, so it goes.
 pub fn set_ladder(edit db: State, axis: Axis, ladder: Ladder, changed: Stamp) {
   close_card(edit db, :ladder_changed, changed)
   db.ladders.set(axis, ladder)
-  for key in db.log.all().keys() {
-    var entry = db.log.get(key) else continue
-    new_parts = db.ladders.parts_for(entry.card.point).filter(part => not entry.depends_on(part))
-    if new_parts.is_empty() { continue }
-    entry.added_parts.extend(new_parts)
-    if entry.stands() {
-      entry.withdrawn_by = first_change_since(db, entry.card, new_parts)
-    }
-
-    db.log.put(key, entry)
-  }
-}
-
-fn first_change_since(db: State, card: Card, parts: [Text]) -> Int? {
-  for number in card.changes_before + 1..=db.changes.size() {
-    if db.changes.get(number) is some(change) and parts.has(change.part) { return number }
-  }
-
-  none
+  withdrawing.apply_new_parts(edit db.log, db.ladders, db.changes)
 }

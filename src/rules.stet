@@ -1,6 +1,6 @@
 // The tests that `State.rules` makes of every change. They're written apart from the code that
 // makes the changes, so that one slip can't be in both.
-import ../share/ladders { Point }
+import ../share/ladders { Amount, Ladder, Point }
 import ./records { Card, Ending, Entry }
 import ./state { State }
 
@@ -20,7 +20,13 @@ pub fn open_card_fits_its_steps(db: State) -> Bool {
   card = db.open_card else return true
   db.ladders.max_wind(card.point) == card.max_wind
     and card.wind <= card.max_wind
-    and card.parts == db.ladders.parts_for(card.point)
+    and lists_parts(card, db.ladders.speed, card.point.speed)
+    and lists_parts(card, db.ladders.height, card.point.height)
+    and lists_parts(card, db.ladders.distance, card.point.distance)
+}
+
+fn lists_parts(card: Card, ladder: Ladder, flown: Amount) -> Bool {
+  ladder.steps.all(step => step.amount > flown or step.parts.all(part => card.parts.has(part)))
 }
 
 pub fn open_card_is_clear_of_trouble(db: State) -> Bool {
@@ -44,7 +50,7 @@ pub fn cards_are_kept(before: State, after: State) -> Bool {
   })
 }
 
-fn only_adds_to(earlier: Entry, entry: Entry) -> Bool {
+pub fn only_adds_to(earlier: Entry, entry: Entry) -> Bool {
   claim if result and entry.counts() { earlier.counts() }
 
   entry.card == earlier.card
@@ -83,7 +89,7 @@ pub fn withdrawals_have_a_cause(before: State, after: State) -> Bool {
     entry = later else return true
     number = entry.withdrawn_by else return true
     earlier?.withdrawn_by == number
-      or (number > entry.card.changes_before
+      or ((not before.changes.has(number) or number > entry.card.changes_before)
         and after.changes.get(number) is some(change)
         and entry.depends_on(change.part))
   })

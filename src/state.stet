@@ -28,7 +28,15 @@ pub type State {
 
 pub State is store.Tables
 
-pub fn State.evidence(self) -> Evidence { Evidence(@log.all().values()) }
+pub fn State.evidence(self) -> Evidence {
+  claim if @is_filed() {
+    every flight in result.clean {
+      @log.row(flight.number) is some(entry) and entry.counts() and entry.card.point == flight.point
+    }
+  }
+
+  Evidence(@log.all().values())
+}
 
 pub fn State.part_name(self, id: Str) -> Text {
   @parts.get(id)?.name else panic("a part that anything names can't be removed")
@@ -102,19 +110,37 @@ pub State is saved_state.Stored {
 
     is_clear = rules.open_card_is_clear_of_trouble(after)
     tx.guard_rule("no card goes past trouble that hasn't been cleared", is_clear)
+
+    // No mutation is ever stopped by the invariants, since none tries to break them.
+    if not tx.skips_proof {
+      proved require if before.is_valid() { after.is_valid() }
+    }
   }
 
   // These are also tested on all the saved rows when a new release starts.
   fn invariants(before: State, after: State, edit checks: saved_state.Checks) {
-    is_filed = after.log.all_changes(
+    are_filed = after.log.all_changes(
       before.log,
       (number, _, entry) => entry is none or entry?.card.number == number,
     )
-    checks.guard_rule("a card is filed under its number", is_filed)
+    checks.guard_rule("a card is filed under its number", are_filed)
     checks.guard_rule("a card goes one step at most", rules.open_card_is_one_step(after))
     checks.guard_rule(
       "a card has its steps' wind limit and parts",
       rules.open_card_fits_its_steps(after),
     )
+    proved require if before.is_valid() and checks.have_passed() { after.is_valid() }
   }
 }
+
+pub spec fn State.is_valid(self) -> Bool {
+  @is_filed() and rules.open_card_is_one_step(self) and rules.open_card_fits_its_steps(self)
+}
+
+pub spec fn State.is_filed(self) -> Bool {
+  every number: Int {
+    if @log.row(number) is some(entry) { entry.card.number == number }
+  }
+}
+
+pub proof fn new_state_is_valid() { claim State {}.is_valid() }

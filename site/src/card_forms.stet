@@ -17,6 +17,7 @@ pub view NewCardForm(last_pilot: Str) {
     on.submit={
       reading = @wind else fail calls.invalid("Enter a wind from 0 to 40 m/s.")
       point = @chosen else fail calls.invalid("There's no flight to issue a card for.")
+      // allow(unchecked-edit): this adds a card, and the last pilot is only a suggestion.
       _ = await Server.field.issue(point, reading, form)
     }
   >

@@ -45,6 +45,7 @@ view TroubleForm(number: Int) {
       return false
     }
 
+    // allow(unchecked-edit): the number comes from the address, so no refresh can change it.
     await Server.field.record(Seen.of(number), :troubled, note)
     true
   }

@@ -1,0 +1,90 @@
+// The two edits that go through the whole log. Their claims are what the rules' proofs rest on.
+import server/store
+import ../share/ladders { Ladders }
+import ./records { Card, Change, Entry }
+import ./rules
+
+pub type Entries = store.Table<Int, Entry>
+pub type Changes = store.Table<Int, Change>
+
+pub fn withdraw_results(edit log: Entries, part: Str, change: Int) {
+  claim log.has_same_origin(old log)
+  claim every number: Int {
+    log.row(number) == after_change((old log).row(number), part, change)
+  }
+
+  keys = log.all().keys()
+  for done, key in keys {
+    invariant log.has_same_origin(old log)
+    invariant every number: Int {
+      was = (old log).row(number)
+      log.row(number)
+        == if keys[..done].has(number) { after_change(was, part, change) } else { was }
+    }
+
+    var entry = log.get(key) else continue
+    if not (entry.stands() and entry.depends_on(part)) { continue }
+    entry.withdrawn_by = change
+    log.put(key, entry)
+  }
+}
+
+spec fn after_change(row: Entry?, part: Str, change: Int) -> Entry? {
+  entry = try row
+  if entry.stands() and entry.depends_on(part) {
+    Entry { ..entry, withdrawn_by: change }
+  } else {
+    entry
+  }
+}
+
+// A part that's newly named was always needed, so it applies to the flights already in the log.
+pub fn apply_new_parts(edit log: Entries, ladders: Ladders, changes: Changes) {
+  claim log.has_same_origin(old log)
+  claim every number: Int { follows((old log).row(number), log.row(number), changes) }
+
+  for key in log.all().keys() {
+    invariant log.has_same_origin(old log)
+    invariant every number: Int { follows((old log).row(number), log.row(number), changes) }
+
+    entry = log.get(key) else continue
+    new_parts = ladders.parts_for(entry.card.point).filter(part => not entry.depends_on(part))
+    if not new_parts.is_empty() { log.put(key, with_parts(entry, new_parts, changes)) }
+  }
+}
+
+// Whether a row has only gained parts, and perhaps been withdrawn by a change to one of them.
+spec fn follows(old_row: Entry?, new_row: Entry?, changes: Changes) -> Bool {
+  earlier = old_row else return new_row is none
+  entry = new_row else return false
+  rules.only_adds_to(earlier, entry)
+    and (entry.withdrawn_by == earlier.withdrawn_by
+      or (entry.withdrawn_by is some(number)
+        and number > entry.card.changes_before
+        and changes.row(number) is some(change)
+        and entry.depends_on(change.part)))
+}
+
+fn with_parts(entry: Entry, parts: [Text], changes: Changes) -> Entry {
+  claim follows(entry, result, changes)
+
+  var updated = copy entry
+  updated.added_parts.extend(parts)
+  if entry.stands() {
+    updated.withdrawn_by = first_change_since(entry.card, parts, changes)
+  }
+
+  updated
+}
+
+fn first_change_since(card: Card, parts: [Text], changes: Changes) -> Int? {
+  claim if result is some(found) {
+    found > card.changes_before and changes.row(found) is some(logged) and parts.has(logged.part)
+  }
+
+  for number in card.changes_before + 1..=changes.size() {
+    if changes.get(number) is some(change) and parts.has(change.part) { return number }
+  }
+
+  none
+}
