@@ -93,6 +93,11 @@ pub fn Ladders.set(edit self, axis: Axis, take ladder: Ladder) {
 
 // The starting level, or none until all three ladders are set.
 pub fn Ladders.start(self) -> Point? {
+  claim match result {
+    some(start) => every axis: Axis { @along(axis).steps.first()?.amount == start.along(axis) }
+    none => any axis: Axis { @along(axis).steps.is_empty() }
+  }
+
   Point {
     speed: try @speed.steps.first()?.amount,
     height: try @height.steps.first()?.amount,
@@ -107,6 +112,8 @@ pub fn Ladders.max_wind(self, point: Point) -> Wind? {
       any step in @along(axis).steps { step.amount == point.along(axis) and limit <= step.max_wind }
     }
   }
+
+  claim (result is none) == any axis: Axis { not @along(axis).has(point.along(axis)) }
 
   speed = try @speed.step_at(point.speed)
   height = try @height.step_at(point.height)

@@ -28,7 +28,7 @@ test "each role is refused what isn't theirs" with scenarios {
 test "only an engineer can tell what a member's email address is" with scenarios {
   set_time_limit(5m)
   two_worlds.run(play, worlds => {
-    (admin, (bo, _)) = (signed_in("admin"), invited("bo", :crew))
+    Club { engineer: admin, crew: bo } = new_club()
     _ = worlds.secretly_either(
       owner: admin,
       outsiders: [bo, anonymous()],
@@ -86,6 +86,7 @@ fn set_up_users(name: Str) -> Customer {
   _ = engineer.send(Server.parts.add(part))
   for axis in Axis.all { club.set_ladder(axis, [step(1, 3, [part]), step(2, 3)]) }
   club.fly_cleanly([at(2, 1, 1)])
+  club.record(club.issue(at(2, 2, 1)), :scrubbed)
   _ = club.change(part)
   Customer {
     people: [engineer, copy crew, copy supporter],

@@ -70,6 +70,19 @@ table standing(is_start: Bool, is_proven: Bool, was_proven: Bool) -> Standing {
 }
 
 fn cell(height: Amount, distance: Amount, proven: [Point], doubted: [Point]) -> Cell {
+  // The chart never joins one flight's speed to another's height or distance.
+  claim if result.proven is some(shown) {
+    any point in proven {
+      point.speed == shown and point.height >= height and point.distance >= distance
+    }
+  }
+
+  claim every point in proven {
+    if point.height >= height and point.distance >= distance {
+      result.proven is some(shown) and shown >= point.speed
+    }
+  }
+
   best = fastest(proven, height, distance)
   lost = fastest(doubted, height, distance)
   is_made_good = best is some(kept) and lost is some(speed) and speed <= kept

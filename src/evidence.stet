@@ -16,6 +16,10 @@ pub fn Evidence.new(log: [Entry]) -> Evidence {
     any entry in log { entry.counts() and flight_of(entry) == flight }
   }
 
+  claim every entry in log {
+    if entry.counts() { result.clean.has(flight_of(entry)) }
+  }
+
   clean = log.filter(entry => entry.counts()).map(flight_of)
   troubles =
     log.filter(entry => entry.is_troubled() and entry.stands() and not is_cleared(log, entry))

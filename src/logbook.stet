@@ -11,6 +11,12 @@ pub fn stamp(tx: Tx) -> Stamp { Stamp { user_id: tx.user_id, at: tx.now } }
 // Returns the new card's number.
 pub fn issue_card(edit db: State, point: Point, wind: Wind, issued: Stamp) -> Int {
   claim if (old db).is_valid() { db.is_valid() }
+  claim if succeeds {
+    db.open_card is some(card)
+      and card.point == point
+      and card.wind == wind
+      and card.parts == db.ladders.parts_for(point)
+  }
 
   if db.open_card is some(open) {
     fail calls.invalid("Card {open.number} is already open. Record it or scrub it first.")
