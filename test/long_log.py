@@ -1,0 +1,63 @@
+#!/usr/bin/env python3
+"""Flies many years' worth of cards through the built server, and checks the log after a restart."""
+import contextlib
+import http.cookiejar
+import json
+import os
+import subprocess
+import tempfile
+import time
+import urllib.request
+import uuid
+
+CARDS = 1000
+EMAIL, PASSWORD = "engineer@example.com", "a-long-test-password"
+cookies = urllib.request.HTTPCookieProcessor(http.cookiejar.CookieJar())
+browser = urllib.request.build_opener(cookies, urllib.request.ProxyHandler({}))
+site = os.environ["URL"].rstrip("/")
+
+
+def call(export, **arguments):
+    headers = {"content-type": "application/json", "origin": site, "idempotency-key": uuid.uuid4().hex}
+    request = urllib.request.Request(f"{site}/_calls/{export}", json.dumps(arguments).encode(), headers)
+    with browser.open(request, timeout=30) as reply:
+        return json.loads(reply.read() or "null")
+
+
+@contextlib.contextmanager
+def serving(data):
+    settings = {"DATA": data, "ADMIN_EMAIL": EMAIL, "ADMIN_PASSWORD": PASSWORD}
+    server = subprocess.Popen([os.environ["PROGRAM"]], env=os.environ | settings, stderr=subprocess.DEVNULL)
+    try:
+        for _ in range(300):
+            with contextlib.suppress(OSError):
+                browser.open(f"{site}/healthz", timeout=5).close()
+                break
+            time.sleep(0.1)
+        call("account/sign_in", email=EMAIL, password=PASSWORD)
+        yield
+    finally:
+        server.kill()
+        server.wait()
+
+
+def fly(number):
+    offers = call("field/offers", wind=1)
+    point = offers[number % len(offers)]["point"]
+    assert call("field/issue", point=point, wind=1, pilot="Pia") == number
+    call("field/record", card=number, outcome="clean" if number % 7 else "troubled", note="Flown.")
+
+
+with tempfile.TemporaryDirectory() as folder:
+    with serving(f"{folder}/data"):
+        call("example_plan/load")
+        parts = {part["name"]: part["id"] for part in call("parts/list")}
+        for number in range(1, CARDS + 1):
+            fly(number)
+
+    with serving(f"{folder}/data"):
+        assert len(call("flight_log/list")) == CARDS
+        assert [ladder["best"] for ladder in call("chart/get")["ladders"]] == [8, 3, 800]
+        withdrawn = call("changes/add", part=parts["Main spar"], what="Rebuilt.")
+        assert withdrawn["results"] == list(range(1, CARDS + 1))
+        assert call("chart/get")["doubts"] == [{"part": "Main spar", "flights": CARDS - CARDS // 7}]
