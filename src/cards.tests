@@ -131,3 +131,14 @@ test "there's no card to get before the ladders are set" {
     expect signed_in("admin").open_tab("/field").has_text(css(".empty"), "set all three ladders")
   })
 }
+
+test "a repeat shows nothing as new, and no warning of trouble elsewhere" {
+  play(() => {
+    club = new_club()
+    club.fly_cleanly([at(7, 0.5, 50)])
+    club.record(club.issue(at(6, 1, 50)), :troubled)
+    _ = club.issue(at(7, 0.5, 50))
+    tab = club.crew.open_tab("/field")
+    expect tab.is_visible("Test card 3") and tab.count(css(".is-new, .alert")) == 0
+  })
+}

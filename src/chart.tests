@@ -61,6 +61,9 @@ test "a troubled flight and an open card are marked, and prove nothing" {
     expect tab.texts(css(".ground span:not(.tick)")) == ["50 m", "100 m", "200 m", "400 m"]
     expect cells(tab, 2)[..2] == ["1 m up, 50 m: not proven, trouble", "1 m up, 100 m: not proven"]
     expect cells(tab, 3)[1] == "0.5 m up, 100 m: not proven, next flight"
+    expect tab.texts(css(".cell.mark-start")) == ["Start"]
+    expect tab.count(css(".has-trouble .trouble-icon")) == 1
+      and tab.count(css(".is-next .next-icon")) == 1
     expect tab.texts(css(".outlook p"))
       == ["Card 2: 6 m/s, 0.5 m up, 100 m", "Nothing is in doubt.", "Card 1: 6 m/s, 1 m up, 50 m"]
 

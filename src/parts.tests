@@ -51,3 +51,16 @@ test "a renamed part keeps its results, and only an unused one can be removed" w
     expect club.change("Belt").results == [1]
   })
 }
+
+test "a part shows its lowest step on each ladder, and the newest change is first" with test_tabs {
+  play(() => {
+    club = new_club()
+    club.set_ladder(:speed, [step(6, 4), step(7, 4, ["Spar"]), step(8, 4, ["Spar"])])
+    _ = club.change("Chain")
+    scenarios.wait(1m)
+    _ = club.change("Spar")
+    tab = club.crew.open_tab("/parts")
+    expect tab.texts(css(".part p")).last() == "Speed from 7 m/s · Height from 1 m"
+    expect tab.texts(css("tbody tr > :first-child")) == ["Spar", "Chain"]
+  })
+}

@@ -56,3 +56,15 @@ test "the crew can't edit a ladder, and nor can a screen that's out of date" wit
       and e.code == "changed_elsewhere"
   })
 }
+
+test "the engineer removes one step and puts another between two" with test_tabs {
+  play(() => {
+    tab = new_club().engineer.open_tab("/ladders/distance")
+    tab.click("Remove step 2")
+    tab.click("Add a step after start")
+    tab.type("Distance of step 1", "75")
+    tab.click("Save ladder")
+    expect tab.texts(css(".distance .amount")) == ["400 m", "100 m", "75 m", "50 m"]
+    expect tab.texts(css(".distance li:nth-child(2) .badge")) == ["Rudder"]
+  })
+}
