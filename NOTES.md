@@ -27,6 +27,10 @@ Changes:
 
 ## Other rules
 - A ladder's first step is its starting level, which needs no proof. Each step is higher than the one before, and a ladder has at most 16.
+- The crew choose among a few offers: a troubled flight again, then a step on each ladder (the one furthest behind first), then a flight with nothing new. An offer goes lower on the other ladders if the wind needs that.
+- A step is proven if a flight that counts reached it, and back in doubt if only a clean flight that's been withdrawn did.
+- Speeds and winds are in m/s, and heights and distances in meters, all to one decimal place.
+- A club with no parts or ladders can load an example, whose figures are made up.
 - An open card also depends on the parts of the flight that it builds on. Once it has been flown, its result stands by itself.
 - Trouble can be reported on any card at any time, even one that was withdrawn or recorded as clean. That flight then stops counting, and an open card that builds on it or goes past it is withdrawn. Only a flight that's recorded after the report can clear it.
 - A card that won't be flown is scrubbed. Cards don't expire, but after 30 minutes the page says to read the wind again.

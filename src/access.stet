@@ -1,4 +1,5 @@
-// Who may see and do what. Every export asks here first, and doesn't test the caller itself.
+// Who may see and do what. Any account may see the chart, and the other records are only
+// reached through `permit`.
 import calls
 import server/backend { User }
 import server/private_rows { Private }
