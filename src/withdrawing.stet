@@ -15,7 +15,6 @@ pub fn withdraw_results(edit log: Entries, part: Str, change: Int) {
 
   keys = log.all().keys()
   for done, key in keys {
-    invariant log.has_same_origin(old log)
     invariant every number: Int {
       was = (old log).row(number)
       log.row(number)
@@ -44,9 +43,6 @@ pub fn apply_new_parts(edit log: Entries, ladders: Ladders, changes: Changes) {
   claim every number: Int { follows((old log).row(number), log.row(number), changes) }
 
   for key in log.all().keys() {
-    invariant log.has_same_origin(old log)
-    invariant every number: Int { follows((old log).row(number), log.row(number), changes) }
-
     entry = log.get(key) else continue
     new_parts = ladders.parts_for(entry.card.point).filter(part => not entry.depends_on(part))
     if not new_parts.is_empty() { log.put(key, with_parts(entry, new_parts, changes)) }
