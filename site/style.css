@@ -20,13 +20,20 @@
   .main-and-side { grid-template-columns: minmax(0, 3fr) minmax(0, 2fr) }
 }
 
-.thirds { display: grid; grid-template-columns: repeat(auto-fill, minmax(min(20rem, 100%), 1fr)); gap: 1rem }
+/* The top bar drops its longest words when it's short of room. */
+@media (width < 70rem) { .account-name { display: none } }
+@media (40rem <= width < 60rem) { .brand > span { display: none } }
+
+.thirds { display: grid; grid-template-columns: minmax(0, 1fr); gap: 1rem }
+@media (width >= 64rem) { .thirds { grid-template-columns: repeat(3, minmax(0, 1fr)) } }
+
 .thirds > .card { align-content: start; overflow-wrap: anywhere }
 .alert, hgroup { overflow-wrap: anywhere }
 .part-badges { display: flex; flex-wrap: wrap; gap: 0.3rem }
 .part-badges .badge { height: auto; max-width: 100%; white-space: normal }
 .list > .person > div:first-child { flex: 1 1 16rem }
-.account { color: inherit; text-decoration: none }
+.account-name { max-width: 9rem; overflow: hidden; text-overflow: ellipsis; white-space: nowrap }
+.account { flex-wrap: nowrap; color: inherit; text-decoration: none }
 .refusal { max-width: 36rem; margin: 3rem auto; padding-inline: 1rem }
 
 .sign-in { width: 100%; max-width: 24rem; margin-inline: auto }

@@ -7,7 +7,7 @@
 
 .cell { display: flex; flex-wrap: wrap; align-items: center; place-content: center; gap: 0 0.35rem; min-height: 2.6rem; border-radius: 4px; font-size: clamp(0.72rem, 2vw, 0.95rem) }
 .cell.mark-unproven { background: color-mix(in srgb, var(--card) 55%, transparent) }
-.cell s { padding-inline: 0.25rem; border-radius: 3px }
+.cell s { text-decoration-color: #b4231880; padding-inline: 0.25rem; border-radius: 3px }
 
 @media (width >= 64rem) {
   .cell :is(b, s)::after { content: " m/s"; font-size: 0.75rem; font-weight: 400 }

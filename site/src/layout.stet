@@ -35,7 +35,9 @@ pub view Shell(children: view()) in Layout {
 
   <div class="shell">
     <header>
-      <a class="brand" href="/"><Icon name={icons.plane_takeoff}/>"One Careful Flight Further"</a>
+      <a class="brand" href="/" aria-label="One Careful Flight Further">
+        <Icon name={icons.plane_takeoff}/><span>"One Careful Flight Further"</span>
+      </a>
       <nav>
         <a href="/" aria-current={current("")}><Icon name={icons.chart_area}/>"Chart"</a>
         if @me.may_fly {
@@ -55,7 +57,7 @@ pub view Shell(children: view()) in Layout {
       <div class="row">
         <a class="row account" href="/account" aria-label="Your account">
           <Avatar name={@me.name}/>
-          <span class="wide-only">{@me.name}</span>
+          <span class="account-name">{@me.name}</span>
         </a>
       </div>
     </header>
