@@ -11,6 +11,7 @@ import ./main { play }
 import ./people { invited }
 import ./test_plan { LadderForm }
 import ./parts
+import ./example_plan
 
 // The whole club works on the same records, so this tests the roles. It finds each export by
 // itself.
@@ -62,6 +63,7 @@ fn have_a_bad_day(club: Club, pilot: Str, story: Str) -> Reply {
 // two_worlds can't make up arguments for these calls, whose refusals might leak too.
 fn try_to_write(outsider: TestClient) {
   _ = outsider.post_call(Server.field.issue(at(7, 0.5, 50), 1, "Sam"))
+  _ = outsider.post_call(Server.example_plan.load())
   typed = Edit.of(LadderForm { steps: [] }, LadderForm { steps: [step(6, 3)] })
   _ = outsider.post_call(Server.test_plan.save(:speed, typed))
 }

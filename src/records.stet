@@ -86,4 +86,9 @@ pub fn Entry.counts(self) -> Bool {
   @is_clean() and @stands()
 }
 
-pub fn Entry.depends_on(self, part: Str) -> Bool { @card.parts.has(part) or @added_parts.has(part) }
+pub fn Entry.depends_on(self, part: Str) -> Bool {
+  // The rules and the code both call this, so only this claim would notice a slip in it.
+  claim result == (@card.parts + @added_parts).has(part)
+
+  @card.parts.has(part) or @added_parts.has(part)
+}
