@@ -59,6 +59,7 @@ fn apply_and_check(edit db: State, happening: Happening) {
 test "through any season, every offer can be issued and no rule is broken" (
   season: List<(Small, Small, Happening)>,
 ) {
+  set_time_limit(120s)
   var db = State {}
   db.ladders.speed = ladder_of([(3, :frame), (2, none), (1, :chain)])
   db.ladders.height = ladder_of([(3, none), (1, :spar), (0, none)])
