@@ -48,6 +48,10 @@ def fly(number):
     call("field/record", card=number, outcome="clean" if number % 7 else "troubled", note="Flown.")
 
 
+# play.sh starts beside this script, and takes a second or two. Its clean-up can race with Chromium's
+# last writes, so it gets the disk to itself first.
+time.sleep(5)
+
 with tempfile.TemporaryDirectory() as folder:
     with serving(f"{folder}/data"):
         call("example_plan/load")
