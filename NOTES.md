@@ -33,6 +33,7 @@ Changes:
 - A club with no parts or ladders can load an example, whose figures are made up.
 - An open card also depends on the parts of the flight that it builds on. Once it has been flown, its result stands by itself.
 - Trouble can be reported on any card at any time, even one that was withdrawn or recorded as clean. That flight then stops counting, and an open card that builds on it or goes past it is withdrawn. Only a flight that's recorded after the report can clear it.
+- A screen that shows the open card also checks it every 5 seconds, in case its live connection has stalled.
 - A card that won't be flown is scrubbed. Cards don't expire, but after 30 minutes the page says to read the wind again.
 - Changing a ladder withdraws the open card. Results keep the speed, height and distance that were flown, and prove whichever steps now lie within those.
 - A part that's newly named on a step applies to earlier results too, and withdraws those from before its last change. Taking a part off a step doesn't free earlier results from it.

@@ -4,6 +4,7 @@ import locale
 import widgets/dialog
 import ../../src/field { NoteText }
 import ../../src/flight_log
+import ./keep_fresh { KeepFresh }
 import ./layout { Shell }
 import ./test_card { TestCard }
 
@@ -11,6 +12,7 @@ view CardScreen(number: Int) at "/log/{number}" in Shell {
   live story = await Server.flight_log.story(number)
 
   <title>"Card {number}"</title>
+  if @story.card.status is :open { <KeepFresh/> }
   <hgroup><h1>"Card {number}"</h1><p>{@story.card.reason}</p></hgroup>
   <div class="main-and-side">
     <TestCard card={@story.card}/>

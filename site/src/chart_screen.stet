@@ -6,6 +6,7 @@ import ../../src/account { Me }
 import ../../src/chart { Chart, LadderChart, Standing }
 import ../../src/example_plan
 import ./envelope { Envelope }
+import ./keep_fresh { KeepFresh }
 import ./layout { Shell }
 import ./pieces { AxisIcon }
 
@@ -14,6 +15,7 @@ view ChartScreen() at "/" in Shell {
   live found = await Server.chart.get()
 
   <title>"What we've proven"</title>
+  if @found?.next is not none { <KeepFresh/> }
   <header>
     <hgroup>
       <h1>"What we've proven"</h1>

@@ -4,6 +4,7 @@ import ../../share/ladders { wind_text }
 import ../../src/cards { Sheet }
 import ../../src/test_plan
 import ./card_forms { NewCardForm, ResultForm }
+import ./keep_fresh { KeepFresh }
 import ./layout { Shell }
 import ./test_card { TestCard }
 
@@ -13,15 +14,8 @@ view FieldScreen() at "/field" in Shell {
   live latest = await Server.cards.latest()
   live plan = await Server.test_plan.get()
 
-  // A weak signal can stall the live connection unnoticed, and leave a withdrawn card on show.
-  task keep_fresh {
-    loop {
-      await sleep(5s)
-      Server.refresh()
-    }
-  }
-
   <title>"At the field"</title>
+  <KeepFresh/>
   <h1>"At the field"</h1>
 
   // This stays beside the next card, for anyone who last saw the old one.

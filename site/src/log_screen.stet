@@ -4,6 +4,7 @@ import extra/data_table { DataTable }
 import ../../share/ladders { Amount, Axis, Wind, wind_text }
 import ../../share/status { Status }
 import ../../src/flight_log { Line }
+import ./keep_fresh { KeepFresh }
 import ./layout { Shell }
 
 data Row {
@@ -50,6 +51,7 @@ view LogScreen() at "/log" in Shell {
     data_table.table(@lines.map(row_for), row => "{row.number}", @columns, default_sort: "-number")
 
   <title>"Flight log"</title>
+  if @lines.any(line => line.status is :open) { <KeepFresh/> }
   <h1>"Flight log"</h1>
   if @lines.is_empty() {
     <p class="empty">"No cards yet. The first one is issued at the field."</p>
