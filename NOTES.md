@@ -4,6 +4,7 @@
 - **Does a flight depend on the parts of the steps below it?** We say yes. A flight at 2 m climbs through 1 m, so it depends on the parts of both steps, and likewise on all three ladders. The other reading would leave 2 m proven after a repair had put 1 m in doubt.
 - **What does the wind decide?** The brief doesn't say. Each step has a wind limit, and a card's limit is the lowest of its three steps'. Wind isn't a fourth ladder, so a clean flight in calm air counts in any wind.
 - **What does a troubled flight do?** It proves nothing, and withdraws no other result. But no card goes past it (matching it on every ladder, and a step beyond on any) until it has been flown again cleanly, or a part that it depended on has been changed.
+- **Does trouble that's reported after a repair still hold cards back?** Yes, however its card had ended, and even if earlier trouble on that card was cleared. The log can't tell whether the repair dealt with it, so only a flight or a change that comes after the report lifts it. The cost is one more flight when someone reports what was already mended. (Before 2027-01-08, a report on a withdrawn result or an already troubled card was kept but held nothing back. If one of those still matters, report it again.)
 - **Can several cards be open?** No. There's one aircraft, so there's one next flight.
 - **Who is "everyone"?** Anyone with an account, and anyone can make one. So the chart shows no people's names and no notes.
 
@@ -32,7 +33,8 @@ Changes:
 - Speeds and winds are in m/s, and heights and distances in meters, all to one decimal place.
 - A club with no parts or ladders can load an example, whose figures are made up.
 - An open card also depends on the parts of the flight that it builds on. Once it has been flown, its result stands by itself.
-- Trouble can be reported on any card at any time, even one that was withdrawn or recorded as clean. That flight then stops counting, and an open card that builds on it or goes past it is withdrawn. Only a flight that's recorded after the report can clear it.
+- Trouble can be reported on any card at any time, even one that was withdrawn, scrubbed or already recorded. That flight then stops counting, and an open card that builds on it or goes past it is withdrawn. Only a flight that's recorded after the latest report can clear it, and only a change that's logged after that report can withdraw it.
+- Trouble stays cleared if a change withdraws the flight that cleared it, but comes back if trouble is reported on that flight.
 - A screen that shows the open card also checks it every 5 seconds, in case its live connection has stalled.
 - A card that won't be flown is scrubbed. Cards don't expire, but after 30 minutes the page says to read the wind again.
 - Changing a ladder withdraws the open card. Results keep the speed, height and distance that were flown, and prove whichever steps now lie within those.

@@ -46,7 +46,7 @@ export mutation add(edit db: State, edit tx: Tx, part: Text, what: ChangeText) -
 fn withdrawals(db: State) -> Map<Int, Withdrawal> {
   var by_change = Map<Int, Withdrawal>()
   for entry in db.log.all().values() {
-    if entry.withdrawn_by is some(change) {
+    for change in entry.withdrawals() {
       by_change.get_or_insert(change, Withdrawal {}).results.push(entry.card.number)
     }
 

@@ -55,6 +55,64 @@ test "flights from before trouble was found don't clear it" {
   })
 }
 
+test "trouble that's reported after a change holds cards back, however its card had ended" {
+  play(() => {
+    club = new_club()
+    (hop, past) = (at(7, 0.5, 50), at(7, 1, 50))
+    _ = club.issue(hop)
+    outcome: Outcome? = each(none, :clean, :troubled, :scrubbed)
+    if outcome is some(recorded) { club.record(1, recorded) }
+    _ = club.change("Chain")
+    club.fly_cleanly([at(6, 1, 50)])
+    open = club.issue(past)
+
+    club.record(1, :troubled)
+    expect club.record(open, :clean) fails e and e.message.contains("withdrawn")
+    _ = club.change("Rudder")
+    expect club.issue(past) fails e and e.message.contains("trouble on card 1")
+
+    if each(false, true) {
+      club.fly_cleanly([hop])
+    } else {
+      expect club.change("Chain").results == [1]
+    }
+
+    expect club.issue(past) succeeds
+  })
+}
+
+test "a new report counts, even on a card whose earlier trouble was cleared" {
+  play(() => {
+    club = new_club()
+    (hop, past) = (at(7, 0.5, 50), at(8, 0.5, 50))
+    club.record(club.issue(hop), :troubled)
+    for _ in 0..2 {
+      club.fly_cleanly([hop])
+      open = club.issue(past)
+      club.record(1, :troubled)
+      expect club.record(open, :clean) fails e and e.message.contains("withdrawn")
+      expect club.issue(past) fails e and e.message.contains("trouble on card 1")
+    }
+  })
+}
+
+test "naming a part doesn't let a change from before a report withdraw it" {
+  play(() => {
+    club = new_club()
+    club.fly_cleanly([at(7, 0.5, 50), at(6, 1, 50)])
+    is_changed_first = each(false, true)
+    if is_changed_first { _ = club.change("Saddle") }
+    club.record(1, :troubled)
+    if not is_changed_first { _ = club.change("Saddle") }
+    club.set_ladder(:speed, [step(6, 4), step(7, 4, ["Saddle"])])
+    if is_changed_first {
+      expect club.issue(at(7, 1, 50)) fails e and e.message.contains("trouble on card 1")
+    } else {
+      expect club.issue(at(7, 1, 50)) == 3
+    }
+  })
+}
+
 test "if two people record a card at once and disagree, trouble wins" {
   play(() => {
     club = new_club()

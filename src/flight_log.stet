@@ -43,8 +43,8 @@ export query story(user: User, db: State, number: Int) -> Story {
 
 fn later_events(db: State, entry: Entry) -> List<Event> {
   var events: List<Event> = [event(db, ending_text(entry.ending), entry.ended)]
-  if entry.late_trouble is some(late) { events.push(event(db, "Trouble reported", late.reported)) }
-  if entry.withdrawn_by is some(number) and db.changes.get(number) is some(change) {
+  for late in entry.reports() { events.push(event(db, "Trouble reported", late.reported)) }
+  for change in entry.withdrawals().filter_map(number => db.changes.get(number)) {
     events.push(event(db, "Result withdrawn", change.logged))
   }
 

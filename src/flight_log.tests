@@ -1,6 +1,7 @@
 import test_tabs { css }
 import server/scenarios { wait }
 import ../share/ladders { at }
+import ./changes
 import ./club { new_club }
 import ./main { play }
 
@@ -48,5 +49,26 @@ test "a crack that's found the next day goes on the card, and its story keeps bo
       == ["Issued", "Recorded as clean", "Smooth.", "Trouble reported", "Found a crack."]
     bylines = tab.texts(css(".event small"))
     expect bylines[1].starts_with("bo · Mar 1") and bylines[3].starts_with("Chief engineer · Mar 2")
+  })
+}
+
+test "a report after a change leaves that change in the card's story, and in the log of changes" {
+  play(() => {
+    club = new_club()
+    club.record(club.issue(at(7, 0.5, 50)), :clean, note: "")
+    for found in ["A crack.", "Another."] {
+      wait(1m)
+      _ = club.change("Chain")
+      wait(1m)
+      club.record(1, :troubled, note: found)
+    }
+
+    tab = club.crew.open_tab("/log/1")
+    expect tab.texts(css(".stamp")) == ["Troubled"]
+    expect tab.texts(css(".event p")) == [
+      "Issued", "Recorded as clean", "Result withdrawn", "Trouble reported", "A crack.",
+      "Result withdrawn", "Trouble reported", "Another.",
+    ]
+    expect club.crew.send(Server.changes.list()).map(it => it.withdrew.results) == [[1], [1]]
   })
 }

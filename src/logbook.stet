@@ -2,7 +2,7 @@
 import calls
 import server/backend { Tx }
 import ../share/ladders { Axis, Ladder, Point, Wind }
-import ./records { Card, Change, Ending, Entry, LateTrouble, Stamp, StepUp }
+import ./records { Card, Change, Ending, Entry, LateTrouble, Stamp, StepUp, Superseded }
 import ./state { State }
 import ./withdrawing
 
@@ -54,11 +54,22 @@ pub fn close_card(edit db: State, ending: Ending, ended: Stamp) {
   db.log.insert(card.number, Entry { card, ending, ended })
 }
 
-// Adds trouble to a card that's no longer open, as when a crack is found after the flight.
+// Adds trouble to a card that's no longer open, as when a crack is found after the flight. Nobody
+// knew of it before now, so no earlier change or flight is taken to have dealt with it.
 pub fn report_late_trouble(edit db: State, number: Int, reported: Stamp) {
   var entry = db.log.get(number) else return
-  if entry.is_troubled() { return }
-  entry.late_trouble = LateTrouble { reported, last_card: db.log.size() }
+  entry.superseded.push(Superseded {
+    late_trouble: entry.late_trouble,
+    withdrawn_by: entry.withdrawn_by,
+  })
+
+  entry.late_trouble = LateTrouble {
+    reported,
+    last_card: db.log.size(),
+    last_change: db.changes.size(),
+  }
+
+  entry.withdrawn_by = none
   db.log.put(number, entry)
 
   card = db.open_card else return

@@ -56,17 +56,34 @@ pub type Ending =
   | trouble_reported(card: Int)
 
 // Trouble that was reported after a card had been closed, when `last_card` was the newest in the
-// log.
-pub data LateTrouble { reported: Stamp, last_card: Int }
+// log, and `last_change` the newest change.
+pub data LateTrouble { reported: Stamp, last_card: Int, last_change: Int = 0 }
+
+// How an entry stood just before a report of trouble gave it a new result.
+pub data Superseded { late_trouble: LateTrouble?, withdrawn_by: Int? }
 
 // A card that's no longer open.
 pub data Entry {
   card: Card,
   ending: Ending,
   ended: Stamp,
-  late_trouble: LateTrouble? = none,
-  added_parts: List<Text> = [],  // those named on its steps since it was issued
-  withdrawn_by: Int? = none,     // the change that withdrew its result
+  late_trouble: LateTrouble? = none,  // the latest report
+  added_parts: List<Text> = [],       // those named on its steps since it was issued
+  withdrawn_by: Int? = none,          // the change that withdrew its latest result
+  superseded: List<Superseded> = [],  // one for each report, oldest first
+}
+
+pub fn Entry.reports(self) -> List<LateTrouble> {
+  var found = @superseded.filter_map(earlier => earlier.late_trouble)
+  if @late_trouble is some(latest) { found.push(latest) }
+  found
+}
+
+// The changes that have withdrawn any of its results.
+pub fn Entry.withdrawals(self) -> List<Int> {
+  var found = @superseded.filter_map(earlier => earlier.withdrawn_by)
+  if @withdrawn_by is some(latest) { found.push(latest) }
+  found
 }
 
 pub fn Entry.is_troubled(self) -> Bool { @ending is :troubled or @late_trouble is not none }

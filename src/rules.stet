@@ -1,7 +1,7 @@
 // The tests that `State.rules` makes of every change. They're written apart from the code that
 // makes the changes, so that one slip can't be in both.
 import ../share/ladders { Amount, Ladder, Point }
-import ./records { Card, Ending, Entry }
+import ./records { Card, Ending, Entry, Superseded }
 import ./state { State }
 
 pub fn open_card_is_one_step(db: State) -> Bool {
@@ -53,11 +53,22 @@ pub fn cards_are_kept(before: State, after: State) -> Bool {
 pub fn only_adds_to(earlier: Entry, entry: Entry) -> Bool {
   claim if result and entry.counts() { earlier.counts() }
 
+  same_result = entry.superseded == earlier.superseded
+    and entry.late_trouble == earlier.late_trouble
+    and (earlier.withdrawn_by is none or entry.withdrawn_by == earlier.withdrawn_by)
+  as_it_stood = Superseded {
+    late_trouble: earlier.late_trouble,
+    withdrawn_by: earlier.withdrawn_by,
+  }
+
+  new_report = entry.superseded == earlier.superseded + [as_it_stood]
+    and entry.late_trouble is not none
+    and entry.withdrawn_by is none
+
   entry.card == earlier.card
     and entry.ending == earlier.ending
     and entry.ended == earlier.ended
-    and (earlier.late_trouble is none or entry.late_trouble == earlier.late_trouble)
-    and (earlier.withdrawn_by is none or entry.withdrawn_by == earlier.withdrawn_by)
+    and (same_result or new_report)
     and earlier.added_parts.all(part => entry.added_parts.has(part))
 }
 
@@ -88,8 +99,10 @@ pub fn withdrawals_have_a_cause(before: State, after: State) -> Bool {
   after.log.all_changes(before.log, (_, earlier, later) => {
     entry = later else return true
     number = entry.withdrawn_by else return true
+    is_later =
+      number > entry.card.changes_before and number > (entry.late_trouble?.last_change else 0)
     earlier?.withdrawn_by == number
-      or ((not before.changes.has(number) or number > entry.card.changes_before)
+      or ((not before.changes.has(number) or is_later)
         and after.changes.get(number) is some(change)
         and entry.depends_on(change.part))
   })

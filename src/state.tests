@@ -1,7 +1,7 @@
 // These tests break each rule in `State.rules` on purpose. The mutations never do, so nothing else
 // would notice if a rule were weakened or removed.
 import ../share/ladders { at, Point, sample_ladders }
-import ./records { card_at, log_of, stamp }
+import ./records { card_at, LateTrouble, log_of, stamp, Superseded }
 
 // Card 1 was clean at 7 m/s, and card 2 is open for 8 m/s.
 fn sample_state() -> State {
@@ -62,6 +62,25 @@ test "history is only added to" {
   }) == rule
 
   expect broken(db => db.log.put(3, log_of([(at(8, 2, 400), :clean)])[0])) == rule
+}
+
+test "a report or a withdrawal is only replaced by a new report that keeps it" {
+  (first, second) =
+    (LateTrouble { reported: stamp, last_card: 1 }, LateTrouble { reported: stamp, last_card: 2 })
+  was = Entry { ..log_of([(at(7, 0.5, 50), :clean)])[0], late_trouble: first, withdrawn_by: 1 }
+  kept = Superseded { late_trouble: first, withdrawn_by: 1 }
+  now = Entry { ..was, late_trouble: second, withdrawn_by: none, superseded: [kept] }
+  expect rules.only_adds_to(was, now) and not rules.only_adds_to(now, was)
+  expect not rules.only_adds_to(
+    was,
+    each(
+      Entry { ..was, withdrawn_by: none },
+      Entry { ..was, late_trouble: second },
+      Entry { ..now, late_trouble: none },
+      Entry { ..now, withdrawn_by: 1 },
+      Entry { ..now, superseded: [Superseded { ..kept, withdrawn_by: none }] },
+    ),
+  )
 }
 
 // Closes the sample's card, and opens another with none of `issue_card`'s checks.

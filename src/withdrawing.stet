@@ -1,8 +1,7 @@
 // The two edits that go through the whole log. Their claims are what the rules' proofs rest on.
 import server/store
 import ../share/ladders { Ladders }
-import ./records { Card, Change, Entry }
-import ./rules
+import ./records { Change, Entry }
 
 pub type Entries = store.Table<Int, Entry>
 pub type Changes = store.Table<Int, Change>
@@ -53,10 +52,12 @@ pub fn apply_new_parts(edit log: Entries, ladders: Ladders, changes: Changes) {
 spec fn follows(old_row: Entry?, new_row: Entry?, changes: Changes) -> Bool {
   earlier = old_row else return new_row is none
   entry = new_row else return false
-  rules.only_adds_to(earlier, entry)
+  entry == (Entry { ..earlier, added_parts: entry.added_parts, withdrawn_by: entry.withdrawn_by })
+    and earlier.added_parts.all(part => entry.added_parts.has(part))
     and (entry.withdrawn_by == earlier.withdrawn_by
-      or (entry.withdrawn_by is some(number)
-        and number > entry.card.changes_before
+      or (earlier.withdrawn_by is none
+        and entry.withdrawn_by is some(number)
+        and number > changes_before_result(entry)
         and changes.row(number) is some(change)
         and entry.depends_on(change.part)))
 }
@@ -67,18 +68,25 @@ fn with_parts(entry: Entry, parts: [Text], changes: Changes) -> Entry {
   var updated = copy entry
   updated.added_parts.extend(parts)
   if entry.stands() {
-    updated.withdrawn_by = first_change_since(entry.card, parts, changes)
+    updated.withdrawn_by = first_change_since(entry, parts, changes)
   }
 
   updated
 }
 
-fn first_change_since(card: Card, parts: [Text], changes: Changes) -> Int? {
+// How many changes had been logged when its card was issued, or its trouble last reported.
+fn changes_before_result(entry: Entry) -> Int {
+  max(entry.card.changes_before, entry.late_trouble?.last_change else 0)
+}
+
+fn first_change_since(entry: Entry, parts: [Text], changes: Changes) -> Int? {
   claim if result is some(found) {
-    found > card.changes_before and changes.row(found) is some(logged) and parts.has(logged.part)
+    found > changes_before_result(entry)
+      and changes.row(found) is some(logged)
+      and parts.has(logged.part)
   }
 
-  for number in card.changes_before + 1..=changes.size() {
+  for number in changes_before_result(entry) + 1..=changes.size() {
     if changes.get(number) is some(change) and parts.has(change.part) { return number }
   }
 

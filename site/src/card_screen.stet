@@ -38,7 +38,7 @@ view CardScreen(number: Int) at "/log/{number}" in Shell {
 
 view TroubleForm(number: Int) {
   fn report(note: NoteText) -> Bool {
-    detail = "The flight will no longer count, and this can't be undone."
+    detail = "The flight won't count, and cards past it will be held back. This can't be undone."
     if not await dialog.confirm(
       "Report trouble on card {number}?",
       detail: detail,
