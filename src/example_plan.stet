@@ -37,7 +37,9 @@ const distances: Rows = [
 
 export mutation load(edit db: State, edit tx: Tx) {
   access.permit(tx.role, :maintain)
-  if db.parts.size() > 0 or db.ladders != (Ladders {}) {
+
+  // This sets the ladders without applying their parts to earlier flights, so there must be none.
+  if db.parts.size() > 0 or db.log.size() > 0 or db.ladders != (Ladders {}) {
     fail calls.invalid("The example is only for a club that has no parts or ladders yet.")
   }
 

@@ -80,6 +80,8 @@ pub fn report_late_trouble(edit db: State, number: Int, reported: Stamp) {
 
 // Logs a change, withdraws what depended on the part, and returns the change's number.
 pub fn change_part(edit db: State, change: Change) -> Int {
+  claim if (old db).is_valid() { db.is_fresh() }
+
   number = db.changes.size() + 1
   db.changes.insert(number, change)
   if open_card_depends_on(db, change.part) {
@@ -98,6 +100,8 @@ pub fn open_card_depends_on(db: State, part: Str) -> Bool {
 
 // The open card was worked out from the old ladder, so it goes.
 pub fn set_ladder(edit db: State, axis: Axis, ladder: Ladder, changed: Stamp) {
+  claim if (old db).is_valid() { db.is_valid() }
+
   close_card(edit db, :ladder_changed, changed)
   db.ladders.set(axis, ladder)
   withdrawing.apply_new_parts(edit db.log, db.ladders, db.changes)

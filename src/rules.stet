@@ -1,8 +1,20 @@
 // The tests that `State.rules` makes of every change. They're written apart from the code that
 // makes the changes, so that one slip can't be in both.
-import ../share/ladders { Amount, Ladder, Point }
+import ../share/ladders { Amount, Ladder, Ladders, Point }
 import ./records { Card, Ending, Entry, Superseded }
 import ./state { State }
+
+// Names the first thing that should always be true of the records, and isn't.
+pub fn broken_invariant(db: State) -> Literal? {
+  claim if result is none { db.is_valid() }
+
+  if not cards_are_filed(db) { return "a card is filed under its number" }
+  if not has_no_gaps(db) { return "cards and changes are numbered with no gaps" }
+  if not open_card_is_one_step(db) { return "a card goes one step at most" }
+  if not open_card_fits_its_steps(db) { return "a card has its steps' wind limit and parts" }
+  if not nothing_stale_counts(db) { return "no flight on an old part counts" }
+  none
+}
 
 pub fn open_card_is_one_step(db: State) -> Bool {
   card = db.open_card else return true
@@ -99,8 +111,8 @@ pub fn withdrawals_have_a_cause(before: State, after: State) -> Bool {
   after.log.all_changes(before.log, (_, earlier, later) => {
     entry = later else return true
     number = entry.withdrawn_by else return true
-    is_later =
-      number > entry.card.changes_before and number > (entry.late_trouble?.last_change else 0)
+    is_later = number > entry.card.changes_before
+      and not (entry.late_trouble is some(report) and report.last_change >= number)
     earlier?.withdrawn_by == number
       or ((not before.changes.has(number) or is_later)
         and after.changes.get(number) is some(change)
@@ -108,11 +120,89 @@ pub fn withdrawals_have_a_cause(before: State, after: State) -> Bool {
   })
 }
 
-// This is the harm that the rest are for: trusting a flight that was made on a part since changed.
+// Every rule that says "since" or "later" compares these numbers, so they have to be true when
+// they're written.
+pub fn order_is_recorded(before: State, after: State) -> Bool {
+  (cards, changes) = (before.log.size(), before.changes.size())
+  card_is_right = match after.open_card {
+    some(card) if before.open_card != card =>
+      card.number == after.log.size() + 1 and card.changes_before == changes
+    else => true
+  }
+
+  card_is_right
+    and after.changes.all_changes(before.changes, (number, _, _) => number > changes)
+    and after.log.all_changes(before.log, (_, earlier, later) => {
+      report = later?.late_trouble else return true
+      earlier?.late_trouble == report
+        or (report.last_card == cards and report.last_change == changes)
+    })
+}
+
+fn cards_are_filed(db: State) -> Bool {
+  claim result == db.is_filed()
+
+  for row in db.log.all() {
+    if row.value().card.number != row.key() { return false }
+  }
+
+  true
+}
+
+fn has_no_gaps(db: State) -> Bool {
+  claim result == db.is_numbered()
+
+  (cards, changes) = (db.log.size(), db.changes.size())
+  db.changes.all().keys().all(number => 1 <= number <= changes)
+    and db.log.all().keys().all(number => 1 <= number <= cards)
+    and (db.open_card is none or db.open_card?.number == cards + 1)
+}
+
 pub fn nothing_stale_counts(db: State) -> Bool {
-  last_change = Map.of(db.changes.all().to_list(), ((number, change)) => (change.part, number))
-  db.log.all().values().filter(entry => entry.counts()).all(entry => {
-    parts = entry.card.parts + db.ladders.parts_for(entry.card.point)
-    parts.all(part => (last_change.get(part) else 0) <= entry.card.changes_before)
+  claim if result { db.is_fresh() }
+
+  last_change = last_changes(db)
+  if db.open_card is some(card) and not are_unchanged(card.parts, card, last_change) {
+    return false
+  }
+
+  db.log.all().values().all(entry => {
+    not entry.counts()
+      or (lists_its_parts(db.ladders, entry)
+        and are_unchanged(entry.card.parts, entry.card, last_change)
+        and are_unchanged(entry.added_parts, entry.card, last_change))
   })
+}
+
+fn lists_its_parts(ladders: Ladders, entry: Entry) -> Bool {
+  claim result == state.is_watched(ladders, entry)
+
+  ladders.parts_for(entry.card.point).all(part => entry.depends_on(part))
+}
+
+fn are_unchanged(parts: [Text], card: Card, last_change: Map<Text, Int>) -> Bool {
+  parts.all(part => not (last_change.get(part) is some(number) and number > card.changes_before))
+}
+
+fn last_changes(db: State) -> Map<Text, Int> {
+  claim every number: Int {
+    if db.changes.row(number) is some(change) {
+      result.get(change.part) is some(last) and last >= number
+    }
+  }
+
+  var found = Map<Text, Int>()
+  keys = db.changes.all().keys()
+  for done, key in keys {
+    invariant every number in keys[..done] {
+      if db.changes.row(number) is some(logged) {
+        found.get(logged.part) is some(last) and last >= number
+      }
+    }
+
+    part = db.changes.get(key)?.part else continue
+    found[part] = max(key, found.get(part) else key)
+  }
+
+  found
 }

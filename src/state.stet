@@ -6,6 +6,7 @@ import server/saved_state
 import server/store
 import ../share/ladders { Axis, Ladders }
 import ./evidence { Evidence }
+import ./harms
 import ./records { Card, Change, Entry, Note, Part, PartIndexes, PilotName }
 import ./roles { Role }
 import ./rules
@@ -106,7 +107,9 @@ pub State is saved_state.Stored {
       parts.all_changes(before.parts, (id, _, part) => part is not none or not after.names_part(id))
     tx.guard_rule("a part that anything names isn't removed", named_parts_stay)
 
-    tx.guard_rule("no flight on an old part counts", rules.nothing_stale_counts(after))
+    is_in_order = rules.order_is_recorded(before, after)
+    kept_order = tx.keeps_rule("the order of events is recorded truly", is_in_order)
+    proved require kept_order
 
     is_clear = rules.open_card_is_clear_of_trouble(after)
     tx.guard_rule("no card goes past trouble that hasn't been cleared", is_clear)
@@ -119,25 +122,65 @@ pub State is saved_state.Stored {
 
   // These are also tested on all the saved rows when a new release starts.
   fn invariants(before: State, after: State, edit checks: saved_state.Checks) {
-    are_filed = after.log.all_changes(
-      before.log,
-      (number, _, entry) => entry is none or entry?.card.number == number,
-    )
-    checks.guard_rule("a card is filed under its number", are_filed)
-    checks.guard_rule("a card goes one step at most", rules.open_card_is_one_step(after))
-    checks.guard_rule(
-      "a card has its steps' wind limit and parts",
-      rules.open_card_fits_its_steps(after),
-    )
+    broken = rules.broken_invariant(after)
+    checks.guard_rule(broken else "the records are valid", broken is none)
     proved require if before.is_valid() and checks.have_passed() { after.is_valid() }
   }
 }
 
 pub spec fn State.is_valid(self) -> Bool {
-  @is_filed() and rules.open_card_is_one_step(self) and rules.open_card_fits_its_steps(self)
+  @is_filed()
+    and rules.open_card_is_one_step(self)
+    and rules.open_card_fits_its_steps(self)
+    and @is_numbered()
+    and @is_fresh()
+}
+
+pub spec fn State.is_numbered(self) -> Bool {
+  opaque
+  (every number: Int {
+    if @changes.row(number) is not none { 1 <= number <= @changes.count_in(:all) }
+  })
+    and (every number: Int {
+      if @log.row(number) is not none { 1 <= number <= @log.count_in(:all) }
+    })
+    and if @open_card is some(card) { card.number == @log.count_in(:all) + 1 }
+}
+
+pub spec fn State.is_fresh(self) -> Bool {
+  opaque
+  (if @open_card is some(card) { none_changed_since(@changes, card, card.parts) })
+    and every number: Int {
+      if @log.row(number) is some(entry) and entry.counts() {
+        is_watched(@ladders, entry)
+          and none_changed_since(@changes, entry.card, entry.card.parts)
+          and none_changed_since(@changes, entry.card, entry.added_parts)
+      }
+    }
+}
+
+// Whether a flight lists all the parts that its steps name, so that a change to one will find it.
+pub spec fn is_watched(ladders: Ladders, flight: Entry) -> Bool {
+  every part: Text {
+    if harms.is_named(ladders, flight.card.point, part) { flight.depends_on(part) }
+  }
+}
+
+pub spec fn none_changed_since(
+  changes: store.Table<Int, Change>,
+  card: Card,
+  parts: [Text],
+) -> Bool {
+  every number: Int {
+    if card.changes_before < number <= changes.count_in(:all)
+        and changes.row(number) is some(change) {
+      not parts.has(change.part)
+    }
+  }
 }
 
 pub spec fn State.is_filed(self) -> Bool {
+  opaque
   every number: Int {
     if @log.row(number) is some(entry) { entry.card.number == number }
   }

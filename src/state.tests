@@ -27,7 +27,10 @@ fn close(edit db: State, ending: records.Ending) {
 
 // Returns the name of the first rule that an edit of the sample breaks.
 fn broken(make_edit: fn(edit State), role: Role = :engineer) -> Text? {
-  before = sample_state()
+  broken_from(sample_state(), make_edit, role: role)
+}
+
+fn broken_from(before: State, make_edit: fn(edit State), role: Role = :engineer) -> Text? {
   var after = copy before, tx = saved_state.fake_tx("ann", Moment.epoch(), role.rank())
   make_edit(edit after)
   saved_state.run_rules(before, after, edit tx)
@@ -139,6 +142,62 @@ test "no flight on an old part counts" {
   expect rules.nothing_stale_counts(db)
   db.ladders.height = ladders.Ladder { steps: [ladders.step(0.5, 3, ["Saddle"])] }
   expect not rules.nothing_stale_counts(db)
+}
+
+// The saddle has been changed since both of the sample's cards were issued, and card 2 was
+// scrubbed.
+fn after_new_saddle() -> State {
+  var db = sample_state()
+  db.changes.put(1, Change { part: "Saddle", what: "Replaced.", logged: stamp })
+  close(edit db, :scrubbed)
+  db
+}
+
+test "a flight can't gain a part that has changed since, or miss one that's named" {
+  (db, rule) = (after_new_saddle(), "no flight on an old part counts")
+  part: Text = each("Saddle", "Spar")
+  gains = broken_from(db, after => {
+    _ = after.log.update(1, entry => entry.added_parts.push(part))
+  })
+
+  expect if part == "Saddle" { gains == rule } else { gains is none }
+  expect broken_from(db, after => {
+    after.ladders.height = ladders.Ladder { steps: [ladders.step(0.5, 3, [part])] }
+  }) == rule
+}
+
+test "a card says truly how many cards and changes came before it" {
+  (number, changes_before) = (each(3, 4), each(0..3))
+  next = Card { ..card(number, at(8, 0.5, 50), 1), changes_before }
+  rule = broken_from(after_new_saddle(), db => { db.open_card = next })
+  expect if number == 3 and changes_before == 1 {
+    rule is none
+  } else {
+    rule == "the order of events is recorded truly"
+  }
+}
+
+test "a report of trouble says truly how many cards and changes came before it" {
+  (last_card, last_change) = (each(1..4), each(0..3))
+  rule = broken_from(after_new_saddle(), db => {
+    _ = db.log.update(1, entry => {
+      entry.superseded.push(Superseded { late_trouble: none, withdrawn_by: none })
+      entry.late_trouble = LateTrouble { reported: stamp, last_card, last_change }
+    })
+  })
+
+  expect if last_card == 2 and last_change == 1 {
+    rule is none
+  } else {
+    rule == "the order of events is recorded truly"
+  }
+}
+
+test "a change can't be backdated, or leave a gap" {
+  change = Change { part: "Saddle", what: "Replaced.", logged: stamp }
+  expect broken(db => db.changes.put(0, change)) == "the order of events is recorded truly"
+  expect broken(db => db.changes.put(1, change)) is none
+  expect broken(db => db.changes.put(2, change)) == "cards and changes are numbered with no gaps"
 }
 
 test "a part that anything names isn't removed" {

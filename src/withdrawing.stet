@@ -2,12 +2,13 @@
 import server/store
 import ../share/ladders { Ladders }
 import ./records { Change, Entry }
+import ./state { is_watched, none_changed_since }
 
 pub type Entries = store.Table<Int, Entry>
 pub type Changes = store.Table<Int, Change>
 
 pub fn withdraw_results(edit log: Entries, part: Str, change: Int) {
-  claim log.has_same_origin(old log)
+  claim log.has_same_origin(old log) and log.size() == (old log).size()
   claim every number: Int {
     log.row(number) == after_change((old log).row(number), part, change)
   }
@@ -38,10 +39,22 @@ spec fn after_change(row: Entry?, part: Str, change: Int) -> Entry? {
 
 // A part that's newly named was always needed, so it applies to the flights already in the log.
 pub fn apply_new_parts(edit log: Entries, ladders: Ladders, changes: Changes) {
-  claim log.has_same_origin(old log)
+  claim log.has_same_origin(old log) and log.size() == (old log).size()
   claim every number: Int { follows((old log).row(number), log.row(number), changes) }
+  claim every number: Int {
+    if log.row(number) is some(entry) { is_watched(ladders, entry) }
+  }
 
-  for key in log.all().keys() {
+  claim every number: Int { stays_fresh((old log).row(number), log.row(number), changes) }
+
+  keys = log.all().keys()
+  for done, key in keys {
+    invariant every number: Int { follows((old log).row(number), log.row(number), changes) }
+    invariant every number: Int { stays_fresh((old log).row(number), log.row(number), changes) }
+    invariant every number in keys[..done] {
+      if log.row(number) is some(row) { is_watched(ladders, row) }
+    }
+
     entry = log.get(key) else continue
     new_parts = ladders.parts_for(entry.card.point).filter(part => not entry.depends_on(part))
     if not new_parts.is_empty() { log.put(key, with_parts(entry, new_parts, changes)) }
@@ -62,8 +75,16 @@ spec fn follows(old_row: Entry?, new_row: Entry?, changes: Changes) -> Bool {
         and entry.depends_on(change.part)))
 }
 
+// A flight that goes on counting hasn't gained a part that was changed after it.
+spec fn stays_fresh(old_row: Entry?, new_row: Entry?, changes: Changes) -> Bool {
+  (some(earlier), some(entry)) = (old_row, new_row) else return true
+  if entry.counts() and none_changed_since(changes, earlier.card, earlier.added_parts) {
+    none_changed_since(changes, entry.card, entry.added_parts)
+  }
+}
+
 fn with_parts(entry: Entry, parts: [Text], changes: Changes) -> Entry {
-  claim follows(entry, result, changes)
+  claim follows(entry, result, changes) and stays_fresh(entry, result, changes)
 
   var updated = copy entry
   updated.added_parts.extend(parts)
@@ -76,7 +97,8 @@ fn with_parts(entry: Entry, parts: [Text], changes: Changes) -> Entry {
 
 // How many changes had been logged when its card was issued, or its trouble last reported.
 fn changes_before_result(entry: Entry) -> Int {
-  max(entry.card.changes_before, entry.late_trouble?.last_change else 0)
+  report = entry.late_trouble else return entry.card.changes_before
+  max(entry.card.changes_before, report.last_change)
 }
 
 fn first_change_since(entry: Entry, parts: [Text], changes: Changes) -> Int? {
@@ -84,6 +106,10 @@ fn first_change_since(entry: Entry, parts: [Text], changes: Changes) -> Int? {
     found > changes_before_result(entry)
       and changes.row(found) is some(logged)
       and parts.has(logged.part)
+  }
+
+  claim every later in changes_before_result(entry) + 1..=changes.size() {
+    if changes.row(later) is some(logged) and parts.has(logged.part) { result is not none }
   }
 
   for number in changes_before_result(entry) + 1..=changes.size() {
