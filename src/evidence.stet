@@ -1,5 +1,6 @@
 // What the log shows about the aircraft as it is now, and which flights that allows.
 import ../share/ladders { Axis, Ladders, Point, Wind, wind_text }
+import ./harms
 import ./records { Entry }
 
 pub data Flight { number: Int, point: Point }
@@ -7,7 +8,7 @@ pub data Flight { number: Int, point: Point }
 // `clean` has the flights that count, and `troubles` those that haven't been cleared.
 pub data Evidence { clean: List<Flight>, troubles: List<Flight> }
 
-fn flight_of(entry: Entry) -> Flight {
+pub fn flight_of(entry: Entry) -> Flight {
   Flight { number: entry.card.number, point: entry.card.point }
 }
 
@@ -20,15 +21,31 @@ pub fn Evidence.new(log: [Entry]) -> Evidence {
     if entry.counts() { result.clean.has(flight_of(entry)) }
   }
 
+  claim every flight in result.troubles {
+    any entry in log { holds_cards_back(log, entry) and flight_of(entry) == flight }
+  }
+
+  claim every entry in log {
+    if holds_cards_back(log, entry) { result.troubles.has(flight_of(entry)) }
+  }
+
   clean = log.filter(entry => entry.counts()).map(flight_of)
   troubles =
     log.filter(entry => entry.is_troubled() and entry.stands() and not is_cleared(log, entry))
   Evidence { clean, troubles: troubles.map(flight_of) }
 }
 
+spec fn holds_cards_back(log: [Entry], entry: Entry) -> Bool {
+  entry.is_troubled()
+    and entry.withdrawn_by is none
+    and every flight in log { not harms.clears(flight, entry) }
+}
+
 // Only a flight that's made once the trouble is known can clear it. It then stays cleared even if
 // that flight is withdrawn, so that a change never strands a card which didn't depend on the part.
 fn is_cleared(log: [Entry], trouble: Entry) -> Bool {
+  claim result == any flight in log { harms.clears(flight, trouble) }
+
   known_since = trouble.late_trouble?.last_card else trouble.card.number
   log.any(
     later => later.card.number > known_since
@@ -95,6 +112,7 @@ pub fn Evidence.clear(self, ladders: Ladders, point: Point, wind: Wind) -> Clear
 
 // If an edit has left the trouble between two steps, the step above it stays open to fly again.
 fn goes_past(ladders: Ladders, trouble: Point, point: Point) -> Bool {
+  claim result == harms.is_past(ladders, trouble, point)
   claim if ladders.max_wind(trouble) is not none {
     result == (point.covers(trouble) and point != trouble)
   }

@@ -1,7 +1,8 @@
 // What the log exists to prevent, said of the saved rows alone. Every mutation is proved to leave a
 // valid State, so these always hold. Don't have them call the code that they judge.
+import server/store
 import ../share/ladders { Axis, Ladders, Point }
-import ./records { Card }
+import ./records { Card, Entry }
 import ./state { State }
 
 // No flight counts, and no card is open, if one of its parts has been changed since it was issued.
@@ -35,4 +36,53 @@ pub spec fn is_named(ladders: Ladders, point: Point, part: Str) -> Bool {
       step.amount <= point.along(axis) and step.parts.has(part)
     }
   }
+}
+
+// No card is open if it goes past trouble that hasn't been dealt with.
+pub proof fn no_card_goes_past_trouble(db: State) {
+  require db.is_valid()
+  claim if db.open_card is some(card) { is_clear_of_trouble(db, card.point) }
+}
+
+pub spec fn is_clear_of_trouble(db: State, point: Point) -> Bool {
+  every number: Int {
+    if db.log.row(number) is some(entry) and is_uncleared(db.log, entry) {
+      not is_past(db.ladders, entry.card.point, point)
+    }
+  }
+}
+
+// Whether a card has trouble that no change has withdrawn, and no flight has cleared.
+pub spec fn is_uncleared(log: store.Table<Int, Entry>, entry: Entry) -> Bool {
+  (entry.ending is :troubled or entry.late_trouble is not none)
+    and entry.withdrawn_by is none
+    and every number: Int {
+      if log.row(number) is some(flight) { not clears(flight, entry) }
+    }
+}
+
+// The flight was recorded after the trouble, went as fast, high and far, and had none of its own.
+pub spec fn clears(flight: Entry, trouble: Entry) -> Bool {
+  is_later = match trouble.late_trouble {
+    some(report) => flight.card.number > report.last_card
+    none => flight.card.number > trouble.card.number
+  }
+
+  is_later
+    and flight.ending is :clean
+    and flight.late_trouble is none
+    and reaches(flight.card.point, trouble.card.point)
+}
+
+// The point matches the trouble on every ladder, and on one of them a lower step would do too.
+pub spec fn is_past(ladders: Ladders, trouble: Point, point: Point) -> Bool {
+  reaches(point, trouble) and any axis: Axis {
+    any step in ladders.along(axis).steps {
+      step.amount >= trouble.along(axis) and point.along(axis) > step.amount
+    }
+  }
+}
+
+spec fn reaches(point: Point, other: Point) -> Bool {
+  other.speed <= point.speed and other.height <= point.height and other.distance <= point.distance
 }

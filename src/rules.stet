@@ -1,6 +1,7 @@
 // The tests that `State.rules` makes of every change. They're written apart from the code that
 // makes the changes, so that one slip can't be in both.
 import ../share/ladders { Amount, Ladder, Ladders, Point }
+import ./harms
 import ./records { Card, Ending, Entry, Superseded }
 import ./state { State }
 
@@ -10,6 +11,10 @@ pub fn broken_invariant(db: State) -> Literal? {
 
   if not cards_are_filed(db) { return "a card is filed under its number" }
   if not has_no_gaps(db) { return "cards and changes are numbered with no gaps" }
+  if not open_card_is_clear_of_trouble(db) {
+    return "no card goes past trouble that hasn't been cleared"
+  }
+
   if not open_card_is_one_step(db) { return "a card goes one step at most" }
   if not open_card_fits_its_steps(db) { return "a card has its steps' wind limit and parts" }
   if not nothing_stale_counts(db) { return "no flight on an old part counts" }
@@ -41,9 +46,38 @@ fn lists_parts(card: Card, ladder: Ladder, flown: Amount) -> Bool {
   ladder.steps.all(step => step.amount > flown or step.parts.all(part => card.parts.has(part)))
 }
 
-pub fn open_card_is_clear_of_trouble(db: State) -> Bool {
+fn open_card_is_clear_of_trouble(db: State) -> Bool {
+  claim result == db.is_clear_of_trouble()
+
   card = db.open_card else return true
-  db.evidence().trouble_before(db.ladders, card.point) is none
+  log = db.log.all().values()
+  log.all(entry => {
+    not entry.is_troubled()
+      or entry.withdrawn_by is not none
+      or not is_beyond(db.ladders, entry.card.point, card.point)
+      or log.any(flight => is_flown_again_by(entry, flight))
+  })
+}
+
+fn is_beyond(ladders: Ladders, trouble: Point, point: Point) -> Bool {
+  claim result == harms.is_past(ladders, trouble, point)
+
+  point.covers(trouble)
+    and (has_lower_step(ladders.speed, trouble.speed, point.speed)
+      or has_lower_step(ladders.height, trouble.height, point.height)
+      or has_lower_step(ladders.distance, trouble.distance, point.distance))
+}
+
+fn has_lower_step(ladder: Ladder, at_least: Amount, asked: Amount) -> Bool {
+  ladder.steps.any(step => at_least <= step.amount < asked)
+}
+
+fn is_flown_again_by(trouble: Entry, flight: Entry) -> Bool {
+  claim result == harms.clears(flight, trouble)
+
+  flight.card.number > (trouble.late_trouble?.last_card else trouble.card.number)
+    and flight.is_clean()
+    and flight.card.point.covers(trouble.card.point)
 }
 
 pub fn cards_are_kept(before: State, after: State) -> Bool {

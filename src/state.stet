@@ -5,7 +5,7 @@ import server/private_rows { Private }
 import server/saved_state
 import server/store
 import ../share/ladders { Axis, Ladders }
-import ./evidence { Evidence }
+import ./evidence { Evidence, flight_of }
 import ./harms
 import ./records { Card, Change, Entry, Note, Part, PartIndexes, PilotName }
 import ./roles { Role }
@@ -33,6 +33,21 @@ pub fn State.evidence(self) -> Evidence {
   claim if @is_filed() {
     every flight in result.clean {
       @log.row(flight.number) is some(entry) and entry.counts() and entry.card.point == flight.point
+    }
+  }
+
+  claim every number: Int {
+    if @log.row(number) is some(entry) {
+      (if entry.counts() { result.clean.has(flight_of(entry)) })
+        and if harms.is_uncleared(@log, entry) { result.troubles.has(flight_of(entry)) }
+    }
+  }
+
+  claim if @is_filed() {
+    every flight in result.troubles {
+      @log.row(flight.number) is some(entry)
+        and harms.is_uncleared(@log, entry)
+        and entry.card.point == flight.point
     }
   }
 
@@ -111,9 +126,6 @@ pub State is saved_state.Stored {
     kept_order = tx.keeps_rule("the order of events is recorded truly", is_in_order)
     proved require kept_order
 
-    is_clear = rules.open_card_is_clear_of_trouble(after)
-    tx.guard_rule("no card goes past trouble that hasn't been cleared", is_clear)
-
     // No mutation is ever stopped by the invariants, since none tries to break them.
     if not tx.skips_proof {
       proved require if before.is_valid() { after.is_valid() }
@@ -134,6 +146,11 @@ pub spec fn State.is_valid(self) -> Bool {
     and rules.open_card_fits_its_steps(self)
     and @is_numbered()
     and @is_fresh()
+    and @is_clear_of_trouble()
+}
+
+pub spec fn State.is_clear_of_trouble(self) -> Bool {
+  if @open_card is some(card) { harms.is_clear_of_trouble(self, card.point) }
 }
 
 pub spec fn State.is_numbered(self) -> Bool {

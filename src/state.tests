@@ -115,6 +115,33 @@ test "no card goes past trouble" {
     == "no card goes past trouble that hasn't been cleared"
 }
 
+test "only a later, clean flight that goes as far lets a card past trouble" {
+  var db = sample_state()
+  close(edit db, :clean)
+  trouble = Entry { card: card(3, at(6, 1, 50), none), ending: :troubled, ended: stamp }
+  again = Entry { card: card(4, at(6, 1, 50), none), ending: :clean, ended: stamp }
+  report = LateTrouble { reported: stamp, last_card: 4 }
+  (third, fourth, is_allowed) = each(
+    (trouble, again, true),
+    (trouble, Entry { ..again, withdrawn_by: 1 }, true),
+    (trouble, Entry { ..again, ending: :scrubbed }, false),
+    (trouble, Entry { ..again, card: card(4, at(7, 0.5, 50), none) }, false),
+    (trouble, Entry { ..again, late_trouble: report, withdrawn_by: 1 }, false),
+    (Entry { ..trouble, late_trouble: report }, again, false),
+    (Entry { ..trouble, late_trouble: report, withdrawn_by: 1 }, again, true),
+  )
+
+  db.log.put(3, third)
+  db.log.put(4, fourth)
+  db.open_card = card(5, at(7, 1, 50), 1)
+  rule = rules.broken_invariant(db)
+  expect if is_allowed {
+    rule is none
+  } else {
+    rule == "no card goes past trouble that hasn't been cleared"
+  }
+}
+
 fn broken_by_change(part: Str, withdraws_result: Bool, withdraws_card: Bool) -> Text? {
   broken(db => {
     db.changes.put(1, Change { part, what: "Replaced.", logged: stamp })
