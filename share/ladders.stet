@@ -113,6 +113,13 @@ pub fn Ladders.max_wind(self, point: Point) -> Wind? {
     }
   }
 
+  // Nor is it stricter than all three.
+  claim if result is some(limit) {
+    any axis: Axis {
+      any step in @along(axis).steps { step.amount == point.along(axis) and limit == step.max_wind }
+    }
+  }
+
   claim (result is none) == any axis: Axis { not @along(axis).has(point.along(axis)) }
 
   speed = try @speed.step_at(point.speed)

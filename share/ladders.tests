@@ -17,6 +17,13 @@ pub fn sample_ladders() -> Ladders {
   }
 }
 
+// Every flight that has a step on each ladder.
+pub fn points_on(plan: Ladders) -> List<Point> {
+  plan.speed.steps.flat_map(speed => plan.height.steps.flat_map(height => {
+    plan.distance.steps.map(distance => at(speed.amount, height.amount, distance.amount))
+  }))
+}
+
 test "a step beyond a flight raises one ladder by one step, and may lower the others" {
   (ladders, flown) = (sample_ladders(), at(7, 1, 100))
   for near in [flown, at(8, 1, 100), at(7, 2, 100), at(7, 1, 200), at(6, 0.5, 200)] {

@@ -75,14 +75,17 @@ pub fn Refusal.message(self) -> Text {
   }
 }
 
+pub spec fn Evidence.allows(self, ladders: Ladders, point: Point, wind: Wind) -> Bool {
+  is_near_start = ladders.start() is some(level) and ladders.is_within_a_step(level, point)
+  ladders.max_wind(point) is some(limit)
+    and wind <= limit
+    and (every flight in @troubles { not goes_past(ladders, flight.point, point) })
+    and (is_near_start or any flight in @clean { ladders.is_within_a_step(flight.point, point) })
+}
+
 // Decides whether a flight may have a card. Whatever the planner proposes has to pass this.
 pub fn Evidence.clear(self, ladders: Ladders, point: Point, wind: Wind) -> Clearance {
-  spec is_near_start = ladders.start() is some(level) and ladders.is_within_a_step(level, point)
-  claim succeeds
-    == (ladders.max_wind(point) is some(limit)
-      and wind <= limit
-      and (every flight in @troubles { not goes_past(ladders, flight.point, point) })
-      and (is_near_start or any flight in @clean { ladders.is_within_a_step(flight.point, point) }))
+  claim succeeds == @allows(ladders, point, wind)
   claim if succeeds {
     ladders.max_wind(point) == result.max_wind
       and ladders.is_within_a_step(result.from, point)

@@ -1,4 +1,4 @@
-// Chooses which flights to offer. It needs no proof, since `Evidence.clear` has the last word.
+// Chooses which flights to offer. `Evidence.clear` has the last word on each.
 import ../share/ladders { Amount, Axis, Ladder, Ladders, Point, Wind }
 import ./evidence { Evidence }
 
@@ -7,10 +7,18 @@ pub type Purpose = retry(card: Int) | step(axis: Axis) | repeat
 pub data Offer { point: Point, purpose: Purpose, builds_on: Int?, max_wind: Wind }
 
 type Planner { ladders: Ladders, known: Evidence, wind: Wind, offers: List<Offer> = [] }
+  claim every offer in @offers { @known.allows(@ladders, offer.point, @wind) }
 
 // The first offer is the one that's recommended. Trouble comes first, then a step on each ladder,
 // beginning with the one that's furthest behind, and last a flight with nothing new in it.
 pub fn offers(ladders: Ladders, known: Evidence, wind: Wind) -> List<Offer> {
+  claim every offer in result { known.allows(ladders, offer.point, wind) }
+
+  // The crew are only told that nothing can be flown if that's so.
+  claim every point: Point {
+    if known.allows(ladders, point, wind) { not result.is_empty() }
+  }
+
   start = ladders.start() else return []
   var planner = Planner { ladders, known, wind }, bases = Set.of([start])
   for flight in known.clean { bases.add(flight.point) }
@@ -27,23 +35,82 @@ pub fn offers(ladders: Ladders, known: Evidence, wind: Wind) -> List<Offer> {
   }
 
   planner.offer_furthest(points_from(bases, ladders, wind, none), :repeat)
+
+  // Trouble can hold back all of those, while the wind or a repair rules out flying it again.
+  lowest = gentlest(ladders, wind)
+  if planner.offers.is_empty() and lowest is some(point) {
+    planner.offer(point, purpose_of(ladders, known, point, wind))
+  }
+
+  prove every other: Point {
+    if known.allows(ladders, other, wind) {
+      lowest is some(low) and known.allows(ladders, low, wind)
+    }
+  } by {
+    gentlest_is_allowed(ladders, known, other, wind)
+  }
+
   planner.offers
+}
+
+// The lowest step on each ladder that the wind allows.
+fn gentlest(ladders: Ladders, wind: Wind) -> Point? {
+  Point {
+    speed: try lowest_in_wind(ladders.speed, wind),
+    height: try lowest_in_wind(ladders.height, wind),
+    distance: try lowest_in_wind(ladders.distance, wind),
+  }
+}
+
+fn lowest_in_wind(ladder: Ladder, wind: Wind) -> Amount? {
+  claim if result is some(amount) {
+    ladder.step_at(amount) is some(found) and wind <= found.max_wind
+  }
+
+  claim every step in ladder.steps {
+    if wind <= step.max_wind { result is some(amount) and amount <= step.amount }
+  }
+
+  ladder.steps.first_where(step => wind <= step.max_wind)?.amount
+}
+
+// If any flight is allowed, so is the gentlest.
+proof fn gentlest_is_allowed(ladders: Ladders, known: Evidence, point: Point, wind: Wind) {
+  require known.allows(ladders, point, wind)
+  claim gentlest(ladders, wind) is some(low) and known.allows(ladders, low, wind)
+}
+
+// This agrees with what the flight's card will show as new.
+fn purpose_of(ladders: Ladders, known: Evidence, point: Point, wind: Wind) -> Purpose {
+  clearance = known.clear(ladders, point, wind) catch _ { return :repeat }
+  raised = Axis.all.first_where(axis => point.along(axis) > clearance.from.along(axis))
+  if raised is some(axis) and not known.proves(point) { :step(axis) } else { :repeat }
 }
 
 // Offers the point that's the most steps from the start, among those that are allowed.
 fn Planner.offer_furthest(edit self, points: [Point], purpose: Purpose) {
-  for point in reverse points.sorted_by(point => steps_from_start(@ladders, point)) {
-    if @offers.any(offer => offer.point == point) { continue }
-    clearance = @known.clear(@ladders, point, @wind) catch _ { continue }
-    @offers.push(Offer {
-      point,
-      purpose,
-      builds_on: clearance.builds_on,
-      max_wind: clearance.max_wind,
-    })
+  claim identical(self, Planner { ..old self, offers: @offers })
 
-    return
+  count = @offers.size
+  for point in reverse points.sorted_by(point => steps_from_start(@ladders, point)) {
+    @offer(point, purpose)
+    if @offers.size > count { return }
   }
+}
+
+// Does nothing if the point has been offered already, or isn't allowed.
+fn Planner.offer(edit self, point: Point, purpose: Purpose) {
+  claim identical(self, Planner { ..old self, offers: @offers })
+  claim if @known.allows(@ladders, point, @wind) { not @offers.is_empty() }
+
+  if @offers.any(offer => offer.point == point) { return }
+  clearance = @known.clear(@ladders, point, @wind) catch _ { return }
+  @offers.push(Offer {
+    point,
+    purpose,
+    builds_on: clearance.builds_on,
+    max_wind: clearance.max_wind,
+  })
 }
 
 // Goes a step up the `raised` ladder from each base, and as far down the others as the wind needs.

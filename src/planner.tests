@@ -1,4 +1,4 @@
-import ../share/ladders { at, sample_ladders, step }
+import ../share/ladders { at, points_on, sample_ladders, Step, step, Tenths }
 import ./records { Ending, log_of }
 
 fn offered(
@@ -39,6 +39,22 @@ test "trouble at a step that has since been moved can still be cleared" {
   expect offered([(at(6, 1, 50), :troubled)], plan: plan)[0] == (:retry(1), at(6, 1.2, 50))
 }
 
+test "if the wind rules out flying trouble again, a flight that keeps below it is offered" {
+  plan = Ladders { ..sample_ladders(), speed: Ladder { steps: [step(6, 1), step(7, 4)] } }
+  expect offered([(at(7, 1, 50), :clean), (at(6, 1, 50), :troubled)], wind: 2, plan: plan)
+    == [(:repeat, at(7, 0.5, 50))]
+}
+
+test "such a flight is called a step if it has something new" {
+  plan = Ladders {
+    ..sample_ladders(),
+    speed: Ladder { steps: [step(6, 1), step(7, 1), step(8, 4)] },
+  }
+
+  expect offered([(at(7, 1, 50), :clean), (at(6, 1, 50), :troubled)], wind: 2, plan: plan)
+    == [(:step(:speed), at(8, 0.5, 50))]
+}
+
 expect offered([], plan: Ladders {}).is_empty()
 
 // The proofs would all hold if nothing were ever offered.
@@ -54,4 +70,51 @@ test "whatever has gone wrong, flying the first offer leads to the top" (
   // Each trouble may need a flight, and the ladders have seven steps above the start.
   for _ in 0..history.size + 7 { flights.push((offered(flights)[0].1, :clean)) }
   expect offered(flights) == [(:repeat, at(8, 2, 400))]
+}
+
+type Small = Int where 0 <= it < 4
+type Rungs = List<(Bool, Small)> where 1 <= it.size <= 3
+type Reach = Int where 1 <= it <= 4
+
+// Each step is one or two above the last, and has a wind limit that may be higher or lower.
+fn ladder_of(rungs: Rungs) -> Ladder {
+  var steps = List<Step>(), amount = 0
+  for (is_wide, limit) in rungs {
+    amount += if is_wide { 2 } else { 1 }
+    steps.push(step(Tenths.units(amount), Tenths.units(3 - limit)))
+  }
+
+  Ladder { steps }
+}
+
+// The flights needn't be on the ladders, as after an edit.
+test "in any wind and on any ladders, something is offered just when a flight is allowed" (
+  speeds: Rungs,
+  heights: Rungs,
+  distances: Rungs,
+  history: List<(Reach, Reach, Reach, Bool)>,
+) {
+  set_time_limit(120s)
+  plan = Ladders {
+    speed: ladder_of(speeds),
+    height: ladder_of(heights),
+    distance: ladder_of(distances),
+  }
+
+  known = Evidence(log_of(history.map(((speed, height, distance, is_clean)) => {
+    point = at(Tenths.units(speed), Tenths.units(height), Tenths.units(distance))
+    (point, if is_clean { Ending.clean } else { Ending.troubled })
+  })))
+
+  for tenths in 0..=4 {
+    wind: Wind = Tenths.units(tenths)
+    allowed = points_on(plan).filter(point => {
+      _ = known.clear(plan, point, wind) catch _ { return false }
+      true
+    })
+
+    found = offers(plan, known, wind).map(offer => offer.point)
+    expect found.is_empty() == allowed.is_empty()
+    expect found.all(point => allowed.has(point)) and Set.of(found).size == found.size
+  }
 }
