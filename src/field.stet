@@ -20,6 +20,12 @@ table ending_for(outcome: Outcome) -> Ending {
 }
 
 export query offers(user: User, db: State, wind: Wind?) -> List<Offer> {
+  claim if succeeds and db.is_valid() and wind is some(reading) {
+    (every offer in result { db.allows(offer.point, reading) }) and every point: Point {
+      if db.allows(point, reading) { not result.is_empty() }
+    }
+  }
+
   access.permit(user.role, :fly)
   planner.offers(db.ladders, db.evidence(), wind else return [])
 }

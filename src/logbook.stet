@@ -11,6 +11,12 @@ pub fn stamp(tx: Tx) -> Stamp { Stamp { user_id: tx.user_id, at: tx.now } }
 // Returns the new card's number.
 pub fn issue_card(edit db: State, point: Point, wind: Wind, issued: Stamp) -> Int {
   claim if (old db).is_valid() { db.is_valid() }
+
+  // Refusing every card would keep the other rules too.
+  claim if (old db).is_valid() {
+    succeeds == ((old db).open_card is none and (old db).allows(point, wind))
+  }
+
   claim if succeeds {
     db.open_card is some(card)
       and card.point == point

@@ -4,7 +4,7 @@ import server/members
 import server/private_rows { Private }
 import server/saved_state
 import server/store
-import ../share/ladders { Axis, Ladders }
+import ../share/ladders { Axis, Ladders, Point, Wind }
 import ./evidence { Evidence, flight_of }
 import ./harms
 import ./records { Card, Change, Entry, Note, Part, PartIndexes, PilotName }
@@ -51,7 +51,28 @@ pub fn State.evidence(self) -> Evidence {
     }
   }
 
+  claim if @is_filed() {
+    every point: Point {
+      every wind: Wind { result.allows(@ladders, point, wind) == @allows(point, wind) }
+    }
+  }
+
   Evidence(@log.all().values())
+}
+
+// Whether the rules let a flight have a card, said of the saved rows.
+pub spec fn State.allows(self, point: Point, wind: Wind) -> Bool {
+  is_near_start = @ladders.start() is some(level) and @ladders.is_within_a_step(level, point)
+  is_near_a_flight = any number: Int {
+    @log.row(number) is some(flight)
+      and flight.counts()
+      and @ladders.is_within_a_step(flight.card.point, point)
+  }
+
+  @ladders.max_wind(point) is some(limit)
+    and wind <= limit
+    and harms.is_clear_of_trouble(self, point)
+    and (is_near_start or is_near_a_flight)
 }
 
 pub fn State.part_name(self, id: Str) -> Text {
