@@ -2,6 +2,7 @@
 // has no people's names, and nothing that was written about a flight or a change.
 import server/backend { User }
 import ../share/ladders { Amount, Axis, Ladder, Point }
+import ./chart_meaning { are_the_flights, is_true_cell, is_true_rung }
 import ./evidence { Evidence, Flight }
 import ./records { Entry }
 import ./state { State }
@@ -32,11 +33,22 @@ pub data Chart {
 
 // Gives none until the ladders are set.
 export query get(_user: User, db: State) -> Chart? {
+  claim succeeds and (result is none) == (db.ladders.start() is none)
+  claim if succeeds and db.is_valid() and result is some(chart) {
+    (every ladder in chart.ladders {
+      every i, rung in ladder.rungs { is_true_rung(db, ladder.axis, i, rung) }
+    })
+      and every level in chart.levels {
+        every shown in level.cells { is_true_cell(db, level.height, shown) }
+      }
+  }
+
   if db.ladders.start() is none { return none }
   known = db.evidence()
-  lost =
-    db.log.all().values().filter(entry => entry.is_clean() and not known.proves(entry.card.point))
+  lost = lost_flights(db, known)
   (proven, doubted) = (known.clean.map(flight => flight.point), lost.map(entry => entry.card.point))
+  prove if db.is_valid() { are_the_flights(db, proven, doubted) }
+
   Chart {
     ladders: Axis.all.map(axis => ladder_chart(axis, db.ladders.along(axis), proven, doubted)),
     levels: db.ladders.height.steps.map(level => Level {
@@ -51,15 +63,37 @@ export query get(_user: User, db: State) -> Chart? {
   }
 }
 
+// The clean flights that have been withdrawn, and not made good.
+fn lost_flights(db: State, known: Evidence) -> List<Entry> {
+  claim every entry in result {
+    entry.is_clean()
+      and not known.proves(entry.card.point)
+      and any number: Int { db.log.row(number) == entry }
+  }
+
+  db.log.all().values().filter(entry => entry.is_clean() and not known.proves(entry.card.point))
+}
+
 fn ladder_chart(axis: Axis, ladder: Ladder, proven: [Point], doubted: [Point]) -> LadderChart {
+  claim result.axis == axis and result.rungs.size == ladder.steps.size
+  claim every i, rung in result.rungs {
+    rung.amount == ladder.steps[i].amount
+      and rung.standing
+        == standing(i == 0, reaches(proven, axis, rung.amount), reaches(doubted, axis, rung.amount))
+  }
+
   var rungs = List<Rung>()
   for i, step in ladder.steps {
-    is_proven = proven.any(point => point.along(axis) >= step.amount)
-    was_proven = doubted.any(point => point.along(axis) >= step.amount)
+    is_proven = reaches(proven, axis, step.amount)
+    was_proven = reaches(doubted, axis, step.amount)
     rungs.push(Rung { amount: step.amount, standing: standing(i == 0, is_proven, was_proven) })
   }
 
   LadderChart { axis, best: proven.map(point => point.along(axis)).max(), rungs }
+}
+
+fn reaches(flights: [Point], axis: Axis, amount: Amount) -> Bool {
+  flights.any(point => point.along(axis) >= amount)
 }
 
 table standing(is_start: Bool, is_proven: Bool, was_proven: Bool) -> Standing {
@@ -83,6 +117,10 @@ fn cell(height: Amount, distance: Amount, proven: [Point], doubted: [Point]) -> 
     }
   }
 
+  claim every db: State {
+    if are_the_flights(db, proven, doubted) { is_true_cell(db, height, result) }
+  }
+
   best = fastest(proven, height, distance)
   lost = fastest(doubted, height, distance)
   is_made_good = best is some(kept) and lost is some(speed) and speed <= kept
@@ -90,6 +128,18 @@ fn cell(height: Amount, distance: Amount, proven: [Point], doubted: [Point]) -> 
 }
 
 fn fastest(flights: [Point], height: Amount, distance: Amount) -> Amount? {
+  claim if result is some(speed) {
+    any point in flights {
+      point.speed == speed and point.height >= height and point.distance >= distance
+    }
+  }
+
+  claim every point in flights {
+    if point.height >= height and point.distance >= distance {
+      result is some(speed) and speed >= point.speed
+    }
+  }
+
   flights
     .filter(point => point.covers(Point { speed: 0, height, distance }))
     .map(point => point.speed)
