@@ -31,10 +31,12 @@ pub data Chart {
   next: Flight?,
 }
 
+export query get(_user: User, db: State) -> Chart? { of(db) }
+
 // Gives none until the ladders are set.
-export query get(_user: User, db: State) -> Chart? {
-  claim succeeds and (result is none) == (db.ladders.start() is none)
-  claim if succeeds and db.is_valid() and result is some(chart) {
+pub fn of(db: State) -> Chart? {
+  claim (result is none) == (db.ladders.start() is none)
+  claim if db.is_valid() and result is some(chart) {
     (every ladder in chart.ladders {
       every i, rung in ladder.rungs { is_true_rung(db, ladder.axis, i, rung) }
     })

@@ -1,4 +1,4 @@
-// What each mark on the chart means, said of the saved rows. `chart.get` is proved to agree.
+// What each mark on the chart means, said of the saved rows. `chart.of` is proved to agree.
 import ../share/ladders { Amount, Axis, Point }
 import ./chart { Cell, Rung }
 import ./state { State }

@@ -1,5 +1,8 @@
 import server/saved_state
-import ../share/ladders { step, Tenths }
+import ../share/ladders { points_on, step, Tenths }
+import ./cards
+import ./chart
+import ./model { Model }
 import ./planner
 import ./roles { Role }
 
@@ -55,18 +58,83 @@ fn apply_and_check(edit db: State, happening: Happening) {
   expect tx.broken_rule is none
 }
 
+fn new_season() -> State {
+  var db = State {}
+  for id in PartId.all { db.parts.put(id.name, records.Part { name: id.name }) }
+  db.ladders.speed = ladder_of([(3, :frame), (2, none), (1, :chain)])
+  db.ladders.height = ladder_of([(3, none), (1, :spar), (0, none)])
+  db.ladders.distance = ladder_of([(3, none), (3, :rudder), (2, :chain)])
+  db
+}
+
 // Each happening follows a clean flight and a new card, since most do little without those.
 test "through any season, every offer can be issued and no rule is broken" (
   season: List<(Small, Small, Happening)>,
 ) {
   set_time_limit(120s)
-  var db = State {}
-  db.ladders.speed = ladder_of([(3, :frame), (2, none), (1, :chain)])
-  db.ladders.height = ladder_of([(3, none), (1, :spar), (0, none)])
-  db.ladders.distance = ladder_of([(3, none), (3, :rudder), (2, :chain)])
+  var db = new_season()
   for (choice, wind, happening) in season {
     for next in [Happening.issue(choice, 0), :land_cleanly, :issue(choice, wind), happening] {
       apply_and_check(edit db, next)
     }
+  }
+}
+
+// The model is only told which card was issued, since the rules leave that choice open.
+fn follow(edit model: Model, happening: Happening, issued: Card?, closed: Int) {
+  match happening {
+    :issue(_, _) => if issued is some(card) { model.issue(card.point, card.builds_on) }
+    :land_cleanly => model.close(:clean)
+    :have_trouble => model.close(:troubled)
+    :scrub => model.close(:scrubbed)
+    :find_trouble(ago) => if ago < closed { model.report(closed - ago) }
+    :change(part) => model.change(part.name)
+    :edit_ladder(axis, rows) => model.set_ladder(axis, ladder_of(rows))
+  }
+}
+
+fn compare(db: State, model: Model, wind: Wind) {
+  known = db.evidence()
+  for entry in db.log.all().values() {
+    expect cards.status_of(entry, known) == model.status(entry.card.number)
+  }
+
+  expect chart.of(db) == model.chart()
+
+  points = points_on(db.ladders)
+  allowed = points.filter(point => model.allows(point, wind))
+  expect allowed == points.filter(point => {
+    _ = known.clear(db.ladders, point, wind) catch _ { return false }
+    true
+  })
+
+  offered = planner.offers(db.ladders, known, wind)
+  expect offered.is_empty() == allowed.is_empty() and offered.all(offer => allowed.has(offer.point))
+}
+
+// A turn is a happening, after none, some or all of a clean flight and a new card.
+type Season = List<(Small, Small, Small, Happening)> where it.size <= 25
+
+test "through any season, the log, the chart and what may be flown agree with a model" (
+  season: Season,
+) {
+  set_time_limit(5m)
+  var db = new_season(), model = Model(db.ladders)
+  for (skipped, choice, wind, drawn) in season {
+    // A ladder is kept short, to try all of its points, and can't be saved with no steps.
+    happening = match drawn {
+      :edit_ladder(_, []) => continue
+      :edit_ladder(axis, rows) => Happening.edit_ladder(axis, rows[..min(rows.size, 4)])
+      else => drawn
+    }
+
+    lead_up = [Happening.issue(choice, 0), :land_cleanly, :issue(choice, wind)]
+    for next in lead_up[skipped..] + [happening] {
+      (was_open, closed) = (db.open_card is not none, db.log.size())
+      apply_and_check(edit db, next)
+      follow(edit model, next, if was_open { none } else { db.open_card }, closed)
+    }
+
+    compare(db, model, Tenths.units(wind))
   }
 }

@@ -1,0 +1,188 @@
+// A slow, plain club, written from NOTES.md. It calls none of the real code, and where that
+// compares the numbers of cards and changes, this keeps lists of what has happened since each
+// flight.
+import ../share/ladders { Amount, Axis, Ladder, Ladders, Point, Wind }
+import ../share/status { Status }
+import ./chart { Cell, Chart, Doubt, LadderChart, Level, Rung, Standing }
+import ./evidence { Flight }
+
+pub type Verdict = open | clean | troubled | scrubbed | withdrawn
+
+// "Since" means since it was issued, or its trouble was last reported.
+data ModelCard {
+  point: Point,
+  builds_on: Int?,
+  verdict: Verdict = :open,
+  parts: Set<Text> = Set(),
+  changed_since: List<Text> = [],
+  closed_since: List<Int> = [],
+  lost_to: Text? = none,
+}
+
+pub type Model { ladders: Ladders, cards: List<ModelCard> = [] }
+
+pub fn Model.new(plan: Ladders) -> Model { Model { ladders: plan } }
+
+pub fn Model.issue(edit self, point: Point, builds_on: Int?) {
+  @cards.push(ModelCard { point, builds_on })
+  @settle()
+}
+
+pub fn Model.close(edit self, verdict: Verdict) {
+  number = @cards.size
+  if @cards.last()?.verdict != Verdict.open { return }
+  for edit card in @cards { card.closed_since.push(number) }
+  @cards[number - 1].verdict = verdict
+}
+
+pub fn Model.report(edit self, number: Int) {
+  card = @cards[number - 1]
+  @cards[number - 1] = ModelCard {
+    point: card.point,
+    builds_on: card.builds_on,
+    verdict: :troubled,
+    parts: card.parts,
+  }
+
+  @settle()
+}
+
+pub fn Model.change(edit self, part: Str) {
+  for edit card in @cards { card.changed_since.push(part) }
+  @settle()
+}
+
+pub fn Model.set_ladder(edit self, axis: Axis, ladder: Ladder) {
+  @close(:withdrawn)
+  @ladders.set(axis, ladder)
+  @settle()
+}
+
+// Withdraws whatever no longer stands.
+fn Model.settle(edit self) {
+  for edit card in @cards {
+    for axis in Axis.all {
+      for step in @ladders.along(axis).steps.filter(it => it.amount <= card.point.along(axis)) {
+        for part in step.parts { card.parts.add(part) }
+      }
+    }
+
+    if card.lost_to is none {
+      card.lost_to = card.changed_since.first_where(part => card.parts.has(part))
+    }
+  }
+
+  last = @cards.last() else return
+  has_lost_basis = last.builds_on is some(basis) and @status(basis) is not :clean
+  if last.lost_to is not none or has_lost_basis or @is_held_back(last.point) { @close(:withdrawn) }
+}
+
+pub fn Model.status(self, number: Int) -> Status {
+  card = @cards[number - 1]
+  match (card.verdict, card.lost_to is none) {
+    (:open, _) => :open
+    (:scrubbed, _) => :scrubbed
+    (:withdrawn, _) => :withdrawn
+    (:clean, true) => :clean
+    (:clean, false) => :in_doubt
+    (:troubled, false) => :repaired
+    (:troubled, true) => {
+      later = card.closed_since.filter(it => @cards[it - 1].verdict is :clean)
+      if later.any(it => matches(@cards[it - 1].point, card.point)) { :cleared } else { :troubled }
+    }
+  }
+}
+
+fn matches(point: Point, other: Point) -> Bool {
+  Axis.all.all(axis => point.along(axis) >= other.along(axis))
+}
+
+fn Model.flights(self, wanted: Status) -> List<Flight> {
+  List
+    .filled_by(@cards.size, i => Flight { number: i + 1, point: @cards[i].point })
+    .filter(flight => @status(flight.number) == wanted)
+}
+
+fn Model.amounts(self, axis: Axis) -> List<Amount> {
+  @ladders.along(axis).steps.map(step => step.amount)
+}
+
+// A flight is past trouble if it would still match it after coming down a step.
+fn Model.is_held_back(self, point: Point) -> Bool {
+  @flights(:troubled).any(
+    trouble => matches(point, trouble.point) and Axis.all.any(axis => {
+      @amounts(axis).filter(it => it < point.along(axis)).max() is some(lower)
+        and lower >= trouble.point.along(axis)
+    })
+  )
+}
+
+// The point has to be on the ladders.
+pub fn Model.allows(self, point: Point, wind: Wind) -> Bool {
+  is_too_windy = Axis.all.any(axis => {
+    @ladders.along(axis).steps
+      .any(step => step.amount == point.along(axis) and wind > step.max_wind)
+  })
+
+  start = Point {
+    speed: @amounts(:speed)[0],
+    height: @amounts(:height)[0],
+    distance: @amounts(:distance)[0],
+  }
+
+  is_near = @steps_up(start, point) <= 1
+    or @flights(:clean).any(flight => @steps_up(flight.point, point) <= 1)
+  is_near and not is_too_windy and not @is_held_back(point)
+}
+
+fn Model.steps_up(self, from: Point, to: Point) -> Int {
+  Axis.all.sum(
+    axis => @ladders.along(axis).steps
+      .count(step => from.along(axis) < step.amount <= to.along(axis))
+  )
+}
+
+pub fn Model.chart(self) -> Chart {
+  (proven, withdrawn) = (@flights(:clean), @flights(:in_doubt))
+  lost = withdrawn.filter(flight => not proven.any(other => matches(other.point, flight.point)))
+  blamed = lost.filter_map(flight => copy @cards[flight.number - 1].lost_to)
+  var doubts = List<Doubt>()
+  for part in Set.of(blamed) {
+    doubts.push(Doubt { part, flights: blamed.count(it => it == part) })
+  }
+
+  Chart {
+    ladders: Axis.all.map(axis => @ladder_chart(axis, proven, withdrawn)),
+    levels: @amounts(:height).map(height => Level {
+      height,
+      cells: @amounts(:distance).map(distance => {
+        (now, ever) =
+          (top_speed(proven, height, distance), top_speed(proven + withdrawn, height, distance))
+        Cell { distance, proven: now, in_doubt: if ever == now { none } else { ever } }
+      }),
+    }),
+    doubts,
+    troubles: @flights(:troubled),
+    next: @flights(:open).first(),
+  }
+}
+
+fn top_speed(flights: [Flight], height: Amount, distance: Amount) -> Amount? {
+  flights
+    .filter(it => it.point.height >= height and it.point.distance >= distance)
+    .map(it => it.point.speed)
+    .max()
+}
+
+fn Model.ladder_chart(self, axis: Axis, proven: [Flight], withdrawn: [Flight]) -> LadderChart {
+  best = proven.map(it => it.point.along(axis)).max()
+  rungs = @amounts(axis).map(amount => {
+    var standing = Standing.unproven
+    if withdrawn.any(it => it.point.along(axis) >= amount) { standing = :in_doubt }
+    if amount == @amounts(axis)[0] { standing = :start }
+    if best is some(reached) and reached >= amount { standing = :proven }
+    Rung { amount, standing }
+  })
+
+  LadderChart { axis, best, rungs }
+}
