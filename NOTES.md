@@ -29,7 +29,7 @@ Changes:
 ## Other rules
 - A ladder's first step is its starting level, which needs no proof. Each step is higher than the one before, and a ladder has at most 16.
 - The crew choose among a few offers: a troubled flight again, then a step on each ladder (the one furthest behind first), then a flight with nothing new. An offer goes lower on the other ladders if the wind needs that. If none of those is allowed but some flight is, the lowest one that the wind allows is offered.
-- A step is proven if a flight that counts reached it, and back in doubt if only a clean flight that's been withdrawn did.
+- A step is proven if a flight that counts reached it, and back in doubt if only a clean flight that's been withdrawn did. The starting level is never shown as in doubt.
 - Speeds and winds are in m/s, and heights and distances in meters, all to one decimal place.
 - A club with no parts or ladders can load an example, whose figures are made up.
 - An open card also depends on the parts of the flight that it builds on. Once it has been flown, its result stands by itself.
@@ -38,6 +38,7 @@ Changes:
 - A screen that shows the open card also checks it every 5 seconds, in case its live connection has stalled.
 - A card that won't be flown is scrubbed. Cards don't expire, but after 30 minutes the page says to read the wind again.
 - Changing a ladder withdraws the open card. Results keep the speed, height and distance that were flown, and prove whichever steps now lie within those.
+- If an edit leaves trouble between two steps, the higher one is where it's flown again, and where the chart marks it.
 - A part that's newly named on a step applies to earlier results too, and withdraws those from before its last change. Taking a part off a step doesn't free earlier results from it.
 - A change can't be undone or backdated, and is never refused because a screen was out of date.
 - Two parts can't share a name. Renaming a part withdraws nothing, and a part can only be removed if no step, card or change names it.

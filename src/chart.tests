@@ -1,6 +1,6 @@
 import test_tabs { BrowserTab, css }
 import server/scenarios { anonymous, becomes_true }
-import ../share/ladders { at }
+import ../share/ladders { at, step }
 import ./account { joined }
 import ./club { new_club }
 import ./main { play }
@@ -70,6 +70,37 @@ test "a troubled flight and an open card are marked, and prove nothing" {
     // It was never proven, so withdrawing it doesn't put it in doubt.
     _ = club.change("Spar")
     expect becomes_true(1s, () => cells(tab, 2)[0] == "1 m up, 50 m: not proven")
+  })
+}
+
+test "the chart follows a late report of trouble, and an edit that moves the steps" {
+  play(() => {
+    club = new_club()
+    club.fly_cleanly([at(6, 0.5, 100), at(6, 0.5, 200), at(6, 0.5, 400)])
+    _ = club.change("Saddle")
+    tab = joined("sam").open_tab("/")
+
+    // A flight that had trouble was never proof, so it leaves nothing in doubt.
+    club.record(3, :troubled)
+    expect becomes_true(1s, () => tab.texts(css(".best")) == ["6 m/s", "0.5 m", "200 m"])
+    expect tab.texts(css(".distance li"))
+      == ["50 proven", "100 proven", "200 proven", "400 not proven"]
+    expect tab.is_visible("Nothing is in doubt.")
+
+    // No flight is on a step now, and the second turns out to have needed the old saddle.
+    club.set_ladder(:distance, [step(75, 4), step(150, 4, ["Saddle"]), step(500, 4), step(600, 4)])
+    expect becomes_true(1s, () => tab.texts(css(".best")) == ["6 m/s", "0.5 m", "100 m"])
+    expect tab.texts(css(".distance li"))
+      == ["75 proven", "150 back in doubt", "500 not proven", "600 not proven"]
+    expect tab.texts(css(".outlook p"))
+      == ["No card is open.", "Saddle changed: 1 flight", "Card 3: 6 m/s, 0.5 m up, 400 m"]
+    expect cells(tab, 3) == [
+      "0.5 m up, 75 m: proven at 6 m/s",
+      "0.5 m up, 150 m: in doubt at 6 m/s",
+      "0.5 m up, 500 m: not proven, trouble",
+      "0.5 m up, 600 m: not proven",
+    ]
+    expect tab.count(css(".has-trouble")) == 1
   })
 }
 

@@ -21,8 +21,10 @@ pub view Envelope(shown: Chart) {
                 height={level.height}
                 cell={cell}
                 is_start={row == 0 and column == 0}
-                is_next={shown.next is some(card) and is_in(card.point, level.height, cell)}
-                has_trouble={shown.troubles.any(flight => is_in(flight.point, level.height, cell))}
+                is_next={shown.next is some(card) and is_in(shown, card.point, level.height, cell)}
+                has_trouble={shown.troubles.any(
+                  flight => is_in(shown, flight.point, level.height, cell)
+                )}
               />
             }
           </div>
@@ -46,8 +48,12 @@ pub view Envelope(shown: Chart) {
   </div>
 }
 
-fn is_in(point: Point, height: Amount, cell: Cell) -> Bool {
-  point.height == height and point.distance == cell.distance
+// If an edit has left a flight between two steps, it's marked on the higher, where it'd be flown
+// again.
+fn is_in(shown: Chart, point: Point, height: Amount, cell: Cell) -> Bool {
+  level = shown.levels.first_where(it => it.height >= point.height) else return false
+  level.height == height
+    and level.cells.first_where(it => it.distance >= point.distance)?.distance == cell.distance
 }
 
 view CellMark(height: Amount, cell: Cell, is_start: Bool, is_next: Bool, has_trouble: Bool) {
