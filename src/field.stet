@@ -3,6 +3,7 @@ import calls { Seen }
 import server/backend { Tx, User }
 import ../share/ladders { Point, Wind }
 import ./access
+import ./harms
 import ./logbook
 import ./planner
 import ./records { Ending, Entry, Note }
@@ -51,6 +52,13 @@ export mutation record(
   outcome: Outcome,
   note: NoteText,
 ) {
+  // No report is taken and then ignored, whatever had happened to its card before.
+  claim if succeeds and outcome is :troubled and (old db).is_valid() {
+    db.log.row(card.value) is some(reported) and harms.is_uncleared(db.log, reported)
+  }
+
+  claim if succeeds and outcome is not :troubled { (old db).open_card?.number == card.value }
+
   access.permit(tx.role, :fly)
   if outcome is :troubled and note.is_blank() {
     fail calls.invalid("Say what went wrong.", field: "note")

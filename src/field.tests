@@ -1,6 +1,7 @@
 import tasks
 import server/scenarios { kill, start }
 import ../share/ladders { at, step }
+import ./cards
 import ./club { new_club }
 import ./main { play }
 import ./people { invited }
@@ -122,6 +123,26 @@ test "if two people record a card at once and disagree, trouble wins" {
     simulate(only: [], () => {
       _ = tasks.map_index(2, i => crew[i].post_call(Server.field.record(card, outcomes[i], "Hm.")))
       expect club.issue(at(8, 0.5, 50)) fails e and e.message.contains("trouble on card 1")
+    })
+  })
+}
+
+test "if trouble is reported just as a card past it is asked for, that card isn't left open" {
+  play(() => {
+    club = new_club()
+    club.fly_cleanly([at(7, 0.5, 50), at(6, 1, 50)])
+    _ = club.change("Chain")
+    first = each(0, 1)
+    simulate(only: [], () => {
+      replies = tasks.map_index(2, i => if i == first {
+        club.engineer.post_call(Server.field.record(Seen.of(1), :troubled, "A crack."))
+      } else {
+        club.crew.post_call(Server.field.issue(at(7, 1, 50), 1, "Pia"))
+      })
+
+      expect replies[first].status() == 200
+      expect replies[1 - first].status() == 200 or replies[1 - first].contains("trouble on card 1")
+      expect club.crew.send(Server.cards.latest()).open is none
     })
   })
 }

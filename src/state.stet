@@ -80,6 +80,14 @@ pub fn State.part_name(self, id: Str) -> Text {
 }
 
 pub fn State.names_part(self, id: Str) -> Bool {
+  // The rule and `parts.remove` both call this, so only this claim would notice a slip in it.
+  claim result
+    == ((any axis: Axis {
+      any step in @ladders.along(axis).steps { step.parts.has(id) }
+    })
+      or (any number: Int { @log.row(number) is some(entry) and entry.depends_on(id) })
+      or any number: Int { @changes.row(number) is some(change) and change.part == id })
+
   Axis.all.any(axis => @ladders.along(axis).steps.any(step => step.parts.has(id)))
     or @log.all().values().any(entry => entry.depends_on(id))
     or @changes.all().values().any(change => change.part == id)
@@ -141,7 +149,8 @@ pub State is saved_state.Stored {
 
     named_parts_stay =
       parts.all_changes(before.parts, (id, _, part) => part is not none or not after.names_part(id))
-    tx.guard_rule("a part that anything names isn't removed", named_parts_stay)
+    kept_parts = tx.keeps_rule("a part that anything names isn't removed", named_parts_stay)
+    proved require kept_parts
 
     is_in_order = rules.order_is_recorded(before, after)
     kept_order = tx.keeps_rule("the order of events is recorded truly", is_in_order)
