@@ -1,5 +1,6 @@
 // The tests that `State.rules` makes of every change. They're written apart from the code that
 // makes the changes, so that one slip can't be in both.
+import server/store
 import ../share/ladders { Amount, Ladder, Ladders, Point }
 import ./harms
 import ./records { Card, Ending, Entry, Superseded }
@@ -186,10 +187,17 @@ fn cards_are_filed(db: State) -> Bool {
 fn has_no_gaps(db: State) -> Bool {
   claim result == db.is_numbered()
 
-  (cards, changes) = (db.log.size(), db.changes.size())
-  db.changes.all().keys().all(number => 1 <= number <= changes)
-    and db.log.all().keys().all(number => 1 <= number <= cards)
-    and (db.open_card is none or db.open_card?.number == cards + 1)
+  keys_run_from_one(db.changes)
+    and keys_run_from_one(db.log)
+    and (db.open_card is none or db.open_card?.number == db.log.size() + 1)
+}
+
+fn keys_run_from_one<T: Copy + Owned>(rows: store.Table<Int, T>) -> Bool {
+  claim result == state.runs_from_one(rows)
+
+  (keys, size) = (rows.all().keys(), rows.size())
+  prove every number in keys { rows.row(number) is not none }
+  keys.all(number => 1 <= number <= size)
 }
 
 pub fn nothing_stale_counts(db: State) -> Bool {

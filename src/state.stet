@@ -80,13 +80,15 @@ pub fn State.part_name(self, id: Str) -> Text {
 }
 
 pub fn State.names_part(self, id: Str) -> Bool {
+  spec is_on_a_step = any axis: Axis {
+    any step in @ladders.along(axis).steps { step.parts.has(id) }
+  }
+
+  spec is_on_a_card = any number: Int { @log.row(number) is some(entry) and entry.depends_on(id) }
+  spec was_changed = any number: Int { @changes.row(number) is some(change) and change.part == id }
+
   // The rule and `parts.remove` both call this, so only this claim would notice a slip in it.
-  claim result
-    == ((any axis: Axis {
-      any step in @ladders.along(axis).steps { step.parts.has(id) }
-    })
-      or (any number: Int { @log.row(number) is some(entry) and entry.depends_on(id) })
-      or any number: Int { @changes.row(number) is some(change) and change.part == id })
+  claim result == (is_on_a_step or is_on_a_card or was_changed)
 
   Axis.all.any(axis => @ladders.along(axis).steps.any(step => step.parts.has(id)))
     or @log.all().values().any(entry => entry.depends_on(id))
@@ -164,12 +166,14 @@ pub State is saved_state.Stored {
 
   // These are also tested on all the saved rows when a new release starts.
   fn invariants(before: State, after: State, edit checks: saved_state.Checks) {
+    // With a guard for each, the prover lost track of which had passed.
     broken = rules.broken_invariant(after)
     checks.guard_rule(broken else "the records are valid", broken is none)
     proved require if before.is_valid() and checks.have_passed() { after.is_valid() }
   }
 }
 
+// Every mutation is proved to keep this, and harms.stet says what follows from it.
 pub spec fn State.is_valid(self) -> Bool {
   @is_filed()
     and rules.open_card_is_one_step(self)
@@ -184,14 +188,15 @@ pub spec fn State.is_clear_of_trouble(self) -> Bool {
 }
 
 pub spec fn State.is_numbered(self) -> Bool {
-  opaque
-  (every number: Int {
-    if @changes.row(number) is not none { 1 <= number <= @changes.count_in(:all) }
-  })
-    and (every number: Int {
-      if @log.row(number) is not none { 1 <= number <= @log.count_in(:all) }
-    })
+  runs_from_one(@changes)
+    and runs_from_one(@log)
     and if @open_card is some(card) { card.number == @log.count_in(:all) + 1 }
+}
+
+pub spec fn runs_from_one<T: Copy + Owned>(rows: store.Table<Int, T>) -> Bool {
+  every number: Int {
+    if rows.row(number) is not none { 1 <= number <= rows.count_in(:all) }
+  }
 }
 
 pub spec fn State.is_fresh(self) -> Bool {
