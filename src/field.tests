@@ -114,6 +114,22 @@ test "naming a part doesn't let a change from before a report withdraw it" {
   })
 }
 
+test "naming a part doesn't let a change from before a troubled flight withdraw it" {
+  play(() => {
+    club = new_club()
+    club.fly_cleanly([at(6, 1, 50)])
+    number = club.issue(at(7, 0.5, 50))
+
+    // No step names the saddle yet, so the card stays open.
+    _ = club.change("Saddle")
+    club.record(number, :troubled, note: "The new saddle slipped.")
+    club.set_ladder(:speed, [step(6, 4), step(7, 4, ["Saddle"])])
+    expect club.issue(at(7, 1, 50)) fails e and e.message.contains("trouble on card 2")
+    expect club.change("Saddle").results == [2]
+    expect club.issue(at(7, 1, 50)) == 3
+  })
+}
+
 test "if two people record a card at once and disagree, trouble wins" {
   play(() => {
     club = new_club()
