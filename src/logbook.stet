@@ -57,7 +57,7 @@ fn step_up(from: Point, to: Point) -> StepUp? {
 // Moves the open card, if there is one, to the log.
 pub fn close_card(edit db: State, ending: Ending, ended: Stamp) {
   card = db.open_card.take() else return
-  db.log.insert(card.number, Entry { card, ending, ended })
+  db.log.insert(card.number, Entry { card, ending, ended, last_change: db.changes.size() })
 }
 
 // Adds trouble to a card that's no longer open, as when a crack is found after the flight. Nobody

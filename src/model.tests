@@ -8,7 +8,7 @@ import ./evidence { Flight }
 
 pub type Verdict = open | clean | troubled | scrubbed | withdrawn
 
-// "Since" means since it was issued, or its trouble was last reported.
+// "Since" means since it was issued, or its trouble was recorded or last reported.
 data ModelCard {
   point: Point,
   builds_on: Int?,
@@ -33,6 +33,7 @@ pub fn Model.close(edit self, verdict: Verdict) {
   if @cards.last()?.verdict != Verdict.open { return }
   for edit card in @cards { card.closed_since.push(number) }
   @cards[number - 1].verdict = verdict
+  if verdict is :troubled { @cards[number - 1].changed_since.clear() }
 }
 
 pub fn Model.report(edit self, number: Int) {

@@ -67,6 +67,7 @@ pub data Entry {
   card: Card,
   ending: Ending,
   ended: Stamp,
+  last_change: Int = 0,               // the newest change when it was closed
   late_trouble: LateTrouble? = none,  // the latest report
   added_parts: List<Text> = [],       // those named on its steps since it was issued
   withdrawn_by: Int? = none,          // the change that withdrew its latest result

@@ -115,6 +115,7 @@ pub fn only_adds_to(earlier: Entry, entry: Entry) -> Bool {
   entry.card == earlier.card
     and entry.ending == earlier.ending
     and entry.ended == earlier.ended
+    and entry.last_change == earlier.last_change
     and (same_result or new_report)
     and earlier.added_parts.all(part => entry.added_parts.has(part))
 }
@@ -141,12 +142,14 @@ pub fn withdraws_exactly(before: State, after: State, number: Int, part: Str) ->
     and if card.parts.has(part) or basis_depends { is_withdrawn } else { after.open_card == card }
 }
 
-// A result is only ever withdrawn by a later change to a part that it depends on.
+// A result is only ever withdrawn by a later change to a part that it depends on. For trouble, that
+// means later than every report of it.
 pub fn withdrawals_have_a_cause(before: State, after: State) -> Bool {
   after.log.all_changes(before.log, (_, earlier, later) => {
     entry = later else return true
     number = entry.withdrawn_by else return true
     is_later = number > entry.card.changes_before
+      and not (entry.ending is :troubled and entry.last_change >= number)
       and not (entry.late_trouble is some(report) and report.last_change >= number)
     earlier?.withdrawn_by == number
       or ((not before.changes.has(number) or is_later)
@@ -167,6 +170,9 @@ pub fn order_is_recorded(before: State, after: State) -> Bool {
 
   card_is_right
     and after.changes.all_changes(before.changes, (number, _, _) => number > changes)
+    and after.log.all_changes(before.log, (_, earlier, later) => {
+      earlier is not none or later?.last_change == after.changes.size()
+    })
     and after.log.all_changes(before.log, (_, earlier, later) => {
       report = later?.late_trouble else return true
       earlier?.late_trouble == report

@@ -22,7 +22,8 @@ fn card(number: Int, point: Point, builds_on: Int?) -> Card {
 }
 
 fn close(edit db: State, ending: records.Ending) {
-  if db.open_card.take() is some(open) { db.log.put(2, Entry { card: open, ending, ended: stamp }) }
+  open = db.open_card.take() else return
+  db.log.put(2, Entry { card: open, ending, ended: stamp, last_change: db.changes.size() })
 }
 
 // Returns the name of the first rule that an edit of the sample breaks.
@@ -217,6 +218,46 @@ test "a report of trouble says truly how many cards and changes came before it" 
     rule is none
   } else {
     rule == "the order of events is recorded truly"
+  }
+}
+
+test "a closed card says truly how many changes came before that, and goes on saying it" {
+  var db = sample_state()
+  db.changes.put(1, Change { part: "Saddle", what: "Replaced.", logged: stamp })
+  last_change = each(0..3)
+  closing = broken_from(db, after => {
+    close(edit after, :troubled)
+    _ = after.log.update(2, entry => { entry.last_change = last_change })
+  })
+
+  rewriting = broken_from(after_new_saddle(), after => {
+    _ = after.log.update(2, entry => { entry.last_change = last_change })
+  })
+
+  expect if last_change == 1 {
+    closing is none and rewriting is none
+  } else {
+    closing == "the order of events is recorded truly" and rewriting == "history is only added to"
+  }
+}
+
+test "trouble isn't withdrawn by a change from before it was recorded" {
+  var db = sample_state()
+  is_changed_first = each(false, true)
+  if not is_changed_first { close(edit db, :troubled) }
+  db.changes.put(1, Change { part: "Saddle", what: "Replaced.", logged: stamp })
+  if is_changed_first { close(edit db, :troubled) }
+  rule = broken_from(db, after => {
+    _ = after.log.update(2, entry => {
+      entry.added_parts.push("Saddle")
+      entry.withdrawn_by = 1
+    })
+  })
+
+  expect if is_changed_first {
+    rule == "a change withdraws exactly what depended on the part"
+  } else {
+    rule is none
   }
 }
 
