@@ -39,6 +39,6 @@ Changes:
 - A card that won't be flown is scrubbed. Cards don't expire, but after 30 minutes the page says to read the wind again.
 - Changing a ladder withdraws the open card. Results keep the speed, height and distance that were flown, and prove whichever steps now lie within those.
 - If an edit leaves trouble between two steps, the higher one is where it's flown again, and where the chart marks it.
-- A part that's newly named on a step applies to earlier results too, and withdraws those from before its last change. Taking a part off a step doesn't free earlier results from it.
+- A part that's newly named on a step applies to earlier results too, and withdraws those from before its last change. For that, a clean flight dates from when its card was issued, and trouble from when it was recorded or last reported. Taking a part off a step doesn't free earlier results from it.
 - A change can't be undone or backdated, and is never refused because a screen was out of date.
 - Two parts can't share a name. Renaming a part withdraws nothing, and a part can only be removed if no step, card or change names it.

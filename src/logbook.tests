@@ -138,3 +138,24 @@ test "through any season, the log, the chart and what may be flown agree with a 
     compare(db, model, Tenths.units(wind))
   }
 }
+
+test "trouble that was saved with no count of changes is only withdrawn by a later one" {
+  var db = new_season()
+  (is_late, is_changed_first) = (each(false, true), each(false, true))
+  found = Stamp { ..records.stamp, at: records.stamp.at + 1h }
+  logged = Stamp { ..found, at: if is_changed_first { found.at - 1m } else { found.at + 1m } }
+  card = records.card_at(1, ladders.at(1, 1, 1))
+  db.changes.put(1, Change { part: "spar", what: "New.", logged })
+  db.log.put(
+    1,
+    if is_late {
+      report = LateTrouble { reported: found, last_card: 1 }
+      Entry { card, ending: :clean, ended: records.stamp, late_trouble: report }
+    } else {
+      Entry { card, ending: :troubled, ended: found }
+    },
+  )
+
+  set_ladder(edit db, :speed, ladder_of([(0, :spar)]), found)
+  expect db.log.get(1)?.stands() == is_changed_first
+}

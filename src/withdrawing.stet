@@ -95,10 +95,20 @@ fn with_parts(entry: Entry, parts: [Text], changes: Changes) -> Entry {
   updated
 }
 
-// How many changes had been logged when its card was issued, or its trouble last reported.
+// How many changes had been logged when its card was issued or, if it had trouble, when that was
+// recorded or last reported.
 fn changes_before_result(entry: Entry) -> Int {
-  report = entry.late_trouble else return entry.card.changes_before
-  max(entry.card.changes_before, report.last_change)
+  var count = entry.card.changes_before
+  if entry.ending is :troubled { count = max(count, entry.last_change) }
+  if entry.late_trouble is some(report) { count = max(count, report.last_change) }
+  count
+}
+
+// Trouble that an earlier release saved has 0 as its `last_change`, so only the times tell which
+// came first.
+fn is_before_trouble(change: Change, entry: Entry) -> Bool {
+  latest = entry.late_trouble?.reported else entry.ended
+  entry.is_troubled() and change.logged.at < latest.at
 }
 
 fn first_change_since(entry: Entry, parts: [Text], changes: Changes) -> Int? {
@@ -109,11 +119,14 @@ fn first_change_since(entry: Entry, parts: [Text], changes: Changes) -> Int? {
   }
 
   claim every later in changes_before_result(entry) + 1..=changes.size() {
-    if changes.row(later) is some(logged) and parts.has(logged.part) { result is not none }
+    if changes.row(later) is some(logged) and parts.has(logged.part) {
+      result is not none or is_before_trouble(logged, entry)
+    }
   }
 
   for number in changes_before_result(entry) + 1..=changes.size() {
-    if changes.get(number) is some(change) and parts.has(change.part) { return number }
+    change = changes.get(number) else continue
+    if parts.has(change.part) and not is_before_trouble(change, entry) { return number }
   }
 
   none
