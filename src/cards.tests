@@ -42,6 +42,19 @@ test "the crew enter the wind, get a card, and record it" {
   })
 }
 
+test "an offer of one step higher gives a card whose new figure is the height" {
+  play(() => {
+    club = new_club()
+    club.fly_cleanly([at(6, 1, 50), at(6, 0.5, 100), at(6, 1, 50)])
+    tab = club.crew.open_tab("/field")
+    tab.type("Wind now, m/s", "1")
+    expect tab.texts(css(".offer strong"))[2] == "One step higher"
+    tab.click(css(".offer:nth-of-type(3)"))
+    tab.click("Get the test card")
+    expect tab.texts(css(".is-new dt")) == ["Height"]
+  })
+}
+
 test "a card that's on screen is withdrawn when its part is changed, and not before" {
   play(() => {
     club = new_club()
