@@ -80,6 +80,22 @@ test "through any season, every offer can be issued and no rule is broken" (
   }
 }
 
+fn compare_offers_with_cards(db: State, wind: Wind) {
+  for offer in planner.offers(db.ladders, db.evidence(), wind) {
+    var after = copy db
+    close_card(edit after, :scrubbed, records.stamp)
+    _ = issue_card(edit after, offer.point, wind, records.stamp)
+    card = after.open_card else panic("it was just issued")
+    expect card.builds_on == offer.builds_on and card.max_wind == offer.max_wind
+    match offer.purpose {
+      :step(axis) => expect card.step_up?.axis == axis
+      :repeat => expect card.step_up is none
+      :retry(number) =>
+        expect card.point.covers(db.log.get(number)?.card.point else panic("no card"))
+    }
+  }
+}
+
 // The model is only told which card was issued, since the rules leave that choice open.
 fn follow(edit model: Model, happening: Happening, issued: Card?, closed: Int) {
   match happening {
@@ -136,6 +152,7 @@ test "through any season, the log, the chart and what may be flown agree with a 
     }
 
     compare(db, model, Tenths.units(wind))
+    compare_offers_with_cards(db, Tenths.units(wind))
   }
 }
 
