@@ -29,9 +29,15 @@ pub fn offers(ladders: Ladders, known: Evidence, wind: Wind) -> List<Offer> {
     }
   }
 
+  // A point can be a step up different ladders from different flights. Its card names just one, so
+  // that's the ladder that it's offered on.
+  steps = Axis.all
+    .flat_map(axis => points_from(bases, ladders, wind, axis))
+    .filter(point => not known.proves(point))
+    .map(point => (point, purpose_of(ladders, known, point, wind)))
   for axis in Axis.all.sorted_by(axis => progress(ladders, known, axis)) {
-    steps = points_from(bases, ladders, wind, axis).filter(point => not known.proves(point))
-    planner.offer_furthest(steps, :step(axis))
+    on_axis = steps.filter(step => step.1 == Purpose.step(axis)).map(step => step.0)
+    planner.offer_furthest(on_axis, :step(axis))
   }
 
   planner.offer_furthest(points_from(bases, ladders, wind, none), :repeat)
