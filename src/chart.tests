@@ -49,6 +49,23 @@ test "a supporter watches a repair put part of the chart in doubt, and a flight 
   })
 }
 
+test "a repair never puts the starting level in doubt" {
+  play(() => {
+    club = new_club()
+    club.fly_cleanly([at(6, 0.5, 50), at(6, 1, 50)])
+    _ = club.change("Frame")
+    tab = club.crew.open_tab("/")
+    expect tab.texts(css(".cell.mark-start")) == ["Start"]
+    expect cells(tab, 2)[0] == "1 m up, 50 m: in doubt at 6 m/s"
+    expect tab.is_visible("Frame changed: 1 flight")
+
+    // A faster flight in the same cell did need proof.
+    club.fly_cleanly([at(7, 0.5, 50)])
+    _ = club.change("Chain")
+    expect becomes_true(1s, () => cells(tab, 3)[0] == "0.5 m up, 50 m: in doubt at 7 m/s")
+  })
+}
+
 test "a troubled flight and an open card are marked, and prove nothing" {
   play(() => {
     club = new_club()
