@@ -20,7 +20,8 @@ pub spec fn is_true_rung(db: State, axis: Axis, position: Int, rung: Rung) -> Bo
   }
 }
 
-// Each speed is one flight's, and no flight that got as high and as far was faster.
+// Each speed is one flight's, and no flight that got as high and as far was faster. The starting
+// level is never in doubt.
 pub spec fn is_true_cell(db: State, height: Amount, shown: Cell) -> Bool {
   distance = shown.distance
   (if shown.proven is some(speed) {
@@ -28,6 +29,7 @@ pub spec fn is_true_cell(db: State, height: Amount, shown: Cell) -> Bool {
   })
     and (if shown.in_doubt is some(speed) {
       not is_at_least(shown.proven, speed)
+        and not needs_no_proof(db, speed, height, distance)
         and any number: Int { speed_at(withdrawn(db, number), height, distance) == speed }
     })
     and every number: Int {
@@ -35,9 +37,18 @@ pub spec fn is_true_cell(db: State, height: Amount, shown: Cell) -> Bool {
         is_at_least(shown.proven, speed)
       })
         and if speed_at(withdrawn(db, number), height, distance) is some(speed) {
-          is_at_least(shown.proven, speed) or is_at_least(shown.in_doubt, speed)
+          is_at_least(shown.proven, speed)
+            or is_at_least(shown.in_doubt, speed)
+            or needs_no_proof(db, speed, height, distance)
         }
     }
+}
+
+spec fn needs_no_proof(db: State, speed: Amount, height: Amount, distance: Amount) -> Bool {
+  db.ladders.start() is some(start)
+    and speed <= start.speed
+    and height <= start.height
+    and distance <= start.distance
 }
 
 spec fn counting(db: State, number: Int) -> Point? {

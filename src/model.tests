@@ -108,6 +108,10 @@ fn Model.amounts(self, axis: Axis) -> List<Amount> {
   @ladders.along(axis).steps.map(step => step.amount)
 }
 
+fn Model.start(self) -> Point {
+  Point { speed: @amounts(:speed)[0], height: @amounts(:height)[0], distance: @amounts(:distance)[0] }
+}
+
 // A flight is past trouble if it would still match it after coming down a step.
 fn Model.is_held_back(self, point: Point) -> Bool {
   @flights(:troubled).any(
@@ -125,13 +129,7 @@ pub fn Model.allows(self, point: Point, wind: Wind) -> Bool {
       .any(step => step.amount == point.along(axis) and wind > step.max_wind)
   })
 
-  start = Point {
-    speed: @amounts(:speed)[0],
-    height: @amounts(:height)[0],
-    distance: @amounts(:distance)[0],
-  }
-
-  is_near = @steps_up(start, point) <= 1
+  is_near = @steps_up(@start(), point) <= 1
     or @flights(:clean).any(flight => @steps_up(flight.point, point) <= 1)
   is_near and not is_too_windy and not @is_held_back(point)
 }
@@ -145,7 +143,8 @@ fn Model.steps_up(self, from: Point, to: Point) -> Int {
 
 pub fn Model.chart(self) -> Chart {
   (proven, withdrawn) = (@flights(:clean), @flights(:in_doubt))
-  lost = withdrawn.filter(flight => not proven.any(other => matches(other.point, flight.point)))
+  trusted = proven.map(flight => flight.point) + [@start()]
+  lost = withdrawn.filter(flight => not trusted.any(point => matches(point, flight.point)))
   blamed = lost.filter_map(flight => copy @cards[flight.number - 1].lost_to)
   var doubts = List<Doubt>()
   for part in Set.of(blamed) {
@@ -159,7 +158,8 @@ pub fn Model.chart(self) -> Chart {
       cells: @amounts(:distance).map(distance => {
         (now, ever) =
           (top_speed(proven, height, distance), top_speed(proven + withdrawn, height, distance))
-        Cell { distance, proven: now, in_doubt: if ever == now { none } else { ever } }
+        is_start = ever is some(speed) and matches(@start(), Point { speed, height, distance })
+        Cell { distance, proven: now, in_doubt: if ever == now or is_start { none } else { ever } }
       }),
     }),
     doubts,
