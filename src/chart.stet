@@ -45,7 +45,7 @@ pub fn of(db: State) -> Chart? {
       }
   }
 
-  if db.ladders.start() is none { return none }
+  start = db.ladders.start() else return none
   known = db.evidence()
   lost = lost_flights(db, known)
   (proven, doubted) = (known.clean.map(flight => flight.point), lost.map(entry => entry.card.point))
@@ -56,10 +56,10 @@ pub fn of(db: State) -> Chart? {
     levels: db.ladders.height.steps.map(level => Level {
       height: level.amount,
       cells: db.ladders.distance.steps.map(
-        step => cell(level.amount, step.amount, proven, doubted)
+        step => cell(level.amount, step.amount, start, proven, doubted)
       ),
     }),
-    doubts: doubts(db, lost),
+    doubts: doubts(db, lost.filter(entry => not start.covers(entry.card.point))),
     troubles: known.troubles,
     next: db.open_card.map(card => Flight { number: card.number, point: card.point }),
   }
@@ -105,7 +105,7 @@ table standing(is_start: Bool, is_proven: Bool, was_proven: Bool) -> Standing {
   _    | _    | _    => :unproven
 }
 
-fn cell(height: Amount, distance: Amount, proven: [Point], doubted: [Point]) -> Cell {
+fn cell(height: Amount, distance: Amount, start: Point, proven: [Point], doubted: [Point]) -> Cell {
   // The chart never joins one flight's speed to another's height or distance.
   claim if result.proven is some(shown) {
     any point in proven {
@@ -120,13 +120,16 @@ fn cell(height: Amount, distance: Amount, proven: [Point], doubted: [Point]) -> 
   }
 
   claim every db: State {
-    if are_the_flights(db, proven, doubted) { is_true_cell(db, height, result) }
+    if db.ladders.start() == start and are_the_flights(db, proven, doubted) {
+      is_true_cell(db, height, result)
+    }
   }
 
   best = fastest(proven, height, distance)
   lost = fastest(doubted, height, distance)
   is_made_good = best is some(kept) and lost is some(speed) and speed <= kept
-  Cell { distance, proven: best, in_doubt: if is_made_good { none } else { lost } }
+  is_start = lost is some(speed) and start.covers(Point { speed, height, distance })
+  Cell { distance, proven: best, in_doubt: if is_made_good or is_start { none } else { lost } }
 }
 
 fn fastest(flights: [Point], height: Amount, distance: Amount) -> Amount? {

@@ -128,4 +128,4 @@ test "the chart needs an account, and waits for the ladders" {
   })
 }
 
-expect cell(1, 50, [at(7, 1, 50)], [at(7, 2, 50)]).in_doubt is none
+expect cell(1, 50, at(6, 0.5, 50), [at(7, 1, 50)], [at(7, 2, 50)]).in_doubt is none
