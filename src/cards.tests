@@ -215,3 +215,14 @@ test "a repeat shows nothing as new, and no warning of trouble elsewhere" {
     expect tab.is_visible("Test card 3") and tab.count(css(".is-new, .alert")) == 0
   })
 }
+
+test "a warning of trouble doesn't quote the note from when the flight seemed clean" {
+  play(() => {
+    club = new_club()
+    club.record(club.issue(at(7, 0.5, 50)), :clean, note: "Smooth, no problems.")
+    club.record(1, :troubled, note: "The spar has a crack.")
+    _ = club.issue(at(7, 0.5, 50))
+    expect club.crew.open_tab("/field").texts(css(".alert"))
+      == ["Card 1 had trouble here. The spar has a crack."]
+  })
+}
