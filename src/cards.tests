@@ -4,6 +4,7 @@ import server/scenarios { becomes_true, wait }
 import ../share/ladders { at, step }
 import ./account { signed_in }
 import ./club { new_club }
+import ./field { Outcome }
 import ./main { play }
 
 with scenarios, test_tabs
@@ -224,5 +225,26 @@ test "a warning of trouble doesn't quote the note from when the flight seemed cl
     _ = club.issue(at(7, 0.5, 50))
     expect club.crew.open_tab("/field").texts(css(".alert"))
       == ["Card 1 had trouble here. The spar has a crack."]
+  })
+}
+
+test "a warning quotes every report of trouble and no other note, however its card ended" {
+  set_time_limit(120s)
+  play(() => {
+    club = new_club()
+    number = club.issue(at(7, 0.5, 50))
+    outcome: Outcome? = each(none, :clean, :troubled, :scrubbed)
+    if outcome is some(recorded) {
+      club.record(number, recorded, note: "At the field.")
+    } else {
+      _ = club.change("Chain")
+    }
+
+    later: List<Text> = ["A crack.", "Another."]
+    for note in later { club.record(number, :troubled, note: note) }
+    _ = club.issue(at(7, 0.5, 50))
+    first: List<Text> = if outcome == Outcome.troubled { ["At the field."] } else { [] }
+    expect club.crew.send(Server.cards.latest()).cautions
+      == [Caution { card: number, notes: first + later }]
   })
 }
