@@ -40,10 +40,21 @@ export query latest(user: User, db: State) -> Latest {
 
 fn cautions(db: State, user: User) -> List<Caution> {
   card = db.open_card else return []
-  db.evidence().troubles.filter(flight => card.point.covers(flight.point)).map(flight => Caution {
-    card: flight.number,
-    notes: access.notes(db, user, flight.number).map(note => Text(note.text)),
-  })
+  db.evidence().troubles
+    .filter(flight => card.point.covers(flight.point))
+    .map(flight => Caution { card: flight.number, notes: trouble_notes(db, user, flight.number) })
+}
+
+// Leaves out the note that a card was closed with, unless that was about trouble too.
+fn trouble_notes(db: State, user: User, number: Int) -> List<Text> {
+  entry = db.log.get(number) else panic("a troubled flight is in the log")
+  access.notes(db, user, number)
+    .filter(note => {
+      note.written != entry.ended
+        or entry.ending is :troubled
+        or entry.reports().any(report => report.reported == note.written)
+    })
+    .map(note => Text(note.text))
 }
 
 pub fn find(db: State, number: Int) -> Card? {
