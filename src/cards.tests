@@ -248,3 +248,17 @@ test "a warning quotes every report of trouble and no other note, however its ca
       == [Caution { card: number, notes: first + later }]
   })
 }
+
+test "the crew are told what's wrong with a wind that can't be read" {
+  play(() => {
+    tab = new_club().crew.open_tab("/field")
+    tab.type("Pilot", "Noor")
+    tab.type("Wind now, m/s", each("2.55", "2,5", "45", "calm"))
+    tab.click("Get the test card")
+    expect tab.attribute("Wind now, m/s", "aria-invalid") == "true"
+    expect tab.has_text(css("form"), "from 0 to 40 with one decimal place at most")
+    tab.type("Wind now, m/s", "2.5")
+    tab.click("Get the test card")
+    expect tab.is_visible("Test card 1")
+  })
+}
