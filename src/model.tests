@@ -109,7 +109,11 @@ fn Model.amounts(self, axis: Axis) -> List<Amount> {
 }
 
 fn Model.start(self) -> Point {
-  Point { speed: @amounts(:speed)[0], height: @amounts(:height)[0], distance: @amounts(:distance)[0] }
+  Point {
+    speed: @amounts(:speed)[0],
+    height: @amounts(:height)[0],
+    distance: @amounts(:distance)[0],
+  }
 }
 
 // A flight is past trouble if it would still match it after coming down a step.

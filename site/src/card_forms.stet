@@ -34,7 +34,10 @@ pub view NewCardForm(last_pilot: Str) {
       <Field label="Pilot" name="pilot" value={last_pilot} required/>
     </div>
     if @wind is none {
-      <p class="empty">"Enter the wind, gusts included, to see what can be flown."</p>
+      <p class="empty">
+        "Enter the wind, gusts included, to see what can be flown. "
+        "Use a number from 0 to 40 with one decimal place at most."
+      </p>
     } else if @found is not none and @offers.is_empty() {
       <p class="alert warning">"Nothing can be flown in this wind. Wait for it to drop."</p>
     }
@@ -50,7 +53,11 @@ pub view NewCardForm(last_pilot: Str) {
         </button>
       }
     </div>
-    <button class="primary" disabled={@chosen is none}>"Get the test card"</button>
+
+    // This can be pressed with no wind, so that the form points to a reading that doesn't fit.
+    <button class="primary" disabled={@wind is not none and @chosen is none}>
+      "Get the test card"
+    </button>
   </form>
 }
 
