@@ -1,23 +1,18 @@
 # Notes
 
 ## Open questions
-The first six can put a pilot on a flight that you might not expect, so please decide them before the club relies on this.
+These can put a pilot on a flight that you might not expect, so please decide them before the club relies on this.
 - **Should a part that's named on a starting level apply to every flight?** Today it misses flights below that level. Raise the starting speed from 6 to 6.2 m/s, name the saddle there, and log a change to it: flights at 6 m/s still count, and the next card can go to their full height and distance on the new saddle. The alternative is that every flight depends on the starting levels' parts.
 - **What should happen to the parts of a step that's removed?** Today they go with it, with no warning. Remove the only step that names the main spar, and later flights survive a change to the spar. The alternative is to move its parts to the step above.
 - **Should trouble hold back a flight that's lower on another ladder?** Today it doesn't. With uncleared trouble at 7 m/s and 1 m up, the crew are offered 2 m and longer flights at 6 m/s. The alternative is to hold back the step that was new on the troubled card, whatever the other figures.
 - **May an edit move a retry beyond the trouble?** Today it may. After trouble at 400 m, change that step to 800 m, and "Fly card 3 again" is an 800 m flight. Lower the top step below the trouble, and no flight can clear it. The alternative is to refuse to move a step that has uncleared trouble.
 - **Can a card that was already open clear a late report?** Today it can, if it's recorded clean after the report, even though it may have been flown before. The alternative is to withdraw that card, which costs one more flight.
 - **How old may a wind reading be?** Its 30 minutes run from when the card is issued, so a reading that was left in the form for two hours gives a card with no warning. The alternative is to blank the field after a few minutes.
-- **Does a flight depend on the parts of the steps below it?** We say yes. A flight at 2 m climbs through 1 m, so it depends on the parts of both steps, and likewise on all three ladders. The other reading would leave 2 m proven after a repair had put 1 m in doubt.
-- **What does the wind decide?** The brief doesn't say. Each step has a wind limit, and a card's limit is the lowest of its three steps'. The steps below don't count, so a stricter limit on one of those is passed over. Wind isn't a fourth ladder, so a clean flight in calm air counts in any wind.
-- **What does a troubled flight do?** It proves nothing, and withdraws no other result. But no card goes past it (matching it on every ladder, and a step beyond on any) until it has been flown again cleanly, or a part that it depended on has been changed.
-- **Does trouble that's reported after a repair still hold cards back?** Yes, however its card had ended, and even if earlier trouble on that card was cleared. The log can't tell whether the repair dealt with it, so only a flight or a change that comes after the report lifts it. The cost is one more flight when someone reports what was already mended. (Before 2027-01-08, a report on a withdrawn result or an already troubled card was kept but held nothing back, and naming a part could withdraw trouble by an earlier change. If one of those still matters, report it again.)
-- **Can several cards be open?** No. There's one aircraft, so there's one next flight.
-- **Who is "everyone"?** Anyone with an account, and anyone can make one. So the chart shows no people's names and no notes.
+- **Should a lower step's wind limit count?** Today a card's limit is the lowest of its own three steps', so a stricter one below is passed over.
 
 ## Rules that always hold
 Who may do what:
-- A **supporter** sees the chart, and nothing else. Everyone who joins starts as one.
+- A **supporter** sees the chart, and nothing else. Anyone can make an account, and starts as one, so the chart shows no people's names and no notes.
 - The **crew** also see the ladders, the parts and the log. They get cards, and record how they went.
 - A **chief engineer** also sets the ladders, keeps the list of parts, logs changes to them, and gives out roles.
 - Only the crew and the chief engineer can find out who flew a card, or what was written about it.
@@ -25,10 +20,15 @@ Who may do what:
 Cards:
 - A card goes at most one step, on one ladder, beyond the starting level or one clean flight that still counts. The best of several flights are never combined. That holds for as long as the card is open.
 - No card is issued in more wind than any of its steps allows.
-- No card goes past a troubled flight that hasn't been cleared.
-- Only one card is open at a time, and only that card can be recorded as clean.
+- Only one card is open at a time, since there's one aircraft, and only that card can be recorded as clean.
+
+Trouble:
+- A troubled flight proves nothing, and withdraws no other result.
+- No card goes past it (matching it on every ladder, and a step beyond on any) until it has been flown again cleanly, or a part that it depended on has been changed.
+- Only a flight or a change that comes after the latest report lifts it. So a report holds cards back even after a repair, however its card had ended, and even if earlier trouble on that card was cleared.
 
 Changes:
+- A flight depends on the parts of its three steps, and of every step below them.
 - When a part is changed, every result and open card that depended on it is withdrawn, and nothing else is.
 - What's withdrawn never counts again. It has to be flown again.
 - Nothing is ever removed from the log of cards or the log of changes, and what a card said is never altered.
@@ -38,10 +38,11 @@ Changes:
 - The crew choose among a few offers: a troubled flight again, then a step on each ladder (the one furthest behind first), then a flight with nothing new. An offer goes lower on the other ladders if the wind needs that. If none of those is allowed but some flight is, the lowest one that the wind allows is offered. A step is offered on the ladder that its card will mark as new.
 - A card that reaches uncleared trouble quotes what was written about that trouble, and no other notes.
 - A step is proven if a flight that counts reached it, and back in doubt if only a clean flight that's been withdrawn did. The starting level is never shown as in doubt, and nor is a flight that went no further.
+- Wind isn't a fourth ladder, so a clean flight in calm air counts in any wind.
 - Speeds and winds are in m/s, and heights and distances in meters, all to one decimal place.
 - A club with no parts or ladders can load an example, whose figures are made up.
 - An open card also depends on the parts of the flight that it builds on. Once it has been flown, its result stands by itself.
-- Trouble can be reported on any card at any time, even one that was withdrawn, scrubbed or already recorded. That flight then stops counting, and an open card that builds on it or goes past it is withdrawn. Only a flight that's recorded after the latest report can clear it, and only a change that's logged after that report can withdraw it.
+- Trouble can be reported on any card at any time, even one that was withdrawn, scrubbed or already recorded. That flight then stops counting, and an open card that builds on it or goes past it is withdrawn.
 - Trouble stays cleared if a change withdraws the flight that cleared it, but comes back if trouble is reported on that flight.
 - A screen that shows the open card also checks it every 5 seconds, in case its live connection has stalled.
 - A card that won't be flown is scrubbed. Cards don't expire, but after 30 minutes the page says to read the wind again.
