@@ -3,9 +3,10 @@ import tasks
 import test_tabs { css }
 import server/scenarios
 import ../share/ladders { at, step }
-import ./club { new_club }
+import ./club { example_club, new_club }
 import ./field
 import ./main { play }
+import ./parts
 
 with scenarios
 
@@ -44,6 +45,25 @@ test "a part that's named later applies to earlier flights, and stays with them"
     club.set_ladder(:speed, [step(6, 4), step(7, 4)])
     expect club.crew.send(Server.changes.list())[0].withdrew.results == [1]
     expect club.change("Saddle").results == [3]
+  })
+}
+
+test "a starting level's part applies to flights from below that level" {
+  play(() => {
+    club = example_club()
+    club.fly_cleanly([at(6, 0.5, 20), at(6, 1, 20)])
+    saddle = club.engineer.send(Server.parts.add("Saddle"))
+    is_changed_first = each(false, true)
+    if is_changed_first { _ = club.change("Saddle") }
+    club.edit_ladder(:speed, steps => {
+      steps[0].amount = 6.2
+      steps[0].parts.push(saddle)
+    })
+
+    if not is_changed_first { _ = club.change("Saddle") }
+    expect club.crew.send(Server.changes.list())[0].withdrew.results == [1, 2]
+    expect club.issue(at(6.2, 1, 20)) fails e and e.message.contains("more than one step")
+    expect club.issue(at(6.2, 0.5, 20)) == 3
   })
 }
 

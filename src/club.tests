@@ -1,9 +1,10 @@
-// A club for scenes to start from, with share/ladders.tests' ladders.
+// Clubs for scenes to start from.
 import calls { Edit, Seen }
 import server/scenarios { TestClient }
 import ../share/ladders { Axis, Point, sample_ladders, Step, Wind }
 import ./account { signed_in }
 import ./changes { Withdrawal }
+import ./example_plan
 import ./field { Outcome }
 import ./parts
 import ./people { invited }
@@ -11,6 +12,7 @@ import ./test_plan { LadderForm }
 
 pub data Club { engineer: TestClient, crew: TestClient }
 
+// This has share/ladders.tests' ladders.
 pub fn new_club() -> Club {
   club = Club { engineer: signed_in("admin"), crew: invited("bo", :crew).0 }
   for name in ["Frame", "Chain", "Propeller", "Spar", "Elevator", "Rudder", "Saddle"] {
@@ -18,6 +20,13 @@ pub fn new_club() -> Club {
   }
 
   for axis in Axis.all { club.set_ladder(axis, sample_ladders().along(axis).steps) }
+  club
+}
+
+// This has the ladders in example_plan.stet.
+pub fn example_club() -> Club {
+  club = Club { engineer: signed_in("admin"), crew: invited("bo", :crew).0 }
+  club.engineer.send(Server.example_plan.load())
   club
 }
 
@@ -30,6 +39,14 @@ pub fn Club.set_ladder(self, axis: Axis, steps: [Step]) {
   saved = LadderForm { steps: @engineer.send(Server.test_plan.get()).along(axis).steps }
   typed = steps.map(step => Step { ..step, parts: step.parts.map(name => @part_id(name)) })
   _ = @engineer.send(Server.test_plan.save(axis, Edit.of(saved, LadderForm { steps: typed })))
+}
+
+// Saves a ladder with an edit made to its steps, which have their parts' ids.
+pub fn Club.edit_ladder(self, axis: Axis, make_edit: fn(edit List<Step>)) {
+  saved = LadderForm { steps: @engineer.send(Server.test_plan.get()).along(axis).steps }
+  var typed = copy saved
+  make_edit(edit typed.steps)
+  _ = @engineer.send(Server.test_plan.save(axis, Edit.of(saved, typed)))
 }
 
 pub fn Club.issue(self, point: Point, wind: Wind = 1) -> Int {
