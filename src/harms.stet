@@ -31,11 +31,25 @@ spec fn is_on_the_same_parts(db: State, card: Card, added_parts: [Text]) -> Bool
 }
 
 pub spec fn is_named(ladders: Ladders, point: Point, part: Str) -> Bool {
-  any axis: Axis {
+  is_starting_part(ladders, part) or any axis: Axis {
     any step in ladders.along(axis).steps {
       step.amount <= point.along(axis) and step.parts.has(part)
     }
   }
+}
+
+// Whatever its figures, no flight counts once a part on a starting level has been changed.
+pub proof fn no_flight_outlasts_a_starting_part(db: State, flight: Int, change: Int) {
+  require db.is_valid()
+  claim if db.log.row(flight) is some(entry) and db.changes.row(change) is some(logged) {
+    if change > entry.card.changes_before and is_starting_part(db.ladders, logged.part) {
+      not entry.counts()
+    }
+  }
+}
+
+spec fn is_starting_part(ladders: Ladders, part: Str) -> Bool {
+  any axis: Axis { ladders.along(axis).steps.first() is some(start) and start.parts.has(part) }
 }
 
 // No card is open if it goes past trouble that hasn't been dealt with.

@@ -63,7 +63,8 @@ pub fn Model.set_ladder(edit self, axis: Axis, ladder: Ladder) {
 fn Model.settle(edit self) {
   for edit card in @cards {
     for axis in Axis.all {
-      for step in @ladders.along(axis).steps.filter(it => it.amount <= card.point.along(axis)) {
+      for i, step in @ladders.along(axis).steps {
+        if i > 0 and step.amount > card.point.along(axis) { continue }
         for part in step.parts { card.parts.add(part) }
       }
     }
