@@ -2,7 +2,6 @@
 
 ## Open questions
 These can put a pilot on a flight that you might not expect, so please decide them before the club relies on this.
-- **Should a part that's named on a starting level apply to every flight?** Today it misses flights below that level. Raise the starting speed from 6 to 6.2 m/s, name the saddle there, and log a change to it: flights at 6 m/s still count, and the next card can go to their full height and distance on the new saddle. The alternative is that every flight depends on the starting levels' parts.
 - **What should happen to the parts of a step that's removed?** Today they go with it, with no warning. Remove the only step that names the main spar, and later flights survive a change to the spar. The alternative is to move its parts to the step above.
 - **Should trouble hold back a flight that's lower on another ladder?** Today it doesn't. With uncleared trouble at 7 m/s and 1 m up, the crew are offered 2 m and longer flights at 6 m/s. The alternative is to hold back the step that was new on the troubled card, whatever the other figures.
 - **May an edit move a retry beyond the trouble?** Today it may. After trouble at 400 m, change that step to 800 m, and "Fly card 3 again" is an 800 m flight. Lower the top step below the trouble, and no flight can clear it. The alternative is to refuse to move a step that has uncleared trouble.
@@ -28,7 +27,7 @@ Trouble:
 - Only a flight or a change that comes after the latest report lifts it. So a report holds cards back even after a repair, however its card had ended, and even if earlier trouble on that card was cleared.
 
 Changes:
-- A flight depends on the parts of its three steps, and of every step below them.
+- A flight depends on the parts of its three steps, and of every step below them. It also depends on all three starting levels' parts, even if it was flown below them, so no flight counts once one of those has been changed since its card was issued.
 - When a part is changed, every result and open card that depended on it is withdrawn, and nothing else is.
 - What's withdrawn never counts again. It has to be flown again.
 - Nothing is ever removed from the log of cards or the log of changes, and what a card said is never altered.

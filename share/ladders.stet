@@ -63,7 +63,8 @@ fn Ladder.skips_a_step(self, from: Amount, to: Amount) -> Bool {
 }
 
 fn Ladder.parts_through(self, amount: Amount) -> List<Text> {
-  @steps.filter(step => step.amount <= amount).flat_map(step => step.parts)
+  start = @steps.first() else return []
+  start.parts + @steps.filter(step => step.amount <= amount).flat_map(step => step.parts)
 }
 
 pub data Ladders {
@@ -128,11 +129,14 @@ pub fn Ladders.max_wind(self, point: Point) -> Wind? {
   min(speed.max_wind, min(height.max_wind, distance.max_wind))
 }
 
-// A flight passes through every step below its own, so it needs their parts too.
+// A flight passes through every step below its own, so it needs their parts too. It needs the
+// starting levels' parts even if an edit has since left it below them.
 pub fn Ladders.parts_for(self, point: Point) -> List<Text> {
   claim every part: Text {
     result.has(part) == any axis: Axis {
-      any step in @along(axis).steps { step.amount <= point.along(axis) and step.parts.has(part) }
+      any i, step in @along(axis).steps {
+        (i == 0 or step.amount <= point.along(axis)) and step.parts.has(part)
+      }
     }
   }
 
