@@ -1,8 +1,8 @@
 import test_tabs { css, role }
 import server/scenarios
-import ../share/ladders { step }
+import ../share/ladders { at, step }
 import ./account { signed_in }
-import ./club { new_club }
+import ./club { example_club, new_club }
 import ./main { play }
 import ./parts
 
@@ -66,5 +66,24 @@ test "the engineer removes one step and puts another between two" with test_tabs
     tab.click("Save ladder")
     expect tab.texts(css(".distance .amount")) == ["400 m", "100 m", "75 m", "50 m"]
     expect tab.texts(css(".distance li:nth-child(2) .badge")) == ["Rudder"]
+  })
+}
+
+test "a removed step's parts join the next step up, and the top step's go with it" with test_tabs {
+  play(() => {
+    club = example_club()
+    tab = club.engineer.open_tab("/ladders/height")
+    tab.click("Remove step 1")
+    expect tab.value("Height of step 1") == "1.0"
+    expect tab.has_text(css(".step:nth-of-type(2) .parts"), "Elevator")
+    tab.click("Save ladder")
+    club.fly_cleanly([at(6, 1, 20)])
+    expect club.change("Elevator").results == [1]
+
+    tab.visit("/ladders/distance")
+    tab.click("Remove step 5")
+    tab.click("Save ladder")
+    expect tab.texts(css(".distance .amount"))[0] == "400 m"
+    expect tab.texts(css(".distance .badge")) == ["Drive chain", "Rudder"]
   })
 }
