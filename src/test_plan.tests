@@ -1,5 +1,5 @@
 import test_tabs { css, role }
-import server/scenarios
+import server/scenarios { wait }
 import ../share/ladders { at, step }
 import ./account { signed_in }
 import ./club { example_club, new_club }
@@ -85,5 +85,35 @@ test "a removed step's parts join the next step up, and the top step's go with i
     tab.click("Save ladder")
     expect tab.texts(css(".distance .amount"))[0] == "400 m"
     expect tab.texts(css(".distance .badge")) == ["Drive chain", "Rudder"]
+  })
+}
+
+test "whichever steps are removed, a flight on the rest needs the same parts" with test_tabs {
+  set_time_limit(120s)
+  play(() => {
+    club = new_club()
+    var steps: List<Step> = [
+      step(1, 3, ["Saddle"]),
+      step(2, 3, ["Spar", "Rudder"]),
+      step(3, 3, ["Spar", "Elevator"]),
+      step(4, 3),
+    ]
+
+    club.set_ladder(:height, steps)
+    before = club.engineer.send(Server.test_plan.get())
+    tab = club.engineer.open_tab("/ladders/height")
+    for i in [each(0..4), each(0..3)] {
+      tab.click(if i == 0 { "Remove start" } else { "Remove step {i}" })
+      _ = steps.remove(i)
+      wait(1s)
+    }
+
+    tab.click("Save ladder")
+    after = club.engineer.send(Server.test_plan.get())
+    expect after.height.steps.map(it => it.amount) == steps.map(it => it.amount)
+    for kept in steps {
+      flight = at(6, kept.amount, 50)
+      expect after.parts_for(flight).sorted() == before.parts_for(flight).sorted()
+    }
   })
 }
