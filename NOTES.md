@@ -2,7 +2,6 @@
 
 ## Open questions
 These can put a pilot on a flight that you might not expect, so please decide them before the club relies on this.
-- **What should happen to the parts of a step that's removed?** Today they go with it, with no warning. Remove the only step that names the main spar, and later flights survive a change to the spar. The alternative is to move its parts to the step above.
 - **Should trouble hold back a flight that's lower on another ladder?** Today it doesn't. With uncleared trouble at 7 m/s and 1 m up, the crew are offered 2 m and longer flights at 6 m/s. The alternative is to hold back the step that was new on the troubled card, whatever the other figures.
 - **May an edit move a retry beyond the trouble?** Today it may. After trouble at 400 m, change that step to 800 m, and "Fly card 3 again" is an 800 m flight. Lower the top step below the trouble, and no flight can clear it. The alternative is to refuse to move a step that has uncleared trouble.
 - **Can a card that was already open clear a late report?** Today it can, if it's recorded clean after the report, even though it may have been flown before. The alternative is to withdraw that card, which costs one more flight.
@@ -47,6 +46,7 @@ Changes:
 - A card that won't be flown is scrubbed. Cards don't expire, but after 30 minutes the page says to read the wind again.
 - Changing a ladder withdraws the open card. Results keep the speed, height and distance that were flown, and prove whichever steps now lie within those.
 - If an edit leaves trouble between two steps, the higher one is where it's flown again, and where the chart marks it.
+- When a step is removed in the editor, its parts join the next step up, once each, and show there before saving. The top step's parts go with it. A part can still be taken off by hand.
 - A part that's newly named on a step applies to earlier results too, and withdraws those from before its last change. For that, a clean flight dates from when its card was issued, and trouble from when it was recorded or last reported. Taking a part off a step doesn't free earlier results from it.
 - A change can't be undone or backdated, and is never refused because a screen was out of date.
 - Two parts can't share a name. Renaming a part withdraws nothing, and a part can only be removed if no step, card or change names it.

@@ -147,7 +147,7 @@ pub fn Ladders.parts_for(self, point: Point) -> List<Text> {
   )
 }
 
-fn distinct(ids: [Text]) -> List<Text> {
+pub fn distinct(ids: [Text]) -> List<Text> {
   claim every part: Text { result.has(part) == ids.has(part) }
 
   var found = List<Text>()

@@ -88,6 +88,16 @@ test "a removed step's parts join the next step up, and the top step's go with i
   })
 }
 
+test "a part that has moved up a step can be taken off by hand" with test_tabs {
+  play(() => {
+    tab = new_club().engineer.open_tab("/ladders/height")
+    tab.click("Remove step 1")
+    tab.press_in("Parts of step 1", "backspace")
+    tab.click("Save ladder")
+    expect tab.texts(css(".height .badge")) == ["Elevator"]
+  })
+}
+
 test "whichever steps are removed, a flight on the rest needs the same parts" with test_tabs {
   set_time_limit(120s)
   play(() => {

@@ -4,7 +4,7 @@ import icons { Icon }
 import router
 import text_search
 import widgets/combobox
-import ../../share/ladders { Axis, max_steps, Step }
+import ../../share/ladders { Axis, distinct, max_steps, Step }
 import ../../src/account
 import ../../src/parts { NamedPart }
 import ../../src/test_plan { LadderForm }
@@ -43,6 +43,14 @@ view LadderEditor(axis: Axis, saved: LadderForm, all_parts: [NamedPart]) {
     @draft.steps.insert(position + 1, added)
   }
 
+  // The flights above a step still need its parts.
+  fn remove_step(position: Int) {
+    parts = @draft.steps.remove(position).parts.value() else []
+    if position == @draft.steps.size { return }
+    own_parts = @draft.steps[position].parts.value() else []
+    @draft.steps[position].parts.set(distinct(own_parts + parts))
+  }
+
   <form
     class="card"
     edits={edit @draft}
@@ -72,7 +80,7 @@ view LadderEditor(axis: Axis, saved: LadderForm, all_parts: [NamedPart]) {
             class="ghost icon small"
             aria-label="Remove {name}"
             disabled={@draft.steps.size == 1}
-            on.click={_ = @draft.steps.remove(i)}
+            on.click={remove_step(i)}
           >
             <Icon name={icons.trash}/>
           </button>
@@ -80,7 +88,8 @@ view LadderEditor(axis: Axis, saved: LadderForm, all_parts: [NamedPart]) {
       </div>
     }
     <p class="muted">
-      "Saving a change withdraws the open card. A part that you add applies to earlier flights too."
+      "Saving a change withdraws the open card. A part that you add applies to earlier flights too. "
+      "A removed step's parts join the next step up, if there is one."
     </p>
     <footer>
       <button type="button" on.click={router.push("/ladders")}>"Cancel"</button>
