@@ -49,6 +49,10 @@ pub fn Club.edit_ladder(self, axis: Axis, make_edit: fn(edit List<Step>)) {
   _ = @engineer.send(Server.test_plan.save(axis, Edit.of(saved, typed)))
 }
 
+pub fn Club.offered(self, wind: Wind = 0) -> List<Point> {
+  @crew.send(Server.field.offers(wind)).map(offer => offer.point)
+}
+
 pub fn Club.issue(self, point: Point, wind: Wind = 1) -> Int {
   @crew.send(Server.field.issue(point, wind, "Pia"))
 }

@@ -2,7 +2,7 @@ import tasks
 import server/scenarios { kill, start }
 import ../share/ladders { at, step }
 import ./cards
-import ./club { new_club }
+import ./club { example_club, new_club }
 import ./main { play }
 import ./people { invited }
 
@@ -17,6 +17,25 @@ test "a card that the rules don't allow is refused, with the reason" {
       and e.message.contains("3 m/s of wind at most")
     club.record(club.issue(at(6, 0.5, 50)), :troubled)
     expect club.issue(at(6, 1, 50)) fails e and e.message.contains("trouble on card 1")
+  })
+}
+
+test "a flight keeps to the wind limits of the steps that it passes through" {
+  play(() => {
+    club = example_club()
+    club.edit_ladder(:height, steps => { steps[1].max_wind = 1 })
+    club.fly_cleanly([at(6, 0.5, 20)])
+    expect club.issue(at(6, 1, 20), wind: 1.1) fails e
+      and e.message == "That flight may have 1 m/s of wind at most."
+    expect club.offered(wind: 1.1) == [at(6.5, 0.3, 20), at(6, 0.3, 50), at(6, 0.3, 20)]
+
+    number = club.issue(at(6, 1, 20), wind: 1)
+    expect club.crew.send(Server.cards.latest()).open?.max_wind == 1
+
+    // An offer comes down past the strict step, and doesn't stop on a looser one above it.
+    club.record(number, :clean)
+    club.fly_cleanly([at(6, 1, 50)])
+    expect club.offered(wind: 1.1) == [at(6.5, 0.3, 50), at(6, 0.3, 100), at(6, 0.3, 50)]
   })
 }
 
