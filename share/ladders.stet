@@ -110,14 +110,14 @@ pub fn Ladders.start(self) -> Point? {
 pub fn Ladders.max_wind(self, point: Point) -> Wind? {
   claim if result is some(limit) {
     every axis: Axis {
-      any step in @along(axis).steps { step.amount == point.along(axis) and limit <= step.max_wind }
+      every step in @along(axis).steps { step.amount > point.along(axis) or limit <= step.max_wind }
     }
   }
 
-  // Nor is it stricter than all three.
+  // Nor is it stricter than all of the steps that it passes through.
   claim if result is some(limit) {
     any axis: Axis {
-      any step in @along(axis).steps { step.amount == point.along(axis) and limit == step.max_wind }
+      any step in @along(axis).steps { step.amount <= point.along(axis) and limit == step.max_wind }
     }
   }
 

@@ -52,6 +52,16 @@ spec fn is_starting_part(ladders: Ladders, part: Str) -> Bool {
   any axis: Axis { ladders.along(axis).steps.first() is some(start) and start.parts.has(part) }
 }
 
+// No card is open whose wind, or whose limit, is more than a step that it passes through allows.
+pub proof fn no_card_has_too_much_wind(db: State, axis: Axis) {
+  require db.is_valid()
+  claim if db.open_card is some(card) {
+    every step in db.ladders.along(axis).steps {
+      if step.amount <= card.point.along(axis) { card.wind <= card.max_wind <= step.max_wind }
+    }
+  }
+}
+
 // No card is open if it goes past trouble that hasn't been dealt with.
 pub proof fn no_card_goes_past_trouble(db: State) {
   require db.is_valid()

@@ -131,7 +131,7 @@ fn Model.is_held_back(self, point: Point) -> Bool {
 pub fn Model.allows(self, point: Point, wind: Wind) -> Bool {
   is_too_windy = Axis.all.any(axis => {
     @ladders.along(axis).steps
-      .any(step => step.amount == point.along(axis) and wind > step.max_wind)
+      .any(step => step.amount <= point.along(axis) and wind > step.max_wind)
   })
 
   is_near = @steps_up(@start(), point) <= 1
