@@ -6,7 +6,6 @@ These can put a pilot on a flight that you might not expect, so please decide th
 - **May an edit move a retry beyond the trouble?** Today it may. After trouble at 400 m, change that step to 800 m, and "Fly card 3 again" is an 800 m flight. Lower the top step below the trouble, and no flight can clear it. The alternative is to refuse to move a step that has uncleared trouble.
 - **Can a card that was already open clear a late report?** Today it can, if it's recorded clean after the report, even though it may have been flown before. The alternative is to withdraw that card, which costs one more flight.
 - **How old may a wind reading be?** Its 30 minutes run from when the card is issued, so a reading that was left in the form for two hours gives a card with no warning. The alternative is to blank the field after a few minutes.
-- **Should a lower step's wind limit count?** Today a card's limit is the lowest of its own three steps', so a stricter one below is passed over.
 
 ## Rules that always hold
 Who may do what:
@@ -17,7 +16,7 @@ Who may do what:
 
 Cards:
 - A card goes at most one step, on one ladder, beyond the starting level or one clean flight that still counts. The best of several flights are never combined. That holds for as long as the card is open.
-- No card is issued in more wind than any of its steps allows.
+- No card is issued in more wind than a step that it passes through allows. Its limit is the lowest among its own three steps and all those below.
 - Only one card is open at a time, since there's one aircraft, and only that card can be recorded as clean.
 
 Trouble:
@@ -33,7 +32,7 @@ Changes:
 
 ## Other rules
 - A ladder's first step is its starting level, which needs no proof. Each step is higher than the one before, and a ladder has at most 16.
-- The crew choose among a few offers: a troubled flight again, then a step on each ladder (the one furthest behind first), then a flight with nothing new. An offer goes lower on the other ladders if the wind needs that. If none of those is allowed but some flight is, the lowest one that the wind allows is offered. A step is offered on the ladder that its card will mark as new.
+- The crew choose among a few offers: a troubled flight again, then a step on each ladder (the one furthest behind first), then a flight with nothing new. An offer goes lower on the other ladders if the wind needs that. A step is offered on the ladder that its card will mark as new.
 - A card that reaches uncleared trouble quotes what was written about that trouble, and no other notes.
 - A step is proven if a flight that counts reached it, and back in doubt if only a clean flight that's been withdrawn did. The starting level is never shown as in doubt, and nor is a flight that went no further.
 - Wind isn't a fourth ladder, so a clean flight in calm air counts in any wind.

@@ -52,14 +52,15 @@ pub fn first_out_of_order(steps: [Step]) -> Int? {
   none
 }
 
-pub fn Ladder.step_at(self, amount: Amount) -> read Step? {
-  @steps.first_where(step => step.amount == amount)
-}
-
 fn Ladder.has(self, amount: Amount) -> Bool { @steps.any(step => step.amount == amount) }
 
 fn Ladder.skips_a_step(self, from: Amount, to: Amount) -> Bool {
   @steps.any(step => from < step.amount < to)
+}
+
+fn Ladder.max_wind_through(self, amount: Amount) -> Wind? {
+  if not @has(amount) { return none }
+  @steps.filter(step => step.amount <= amount).map(step => step.max_wind).min()
 }
 
 fn Ladder.parts_through(self, amount: Amount) -> List<Text> {
@@ -123,10 +124,10 @@ pub fn Ladders.max_wind(self, point: Point) -> Wind? {
 
   claim (result is none) == any axis: Axis { not @along(axis).has(point.along(axis)) }
 
-  speed = try @speed.step_at(point.speed)
-  height = try @height.step_at(point.height)
-  distance = try @distance.step_at(point.distance)
-  min(speed.max_wind, min(height.max_wind, distance.max_wind))
+  speed = try @speed.max_wind_through(point.speed)
+  height = try @height.max_wind_through(point.height)
+  distance = try @distance.max_wind_through(point.distance)
+  min(speed, min(height, distance))
 }
 
 // A flight passes through every step below its own, so it needs their parts too. It needs the

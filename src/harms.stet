@@ -49,7 +49,9 @@ pub proof fn no_flight_outlasts_a_starting_part(db: State, flight: Int, change: 
 }
 
 spec fn is_starting_part(ladders: Ladders, part: Str) -> Bool {
-  any axis: Axis { ladders.along(axis).steps.first() is some(start) and start.parts.has(part) }
+  any axis: Axis {
+    ladders.along(axis).steps.first() is some(start) and start.parts.has(part)
+  }
 }
 
 // No card is open whose wind, or whose limit, is more than a step that it passes through allows.

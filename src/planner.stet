@@ -41,49 +41,7 @@ pub fn offers(ladders: Ladders, known: Evidence, wind: Wind) -> List<Offer> {
   }
 
   planner.offer_furthest(points_from(bases, ladders, wind, none), :repeat)
-
-  // Trouble can hold back all of those, while the wind or a repair rules out flying it again.
-  lowest = gentlest(ladders, wind)
-  if planner.offers.is_empty() and lowest is some(point) {
-    planner.offer(point, purpose_of(ladders, known, point, wind))
-  }
-
-  prove every other: Point {
-    if known.allows(ladders, other, wind) {
-      lowest is some(low) and known.allows(ladders, low, wind)
-    }
-  } by {
-    gentlest_is_allowed(ladders, known, other, wind)
-  }
-
   planner.offers
-}
-
-// The lowest step on each ladder that the wind allows.
-fn gentlest(ladders: Ladders, wind: Wind) -> Point? {
-  Point {
-    speed: try lowest_in_wind(ladders.speed, wind),
-    height: try lowest_in_wind(ladders.height, wind),
-    distance: try lowest_in_wind(ladders.distance, wind),
-  }
-}
-
-fn lowest_in_wind(ladder: Ladder, wind: Wind) -> Amount? {
-  claim if result is some(amount) {
-    ladder.step_at(amount) is some(found) and wind <= found.max_wind
-  }
-
-  claim every step in ladder.steps {
-    if wind <= step.max_wind { result is some(amount) and amount <= step.amount }
-  }
-
-  ladder.steps.first_where(step => wind <= step.max_wind)?.amount
-}
-
-// If any flight is allowed, so is the gentlest.
-proof fn gentlest_is_allowed(ladders: Ladders, known: Evidence, point: Point, wind: Wind) {
-  require known.allows(ladders, point, wind)
-  claim gentlest(ladders, wind) is some(low) and known.allows(ladders, low, wind)
 }
 
 // This agrees with what the flight's card will show as new.
@@ -129,7 +87,8 @@ fn points_from(bases: Set<Point>, ladders: Ladders, wind: Wind, raised: Axis?) -
         return steps.first_where(step => step.amount > flown)?.amount
       }
 
-      steps.last_where(step => step.amount <= flown and wind <= step.max_wind)?.amount
+      too_windy = steps.find_where(step => wind > step.max_wind) else steps.size
+      steps[..too_windy].last_where(step => step.amount <= flown)?.amount
     })
 
     if found is some(point) { points.push(point) }

@@ -39,20 +39,13 @@ test "trouble at a step that has since been moved can still be cleared" {
   expect offered([(at(6, 1, 50), :troubled)], plan: plan)[0] == (:retry(1), at(6, 1.2, 50))
 }
 
-test "if the wind rules out flying trouble again, a flight that keeps below it is offered" {
-  plan = Ladders { ..sample_ladders(), speed: Ladder { steps: [step(6, 1), step(7, 4)] } }
-  expect offered([(at(7, 1, 50), :clean), (at(6, 1, 50), :troubled)], wind: 2, plan: plan)
-    == [(:repeat, at(7, 0.5, 50))]
-}
-
-test "such a flight is called a step if it has something new" {
+test "nothing is offered in more wind than a starting level allows, whatever the steps above do" {
   plan = Ladders {
     ..sample_ladders(),
-    speed: Ladder { steps: [step(6, 1), step(7, 1), step(8, 4)] },
+    speed: Ladder { steps: [step(6, 1), step(7, each(1, 4)), step(8, 4)] },
   }
 
-  expect offered([(at(7, 1, 50), :clean), (at(6, 1, 50), :troubled)], wind: 2, plan: plan)
-    == [(:step(:speed), at(8, 0.5, 50))]
+  expect offered([(at(7, 1, 50), :clean), (at(6, 1, 50), :troubled)], wind: 2, plan: plan) == []
 }
 
 expect offered([], plan: Ladders {}).is_empty()

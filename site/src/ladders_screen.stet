@@ -14,7 +14,10 @@ view LaddersScreen() at "/ladders" in Shell {
   <title>"Ladders"</title>
   <hgroup>
     <h1>"Ladders"</h1>
-    <p>"A flight depends on the parts named by its three steps, and by every step below them."</p>
+    <p>
+      "A flight depends on the parts named by its three steps, and by every step below them. "
+      "Its wind limit is the lowest of all those steps'."
+    </p>
   </hgroup>
   <div class="thirds">
     for axis in Axis.all {
