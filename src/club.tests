@@ -2,10 +2,12 @@
 import calls { Edit, Seen }
 import server/scenarios { TestClient }
 import ../share/ladders { Axis, Point, sample_ladders, Step, Wind }
+import ../share/status { Status }
 import ./account { signed_in }
 import ./changes { Withdrawal }
 import ./example_plan
 import ./field { Outcome }
+import ./flight_log
 import ./parts
 import ./people { invited }
 import ./test_plan { LadderForm }
@@ -63,6 +65,11 @@ pub fn Club.record(self, number: Int, outcome: Outcome, note: Str = "Seen from t
 
 pub fn Club.fly_cleanly(self, points: [Point]) {
   for point in points { @record(@issue(point), :clean) }
+}
+
+// Where each card stands, oldest first.
+pub fn Club.statuses(self) -> List<Status> {
+  @crew.send(Server.flight_log.list()).map(line => line.status)
 }
 
 pub fn Club.change(self, part: Str, what: Str = "Replaced.") -> Withdrawal {

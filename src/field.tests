@@ -75,6 +75,22 @@ test "flights from before trouble was found don't clear it" {
   })
 }
 
+test "a card that was open when trouble was reported counts, but doesn't clear it" {
+  play(() => {
+    club = example_club()
+    (hop, past) = (at(6, 0.5, 20), at(6, 1, 20))
+    club.record(club.issue(hop), :scrubbed)
+    _ = club.issue(hop)
+    club.record(1, :troubled)
+    club.record(2, :clean)
+    expect club.statuses() == [:troubled, :clean]
+    expect club.issue(past) fails e and e.message.contains("trouble on card 1")
+    club.fly_cleanly([hop])
+    expect club.statuses() == [:cleared, :clean, :clean]
+    expect club.issue(past) == 4
+  })
+}
+
 test "trouble that's reported after a change holds cards back, however its card had ended" {
   play(() => {
     club = new_club()
