@@ -57,6 +57,13 @@ export mutation record(
     db.log.row(card.value) is some(reported) and harms.is_uncleared(db.log, reported)
   }
 
+  // No card that was issued before trouble was known can clear it, however that card ends.
+  claim if succeeds and outcome is :troubled and (old db).is_valid() {
+    db.log.row(card.value) is some(reported) and every flight: Entry {
+      if harms.was_issued(old db, flight.card) { not harms.clears(flight, reported) }
+    }
+  }
+
   claim if succeeds and outcome is not :troubled { (old db).open_card?.number == card.value }
 
   access.permit(tx.role, :fly)

@@ -87,7 +87,11 @@ pub spec fn is_uncleared(log: store.Table<Int, Entry>, entry: Entry) -> Bool {
     }
 }
 
-// The flight was recorded after the trouble, went as fast, high and far, and had none of its own.
+pub spec fn was_issued(db: State, card: Card) -> Bool {
+  db.open_card == card or db.log.row(card.number)?.card == card
+}
+
+// The flight was issued after the trouble, went as fast, high and far, and had none of its own.
 pub spec fn clears(flight: Entry, trouble: Entry) -> Bool {
   is_later = match trouble.late_trouble {
     some(report) => flight.card.number > report.last_card

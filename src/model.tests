@@ -15,7 +15,7 @@ data ModelCard {
   verdict: Verdict = :open,
   parts: Set<Text> = Set(),
   changed_since: List<Text> = [],
-  closed_since: List<Int> = [],
+  issued_since: List<Int> = [],
   lost_to: Text? = none,
 }
 
@@ -24,6 +24,8 @@ pub type Model { ladders: Ladders, cards: List<ModelCard> = [] }
 pub fn Model.new(plan: Ladders) -> Model { Model { ladders: plan } }
 
 pub fn Model.issue(edit self, point: Point, builds_on: Int?) {
+  number = @cards.size + 1
+  for edit card in @cards { card.issued_since.push(number) }
   @cards.push(ModelCard { point, builds_on })
   @settle()
 }
@@ -31,7 +33,6 @@ pub fn Model.issue(edit self, point: Point, builds_on: Int?) {
 pub fn Model.close(edit self, verdict: Verdict) {
   number = @cards.size
   if @cards.last()?.verdict != Verdict.open { return }
-  for edit card in @cards { card.closed_since.push(number) }
   @cards[number - 1].verdict = verdict
   if verdict is :troubled { @cards[number - 1].changed_since.clear() }
 }
@@ -89,7 +90,7 @@ pub fn Model.status(self, number: Int) -> Status {
     (:clean, false) => :in_doubt
     (:troubled, false) => :repaired
     (:troubled, true) => {
-      later = card.closed_since.filter(it => @cards[it - 1].verdict is :clean)
+      later = card.issued_since.filter(it => @cards[it - 1].verdict is :clean)
       if later.any(it => matches(@cards[it - 1].point, card.point)) { :cleared } else { :troubled }
     }
   }

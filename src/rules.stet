@@ -161,7 +161,7 @@ pub fn withdrawals_have_a_cause(before: State, after: State) -> Bool {
 // Every rule that says "since" or "later" compares these numbers, so they have to be true when
 // they're written.
 pub fn order_is_recorded(before: State, after: State) -> Bool {
-  (cards, changes) = (before.log.size(), before.changes.size())
+  (cards, changes) = (before.open_card?.number else before.log.size(), before.changes.size())
   card_is_right = match after.open_card {
     some(card) if before.open_card != card =>
       card.number == after.log.size() + 1 and card.changes_before == changes

@@ -206,15 +206,21 @@ test "a card says truly how many cards and changes came before it" {
 }
 
 test "a report of trouble says truly how many cards and changes came before it" {
-  (last_card, last_change) = (each(1..4), each(0..3))
-  rule = broken_from(after_new_saddle(), db => {
+  (last_card, last_change, is_card_open) = (each(1..5), each(0..3), each(false, true))
+  var before = after_new_saddle()
+  if is_card_open {
+    before.open_card = Card { ..card(3, at(6, 1, 50), none), changes_before: 1 }
+  }
+
+  rule = broken_from(before, db => {
     _ = db.log.update(1, entry => {
       entry.superseded.push(Superseded { late_trouble: none, withdrawn_by: none })
       entry.late_trouble = LateTrouble { reported: stamp, last_card, last_change }
     })
   })
 
-  expect if last_card == 2 and last_change == 1 {
+  cards = if is_card_open { 3 } else { 2 }
+  expect if last_card == cards and last_change == 1 {
     rule is none
   } else {
     rule == "the order of events is recorded truly"
