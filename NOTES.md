@@ -4,7 +4,6 @@
 These can put a pilot on a flight that you might not expect, so please decide them before the club relies on this.
 - **Should trouble hold back a flight that's lower on another ladder?** Today it doesn't. With uncleared trouble at 7 m/s and 1 m up, the crew are offered 2 m and longer flights at 6 m/s. The alternative is to hold back the step that was new on the troubled card, whatever the other figures.
 - **May an edit move a retry beyond the trouble?** Today it may. After trouble at 400 m, change that step to 800 m, and "Fly card 3 again" is an 800 m flight. Lower the top step below the trouble, and no flight can clear it. The alternative is to refuse to move a step that has uncleared trouble.
-- **Can a card that was already open clear a late report?** Today it can, if it's recorded clean after the report, even though it may have been flown before. The alternative is to withdraw that card, which costs one more flight.
 - **How old may a wind reading be?** Its 30 minutes run from when the card is issued, so a reading that was left in the form for two hours gives a card with no warning. The alternative is to blank the field after a few minutes.
 
 ## Rules that always hold
@@ -22,7 +21,7 @@ Cards:
 Trouble:
 - A troubled flight proves nothing, and withdraws no other result.
 - No card goes past it (matching it on every ladder, and a step beyond on any) until it has been flown again cleanly, or a part that it depended on has been changed.
-- Only a flight or a change that comes after the latest report lifts it. So a report holds cards back even after a repair, however its card had ended, and even if earlier trouble on that card was cleared.
+- Trouble is never cleared by a card issued before it was known. Only a card that's issued, or a change that's logged, after the latest report lifts it. So a report holds cards back even after a repair, however its card had ended, and even if earlier trouble on that card was cleared.
 
 Changes:
 - A flight depends on the parts of its three steps, and of every step below them. It also depends on all three starting levels' parts, even if it was flown below them, so no flight counts once one of those has been changed since its card was issued.
@@ -39,7 +38,7 @@ Changes:
 - Speeds and winds are in m/s, and heights and distances in meters, all to one decimal place.
 - A club with no parts or ladders can load an example, whose figures are made up.
 - An open card also depends on the parts of the flight that it builds on. Once it has been flown, its result stands by itself.
-- Trouble can be reported on any card at any time, even one that was withdrawn, scrubbed or already recorded. That flight then stops counting, and an open card that builds on it or goes past it is withdrawn.
+- Trouble can be reported on any card at any time, even one that was withdrawn, scrubbed or already recorded. That flight then stops counting, and an open card that builds on it or goes past it is withdrawn. Any other open card can still be recorded as clean, and counts.
 - Trouble stays cleared if a change withdraws the flight that cleared it, but comes back if trouble is reported on that flight.
 - A screen that shows the open card also checks it every 5 seconds, in case its live connection has stalled.
 - A card that won't be flown is scrubbed. Cards don't expire, but after 30 minutes the page says to read the wind again.

@@ -41,7 +41,7 @@ spec fn holds_cards_back(log: [Entry], entry: Entry) -> Bool {
     and every flight in log { not harms.clears(flight, entry) }
 }
 
-// Only a flight that's made once the trouble is known can clear it. It then stays cleared even if
+// Only a card that's issued once the trouble is known can clear it. It then stays cleared even if
 // that flight is withdrawn, so that a change never strands a card which didn't depend on the part.
 fn is_cleared(log: [Entry], trouble: Entry) -> Bool {
   claim result == any flight in log { harms.clears(flight, trouble) }

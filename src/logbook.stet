@@ -61,7 +61,7 @@ pub fn close_card(edit db: State, ending: Ending, ended: Stamp) {
 }
 
 // Adds trouble to a card that's no longer open, as when a crack is found after the flight. Nobody
-// knew of it before now, so no earlier change or flight is taken to have dealt with it.
+// knew of it before now, so no earlier change or card is taken to have dealt with it.
 pub fn report_late_trouble(edit db: State, number: Int, reported: Stamp) {
   var entry = db.log.get(number) else return
   entry.superseded.push(Superseded {
@@ -71,7 +71,7 @@ pub fn report_late_trouble(edit db: State, number: Int, reported: Stamp) {
 
   entry.late_trouble = LateTrouble {
     reported,
-    last_card: db.log.size(),
+    last_card: db.open_card?.number else db.log.size(),
     last_change: db.changes.size(),
   }
 

@@ -55,8 +55,8 @@ pub type Ending =
   | ladder_changed
   | trouble_reported(card: Int)
 
-// Trouble that was reported after a card had been closed, when `last_card` was the newest in the
-// log, and `last_change` the newest change.
+// Trouble that was reported after a card had been closed, when `last_card` was the newest that had
+// been issued, and `last_change` the newest change.
 pub data LateTrouble { reported: Stamp, last_card: Int, last_change: Int = 0 }
 
 // How an entry stood just before a report of trouble gave it a new result.
