@@ -2,7 +2,7 @@ import tasks
 import server/scenarios { kill, start }
 import ../share/ladders { at, step }
 import ./cards
-import ./club { example_club, new_club }
+import ./club { Club, example_club, new_club }
 import ./main { play }
 import ./people { invited }
 
@@ -61,6 +61,47 @@ test "trouble that's found later stops a flight counting, and withdraws a card t
     club.record(1, :troubled)
     expect club.record(number, :clean) fails e and e.message.contains("withdrawn")
     expect club.issue(at(8, 0.5, 50)) fails e and e.message.contains("trouble on card 1")
+  })
+}
+
+// Cards 1 to 3 are clean, and card 4 is the first at 1 m.
+fn club_at_one_meter(outcome: Outcome) -> Club {
+  club = example_club()
+  club.fly_cleanly([at(6.5, 0.3, 20), at(7, 0.3, 20), at(7, 0.5, 20)])
+  club.record(club.issue(at(7, 1, 20)), outcome)
+  club
+}
+
+test "slowing down doesn't get round trouble at a new height" {
+  play(() => {
+    club = club_at_one_meter(:troubled)
+    club.fly_cleanly([at(6, 1, 20)])
+    expect club.offered().all(point => point.height <= 1)
+    expect club.issue(at(6, 2, 20)) fails e and e.message.contains("trouble on card 4")
+    for point in [at(6, 1, 50), at(7.5, 0.5, 20)] { club.record(club.issue(point), :scrubbed) }
+    club.fly_cleanly([at(7, 1, 20)])
+    expect club.issue(at(6, 2, 20)) succeeds
+  })
+}
+
+test "a late report withdraws an open card that's then above a cap" {
+  play(() => {
+    club = club_at_one_meter(:clean)
+    club.fly_cleanly([at(6, 1, 20)])
+    _ = club.issue(at(6, 2, 20))
+    expect club.crew.send(Server.cards.latest()).open?.builds_on == 5
+    club.record(4, :troubled)
+    expect club.statuses()[3..] == [:troubled, :clean, :withdrawn]
+  })
+}
+
+test "a cap is no lower than the highest step that a flight which counts has reached" {
+  play(() => {
+    club = example_club()
+    club.fly_cleanly([at(6, 0.5, 20), at(6, 1, 20), at(6, 2, 20), at(6.5, 0.3, 20)])
+    club.record(club.issue(at(6.5, 0.5, 20)), :troubled)
+    expect club.issue(at(6, 3, 20)) fails e and e.message.contains("trouble on card 5")
+    expect club.issue(at(6, 2, 50)) succeeds
   })
 }
 
