@@ -1,7 +1,7 @@
 // What the log exists to prevent, said of the saved rows alone. Every mutation is proved to leave a
 // valid State, so these always hold. Don't have them call the code that they judge.
 import server/store
-import ../share/ladders { Axis, Ladders, Point }
+import ../share/ladders { Amount, Axis, Ladders, Point }
 import ./records { Card, Entry }
 import ./state { State }
 
@@ -75,6 +75,37 @@ pub spec fn is_clear_of_trouble(db: State, point: Point) -> Bool {
     if db.log.row(number) is some(entry) and is_uncleared(db.log, entry) {
       not is_past(db.ladders, entry.card.point, point)
     }
+  }
+}
+
+pub spec fn is_within_caps(db: State, point: Point) -> Bool {
+  every number: Int {
+    if db.log.row(number) is some(entry) and is_uncleared(db.log, entry) {
+      not is_above_cap(db, entry.card, point)
+    }
+  }
+}
+
+// On the ladder that the troubled card marked as new, the point is above the step where that's
+// flown again, and above every flight that counts. Trouble that's beyond the ladders sets no cap.
+pub spec fn is_above_cap(db: State, trouble: Card, point: Point) -> Bool {
+  axis = trouble.step_up?.axis else return false
+  can_be_flown_again(db.ladders, trouble.point)
+    and (any step in db.ladders.along(axis).steps {
+      step.amount >= trouble.point.along(axis) and point.along(axis) > step.amount
+    })
+    and not has_been_reached(db.log, axis, point.along(axis))
+}
+
+pub spec fn can_be_flown_again(ladders: Ladders, trouble: Point) -> Bool {
+  every axis: Axis {
+    any step in ladders.along(axis).steps { step.amount >= trouble.along(axis) }
+  }
+}
+
+pub spec fn has_been_reached(log: store.Table<Int, Entry>, axis: Axis, amount: Amount) -> Bool {
+  any number: Int {
+    log.row(number) is some(flight) and flight.counts() and flight.card.point.along(axis) >= amount
   }
 }
 

@@ -12,6 +12,7 @@ pub type Verdict = open | clean | troubled | scrubbed | withdrawn
 data ModelCard {
   point: Point,
   builds_on: Int?,
+  new_ladder: Axis?,
   verdict: Verdict = :open,
   parts: Set<Text> = Set(),
   changed_since: List<Text> = [],
@@ -24,9 +25,12 @@ pub type Model { ladders: Ladders, cards: List<ModelCard> = [] }
 pub fn Model.new(plan: Ladders) -> Model { Model { ladders: plan } }
 
 pub fn Model.issue(edit self, point: Point, builds_on: Int?) {
+  from = if builds_on is some(basis) { @cards[basis - 1].point } else { @start() }
+  is_repeat = @flights(:clean).any(flight => matches(flight.point, point))
+  new_ladder = Axis.all.first_where(axis => point.along(axis) > from.along(axis) and not is_repeat)
   number = @cards.size + 1
   for edit card in @cards { card.issued_since.push(number) }
-  @cards.push(ModelCard { point, builds_on })
+  @cards.push(ModelCard { point, builds_on, new_ladder })
   @settle()
 }
 
@@ -42,11 +46,13 @@ pub fn Model.report(edit self, number: Int) {
   @cards[number - 1] = ModelCard {
     point: card.point,
     builds_on: card.builds_on,
+    new_ladder: card.new_ladder,
     verdict: :troubled,
     parts: card.parts,
   }
 
   @settle()
+  if @flights(:open).any(open => @is_above_a_cap(open.point)) { @close(:withdrawn) }
 }
 
 pub fn Model.change(edit self, part: Str) {
@@ -128,6 +134,21 @@ fn Model.is_held_back(self, point: Point) -> Bool {
   )
 }
 
+fn Model.is_above_a_cap(self, point: Point) -> Bool {
+  @flights(:troubled).any(trouble => {
+    axis = @cards[trouble.number - 1].new_ladder else return false
+    if @is_beyond_ladders(trouble.point) { return false }
+    retry = @amounts(axis).filter(it => it >= trouble.point.along(axis))[0]
+    flown = @flights(:clean).map(flight => flight.point.along(axis))
+    reached = @amounts(axis).filter(it => flown.any(figure => figure >= it))
+    point.along(axis) > max(retry, reached.max() else retry)
+  })
+}
+
+fn Model.is_beyond_ladders(self, point: Point) -> Bool {
+  Axis.all.any(axis => @amounts(axis).all(it => it < point.along(axis)))
+}
+
 // The point has to be on the ladders.
 pub fn Model.allows(self, point: Point, wind: Wind) -> Bool {
   is_too_windy = Axis.all.any(axis => {
@@ -137,7 +158,7 @@ pub fn Model.allows(self, point: Point, wind: Wind) -> Bool {
 
   is_near = @steps_up(@start(), point) <= 1
     or @flights(:clean).any(flight => @steps_up(flight.point, point) <= 1)
-  is_near and not is_too_windy and not @is_held_back(point)
+  is_near and not is_too_windy and not @is_held_back(point) and not @is_above_a_cap(point)
 }
 
 fn Model.steps_up(self, from: Point, to: Point) -> Int {

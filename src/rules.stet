@@ -1,7 +1,7 @@
 // The tests that `State.rules` makes of every change. They're written apart from the code that
 // makes the changes, so that one slip can't be in both.
 import server/store
-import ../share/ladders { Amount, Ladder, Ladders, Point }
+import ../share/ladders { Amount, Axis, Ladder, Ladders, Point }
 import ./harms
 import ./records { Card, Ending, Entry, Superseded }
 import ./state { State }
@@ -79,6 +79,39 @@ fn is_flown_again_by(trouble: Entry, flight: Entry) -> Bool {
   flight.card.number > (trouble.late_trouble?.last_card else trouble.card.number)
     and flight.is_clean()
     and flight.card.point.covers(trouble.card.point)
+}
+
+// This isn't an invariant, since a change can lower a cap under a card that didn't depend on its
+// part, and that card stays open.
+pub fn caps_are_kept(before: State, after: State) -> Bool {
+  card = after.open_card else return true
+  has_no_report = after.log.all_changes(before.log, (_, earlier, later) => {
+    earlier?.superseded == later?.superseded
+  })
+
+  (before.open_card == card and has_no_report) or is_under_every_cap(after, card.point)
+}
+
+fn is_under_every_cap(db: State, point: Point) -> Bool {
+  claim result == harms.is_within_caps(db, point)
+
+  log = db.log.all().values()
+  log.all(entry => {
+    not entry.is_troubled()
+      or entry.withdrawn_by is not none
+      or not is_over_cap(db, entry.card, point)
+      or log.any(flight => is_flown_again_by(entry, flight))
+  })
+}
+
+fn is_over_cap(db: State, trouble: Card, point: Point) -> Bool {
+  claim result == harms.is_above_cap(db, trouble, point)
+
+  axis = trouble.step_up?.axis else return false
+  asked = point.along(axis)
+  has_lower_step(db.ladders.along(axis), trouble.point.along(axis), asked)
+    and Axis.all.all(it => db.ladders.along(it).steps.any(step => step.amount >= trouble.point.along(it)))
+    and not db.log.all().values().any(flight => flight.counts() and flight.card.point.along(axis) >= asked)
 }
 
 pub fn cards_are_kept(before: State, after: State) -> Bool {

@@ -72,6 +72,7 @@ pub spec fn State.allows(self, point: Point, wind: Wind) -> Bool {
   @ladders.max_wind(point) is some(limit)
     and wind <= limit
     and harms.is_clear_of_trouble(self, point)
+    and harms.is_within_caps(self, point)
     and (is_near_start or is_near_a_flight)
 }
 
@@ -158,8 +159,12 @@ pub State is saved_state.Stored {
     kept_order = tx.keeps_rule("the order of events is recorded truly", is_in_order)
     proved require kept_order
 
+    is_capped = rules.caps_are_kept(before, after)
+    tx.guard_rule("no card is issued above trouble's cap, or left there by a report", is_capped)
+
     // No mutation is ever stopped by the invariants, since none tries to break them.
     if not tx.skips_proof {
+      proved require if before.is_valid() { is_capped }
       proved require if before.is_valid() { after.is_valid() }
     }
   }

@@ -143,6 +143,33 @@ test "only a later, clean flight that goes as far lets a card past trouble" {
   }
 }
 
+// Card 2 was clean at 1 m, and card 3 was another first at 1 m, but faster.
+fn after_two_climbs(ending: records.Ending) -> State {
+  var db = sample_state()
+  db.open_card = card(2, at(6, 1, 50), none)
+  close(edit db, :clean)
+  climb = Card { ..card(3, at(7, 1, 50), 1), step_up: records.StepUp { axis: :height, from: 0.5 } }
+  db.log.put(3, Entry { card: climb, ending, ended: stamp })
+  db
+}
+
+test "no card is issued above a cap, or left there by a report" {
+  rule = "no card is issued above trouble's cap, or left there by a report"
+  (higher, further) = (card(4, at(6, 2, 50), 2), card(4, at(6, 1, 100), 2))
+  expect broken_from(after_two_climbs(:troubled), db => { db.open_card = higher }) == rule
+  expect broken_from(after_two_climbs(:troubled), db => { db.open_card = further }) is none
+  expect broken_from(after_two_climbs(:clean), db => { db.open_card = higher }) is none
+
+  var before = after_two_climbs(:clean)
+  before.open_card = higher
+  expect broken_from(before, db => {
+    _ = db.log.update(3, entry => {
+      entry.superseded.push(Superseded { late_trouble: none, withdrawn_by: none })
+      entry.late_trouble = LateTrouble { reported: stamp, last_card: 4 }
+    })
+  }) == rule
+}
+
 fn broken_by_change(part: Str, withdraws_result: Bool, withdraws_card: Bool) -> Text? {
   broken(db => {
     db.changes.put(1, Change { part, what: "Replaced.", logged: stamp })
