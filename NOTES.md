@@ -2,9 +2,10 @@
 
 ## Open questions
 These can put a pilot on a flight that you might not expect, so please decide them before the club relies on this.
-- **Should trouble hold back a flight that's lower on another ladder?** Today it doesn't. With uncleared trouble at 7 m/s and 1 m up, the crew are offered 2 m and longer flights at 6 m/s. The alternative is to hold back the step that was new on the troubled card, whatever the other figures.
 - **May an edit move a retry beyond the trouble?** Today it may. After trouble at 400 m, change that step to 800 m, and "Fly card 3 again" is an 800 m flight. Lower the top step below the trouble, and no flight can clear it. The alternative is to refuse to move a step that has uncleared trouble.
 - **How old may a wind reading be?** Its 30 minutes run from when the card is issued, so a reading that was left in the form for two hours gives a card with no warning. The alternative is to blank the field after a few minutes.
+- **Should a change that lowers a cap withdraw an open card that's then above it?** Today it doesn't, since SPEC.md has a change withdraw exactly what depended on the part. It takes a change that withdraws the only flight to have reached the card's step, when the card builds on another. That card can still be flown, but wouldn't be issued again. The alternative is to withdraw it, as a late report does.
+- **Should a retry be let through another trouble's cap?** Today it isn't, so two troubles can block each other. Change the main spar, and then report trouble on a first flight at 1 m (at 7 m/s) and a first at 6.5 m/s (at 2 m): each retry is above the other's cap. The engineer then has to change a part that one of them depends on, or cut a ladder off below one until the other is cleared.
 
 ## Rules that always hold
 Who may do what:
@@ -21,6 +22,7 @@ Cards:
 Trouble:
 - A troubled flight proves nothing, and withdraws no other result.
 - No card goes past it (matching it on every ladder, and a step beyond on any) until it has been flown again cleanly, or a part that it depended on has been changed.
+- No card is offered or issued above uncleared trouble's cap, whatever its other two figures, and the refusal names the troubled card. The cap is on the ladder that the troubled card marked as new. It's the step where the trouble is flown again or, if that's higher, the highest step of that ladder that a flight that counts has reached. A card with nothing new sets no cap.
 - Trouble is never cleared by a card issued before it was known. Only a card that's issued, or a change that's logged, after the latest report lifts it. So a report holds cards back even after a repair, however its card had ended, and even if earlier trouble on that card was cleared.
 
 Changes:
@@ -38,7 +40,7 @@ Changes:
 - Speeds and winds are in m/s, and heights and distances in meters, all to one decimal place.
 - A club with no parts or ladders can load an example, whose figures are made up.
 - An open card also depends on the parts of the flight that it builds on. Once it has been flown, its result stands by itself.
-- Trouble can be reported on any card at any time, even one that was withdrawn, scrubbed or already recorded. That flight then stops counting, and an open card that builds on it or goes past it is withdrawn. Any other open card can still be recorded as clean, and counts.
+- Trouble can be reported on any card at any time, even one that was withdrawn, scrubbed or already recorded. That flight then stops counting, and the open card is withdrawn if it builds on that flight, or is then past trouble or above a cap. Any other open card can still be recorded as clean, and counts.
 - Trouble stays cleared if a change withdraws the flight that cleared it, but comes back if trouble is reported on that flight.
 - A screen that shows the open card also checks it every 5 seconds, in case its live connection has stalled.
 - A card that won't be flown is scrubbed. Cards don't expire, but after 30 minutes the page says to read the wind again.

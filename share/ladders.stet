@@ -54,6 +54,8 @@ pub fn first_out_of_order(steps: [Step]) -> Int? {
 
 fn Ladder.has(self, amount: Amount) -> Bool { @steps.any(step => step.amount == amount) }
 
+fn Ladder.reaches(self, amount: Amount) -> Bool { @steps.any(step => step.amount >= amount) }
+
 fn Ladder.skips_a_step(self, from: Amount, to: Amount) -> Bool {
   @steps.any(step => from < step.amount < to)
 }
@@ -105,6 +107,11 @@ pub fn Ladders.start(self) -> Point? {
     height: try @height.steps.first()?.amount,
     distance: try @distance.steps.first()?.amount,
   }
+}
+
+// This is false once a ladder has been cut off below the point.
+pub fn Ladders.reach(self, point: Point) -> Bool {
+  Axis.all.all(axis => @along(axis).reaches(point.along(axis)))
 }
 
 // The most wind that a flight may have, or none if the point isn't on a step of each ladder.

@@ -60,7 +60,7 @@ pub fn of(db: State) -> Chart? {
       ),
     }),
     doubts: doubts(db, lost.filter(entry => not start.covers(entry.card.point))),
-    troubles: known.troubles,
+    troubles: known.troubles.map(it => Flight { number: it.number, point: it.point }),
     next: db.open_card.map(card => Flight { number: card.number, point: card.point }),
   }
 }

@@ -1,15 +1,22 @@
 // What the log shows about the aircraft as it is now, and which flights that allows.
-import ../share/ladders { Axis, Ladders, Point, Wind, wind_text }
+import ../share/ladders { Amount, Axis, Ladders, Point, Wind, wind_text }
 import ./harms
 import ./records { Entry }
 
 pub data Flight { number: Int, point: Point }
 
+// `capped` is the ladder that its card marked as new.
+pub data Trouble { number: Int, point: Point, capped: Axis? }
+
 // `clean` has the flights that count, and `troubles` those that haven't been cleared.
-pub data Evidence { clean: List<Flight>, troubles: List<Flight> }
+pub data Evidence { clean: List<Flight>, troubles: List<Trouble> }
 
 pub fn flight_of(entry: Entry) -> Flight {
   Flight { number: entry.card.number, point: entry.card.point }
+}
+
+pub fn trouble_of(entry: Entry) -> Trouble {
+  Trouble { number: entry.card.number, point: entry.card.point, capped: entry.card.step_up?.axis }
 }
 
 pub fn Evidence.new(log: [Entry]) -> Evidence {
@@ -21,18 +28,20 @@ pub fn Evidence.new(log: [Entry]) -> Evidence {
     if entry.counts() { result.clean.has(flight_of(entry)) }
   }
 
-  claim every flight in result.troubles {
-    any entry in log { holds_cards_back(log, entry) and flight_of(entry) == flight }
+  claim every trouble in result.troubles {
+    any entry in log {
+      holds_cards_back(log, entry) and trouble_of(entry) == trouble
+    }
   }
 
   claim every entry in log {
-    if holds_cards_back(log, entry) { result.troubles.has(flight_of(entry)) }
+    if holds_cards_back(log, entry) { result.troubles.has(trouble_of(entry)) }
   }
 
   clean = log.filter(entry => entry.counts()).map(flight_of)
   troubles =
     log.filter(entry => entry.is_troubled() and entry.stands() and not is_cleared(log, entry))
-  Evidence { clean, troubles: troubles.map(flight_of) }
+  Evidence { clean, troubles: troubles.map(trouble_of) }
 }
 
 spec fn holds_cards_back(log: [Entry], entry: Entry) -> Bool {
@@ -63,14 +72,46 @@ pub fn Evidence.trouble_before(self, ladders: Ladders, point: Point) -> Int? {
   @troubles.last_where(flight => goes_past(ladders, flight.point, point))?.number
 }
 
+// The number of a troubled flight whose cap this point is above, if there is one.
+pub fn Evidence.cap_below(self, ladders: Ladders, point: Point) -> Int? {
+  claim (result is none)
+    == every trouble in @troubles { not @is_above_cap(ladders, trouble, point) }
+
+  untried = Axis.all.filter(axis => not @has_reached(axis, point.along(axis)))
+  @troubles.last_where(
+    trouble => trouble.capped is some(axis)
+      and untried.has(axis)
+      and is_above_retry(ladders, axis, trouble.point, point)
+      and ladders.reach(trouble.point)
+  )?.number
+}
+
+pub spec fn Evidence.is_above_cap(self, ladders: Ladders, trouble: Trouble, point: Point) -> Bool {
+  trouble.capped is some(axis)
+    and not @has_reached(axis, point.along(axis))
+    and is_above_retry(ladders, axis, trouble.point, point)
+    and ladders.reach(trouble.point)
+}
+
+pub fn Evidence.has_reached(self, axis: Axis, amount: Amount) -> Bool {
+  @clean.any(flight => flight.point.along(axis) >= amount)
+}
+
 pub data Clearance { builds_on: Int?, from: Point, max_wind: Wind }
-pub type Refusal = off_the_ladders | too_windy(limit: Wind) | past_trouble(card: Int) | too_far
+
+pub type Refusal =
+  | off_the_ladders
+  | too_windy(limit: Wind)
+  | past_trouble(card: Int)
+  | above_cap(card: Int)
+  | too_far
 
 pub fn Refusal.message(self) -> Text {
   match self {
     :off_the_ladders => "That flight isn't on the ladders as they are now."
     :too_windy(limit) => "That flight may have {wind_text(limit)} of wind at most."
     :past_trouble(card) => "That goes past the trouble on card {card}, which hasn't been cleared."
+    :above_cap(card) => "That step has to wait until the trouble on card {card} has been cleared."
     :too_far => "That's more than one step beyond any flight that still counts."
   }
 }
@@ -80,6 +121,7 @@ pub spec fn Evidence.allows(self, ladders: Ladders, point: Point, wind: Wind) ->
   ladders.max_wind(point) is some(limit)
     and wind <= limit
     and (every flight in @troubles { not goes_past(ladders, flight.point, point) })
+    and (every trouble in @troubles { not @is_above_cap(ladders, trouble, point) })
     and (is_near_start or any flight in @clean { ladders.is_within_a_step(flight.point, point) })
 }
 
@@ -100,6 +142,7 @@ pub fn Evidence.clear(self, ladders: Ladders, point: Point, wind: Wind) -> Clear
   max_wind = ladders.max_wind(point) else fail Refusal.off_the_ladders
   if wind > max_wind { fail Refusal.too_windy(max_wind) }
   if @trouble_before(ladders, point) is some(card) { fail Refusal.past_trouble(card) }
+  if @cap_below(ladders, point) is some(card) { fail Refusal.above_cap(card) }
 
   if ladders.start() is some(start) and ladders.is_within_a_step(start, point) {
     return Clearance { builds_on: none, from: start, max_wind }
@@ -113,14 +156,16 @@ pub fn Evidence.clear(self, ladders: Ladders, point: Point, wind: Wind) -> Clear
   Clearance { builds_on: basis.number, from: basis.point, max_wind }
 }
 
-// If an edit has left the trouble between two steps, the step above it stays open to fly again.
 fn goes_past(ladders: Ladders, trouble: Point, point: Point) -> Bool {
   claim result == harms.is_past(ladders, trouble, point)
   claim if ladders.max_wind(trouble) is not none {
     result == (point.covers(trouble) and point != trouble)
   }
 
-  point.covers(trouble) and Axis.all.any(axis => {
-    ladders.along(axis).steps.any(step => trouble.along(axis) <= step.amount < point.along(axis))
-  })
+  point.covers(trouble) and Axis.all.any(axis => is_above_retry(ladders, axis, trouble, point))
+}
+
+// Trouble that lies between two steps is flown again at the higher one.
+fn is_above_retry(ladders: Ladders, axis: Axis, trouble: Point, point: Point) -> Bool {
+  ladders.along(axis).steps.any(step => trouble.along(axis) <= step.amount < point.along(axis))
 }

@@ -5,6 +5,7 @@ import ./cards
 import ./club { Club, example_club, new_club }
 import ./main { play }
 import ./people { invited }
+import ./changes
 
 with scenarios
 
@@ -102,6 +103,43 @@ test "a cap is no lower than the highest step that a flight which counts has rea
     club.record(club.issue(at(6.5, 0.5, 20)), :troubled)
     expect club.issue(at(6, 3, 20)) fails e and e.message.contains("trouble on card 5")
     expect club.issue(at(6, 2, 50)) succeeds
+  })
+}
+
+test "a card with nothing new sets no cap" {
+  play(() => {
+    club = club_at_one_meter(:clean)
+    club.record(club.issue(at(7, 1, 20)), :troubled)
+    club.fly_cleanly([at(6, 1, 20), at(6, 2, 20), at(6, 2, 50)])
+  })
+}
+
+test "a change can lower a cap, but doesn't withdraw a card that didn't depend on its part" {
+  play(() => {
+    club = example_club()
+    club.fly_cleanly([at(6.5, 0.3, 20), at(6, 0.5, 20), at(6, 1, 20), at(6, 1, 50)])
+    club.fly_cleanly([at(6, 1, 100), at(6, 2, 100), at(6, 1, 20), at(6.5, 0.3, 20)])
+    club.record(club.issue(at(6.5, 0.5, 20)), :troubled)
+    open = club.issue(at(6, 2, 20))
+
+    // Only a flight that needed the rudder had reached 2 m.
+    expect club.change("Rudder") == changes.Withdrawal { results: [5, 6] }
+    club.record(open, :scrubbed)
+    expect club.issue(at(6, 2, 20)) fails e and e.message.contains("trouble on card 9")
+  })
+}
+
+test "two troubles can each cap the other's retry, until a change withdraws one" {
+  play(() => {
+    club = club_at_one_meter(:clean)
+    club.fly_cleanly([at(6, 1, 20), at(6, 2, 20), at(6.5, 2, 20)])
+    _ = club.change("Main spar")
+    for number in [4, 7] { club.record(number, :troubled) }
+    club.fly_cleanly([at(6, 0.5, 20), at(6, 1, 20), at(6.5, 1, 20)])
+    expect club.issue(at(7, 1, 20)) fails e and e.message.contains("trouble on card 7")
+    expect club.issue(at(6.5, 2, 20)) fails e and e.message.contains("trouble on card 4")
+    expect club.change("Propeller").results == [4]
+    expect club.issue(at(6.5, 2, 20)) succeeds
   })
 }
 

@@ -79,7 +79,10 @@ pub fn report_late_trouble(edit db: State, number: Int, reported: Stamp) {
   db.log.put(number, entry)
 
   card = db.open_card else return
-  if card.builds_on == number or db.evidence().trouble_before(db.ladders, card.point) is not none {
+  known = db.evidence()
+  is_held_back = known.trouble_before(db.ladders, card.point) is not none
+    or known.cap_below(db.ladders, card.point) is not none
+  if card.builds_on == number or is_held_back {
     close_card(edit db, :trouble_reported(number), reported)
   }
 }

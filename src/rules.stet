@@ -110,8 +110,12 @@ fn is_over_cap(db: State, trouble: Card, point: Point) -> Bool {
   axis = trouble.step_up?.axis else return false
   asked = point.along(axis)
   has_lower_step(db.ladders.along(axis), trouble.point.along(axis), asked)
-    and Axis.all.all(it => db.ladders.along(it).steps.any(step => step.amount >= trouble.point.along(it)))
-    and not db.log.all().values().any(flight => flight.counts() and flight.card.point.along(axis) >= asked)
+    and Axis.all.all(
+      it => db.ladders.along(it).steps.any(step => step.amount >= trouble.point.along(it))
+    )
+    and not db.log.all()
+      .values()
+      .any(flight => flight.counts() and flight.card.point.along(axis) >= asked)
 }
 
 pub fn cards_are_kept(before: State, after: State) -> Bool {

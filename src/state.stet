@@ -5,7 +5,7 @@ import server/private_rows { Private }
 import server/saved_state
 import server/store
 import ../share/ladders { Axis, Ladders, Point, Wind }
-import ./evidence { Evidence, flight_of }
+import ./evidence { Evidence, flight_of, trouble_of }
 import ./harms
 import ./records { Card, Change, Entry, Note, Part, PartIndexes, PilotName }
 import ./roles { Role }
@@ -39,15 +39,15 @@ pub fn State.evidence(self) -> Evidence {
   claim every number: Int {
     if @log.row(number) is some(entry) {
       (if entry.counts() { result.clean.has(flight_of(entry)) })
-        and if harms.is_uncleared(@log, entry) { result.troubles.has(flight_of(entry)) }
+        and if harms.is_uncleared(@log, entry) { result.troubles.has(trouble_of(entry)) }
     }
   }
 
   claim if @is_filed() {
-    every flight in result.troubles {
-      @log.row(flight.number) is some(entry)
+    every trouble in result.troubles {
+      @log.row(trouble.number) is some(entry)
         and harms.is_uncleared(@log, entry)
-        and entry.card.point == flight.point
+        and trouble_of(entry) == trouble
     }
   }
 
