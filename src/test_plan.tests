@@ -5,6 +5,7 @@ import ./account { signed_in }
 import ./club { example_club, new_club }
 import ./main { play }
 import ./parts
+import ./field
 
 with scenarios
 
@@ -125,5 +126,37 @@ test "whichever steps are removed, a flight on the rest needs the same parts" wi
       flight = at(6, kept.amount, 50)
       expect after.parts_for(flight).sorted() == before.parts_for(flight).sorted()
     }
+  })
+}
+
+test "an edit can't move a retry beyond its trouble, but can cut a ladder off" with test_tabs {
+  play(() => {
+    club = example_club()
+    club.fly_cleanly([at(6, 0.3, 50), at(6, 0.3, 100), at(6, 0.3, 200)])
+    club.record(club.issue(at(6, 0.3, 400)), :troubled)
+    refusal =
+      "Card 4 has uncleared trouble at 400 m. Keep a step there, or end the ladder below it."
+    tab = club.engineer.open_tab("/ladders/distance")
+    tab.click("Remove step 4")
+    tab.click("Save ladder")
+    expect tab.is_visible(refusal)
+    expect club.edit_ladder(:distance, steps => { steps[4].amount = 600 }) fails e
+      and e.message == refusal
+
+    tab.click("Remove step 4")
+    tab.click("Save ladder")
+    expect tab.texts(css(".distance .amount"))[0] == "200 m"
+    expect club.crew.send(Server.field.offers(0)).all(offer => offer.purpose is not :retry(_))
+    tab.visit("/")
+    trouble = css(".outlook > :last-child p")
+    expect tab.texts(trouble) == ["Card 4: 6 m/s, 0.3 m up, 400 m, which is beyond the ladders"]
+
+    expect club.edit_ladder(:distance, steps => steps.push(step(800, 2))) fails e
+      and e.message == refusal
+    club.edit_ladder(:distance, steps => steps.extend([step(400, 2), step(800, 2)]))
+    retry = club.crew.send(Server.field.offers(0))[0]
+    expect retry.purpose is :retry(4) and retry.point == at(6, 0.3, 400)
+    tab.reload()
+    expect tab.texts(trouble) == ["Card 4: 6 m/s, 0.3 m up, 400 m"]
   })
 }
