@@ -1,7 +1,7 @@
 // What the log exists to prevent, said of the saved rows alone. Every mutation is proved to leave a
 // valid State, so these always hold. Don't have them call the code that they judge.
 import server/store
-import ../share/ladders { Amount, Axis, Ladders, Point }
+import ../share/ladders { Amount, Axis, Ladder, Ladders, Point }
 import ./records { Card, Entry }
 import ./state { State }
 
@@ -106,6 +106,17 @@ pub spec fn can_be_flown_again(ladders: Ladders, trouble: Point) -> Bool {
 pub spec fn has_been_reached(log: store.Table<Int, Entry>, axis: Axis, amount: Amount) -> Bool {
   any number: Int {
     log.row(number) is some(flight) and flight.counts() and flight.card.point.along(axis) >= amount
+  }
+}
+
+// On this ladder, no uncleared trouble would be flown again beyond its own figure.
+pub spec fn moves_no_retry(log: store.Table<Int, Entry>, axis: Axis, ladder: Ladder) -> Bool {
+  every number: Int {
+    if log.row(number) is some(entry) and is_uncleared(log, entry) {
+      figure = entry.card.point.along(axis)
+      (any step in ladder.steps { step.amount == figure })
+        or every step in ladder.steps { step.amount < figure }
+    }
   }
 }
 

@@ -61,6 +61,12 @@ pub fn Model.change(edit self, part: Str) {
 }
 
 pub fn Model.set_ladder(edit self, axis: Axis, ladder: Ladder) {
+  for trouble in @flights(:troubled) {
+    figure = trouble.point.along(axis)
+    retry = ladder.steps.map(step => step.amount).filter(it => it >= figure).min()
+    if retry is some(amount) and amount != figure { return }
+  }
+
   @close(:withdrawn)
   @ladders.set(axis, ladder)
   @settle()

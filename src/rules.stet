@@ -53,11 +53,14 @@ fn open_card_is_clear_of_trouble(db: State) -> Bool {
   card = db.open_card else return true
   log = db.log.all().values()
   log.all(entry => {
-    not entry.is_troubled()
-      or entry.withdrawn_by is not none
-      or not is_beyond(db.ladders, entry.card.point, card.point)
-      or log.any(flight => is_flown_again_by(entry, flight))
+    not (is_beyond(db.ladders, entry.card.point, card.point) and is_standing_trouble(log, entry))
   })
+}
+
+fn is_standing_trouble(log: [Entry], entry: Entry) -> Bool {
+  entry.is_troubled()
+    and entry.withdrawn_by is none
+    and not log.any(flight => is_flown_again_by(entry, flight))
 }
 
 fn is_beyond(ladders: Ladders, trouble: Point, point: Point) -> Bool {
@@ -96,12 +99,7 @@ fn is_under_every_cap(db: State, point: Point) -> Bool {
   claim result == harms.is_within_caps(db, point)
 
   log = db.log.all().values()
-  log.all(entry => {
-    not entry.is_troubled()
-      or entry.withdrawn_by is not none
-      or not is_over_cap(db, entry.card, point)
-      or log.any(flight => is_flown_again_by(entry, flight))
-  })
+  log.all(entry => not (is_standing_trouble(log, entry) and is_over_cap(db, entry.card, point)))
 }
 
 fn is_over_cap(db: State, trouble: Card, point: Point) -> Bool {
@@ -116,6 +114,25 @@ fn is_over_cap(db: State, trouble: Card, point: Point) -> Bool {
     and not db.log.all()
       .values()
       .any(flight => flight.counts() and flight.card.point.along(axis) >= asked)
+}
+
+pub fn retries_stay_put(before: State, after: State) -> Bool {
+  Axis.all.all(axis => {
+    ladder = after.ladders.along(axis)
+    ladder == before.ladders.along(axis) or has_steps_for_trouble(before.log, axis, ladder)
+  })
+}
+
+fn has_steps_for_trouble(rows: store.Table<Int, Entry>, axis: Axis, ladder: Ladder) -> Bool {
+  claim result == harms.moves_no_retry(rows, axis, ladder)
+
+  log = rows.all().values()
+  log.all(entry => {
+    figure = entry.card.point.along(axis)
+    ladder.steps.any(step => step.amount == figure)
+      or ladder.steps.all(step => step.amount < figure)
+      or not is_standing_trouble(log, entry)
+  })
 }
 
 pub fn cards_are_kept(before: State, after: State) -> Bool {

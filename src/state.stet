@@ -159,6 +159,10 @@ pub State is saved_state.Stored {
     kept_order = tx.keeps_rule("the order of events is recorded truly", is_in_order)
     proved require kept_order
 
+    retries_stay = rules.retries_stay_put(before, after)
+    kept_retries = tx.keeps_rule("an edit doesn't move a retry beyond its trouble", retries_stay)
+    proved require kept_retries
+
     is_capped = rules.caps_are_kept(before, after)
     tx.guard_rule("no card is issued above trouble's cap, or left there by a report", is_capped)
 

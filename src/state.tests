@@ -170,6 +170,22 @@ test "no card is issued above a cap, or left there by a report" {
   }) == rule
 }
 
+test "an edit doesn't move a retry beyond its trouble" {
+  (ending, top) = (each(records.Ending.clean, records.Ending.troubled), each(0..3))
+  amounts: List<ladders.Amount> = [0.9, 1, 1.1]
+  rule = broken_from(after_two_climbs(ending), db => {
+    db.ladders.height = ladders.Ladder {
+      steps: [ladders.step(0.5, 3), ladders.step(amounts[top], 3)],
+    }
+  })
+
+  expect if ending is :troubled and amounts[top] > 1 {
+    rule == "an edit doesn't move a retry beyond its trouble"
+  } else {
+    rule is none
+  }
+}
+
 fn broken_by_change(part: Str, withdraws_result: Bool, withdraws_card: Bool) -> Text? {
   broken(db => {
     db.changes.put(1, Change { part, what: "Replaced.", logged: stamp })
