@@ -2,7 +2,6 @@
 
 ## Open questions
 These can put a pilot on a flight that you might not expect, so please decide them before the club relies on this.
-- **May an edit move a retry beyond the trouble?** Today it may. After trouble at 400 m, change that step to 800 m, and "Fly card 3 again" is an 800 m flight. Lower the top step below the trouble, and no flight can clear it. The alternative is to refuse to move a step that has uncleared trouble.
 - **How old may a wind reading be?** Its 30 minutes run from when the card is issued, so a reading that was left in the form for two hours gives a card with no warning. The alternative is to blank the field after a few minutes.
 - **Should a change that lowers a cap withdraw an open card that's then above it?** Today it doesn't, since SPEC.md has a change withdraw exactly what depended on the part. It takes a change that withdraws the only flight to have reached the card's step, when the card builds on another. That card can still be flown, but wouldn't be issued again. The alternative is to withdraw it, as a late report does.
 - **Should a retry be let through another trouble's cap?** Today it isn't, so two troubles can block each other. Change the main spar, and then report trouble on a first flight at 1 m (at 7 m/s) and a first at 6.5 m/s (at 2 m): each retry is above the other's cap. The engineer then has to change a part that one of them depends on, or cut a ladder off below one until the other is cleared.
@@ -23,6 +22,7 @@ Trouble:
 - A troubled flight proves nothing, and withdraws no other result.
 - No card goes past it (matching it on every ladder, and a step beyond on any) until it has been flown again cleanly, or a part that it depended on has been changed.
 - No card is offered or issued above uncleared trouble's cap, whatever its other two figures, and the refusal names the troubled card. The cap is on the ladder that the troubled card marked as new. It's the step where the trouble is flown again or, if that's higher, the highest step of that ladder that a flight that counts has reached. A card with nothing new sets no cap.
+- A ladder can't be saved if it reaches an uncleared trouble's figure without a step at exactly that figure. The refusal names the card and the figure.
 - Trouble is never cleared by a card issued before it was known. Only a card that's issued, or a change that's logged, after the latest report lifts it. So a report holds cards back even after a repair, however its card had ended, and even if earlier trouble on that card was cleared.
 
 Changes:
@@ -45,7 +45,8 @@ Changes:
 - A screen that shows the open card also checks it every 5 seconds, in case its live connection has stalled.
 - A card that won't be flown is scrubbed. Cards don't expire, but after 30 minutes the page says to read the wind again.
 - Changing a ladder withdraws the open card. Results keep the speed, height and distance that were flown, and prove whichever steps now lie within those.
-- If an edit leaves trouble between two steps, the higher one is where it's flown again, and where the chart marks it.
+- Any ladder may be cut off below trouble. That trouble stays uncleared, but has no retry and sets no cap, and the chart says that it's beyond the ladders.
+- If a late report or saved data leaves trouble between two steps, the higher one is where it's flown again, and where the chart marks it. Until it's cleared, any change to that ladder has to put its step back, or end below it. Saving a ladder as it was does nothing, and isn't refused.
 - When a step is removed in the editor, its parts join the next step up, once each, and show there before saving. The top step's parts go with it. A part can still be taken off by hand.
 - A part that's newly named on a step applies to earlier results too, and withdraws those from before its last change. For that, a clean flight dates from when its card was issued, and trouble from when it was recorded or last reported. Taking a part off a step doesn't free earlier results from it.
 - A change can't be undone or backdated, and is never refused because a screen was out of date.

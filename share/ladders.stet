@@ -52,9 +52,9 @@ pub fn first_out_of_order(steps: [Step]) -> Int? {
   none
 }
 
-fn Ladder.has(self, amount: Amount) -> Bool { @steps.any(step => step.amount == amount) }
+pub fn Ladder.has(self, amount: Amount) -> Bool { @steps.any(step => step.amount == amount) }
 
-fn Ladder.reaches(self, amount: Amount) -> Bool { @steps.any(step => step.amount >= amount) }
+pub fn Ladder.reaches(self, amount: Amount) -> Bool { @steps.any(step => step.amount >= amount) }
 
 fn Ladder.skips_a_step(self, from: Amount, to: Amount) -> Bool {
   @steps.any(step => from < step.amount < to)

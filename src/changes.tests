@@ -70,8 +70,9 @@ test "a starting level's part applies to flights from below that level" {
 test "withdrawing the flight that cleared some trouble doesn't bring the trouble back" {
   play(() => {
     club = new_club()
-    club.record(club.issue(at(7, 0.5, 50)), :troubled)
+    club.record(club.issue(at(7, 0.5, 50)), :scrubbed)
     club.set_ladder(:speed, [step(6, 4), step(7.5, 4, ["Saddle"])])
+    club.record(1, :troubled)
     club.fly_cleanly([at(7.5, 0.5, 50), at(6, 0.5, 100)])
     club.set_ladder(:speed, [step(6, 4), step(7, 4)])
     _ = club.issue(at(7, 0.5, 100))

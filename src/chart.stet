@@ -23,11 +23,14 @@ pub data Level { height: Amount, cells: List<Cell> }
 // A part whose change withdrew clean flights, and how many of those haven't been made good.
 pub data Doubt { part: Text, flights: Int }
 
+// Trouble can't be flown again while a ladder is cut off below it.
+pub data ListedTrouble { number: Int, point: Point, is_beyond_ladders: Bool }
+
 pub data Chart {
   ladders: List<LadderChart>,
   levels: List<Level>,
   doubts: List<Doubt>,
-  troubles: List<Flight>,
+  troubles: List<ListedTrouble>,
   next: Flight?,
 }
 
@@ -60,7 +63,11 @@ pub fn of(db: State) -> Chart? {
       ),
     }),
     doubts: doubts(db, lost.filter(entry => not start.covers(entry.card.point))),
-    troubles: known.troubles.map(it => Flight { number: it.number, point: it.point }),
+    troubles: known.troubles.map(trouble => ListedTrouble {
+      number: trouble.number,
+      point: trouble.point,
+      is_beyond_ladders: not db.ladders.reach(trouble.point),
+    }),
     next: db.open_card.map(card => Flight { number: card.number, point: card.point }),
   }
 }

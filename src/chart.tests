@@ -90,7 +90,7 @@ test "a troubled flight and an open card are marked, and prove nothing" {
   })
 }
 
-test "the chart follows a late report of trouble, and an edit that moves the steps" {
+test "the chart follows a late report of trouble" {
   play(() => {
     club = new_club()
     club.fly_cleanly([at(6, 0.5, 100), at(6, 0.5, 200), at(6, 0.5, 400)])
@@ -103,10 +103,21 @@ test "the chart follows a late report of trouble, and an edit that moves the ste
     expect tab.texts(css(".distance li"))
       == ["50 proven", "100 proven", "200 proven", "400 not proven"]
     expect tab.is_visible("Nothing is in doubt.")
+  })
+}
+
+test "the chart follows an edit that moves the steps, and trouble that's then found between two" {
+  play(() => {
+    club = new_club()
+    club.fly_cleanly([at(6, 0.5, 100), at(6, 0.5, 200), at(6, 0.5, 400)])
+    _ = club.change("Saddle")
+    tab = joined("sam").open_tab("/")
 
     // No flight is on a step now, and the second turns out to have needed the old saddle.
     club.set_ladder(:distance, [step(75, 4), step(150, 4, ["Saddle"]), step(500, 4), step(600, 4)])
     expect becomes_true(1s, () => tab.texts(css(".best")) == ["6 m/s", "0.5 m", "100 m"])
+    club.record(3, :troubled)
+    expect becomes_true(1s, () => not tab.is_visible("There's none."))
     expect tab.texts(css(".distance li"))
       == ["75 proven", "150 back in doubt", "500 not proven", "600 not proven"]
     expect tab.texts(css(".outlook p"))

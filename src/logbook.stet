@@ -2,6 +2,7 @@
 import calls
 import server/backend { Tx }
 import ../share/ladders { Axis, Ladder, Point, Wind }
+import ./harms
 import ./records { Card, Change, Ending, Entry, LateTrouble, Stamp, StepUp, Superseded }
 import ./state { State }
 import ./withdrawing
@@ -107,10 +108,21 @@ pub fn open_card_depends_on(db: State, part: Str) -> Bool {
   card.builds_on is some(number) and db.log.get(number) is some(basis) and basis.depends_on(part)
 }
 
-// The open card was worked out from the old ladder, so it goes.
 pub fn set_ladder(edit db: State, axis: Axis, ladder: Ladder, changed: Stamp) {
   claim if (old db).is_valid() { db.is_valid() }
+  claim if (old db).is_valid() { succeeds == harms.moves_no_retry((old db).log, axis, ladder) }
 
+  for trouble in db.evidence().troubles {
+    figure = trouble.point.along(axis)
+    if ladder.reaches(figure) and not ladder.has(figure) {
+      fail calls.invalid(
+        "Card {trouble.number} has uncleared trouble at {axis.text(figure)}. "
+          + "Keep a step there, or end the ladder below it."
+      )
+    }
+  }
+
+  // The open card was worked out from the old ladder, so it goes.
   close_card(edit db, :ladder_changed, changed)
   db.ladders.set(axis, ladder)
   withdrawing.apply_new_parts(edit db.log, db.ladders, db.changes)

@@ -46,7 +46,9 @@ fn apply(edit db: State, happening: Happening) {
     :change(part) => {
       _ = change_part(edit db, Change { part: part.name, what: "New.", logged: records.stamp })
     }
-    :edit_ladder(axis, rows) => set_ladder(edit db, axis, ladder_of(rows), records.stamp)
+    :edit_ladder(axis, rows) => set_ladder(edit db, axis, ladder_of(rows), records.stamp) catch e {
+      expect e.message.contains("has uncleared trouble")
+    }
   }
 }
 

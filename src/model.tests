@@ -3,7 +3,7 @@
 // flight.
 import ../share/ladders { Amount, Axis, Ladder, Ladders, Point, Wind }
 import ../share/status { Status }
-import ./chart { Cell, Chart, Doubt, LadderChart, Level, Rung, Standing }
+import ./chart { Cell, Chart, Doubt, LadderChart, Level, ListedTrouble, Rung, Standing }
 import ./evidence { Flight }
 
 pub type Verdict = open | clean | troubled | scrubbed | withdrawn
@@ -196,7 +196,11 @@ pub fn Model.chart(self) -> Chart {
       }),
     }),
     doubts,
-    troubles: @flights(:troubled),
+    troubles: @flights(:troubled).map(it => ListedTrouble {
+      number: it.number,
+      point: it.point,
+      is_beyond_ladders: @is_beyond_ladders(it.point),
+    }),
     next: @flights(:open).first(),
   }
 }

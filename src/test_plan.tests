@@ -129,6 +129,48 @@ test "whichever steps are removed, a flight on the rest needs the same parts" wi
   })
 }
 
+test "trouble that's beyond any ladder sets no cap" {
+  play(() => {
+    club = example_club()
+    club.fly_cleanly([at(6.5, 0.3, 20)])
+    club.record(club.issue(at(6.5, 0.5, 20)), :troubled)
+    club.fly_cleanly([at(6, 0.5, 20)])
+    expect club.issue(at(6, 1, 20)) fails e and e.message.contains("trouble on card 2")
+    club.edit_ladder(:speed, steps => steps.truncate(1))
+    expect club.issue(at(6, 1, 20)) == 4
+    expect club.statuses()[1] is :troubled
+  })
+}
+
+test "a starting level can't be raised above uncleared trouble" {
+  play(() => {
+    club = example_club()
+    club.record(club.issue(at(6, 0.5, 20)), :troubled)
+    expect club.edit_ladder(:speed, steps => { steps[0].amount = 6.2 }) fails e
+      and e.message.starts_with("Card 1 has uncleared trouble at 6 m/s.")
+    club.fly_cleanly([at(6, 0.5, 20)])
+    club.edit_ladder(:speed, steps => { steps[0].amount = 6.2 })
+  })
+}
+
+test "trouble that's reported between steps is flown again at the higher, which is its cap" {
+  play(() => {
+    club = example_club()
+    club.fly_cleanly([at(6.5, 0.3, 20), at(6.5, 0.5, 20)])
+    club.edit_ladder(:height, steps => { steps[1].amount = 0.7 })
+    club.record(2, :troubled)
+    expect club.offered()[0] == at(6.5, 0.7, 20)
+    club.fly_cleanly([at(6, 0.7, 20)])
+    expect club.issue(at(6, 1, 20)) fails e and e.message.contains("trouble on card 2")
+
+    // Its ladder can't be changed without putting the step back, but another can.
+    expect club.edit_ladder(:height, steps => { steps[4].max_wind = 1 }) fails e
+      and e.message.starts_with("Card 2 has uncleared trouble at 0.5 m.")
+    club.edit_ladder(:height, _ => {})
+    club.edit_ladder(:speed, steps => { steps[4].max_wind = 1 })
+  })
+}
+
 test "an edit can't move a retry beyond its trouble, but can cut a ladder off" with test_tabs {
   play(() => {
     club = example_club()

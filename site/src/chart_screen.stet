@@ -92,7 +92,10 @@ view Outlook(shown: Chart) {
     <div class="card stack">
       <h2 class="row"><Icon name={icons.triangle_alert}/>"Trouble to clear"</h2>
       for flight in shown.troubles key flight.number {
-        <p><b>"Card {flight.number}: "</b>{flight.point.text()}</p>
+        <p>
+          <b>"Card {flight.number}: "</b>{flight.point.text()}
+          if flight.is_beyond_ladders { ", which is beyond the ladders" }
+        </p>
       }
       if shown.troubles.is_empty() { <p class="muted">"There's none."</p> }
     </div>
