@@ -3,7 +3,7 @@ import test_tabs { css }
 import server/scenarios { becomes_true, wait }
 import ../share/ladders { at, step }
 import ./account { signed_in }
-import ./club { new_club }
+import ./club { example_club, new_club }
 import ./field { Outcome }
 import ./main { play }
 
@@ -260,5 +260,26 @@ test "the crew are told what's wrong with a wind that can't be read" {
     tab.type("Wind now, m/s", "2.5")
     tab.click("Get the test card")
     expect tab.is_visible("Test card 1")
+  })
+}
+
+const stale_wind = "That reading is too old. Read the wind again."
+
+test "a wind that was typed ten minutes ago is blanked with its offers, and the pilot stays" {
+  play(() => {
+    tab = example_club().crew.open_tab("/field")
+    tab.type("Pilot", "Noor")
+    tab.type("Wind now, m/s", "1")
+    wait(9m)
+    expect tab.value("Wind now, m/s") == "1" and tab.count(css(".offer")) == 4
+    expect not tab.is_visible(stale_wind)
+    wait(1m)
+    expect tab.value("Wind now, m/s") == "" and tab.count(css(".offer")) == 0
+    expect tab.is_visible(stale_wind) and tab.value("Pilot") == "Noor"
+
+    tab.type("Wind now, m/s", "1")
+    expect not tab.is_visible(stale_wind)
+    tab.click("Get the test card")
+    expect tab.texts(css(".facts dd"))[..2] == ["Noor", "1 m/s, limit 3 m/s"]
   })
 }
