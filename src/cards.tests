@@ -1,6 +1,6 @@
 import fake_net
-import test_tabs { css }
-import server/scenarios { becomes_true, wait }
+import test_tabs { BrowserTab, css }
+import server/scenarios { becomes_true, move_clock, wait }
 import ../share/ladders { at, step }
 import ./account { signed_in }
 import ./club { example_club, new_club }
@@ -281,5 +281,60 @@ test "a wind that was typed ten minutes ago is blanked with its offers, and the 
     expect not tab.is_visible(stale_wind)
     tab.click("Get the test card")
     expect tab.texts(css(".facts dd"))[..2] == ["Noor", "1 m/s, limit 3 m/s"]
+  })
+}
+
+type Pause = watching | hidden | asleep | offline | clock_set_back
+
+// A sleeping phone's clock moves on, but its timers don't.
+fn pause(tab: BrowserTab, how: Pause, time: Duration) {
+  if how is :hidden | :asleep { tab.hide() }
+  if how is :offline { tab.set_network(:offline) }
+  if how is :clock_set_back { move_clock(-1h) }
+  if how is :asleep { move_clock(time) } else { wait(time) }
+  tab.show()
+}
+
+test "however the time passes, a reading lasts ten minutes from when it was last typed" {
+  set_time_limit(120s)
+  play(() => {
+    club = new_club()
+    tab = club.crew.open_tab("/field")
+    tab.type("Wind now, m/s", "1")
+    wait(1m)
+    tab.type("Wind now, m/s", "1")
+    (how, age) = (Pause.all[each(0..Pause.all.size)], each(595s, 10m))
+    pause(tab, how, age - 1m)
+    tab.type("Pilot", "Noor")
+    pause(tab, how, 1m)
+
+    is_fresh = age < 10m
+    expect (tab.value("Wind now, m/s") == "1") == is_fresh
+    expect (tab.count(css(".offer")) > 0) == is_fresh and tab.is_visible(stale_wind) != is_fresh
+    tab.set_network(:ok)
+    tab.click("Get the test card")
+    expect (club.crew.send(Server.cards.latest()).open is not none) == is_fresh
+  })
+}
+
+test "a press just as the phone wakes doesn't use an old reading" {
+  play(() => {
+    club = new_club()
+    tab = club.crew.open_tab("/field")
+    tab.type("Pilot", "Noor")
+    tab.type("Wind now, m/s", "1")
+    move_clock(2h)
+    tab.click("Get the test card")
+    expect club.crew.send(Server.cards.latest()).open is none
+    expect tab.is_visible(stale_wind) and tab.value("Pilot") == "Noor"
+  })
+}
+
+test "a reading that doesn't fit is blanked too" {
+  play(() => {
+    tab = new_club().crew.open_tab("/field")
+    tab.type("Wind now, m/s", "2.55")
+    wait(10m)
+    expect tab.value("Wind now, m/s") == "" and tab.is_visible(stale_wind)
   })
 }
