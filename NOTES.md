@@ -1,8 +1,6 @@
 # Notes
 
 ## Open questions
-These can put a pilot on a flight that you might not expect, so please decide them before the club relies on this.
-- **How old may a wind reading be?** Its 30 minutes run from when the card is issued, so a reading that was left in the form for two hours gives a card with no warning. The alternative is to blank the field after a few minutes.
 - **Should a change that lowers a cap withdraw an open card that's then above it?** Today it doesn't, since SPEC.md has a change withdraw exactly what depended on the part. It takes a change that withdraws the only flight to have reached the card's step, when the card builds on another. That card can still be flown, but wouldn't be issued again. The alternative is to withdraw it, as a late report does.
 - **Should a retry be let through another trouble's cap?** Today it isn't, so two troubles can block each other. Change the main spar, and then report trouble on a first flight at 1 m (at 7 m/s) and a first at 6.5 m/s (at 2 m): each retry is above the other's cap. The engineer then has to change a part that one of them depends on, or cut a ladder off below one until the other is cleared.
 
@@ -43,6 +41,7 @@ Changes:
 - Trouble can be reported on any card at any time, even one that was withdrawn, scrubbed or already recorded. That flight then stops counting, and the open card is withdrawn if it builds on that flight, or is then past trouble or above a cap. Any other open card can still be recorded as clean, and counts.
 - Trouble stays cleared if a change withdraws the flight that cleared it, but comes back if trouble is reported on that flight.
 - A screen that shows the open card also checks it every 5 seconds, in case its live connection has stalled.
+- Ten minutes after a wind reading was last typed, the form blanks it and its offers, and says to read the wind again, even if the phone slept meanwhile. The pilot's name stays.
 - A card that won't be flown is scrubbed. Cards don't expire, but after 30 minutes the page says to read the wind again.
 - Changing a ladder withdraws the open card. Results keep the speed, height and distance that were flown, and prove whichever steps now lie within those.
 - Any ladder may be cut off below trouble. That trouble stays uncleared, but has no retry and sets no cap, and the chart says that it's beyond the ladders.

@@ -1,20 +1,55 @@
 // The two forms that the crew fill in: one before a flight, and one after it.
 import calls
+import tab
 import ../../share/ladders { Point, Wind, wind_text }
 import ../../src/field { Offer }
 import ./layout { Field }
 
+const reading_lasts = 10m
+
+// It takes both clocks to tell a reading's age. The monotonic one may stop while a phone sleeps,
+// and the other can be set back.
+data Typed { at: Moment, monotonic: MonotonicTime }
+
+fn Typed.is_old(self) -> Bool {
+  Clock.now() - @at >= reading_lasts or Clock.monotonic() - @monotonic >= reading_lasts
+}
+
 pub view NewCardForm(last_pilot: Str) {
   // An old reading mustn't be used again, so this starts blank and is never stored.
   var wind: Wind? = none
+  var typed: Typed? = none
+  var expired_count = 0
   var picked: Point? = none
+  live has_expired = @expired_count > 0 and @typed is none
   live found = Server.field.offers(@wind)
   live offers = @found else []
   live chosen = (@offers.first_where(offer => offer.point == @picked) else @offers.first())?.point
 
+  fn expire_old_reading() {
+    if @typed is some(last) and last.is_old() {
+      @wind = none
+      @typed = none
+      @expired_count += 1
+    }
+  }
+
+  task watch_reading {
+    run while @typed is not none
+    restart on @typed, tab.visible
+
+    loop {
+      expire_old_reading()
+      await sleep(1s)
+    }
+  }
+
   <form
     class="card"
     on.submit={
+      // A phone that has just woken may take a press before the task has run.
+      expire_old_reading()
+      if @has_expired { return }
       reading = @wind else fail calls.invalid("Enter a wind from 0 to 40 m/s.")
       point = @chosen else fail calls.invalid("There's no flight to issue a card for.")
       // allow(unchecked-edit): this adds a card, and the last pilot is only a suggestion.
@@ -23,17 +58,22 @@ pub view NewCardForm(last_pilot: Str) {
   >
     <h2>"Next flight"</h2>
     <div class="pair">
+      // The key blanks even text that isn't a number.
       <Field
+        key={@expired_count}
         label="Wind now, m/s"
         inputmode="decimal"
         autocomplete="off"
         data-never-store=""
         value={edit @wind}
+        on.input={@typed = Typed { at: Clock.now(), monotonic: Clock.monotonic() }}
         required
       />
       <Field label="Pilot" name="pilot" value={last_pilot} required/>
     </div>
-    if @wind is none {
+    if @has_expired {
+      <p class="alert warning" role="status">"That reading is too old. Read the wind again."</p>
+    } else if @wind is none {
       <p class="empty">
         "Enter the wind, gusts included, to see what can be flown. "
         "Use a number from 0 to 40 with one decimal place at most."
