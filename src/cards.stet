@@ -50,9 +50,7 @@ fn trouble_notes(db: State, user: User, number: Int) -> List<Text> {
   entry = db.log.get(number) else panic("a troubled flight is in the log")
   access.notes(db, user, number)
     .filter(note => {
-      note.written != entry.ended
-        or entry.ending is :troubled
-        or entry.reports().any(report => report.reported == note.written)
+      note.written != entry.ended or entry.ending is :troubled or entry.reports().has(note.written)
     })
     .map(note => Text(note.text))
 }
@@ -115,6 +113,7 @@ fn reason(db: State, entry: Entry, status: Status) -> Text {
     (:cleared, _) => "A later clean flight has gone at least as far."
     (_, :part_changed(change)) => change_text(db, change)
     (_, :ladder_changed) => "A ladder was changed."
+    (_, :rules_changed) => "The app's rules were made stricter."
     (_, :trouble_reported(card)) => "Trouble was reported on card {card}."
     else => "It wasn't flown."
   }

@@ -43,7 +43,7 @@ export query story(user: User, db: State, number: Int) -> Story {
 
 fn later_events(db: State, entry: Entry) -> List<Event> {
   var events: List<Event> = [event(db, ending_text(entry.ending), entry.ended)]
-  for late in entry.reports() { events.push(event(db, "Trouble reported", late.reported)) }
+  for reported in entry.reports() { events.push(event(db, "Trouble reported", reported)) }
   for change in entry.withdrawals().filter_map(number => db.changes.get(number)) {
     events.push(event(db, "Result withdrawn", change.logged))
   }
@@ -59,5 +59,6 @@ table ending_text(ending: Ending) -> Str {
 }
 
 fn event(db: State, text: Str, stamp: Stamp) -> Event {
-  Event { text, person: account.name_of(db, stamp.user_id), at: stamp.at }
+  person = if stamp.user_id == "" { "The app" } else { account.name_of(db, stamp.user_id) }
+  Event { text, person, at: stamp.at }
 }

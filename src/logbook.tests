@@ -61,7 +61,7 @@ fn apply_and_check(edit db: State, happening: Happening) {
 }
 
 fn new_season() -> State {
-  var db = State {}
+  var db = State { is_upgraded: true }
   for id in PartId.all { db.parts.put(id.name, records.Part { name: id.name }) }
   db.ladders.speed = ladder_of([(3, :frame), (2, none), (1, :chain)])
   db.ladders.height = ladder_of([(3, none), (1, :spar), (0, none)])

@@ -16,6 +16,7 @@ import ./access
 import ./people
 import ./routes
 import ./state { database }
+import ./upgrade
 
 // Nothing else can look inside a pilot's name or a note.
 claim never uses private_rows.read_as except [access.as_crew]
@@ -29,6 +30,7 @@ fn main() {
   with saved_state.Store = database.open(state.store_options) {
     // After a deploy, a returning visitor then downloads only what has changed in the scripts.
     earlier_pages.remember(edit page, database.upload_folder().path)
+    upgrade.run()
     people.add_first_admin()
 
     // Up to four cores serve requests. They share what's provided above, and each has its own

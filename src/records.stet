@@ -54,6 +54,7 @@ pub type Ending =
   | part_changed(change: Int)
   | ladder_changed
   | trouble_reported(card: Int)
+  | rules_changed
 
 // Trouble that was reported after a card had been closed, when `last_card` was the newest that had
 // been issued, and `last_change` the newest change.
@@ -74,9 +75,10 @@ pub data Entry {
   superseded: List<Superseded> = [],  // one for each report, oldest first
 }
 
-pub fn Entry.reports(self) -> List<LateTrouble> {
-  var found = @superseded.filter_map(earlier => earlier.late_trouble)
-  if @late_trouble is some(latest) { found.push(latest) }
+// Who reported trouble, and when. A report that upgrade.stet made again is listed once.
+pub fn Entry.reports(self) -> Set<Stamp> {
+  var found = Set.of(@superseded.filter_map(earlier => earlier.late_trouble?.reported))
+  if @late_trouble is some(latest) { found.add(latest.reported) }
   found
 }
 

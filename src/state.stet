@@ -25,6 +25,7 @@ pub type State {
   pub log: store.Table<Int, Entry> = store.Table(),  // by card number, as are the next two
   pub pilots: store.Table<Int, Private<PilotName>> = store.Table(),
   pub notes: store.Table<(Int, Text), Private<Note>> = store.Table(),
+  pub is_upgraded: Bool = false,  // upgrade.stet sets this at the first start
 }
 
 pub State is store.Tables
@@ -116,8 +117,11 @@ pub State is saved_state.Stored {
   // This runs after every change, whichever mutation, job or sign-up made it. If a rule is broken,
   // nothing is saved.
   fn rules(before: State, after: State, edit tx: saved_state.Tx) {
-    State { names, parts, changes, ladders: _, open_card, log, pilots, notes } = after
+    State { names, parts, changes, ladders: _, open_card, log, pilots, notes, is_upgraded } = after
     is_engineer = tx.role >= Role.engineer.rank()
+
+    is_upgrading = not before.is_upgraded and tx.user_id == ""
+    tx.guard_rule("the data is upgraded before anyone changes it", is_upgraded or is_upgrading)
 
     only_own_name = names.all_changes(before.names, (member_id, _, _) => member_id == tx.user_id)
     tx.guard_rule("only an engineer can set someone else's name", only_own_name or is_engineer)
@@ -130,8 +134,8 @@ pub State is saved_state.Stored {
     proved require kept_engineer
 
     same_cards = open_card == before.open_card and log.all_changes(before.log, (_, _, _) => false)
-    kept_crew =
-      tx.keeps_rule("only the crew handle cards", same_cards or tx.role >= Role.crew.rank())
+    may_handle_cards = tx.role >= Role.crew.rank() or is_upgrading
+    kept_crew = tx.keeps_rule("only the crew handle cards", same_cards or may_handle_cards)
     proved require kept_crew
 
     only_added = rules.cards_are_kept(before, after)
@@ -173,8 +177,11 @@ pub State is saved_state.Stored {
     }
   }
 
-  // These are also tested on all the saved rows when a new release starts.
+  // These are also tested on all the saved rows when a new release starts. Rows from before the
+  // upgrade are tested by its last change instead.
   fn invariants(before: State, after: State, edit checks: saved_state.Checks) {
+    if not after.is_upgraded { return }
+
     // With a guard for each, the prover lost track of which had passed.
     broken = rules.broken_invariant(after)
     checks.guard_rule(broken else "the records are valid", broken is none)

@@ -5,7 +5,12 @@ import ./records { card_at, LateTrouble, log_of, stamp, Superseded }
 
 // Card 1 was clean at 7 m/s, and card 2 is open for 8 m/s.
 fn sample_state() -> State {
-  var db = State { ladders: sample_ladders(), open_card: card(2, at(8, 0.5, 50), 1) }
+  var db = State {
+    ladders: sample_ladders(),
+    open_card: card(2, at(8, 0.5, 50), 1),
+    is_upgraded: true,
+  }
+
   db.log.put(1, Entry { card: card(1, at(7, 0.5, 50), none), ending: :clean, ended: stamp })
   for name in ["Saddle", "Spar"] { db.parts.put(name, Part { name }) }
   db.pilots.put(1, Private("crew", "Pia"))
@@ -54,6 +59,19 @@ test "only an engineer maintains the aircraft" {
 test "only the crew handle cards" {
   expect broken(db => close(edit db, :clean), role: :crew) is none
   expect broken(db => close(edit db, :clean), role: :supporter) == "only the crew handle cards"
+}
+
+test "the data is upgraded before anyone changes it, and only once" {
+  rule = "the data is upgraded before anyone changes it"
+  (upgraded, earlier) = (sample_state(), State { ..sample_state(), is_upgraded: false })
+  expect broken_from(earlier, db => close(edit db, :clean)) == rule
+  expect broken(db => { db.is_upgraded = false }) == rule
+
+  var after = sample_state(), tx = saved_state.fake_tx("", Moment.epoch(), 0)
+  close(edit after, :rules_changed)
+  before = each(upgraded, earlier)
+  saved_state.run_rules(before, after, edit tx)
+  expect (tx.broken_rule is none) == not before.is_upgraded
 }
 
 test "history is only added to" {

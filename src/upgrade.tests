@@ -1,0 +1,107 @@
+import server/saved_state
+import ../share/ladders { at, Point, sample_ladders }
+import ./cards
+import ./records { card_at, Change, Entry, LateTrouble, stamp, StepUp }
+
+// A card as the last release would have issued it, on the sample ladders.
+fn card(number: Int, point: Point, builds_on: Int? = none) -> Card {
+  Card {
+    ..card_at(number, point),
+    builds_on,
+    parts: sample_ladders().parts_for(point),
+    max_wind: sample_ladders().max_wind(point) else panic("it's on the ladders"),
+  }
+}
+
+fn saved(closed: [(Card, records.Ending)], open: Card?) -> State {
+  var db = State { ladders: sample_ladders(), open_card: open }
+  for (issued, ending) in closed {
+    db.log.put(issued.number, Entry { card: issued, ending, ended: stamp })
+  }
+
+  db
+}
+
+fn change_and_check(edit db: State, make_edit: fn(edit State)) {
+  before = copy db
+  make_edit(edit db)
+  var tx = saved_state.fake_tx("", Moment.epoch(), 0)
+  saved_state.run_rules(before, db, edit tx)
+  expect tx.broken_rule is none
+}
+
+fn upgrade(edit db: State) {
+  for number in db.log.all().keys() {
+    change_and_check(edit db, draft => repeat_report(edit draft, number))
+  }
+
+  change_and_check(edit db, draft => finish(edit draft, stamp))
+  expect db.is_upgraded
+}
+
+fn statuses(db: State) -> List<Str> {
+  db.log.all().values().map(entry => cards.status_of(entry, db.evidence()).name)
+}
+
+test "a flight from below a starting level gains its parts, and goes if one has been changed" {
+  var db = saved([(card(1, at(6, 1, 50)), :clean)], card(2, at(7, 1, 50), builds_on: 1))
+  db.ladders.speed = ladders.Ladder { steps: [ladders.step(7, 4, ["Chain"])] }
+  is_changed = each(false, true)
+  if is_changed {
+    db.changes.put(1, Change { part: "Chain", what: "New.", logged: stamp })
+    db.open_card = db.open_card.map(open => Card { ..open, changes_before: 1 })
+  }
+
+  upgrade(edit db)
+  expect db.log.get(1)?.depends_on("Chain") == true
+  expect statuses(db).join(" ") == if is_changed { "in_doubt withdrawn" } else { "clean" }
+}
+
+test "an open card goes if a lower step has a stricter wind limit than it shows" {
+  var db = saved([], card(1, at(6, 1, 50)))
+  limit: ladders.Wind = each(2.9, 3)
+  db.ladders.height = ladders.Ladder { steps: [ladders.step(0.5, limit), ladders.step(1, 3)] }
+  upgrade(edit db)
+  expect (db.log.get(1)?.ending == records.Ending.rules_changed) == (limit < 3)
+}
+
+test "an open card goes if it's above a cap, but not at a later start" {
+  climb = Card { ..card(1, at(7, 1, 50)), step_up: StepUp { axis: :height, from: 0.5 } }
+  (point, is_upgraded) = (each(at(6, 2, 50), at(6, 1, 100)), each(false, true))
+  var db =
+    saved([(climb, :troubled), (card(2, at(6, 1, 50)), :clean)], card(3, point, builds_on: 2))
+  db.is_upgraded = is_upgraded
+  upgrade(edit db)
+  expect (db.open_card is none) == (point.height == 2 and not is_upgraded)
+}
+
+// Card 1 was scrubbed, and trouble was reported on it before any other card had been closed.
+fn with_report(reported: Moment) -> State {
+  var db = saved([(card(1, at(6, 1, 50)), :scrubbed)], card(2, at(6, 1, 50)))
+  report = LateTrouble { reported: Stamp { ..stamp, at: reported }, last_card: 1 }
+  _ = db.log.update(1, entry => { entry.late_trouble = report })
+  db
+}
+
+test "a card that's still open from before a report will count, but won't clear it" {
+  delay = each(-1m, 0s, 1m)
+  var db = with_report(stamp.at + delay)
+  upgrade(edit db)
+  logbook.close_card(edit db, :clean, stamp)
+  expect statuses(db).join(" ") == if delay < 0s { "cleared clean" } else { "troubled clean" }
+  expect db.log.get(1)?.reports().size == 1
+}
+
+test "trouble that's already cleared or withdrawn stays so" {
+  var db = with_report(stamp.at + 1m)
+  is_cleared = each(false, true)
+  if is_cleared {
+    logbook.close_card(edit db, :clean, stamp)
+  } else {
+    db.changes.put(1, Change { part: "Saddle", what: "New.", logged: stamp })
+    _ = db.log.update(1, entry => { entry.withdrawn_by = 1 })
+  }
+
+  upgrade(edit db)
+  expect statuses(db).join(" ") == if is_cleared { "cleared clean" } else { "repaired" }
+}
