@@ -102,6 +102,12 @@ pub fn Ladders.start(self) -> Point? {
     none => any axis: Axis { @along(axis).steps.is_empty() }
   }
 
+  claim if result is some(start) {
+    every axis: Axis {
+      every step in @along(axis).steps { start.along(axis) <= step.amount }
+    }
+  }
+
   Point {
     speed: try @speed.steps.first()?.amount,
     height: try @height.steps.first()?.amount,
@@ -142,9 +148,10 @@ pub fn Ladders.max_wind(self, point: Point) -> Wind? {
 pub fn Ladders.parts_for(self, point: Point) -> List<Text> {
   claim every part: Text {
     result.has(part) == any axis: Axis {
-      any i, step in @along(axis).steps {
-        (i == 0 or step.amount <= point.along(axis)) and step.parts.has(part)
-      }
+      (@along(axis).steps.first() is some(start) and start.parts.has(part))
+        or any step in @along(axis).steps {
+          step.amount <= point.along(axis) and step.parts.has(part)
+        }
     }
   }
 

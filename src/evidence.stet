@@ -74,8 +74,7 @@ pub fn Evidence.trouble_before(self, ladders: Ladders, point: Point) -> Int? {
 
 // The number of a troubled flight whose cap this point is above, if there is one.
 pub fn Evidence.cap_below(self, ladders: Ladders, point: Point) -> Int? {
-  claim (result is none)
-    == every trouble in @troubles { not @is_above_cap(ladders, trouble, point) }
+  claim (result is none) == @is_within_caps(ladders, point)
 
   untried = Axis.all.filter(axis => not @has_reached(axis, point.along(axis)))
   @troubles.last_where(
@@ -84,6 +83,10 @@ pub fn Evidence.cap_below(self, ladders: Ladders, point: Point) -> Int? {
       and is_above_retry(ladders, axis, trouble.point, point)
       and ladders.reach(trouble.point)
   )?.number
+}
+
+pub spec fn Evidence.is_within_caps(self, ladders: Ladders, point: Point) -> Bool {
+  every trouble in @troubles { not @is_above_cap(ladders, trouble, point) }
 }
 
 pub spec fn Evidence.is_above_cap(self, ladders: Ladders, trouble: Trouble, point: Point) -> Bool {
@@ -121,7 +124,7 @@ pub spec fn Evidence.allows(self, ladders: Ladders, point: Point, wind: Wind) ->
   ladders.max_wind(point) is some(limit)
     and wind <= limit
     and (every flight in @troubles { not goes_past(ladders, flight.point, point) })
-    and (every trouble in @troubles { not @is_above_cap(ladders, trouble, point) })
+    and @is_within_caps(ladders, point)
     and (is_near_start or any flight in @clean { ladders.is_within_a_step(flight.point, point) })
 }
 

@@ -17,6 +17,10 @@ pub proof fn nothing_stale_is_trusted(db: State) {
       is_on_the_same_parts(db, flight.card, flight.added_parts)
     }
   }
+
+  prove if db.open_card is some(card) {
+    db.ladders.start() is some(start) and reaches(card.point, start)
+  }
 }
 
 // `rules.order_is_recorded` is what makes `changes_before` true.
@@ -81,20 +85,26 @@ pub spec fn is_clear_of_trouble(db: State, point: Point) -> Bool {
 pub spec fn is_within_caps(db: State, point: Point) -> Bool {
   every number: Int {
     if db.log.row(number) is some(entry) and is_uncleared(db.log, entry) {
-      not is_above_cap(db, entry.card, point)
+      not is_above_cap(db.ladders, db.log, entry.card, point)
     }
   }
 }
 
 // On the ladder that the troubled card marked as new, the point is above the step where that's
 // flown again, and above every flight that counts. Trouble that's beyond the ladders sets no cap.
-pub spec fn is_above_cap(db: State, trouble: Card, point: Point) -> Bool {
+pub spec fn is_above_cap(
+  ladders: Ladders,
+  log: store.Table<Int, Entry>,
+  trouble: Card,
+  point: Point,
+) -> Bool {
+  opaque
   axis = trouble.step_up?.axis else return false
-  can_be_flown_again(db.ladders, trouble.point)
-    and (any step in db.ladders.along(axis).steps {
+  can_be_flown_again(ladders, trouble.point)
+    and (any step in ladders.along(axis).steps {
       step.amount >= trouble.point.along(axis) and point.along(axis) > step.amount
     })
-    and not has_been_reached(db.log, axis, point.along(axis))
+    and not has_been_reached(log, axis, point.along(axis))
 }
 
 pub spec fn can_be_flown_again(ladders: Ladders, trouble: Point) -> Bool {

@@ -57,6 +57,12 @@ fn step_up(from: Point, to: Point) -> StepUp? {
 
 // Moves the open card, if there is one, to the log.
 pub fn close_card(edit db: State, ending: Ending, ended: Stamp) {
+  claim if (old db).is_valid() { db.is_valid() }
+
+  prove if db.is_valid() and db.open_card is some(open) {
+    db.ladders.start() is some(start) and open.point.covers(start)
+  }
+
   card = db.open_card.take() else return
   db.log.insert(card.number, Entry { card, ending, ended, last_change: db.changes.size() })
 }
@@ -64,6 +70,13 @@ pub fn close_card(edit db: State, ending: Ending, ended: Stamp) {
 // Adds trouble to a card that's no longer open, as when a crack is found after the flight. Nobody
 // knew of it before now, so no earlier change or card is taken to have dealt with it.
 pub fn report_late_trouble(edit db: State, number: Int, reported: Stamp) {
+  claim if (old db).is_valid() { db.is_valid() }
+  claim if (old db).is_valid()
+      and (old db).log.row(number) is not none
+      and db.open_card is some(open) {
+    harms.is_within_caps(db, open.point)
+  }
+
   var entry = db.log.get(number) else return
   entry.superseded.push(Superseded {
     late_trouble: entry.late_trouble,
@@ -110,7 +123,8 @@ pub fn open_card_depends_on(db: State, part: Str) -> Bool {
 
 pub fn set_ladder(edit db: State, axis: Axis, ladder: Ladder, changed: Stamp) {
   claim if (old db).is_valid() { db.is_valid() }
-  claim if (old db).is_valid() { succeeds == harms.moves_no_retry((old db).log, axis, ladder) }
+  claim if succeeds { harms.moves_no_retry((old db).log, axis, ladder) }
+  claim if fails and (old db).is_valid() { not harms.moves_no_retry((old db).log, axis, ladder) }
 
   for trouble in db.evidence().troubles {
     figure = trouble.point.along(axis)

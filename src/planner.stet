@@ -21,7 +21,11 @@ pub fn offers(ladders: Ladders, known: Evidence, wind: Wind) -> List<Offer> {
 
   start = ladders.start() else return []
   var planner = Planner { ladders, known, wind }, bases = Set.of([start])
-  for flight in known.clean { bases.add(flight.point) }
+  for flight in known.clean {
+    invariant bases.has(start)
+
+    bases.add(flight.point)
+  }
 
   for trouble in reverse known.troubles {
     if rounded_up(ladders, trouble.point) is some(point) {
@@ -40,8 +44,23 @@ pub fn offers(ladders: Ladders, known: Evidence, wind: Wind) -> List<Offer> {
     planner.offer_furthest(on_axis, :step(axis))
   }
 
-  planner.offer_furthest(points_from(bases, ladders, wind, none), :repeat)
+  repeats = points_from(bases, ladders, wind, none)
+  planner.offer_furthest(repeats, :repeat)
+
+  prove every point: Point {
+    if known.allows(ladders, point, wind) { known.allows(ladders, start, wind) }
+  } by {
+    start_is_allowed(ladders, known, point, wind)
+  }
+
+  prove if known.allows(ladders, start, wind) { repeats.has(start) }
   planner.offers
+}
+
+// If any flight is allowed, so is the starting level.
+proof fn start_is_allowed(ladders: Ladders, known: Evidence, point: Point, wind: Wind) {
+  require known.allows(ladders, point, wind)
+  claim ladders.start() is some(start) and known.allows(ladders, start, wind)
 }
 
 // This agrees with what the flight's card will show as new.
@@ -54,9 +73,18 @@ fn purpose_of(ladders: Ladders, known: Evidence, point: Point, wind: Wind) -> Pu
 // Offers the point that's the most steps from the start, among those that are allowed.
 fn Planner.offer_furthest(edit self, points: [Point], purpose: Purpose) {
   claim identical(self, Planner { ..old self, offers: @offers })
+  claim every point in points {
+    if @known.allows(@ladders, point, @wind) { not @offers.is_empty() }
+  }
 
   count = @offers.size
-  for point in reverse points.sorted_by(point => steps_from_start(@ladders, point)) {
+  sorted = points.sorted_by(point => steps_from_start(@ladders, point))
+  for i, point in reverse sorted {
+    invariant @offers.size >= count
+    invariant every tried in sorted[i..] {
+      if @known.allows(@ladders, tried, @wind) { not @offers.is_empty() }
+    }
+
     @offer(point, purpose)
     if @offers.size > count { return }
   }
@@ -79,22 +107,41 @@ fn Planner.offer(edit self, point: Point, purpose: Purpose) {
 
 // Goes a step up the `raised` ladder from each base, and as far down the others as the wind needs.
 fn points_from(bases: Set<Point>, ladders: Ladders, wind: Wind, raised: Axis?) -> List<Point> {
+  claim every base in bases {
+    if point_from(base, ladders, wind, raised) is some(point) { result.has(point) }
+  }
+
   var points = List<Point>()
   for base in bases {
-    found = point_by(axis => {
-      (steps, flown) = (ladders.along(axis).steps, base.along(axis))
-      if raised == axis {
-        return steps.first_where(step => step.amount > flown)?.amount
+    invariant every done in bases {
+      if not _rest.has(done) and point_from(done, ladders, wind, raised) is some(point) {
+        points.has(point)
       }
+    }
 
-      too_windy = steps.find_where(step => wind > step.max_wind) else steps.size
-      steps[..too_windy].last_where(step => step.amount <= flown)?.amount
-    })
-
-    if found is some(point) { points.push(point) }
+    if point_from(base, ladders, wind, raised) is some(point) { points.push(point) }
   }
 
   points
+}
+
+fn point_from(base: Point, ladders: Ladders, wind: Wind, raised: Axis?) -> Point? {
+  claim if raised is none
+      and ladders.max_wind(base) is some(limit)
+      and wind <= limit
+      and ladders.start() == base {
+    result == base
+  }
+
+  point_by(axis => {
+    (steps, flown) = (ladders.along(axis).steps, base.along(axis))
+    if raised == axis {
+      return steps.first_where(step => step.amount > flown)?.amount
+    }
+
+    too_windy = steps.find_where(step => wind > step.max_wind) else steps.size
+    steps[..too_windy].last_where(step => step.amount <= flown)?.amount
+  })
 }
 
 fn rounded_up(ladders: Ladders, point: Point) -> Point? {

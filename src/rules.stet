@@ -51,16 +51,31 @@ fn open_card_is_clear_of_trouble(db: State) -> Bool {
   claim result == db.is_clear_of_trouble()
 
   card = db.open_card else return true
-  log = db.log.all().values()
-  log.all(entry => {
-    not (is_beyond(db.ladders, entry.card.point, card.point) and is_standing_trouble(log, entry))
-  })
+  troubled_cards(db.log).all(trouble => not is_beyond(db.ladders, trouble.point, card.point))
 }
 
-fn is_standing_trouble(log: [Entry], entry: Entry) -> Bool {
-  entry.is_troubled()
-    and entry.withdrawn_by is none
-    and not log.any(flight => is_flown_again_by(entry, flight))
+// The cards whose trouble is uncleared.
+fn troubled_cards(rows: store.Table<Int, Entry>) -> List<Card> {
+  claim every card in result {
+    any number: Int {
+      rows.row(number) is some(entry) and harms.is_uncleared(rows, entry) and entry.card == card
+    }
+  }
+
+  claim every number: Int {
+    if rows.row(number) is some(entry) and harms.is_uncleared(rows, entry) {
+      result.has(entry.card)
+    }
+  }
+
+  log = rows.all().values()
+  uncleared = log.filter(entry => {
+    entry.is_troubled()
+      and entry.withdrawn_by is none
+      and not log.any(flight => is_flown_again_by(entry, flight))
+  })
+
+  uncleared.map(entry => entry.card)
 }
 
 fn is_beyond(ladders: Ladders, trouble: Point, point: Point) -> Bool {
@@ -98,12 +113,11 @@ pub fn caps_are_kept(before: State, after: State) -> Bool {
 fn is_under_every_cap(db: State, point: Point) -> Bool {
   claim result == harms.is_within_caps(db, point)
 
-  log = db.log.all().values()
-  log.all(entry => not (is_standing_trouble(log, entry) and is_over_cap(db, entry.card, point)))
+  troubled_cards(db.log).all(trouble => not is_over_cap(db, trouble, point))
 }
 
 fn is_over_cap(db: State, trouble: Card, point: Point) -> Bool {
-  claim result == harms.is_above_cap(db, trouble, point)
+  claim result == harms.is_above_cap(db.ladders, db.log, trouble, point)
 
   axis = trouble.step_up?.axis else return false
   asked = point.along(axis)
@@ -126,12 +140,10 @@ pub fn retries_stay_put(before: State, after: State) -> Bool {
 fn has_steps_for_trouble(rows: store.Table<Int, Entry>, axis: Axis, ladder: Ladder) -> Bool {
   claim result == harms.moves_no_retry(rows, axis, ladder)
 
-  log = rows.all().values()
-  log.all(entry => {
-    figure = entry.card.point.along(axis)
+  troubled_cards(rows).all(trouble => {
+    figure = trouble.point.along(axis)
     ladder.steps.any(step => step.amount == figure)
       or ladder.steps.all(step => step.amount < figure)
-      or not is_standing_trouble(log, entry)
   })
 }
 

@@ -4,7 +4,7 @@ import server/members
 import server/private_rows { Private }
 import server/saved_state
 import server/store
-import ../share/ladders { Axis, Ladders, Point, Wind }
+import ../share/ladders { Amount, Axis, Ladders, Point, Wind }
 import ./evidence { Evidence, flight_of, trouble_of }
 import ./harms
 import ./records { Card, Change, Entry, Note, Part, PartIndexes, PilotName }
@@ -54,11 +54,31 @@ pub fn State.evidence(self) -> Evidence {
 
   claim if @is_filed() {
     every point: Point {
+      result.is_within_caps(@ladders, point) == harms.is_within_caps(self, point)
+    }
+  }
+
+  claim if @is_filed() {
+    every point: Point {
       every wind: Wind { result.allows(@ladders, point, wind) == @allows(point, wind) }
     }
   }
 
-  Evidence(@log.all().values())
+  known = Evidence(@log.all().values())
+  prove every axis: Axis {
+    every amount: Amount {
+      known.has_reached(axis, amount) == harms.has_been_reached(@log, axis, amount)
+    }
+  }
+
+  prove every entry: Entry {
+    every point: Point {
+      known.is_above_cap(@ladders, trouble_of(entry), point)
+        == harms.is_above_cap(@ladders, @log, entry.card, point)
+    }
+  }
+
+  known
 }
 
 // Whether the rules let a flight have a card, said of the saved rows.
@@ -216,15 +236,24 @@ pub spec fn runs_from_one<T: Copy + Owned>(rows: store.Table<Int, T>) -> Bool {
 }
 
 pub spec fn State.is_fresh(self) -> Bool {
-  opaque
   (if @open_card is some(card) { none_changed_since(@changes, card, card.parts) })
-    and every number: Int {
-      if @log.row(number) is some(entry) and entry.counts() {
-        is_watched(@ladders, entry)
-          and none_changed_since(@changes, entry.card, entry.card.parts)
-          and none_changed_since(@changes, entry.card, entry.added_parts)
-      }
+    and flights_are_fresh(@ladders, @log, @changes)
+}
+
+// This takes just what it reads, so that a proof needn't look inside when another table changes.
+pub spec fn flights_are_fresh(
+  ladders: Ladders,
+  log: store.Table<Int, Entry>,
+  changes: store.Table<Int, Change>,
+) -> Bool {
+  opaque
+  every number: Int {
+    if log.row(number) is some(entry) and entry.counts() {
+      is_watched(ladders, entry)
+        and none_changed_since(changes, entry.card, entry.card.parts)
+        and none_changed_since(changes, entry.card, entry.added_parts)
     }
+  }
 }
 
 // Whether a flight lists all the parts that its steps name, so that a change to one will find it.

@@ -35,7 +35,6 @@ pub view NewCardForm(last_pilot: Str) {
   }
 
   task watch_reading {
-    run while @typed is not none
     restart on @typed, tab.visible
 
     loop {
