@@ -105,7 +105,6 @@ fn Planner.offer(edit self, point: Point, purpose: Purpose) {
   })
 }
 
-// Goes a step up the `raised` ladder from each base, and as far down the others as the wind needs.
 fn points_from(bases: Set<Point>, ladders: Ladders, wind: Wind, raised: Axis?) -> List<Point> {
   claim every base in bases {
     if point_from(base, ladders, wind, raised) is some(point) { result.has(point) }
@@ -125,12 +124,11 @@ fn points_from(bases: Set<Point>, ladders: Ladders, wind: Wind, raised: Axis?) -
   points
 }
 
+// Goes a step up the `raised` ladder, and as far down the others as the wind needs.
 fn point_from(base: Point, ladders: Ladders, wind: Wind, raised: Axis?) -> Point? {
-  claim if raised is none
-      and ladders.max_wind(base) is some(limit)
-      and wind <= limit
-      and ladders.start() == base {
-    result == base
+  // The starting level can be repeated in any wind that it allows.
+  claim if raised is none and ladders.start() == base {
+    if ladders.max_wind(base) is some(limit) and wind <= limit { result == base }
   }
 
   point_by(axis => {
