@@ -46,7 +46,7 @@ Changes:
 - Changing a ladder withdraws the open card. Results keep the speed, height and distance that were flown, and prove whichever steps now lie within those.
 - Any ladder may be cut off below trouble. That trouble stays uncleared, but has no retry and sets no cap, and the chart says that it's beyond the ladders.
 - If a late report or saved data leaves trouble between two steps, the higher one is where it's flown again, and where the chart marks it. Until it's cleared, any change to that ladder has to put its step back, or end below it. Saving a ladder as it was does nothing, and isn't refused.
-- When a step is removed in the editor, its parts join the next step up, once each, and show there before saving. The top step's parts go with it. A part can still be taken off by hand.
+- When a step is removed in the editor, its parts join the next step up, once each, and show there before saving. The top step's parts go with it, as does any removed step's wind limit. A part can still be taken off by hand.
 - A part that's newly named on a step applies to earlier results too, and withdraws those from before its last change. For that, a clean flight dates from when its card was issued, and trouble from when it was recorded or last reported. Taking a part off a step doesn't free earlier results from it.
 - A change can't be undone or backdated, and is never refused because a screen was out of date.
 - Two parts can't share a name. Renaming a part withdraws nothing, and a part can only be removed if no step, card or change names it.
