@@ -1,47 +1,61 @@
 # Notes
 
 ## Open questions
-- **Should a change that lowers a cap withdraw an open card that's then above it?** Today it doesn't, since SPEC.md has a change withdraw exactly what depended on the part. It takes a change that withdraws the only flight to have reached the card's step, when the card builds on another. That card can still be flown, but wouldn't be issued again. The alternative is to withdraw it, as a late report does.
-- **Should a retry be let through another trouble's cap?** Today it isn't, so two troubles can block each other. Change the main spar, and then report trouble on a first flight at 1 m (at 7 m/s) and a first at 6.5 m/s (at 2 m): each retry is above the other's cap. The engineer then has to change a part that one of them depends on, or cut a ladder off below one until the other is cleared.
+There are none.
 
 ## Rules that always hold
 Who may do what:
 - A **supporter** sees the chart, and nothing else. Anyone can make an account, and starts as one, so the chart shows no people's names and no notes.
-- The **crew** also see the ladders, the parts and the log. They get cards, and record how they went.
-- A **chief engineer** also sets the ladders, keeps the list of parts, logs changes to them, and gives out roles.
-- Only the crew and the chief engineer can find out who flew a card, or what was written about it.
+- The **crew** also see the ladders, the parts, the roster and the log. They get cards, and record how they went.
+- A **chief engineer** also sets the ladders, keeps the list of parts and the roster, logs changes to parts, and gives out roles.
+- Only the crew and the chief engineer can find out a pilot's name or experience, who flew a card, or what was written about it.
 
 Cards:
 - A card goes at most one step, on one ladder, beyond the starting level or one clean flight that still counts. The best of several flights are never combined. That holds for as long as the card is open.
 - No card is issued in more wind than a step that it passes through allows. Its limit is the lowest among its own three steps and all those below.
 - Only one card is open at a time, since there's one aircraft, and only that card can be recorded as clean.
 
+Pilots:
+- A pilot's experience is their own clean flights. One that a change has withdrawn is still experience. One with trouble reported on it never is, even once that's cleared.
+- No card is open for a retired pilot. A card also goes at most one step, on one ladder, beyond the starting level or a single flight in its pilot's experience, for as long as it's open. That needn't be the flight that it builds on, and adds no parts to it.
+- Experience never gets a card past a rule for the aircraft.
+- Nobody is deleted from the roster. A card keeps its pilot, and the name that it was issued with.
+
 Trouble:
-- A troubled flight proves nothing, and withdraws no other result.
+- A troubled flight proves nothing, and withdraws no other result. It holds back every pilot, and any pilot who's allowed the flight may clear it.
 - No card goes past it (matching it on every ladder, and a step beyond on any) until it has been flown again cleanly, or a part that it depended on has been changed.
-- No card is offered or issued above uncleared trouble's cap, whatever its other two figures, and the refusal names the troubled card. The cap is on the ladder that the troubled card marked as new. It's the step where the trouble is flown again or, if that's higher, the highest step of that ladder that a flight that counts has reached. A card with nothing new sets no cap.
+- No card is offered or issued above uncleared trouble's cap, whatever its other two figures, and the refusal names the troubled card. The cap is on the ladder that the troubled card marked as new. It's the step where the trouble is flown again or, if that's higher, the highest step of that ladder that a flight that counts has reached. A card with nothing new for the aircraft sets no cap, even if it's new for its pilot.
+- A retry isn't let through another trouble's cap, so two troubles can block each other. The engineer then has to change a part that one of them depends on, or cut a ladder off below one until the other is cleared.
 - A ladder can't be saved if it reaches an uncleared trouble's figure without a step at exactly that figure. The refusal names the card and the figure.
 - Trouble is never cleared by a card issued before it was known. Only a card that's issued, or a change that's logged, after the latest report lifts it. So a report holds cards back even after a repair, however its card had ended, and even if earlier trouble on that card was cleared.
 
 Changes:
 - A flight depends on the parts of its three steps, and of every step below them. It also depends on all three starting levels' parts, even if it was flown below them, so no flight counts once one of those has been changed since its card was issued.
-- When a part is changed, every result and open card that depended on it is withdrawn, and nothing else is.
+- When a part is changed, every result and open card that depended on it is withdrawn, and nothing else is. So if a change lowers a cap under an open card that didn't depend on the part, that card can still be flown, though it wouldn't be issued again.
 - What's withdrawn never counts again. It has to be flown again.
 - Nothing is ever removed from the log of cards or the log of changes, and what a card said is never altered.
 
 ## Other rules
 - A ladder's first step is its starting level, which needs no proof. Each step is higher than the one before, and a ladder has at most 16.
-- The crew choose among a few offers: a troubled flight again, then a step on each ladder (the one furthest behind first), then a flight with nothing new. An offer goes lower on the other ladders if the wind needs that. A step is offered on the ladder that its card will mark as new.
+- The crew choose a pilot who isn't retired. The form begins with the last card's pilot, or with nobody if they're retired or there's no card yet. With nobody to choose, it says to ask the engineer.
+- The offers are for the chosen pilot. First comes a troubled flight again, and then a step that's new for the aircraft on each ladder, the one furthest behind first. Each ladder still without a step then offers one that's new only for the pilot, their furthest behind first. Last comes a flight with nothing new for either, or the starting level.
+- An offer goes lower on the other ladders if the wind or the pilot's experience needs that. If any allowed flight is a new step for either, at least one is offered, even if it has to go lower to keep clear of trouble. A step is offered on the ladder that its card will mark as new.
+- A flight is new for a pilot if it's above the starting level, and no single flight in their experience has reached all three figures. If it isn't new for the aircraft too, its offer and its card say so, with the ladder. That goes for a retry as well.
+- The crew may pick any step of each ladder in place of an offer. The same rules apply, and the page says why a pick can't be flown before they ask for its card.
+- A refusal for a retired pilot, or for want of experience, names the pilot. If the aircraft's rules refuse too, it gives their reason instead.
+- Retiring a pilot withdraws their open card, and bringing them back restores their experience but not that card.
+- The roster gives each pilot's number of clean flights, the date that the last one's card was issued, and their best figure on each ladder, all from their experience. Pilots need no account.
+- Two pilots can't share a name, even if one is retired. A name has up to 60 characters, and is compared as a part's is, ignoring case and the spaces around it.
 - A card that reaches uncleared trouble quotes what was written about that trouble, and no other notes.
-- A step is proven if a flight that counts reached it, and back in doubt if only a clean flight that's been withdrawn did. The starting level is never shown as in doubt, and nor is a flight that went no further.
+- A step is proven if a flight that counts reached it, and back in doubt if only a clean flight that's been withdrawn did. The starting level is never shown as in doubt, and nor is a flight that went no further. The chart's count of proven steps leaves out the start, and says so.
 - Wind isn't a fourth ladder, so a clean flight in calm air counts in any wind.
 - Speeds and winds are in m/s, and heights and distances in meters, all to one decimal place.
 - A club with no parts or ladders can load an example, whose figures are made up.
 - An open card also depends on the parts of the flight that it builds on. Once it has been flown, its result stands by itself.
-- Trouble can be reported on any card at any time, even one that was withdrawn, scrubbed or already recorded. That flight then stops counting, and the open card is withdrawn if it builds on that flight, or is then past trouble or above a cap. Any other open card can still be recorded as clean, and counts.
+- Trouble can be reported on any card at any time, even one that was withdrawn, scrubbed or already recorded. That flight then stops counting, and the open card is withdrawn if it builds on that flight, or is then past trouble, above a cap or beyond its pilot's experience. Any other open card can still be recorded as clean, and counts.
 - Trouble stays cleared if a change withdraws the flight that cleared it, but comes back if trouble is reported on that flight.
 - A screen that shows the open card also checks it every 5 seconds, in case its live connection has stalled.
-- Ten minutes after a wind reading was last typed, the form blanks it and its offers, and says to read the wind again, even if the phone slept meanwhile. The pilot's name stays.
+- Ten minutes after a wind reading was last typed, the form blanks it and its offers, and says to read the wind again, even if the phone slept meanwhile. The chosen pilot stays.
 - A card that won't be flown is scrubbed. Cards don't expire, but after 30 minutes the page says to read the wind again.
 - Changing a ladder withdraws the open card. Results keep the speed, height and distance that were flown, and prove whichever steps now lie within those.
 - Any ladder may be cut off below trouble. That trouble stays uncleared, but has no retry and sets no cap, and the chart says that it's beyond the ladders.
