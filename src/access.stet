@@ -3,7 +3,7 @@
 import calls
 import server/backend { User }
 import server/private_rows { Private }
-import ./records { Note }
+import ./records { Note, Pilot, PilotName }
 import ./roles { Role }
 import ./state { State }
 
@@ -36,6 +36,10 @@ pub fn as_crew<T>(user: User, stored: Private<T>) -> read T? {
 
   if not may(user.role, :read_records) { return none }
   stored.read(private_rows.read_as(stored.owner))
+}
+
+pub fn name_of(user: User, pilot: Pilot) -> PilotName {
+  as_crew(user, pilot.name) else fail calls.forbidden(refusal(:read_records))
 }
 
 pub fn pilot(db: State, user: User, card: Int) -> Text {

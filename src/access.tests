@@ -75,7 +75,7 @@ const open_routes = """
 
 const crew_routes = """
   /_calls/cards/* /_calls/field/* /_calls/changes/list /_calls/parts/list /_calls/parts/overview
-  /_calls/flight_log/* /_calls/test_plan/get
+  /_calls/flight_log/* /_calls/pilots/list /_calls/test_plan/get
   """
 
 // This is called twice, on one server.

@@ -1,5 +1,6 @@
 // The club's records, as they're saved.
 import unicode
+import server/private_rows { Private }
 import server/store
 import ../share/ladders { Amount, Axis, Point, Wind }
 
@@ -24,6 +25,8 @@ pub data Change { part: Text, what: ChangeText, logged: Stamp }
 
 pub type PilotName = Text
   where not it.is_blank() and it.char_count() <= 60, "Enter a name of up to 60 characters."
+
+pub data Pilot { name: Private<PilotName>, is_retired: Bool = false }
 
 pub type NoteText = Text where it.char_count() <= 1_000, "Keep this to 1,000 characters."
 

@@ -11,6 +11,7 @@ import ./field
 import ./flight_log
 import ./parts
 import ./people
+import ./pilots
 import ./reset
 import ./state { database }
 import ./test_plan
@@ -33,6 +34,7 @@ pub fn add(edit router: backend.Router) {
   flight_log.add_routes(edit router)
   parts.add_routes(edit router)
   people.add_routes(edit router)
+  pilots.add_routes(edit router)
   reset.add_routes(edit router)
   test_plan.add_routes(edit router)
   backend.add_sign_out(edit router, database)

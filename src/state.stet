@@ -7,7 +7,7 @@ import server/store
 import ../share/ladders { Amount, Axis, Ladders, Point, Wind }
 import ./evidence { Evidence, flight_of, trouble_of }
 import ./harms
-import ./records { Card, Change, Entry, Note, Part, PartIndexes, PilotName }
+import ./records { Card, Change, Entry, Note, Part, PartIndexes, Pilot, PilotName }
 import ./roles { Role }
 import ./rules
 
@@ -25,6 +25,7 @@ pub type State {
   pub log: store.Table<Int, Entry> = store.Table(),  // by card number, as are the next two
   pub pilots: store.Table<Int, Private<PilotName>> = store.Table(),
   pub notes: store.Table<(Int, Text), Private<Note>> = store.Table(),
+  pub roster: store.Table<Text, Pilot> = store.Table(),  // by id
   pub is_upgraded: Bool = false,  // upgrade.stet sets this at the first start
 }
 
@@ -137,7 +138,19 @@ pub State is saved_state.Stored {
   // This runs after every change, whichever mutation, job or sign-up made it. If a rule is broken,
   // nothing is saved.
   fn rules(before: State, after: State, edit tx: saved_state.Tx) {
-    State { names, parts, changes, ladders: _, open_card, log, pilots, notes, is_upgraded } = after
+    State {
+      names,
+      parts,
+      changes,
+      ladders: _,
+      open_card,
+      log,
+      pilots,
+      notes,
+      roster,
+      is_upgraded,
+    } = after
+
     is_engineer = tx.role >= Role.engineer.rank()
 
     is_upgrading = not before.is_upgraded and tx.user_id == ""
@@ -152,6 +165,14 @@ pub State is saved_state.Stored {
     kept_engineer =
       tx.keeps_rule("only an engineer maintains the aircraft", same_aircraft or is_engineer)
     proved require kept_engineer
+
+    same_roster = roster.all_changes(before.roster, (_, _, _) => false)
+    kept_roster = tx.keeps_rule("only an engineer keeps the roster", same_roster or is_engineer)
+    proved require kept_roster
+
+    nobody_goes = roster.all_changes(before.roster, (_, _, pilot) => pilot is not none)
+    kept_pilots = tx.keeps_rule("nobody is deleted from the roster", nobody_goes)
+    proved require kept_pilots
 
     same_cards = open_card == before.open_card and log.all_changes(before.log, (_, _, _) => false)
     may_handle_cards = tx.role >= Role.crew.rank() or is_upgrading

@@ -14,6 +14,7 @@ fn sample_state() -> State {
   db.log.put(1, Entry { card: card(1, at(7, 0.5, 50), none), ending: :clean, ended: stamp })
   for name in ["Saddle", "Spar"] { db.parts.put(name, Part { name }) }
   db.pilots.put(1, Private("crew", "Pia"))
+  for id in ["pia", "noor"] { db.roster.put(id, pilot(id)) }
   db
 }
 
@@ -25,6 +26,8 @@ fn card(number: Int, point: Point, builds_on: Int?) -> Card {
     max_wind: sample_ladders().max_wind(point) else 0,
   }
 }
+
+fn pilot(name: Str) -> Pilot { Pilot { name: Private("crew", PilotName(name)) } }
 
 fn close(edit db: State, ending: records.Ending) {
   open = db.open_card.take() else return
@@ -54,6 +57,14 @@ test "only an engineer maintains the aircraft" {
   expect broken(db => db.parts.put("fin", Part { name: "Fin" })) is none
   expect broken(db => db.parts.put("fin", Part { name: "Fin" }), role: :crew) == rule
   expect broken(db => { db.ladders = Ladders {} }, role: :crew) == rule
+}
+
+test "only an engineer keeps the roster, and nobody is deleted from it" {
+  rule = "only an engineer keeps the roster"
+  id = each("noor", "new")
+  expect broken(db => db.roster.put(id, pilot("Cy"))) is none
+  expect broken(db => db.roster.put(id, pilot("Cy")), role: :crew) == rule
+  expect broken(db => db.roster.remove("noor")) == "nobody is deleted from the roster"
 }
 
 test "only the crew handle cards" {

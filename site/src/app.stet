@@ -12,6 +12,7 @@ import ./ladders_screen
 import ./log_screen
 import ./parts_screen
 import ./people_screen
+import ./pilots_screen
 import ./reset_screens
 import ./sign_in { SignInForm }
 

@@ -45,6 +45,7 @@ pub view Shell(children: view()) in Layout {
         }
         if @me.may_read_records {
           <a href="/log" aria-current={current("log")}><Icon name={icons.notebook_text}/>"Log"</a>
+          <a href="/pilots" aria-current={current("pilots")}><Icon name={icons.bike}/>"Pilots"</a>
           <a href="/parts" aria-current={current("parts")}><Icon name={icons.wrench}/>"Parts"</a>
           <a href="/ladders" aria-current={current("ladders")}>
             <Icon name={icons.chart_no_axes_column_increasing}/>"Ladders"

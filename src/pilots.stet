@@ -1,0 +1,73 @@
+// The roster of pilots, who need no account.
+import calls { Edit }
+import unicode
+import server/backend { Tx, User }
+import ./access
+import ./records { Pilot }
+import ./roles { Role }
+import ./state { State }
+
+pub type PilotName = records.PilotName
+
+pub data ListedPilot { key id: Text, name: PilotName, is_retired: Bool }
+
+export query list(user: User, db: State) -> List<ListedPilot> {
+  claim if succeeds { user.role >= Role.crew.rank() }
+
+  access.permit(user.role, :read_records)
+  by_name(db, user)
+}
+
+fn by_name(db: State, user: User) -> List<ListedPilot> {
+  db.roster.all()
+    .to_list()
+    .map(((id, pilot)) => ListedPilot {
+      id,
+      name: access.name_of(user, pilot),
+      is_retired: pilot.is_retired,
+    })
+    .sorted_by(pilot => unicode.name_key(pilot.name))
+}
+
+export mutation add(user: User, edit db: State, edit tx: Tx, name: PilotName) -> Text {
+  access.permit(tx.role, :maintain)
+  id = tx.new_id()
+  db.roster.insert(id, Pilot { name: access.for_crew(unused_name(db, user, id, name)) })
+  id
+}
+
+export mutation rename(
+  user: User,
+  edit db: State,
+  edit tx: Tx,
+  id: Text,
+  typed: Edit<PilotName>,
+) -> PilotName {
+  access.permit(tx.role, :maintain)
+  saved = find(db, id)
+  name = unused_name(db, user, id, typed.over(access.name_of(user, saved)))
+  db.roster.put(id, Pilot { ..saved, name: access.for_crew(name) })
+  name
+}
+
+export mutation set_retired(edit db: State, edit tx: Tx, id: Text, is_retired: Bool) {
+  access.permit(tx.role, :maintain)
+  db.roster.put(id, Pilot { ..find(db, id), is_retired })
+}
+
+fn find(db: State, id: Str) -> Pilot {
+  db.roster.get(id) else fail calls.not_found("That pilot isn't on the roster.")
+}
+
+// Trims a name for the pilot `id`, and refuses one that another pilot has. The roster has no index
+// of names, since any query could read its keys.
+fn unused_name(db: State, user: User, id: Str, typed: Str) -> PilotName {
+  wanted = unicode.name_key(typed)
+  for other in by_name(db, user) {
+    if other.id != id and unicode.name_key(other.name) == wanted {
+      fail calls.invalid("There's already a pilot called {other.name}.", field: "name")
+    }
+  }
+
+  PilotName.of(Text(unicode.trim(typed))) else fail calls.invalid("Enter a name.", field: "name")
+}

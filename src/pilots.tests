@@ -1,0 +1,78 @@
+import tasks
+import test_tabs { css }
+import server/scenarios
+import ./account { joined, signed_in }
+import ./main { play }
+import ./people { invited }
+
+with scenarios
+
+test "the engineer adds, renames, retires and brings back pilots" with test_tabs {
+  play(() => {
+    tab = signed_in("admin").open_tab("/pilots")
+    expect tab.has_text(css("main"), "No pilots yet")
+    for name in ["Bo", " cy ", "Ann", "ann"] {
+      tab.type("New pilot", name)
+      tab.click("Add pilot")
+    }
+
+    expect tab.is_visible("There's already a pilot called Ann.")
+    expect tab.texts(css(".pilot-name")) == ["Ann", "Bo", "cy"]
+
+    // A retired pilot's name is still taken.
+    tab.click("Retire Ann")
+    expect tab.texts(css("tbody tr > :first-child")) == ["Ann Retired", "Bo", "cy"]
+    tab.click("Rename Bo")
+    tab.type("Name", "ANN")
+    tab.click("Save name")
+    expect tab.has_text(css("dialog"), "There's already a pilot called Ann.")
+    tab.type("Name", "BO")
+    tab.click("Save name")
+    tab.click("Bring back Ann")
+    expect tab.texts(css("tbody tr > :first-child")) == ["Ann", "BO", "cy"]
+  })
+}
+
+test "a pilot's name has 1 to 60 characters" with test_tabs {
+  play(() => {
+    tab = signed_in("admin").open_tab("/pilots")
+    for name in ["é".repeat(61), "\u{a0}", "é".repeat(60)] {
+      tab.type("New pilot", name)
+      tab.click("Add pilot")
+    }
+
+    expect tab.texts(css(".pilot-name")) == ["é".repeat(60)]
+  })
+}
+
+test "the crew can read the roster but not change it, and a supporter can't read it"
+    with test_tabs {
+  play(() => {
+    ((crew, _), supporter) = (invited("bo", :crew), joined("sam"))
+    id = signed_in("admin").send(Server.pilots.add("Ann"))
+    tab = crew.open_tab("/pilots")
+    expect tab.texts(css(".pilot-name")) == ["Ann"]
+    expect not tab.is_visible("Add pilot") and tab.count(css("tbody button")) == 0
+    expect crew.send(Server.pilots.add("Cy")) fails e and e.kind is :forbidden
+    expect crew.send(Server.pilots.rename(id, Edit.of("Ann", "Anna"))) fails e
+      and e.kind is :forbidden
+    for is_retired in [true, false] {
+      expect crew.send(Server.pilots.set_retired(id, is_retired)) fails e and e.kind is :forbidden
+    }
+
+    expect supporter.send(Server.pilots.list()) fails e and e.kind is :forbidden
+    expect supporter.open_tab("/pilots").has_text(css("h1"), "Only the crew can see this.")
+  })
+}
+
+test "if two engineers add one name at once, it's added once" {
+  play(() => {
+    engineers = [signed_in("admin"), invited("cy", :engineer).0]
+    names: List<PilotName> = ["Ann", "ANN"]
+    simulate(only: [], () => {
+      replies = tasks.map_index(2, i => engineers[i].post_call(Server.pilots.add(names[i])))
+      expect replies.count(reply => reply.status() == 200) == 1
+      expect engineers[0].send(Server.pilots.list()).size == 1
+    })
+  })
+}
