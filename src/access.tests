@@ -29,7 +29,7 @@ test "each role is refused what isn't theirs" with scenarios {
 test "only an engineer can tell what a member's email address is" with scenarios {
   set_time_limit(5m)
   two_worlds.run(play, worlds => {
-    Club { engineer: admin, crew: bo } = new_club()
+    Club { engineer: admin, crew: bo, pilot: _ } = new_club()
     _ = worlds.secretly_either(
       owner: admin,
       outsiders: [bo, anonymous()],
@@ -47,22 +47,22 @@ test "only the crew can tell who flew, or what was written" with scenarios {
     _ = worlds.secretly_either(
       owner: club.crew,
       outsiders: [supporter, anonymous()],
-      () => have_a_bad_day(club, "Pia", "The pilot froze."),
+      () => have_a_bad_day(club, "Mo", "The pilot froze."),
       () => have_a_bad_day(club, "Noor", "A wing runner tripped."),
     )
     try_to_write(supporter)
   })
 }
 
-fn have_a_bad_day(club: Club, pilot: Str, story: Str) -> Reply {
+fn have_a_bad_day(club: Club, pilot: PilotName, story: Str) -> Reply {
   club.fly_cleanly([at(6, 1, 50)])
-  club.record(club.crew.send(Server.field.issue(at(7, 0.5, 50), 1, pilot)), :troubled, note: story)
+  club.record(club.with_pilot(pilot).issue(at(7, 0.5, 50)), :troubled, note: story)
   club.engineer.post_call(Server.changes.add(club.part_id("Spar"), story))
 }
 
 // two_worlds can't make up arguments for these calls, whose refusals might leak too.
 fn try_to_write(outsider: TestClient) {
-  _ = outsider.post_call(Server.field.issue(at(7, 0.5, 50), 1, "Sam"))
+  _ = outsider.post_call(Server.field.issue(at(7, 0.5, 50), 1, "sam"))
   _ = outsider.post_call(Server.example_plan.load())
   typed = Edit.of(LadderForm { steps: [] }, LadderForm { steps: [step(6, 3)] })
   _ = outsider.post_call(Server.test_plan.save(:speed, typed))
@@ -75,7 +75,7 @@ const open_routes = """
 
 const crew_routes = """
   /_calls/cards/* /_calls/field/* /_calls/changes/list /_calls/parts/list /_calls/parts/overview
-  /_calls/flight_log/* /_calls/pilots/list /_calls/test_plan/get
+  /_calls/flight_log/* /_calls/pilots/choices /_calls/pilots/list /_calls/test_plan/get
   """
 
 // This is called twice, on one server.
@@ -83,7 +83,7 @@ fn set_up_users(name: Str) -> Customer {
   (supporter, signed_out, engineer) = (joined(name), joined("old-{name}"), signed_in("admin"))
   expect signed_out.post("/_calls/sign_out", "").status() == 204
   (crew, _) = invited("crew-{name}", :crew)
-  club = Club { engineer, crew }
+  club = Club { engineer, crew }.with_pilot(PilotName("{name}'s pilot"))
   part: Text = "{name}'s wing"
   _ = engineer.send(Server.parts.add(part))
   for axis in Axis.all { club.set_ladder(axis, [step(1, 3, [part]), step(2, 3)]) }

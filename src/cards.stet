@@ -113,6 +113,7 @@ fn reason(db: State, entry: Entry, status: Status) -> Text {
     (:cleared, _) => "A later clean flight has gone at least as far."
     (_, :part_changed(change)) => change_text(db, change)
     (_, :ladder_changed) => "A ladder was changed."
+    (_, :pilot_retired) => "Its pilot was retired."
     (_, :rules_changed) => "The app's rules were made stricter."
     (_, :trouble_reported(card)) => "Trouble was reported on card {card}."
     else => "It wasn't flown."

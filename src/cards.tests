@@ -23,11 +23,10 @@ test "the crew enter the wind, get a card, and record it" {
     expect tab.texts(css(".offer small"))[0] == "Builds on card 1 · wind to 3 m/s"
 
     tab.click(css(".offer:nth-of-type(2)"))
-    tab.type("Pilot", "Noor")
     tab.click("Get the test card")
     expect tab.texts(css(".figure")) == ["7 m/s", "0.5 m", "100 m"]
     expect tab.texts(css(".is-new dd")) == ["100 m", "Up from 50 m"]
-    expect tab.texts(css(".facts dd"))[..3] == ["Noor", "2.5 m/s, limit 4 m/s", "Card 1"]
+    expect tab.texts(css(".facts dd"))[..3] == ["Pia", "2.5 m/s, limit 4 m/s", "Card 1"]
     expect tab.texts(css(".facts .badge")) == ["Chain", "Frame", "Rudder"]
 
     tab.click("Troubled")
@@ -35,7 +34,7 @@ test "the crew enter the wind, get a card, and record it" {
     tab.type("Notes", "It yawed left.")
     tab.click("Troubled")
     expect tab.texts(css(".stamp")) == ["Troubled"]
-    expect tab.value("Wind now, m/s") == "" and tab.value("Pilot") == "Noor"
+    expect tab.value("Wind now, m/s") == "" and tab.value("Pilot") == club.pilot
     tab.type("Wind now, m/s", "1")
     expect tab.texts(css(".offer strong"))[0] == "Fly card 2 again"
     tab.click("Get the test card")
@@ -252,7 +251,7 @@ test "a warning quotes every report of trouble and no other note, however its ca
 test "the crew are told what's wrong with a wind that can't be read" {
   play(() => {
     tab = new_club().crew.open_tab("/field")
-    tab.type("Pilot", "Noor")
+    tab.type("Pilot", "Pia")
     tab.type("Wind now, m/s", each("2.55", "2,5", "45", "calm"))
     tab.click("Get the test card")
     expect tab.attribute("Wind now, m/s", "aria-invalid") == "true"
@@ -267,20 +266,21 @@ const stale_wind = "That reading is too old. Read the wind again."
 
 test "a wind that was typed ten minutes ago is blanked with its offers, and the pilot stays" {
   play(() => {
-    tab = example_club().crew.open_tab("/field")
-    tab.type("Pilot", "Noor")
+    club = example_club()
+    tab = club.crew.open_tab("/field")
+    tab.type("Pilot", "Pia")
     tab.type("Wind now, m/s", "1")
     wait(9m)
     expect tab.value("Wind now, m/s") == "1" and tab.count(css(".offer")) == 4
     expect not tab.is_visible(stale_wind)
     wait(1m)
     expect tab.value("Wind now, m/s") == "" and tab.count(css(".offer")) == 0
-    expect tab.is_visible(stale_wind) and tab.value("Pilot") == "Noor"
+    expect tab.is_visible(stale_wind) and tab.value("Pilot") == club.pilot
 
     tab.type("Wind now, m/s", "1")
     expect not tab.is_visible(stale_wind)
     tab.click("Get the test card")
-    expect tab.texts(css(".facts dd"))[..2] == ["Noor", "1 m/s, limit 3 m/s"]
+    expect tab.texts(css(".facts dd"))[..2] == ["Pia", "1 m/s, limit 3 m/s"]
   })
 }
 
@@ -305,7 +305,7 @@ test "however the time passes, a reading lasts ten minutes from when it was last
     tab.type("Wind now, m/s", "1")
     (how, age) = (Pause.all[each(0..Pause.all.size)], each(595s, 10m))
     pause(tab, how, age - 1m)
-    tab.type("Pilot", "Noor")
+    tab.type("Pilot", "Pia")
     pause(tab, how, 1m)
 
     is_fresh = age < 10m
@@ -321,12 +321,12 @@ test "a press just as the phone wakes doesn't use an old reading" {
   play(() => {
     club = new_club()
     tab = club.crew.open_tab("/field")
-    tab.type("Pilot", "Noor")
+    tab.type("Pilot", "Pia")
     tab.type("Wind now, m/s", "1")
     move_clock(2h)
     tab.click("Get the test card")
     expect club.crew.send(Server.cards.latest()).open is none
-    expect tab.is_visible(stale_wind) and tab.value("Pilot") == "Noor"
+    expect tab.is_visible(stale_wind) and tab.value("Pilot") == club.pilot
   })
 }
 
@@ -336,5 +336,27 @@ test "a reading that doesn't fit is blanked too" {
     tab.type("Wind now, m/s", "2.55")
     wait(10m)
     expect tab.value("Wind now, m/s") == "" and tab.is_visible(stale_wind)
+  })
+}
+
+test "the last card's pilot is chosen to begin with, and nobody takes a retired pilot's place" {
+  play(() => {
+    ann = example_club(pilot: "Ann")
+    (bo, cy) = (ann.with_pilot("Bo"), ann.with_pilot("Cy"))
+    tab = ann.crew.open_tab("/field")
+    expect tab.texts(css("option")) == ["Choose a pilot", "Ann", "Bo", "Cy"]
+    tab.type("Wind now, m/s", "0")
+    tab.type("Pilot", "Bo")
+    tab.click("Get the test card")
+    tab.click("Clean")
+    expect tab.value("Pilot") == bo.pilot and tab.texts(css(".facts dd"))[0] == "Bo"
+
+    bo.set_retired(true)
+    if each(false, true) { tab.reload() } else { wait(1s) }
+    expect tab.value("Pilot") == "" and tab.texts(css("option")) == ["Choose a pilot", "Ann", "Cy"]
+
+    for other in [ann, cy] { other.set_retired(true) }
+    expect becomes_true(1s, () => tab.has_text(css("main"), "Ask the chief engineer"))
+    expect not tab.is_visible("Get the test card")
   })
 }

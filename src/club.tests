@@ -10,9 +10,16 @@ import ./field { Outcome }
 import ./flight_log
 import ./parts
 import ./people { invited }
+import ./pilots { PilotName }
 import ./test_plan { LadderForm }
 
-pub data Club { engineer: TestClient, crew: TestClient }
+// `pilot` is the id of whoever its cards are issued to.
+pub data Club { engineer: TestClient, crew: TestClient, pilot: Text = "" }
+
+// The same club, with a new pilot to fly its cards.
+pub fn Club.with_pilot(self, name: PilotName) -> Club {
+  Club { ..self, pilot: @engineer.send(Server.pilots.add(name)) }
+}
 
 // This has share/ladders.tests' ladders.
 pub fn new_club() -> Club {
@@ -22,14 +29,14 @@ pub fn new_club() -> Club {
   }
 
   for axis in Axis.all { club.set_ladder(axis, sample_ladders().along(axis).steps) }
-  club
+  club.with_pilot("Pia")
 }
 
 // This has the ladders in example_plan.stet.
-pub fn example_club() -> Club {
+pub fn example_club(pilot: PilotName = "Pia") -> Club {
   club = Club { engineer: signed_in("admin"), crew: invited("bo", :crew).0 }
   club.engineer.send(Server.example_plan.load())
-  club
+  club.with_pilot(pilot)
 }
 
 pub fn Club.part_id(self, name: Str) -> Text {
@@ -56,7 +63,7 @@ pub fn Club.offered(self, wind: Wind = 0) -> List<Point> {
 }
 
 pub fn Club.issue(self, point: Point, wind: Wind = 1) -> Int {
-  @crew.send(Server.field.issue(point, wind, "Pia"))
+  @crew.send(Server.field.issue(point, wind, @pilot))
 }
 
 pub fn Club.record(self, number: Int, outcome: Outcome, note: Str = "Seen from the chase bike.") {
@@ -65,6 +72,10 @@ pub fn Club.record(self, number: Int, outcome: Outcome, note: Str = "Seen from t
 
 pub fn Club.fly_cleanly(self, points: [Point]) {
   for point in points { @record(@issue(point), :clean) }
+}
+
+pub fn Club.set_retired(self, is_retired: Bool) {
+  @engineer.send(Server.pilots.set_retired(@pilot, is_retired))
 }
 
 // Where each card stands, oldest first.

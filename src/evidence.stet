@@ -108,14 +108,16 @@ pub type Refusal =
   | past_trouble(card: Int)
   | above_cap(card: Int)
   | too_far
+  | retired
 
-pub fn Refusal.message(self) -> Text {
+pub fn Refusal.message(self, pilot: Str) -> Text {
   match self {
     :off_the_ladders => "That flight isn't on the ladders as they are now."
     :too_windy(limit) => "That flight may have {wind_text(limit)} of wind at most."
     :past_trouble(card) => "That goes past the trouble on card {card}, which hasn't been cleared."
     :above_cap(card) => "That step has to wait until the trouble on card {card} has been cleared."
     :too_far => "That's more than one step beyond any flight that still counts."
+    :retired => "{pilot} is retired. Choose another pilot."
   }
 }
 

@@ -3,14 +3,15 @@ import calls { Seen }
 import server/backend { Tx, User }
 import ../share/ladders { Point, Wind }
 import ./access
+import ./evidence { Refusal }
 import ./harms
 import ./logbook
+import ./pilots
 import ./planner
 import ./records { Ending, Entry, Note }
 import ./state { State }
 
 pub type Offer = planner.Offer
-pub type PilotName = records.PilotName
 pub type NoteText = records.NoteText
 pub type Outcome = clean | troubled | scrubbed
 
@@ -33,15 +34,26 @@ export query offers(user: User, db: State, wind: Wind?) -> List<Offer> {
 
 // The page sends an offer's point, but that's checked afresh, since the offer may be out of date.
 export mutation issue(
+  user: User,
   edit db: State,
   edit tx: Tx,
   point: Point,
   wind: Wind,
-  pilot: PilotName,
+  pilot: Text,
 ) -> Int {
   access.permit(tx.role, :fly)
-  number = logbook.issue_card(edit db, point, wind, logbook.stamp(tx))
-  db.pilots.insert(number, access.for_crew(pilot))
+  name = access.name_of(user, pilots.find(db, pilot))
+  number = logbook.issue_card(
+    edit db,
+    pilot,
+    point,
+    wind,
+    logbook.stamp(tx),
+  ) catch Refusal(refusal) {
+    fail calls.invalid(refusal.message(name))
+  }
+
+  db.pilots.insert(number, access.for_crew(name))
   number
 }
 

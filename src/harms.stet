@@ -68,6 +68,18 @@ pub proof fn no_card_has_too_much_wind(db: State, axis: Axis) {
   }
 }
 
+// No card is open for a pilot who's retired, or who isn't on the roster.
+pub proof fn no_card_is_too_much_for_its_pilot(db: State) {
+  require db.is_valid()
+  claim if db.open_card is some(card) {
+    db.flown_by.row(card.number) is some(pilot) and is_flying(db, pilot)
+  }
+}
+
+pub spec fn is_flying(db: State, pilot: Str) -> Bool {
+  db.roster.row(pilot) is some(listed) and not listed.is_retired
+}
+
 // No card is open if it goes past trouble that hasn't been dealt with.
 pub proof fn no_card_goes_past_trouble(db: State) {
   require db.is_valid()

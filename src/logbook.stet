@@ -2,6 +2,7 @@
 import calls
 import server/backend { Tx }
 import ../share/ladders { Axis, Ladder, Point, Wind }
+import ./evidence { Refusal }
 import ./harms
 import ./records { Card, Change, Ending, Entry, LateTrouble, Stamp, StepUp, Superseded }
 import ./state { State }
@@ -9,17 +10,21 @@ import ./withdrawing
 
 pub fn stamp(tx: Tx) -> Stamp { Stamp { user_id: tx.user_id, at: tx.now } }
 
-// Returns the new card's number.
-pub fn issue_card(edit db: State, point: Point, wind: Wind, issued: Stamp) -> Int {
+// Returns the new card's number, or fails with a Refusal if the rules don't allow the flight.
+pub fn issue_card(edit db: State, pilot: Str, point: Point, wind: Wind, issued: Stamp) -> Int {
   claim if (old db).is_valid() { db.is_valid() }
 
   // Refusing every card would keep the other rules too.
   claim if (old db).is_valid() {
-    succeeds == ((old db).open_card is none and (old db).allows(point, wind))
+    succeeds
+      == ((old db).open_card is none
+        and (old db).allows(point, wind)
+        and harms.is_flying(old db, pilot))
   }
 
   claim if succeeds {
     db.open_card is some(card)
+      and db.flown_by.row(card.number) == pilot
       and card.point == point
       and card.wind == wind
       and card.parts == db.ladders.parts_for(point)
@@ -30,11 +35,11 @@ pub fn issue_card(edit db: State, point: Point, wind: Wind, issued: Stamp) -> In
   }
 
   known = db.evidence()
-  clearance = known.clear(db.ladders, point, wind) catch refusal {
-    fail calls.invalid(refusal.message())
-  }
+  clearance = known.clear(db.ladders, point, wind)
+  if not db.is_flying(pilot) { fail Refusal.retired }
 
   number = db.log.size() + 1
+  db.flown_by.insert(number, pilot)
   db.open_card = Card {
     number,
     point,
@@ -99,6 +104,13 @@ pub fn report_late_trouble(edit db: State, number: Int, reported: Stamp) {
   if card.builds_on == number or is_held_back {
     close_card(edit db, :trouble_reported(number), reported)
   }
+}
+
+pub fn set_retired(edit db: State, id: Str, is_retired: Bool, changed: Stamp) {
+  claim if (old db).is_valid() { db.is_valid() }
+
+  if is_retired and db.open_card_pilot() == id { close_card(edit db, :pilot_retired, changed) }
+  _ = db.roster.update(id, pilot => { pilot.is_retired = is_retired })
 }
 
 // Logs a change, withdraws what depended on the part, and returns the change's number.

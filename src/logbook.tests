@@ -1,5 +1,6 @@
 import server/saved_state
 import ../share/ladders { points_on, step, Tenths }
+import ./access
 import ./cards
 import ./chart
 import ./model { Model }
@@ -33,7 +34,7 @@ fn ladder_of(rows: [(Small, PartId?)]) -> Ladder {
 fn issue_offer(edit db: State, choice: Small, wind: Wind) {
   offers = planner.offers(db.ladders, db.evidence(), wind)
   if db.open_card is not none or offers.is_empty() { return }
-  _ = issue_card(edit db, offers[choice % offers.size].point, wind, records.stamp)
+  _ = issue_card(edit db, "pia", offers[choice % offers.size].point, wind, records.stamp)
 }
 
 fn apply(edit db: State, happening: Happening) {
@@ -63,6 +64,7 @@ fn apply_and_check(edit db: State, happening: Happening) {
 fn new_season() -> State {
   var db = State { is_upgraded: true }
   for id in PartId.all { db.parts.put(id.name, records.Part { name: id.name }) }
+  db.roster.put("pia", records.Pilot { name: access.for_crew(records.PilotName("Pia")) })
   db.ladders.speed = ladder_of([(3, :frame), (2, none), (1, :chain)])
   db.ladders.height = ladder_of([(3, none), (1, :spar), (0, none)])
   db.ladders.distance = ladder_of([(3, none), (3, :rudder), (2, :chain)])
@@ -86,7 +88,7 @@ fn compare_offers_with_cards(db: State, wind: Wind) {
   for offer in planner.offers(db.ladders, db.evidence(), wind) {
     var after = copy db
     close_card(edit after, :scrubbed, records.stamp)
-    _ = issue_card(edit after, offer.point, wind, records.stamp)
+    _ = issue_card(edit after, "pia", offer.point, wind, records.stamp)
     card = after.open_card else panic("it was just issued")
     expect card.builds_on == offer.builds_on and card.max_wind == offer.max_wind
     match offer.purpose {

@@ -3,6 +3,7 @@ import calls { Edit }
 import unicode
 import server/backend { Tx, User }
 import ./access
+import ./logbook
 import ./records { Pilot }
 import ./roles { Role }
 import ./state { State }
@@ -16,6 +17,19 @@ export query list(user: User, db: State) -> List<ListedPilot> {
 
   access.permit(user.role, :read_records)
   by_name(db, user)
+}
+
+// The pilots whom a card can be issued to, and the id of the last card's.
+pub data Choices { pilots: List<ListedPilot>, last: Text? }
+
+export query choices(user: User, db: State) -> Choices {
+  claim if succeeds { user.role >= Role.crew.rank() }
+
+  access.permit(user.role, :fly)
+  Choices {
+    pilots: by_name(db, user).filter(pilot => not pilot.is_retired),
+    last: db.flown_by.get(db.log.size()),
+  }
 }
 
 fn by_name(db: State, user: User) -> List<ListedPilot> {
@@ -52,10 +66,11 @@ export mutation rename(
 
 export mutation set_retired(edit db: State, edit tx: Tx, id: Text, is_retired: Bool) {
   access.permit(tx.role, :maintain)
-  db.roster.put(id, Pilot { ..find(db, id), is_retired })
+  _ = find(db, id)
+  logbook.set_retired(edit db, id, is_retired, logbook.stamp(tx))
 }
 
-fn find(db: State, id: Str) -> Pilot {
+pub fn find(db: State, id: Str) -> Pilot {
   db.roster.get(id) else fail calls.not_found("That pilot isn't on the roster.")
 }
 

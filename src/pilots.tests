@@ -1,7 +1,11 @@
 import tasks
 import test_tabs { css }
-import server/scenarios
+import server/scenarios { becomes_true }
+import ../share/ladders { at }
 import ./account { joined, signed_in }
+import ./club { example_club }
+import ./field
+import ./flight_log
 import ./main { play }
 import ./people { invited }
 
@@ -73,6 +77,57 @@ test "if two engineers add one name at once, it's added once" {
       replies = tasks.map_index(2, i => engineers[i].post_call(Server.pilots.add(names[i])))
       expect replies.count(reply => reply.status() == 200) == 1
       expect engineers[0].send(Server.pilots.list()).size == 1
+    })
+  })
+}
+
+test "a card keeps the name that it was issued with, and goes if its pilot is retired"
+    with test_tabs {
+  play(() => {
+    ann = example_club(pilot: "Ann")
+    bo = ann.with_pilot("Bo")
+    ann.fly_cleanly([at(6, 0.5, 20)])
+    _ = ann.engineer.send(Server.pilots.rename(ann.pilot, Edit.of("Ann", "Anna")))
+    _ = ann.issue(at(6, 1, 20))
+    expect ann.crew.send(Server.flight_log.list()).map(line => line.pilot) == ["Ann", "Anna"]
+
+    tab = ann.crew.open_tab("/field")
+    for is_retired in [true, false] { bo.set_retired(is_retired) }
+    ann.set_retired(false)
+    expect ann.statuses() == [:clean, :open]
+
+    ann.set_retired(true)
+    expect becomes_true(1s, () => tab.texts(css(".stamp")) == ["Withdrawn"])
+    expect tab.is_visible("Card 2 is withdrawn. Don't fly it. Its pilot was retired.")
+    expect tab.texts(css("option")) == ["Choose a pilot", "Bo"]
+    expect ann.issue(at(6, 1, 20)) fails e and e.message == "Anna is retired. Choose another pilot."
+
+    ann.set_retired(false)
+    expect ann.issue(at(6, 1, 20)) == 3
+  })
+}
+
+test "there's no card for a pilot who isn't on the roster" {
+  play(() => {
+    expect example_club().crew.send(Server.field.issue(at(6, 0.3, 20), 0, "Pia")) fails e
+      and e.message == "That pilot isn't on the roster."
+  })
+}
+
+test "if a pilot is retired just as their card is asked for, that card isn't left open" {
+  play(() => {
+    club = example_club()
+    first = each(0, 1)
+    simulate(only: [], () => {
+      replies = tasks.map_index(2, i => if i == first {
+        club.engineer.post_call(Server.pilots.set_retired(club.pilot, true))
+      } else {
+        club.crew.post_call(Server.field.issue(at(6, 0.3, 20), 0, club.pilot))
+      })
+
+      expect replies[first].status() == 200
+      expect replies[1 - first].status() == 200 or replies[1 - first].contains("Pia is retired")
+      expect club.statuses().all(status => status is :withdrawn)
     })
   })
 }

@@ -28,6 +28,13 @@ pub type PilotName = Text
 
 pub data Pilot { name: Private<PilotName>, is_retired: Bool = false }
 
+// Finds a pilot's cards, in a table that has each card's pilot.
+pub data CardIndexes { pilot: store.Index<Text> }
+
+pub CardIndexes is store.Indexes<Int, Text> {
+  fn add_keys(edit self, _card: Int, pilot: Text) { @pilot.add(pilot) }
+}
+
 pub type NoteText = Text where it.char_count() <= 1_000, "Keep this to 1,000 characters."
 
 pub data Note { text: NoteText, written: Stamp }
@@ -58,6 +65,7 @@ pub type Ending =
   | ladder_changed
   | trouble_reported(card: Int)
   | rules_changed
+  | pilot_retired
 
 // Trouble that was reported after a card had been closed, when `last_card` was the newest that had
 // been issued, and `last_change` the newest change.

@@ -18,6 +18,7 @@ pub fn broken_invariant(db: State) -> Literal? {
 
   if not open_card_is_one_step(db) { return "a card goes one step at most" }
   if not open_card_fits_its_steps(db) { return "a card has its steps' wind limit and parts" }
+  if not open_card_has_a_fit_pilot(db) { return "no card is open for a retired pilot" }
   if not nothing_stale_counts(db) { return "no flight on an old part counts" }
   none
 }
@@ -45,6 +46,14 @@ pub fn open_card_fits_its_steps(db: State) -> Bool {
 
 fn lists_parts(card: Card, ladder: Ladder, flown: Amount) -> Bool {
   ladder.steps.all(step => step.amount > flown or step.parts.all(part => card.parts.has(part)))
+}
+
+fn open_card_has_a_fit_pilot(db: State) -> Bool {
+  claim result == db.has_a_fit_pilot()
+
+  card = db.open_card else return true
+  pilot = db.flown_by.get(card.number) else return false
+  db.roster.get(pilot) is some(listed) and not listed.is_retired
 }
 
 fn open_card_is_clear_of_trouble(db: State) -> Bool {

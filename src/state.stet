@@ -7,7 +7,7 @@ import server/store
 import ../share/ladders { Amount, Axis, Ladders, Point, Wind }
 import ./evidence { Evidence, flight_of, trouble_of }
 import ./harms
-import ./records { Card, Change, Entry, Note, Part, PartIndexes, Pilot, PilotName }
+import ./records { Card, CardIndexes, Change, Entry, Note, Part, PartIndexes, Pilot, PilotName }
 import ./roles { Role }
 import ./rules
 
@@ -22,8 +22,10 @@ pub type State {
   pub changes: store.Table<Int, Change> = store.Table(),                            // by number
   pub ladders: Ladders = Ladders {},
   pub open_card: Card? = none,
-  pub log: store.Table<Int, Entry> = store.Table(),  // by card number, as are the next two
-  pub pilots: store.Table<Int, Private<PilotName>> = store.Table(),
+  pub log: store.Table<Int, Entry> = store.Table(),  // by card number, as are the next three
+  // a pilot's id
+  pub flown_by: store.Table<Int, Text, store.InMemory, CardIndexes> = store.Table(),
+  pub pilots: store.Table<Int, Private<PilotName>> = store.Table(),  // their name at the time
   pub notes: store.Table<(Int, Text), Private<Note>> = store.Table(),
   pub roster: store.Table<Text, Pilot> = store.Table(),  // by id
   pub is_upgraded: Bool = false,  // upgrade.stet sets this at the first start
@@ -98,6 +100,15 @@ pub spec fn State.allows(self, point: Point, wind: Wind) -> Bool {
     and (is_near_start or is_near_a_flight)
 }
 
+// Whether a pilot is on the roster, and isn't retired.
+pub fn State.is_flying(self, pilot: Str) -> Bool {
+  claim result == harms.is_flying(self, pilot)
+
+  @roster.get(pilot)?.is_retired == false
+}
+
+pub fn State.open_card_pilot(self) -> Text? { @flown_by.get(try @open_card?.number) }
+
 pub fn State.part_name(self, id: Str) -> Text {
   @parts.get(id)?.name else panic("a part that anything names can't be removed")
 }
@@ -145,6 +156,7 @@ pub State is saved_state.Stored {
       ladders: _,
       open_card,
       log,
+      flown_by,
       pilots,
       notes,
       roster,
@@ -181,10 +193,18 @@ pub State is saved_state.Stored {
 
     only_added = rules.cards_are_kept(before, after)
       and changes.all_old_rows(before.changes, _ => false)
+      and flown_by.all_old_rows(before.flown_by, _ => false)
       and pilots.all_old_rows(before.pilots, _ => false)
       and notes.all_old_rows(before.notes, _ => false)
     kept_history = tx.keeps_rule("history is only added to", only_added)
     proved require kept_history
+
+    only_new_card = flown_by.all_changes(before.flown_by, (number, _, _) => {
+      open_card?.number == number and open_card != before.open_card
+    })
+
+    kept_flights = tx.keeps_rule("a card gets its pilot as it's issued", only_new_card)
+    proved require kept_flights
 
     is_exact = rules.withdrawals_have_a_cause(before, after)
       and changes.all_changes(before.changes, (number, _, added) => {
@@ -238,6 +258,13 @@ pub spec fn State.is_valid(self) -> Bool {
     and @is_numbered()
     and @is_fresh()
     and @is_clear_of_trouble()
+    and @has_a_fit_pilot()
+}
+
+pub spec fn State.has_a_fit_pilot(self) -> Bool {
+  if @open_card is some(card) {
+    @flown_by.row(card.number) is some(pilot) and harms.is_flying(self, pilot)
+  }
 }
 
 pub spec fn State.is_clear_of_trouble(self) -> Bool {

@@ -13,6 +13,7 @@ fn sample_state() -> State {
 
   db.log.put(1, Entry { card: card(1, at(7, 0.5, 50), none), ending: :clean, ended: stamp })
   for name in ["Saddle", "Spar"] { db.parts.put(name, Part { name }) }
+  for number in 1..=2 { db.flown_by.put(number, "pia") }
   db.pilots.put(1, Private("crew", "Pia"))
   for id in ["pia", "noor"] { db.roster.put(id, pilot(id)) }
   db
@@ -28,6 +29,12 @@ fn card(number: Int, point: Point, builds_on: Int?) -> Card {
 }
 
 fn pilot(name: Str) -> Pilot { Pilot { name: Private("crew", PilotName(name)) } }
+
+// Opens a card with none of `issue_card`'s checks.
+fn issue(edit db: State, next: Card, to: Str = "pia") {
+  db.open_card = next
+  db.flown_by.put(next.number, to)
+}
 
 fn close(edit db: State, ending: records.Ending) {
   open = db.open_card.take() else return
@@ -89,6 +96,7 @@ test "history is only added to" {
   rule = "history is only added to"
   expect broken(db => db.log.remove(1)) == rule
   expect broken(db => db.pilots.remove(1)) == rule
+  for number in 1..=2 { expect broken(db => db.flown_by.put(number, "noor")) == rule }
   expect broken(db => { db.open_card = none }) == rule
   expect broken(db => {
     _ = db.log.update(1, entry => { entry.card.point.height = 2 })
@@ -116,11 +124,11 @@ test "a report or a withdrawal is only replaced by a new report that keeps it" {
   )
 }
 
-// Closes the sample's card, and opens another with none of `issue_card`'s checks.
+// Closes the sample's card, and opens another.
 fn broken_by_next(ending: records.Ending, next: Card) -> Text? {
   broken(db => {
     close(edit db, ending)
-    db.open_card = next
+    issue(edit db, next)
   })
 }
 
@@ -131,6 +139,17 @@ test "a card goes one step at most" {
   expect broken_by_next(:clean, card(3, at(8, 1, 50), each(1, 9))) == rule
   expect broken_by_next(:clean, card(3, at(8, 1, 50), none)) == rule
   expect broken_by_next(:clean, card(3, each(at(8, 2, 50), at(8, 1, 100)), 2)) == rule
+}
+
+test "a card gets its pilot as it's issued, and that pilot isn't retired" {
+  rule = "no card is open for a retired pilot"
+  expect broken(db => db.flown_by.put(3, "noor")) == "a card gets its pilot as it's issued"
+  expect broken(db => db.roster.put("noor", Pilot { ..pilot("noor"), is_retired: true })) is none
+  expect broken(db => db.roster.put("pia", Pilot { ..pilot("pia"), is_retired: true })) == rule
+  expect broken(db => {
+    close(edit db, :clean)
+    issue(edit db, card(3, at(6, 1, 50), none), to: "nobody")
+  }) == rule
 }
 
 test "a card has its steps' wind limit and parts" {
@@ -161,9 +180,10 @@ test "only a later, clean flight that goes as far lets a card past trouble" {
     (Entry { ..trouble, late_trouble: report, withdrawn_by: 1 }, again, true),
   )
 
+  for number in 3..=4 { db.flown_by.put(number, "pia") }
   db.log.put(3, third)
   db.log.put(4, fourth)
-  db.open_card = card(5, at(7, 1, 50), 1)
+  issue(edit db, card(5, at(7, 1, 50), 1))
   rule = rules.broken_invariant(db)
   expect if is_allowed {
     rule is none
@@ -185,12 +205,12 @@ fn after_two_climbs(ending: records.Ending) -> State {
 test "no card is issued above a cap, or left there by a report" {
   rule = "no card is issued above trouble's cap, or left there by a report"
   (higher, further) = (card(4, at(6, 2, 50), 2), card(4, at(6, 1, 100), 2))
-  expect broken_from(after_two_climbs(:troubled), db => { db.open_card = higher }) == rule
-  expect broken_from(after_two_climbs(:troubled), db => { db.open_card = further }) is none
-  expect broken_from(after_two_climbs(:clean), db => { db.open_card = higher }) is none
+  expect broken_from(after_two_climbs(:troubled), db => issue(edit db, higher)) == rule
+  expect broken_from(after_two_climbs(:troubled), db => issue(edit db, further)) is none
+  expect broken_from(after_two_climbs(:clean), db => issue(edit db, higher)) is none
 
   var before = after_two_climbs(:clean)
-  before.open_card = higher
+  issue(edit before, higher)
   expect broken_from(before, db => {
     _ = db.log.update(3, entry => {
       entry.superseded.push(Superseded { late_trouble: none, withdrawn_by: none })
@@ -269,7 +289,7 @@ test "a flight can't gain a part that has changed since, or miss one that's name
 test "a card says truly how many cards and changes came before it" {
   (number, changes_before) = (each(3, 4), each(0..3))
   next = Card { ..card(number, at(8, 0.5, 50), 1), changes_before }
-  rule = broken_from(after_new_saddle(), db => { db.open_card = next })
+  rule = broken_from(after_new_saddle(), db => issue(edit db, next))
   expect if number == 3 and changes_before == 1 {
     rule is none
   } else {
@@ -281,7 +301,7 @@ test "a report of trouble says truly how many cards and changes came before it" 
   (last_card, last_change, is_card_open) = (each(1..5), each(0..3), each(false, true))
   var before = after_new_saddle()
   if is_card_open {
-    before.open_card = Card { ..card(3, at(6, 1, 50), none), changes_before: 1 }
+    issue(edit before, Card { ..card(3, at(6, 1, 50), none), changes_before: 1 })
   }
 
   rule = broken_from(before, db => {

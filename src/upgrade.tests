@@ -1,5 +1,6 @@
 import server/saved_state
 import ../share/ladders { at, Point, sample_ladders }
+import ./access
 import ./cards
 import ./records { card_at, Change, Entry, LateTrouble, stamp, StepUp }
 
@@ -19,6 +20,8 @@ fn saved(closed: [(Card, records.Ending)], open: Card?) -> State {
     db.log.put(issued.number, Entry { card: issued, ending, ended: stamp })
   }
 
+  db.roster.put("pia", records.Pilot { name: access.for_crew(records.PilotName("Pia")) })
+  for number in 1..=closed.size + 1 { db.flown_by.put(number, "pia") }
   db
 }
 

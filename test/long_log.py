@@ -41,10 +41,10 @@ def serving(data):
         server.wait()
 
 
-def fly(number):
+def fly(number, pilot):
     offers = call("field/offers", wind=1)
     point = offers[number % len(offers)]["point"]
-    assert call("field/issue", point=point, wind=1, pilot="Pia") == number
+    assert call("field/issue", point=point, wind=1, pilot=pilot) == number
     call("field/record", card=number, outcome="clean" if number % 7 else "troubled", note="Flown.")
 
 
@@ -55,9 +55,10 @@ time.sleep(5)
 with tempfile.TemporaryDirectory() as folder:
     with serving(f"{folder}/data"):
         call("example_plan/load")
+        pilot = call("pilots/add", name="Pia")
         parts = {part["name"]: part["id"] for part in call("parts/list")}
         for number in range(1, CARDS + 1):
-            fly(number)
+            fly(number, pilot)
 
     with serving(f"{folder}/data"):
         assert len(call("flight_log/list")) == CARDS

@@ -3,6 +3,7 @@ import calls
 import tab
 import ../../share/ladders { Point, Wind, wind_text }
 import ../../src/field { Offer }
+import ../../src/pilots { Choices }
 import ./layout { Field }
 
 const reading_lasts = 10m
@@ -15,12 +16,16 @@ fn Typed.is_old(self) -> Bool {
   Clock.now() - @at >= reading_lasts or Clock.monotonic() - @monotonic >= reading_lasts
 }
 
-pub view NewCardForm(last_pilot: Str) {
+pub view NewCardForm(choices: Choices) {
   // An old reading mustn't be used again, so this starts blank and is never stored.
   var wind: Wind? = none
   var typed: Typed? = none
   var expired_count = 0
   var picked: Point? = none
+  var pilot_id: Text = choices.last else ""
+
+  // Nobody takes the place of a pilot who's retired, so that the crew have to choose.
+  live pilot = choices.pilots.first_where(listed => listed.id == @pilot_id)
   live has_expired = @expired_count > 0 and @typed is none
   live found = Server.field.offers(@wind)
   live offers = @found else []
@@ -68,7 +73,21 @@ pub view NewCardForm(last_pilot: Str) {
         on.input={@typed = Typed { at: Clock.now(), monotonic: Clock.monotonic() }}
         required
       />
-      <Field label="Pilot" name="pilot" value={last_pilot} required/>
+      <div>
+        <label>
+          "Pilot"
+          <select
+            name="pilot"
+            data-never-store=""
+            value={@pilot?.id else ""}
+            on.change={@pilot_id = value}
+            required
+          >
+            if @pilot is none { <option value="">"Choose a pilot"</option> }
+            for listed in choices.pilots { <option value={listed.id}>{listed.name}</option> }
+          </select>
+        </label>
+      </div>
     </div>
     if @has_expired {
       <p class="alert warning" role="status">"That reading is too old. Read the wind again."</p>

@@ -2,6 +2,7 @@
 import icons { Icon }
 import ../../share/ladders { wind_text }
 import ../../src/cards { Sheet }
+import ../../src/pilots { Choices }
 import ../../src/test_plan
 import ./card_forms { NewCardForm, ResultForm }
 import ./keep_fresh { KeepFresh }
@@ -13,6 +14,7 @@ const wind_lasts = 30m
 view FieldScreen() at "/field" in Shell {
   live latest = await Server.cards.latest()
   live plan = await Server.test_plan.get()
+  live choices = await Server.pilots.choices()
 
   <title>"At the field"</title>
   <KeepFresh/>
@@ -40,13 +42,19 @@ view FieldScreen() at "/field" in Shell {
   } else if @plan.start() is none {
     <p class="empty">"There are no cards until the chief engineer has set all three ladders."</p>
   } else {
-    <BetweenFlights previous={@latest.previous}/>
+    <BetweenFlights previous={@latest.previous} choices={@choices}/>
   }
 }
 
-view BetweenFlights(previous: Sheet?) {
+view BetweenFlights(previous: Sheet?, choices: Choices) {
   <div class="halves">
-    <NewCardForm last_pilot={previous?.pilot else ""}/>
+    if choices.pilots.is_empty() {
+      <p class="empty">
+        "There's no pilot to choose. Ask the chief engineer to add one to the roster."
+      </p>
+    } else {
+      <NewCardForm choices={choices}/>
+    }
     if previous is some(card) {
       <div class="stack">
         <TestCard card={card}/>
