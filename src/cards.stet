@@ -116,6 +116,8 @@ fn reason(db: State, entry: Entry, status: Status) -> Text {
     (_, :pilot_retired) => "Its pilot was retired."
     (_, :rules_changed) => "The app's rules were made stricter."
     (_, :trouble_reported(card)) => "Trouble was reported on card {card}."
+    (_, :experience_lost(card)) =>
+      "Trouble was reported on card {card}, which leaves this beyond its pilot's experience."
     else => "It wasn't flown."
   }
 }

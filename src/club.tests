@@ -39,6 +39,12 @@ pub fn example_club(pilot: PilotName = "Pia") -> Club {
   club.with_pilot(pilot)
 }
 
+// The example club twice over, with each of its two pilots to fly the cards.
+pub fn ann_and_bo() -> (Club, Club) {
+  ann = example_club(pilot: "Ann")
+  (ann, ann.with_pilot("Bo"))
+}
+
 pub fn Club.part_id(self, name: Str) -> Text {
   @engineer.send(Server.parts.list()).first_where(part => part.name == name)?.id else "no-such-part"
 }

@@ -109,6 +109,7 @@ pub type Refusal =
   | above_cap(card: Int)
   | too_far
   | retired
+  | beyond_experience
 
 pub fn Refusal.message(self, pilot: Str) -> Text {
   match self {
@@ -118,6 +119,7 @@ pub fn Refusal.message(self, pilot: Str) -> Text {
     :above_cap(card) => "That step has to wait until the trouble on card {card} has been cleared."
     :too_far => "That's more than one step beyond any flight that still counts."
     :retired => "{pilot} is retired. Choose another pilot."
+    :beyond_experience => "That's more than one step beyond {pilot}'s experience."
   }
 }
 
@@ -153,12 +155,15 @@ pub fn Evidence.clear(self, ladders: Ladders, point: Point, wind: Wind) -> Clear
     return Clearance { builds_on: none, from: start, max_wind }
   }
 
-  // A flight that went no further than this one is preferred, since it brings no other parts for
-  // the card to depend on.
-  near = @clean.filter(flight => ladders.is_within_a_step(flight.point, point))
-  basis =
-    near.max_by(flight => (point.covers(flight.point), flight.number)) else fail Refusal.too_far
+  basis = nearest(@clean, ladders, point) else fail Refusal.too_far
   Clearance { builds_on: basis.number, from: basis.point, max_wind }
+}
+
+// A flight that the point is within a step of. One that went no further than the point is
+// preferred, since it brings no other parts for a card to depend on.
+pub fn nearest(flights: [Flight], ladders: Ladders, point: Point) -> Flight? {
+  near = flights.filter(flight => ladders.is_within_a_step(flight.point, point))
+  near.max_by(flight => (point.covers(flight.point), flight.number))
 }
 
 fn goes_past(ladders: Ladders, trouble: Point, point: Point) -> Bool {

@@ -68,16 +68,39 @@ pub proof fn no_card_has_too_much_wind(db: State, axis: Axis) {
   }
 }
 
-// No card is open for a pilot who's retired, or who isn't on the roster.
+// No card is open for a pilot who's retired or isn't on the roster, or beyond their experience.
 pub proof fn no_card_is_too_much_for_its_pilot(db: State) {
   require db.is_valid()
   claim if db.open_card is some(card) {
-    db.flown_by.row(card.number) is some(pilot) and is_flying(db, pilot)
+    db.flown_by.row(card.number) is some(pilot)
+      and is_flying(db, pilot)
+      and is_within_experience(db, pilot, card.point)
   }
 }
 
 pub spec fn is_flying(db: State, pilot: Str) -> Bool {
   db.roster.row(pilot) is some(listed) and not listed.is_retired
+}
+
+// The point is within a step of the starting level, or of a single flight in the pilot's
+// experience.
+pub spec fn is_within_experience(db: State, pilot: Str, point: Point) -> Bool {
+  (db.ladders.start() is some(level) and db.ladders.is_within_a_step(level, point))
+    or any number: Int {
+      experience_from(db, pilot, number) is some(flown)
+        and db.ladders.is_within_a_step(flown, point)
+    }
+}
+
+// A card's flight, if this pilot flew it cleanly, and trouble has never been reported on it.
+pub spec fn experience_from(db: State, pilot: Str, number: Int) -> Point? {
+  flight = try db.log.row(number)
+  is_theirs = db.flown_by.row(number) == pilot
+  if is_theirs and flight.ending is :clean and flight.late_trouble is none {
+    flight.card.point
+  } else {
+    none
+  }
 }
 
 // No card is open if it goes past trouble that hasn't been dealt with.

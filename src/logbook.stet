@@ -19,7 +19,8 @@ pub fn issue_card(edit db: State, pilot: Str, point: Point, wind: Wind, issued: 
     succeeds
       == ((old db).open_card is none
         and (old db).allows(point, wind)
-        and harms.is_flying(old db, pilot))
+        and harms.is_flying(old db, pilot)
+        and harms.is_within_experience(old db, pilot, point))
   }
 
   claim if succeeds {
@@ -37,6 +38,7 @@ pub fn issue_card(edit db: State, pilot: Str, point: Point, wind: Wind, issued: 
   known = db.evidence()
   clearance = known.clear(db.ladders, point, wind)
   if not db.is_flying(pilot) { fail Refusal.retired }
+  if db.experience(pilot).basis(db.ladders, point) is none { fail Refusal.beyond_experience }
 
   number = db.log.size() + 1
   db.flown_by.insert(number, pilot)
@@ -103,6 +105,8 @@ pub fn report_late_trouble(edit db: State, number: Int, reported: Stamp) {
     or known.cap_below(db.ladders, card.point) is not none
   if card.builds_on == number or is_held_back {
     close_card(edit db, :trouble_reported(number), reported)
+  } else if db.is_open_beyond_experience() {
+    close_card(edit db, :experience_lost(number), reported)
   }
 }
 

@@ -2,9 +2,10 @@
 import calls { Edit }
 import unicode
 import server/backend { Tx, User }
+import ../share/ladders { Point }
 import ./access
 import ./logbook
-import ./records { Pilot }
+import ./records { Card, Pilot }
 import ./roles { Role }
 import ./state { State }
 
@@ -12,11 +13,25 @@ pub type PilotName = records.PilotName
 
 pub data ListedPilot { key id: Text, name: PilotName, is_retired: Bool }
 
-export query list(user: User, db: State) -> List<ListedPilot> {
+// A pilot's clean flights. `best` has the most on each ladder, which may be from different ones.
+pub data Flown { pilot: ListedPilot, flights: Int, last_at: Moment?, best: Point? }
+
+export query list(user: User, db: State) -> List<Flown> {
   claim if succeeds { user.role >= Role.crew.rank() }
 
   access.permit(user.role, :read_records)
-  by_name(db, user)
+  by_name(db, user).map(pilot => {
+    cards = db.clean_cards(pilot.id)
+    Flown { pilot, flights: cards.size, last_at: cards.last()?.issued.at, best: best_of(cards) }
+  })
+}
+
+fn best_of(cards: [Card]) -> Point? {
+  Point {
+    speed: try cards.map(card => card.point.speed).max(),
+    height: try cards.map(card => card.point.height).max(),
+    distance: try cards.map(card => card.point.distance).max(),
+  }
 }
 
 // The pilots whom a card can be issued to, and the id of the last card's.

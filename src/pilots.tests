@@ -3,7 +3,7 @@ import test_tabs { css }
 import server/scenarios { becomes_true }
 import ../share/ladders { at }
 import ./account { joined, signed_in }
-import ./club { example_club }
+import ./club { ann_and_bo, example_club }
 import ./field
 import ./flight_log
 import ./main { play }
@@ -84,8 +84,7 @@ test "if two engineers add one name at once, it's added once" {
 test "a card keeps the name that it was issued with, and goes if its pilot is retired"
     with test_tabs {
   play(() => {
-    ann = example_club(pilot: "Ann")
-    bo = ann.with_pilot("Bo")
+    (ann, bo) = ann_and_bo()
     ann.fly_cleanly([at(6, 0.5, 20)])
     _ = ann.engineer.send(Server.pilots.rename(ann.pilot, Edit.of("Ann", "Anna")))
     _ = ann.issue(at(6, 1, 20))

@@ -66,6 +66,7 @@ pub type Ending =
   | trouble_reported(card: Int)
   | rules_changed
   | pilot_retired
+  | experience_lost(card: Int)
 
 // Trouble that was reported after a card had been closed, when `last_card` was the newest that had
 // been issued, and `last_change` the newest change.

@@ -18,7 +18,10 @@ pub fn broken_invariant(db: State) -> Literal? {
 
   if not open_card_is_one_step(db) { return "a card goes one step at most" }
   if not open_card_fits_its_steps(db) { return "a card has its steps' wind limit and parts" }
-  if not open_card_has_a_fit_pilot(db) { return "no card is open for a retired pilot" }
+  if not open_card_has_a_fit_pilot(db) {
+    return "no card is open for a retired pilot, or beyond its pilot's experience"
+  }
+
   if not nothing_stale_counts(db) { return "no flight on an old part counts" }
   none
 }
@@ -53,7 +56,21 @@ fn open_card_has_a_fit_pilot(db: State) -> Bool {
 
   card = db.open_card else return true
   pilot = db.flown_by.get(card.number) else return false
-  db.roster.get(pilot) is some(listed) and not listed.is_retired
+  db.roster.get(pilot) is some(listed)
+    and not listed.is_retired
+    and has_flown_near(db, pilot, card.point)
+}
+
+fn has_flown_near(db: State, pilot: Str, point: Point) -> Bool {
+  claim result == harms.is_within_experience(db, pilot, point)
+
+  if db.ladders.start() is some(start) and db.ladders.is_within_a_step(start, point) { return true }
+  db.log.all().keys().any(number => {
+    db.flown_by.get(number) == pilot
+      and db.log.get(number) is some(flight)
+      and flight.is_clean()
+      and db.ladders.is_within_a_step(flight.card.point, point)
+  })
 }
 
 fn open_card_is_clear_of_trouble(db: State) -> Bool {

@@ -5,7 +5,8 @@ import server/private_rows { Private }
 import server/saved_state
 import server/store
 import ../share/ladders { Amount, Axis, Ladders, Point, Wind }
-import ./evidence { Evidence, flight_of, trouble_of }
+import ./evidence { Evidence, Flight, flight_of, trouble_of }
+import ./experience { Experience }
 import ./harms
 import ./records { Card, CardIndexes, Change, Entry, Note, Part, PartIndexes, Pilot, PilotName }
 import ./roles { Role }
@@ -98,6 +99,31 @@ pub spec fn State.allows(self, point: Point, wind: Wind) -> Bool {
     and harms.is_clear_of_trouble(self, point)
     and harms.is_within_caps(self, point)
     and (is_near_start or is_near_a_flight)
+}
+
+// The cards of a pilot's clean flights, oldest first, even if a change has withdrawn them.
+pub fn State.clean_cards(self, pilot: Str) -> List<Card> {
+  @flown_by.all_with_key(it => it.pilot, pilot).keys().filter_map(number => {
+    entry = try @log.get(number)
+    if entry.is_clean() { some(entry.card) } else { none }
+  })
+}
+
+pub fn State.experience(self, pilot: Str) -> Experience {
+  claim every point: Point {
+    result.allows(@ladders, point) == harms.is_within_experience(self, pilot, point)
+  }
+
+  Experience {
+    flights: @clean_cards(pilot).map(card => Flight { number: card.number, point: card.point }),
+  }
+}
+
+// Whether the open card, if it has a pilot, is more than a step beyond their experience.
+pub fn State.is_open_beyond_experience(self) -> Bool {
+  @open_card is some(card)
+    and @open_card_pilot() is some(pilot)
+    and @experience(pilot).basis(@ladders, card.point) is none
 }
 
 // Whether a pilot is on the roster, and isn't retired.
@@ -263,7 +289,9 @@ pub spec fn State.is_valid(self) -> Bool {
 
 pub spec fn State.has_a_fit_pilot(self) -> Bool {
   if @open_card is some(card) {
-    @flown_by.row(card.number) is some(pilot) and harms.is_flying(self, pilot)
+    @flown_by.row(card.number) is some(pilot)
+      and harms.is_flying(self, pilot)
+      and harms.is_within_experience(self, pilot, card.point)
   }
 }
 

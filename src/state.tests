@@ -141,8 +141,10 @@ test "a card goes one step at most" {
   expect broken_by_next(:clean, card(3, each(at(8, 2, 50), at(8, 1, 100)), 2)) == rule
 }
 
+const unfit_pilot = "no card is open for a retired pilot, or beyond its pilot's experience"
+
 test "a card gets its pilot as it's issued, and that pilot isn't retired" {
-  rule = "no card is open for a retired pilot"
+  rule = unfit_pilot
   expect broken(db => db.flown_by.put(3, "noor")) == "a card gets its pilot as it's issued"
   expect broken(db => db.roster.put("noor", Pilot { ..pilot("noor"), is_retired: true })) is none
   expect broken(db => db.roster.put("pia", Pilot { ..pilot("pia"), is_retired: true })) == rule
@@ -150,6 +152,40 @@ test "a card gets its pilot as it's issued, and that pilot isn't retired" {
     close(edit db, :clean)
     issue(edit db, card(3, at(6, 1, 50), none), to: "nobody")
   }) == rule
+}
+
+test "a card goes one step at most beyond its own pilot's flights" {
+  (to, point) = (each("pia", "noor"), each(at(6, 1, 50), at(7, 1, 50)))
+  rule = broken(db => {
+    close(edit db, :scrubbed)
+    issue(edit db, card(3, point, 1), to: to)
+  })
+
+  expect if to == "noor" and point.speed == 7 { rule == unfit_pilot } else { rule is none }
+}
+
+test "a withdrawn flight is experience, but not one that had trouble or wasn't flown" {
+  var db = sample_state()
+  flown = Entry { card: card(2, at(7, 0.5, 50), none), ending: :clean, ended: stamp }
+  (second, is_experience) = each(
+    (Entry { ..flown, withdrawn_by: 1 }, true),
+    (Entry { ..flown, ending: :scrubbed }, false),
+    (Entry { ..flown, ending: :troubled, withdrawn_by: 1 }, false),
+    (
+      Entry {
+        ..flown,
+        late_trouble: LateTrouble { reported: stamp, last_card: 2 },
+        withdrawn_by: 1,
+      },
+      false,
+    ),
+  )
+
+  db.log.put(2, second)
+  db.flown_by.put(2, "noor")
+  issue(edit db, card(3, at(8, 0.5, 50), 1), to: "noor")
+  rule = rules.broken_invariant(db)
+  expect if is_experience { rule is none } else { rule == unfit_pilot }
 }
 
 test "a card has its steps' wind limit and parts" {

@@ -1,25 +1,55 @@
 // The roster, which the crew read and the chief engineer keeps.
 import editing { Draft }
 import fields
+import locale
 import extra/data_table { DataTable }
 import widgets/dialog
+import ../../share/ladders { Amount, Axis }
 import ../../src/account
-import ../../src/pilots { ListedPilot, PilotName }
+import ../../src/pilots { Flown, PilotName }
 import ./layout { Field, Shell }
 
-data Row { id: Text, name: PilotName, is_retired: Bool }
+data Row {
+  id: Text,
+  name: PilotName,
+  is_retired: Bool,
+  flights: Int,
+  last_at: Moment?,
+  speed: Amount?,
+  height: Amount?,
+  distance: Amount?,
+}
 
 Row is fields.Fields
 
-fn row_for(pilot: ListedPilot) -> Row {
-  Row { id: pilot.id, name: pilot.name, is_retired: pilot.is_retired }
+fn row_for(flown: Flown) -> Row {
+  Flown { pilot, flights, last_at, best } = flown
+  Row {
+    id: pilot.id,
+    name: pilot.name,
+    is_retired: pilot.is_retired,
+    flights,
+    last_at,
+    speed: best?.speed,
+    height: best?.height,
+    distance: best?.distance,
+  }
 }
+
+fn best_text(axis: Axis, best: Amount?) -> Text { best.map(amount => axis.text(amount)) else "—" }
 
 view PilotsScreen() at "/pilots" in Shell {
   live me = await Server.account.me()
   live roster = await Server.pilots.list()
   var renaming: Text? = none
-  live facts: List<data_table.Column> = [data_table.column("name", "Pilot", cell_class: "wrap")]
+  live facts: List<data_table.Column> = [
+    data_table.column("name", "Pilot", cell_class: "wrap"),
+    data_table.column("flights", "Clean flights"),
+    data_table.column("last_at", "Last clean flight"),
+    data_table.column("speed", "Best speed"),
+    data_table.column("height", "Best height"),
+    data_table.column("distance", "Best distance"),
+  ]
   live columns = if @me.may_maintain {
     @facts + [data_table.actions_column("Changes", width: 200)]
   } else {
@@ -30,7 +60,10 @@ view PilotsScreen() at "/pilots" in Shell {
 
   <title>"Pilots"</title>
   <header>
-    <h1>"Pilots"</h1>
+    <hgroup>
+      <h1>"Pilots"</h1>
+      <p>"Each pilot's own clean flights, including those that a change has withdrawn."</p>
+    </hgroup>
     if @me.may_maintain { <NewPilotForm/> }
   </header>
   if @roster.is_empty() {
@@ -43,13 +76,17 @@ view PilotsScreen() at "/pilots" in Shell {
             <span class="pilot-name">{row.name}</span>
             if row.is_retired { " " <span class="badge">"Retired"</span> }
           }
+          "last_at" => "{row.last_at.map(at => locale.moment_date(at)) else "—"}"
+          "speed" => "{best_text(:speed, row.speed)}"
+          "height" => "{best_text(:height, row.height)}"
+          "distance" => "{best_text(:distance, row.distance)}"
           "actions" => <PilotButtons pilot={row} on.rename={@renaming = row.id}/>
           else => "{@table.cell_text(row, field)}"
         }
       }
     </DataTable>
   }
-  if @roster.first_where(pilot => pilot.id == @renaming) is some(pilot) {
+  if @roster.first_where(flown => flown.pilot.id == @renaming)?.pilot is some(pilot) {
     <RenameDialog id={pilot.id} name={pilot.name} on.close={@renaming = none}/>
   }
 }

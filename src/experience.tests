@@ -1,0 +1,114 @@
+import test_tabs { css }
+import server/scenarios { becomes_true, wait }
+import ../share/ladders { at }
+import ./cards
+import ./changes
+import ./club { ann_and_bo, Club }
+import ./main { play }
+import ./pilots
+
+with scenarios
+
+const beyond_bo = "That's more than one step beyond Bo's experience."
+const beyond_aircraft = "That's more than one step beyond any flight that still counts."
+
+fn could_issue(club: Club, point: Point) { club.record(club.issue(point), :scrubbed) }
+
+fn on_roster(club: Club) -> pilots.Flown {
+  listed = club.crew.send(Server.pilots.list()).first_where(it => it.pilot.id == club.pilot)
+  listed else panic("nobody is deleted")
+}
+
+test "a card goes at most one step beyond a single flight of its pilot's" {
+  play(() => {
+    (ann, bo) = ann_and_bo()
+    ann.fly_cleanly([at(6.5, 0.3, 20), at(6.5, 0.5, 20), at(6.5, 0.5, 50)])
+    expect bo.issue(at(6.5, 0.5, 20)) fails e and e.message == beyond_bo
+    bo.fly_cleanly([at(6.5, 0.3, 20), at(6, 0.5, 20)])
+    could_issue(bo, at(6.5, 0.5, 20))
+    expect bo.issue(at(6.5, 0.5, 50)) fails e and e.message == beyond_bo
+  })
+}
+
+test "a withdrawn flight is still experience, but gets no card past the aircraft's rules" {
+  play(() => {
+    (ann, bo) = ann_and_bo()
+    ann.fly_cleanly([at(6, 0.5, 20), at(6, 1, 20), at(6, 2, 20)])
+    expect ann.change("Elevator").results == [1, 2, 3]
+    expect on_roster(ann).flights == 3 and on_roster(ann).best?.height == 2
+    for club in [ann, bo] {
+      expect club.issue(at(6, 1, 20)) fails e and e.message == beyond_aircraft
+    }
+
+    bo.fly_cleanly([at(6, 0.5, 20), at(6, 1, 20)])
+    could_issue(ann, at(6, 2, 20))
+    expect ann.issue(at(6, 3, 20)) fails e and e.message == beyond_aircraft
+  })
+}
+
+test "the flight that gives a pilot their experience adds no parts to the card" {
+  play(() => {
+    (ann, bo) = ann_and_bo()
+    ann.fly_cleanly([at(6, 0.3, 50), at(6, 0.3, 100), at(6, 0.5, 100), at(6, 1, 100)])
+    bo.fly_cleanly([at(6, 0.5, 20), at(6, 1, 20)])
+    expect ann.issue(at(6, 2, 20)) == 7
+    card = ann.crew.send(Server.cards.latest()).open else panic("it was just issued")
+    expect card.builds_on == 6 and not card.parts.has("Rudder")
+    expect ann.change("Rudder") == changes.Withdrawal { results: [2, 3, 4] }
+    expect ann.statuses()[6] is :open
+  })
+}
+
+test "a report takes a flight out of its pilot's experience for good" with test_tabs {
+  play(() => {
+    (ann, bo) = ann_and_bo()
+    ann.fly_cleanly([at(6.5, 0.3, 20), at(6.5, 0.5, 20), at(6, 1, 20)])
+    bo.fly_cleanly([at(6.5, 0.3, 20), at(6.5, 0.5, 20)])
+    expect bo.issue(at(6, 1, 20)) == 6
+    expect bo.crew.send(Server.cards.latest()).open?.builds_on == 3
+
+    tab = bo.crew.open_tab("/field")
+    bo.record(5, :troubled)
+    expect becomes_true(1s, () => tab.texts(css(".stamp")) == ["Withdrawn"])
+    expect tab.is_visible(
+      "Card 6 is withdrawn. Don't fly it. "
+        + "Trouble was reported on card 5, which leaves this beyond its pilot's experience."
+    )
+    expect on_roster(bo).flights == 1
+
+    expect ann.issue(at(6.5, 1, 20)) fails e and e.message.contains("trouble on card 5")
+    could_issue(ann, at(6, 2, 20))
+    ann.fly_cleanly([at(6.5, 0.5, 20)])
+    expect ann.statuses()[4] is :cleared
+    expect bo.issue(at(6, 1, 20)) fails e and e.message == beyond_bo
+  })
+}
+
+test "a report leaves the open card alone if its pilot has another flight that's near enough" {
+  play(() => {
+    (ann, bo) = ann_and_bo()
+    ann.fly_cleanly([at(6.5, 0.3, 20), at(6.5, 0.5, 20), at(6, 1, 20)])
+    bo.fly_cleanly([at(6, 0.5, 20), at(6.5, 0.5, 20)])
+    _ = bo.issue(at(6, 1, 20))
+    bo.record(5, :troubled)
+    expect bo.statuses()[5] is :open
+  })
+}
+
+test "the roster gives each pilot's clean flights, the last one's date, and their bests"
+    with test_tabs {
+  play(() => {
+    (ann, bo) = ann_and_bo()
+    ann.fly_cleanly([at(6.5, 0.3, 20), at(6, 0.5, 20)])
+    wait(24h)
+    ann.fly_cleanly([at(6, 0.3, 50)])
+    wait(24h)
+    ann.record(ann.issue(at(6, 1, 20)), :troubled)
+    could_issue(ann, at(7, 0.3, 20))
+    _ = bo.issue(at(6, 0.3, 50))
+    expect ann.crew.open_tab("/pilots").texts(css("tbody tr > *")) == [
+      "Ann", "3", "Mar 2, 2027", "6.5 m/s", "0.5 m", "50 m",
+      "Bo", "0", "—", "—", "—", "—",
+    ]
+  })
+}
