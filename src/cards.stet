@@ -16,6 +16,7 @@ pub data Sheet {
   max_wind: Wind,
   builds_on: Int?,
   step_up: StepUp?,
+  pilot_step: StepUp?,
   parts: List<Text>,
   pilot: Text,
   issued_at: Moment,
@@ -73,6 +74,7 @@ pub fn sheet(db: State, user: User, card: Card) -> Sheet {
     max_wind: card.max_wind,
     builds_on: card.builds_on,
     step_up: card.step_up,
+    pilot_step: card.pilot_step,
     parts: parts.map(id => db.part_name(id)),
     pilot: access.pilot(db, user, card.number),
     issued_at: card.issued.at,

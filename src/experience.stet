@@ -17,3 +17,8 @@ pub fn Experience.basis(self, ladders: Ladders, point: Point) -> Point? {
   if ladders.start() is some(start) and ladders.is_within_a_step(start, point) { return start }
   nearest(@flights, ladders, point)?.point
 }
+
+// Whether a single flight has reached all three of the point's figures.
+pub fn Experience.has_reached(self, point: Point) -> Bool {
+  @flights.any(flight => flight.point.covers(point))
+}

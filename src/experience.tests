@@ -112,3 +112,38 @@ test "the roster gives each pilot's clean flights, the last one's date, and thei
     ]
   })
 }
+
+test "a card says which ladder is new, if that's new only for its pilot" with test_tabs {
+  play(() => {
+    (ann, bo) = ann_and_bo()
+    ann.fly_cleanly([at(6.5, 0.3, 20), at(6.5, 0.5, 20)])
+    tab = bo.crew.open_tab("/field")
+    flights: List<(Point, List<Text>)> = [
+      (at(6, 0.3, 20), []),
+      (at(6.5, 0.3, 20), ["Speed", "6.5 m/s", "New for the pilot"]),
+      (at(6.5, 0.3, 20), []),
+      (at(6.5, 0.3, 50), ["Distance", "50 m", "Up from 20 m"]),
+      (at(6, 0.5, 20), ["Height", "0.5 m", "New for the pilot"]),
+      // He has reached each figure, but not on one flight.
+      (at(6.5, 0.5, 20), ["Speed", "6.5 m/s", "New for the pilot"]),
+    ]
+
+    for (point, marked) in flights {
+      number = bo.issue(point)
+      expect becomes_true(1s, () => tab.is_visible("How did card {number} go?"))
+      expect tab.texts(css(".is-new > *")) == marked
+      bo.record(number, :clean)
+    }
+  })
+}
+
+test "trouble on a step that's new only for the pilot sets no cap" {
+  play(() => {
+    (ann, bo) = ann_and_bo()
+    ann.fly_cleanly([at(6.5, 0.3, 20), at(6.5, 0.5, 20)])
+    bo.fly_cleanly([at(6.5, 0.3, 20)])
+    bo.record(bo.issue(at(6.5, 0.5, 20)), :troubled)
+    expect ann.issue(at(6.5, 1, 20)) fails e and e.message.contains("trouble on card 4")
+    expect ann.issue(at(6, 1, 20)) succeeds
+  })
+}

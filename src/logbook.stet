@@ -6,11 +6,19 @@ import ./evidence { Refusal }
 import ./harms
 import ./records { Card, Change, Ending, Entry, LateTrouble, Stamp, StepUp, Superseded }
 import ./state { State }
+import ./terms { Terms }
 import ./withdrawing
 
 pub fn stamp(tx: Tx) -> Stamp { Stamp { user_id: tx.user_id, at: tx.now } }
 
-// Returns the new card's number, or fails with a Refusal if the rules don't allow the flight.
+// Fails with a Refusal if the rules don't let this pilot have a card for the flight.
+pub fn terms_for(db: State, pilot: Str, point: Point, wind: Wind) -> Terms {
+  found = terms.of(db.ladders, db.evidence(), db.experience(pilot), point, wind)
+  if not db.is_flying(pilot) { fail Refusal.retired }
+  found
+}
+
+// Returns the new card's number.
 pub fn issue_card(edit db: State, pilot: Str, point: Point, wind: Wind, issued: Stamp) -> Int {
   claim if (old db).is_valid() { db.is_valid() }
 
@@ -35,31 +43,23 @@ pub fn issue_card(edit db: State, pilot: Str, point: Point, wind: Wind, issued: 
     fail calls.invalid("Card {open.number} is already open. Record it or scrub it first.")
   }
 
-  known = db.evidence()
-  clearance = known.clear(db.ladders, point, wind)
-  if not db.is_flying(pilot) { fail Refusal.retired }
-  if db.experience(pilot).basis(db.ladders, point) is none { fail Refusal.beyond_experience }
-
+  Terms { builds_on, max_wind, step_up, pilot_step } = terms_for(db, pilot, point, wind)
   number = db.log.size() + 1
   db.flown_by.insert(number, pilot)
   db.open_card = Card {
     number,
     point,
     wind,
-    max_wind: clearance.max_wind,
-    builds_on: clearance.builds_on,
-    step_up: if known.proves(point) { none } else { step_up(clearance.from, point) },
+    max_wind,
+    builds_on,
+    step_up,
+    pilot_step,
     parts: db.ladders.parts_for(point),
     changes_before: db.changes.size(),
     issued,
   }
 
   number
-}
-
-fn step_up(from: Point, to: Point) -> StepUp? {
-  axis = try Axis.all.first_where(it => to.along(it) > from.along(it))
-  StepUp { axis, from: from.along(axis) }
 }
 
 // Moves the open card, if there is one, to the log.

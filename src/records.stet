@@ -48,8 +48,9 @@ pub data Card {
   point: Point,
   wind: Wind,
   max_wind: Wind,
-  builds_on: Int?,  // a clean flight's number, or none for the starting level
-  step_up: StepUp?,
+  builds_on: Int?,             // a clean flight's number, or none for the starting level
+  step_up: StepUp?,            // what's new for the aircraft
+  pilot_step: StepUp? = none,  // what's new only for the pilot
   parts: List<Text>,
   changes_before: Int,  // how many changes had been logged
   issued: Stamp,

@@ -12,12 +12,13 @@ pub view TestCard(card: Sheet) {
     </div>
     <dl class="figures">
       for axis in Axis.all {
-        <div class.is-new={card.step_up?.axis == axis}>
+        <div class.is-new={card.step_up?.axis == axis or card.pilot_step?.axis == axis}>
           <dt><AxisIcon axis={axis}/>{axis.title}</dt>
           <dd class="figure">{plain(card.point.along(axis))}<small>" {axis.unit}"</small></dd>
           if card.step_up is some(step) and step.axis == axis {
             <dd class="step-up">"Up from {axis.text(step.from)}"</dd>
           }
+          if card.pilot_step?.axis == axis { <dd class="step-up">"New for the pilot"</dd> }
         </div>
       }
     </dl>

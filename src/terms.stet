@@ -1,0 +1,31 @@
+// What a flight's card would say, if the rules for the aircraft and for its pilot both allow it.
+import ../share/ladders { Axis, Ladders, Point, Wind }
+import ./evidence { Evidence, Refusal }
+import ./experience { Experience }
+import ./records { StepUp }
+
+pub data Terms { builds_on: Int?, max_wind: Wind, step_up: StepUp?, pilot_step: StepUp? }
+
+// The aircraft is asked first, so that its reason is the one that's given.
+pub fn of(ladders: Ladders, known: Evidence, pilot: Experience, point: Point, wind: Wind) -> Terms {
+  claim succeeds == (known.allows(ladders, point, wind) and pilot.allows(ladders, point))
+
+  clearance = known.clear(ladders, point, wind)
+  flown = pilot.basis(ladders, point) else fail Refusal.beyond_experience
+  is_proven = known.proves(point)
+  Terms {
+    builds_on: clearance.builds_on,
+    max_wind: clearance.max_wind,
+    step_up: if is_proven { none } else { step_up(clearance.from, point) },
+    pilot_step: if is_proven and not pilot.has_reached(point) {
+      step_up(flown, point)
+    } else {
+      none
+    },
+  }
+}
+
+pub fn step_up(from: Point, to: Point) -> StepUp? {
+  axis = try Axis.all.first_where(it => to.along(it) > from.along(it))
+  StepUp { axis, from: from.along(axis) }
+}
