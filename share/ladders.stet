@@ -115,6 +115,21 @@ pub fn Ladders.start(self) -> Point? {
   }
 }
 
+// Every flight that's on a step of each ladder.
+pub fn Ladders.points(self) -> List<Point> {
+  claim every point: Point {
+    if @max_wind(point) is not none { result.has(point) }
+  }
+
+  @speed.steps.flat_map(speed => @height.steps.flat_map(height => {
+    @distance.steps.map(distance => Point {
+      speed: speed.amount,
+      height: height.amount,
+      distance: distance.amount,
+    })
+  }))
+}
+
 // This is false once a ladder has been cut off below the point.
 pub fn Ladders.reach(self, point: Point) -> Bool {
   Axis.all.all(axis => @along(axis).reaches(point.along(axis)))

@@ -299,13 +299,17 @@ test "however the time passes, a reading lasts ten minutes from when it was last
   set_time_limit(120s)
   play(() => {
     club = new_club()
+    _ = club.with_pilot("Noor")
     tab = club.crew.open_tab("/field")
+    tab.type("Pilot", "Pia")
     tab.type("Wind now, m/s", "1")
     wait(1m)
     tab.type("Wind now, m/s", "1")
     (how, age) = (Pause.all[each(0..Pause.all.size)], each(595s, 10m))
     pause(tab, how, age - 1m)
-    tab.type("Pilot", "Pia")
+
+    // Another pilot's offers can't be fetched with no signal.
+    tab.type("Pilot", if how is :offline { "Pia" } else { "Noor" })
     pause(tab, how, 1m)
 
     is_fresh = age < 10m
@@ -346,6 +350,8 @@ test "the last card's pilot is chosen to begin with, and nobody takes a retired 
     tab = ann.crew.open_tab("/field")
     expect tab.texts(css("option")) == ["Choose a pilot", "Ann", "Bo", "Cy"]
     tab.type("Wind now, m/s", "0")
+    expect tab.is_visible("Choose a pilot, to see what they can fly.")
+    expect tab.count(css(".offer")) == 0 and tab.is_disabled("Get the test card")
     tab.type("Pilot", "Bo")
     tab.click("Get the test card")
     tab.click("Clean")

@@ -65,7 +65,7 @@ pub fn Club.edit_ladder(self, axis: Axis, make_edit: fn(edit List<Step>)) {
 }
 
 pub fn Club.offered(self, wind: Wind = 0) -> List<Point> {
-  @crew.send(Server.field.offers(wind)).map(offer => offer.point)
+  @crew.send(Server.field.offers(wind, @pilot)).map(offer => offer.point)
 }
 
 pub fn Club.issue(self, point: Point, wind: Wind = 1) -> Int {

@@ -1,6 +1,7 @@
 // What the log shows about a pilot, and which flights that allows.
 import ../share/ladders { Ladders, Point }
 import ./evidence { Flight, nearest }
+import ./records { StepUp }
 
 // A pilot's own clean flights, including those that a change has withdrawn.
 pub data Experience { flights: List<Flight> }
@@ -21,4 +22,10 @@ pub fn Experience.basis(self, ladders: Ladders, point: Point) -> Point? {
 // Whether a single flight has reached all three of the point's figures.
 pub fn Experience.has_reached(self, point: Point) -> Bool {
   @flights.any(flight => flight.point.covers(point))
+}
+
+// What's new for the pilot about a flight, if it's a step beyond their experience.
+pub fn Experience.step_up(self, ladders: Ladders, point: Point) -> StepUp? {
+  if @has_reached(point) { return none }
+  StepUp.between(try @basis(ladders, point), point)
 }

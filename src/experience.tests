@@ -147,3 +147,30 @@ test "trouble on a step that's new only for the pilot sets no cap" {
     expect ann.issue(at(6, 1, 20)) succeeds
   })
 }
+
+test "the offers follow the chosen pilot" with test_tabs {
+  play(() => {
+    (ann, _) = ann_and_bo()
+    ann.fly_cleanly([at(6.5, 0.3, 20), at(6.5, 0.5, 20), at(6.5, 0.5, 50)])
+    tab = ann.crew.open_tab("/field")
+    tab.type("Wind now, m/s", "0")
+    anns = [at(6.5, 0.5, 100), at(7, 0.5, 50), at(6.5, 1, 50), at(6.5, 0.5, 50)]
+    expect tab.texts(css(".offer .point")) == anns.map(point => point.text())
+    expect tab.count(css(".for-pilot")) == 0
+
+    tab.type("Pilot", "Bo")
+    bos = [at(6.5, 0.3, 20), at(6, 0.5, 20), at(6, 0.3, 50), at(6, 0.3, 20)]
+    expect tab.texts(css(".offer .point")) == bos.map(point => point.text())
+    expect tab.texts(css(".offer strong"))
+      == ["One step faster", "One step higher", "One step further", "Nothing new"]
+    expect tab.texts(css(".for-pilot")) == [
+      "The speed is new for the pilot",
+      "The height is new for the pilot",
+      "The distance is new for the pilot",
+    ]
+
+    tab.click("Get the test card")
+    expect tab.texts(css(".is-new > *")) == ["Speed", "6.5 m/s", "New for the pilot"]
+    expect tab.texts(css(".facts dd"))[0] == "Bo"
+  })
+}

@@ -9,6 +9,7 @@ import ./logbook
 import ./pilots
 import ./planner
 import ./records { Ending, Entry, Note }
+import ./roles { Role }
 import ./state { State }
 
 pub type Offer = planner.Offer
@@ -21,15 +22,18 @@ table ending_for(outcome: Outcome) -> Ending {
   :scrubbed => :scrubbed
 }
 
-export query offers(user: User, db: State, wind: Wind?) -> List<Offer> {
+export query offers(user: User, db: State, wind: Wind?, pilot: Text) -> List<Offer> {
+  claim if succeeds { user.role >= Role.crew.rank() }
   claim if succeeds and db.is_valid() and wind is some(reading) {
-    (every offer in result { db.allows(offer.point, reading) }) and every point: Point {
-      if db.allows(point, reading) { not result.is_empty() }
-    }
+    (every offer in result { db.allows_pilot(pilot, offer.point, reading) })
+      and every point: Point {
+        if db.allows_pilot(pilot, point, reading) { not result.is_empty() }
+      }
   }
 
   access.permit(user.role, :fly)
-  planner.offers(db.ladders, db.evidence(), wind else return [])
+  if not db.is_flying(pilot) { return [] }
+  planner.offers(db.ladders, db.evidence(), db.experience(pilot), wind else return [])
 }
 
 // The page sends an offer's point, but that's checked afresh, since the offer may be out of date.

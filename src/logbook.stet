@@ -24,11 +24,7 @@ pub fn issue_card(edit db: State, pilot: Str, point: Point, wind: Wind, issued: 
 
   // Refusing every card would keep the other rules too.
   claim if (old db).is_valid() {
-    succeeds
-      == ((old db).open_card is none
-        and (old db).allows(point, wind)
-        and harms.is_flying(old db, pilot)
-        and harms.is_within_experience(old db, pilot, point))
+    succeeds == ((old db).open_card is none and (old db).allows_pilot(pilot, point, wind))
   }
 
   claim if succeeds {

@@ -32,7 +32,7 @@ fn ladder_of(rows: [(Small, PartId?)]) -> Ladder {
 }
 
 fn issue_offer(edit db: State, choice: Small, wind: Wind) {
-  offers = planner.offers(db.ladders, db.evidence(), wind)
+  offers = planner.offers(db.ladders, db.evidence(), db.experience("pia"), wind)
   if db.open_card is not none or offers.is_empty() { return }
   _ = issue_card(edit db, "pia", offers[choice % offers.size].point, wind, records.stamp)
 }
@@ -85,7 +85,7 @@ test "through any season, every offer can be issued and no rule is broken" (
 }
 
 fn compare_offers_with_cards(db: State, wind: Wind) {
-  for offer in planner.offers(db.ladders, db.evidence(), wind) {
+  for offer in planner.offers(db.ladders, db.evidence(), db.experience("pia"), wind) {
     var after = copy db
     close_card(edit after, :scrubbed, records.stamp)
     _ = issue_card(edit after, "pia", offer.point, wind, records.stamp)
@@ -128,7 +128,7 @@ fn compare(db: State, model: Model, wind: Wind) {
     true
   })
 
-  offered = planner.offers(db.ladders, known, wind)
+  offered = planner.offers(db.ladders, known, db.experience("pia"), wind)
   expect offered.is_empty() == allowed.is_empty() and offered.all(offer => allowed.has(offer.point))
 }
 

@@ -99,6 +99,7 @@ test "a card keeps the name that it was issued with, and goes if its pilot is re
     expect becomes_true(1s, () => tab.texts(css(".stamp")) == ["Withdrawn"])
     expect tab.is_visible("Card 2 is withdrawn. Don't fly it. Its pilot was retired.")
     expect tab.texts(css("option")) == ["Choose a pilot", "Bo"]
+    expect ann.offered().is_empty()
     expect ann.issue(at(6, 1, 20)) fails e and e.message == "Anna is retired. Choose another pilot."
 
     ann.set_retired(false)

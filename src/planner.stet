@@ -1,26 +1,74 @@
-// Chooses which flights to offer. `Evidence.clear` has the last word on each.
+// Chooses which flights to offer. `terms.of` has the last word on each.
 import ../share/ladders { Amount, Axis, Ladder, Ladders, Point, Wind }
-import ./evidence { Evidence }
+import ./evidence { Evidence, Flight }
+import ./experience { Experience }
+import ./terms { Terms }
 
 pub type Purpose = retry(card: Int) | step(axis: Axis) | repeat
 
-pub data Offer { point: Point, purpose: Purpose, builds_on: Int?, max_wind: Wind }
+// `new_for_pilot` is the ladder of a step that's new only for the pilot, which a retry can be too.
+pub data Offer {
+  point: Point,
+  purpose: Purpose,
+  builds_on: Int?,
+  max_wind: Wind,
+  new_for_pilot: Axis?,
+}
 
-type Planner { ladders: Ladders, known: Evidence, wind: Wind, offers: List<Offer> = [] }
-  claim every offer in @offers { @known.allows(@ladders, offer.point, @wind) }
+// This agrees with what the flight's card will show as new.
+pub fn Offer.new(point: Point, card: Terms) -> Offer {
+  new_ladder = if card.step_up is some(step) { some(step.axis) } else { card.pilot_step?.axis }
+  Offer {
+    point,
+    purpose: if new_ladder is some(axis) { :step(axis) } else { :repeat },
+    builds_on: card.builds_on,
+    max_wind: card.max_wind,
+    new_for_pilot: card.pilot_step?.axis,
+  }
+}
 
-// The first offer is the one that's recommended. Trouble comes first, then a step on each ladder,
-// beginning with the one that's furthest behind, and last a flight with nothing new in it.
-pub fn offers(ladders: Ladders, known: Evidence, wind: Wind) -> List<Offer> {
-  claim every offer in result { known.allows(ladders, offer.point, wind) }
+type Planner {
+  ladders: Ladders,
+  known: Evidence,
+  pilot: Experience,
+  wind: Wind,
+  offers: List<Offer> = [],
+}
+  claim every offer in @offers { allows(@ladders, @known, @pilot, offer.point, @wind) }
+
+spec fn allows(
+  ladders: Ladders,
+  known: Evidence,
+  pilot: Experience,
+  point: Point,
+  wind: Wind,
+) -> Bool {
+  known.allows(ladders, point, wind) and pilot.allows(ladders, point)
+}
+
+// Whether a flight is a new step for the aircraft or for the pilot.
+pub fn is_new(ladders: Ladders, known: Evidence, pilot: Experience, point: Point) -> Bool {
+  ladders.start() != point and not (pilot.has_reached(point) and known.proves(point))
+}
+
+// The first offer is the one that's recommended. Trouble comes first, then a step on each ladder
+// for the aircraft or else for the pilot, and last a flight with nothing new in it.
+pub fn offers(ladders: Ladders, known: Evidence, pilot: Experience, wind: Wind) -> List<Offer> {
+  claim every offer in result { allows(ladders, known, pilot, offer.point, wind) }
 
   // The crew are only told that nothing can be flown if that's so.
   claim every point: Point {
-    if known.allows(ladders, point, wind) { not result.is_empty() }
+    if allows(ladders, known, pilot, point, wind) { not result.is_empty() }
+  }
+
+  claim every point: Point {
+    if allows(ladders, known, pilot, point, wind) and is_new(ladders, known, pilot, point) {
+      any offer in result { is_new(ladders, known, pilot, offer.point) }
+    }
   }
 
   start = ladders.start() else return []
-  var planner = Planner { ladders, known, wind }, bases = Set.of([start])
+  var planner = Planner { ladders, known, pilot, wind }, bases = Set.of([start])
   for flight in known.clean {
     invariant bases.has(start)
 
@@ -29,23 +77,22 @@ pub fn offers(ladders: Ladders, known: Evidence, wind: Wind) -> List<Offer> {
 
   for trouble in reverse known.troubles {
     if rounded_up(ladders, trouble.point) is some(point) {
-      planner.offer_furthest([point], :retry(trouble.number))
+      planner.offer_furthest([point], retry: trouble.number)
     }
   }
 
-  // A point can be a step up different ladders from different flights. Its card names just one, so
-  // that's the ladder that it's offered on.
-  steps = Axis.all
-    .flat_map(axis => points_from(bases, ladders, wind, axis))
-    .filter(point => not known.proves(point))
-    .map(point => (point, purpose_of(ladders, known, point, wind)))
-  for axis in Axis.all.sorted_by(axis => progress(ladders, known, axis)) {
-    on_axis = steps.filter(step => step.1 == Purpose.step(axis)).map(step => step.0)
-    planner.offer_furthest(on_axis, :step(axis))
+  grid = ladders.points()
+  new_points = grid.filter(point => is_new(ladders, known, pilot, point))
+  planner.offer_aircraft_steps(bases, new_points)
+  planner.offer_pilot_steps(new_points)
+
+  // Trouble may have held back every step from the furthest flights, and left one lower down.
+  if not planner.offers.any(offer => is_new(ladders, known, pilot, offer.point)) {
+    planner.offer_furthest(new_points)
   }
 
   repeats = points_from(bases, ladders, wind, none)
-  planner.offer_furthest(repeats, :repeat)
+  planner.offer_furthest(fitted(repeats, grid, point => not is_new(ladders, known, pilot, point)))
 
   prove every point: Point {
     if known.allows(ladders, point, wind) { known.allows(ladders, start, wind) }
@@ -63,46 +110,69 @@ proof fn start_is_allowed(ladders: Ladders, known: Evidence, point: Point, wind:
   claim ladders.start() is some(start) and known.allows(ladders, start, wind)
 }
 
-// This agrees with what the flight's card will show as new.
-fn purpose_of(ladders: Ladders, known: Evidence, point: Point, wind: Wind) -> Purpose {
-  clearance = known.clear(ladders, point, wind) catch _ { return :repeat }
-  raised = Axis.all.first_where(axis => point.along(axis) > clearance.from.along(axis))
-  if raised is some(axis) and not known.proves(point) { :step(axis) } else { :repeat }
+fn Planner.offer_aircraft_steps(edit self, bases: Set<Point>, new_points: [Point]) {
+  claim identical(self, Planner { ..old self, offers: @offers })
+
+  ahead = Axis.all
+    .flat_map(axis => points_from(bases, @ladders, @wind, axis))
+    .filter(point => not @known.proves(point))
+
+  // A point can be a step up different ladders from different flights. Its card names just one, so
+  // that's the ladder that it's offered on.
+  steps = fitted(ahead, new_points, point => @pilot.basis(@ladders, point) is not none)
+    .filter(point => not @known.proves(point))
+    .filter_map(point => @offer_for(point))
+  for axis in furthest_behind_first(@ladders, @known.clean) {
+    @offer_furthest(
+      steps.filter(step => step.purpose == Purpose.step(axis)).map(step => step.point)
+    )
+  }
+}
+
+fn Planner.offer_pilot_steps(edit self, new_points: [Point]) {
+  claim identical(self, Planner { ..old self, offers: @offers })
+
+  steps = new_points
+    .filter(point => @known.proves(point))
+    .map(point => (point, @pilot.step_up(@ladders, point)?.axis))
+  for axis in furthest_behind_first(@ladders, @pilot.flights) {
+    if @offers.any(offer => offer.purpose == Purpose.step(axis)) { continue }
+    @offer_furthest(steps.filter(step => step.1 == axis).map(step => step.0))
+  }
+}
+
+// The wanted points that fit, after any others that fit and lie below one that doesn't.
+fn fitted(wanted: [Point], others: [Point], fits: fn(Point) -> Bool) -> List<Point> {
+  too_far = wanted.filter(point => not fits(point))
+  lower = others.filter(point => too_far.any(it => it.covers(point)))
+  (lower + wanted).filter(point => fits(point))
 }
 
 // Offers the point that's the most steps from the start, among those that are allowed.
-fn Planner.offer_furthest(edit self, points: [Point], purpose: Purpose) {
+fn Planner.offer_furthest(edit self, points: [Point], retry: Int? = none) {
   claim identical(self, Planner { ..old self, offers: @offers })
+  claim every offer in old @offers { @offers.has(offer) }
   claim every point in points {
-    if @known.allows(@ladders, point, @wind) { not @offers.is_empty() }
+    if allows(@ladders, @known, @pilot, point, @wind) {
+      any offer in @offers { points.has(offer.point) }
+    }
   }
 
-  count = @offers.size
-  sorted = points.sorted_by(point => steps_from_start(@ladders, point))
-  for i, point in reverse sorted {
-    invariant @offers.size >= count
-    invariant every tried in sorted[i..] {
-      if @known.allows(@ladders, tried, @wind) { not @offers.is_empty() }
-    }
-
-    @offer(point, purpose)
-    if @offers.size > count { return }
+  for point in reverse points.sorted_by(point => steps_from_start(@ladders, point)) {
+    if @offers.any(offer => offer.point == point) { continue }
+    var offer = @offer_for(point) else continue
+    if retry is some(card) { offer.purpose = :retry(card) }
+    @offers.push(offer)
+    return
   }
 }
 
-// Does nothing if the point has been offered already, or isn't allowed.
-fn Planner.offer(edit self, point: Point, purpose: Purpose) {
-  claim identical(self, Planner { ..old self, offers: @offers })
-  claim if @known.allows(@ladders, point, @wind) { not @offers.is_empty() }
+fn Planner.offer_for(self, point: Point) -> Offer? {
+  claim (result is not none) == allows(@ladders, @known, @pilot, point, @wind)
+  claim if result is some(offer) { offer.point == point }
 
-  if @offers.any(offer => offer.point == point) { return }
-  clearance = @known.clear(@ladders, point, @wind) catch _ { return }
-  @offers.push(Offer {
-    point,
-    purpose,
-    builds_on: clearance.builds_on,
-    max_wind: clearance.max_wind,
-  })
+  card = terms.of(@ladders, @known, @pilot, point, @wind) catch _ { return none }
+  Offer(point, card)
 }
 
 fn points_from(bases: Set<Point>, ladders: Ladders, wind: Wind, raised: Axis?) -> List<Point> {
@@ -160,9 +230,13 @@ fn steps_from_start(ladders: Ladders, point: Point) -> Int {
   Axis.all.sum(axis => steps_climbed(ladders.along(axis), point.along(axis)))
 }
 
-// How much of a ladder has been proven, in thousandths.
-fn progress(ladders: Ladders, known: Evidence, axis: Axis) -> Int {
+fn furthest_behind_first(ladders: Ladders, flights: [Flight]) -> List<Axis> {
+  Axis.all.sorted_by(axis => progress(ladders, flights, axis))
+}
+
+// How much of a ladder these flights have climbed, in thousandths.
+fn progress(ladders: Ladders, flights: [Flight], axis: Axis) -> Int {
   ladder = ladders.along(axis)
-  best = known.clean.map(flight => steps_climbed(ladder, flight.point.along(axis))).max() else 0
+  best = flights.map(flight => steps_climbed(ladder, flight.point.along(axis))).max() else 0
   best * 1000 / max(1, ladder.steps.size - 1)
 }

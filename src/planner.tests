@@ -6,7 +6,21 @@ fn offered(
   wind: Wind = 0,
   plan: Ladders = sample_ladders(),
 ) -> List<(Purpose, Point)> {
-  offers(plan, Evidence(log_of(flights)), wind).map(offer => (offer.purpose, offer.point))
+  known = Evidence(log_of(flights))
+  offers(plan, known, Experience { flights: known.clean }, wind)
+    .map(offer => (offer.purpose, offer.point))
+}
+
+// The pilot's flights don't count for the aircraft, unless they're among those too.
+fn offered_to(own: [Point], flights: [(Point, Ending)]) -> List<(Purpose, Point, Axis?)> {
+  offers(sample_ladders(), Evidence(log_of(flights)), experience_of(own), 0)
+    .map(offer => (offer.purpose, offer.point, offer.new_for_pilot))
+}
+
+fn experience_of(points: [Point]) -> Experience {
+  Experience {
+    flights: List.filled_by(points.size, i => Flight { number: i + 1, point: points[i] }),
+  }
 }
 
 test "the ladder that's furthest behind is offered first" {
@@ -48,6 +62,39 @@ test "nothing is offered in more wind than a starting level allows, whatever the
   expect offered([(at(7, 1, 50), :clean), (at(6, 1, 50), :troubled)], wind: 2, plan: plan) == []
 }
 
+test "the aircraft's steps come first, and then the pilot's, from their furthest-behind ladder" {
+  flights: List<(Point, Ending)> = [(at(8, 2, 100), :clean), (at(7, 0.5, 100), :clean)]
+  expect offered_to([at(7, 0.5, 100)], flights) == [
+    (:step(:distance), at(7, 0.5, 200), none),
+    (:step(:height), at(7, 1, 100), :height),
+    (:step(:speed), at(8, 0.5, 100), :speed),
+    (:repeat, at(7, 0.5, 100), none),
+  ]
+}
+
+test "an offer comes down to where the aircraft's flights and the pilot's overlap" {
+  expect offered_to([at(6, 1, 400)], [(at(8, 1, 100), :clean)]) == [
+    (:step(:distance), at(7, 1, 200), none),  // The pilot may go a step on a different ladder.
+    (:step(:height), at(6, 2, 100), none),
+    (:step(:speed), at(7, 1, 100), :speed),
+    (:repeat, at(6, 1, 100), none),
+  ]
+}
+
+test "a retry is only offered to a pilot who's allowed it, and says if it's new only for them" {
+  flights: List<(Point, Ending)> = [(at(7, 1, 50), :clean), (at(7, 1, 50), :troubled)]
+  expect offered_to([], flights).all(offer => offer.0 is not :retry(_))
+  expect offered_to([at(7, 0.5, 50)], flights)[0] == (:retry(2), at(7, 1, 50), :height)
+}
+
+test "if trouble holds back every step from the furthest flight, a lower one is offered" {
+  expect offered([(at(8, 2, 200), :clean), (at(8, 2, 200), :troubled)]) == [
+    (:retry(2), at(8, 2, 200)),
+    (:step(:distance), at(8, 1, 400)),
+    (:repeat, at(6, 0.5, 50)),
+  ]
+}
+
 expect offered([], plan: Ladders {}).is_empty()
 
 // The proofs would all hold if nothing were ever offered.
@@ -80,12 +127,17 @@ fn ladder_of(rungs: Rungs) -> Ladder {
   Ladder { steps }
 }
 
+fn point_at(speed: Reach, height: Reach, distance: Reach) -> Point {
+  at(Tenths.units(speed), Tenths.units(height), Tenths.units(distance))
+}
+
 // The flights needn't be on the ladders, as after an edit.
 test "in any wind and on any ladders, something is offered just when a flight is allowed" (
   speeds: Rungs,
   heights: Rungs,
   distances: Rungs,
   history: List<(Reach, Reach, Reach, Bool)>,
+  own: List<(Reach, Reach, Reach)>,
 ) {
   set_time_limit(120s)
   plan = Ladders {
@@ -95,19 +147,22 @@ test "in any wind and on any ladders, something is offered just when a flight is
   }
 
   known = Evidence(log_of(history.map(((speed, height, distance, is_clean)) => {
-    point = at(Tenths.units(speed), Tenths.units(height), Tenths.units(distance))
-    (point, if is_clean { Ending.clean } else { Ending.troubled })
+    (point_at(speed, height, distance), if is_clean { Ending.clean } else { Ending.troubled })
   })))
+
+  pilot = experience_of(own.map(((speed, height, distance)) => point_at(speed, height, distance)))
 
   for tenths in 0..=4 {
     wind: Wind = Tenths.units(tenths)
     allowed = points_on(plan).filter(point => {
-      _ = known.clear(plan, point, wind) catch _ { return false }
+      _ = terms.of(plan, known, pilot, point, wind) catch _ { return false }
       true
     })
 
-    found = offers(plan, known, wind).map(offer => offer.point)
+    found = offers(plan, known, pilot, wind).map(offer => offer.point)
     expect found.is_empty() == allowed.is_empty()
     expect found.all(point => allowed.has(point)) and Set.of(found).size == found.size
+    expect found.any(point => is_new(plan, known, pilot, point))
+      == allowed.any(point => is_new(plan, known, pilot, point))
   }
 }

@@ -42,6 +42,11 @@ pub data Note { text: NoteText, written: Stamp }
 // The one thing that's new about a flight.
 pub data StepUp { axis: Axis, from: Amount }
 
+pub fn StepUp.between(from: Point, to: Point) -> StepUp? {
+  axis = try Axis.all.first_where(it => to.along(it) > from.along(it))
+  StepUp { axis, from: from.along(axis) }
+}
+
 // A test card, as it was issued. Cards and changes are each numbered from 1.
 pub data Card {
   number: Int,

@@ -85,7 +85,14 @@ pub fn State.evidence(self) -> Evidence {
   known
 }
 
-// Whether the rules let a flight have a card, said of the saved rows.
+// Whether the rules let a pilot have a card for a flight, said of the saved rows.
+pub spec fn State.allows_pilot(self, pilot: Str, point: Point, wind: Wind) -> Bool {
+  @allows(point, wind)
+    and harms.is_flying(self, pilot)
+    and harms.is_within_experience(self, pilot, point)
+}
+
+// Whether the rules for the aircraft allow a flight.
 pub spec fn State.allows(self, point: Point, wind: Wind) -> Bool {
   is_near_start = @ladders.start() is some(level) and @ladders.is_within_a_step(level, point)
   is_near_a_flight = any number: Int {

@@ -1,5 +1,5 @@
 // What a flight's card would say, if the rules for the aircraft and for its pilot both allow it.
-import ../share/ladders { Axis, Ladders, Point, Wind }
+import ../share/ladders { Ladders, Point, Wind }
 import ./evidence { Evidence, Refusal }
 import ./experience { Experience }
 import ./records { StepUp }
@@ -11,21 +11,12 @@ pub fn of(ladders: Ladders, known: Evidence, pilot: Experience, point: Point, wi
   claim succeeds == (known.allows(ladders, point, wind) and pilot.allows(ladders, point))
 
   clearance = known.clear(ladders, point, wind)
-  flown = pilot.basis(ladders, point) else fail Refusal.beyond_experience
+  if pilot.basis(ladders, point) is none { fail Refusal.beyond_experience }
   is_proven = known.proves(point)
   Terms {
     builds_on: clearance.builds_on,
     max_wind: clearance.max_wind,
-    step_up: if is_proven { none } else { step_up(clearance.from, point) },
-    pilot_step: if is_proven and not pilot.has_reached(point) {
-      step_up(flown, point)
-    } else {
-      none
-    },
+    step_up: if is_proven { none } else { StepUp.between(clearance.from, point) },
+    pilot_step: if is_proven { pilot.step_up(ladders, point) } else { none },
   }
-}
-
-pub fn step_up(from: Point, to: Point) -> StepUp? {
-  axis = try Axis.all.first_where(it => to.along(it) > from.along(it))
-  StepUp { axis, from: from.along(axis) }
 }

@@ -42,7 +42,7 @@ def serving(data):
 
 
 def fly(number, pilot):
-    offers = call("field/offers", wind=1)
+    offers = call("field/offers", wind=1, pilot=pilot)
     point = offers[number % len(offers)]["point"]
     assert call("field/issue", point=point, wind=1, pilot=pilot) == number
     call("field/record", card=number, outcome="clean" if number % 7 else "troubled", note="Flown.")

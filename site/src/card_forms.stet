@@ -27,7 +27,7 @@ pub view NewCardForm(choices: Choices) {
   // Nobody takes the place of a pilot who's retired, so that the crew have to choose.
   live pilot = choices.pilots.first_where(listed => listed.id == @pilot_id)
   live has_expired = @expired_count > 0 and @typed is none
-  live found = Server.field.offers(@wind)
+  live found = Server.field.offers(@wind, @pilot?.id else "")
   live offers = @found else []
   live chosen = (@offers.first_where(offer => offer.point == @picked) else @offers.first())?.point
 
@@ -96,6 +96,8 @@ pub view NewCardForm(choices: Choices) {
         "Enter the wind, gusts included, to see what can be flown. "
         "Use a number from 0 to 40 with one decimal place at most."
       </p>
+    } else if @pilot is none {
+      <p class="empty">"Choose a pilot, to see what they can fly."</p>
     } else if @found is not none and @offers.is_empty() {
       <p class="alert warning">"Nothing can be flown in this wind. Wait for it to drop."</p>
     }
@@ -133,6 +135,9 @@ view OfferText(offer: Offer, is_first: Bool) {
     if is_first { <span class="badge primary end">"Suggested"</span> }
   </span>
   <span class="point">{offer.point.text()}</span>
+  if offer.new_for_pilot is some(axis) {
+    <span class="for-pilot">"The {axis.name} is new for the pilot"</span>
+  }
   <small class="muted">"Builds on {basis} · wind to {wind_text(offer.max_wind)}"</small>
 }
 
