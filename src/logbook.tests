@@ -8,15 +8,18 @@ import ./planner
 import ./roles { Role }
 
 type PartId = frame | chain | spar | rudder
+type PilotId = ann | bo | cy
 type Small = Int where 0 <= it < 4
 
 type Happening =
-  | issue(offer: Small, wind: Small)
+  | issue(pilot: PilotId, offer: Small, wind: Small)
   | land_cleanly
   | have_trouble
   | scrub
   | find_trouble(cards_ago: Small)
   | change(PartId)
+  | retire(PilotId)
+  | bring_back(PilotId)
   | edit_ladder(Axis, List<(Small, PartId?)>)
 
 // Each row has the gap above the last step, and the part that it names.
@@ -31,15 +34,20 @@ fn ladder_of(rows: [(Small, PartId?)]) -> Ladder {
   Ladder { steps }
 }
 
-fn issue_offer(edit db: State, choice: Small, wind: Wind) {
-  offers = planner.offers(db.ladders, db.evidence(), db.experience("pia"), wind)
+fn offers_for(db: State, pilot: Str, wind: Wind) -> List<planner.Offer> {
+  if not db.is_flying(pilot) { return [] }
+  planner.offers(db.ladders, db.evidence(), db.experience(pilot), wind)
+}
+
+fn issue_offer(edit db: State, pilot: Str, choice: Small, wind: Wind) {
+  offers = offers_for(db, pilot, wind)
   if db.open_card is not none or offers.is_empty() { return }
-  _ = issue_card(edit db, "pia", offers[choice % offers.size].point, wind, records.stamp)
+  _ = issue_card(edit db, pilot, offers[choice % offers.size].point, wind, records.stamp)
 }
 
 fn apply(edit db: State, happening: Happening) {
   match happening {
-    :issue(choice, wind) => issue_offer(edit db, choice, Tenths.units(wind))
+    :issue(pilot, choice, wind) => issue_offer(edit db, pilot.name, choice, Tenths.units(wind))
     :land_cleanly => close_card(edit db, :clean, records.stamp)
     :have_trouble => close_card(edit db, :troubled, records.stamp)
     :scrub => close_card(edit db, :scrubbed, records.stamp)
@@ -47,6 +55,8 @@ fn apply(edit db: State, happening: Happening) {
     :change(part) => {
       _ = change_part(edit db, Change { part: part.name, what: "New.", logged: records.stamp })
     }
+    :retire(pilot) => set_retired(edit db, pilot.name, true, records.stamp)
+    :bring_back(pilot) => set_retired(edit db, pilot.name, false, records.stamp)
     :edit_ladder(axis, rows) => set_ladder(edit db, axis, ladder_of(rows), records.stamp) catch e {
       expect e.message.contains("has uncleared trouble")
     }
@@ -64,7 +74,10 @@ fn apply_and_check(edit db: State, happening: Happening) {
 fn new_season() -> State {
   var db = State { is_upgraded: true }
   for id in PartId.all { db.parts.put(id.name, records.Part { name: id.name }) }
-  db.roster.put("pia", records.Pilot { name: access.for_crew(records.PilotName("Pia")) })
+  for id in PilotId.all {
+    db.roster.put(id.name, records.Pilot { name: access.for_crew(records.PilotName(id.name)) })
+  }
+
   db.ladders.speed = ladder_of([(3, :frame), (2, none), (1, :chain)])
   db.ladders.height = ladder_of([(3, none), (1, :spar), (0, none)])
   db.ladders.distance = ladder_of([(3, none), (3, :rudder), (2, :chain)])
@@ -72,28 +85,35 @@ fn new_season() -> State {
 }
 
 // Each happening follows a clean flight and a new card, since most do little without those.
+fn lead_up(pilot: PilotId, choice: Small, wind: Small) -> List<Happening> {
+  [:issue(pilot, choice, 0), :land_cleanly, :issue(pilot, choice, wind)]
+}
+
 test "through any season, every offer can be issued and no rule is broken" (
-  season: List<(Small, Small, Happening)>,
+  season: List<(PilotId, Small, Small, Happening)>,
 ) {
   set_time_limit(120s)
   var db = new_season()
-  for (choice, wind, happening) in season {
-    for next in [Happening.issue(choice, 0), :land_cleanly, :issue(choice, wind), happening] {
-      apply_and_check(edit db, next)
-    }
+  for (pilot, choice, wind, happening) in season {
+    for next in lead_up(pilot, choice, wind) + [happening] { apply_and_check(edit db, next) }
   }
 }
 
-fn compare_offers_with_cards(db: State, wind: Wind) {
-  for offer in planner.offers(db.ladders, db.evidence(), db.experience("pia"), wind) {
+fn compare_offers_with_cards(db: State, model: Model, pilot: Str, wind: Wind) {
+  for offer in offers_for(db, pilot, wind) {
     var after = copy db
     close_card(edit after, :scrubbed, records.stamp)
-    _ = issue_card(edit after, "pia", offer.point, wind, records.stamp)
+    _ = issue_card(edit after, pilot, offer.point, wind, records.stamp)
     card = after.open_card else panic("it was just issued")
     expect card.builds_on == offer.builds_on and card.max_wind == offer.max_wind
+    novelty = model.novelty(pilot, card.point)
+    expect (card.step_up is not none) == (novelty is :for_aircraft)
+    expect (card.pilot_step is not none) == (novelty is :only_for_pilot)
+    expect card.pilot_step?.axis == offer.new_for_pilot
+    if card.pilot_step is some(step) { expect model.is_pilots_step(pilot, card.point, step.axis) }
     match offer.purpose {
-      :step(axis) => expect card.step_up?.axis == axis
-      :repeat => expect card.step_up is none
+      :step(axis) => expect card.step_up?.axis == axis or card.pilot_step?.axis == axis
+      :repeat => expect novelty is :nothing_new
       :retry(number) =>
         expect card.point.covers(db.log.get(number)?.card.point else panic("no card"))
     }
@@ -103,44 +123,60 @@ fn compare_offers_with_cards(db: State, wind: Wind) {
 // The model is only told which card was issued, since the rules leave that choice open.
 fn follow(edit model: Model, happening: Happening, issued: Card?, closed: Int) {
   match happening {
-    :issue(_, _) => if issued is some(card) { model.issue(card.point, card.builds_on) }
+    :issue(pilot, _, _) => if issued is some(card) {
+      model.issue(pilot.name, card.point, card.builds_on)
+    }
     :land_cleanly => model.close(:clean)
     :have_trouble => model.close(:troubled)
     :scrub => model.close(:scrubbed)
     :find_trouble(ago) => if ago < closed { model.report(closed - ago) }
     :change(part) => model.change(part.name)
+    :retire(pilot) => model.set_retired(pilot.name, true)
+    :bring_back(pilot) => model.set_retired(pilot.name, false)
     :edit_ladder(axis, rows) => model.set_ladder(axis, ladder_of(rows))
   }
 }
 
-fn compare(db: State, model: Model, wind: Wind) {
+fn compare(db: State, model: Model) {
   known = db.evidence()
   for entry in db.log.all().values() {
     expect cards.status_of(entry, known) == model.status(entry.card.number)
   }
 
   expect chart.of(db) == model.chart()
+}
+
+fn compare_for_pilot(db: State, model: Model, pilot: Str, wind: Wind) {
+  expect db.clean_cards(pilot).map(card => card.point) == model.experience(pilot)
 
   points = points_on(db.ladders)
-  allowed = points.filter(point => model.allows(point, wind))
+  allowed = points.filter(point => model.allows(pilot, point, wind))
   expect allowed == points.filter(point => {
-    _ = known.clear(db.ladders, point, wind) catch _ { return false }
+    _ = terms_for(db, pilot, point, wind) catch _ { return false }
     true
   })
 
-  offered = planner.offers(db.ladders, known, db.experience("pia"), wind)
+  offered = offers_for(db, pilot, wind)
   expect offered.is_empty() == allowed.is_empty() and offered.all(offer => allowed.has(offer.point))
+  expect offered.any(offer => model.novelty(pilot, offer.point) is not :nothing_new)
+    == allowed.any(point => model.novelty(pilot, point) is not :nothing_new)
+
+  // After the retries come the aircraft's steps, the pilot's and a repeat, with no heading twice.
+  rest = offered.filter(offer => offer.purpose is not :retry(_))
+  kinds = rest.map(offer => Int(model.novelty(pilot, offer.point)))
+  expect kinds == kinds.sorted() and offered[offered.size - rest.size..] == rest
+  expect rest.all(offer => rest.count(other => other.purpose == offer.purpose) == 1)
 }
 
 // A turn is a happening, after none, some or all of a clean flight and a new card.
-type Season = List<(Small, Small, Small, Happening)> where it.size <= 25
+type Season = List<(Small, PilotId, Small, Small, Happening)> where it.size <= 25
 
 test "through any season, the log, the chart and what may be flown agree with a model" (
   season: Season,
 ) {
   set_time_limit(5m)
   var db = new_season(), model = Model(db.ladders)
-  for (skipped, choice, wind, drawn) in season {
+  for (skipped, pilot, choice, wind, drawn) in season {
     // A ladder is kept short, to try all of its points, and can't be saved with no steps.
     happening = match drawn {
       :edit_ladder(_, []) => continue
@@ -148,15 +184,17 @@ test "through any season, the log, the chart and what may be flown agree with a 
       else => drawn
     }
 
-    lead_up = [Happening.issue(choice, 0), :land_cleanly, :issue(choice, wind)]
-    for next in lead_up[skipped..] + [happening] {
+    for next in lead_up(pilot, choice, wind)[skipped..] + [happening] {
       (was_open, closed) = (db.open_card is not none, db.log.size())
       apply_and_check(edit db, next)
       follow(edit model, next, if was_open { none } else { db.open_card }, closed)
     }
 
-    compare(db, model, Tenths.units(wind))
-    compare_offers_with_cards(db, Tenths.units(wind))
+    compare(db, model)
+    for id in PilotId.all {
+      compare_for_pilot(db, model, id.name, Tenths.units(wind))
+      compare_offers_with_cards(db, model, id.name, Tenths.units(wind))
+    }
   }
 }
 

@@ -10,6 +10,7 @@ pub type Verdict = open | clean | troubled | scrubbed | withdrawn
 
 // "Since" means since it was issued, or its trouble was recorded or last reported.
 data ModelCard {
+  pilot: Text,
   point: Point,
   builds_on: Int?,
   new_ladder: Axis?,
@@ -20,17 +21,17 @@ data ModelCard {
   lost_to: Text? = none,
 }
 
-pub type Model { ladders: Ladders, cards: List<ModelCard> = [] }
+pub type Model { ladders: Ladders, cards: List<ModelCard> = [], retired: Set<Text> = Set() }
 
 pub fn Model.new(plan: Ladders) -> Model { Model { ladders: plan } }
 
-pub fn Model.issue(edit self, point: Point, builds_on: Int?) {
+pub fn Model.issue(edit self, pilot: Str, point: Point, builds_on: Int?) {
   from = if builds_on is some(basis) { @cards[basis - 1].point } else { @start() }
   is_repeat = @flights(:clean).any(flight => matches(flight.point, point))
   new_ladder = Axis.all.first_where(axis => point.along(axis) > from.along(axis) and not is_repeat)
   number = @cards.size + 1
   for edit card in @cards { card.issued_since.push(number) }
-  @cards.push(ModelCard { point, builds_on, new_ladder })
+  @cards.push(ModelCard { pilot, point, builds_on, new_ladder })
   @settle()
 }
 
@@ -44,6 +45,7 @@ pub fn Model.close(edit self, verdict: Verdict) {
 pub fn Model.report(edit self, number: Int) {
   card = @cards[number - 1]
   @cards[number - 1] = ModelCard {
+    pilot: card.pilot,
     point: card.point,
     builds_on: card.builds_on,
     new_ladder: card.new_ladder,
@@ -57,6 +59,11 @@ pub fn Model.report(edit self, number: Int) {
 
 pub fn Model.change(edit self, part: Str) {
   for edit card in @cards { card.changed_since.push(part) }
+  @settle()
+}
+
+pub fn Model.set_retired(edit self, pilot: Str, is_retired: Bool) {
+  if is_retired { @retired.add(pilot) } else { @retired.swap_remove(pilot) }
   @settle()
 }
 
@@ -90,6 +97,7 @@ fn Model.settle(edit self) {
   last = @cards.last() else return
   has_lost_basis = last.builds_on is some(basis) and @status(basis) is not :clean
   if last.lost_to is not none or has_lost_basis or @is_held_back(last.point) { @close(:withdrawn) }
+  if not @suits(last.pilot, last.point) { @close(:withdrawn) }
 }
 
 pub fn Model.status(self, number: Int) -> Status {
@@ -155,8 +163,31 @@ fn Model.is_beyond_ladders(self, point: Point) -> Bool {
   Axis.all.any(axis => @amounts(axis).all(it => it < point.along(axis)))
 }
 
+pub fn Model.experience(self, pilot: Str) -> List<Point> {
+  @cards.filter(card => card.pilot == pilot and card.verdict is :clean).map(card => card.point)
+}
+
+fn Model.suits(self, pilot: Str, point: Point) -> Bool {
+  not @retired.has(pilot)
+    and (@experience(pilot) + [@start()]).any(flown => @steps_up(flown, point) <= 1)
+}
+
+pub type Novelty = for_aircraft | only_for_pilot | nothing_new
+
+pub fn Model.novelty(self, pilot: Str, point: Point) -> Novelty {
+  if point == @start() { return :nothing_new }
+  if not @flights(:clean).any(flight => matches(flight.point, point)) { return :for_aircraft }
+  if @experience(pilot).any(flown => matches(flown, point)) { :nothing_new } else { :only_for_pilot }
+}
+
+// Whether a flight is one step up this ladder from the start, or from one of the pilot's flights.
+pub fn Model.is_pilots_step(self, pilot: Str, point: Point, axis: Axis) -> Bool {
+  (@experience(pilot) + [@start()])
+    .any(flown => @steps_up(flown, point) == 1 and point.along(axis) > flown.along(axis))
+}
+
 // The point has to be on the ladders.
-pub fn Model.allows(self, point: Point, wind: Wind) -> Bool {
+pub fn Model.allows(self, pilot: Str, point: Point, wind: Wind) -> Bool {
   is_too_windy = Axis.all.any(axis => {
     @ladders.along(axis).steps
       .any(step => step.amount <= point.along(axis) and wind > step.max_wind)
@@ -164,7 +195,7 @@ pub fn Model.allows(self, point: Point, wind: Wind) -> Bool {
 
   is_near = @steps_up(@start(), point) <= 1
     or @flights(:clean).any(flight => @steps_up(flight.point, point) <= 1)
-  is_near and not is_too_windy and not @is_held_back(point) and not @is_above_a_cap(point)
+  is_near and not is_too_windy and not @is_held_back(point) and not @is_above_a_cap(point) and @suits(pilot, point)
 }
 
 fn Model.steps_up(self, from: Point, to: Point) -> Int {
