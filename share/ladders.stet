@@ -21,6 +21,10 @@ pub fn Axis.text(self, amount: Amount) -> Text { "{plain(amount)} {@unit}" }
 // editing a ladder can't change what was flown.
 pub data Point { speed: Amount, height: Amount, distance: Amount }
 
+pub fn point_by(amount: fn(Axis) -> Amount?) -> Point? {
+  Point { speed: try amount(:speed), height: try amount(:height), distance: try amount(:distance) }
+}
+
 pub fn Point.along(self, axis: Axis) -> Amount {
   match axis {
     :speed => @speed

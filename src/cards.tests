@@ -3,7 +3,7 @@ import test_tabs { BrowserTab, css }
 import server/scenarios { becomes_true, move_clock, wait }
 import ../share/ladders { at, step }
 import ./account { signed_in }
-import ./club { example_club, new_club }
+import ./club { ann_and_bo, example_club, new_club }
 import ./field { Outcome }
 import ./main { play }
 
@@ -364,5 +364,63 @@ test "the last card's pilot is chosen to begin with, and nobody takes a retired 
     for other in [ann, cy] { other.set_retired(true) }
     expect becomes_true(1s, () => tab.has_text(css("main"), "Ask the chief engineer"))
     expect not tab.is_visible("Get the test card")
+  })
+}
+
+fn pick(tab: BrowserTab, speed: Str, height: Str, distance: Str) {
+  tab.type("Speed", "{speed} m/s")
+  tab.type("Height", "{height} m")
+  tab.type("Distance", "{distance} m")
+}
+
+test "the crew can pick a flight by hand, and are told first if it can't be flown" {
+  play(() => {
+    (ann, _) = ann_and_bo()
+    for _ in 0..13 { ann.fly_cleanly([ann.offered()[0]]) }
+    expect ann.offered() == [at(8, 3, 800)]
+
+    tab = ann.crew.open_tab("/field")
+    tab.type("Wind now, m/s", "0")
+    tab.type("Pilot", "Bo")
+    tab.click("Pick a flight by hand")
+    pick(tab, "6", "1", "20")
+    expect tab.texts(css(".alert")) == ["That's more than one step beyond Bo's experience."]
+    expect tab.is_disabled("Get the test card") and tab.count(css(".offer")) == 0
+    pick(tab, "6", "0.5", "20")
+    expect tab.texts(css(".for-pilot")) == ["The height is new for the pilot"]
+
+    tab.type("Pilot", "Ann")
+    tab.type("Wind now, m/s", "1.6")
+    pick(tab, "6", "3", "20")
+    expect tab.texts(css(".alert")) == ["That flight may have 1.5 m/s of wind at most."]
+    expect tab.is_disabled("Get the test card")
+
+    pick(tab, "6", "0.3", "50")
+    expect tab.texts(css(".offer strong")) == ["Nothing new"] and tab.count(css(".alert")) == 0
+    tab.click("Get the test card")
+    expect tab.is_visible("Test card 14") and tab.count(css(".is-new")) == 0
+    expect tab.texts(css(".figure")) == ["6 m/s", "0.3 m", "50 m"]
+  })
+}
+
+test "a pick follows an edit or trouble that comes while it's on screen, and needs a fresh wind" {
+  play(() => {
+    club = example_club()
+    club.fly_cleanly([at(6, 0.5, 20)])
+    tab = club.crew.open_tab("/field")
+    tab.type("Wind now, m/s", "0")
+    tab.click("Pick a flight by hand")
+    pick(tab, "6", "1", "20")
+    expect tab.texts(css(".offer strong")) == ["One step higher"]
+
+    club.record(1, :troubled)
+    expect becomes_true(1s, () => tab.has_text(css(".verdict"), "trouble on card 1"))
+    club.edit_ladder(:height, steps => { steps[2].amount = 1.2 })
+    expect becomes_true(1s, () => tab.texts(css(".offer .point")) == ["6 m/s, 0.3 m up, 20 m"])
+
+    move_clock(10m)
+    tab.click("Get the test card")
+    expect tab.is_visible(stale_wind) and tab.count(css(".offer")) == 0
+    expect club.crew.send(Server.cards.latest()).open is none
   })
 }

@@ -36,7 +36,25 @@ export query offers(user: User, db: State, wind: Wind?, pilot: Text) -> List<Off
   planner.offers(db.ladders, db.evidence(), db.experience(pilot), wind else return [])
 }
 
-// The page sends an offer's point, but that's checked afresh, since the offer may be out of date.
+pub type Verdict = allowed(Offer) | refused(reason: Text)
+
+// Says whether a flight that's picked by hand could have a card.
+export query check(user: User, db: State, point: Point, wind: Wind, pilot: Text) -> Verdict {
+  claim if succeeds { user.role >= Role.crew.rank() }
+  claim if succeeds and db.is_valid() {
+    (result is :allowed(_)) == db.allows_pilot(pilot, point, wind)
+  }
+
+  access.permit(user.role, :fly)
+  name = access.name_of(user, pilots.find(db, pilot))
+  card = logbook.terms_for(db, pilot, point, wind) catch refusal {
+    return :refused(refusal.message(name))
+  }
+
+  :allowed(planner.Offer(point, card))
+}
+
+// The flight is checked afresh, since what the page was told of it may be out of date.
 export mutation issue(
   user: User,
   edit db: State,

@@ -177,13 +177,18 @@ pub type Novelty = for_aircraft | only_for_pilot | nothing_new
 pub fn Model.novelty(self, pilot: Str, point: Point) -> Novelty {
   if point == @start() { return :nothing_new }
   if not @flights(:clean).any(flight => matches(flight.point, point)) { return :for_aircraft }
-  if @experience(pilot).any(flown => matches(flown, point)) { :nothing_new } else { :only_for_pilot }
+  if @experience(pilot).any(flown => matches(flown, point)) {
+    :nothing_new
+  } else {
+    :only_for_pilot
+  }
 }
 
 // Whether a flight is one step up this ladder from the start, or from one of the pilot's flights.
 pub fn Model.is_pilots_step(self, pilot: Str, point: Point, axis: Axis) -> Bool {
-  (@experience(pilot) + [@start()])
-    .any(flown => @steps_up(flown, point) == 1 and point.along(axis) > flown.along(axis))
+  (@experience(pilot) + [@start()]).any(
+    flown => @steps_up(flown, point) == 1 and point.along(axis) > flown.along(axis)
+  )
 }
 
 // The point has to be on the ladders.
@@ -195,7 +200,11 @@ pub fn Model.allows(self, pilot: Str, point: Point, wind: Wind) -> Bool {
 
   is_near = @steps_up(@start(), point) <= 1
     or @flights(:clean).any(flight => @steps_up(flight.point, point) <= 1)
-  is_near and not is_too_windy and not @is_held_back(point) and not @is_above_a_cap(point) and @suits(pilot, point)
+  is_near
+    and not is_too_windy
+    and not @is_held_back(point)
+    and not @is_above_a_cap(point)
+    and @suits(pilot, point)
 }
 
 fn Model.steps_up(self, from: Point, to: Point) -> Int {

@@ -2,10 +2,10 @@
 import calls { Edit }
 import unicode
 import server/backend { Tx, User }
-import ../share/ladders { Point }
+import ../share/ladders { Point, point_by }
 import ./access
 import ./logbook
-import ./records { Card, Pilot }
+import ./records { Pilot }
 import ./roles { Role }
 import ./state { State }
 
@@ -22,16 +22,9 @@ export query list(user: User, db: State) -> List<Flown> {
   access.permit(user.role, :read_records)
   by_name(db, user).map(pilot => {
     cards = db.clean_cards(pilot.id)
-    Flown { pilot, flights: cards.size, last_at: cards.last()?.issued.at, best: best_of(cards) }
+    best = point_by(axis => cards.map(card => card.point.along(axis)).max())
+    Flown { pilot, flights: cards.size, last_at: cards.last()?.issued.at, best }
   })
-}
-
-fn best_of(cards: [Card]) -> Point? {
-  Point {
-    speed: try cards.map(card => card.point.speed).max(),
-    height: try cards.map(card => card.point.height).max(),
-    distance: try cards.map(card => card.point.distance).max(),
-  }
 }
 
 // The pilots whom a card can be issued to, and the id of the last card's.

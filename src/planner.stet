@@ -1,5 +1,5 @@
 // Chooses which flights to offer. `terms.of` has the last word on each.
-import ../share/ladders { Amount, Axis, Ladder, Ladders, Point, Wind }
+import ../share/ladders { Amount, Axis, Ladder, Ladders, Point, point_by, Wind }
 import ./evidence { Evidence, Flight }
 import ./experience { Experience }
 import ./terms { Terms }
@@ -216,10 +216,6 @@ fn rounded_up(ladders: Ladders, point: Point) -> Point? {
   point_by(
     axis => ladders.along(axis).steps.first_where(step => step.amount >= point.along(axis))?.amount
   )
-}
-
-fn point_by(amount: fn(Axis) -> Amount?) -> Point? {
-  Point { speed: try amount(:speed), height: try amount(:height), distance: try amount(:distance) }
 }
 
 fn steps_climbed(ladder: Ladder, amount: Amount) -> Int {

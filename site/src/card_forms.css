@@ -1,5 +1,6 @@
 form { max-width: none }
 .pair { display: grid; grid-template-columns: 1fr 1fr; gap: 0.75rem }
+.picks { display: grid; grid-template-columns: repeat(3, minmax(0, 1fr)); gap: 0.75rem }
 
 .offers { display: grid; gap: 0.5rem }
 .offers:not(:has(.offer)) { display: none }

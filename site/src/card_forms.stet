@@ -1,7 +1,7 @@
 // The two forms that the crew fill in: one before a flight, and one after it.
 import calls
 import tab
-import ../../share/ladders { Point, Wind, wind_text }
+import ../../share/ladders { Amount, Axis, Ladders, Point, point_by, Wind, wind_text }
 import ../../src/field { Offer }
 import ../../src/pilots { Choices }
 import ./layout { Field }
@@ -16,20 +16,27 @@ fn Typed.is_old(self) -> Bool {
   Clock.now() - @at >= reading_lasts or Clock.monotonic() - @monotonic >= reading_lasts
 }
 
-pub view NewCardForm(choices: Choices) {
+pub view NewCardForm(choices: Choices, plan: Ladders) {
   // An old reading mustn't be used again, so this starts blank and is never stored.
   var wind: Wind? = none
   var typed: Typed? = none
   var expired_count = 0
   var picked: Point? = none
+  var is_by_hand = false
+  var hand_amounts = Map<Axis, Amount>()
   var pilot_id: Text = choices.last else ""
 
   // Nobody takes the place of a pilot who's retired, so that the crew have to choose.
   live pilot = choices.pilots.first_where(listed => listed.id == @pilot_id)
   live has_expired = @expired_count > 0 and @typed is none
-  live found = Server.field.offers(@wind, @pilot?.id else "")
+  live found = Server.field.offers(if @is_by_hand { none } else { @wind }, @pilot?.id else "")
   live offers = @found else []
-  live chosen = (@offers.first_where(offer => offer.point == @picked) else @offers.first())?.point
+  live hand_point = on_ladders(plan, @hand_amounts)
+  live chosen = if @is_by_hand {
+    @hand_point
+  } else {
+    (@offers.first_where(offer => offer.point == @picked) else @offers.first())?.point
+  }
 
   fn expire_old_reading() {
     if @typed is some(last) and last.is_old() {
@@ -98,8 +105,15 @@ pub view NewCardForm(choices: Choices) {
       </p>
     } else if @pilot is none {
       <p class="empty">"Choose a pilot, to see what they can fly."</p>
-    } else if @found is not none and @offers.is_empty() {
+    } else if not @is_by_hand and @found is not none and @offers.is_empty() {
       <p class="alert warning">"Nothing can be flown in this wind. Wait for it to drop."</p>
+    }
+    <label>
+      <input type="checkbox" role="switch" data-never-store="" checked={edit @is_by_hand}/>
+      "Pick a flight by hand"
+    </label>
+    if @is_by_hand and @hand_point is some(point) {
+      <StepPickers plan={plan} point={point} amounts={edit @hand_amounts}/>
     }
     <div class="offers">
       for i, offer in @offers key offer.point.text() {
@@ -113,12 +127,53 @@ pub view NewCardForm(choices: Choices) {
         </button>
       }
     </div>
-
-    // This can be pressed with no wind, so that the form points to a reading that doesn't fit.
-    <button class="primary" disabled={@wind is not none and @chosen is none}>
-      "Get the test card"
-    </button>
+    if @is_by_hand and @chosen is some(point) and @wind is some(reading) and @pilot is some(flier) {
+      <CheckedPick point={point} wind={reading} pilot={flier.id}/>
+    } else {
+      // This can be pressed with no wind, so that the form points to a reading that doesn't fit.
+      <CardButton disabled={@wind is not none and (@chosen is none or @pilot is none)}/>
+    }
   </form>
+}
+
+view CardButton(...button) {<button class="primary" ...>"Get the test card"</button>}
+
+view StepPickers(plan: Ladders, point: Point, edit amounts: Map<Axis, Amount>) {
+  <div class="picks">
+    for axis in Axis.all {
+      <label>
+        {axis.title}
+        <select data-never-store="" value={point.along(axis)} on.change={@amounts[axis] = value}>
+          for step in plan.along(axis).steps key step.id {
+            <option value={step.amount}>{axis.text(step.amount)}</option>
+          }
+        </select>
+      </label>
+    }
+  </div>
+}
+
+// What the rules make of a flight that's picked by hand, and the button that asks for its card.
+view CheckedPick(point: Point, wind: Wind, pilot: Str) {
+  live verdict = Server.field.check(point, wind, pilot)
+
+  <div class="verdict" role="status">
+    match @verdict {
+      some(:allowed(offer)) => <div class="offer"><OfferText offer={offer} is_first={false}/></div>
+      some(:refused(reason)) => <p class="alert warning">{reason}</p>
+      none => {}
+    }
+  </div>
+  <CardButton disabled={@verdict is not some(:allowed(_))}/>
+}
+
+// A ladder is at its start until a step is picked, and again if an edit removes that step.
+fn on_ladders(plan: Ladders, picked: Map<Axis, Amount>) -> Point? {
+  point_by(axis => {
+    ladder = plan.along(axis)
+    if picked.get(axis) is some(amount) and ladder.has(amount) { return amount }
+    ladder.steps.first()?.amount
+  })
 }
 
 view OfferText(offer: Offer, is_first: Bool) {

@@ -1,6 +1,6 @@
 // The screen that the crew keep open at the field.
 import icons { Icon }
-import ../../share/ladders { wind_text }
+import ../../share/ladders { Ladders, wind_text }
 import ../../src/cards { Sheet }
 import ../../src/pilots { Choices }
 import ../../src/test_plan
@@ -42,18 +42,18 @@ view FieldScreen() at "/field" in Shell {
   } else if @plan.start() is none {
     <p class="empty">"There are no cards until the chief engineer has set all three ladders."</p>
   } else {
-    <BetweenFlights previous={@latest.previous} choices={@choices}/>
+    <BetweenFlights previous={@latest.previous} choices={@choices} plan={@plan}/>
   }
 }
 
-view BetweenFlights(previous: Sheet?, choices: Choices) {
+view BetweenFlights(previous: Sheet?, choices: Choices, plan: Ladders) {
   <div class="halves">
     if choices.pilots.is_empty() {
       <p class="empty">
         "There's no pilot to choose. Ask the chief engineer to add one to the roster."
       </p>
     } else {
-      <NewCardForm choices={choices}/>
+      <NewCardForm choices={choices} plan={plan}/>
     }
     if previous is some(card) {
       <div class="stack">
