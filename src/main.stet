@@ -19,7 +19,7 @@ import ./state { database }
 import ./upgrade
 
 // Nothing else can look inside a pilot's name or a note.
-claim never uses private_rows.read_as except [access.as_crew]
+claim never uses private_rows.read_as except [access.as_crew, upgrade.enroll_pilots]
 
 fn main() {
   system.private_file_modes()  // so that this machine's other users can't read what it saves

@@ -40,7 +40,7 @@ test "the engineer adds, renames, retires and brings back pilots" with test_tabs
 test "a pilot's name has 1 to 60 characters" with test_tabs {
   play(() => {
     tab = signed_in("admin").open_tab("/pilots")
-    for name in ["é".repeat(61), "\u{a0}", "é".repeat(60)] {
+    for name in ["é".repeat(61), "\u{a0}", "\u{feff}", "é".repeat(60)] {
       tab.type("New pilot", name)
       tab.click("Add pilot")
     }

@@ -29,7 +29,10 @@ pub type State {
   pub pilots: store.Table<Int, Private<PilotName>> = store.Table(),  // their name at the time
   pub notes: store.Table<(Int, Text), Private<Note>> = store.Table(),
   pub roster: store.Table<Text, Pilot> = store.Table(),  // by id
-  pub is_upgraded: Bool = false,  // upgrade.stet sets this at the first start
+
+  // upgrade.stet sets both at the first start. The release before the roster set only the first.
+  pub is_upgraded: Bool = false,
+  pub has_roster: Bool = false,
 }
 
 pub State is store.Tables
@@ -193,13 +196,14 @@ pub State is saved_state.Stored {
       pilots,
       notes,
       roster,
-      is_upgraded,
+      is_upgraded: _,
+      has_roster,
     } = after
 
     is_engineer = tx.role >= Role.engineer.rank()
 
-    is_upgrading = not before.is_upgraded and tx.user_id == ""
-    tx.guard_rule("the data is upgraded before anyone changes it", is_upgraded or is_upgrading)
+    is_upgrading = not before.has_roster and tx.user_id == ""
+    tx.guard_rule("the data is upgraded before anyone changes it", has_roster or is_upgrading)
 
     only_own_name = names.all_changes(before.names, (member_id, _, _) => member_id == tx.user_id)
     tx.guard_rule("only an engineer can set someone else's name", only_own_name or is_engineer)
@@ -212,7 +216,8 @@ pub State is saved_state.Stored {
     proved require kept_engineer
 
     same_roster = roster.all_changes(before.roster, (_, _, _) => false)
-    kept_roster = tx.keeps_rule("only an engineer keeps the roster", same_roster or is_engineer)
+    may_keep_roster = is_engineer or is_upgrading
+    kept_roster = tx.keeps_rule("only an engineer keeps the roster", same_roster or may_keep_roster)
     proved require kept_roster
 
     nobody_goes = roster.all_changes(before.roster, (_, _, pilot) => pilot is not none)
@@ -236,7 +241,8 @@ pub State is saved_state.Stored {
       open_card?.number == number and open_card != before.open_card
     })
 
-    kept_flights = tx.keeps_rule("a card gets its pilot as it's issued", only_new_card)
+    kept_flights =
+      tx.keeps_rule("a card gets its pilot as it's issued", only_new_card or is_upgrading)
     proved require kept_flights
 
     is_exact = rules.withdrawals_have_a_cause(before, after)
@@ -274,7 +280,7 @@ pub State is saved_state.Stored {
   // These are also tested on all the saved rows when a new release starts. Rows from before the
   // upgrade are tested by its last change instead.
   fn invariants(before: State, after: State, edit checks: saved_state.Checks) {
-    if not after.is_upgraded { return }
+    if not after.has_roster { return }
 
     // With a guard for each, the prover lost track of which had passed.
     broken = rules.broken_invariant(after)

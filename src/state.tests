@@ -8,7 +8,7 @@ fn sample_state() -> State {
   var db = State {
     ladders: sample_ladders(),
     open_card: card(2, at(8, 0.5, 50), 1),
-    is_upgraded: true,
+    has_roster: true,
   }
 
   db.log.put(1, Entry { card: card(1, at(7, 0.5, 50), none), ending: :clean, ended: stamp })
@@ -81,15 +81,15 @@ test "only the crew handle cards" {
 
 test "the data is upgraded before anyone changes it, and only once" {
   rule = "the data is upgraded before anyone changes it"
-  (upgraded, earlier) = (sample_state(), State { ..sample_state(), is_upgraded: false })
+  (upgraded, earlier) = (sample_state(), State { ..sample_state(), has_roster: false })
   expect broken_from(earlier, db => close(edit db, :clean)) == rule
-  expect broken(db => { db.is_upgraded = false }) == rule
+  expect broken(db => { db.has_roster = false }) == rule
 
   var after = sample_state(), tx = saved_state.fake_tx("", Moment.epoch(), 0)
   close(edit after, :rules_changed)
   before = each(upgraded, earlier)
   saved_state.run_rules(before, after, edit tx)
-  expect (tx.broken_rule is none) == not before.is_upgraded
+  expect (tx.broken_rule is none) == not before.has_roster
 }
 
 test "history is only added to" {

@@ -1,19 +1,23 @@
 // Brings what an earlier release saved under today's rules, once, before any request is served.
+import unicode
+import server/backend { Tx }
+import server/private_rows
 import server/rules { no_caller }
+import ./access
 import ./logbook
-import ./records { Card, Stamp }
+import ./records { Card, Pilot, PilotName, Stamp }
 import ./state { database, State }
 import ./withdrawing
 
 // If this is cut short, the next start takes up what's left.
 pub fn run() {
-  if database.state().is_upgraded { return }
+  if database.state().has_roster { return }
   for number in database.state().log.all().keys() {
     if uncounted_report(database.state(), number) is none { continue }
     database.change(no_caller(), (draft, _) => repeat_report(edit draft, number))
   }
 
-  database.change(no_caller(), (draft, tx) => finish(edit draft, logbook.stamp(tx)))
+  database.change(no_caller(), (draft, tx) => finish(edit draft, edit tx))
 }
 
 // Reports used to count only the closed cards, which would let a card that was already open clear
@@ -32,7 +36,18 @@ fn repeat_report(edit db: State, number: Int) {
   logbook.report_late_trouble(edit db, number, reported)
 }
 
-fn finish(edit db: State, upgraded: Stamp) {
+fn finish(edit db: State, edit tx: Tx) {
+  if db.has_roster { return }
+  db.has_roster = true
+  apply_aircraft_rules(edit db, logbook.stamp(tx))
+  enroll_pilots(edit db, edit tx)
+  if db.is_open_beyond_experience() {
+    logbook.close_card(edit db, :rules_changed, logbook.stamp(tx))
+  }
+}
+
+// The last release's data is under these already, and may rightly have a card open above a cap.
+fn apply_aircraft_rules(edit db: State, upgraded: Stamp) {
   if db.is_upgraded { return }
   db.is_upgraded = true
   withdrawing.apply_new_parts(edit db.log, db.ladders, db.changes)
@@ -47,4 +62,21 @@ fn may_stay_open(db: State, card: Card) -> Bool {
   has_basis
     and db.ladders.max_wind(card.point) == card.max_wind
     and db.evidence().cap_below(db.ladders, card.point) is none
+}
+
+// The names on old cards become the roster. This reads them for nobody, and saves them as
+// privately as they were.
+fn enroll_pilots(edit db: State, edit tx: Tx) {
+  var ids = Map<Text, Text>()
+  for (number, stored) in db.pilots.all().to_list() {
+    typed = stored.read(private_rows.read_as(stored.owner)) else panic("it's read as its owner")
+    name_key = unicode.name_key(typed)
+    if not ids.has(name_key) {
+      name = PilotName.of(Text(unicode.trim(typed))) else panic("it isn't blank")
+      ids[name_key] = tx.new_id()
+      db.roster.insert(ids[name_key], Pilot { name: access.for_crew(name) })
+    }
+
+    db.flown_by.insert(number, ids[name_key])
+  }
 }

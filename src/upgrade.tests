@@ -1,45 +1,58 @@
 import server/saved_state
-import ../share/ladders { at, Point, sample_ladders }
-import ./access
+import ../share/ladders { at, Ladders, Point, sample_ladders }
 import ./cards
+import ./example_plan
+import ./roles { Role }
 import ./records { card_at, Change, Entry, LateTrouble, stamp, StepUp }
 
-// A card as the last release would have issued it, on the sample ladders.
-fn card(number: Int, point: Point, builds_on: Int? = none) -> Card {
+// A card as an earlier release would have issued it.
+fn card(
+  number: Int,
+  point: Point,
+  builds_on: Int? = none,
+  plan: Ladders = sample_ladders(),
+) -> Card {
   Card {
     ..card_at(number, point),
     builds_on,
-    parts: sample_ladders().parts_for(point),
-    max_wind: sample_ladders().max_wind(point) else panic("it's on the ladders"),
+    parts: plan.parts_for(point),
+    max_wind: plan.max_wind(point) else panic("it's on the ladders"),
   }
 }
 
-fn saved(closed: [(Card, records.Ending)], open: Card?) -> State {
+// `names` has what was typed on each card.
+fn saved(
+  closed: [(Card, records.Ending)],
+  open: Card?,
+  names: [PilotName] = ["Pia", "Pia", "Pia"],
+) -> State {
   var db = State { ladders: sample_ladders(), open_card: open }
   for (issued, ending) in closed {
     db.log.put(issued.number, Entry { card: issued, ending, ended: stamp })
   }
 
-  db.roster.put("pia", records.Pilot { name: access.for_crew(records.PilotName("Pia")) })
-  for number in 1..=closed.size + 1 { db.flown_by.put(number, "pia") }
+  for number in 1..=(open?.number else closed.size) {
+    db.pilots.put(number, access.for_crew(names[number - 1]))
+  }
+
   db
 }
 
-fn change_and_check(edit db: State, make_edit: fn(edit State)) {
+fn change_and_check(edit db: State, make_edit: fn(edit State, edit Tx)) {
   before = copy db
-  make_edit(edit db)
   var tx = saved_state.fake_tx("", Moment.epoch(), 0)
+  make_edit(edit db, edit tx)
   saved_state.run_rules(before, db, edit tx)
   expect tx.broken_rule is none
 }
 
 fn upgrade(edit db: State) {
   for number in db.log.all().keys() {
-    change_and_check(edit db, draft => repeat_report(edit draft, number))
+    change_and_check(edit db, (draft, _) => repeat_report(edit draft, number))
   }
 
-  change_and_check(edit db, draft => finish(edit draft, stamp))
-  expect db.is_upgraded
+  change_and_check(edit db, (draft, tx) => finish(edit draft, edit tx))
+  expect db.is_upgraded and db.has_roster
 }
 
 fn statuses(db: State) -> List<Str> {
@@ -68,7 +81,7 @@ test "an open card goes if a lower step has a stricter wind limit than it shows"
   expect (db.log.get(1)?.ending == records.Ending.rules_changed) == (limit < 3)
 }
 
-test "an open card goes if it's above a cap, but not at a later start" {
+test "an open card goes if it's above a cap, but not if the last release left it there" {
   climb = Card { ..card(1, at(7, 1, 50)), step_up: StepUp { axis: :height, from: 0.5 } }
   (point, is_upgraded) = (each(at(6, 2, 50), at(6, 1, 100)), each(false, true))
   var db =
@@ -107,4 +120,64 @@ test "trouble that's already cleared or withdrawn stays so" {
 
   upgrade(edit db)
   expect statuses(db).join(" ") == if is_cleared { "cleared clean" } else { "repaired" }
+}
+
+fn example_ladders() -> Ladders {
+  var db = State {}, tx = saved_state.fake_tx("ann", Moment.epoch(), Role.engineer.rank())
+  example_plan.load(edit db, edit tx)
+  db.ladders
+}
+
+fn revealed(stored: private_rows.Private<PilotName>) -> Text {
+  stored.read(private_rows.read_as(stored.owner)) else panic("it's read as its owner")
+}
+
+// Each pilot's name, with the numbers of their clean flights.
+fn roster(db: State) -> List<(Text, List<Int>)> {
+  db.roster.all()
+    .to_list()
+    .map(((id, pilot)) => (revealed(pilot.name), db.clean_cards(id).map(it => it.number)))
+    .sorted()
+}
+
+test "the names on old cards become the roster, and a card beyond its pilot's experience goes" {
+  (last, is_upgraded) = (PilotName(each("Bo", "ANN")), each(false, true))
+  plan = example_ladders()
+  flown = [card(1, at(6, 0.5, 20), plan: plan), card(2, at(6, 1, 20), builds_on: 1, plan: plan)]
+  var db = saved(
+    flown.map(it => (it, records.Ending.clean)),
+    card(3, at(6, 2, 20), builds_on: 2, plan: plan),
+    names: ["Ann", "ann", last],
+  )
+
+  db.ladders = plan
+  db.is_upgraded = is_upgraded
+  upgrade(edit db)
+  expect db.pilots.all().values().map(revealed) == ["Ann", "ann", last]
+  if last == "Bo" {
+    expect roster(db) == [("Ann", [1, 2]), ("Bo", [])]
+    expect statuses(db).join(" ") == "clean clean withdrawn"
+  } else {
+    expect roster(db) == [("Ann", [1, 2])]
+    expect statuses(db).join(" ") == "clean clean" and db.open_card?.number == 3
+  }
+
+  // A later start does nothing more.
+  once = copy db
+  upgrade(edit db)
+  expect roster(db) == roster(once) and db.open_card == once.open_card
+}
+
+test "old names are compared and trimmed as the roster's are, however their cards ended" {
+  endings: List<records.Ending> = [:scrubbed, :clean, :troubled, :clean, :clean]
+  var db = saved(List.filled_by(5, i => (card(i + 1, at(6, 0.5, 50)), endings[i])), none, names: [
+    " Zoë ",
+    "ZOE\u{308}",
+    "zoë",
+    "Zoe",
+    "\u{a0}Al\u{feff}",
+  ])
+
+  upgrade(edit db)
+  expect roster(db) == [("Al", [5]), ("Zoe", [4]), ("Zoë", [2])]
 }
