@@ -26,9 +26,9 @@ test "a supporter watches a repair put part of the chart in doubt, and a flight 
     expect becomes_true(1s, () => tab.texts(css(".best")) == ["7 m/s", "0.5 m", "200 m"])
     expect tab.texts(css(".height li")) == ["0.5 proven", "1 back in doubt", "2 not proven"]
     expect tab.texts(css(".progress small")) == [
-      "1 of 2 steps proven, 1 back in doubt",
-      "0 of 2 steps proven, 1 back in doubt",
-      "2 of 3 steps proven",
+      "1 of 2 steps proven, 1 back in doubt, not counting the start",
+      "0 of 2 steps proven, 1 back in doubt, not counting the start",
+      "2 of 3 steps proven, not counting the start",
     ]
     expect cells(tab, 2)[..2] == ["1 m up, 50 m: in doubt at 8 m/s", "1 m up, 100 m: not proven"]
     expect cells(tab, 3) == [

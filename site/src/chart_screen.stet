@@ -68,6 +68,7 @@ view LadderProgress(ladder: LadderChart) {
     <small class="muted">
       "{steps.count(rung => rung.standing is :proven)} of {steps.size.with_noun("step", "steps")} proven"
       if doubted > 0 { ", " <b class="warning">"{doubted} back in doubt"</b> }
+      ", not counting the start"
     </small>
   </div>
 }
