@@ -45,13 +45,13 @@ view PilotsScreen() at "/pilots" in Shell {
   live facts: List<data_table.Column> = [
     data_table.column("name", "Pilot", cell_class: "wrap"),
     data_table.column("flights", "Clean flights"),
-    data_table.column("last_at", "Last clean flight"),
+    data_table.column("last_at", "Latest"),
     data_table.column("speed", "Best speed"),
     data_table.column("height", "Best height"),
     data_table.column("distance", "Best distance"),
   ]
   live columns = if @me.may_maintain {
-    @facts + [data_table.actions_column("Changes", width: 200)]
+    @facts + [data_table.actions_column("Changes", width: 190)]
   } else {
     @facts
   }
