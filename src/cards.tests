@@ -6,6 +6,8 @@ import ./account { signed_in }
 import ./club { ann_and_bo, example_club, new_club }
 import ./field { Outcome }
 import ./main { play }
+import ./records { PartName, PilotName }
+import ./parts
 
 with scenarios, test_tabs
 
@@ -422,5 +424,27 @@ test "a pick follows an edit or trouble that comes while it's on screen, and nee
     tab.click("Get the test card")
     expect tab.is_visible(stale_wind) and tab.count(css(".offer")) == 0
     expect club.crew.send(Server.cards.latest()).open is none
+  })
+}
+
+test "on a phone, Clean and Troubled are wholly above the bottom bar, however long the card" {
+  set_time_limit(120s)
+  play(() => {
+    club = example_club(pilot: PilotName("Wilhelmina ".repeat(5)))
+    spares = List.filled_by(
+      each(0, 30),
+      i => club.engineer.send(Server.parts.add(PartName("Spare part {i}"))),
+    )
+    club.edit_ladder(:speed, steps => steps[0].parts.extend(spares))
+    _ = club.issue(at(6, 0.5, 20))
+    tab = club.engineer.open_tab("/field")
+    tab.resize(390, 800)
+    bar = tab.bounding_box(css("nav"))
+    for label in ["Clean", "Troubled"] {
+      button = tab.bounding_box(label)
+      expect button.y > 0 and button.y + button.height <= bar.y
+    }
+
+    expect not tab.overflows_horizontally(css("html"))
   })
 }

@@ -209,7 +209,7 @@ pub view ResultForm(number: Int) {
         <textarea
           name="note"
           key={number}
-          rows="3"
+          rows="2"
           placeholder="What the pilot felt, and what the crew saw"
         ></textarea>
       </label>

@@ -18,3 +18,9 @@ dt { display: flex; align-items: center; gap: 0.35rem; font-size: 0.85rem; color
 .facts { display: grid; grid-template-columns: 1fr 1fr; gap: 0.9rem; padding: 1.25rem; overflow-wrap: anywhere }
 .facts > div { display: grid; grid-template-columns: 1fr; gap: 0.15rem; align-content: start }
 .parts { grid-column: 1 / -1 }
+
+@media (width < 40rem) {
+  .top { padding-block: 0.6rem }
+  .figures > div, .facts { padding-block: 0.7rem }
+  .facts { row-gap: 0.55rem }
+}
