@@ -54,6 +54,30 @@ test "only the crew can tell who flew, or what was written" with scenarios {
   })
 }
 
+test "only the crew can tell what a pilot's experience is" with scenarios {
+  set_time_limit(5m)
+  two_worlds.run(play, worlds => {
+    (pia, supporter) = (new_club(), joined("sam"))
+    noor = pia.with_pilot("Noor")
+    pia.fly_cleanly([at(7, 0.5, 50)])
+
+    // The same flight is a repeat for one of them, and a new step for the other.
+    _ = worlds.secretly_either(
+      owner: pia.crew,
+      outsiders: [supporter, anonymous()],
+      () => fly_twice(pia),
+      () => fly_twice(noor),
+    )
+    try_to_write(supporter)
+  })
+}
+
+// Leaves the second card open.
+fn fly_twice(club: Club) -> Reply {
+  club.fly_cleanly([at(7, 0.5, 50)])
+  club.crew.post_call(Server.field.issue(at(7, 1, 50), 1, club.pilot))
+}
+
 fn have_a_bad_day(club: Club, pilot: PilotName, story: Str) -> Reply {
   club.fly_cleanly([at(6, 1, 50)])
   club.record(club.with_pilot(pilot).issue(at(7, 0.5, 50)), :troubled, note: story)
