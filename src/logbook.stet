@@ -5,6 +5,7 @@ import ../share/ladders { Axis, Ladder, Point, Wind }
 import ./evidence { Refusal }
 import ./harms
 import ./records { Card, Change, Ending, Entry, LateTrouble, Stamp, StepUp, Superseded }
+import ./rules
 import ./state { State }
 import ./terms { Terms }
 import ./withdrawing
@@ -13,6 +14,16 @@ pub fn stamp(tx: Tx) -> Stamp { Stamp { user_id: tx.user_id, at: tx.now } }
 
 // Fails with a Refusal if the rules don't let this pilot have a card for the flight.
 pub fn terms_for(db: State, pilot: Str, point: Point, wind: Wind) -> Terms {
+  claim if db.is_valid() { succeeds == db.allows_pilot(pilot, point, wind) }
+  claim if db.is_valid() and succeeds {
+    db.ladders.max_wind(point) == result.max_wind and match result.builds_on {
+      some(number) => db.log.row(number) is some(flight)
+        and flight.counts()
+        and db.ladders.is_within_a_step(flight.card.point, point)
+      none => db.ladders.start() is some(start) and db.ladders.is_within_a_step(start, point)
+    }
+  }
+
   found = terms.of(db.ladders, db.evidence(), db.experience(pilot), point, wind)
   if not db.is_flying(pilot) { fail Refusal.retired }
   found
@@ -55,6 +66,15 @@ pub fn issue_card(edit db: State, pilot: Str, point: Point, wind: Wind, issued: 
     issued,
   }
 
+  prove every earlier: Int {
+    if harms.experience_from(old db, pilot, earlier) is some(flown) {
+      harms.experience_from(db, pilot, earlier) == flown
+    }
+  }
+
+  prove if (old db).is_valid() { db.has_a_fit_pilot() }
+  prove if (old db).is_valid() { rules.open_card_is_one_step(db) }
+  prove if (old db).is_valid() { rules.open_card_fits_its_steps(db) }
   number
 }
 
@@ -115,7 +135,7 @@ pub fn set_retired(edit db: State, id: Str, is_retired: Bool, changed: Stamp) {
 
 // Logs a change, withdraws what depended on the part, and returns the change's number.
 pub fn change_part(edit db: State, change: Change) -> Int {
-  claim if (old db).is_valid() { db.is_fresh() }
+  claim if (old db).is_valid() { db.is_valid() }
 
   number = db.changes.size() + 1
   db.changes.insert(number, change)
@@ -124,6 +144,19 @@ pub fn change_part(edit db: State, change: Change) -> Int {
   }
 
   withdrawing.withdraw_results(edit db.log, change.part, number)
+
+  // A flight that's withdrawn is still experience.
+  prove every pilot: Text {
+    every flight: Int {
+      if harms.experience_from(old db, pilot, flight) is some(flown) {
+        harms.experience_from(db, pilot, flight) == flown
+      }
+    }
+  }
+
+  prove if (old db).is_valid() { db.has_a_fit_pilot() }
+  prove if (old db).is_valid() { db.is_fresh() }
+  prove if (old db).is_valid() { db.is_clear_of_trouble() }
   number
 }
 

@@ -48,6 +48,11 @@ spec fn allows(
 
 // Whether a flight is a new step for the aircraft or for the pilot.
 pub fn is_new(ladders: Ladders, known: Evidence, pilot: Experience, point: Point) -> Bool {
+  // The planner and its claims both call this, so only this claim would notice a slip in it.
+  spec is_unproven = every flight in known.clean { not flight.point.covers(point) }
+  spec is_unflown = every flight in pilot.flights { not flight.point.covers(point) }
+  claim result == (ladders.start() != point and (is_unproven or is_unflown))
+
   ladders.start() != point and not (pilot.has_reached(point) and known.proves(point))
 }
 
@@ -76,6 +81,8 @@ pub fn offers(ladders: Ladders, known: Evidence, pilot: Experience, wind: Wind) 
   }
 
   for trouble in reverse known.troubles {
+    invariant identical(planner, Planner { ladders, known, pilot, wind, offers: planner.offers })
+
     if rounded_up(ladders, trouble.point) is some(point) {
       planner.offer_furthest([point], retry: trouble.number)
     }
@@ -85,14 +92,14 @@ pub fn offers(ladders: Ladders, known: Evidence, pilot: Experience, wind: Wind) 
   new_points = grid.filter(point => is_new(ladders, known, pilot, point))
   planner.offer_aircraft_steps(bases, new_points)
   planner.offer_pilot_steps(new_points)
+  planner.offer_some_step(new_points)
+  planner.offer_repeat(bases, grid)
 
-  // Trouble may have held back every step from the furthest flights, and left one lower down.
-  if not planner.offers.any(offer => is_new(ladders, known, pilot, offer.point)) {
-    planner.offer_furthest(new_points)
+  prove every point: Point {
+    if allows(ladders, known, pilot, point, wind) and is_new(ladders, known, pilot, point) {
+      new_points.has(point)
+    }
   }
-
-  repeats = points_from(bases, ladders, wind, none)
-  planner.offer_furthest(fitted(repeats, grid, point => not is_new(ladders, known, pilot, point)))
 
   prove every point: Point {
     if known.allows(ladders, point, wind) { known.allows(ladders, start, wind) }
@@ -100,7 +107,6 @@ pub fn offers(ladders: Ladders, known: Evidence, pilot: Experience, wind: Wind) 
     start_is_allowed(ladders, known, point, wind)
   }
 
-  prove if known.allows(ladders, start, wind) { repeats.has(start) }
   planner.offers
 }
 
@@ -141,8 +147,48 @@ fn Planner.offer_pilot_steps(edit self, new_points: [Point]) {
   }
 }
 
+// Trouble may have held back every step from the furthest flights, and left one lower down.
+fn Planner.offer_some_step(edit self, new_points: [Point]) {
+  proved require every point in new_points { is_new(@ladders, @known, @pilot, point) }
+  claim identical(self, Planner { ..old self, offers: @offers })
+  claim every point in new_points {
+    if allows(@ladders, @known, @pilot, point, @wind) {
+      any offer in @offers { is_new(@ladders, @known, @pilot, offer.point) }
+    }
+  }
+
+  if @offers.any(offer => is_new(@ladders, @known, @pilot, offer.point)) { return }
+  @offer_furthest(new_points)
+}
+
+fn Planner.offer_repeat(edit self, bases: Set<Point>, grid: [Point]) {
+  claim identical(self, Planner { ..old self, offers: @offers })
+  claim every offer in old @offers { @offers.has(offer) }
+  claim if @ladders.start() is some(start)
+      and bases.has(start)
+      and @known.allows(@ladders, start, @wind) {
+    not @offers.is_empty()
+  }
+
+  flown = points_from(bases, @ladders, @wind, none)
+  repeats = fitted(flown, grid, point => not is_new(@ladders, @known, @pilot, point))
+  prove if @ladders.start() is some(start)
+      and bases.has(start)
+      and @known.allows(@ladders, start, @wind) {
+    point_from(start, @ladders, @wind, none) == start
+      and repeats.has(start)
+      and @pilot.allows(@ladders, start)
+  }
+
+  @offer_furthest(repeats)
+}
+
 // The wanted points that fit, after any others that fit and lie below one that doesn't.
 fn fitted(wanted: [Point], others: [Point], fits: fn(Point) -> Bool) -> List<Point> {
+  claim every point in wanted {
+    if fits(point) { result.has(point) }
+  }
+
   too_far = wanted.filter(point => not fits(point))
   lower = others.filter(point => too_far.any(it => it.covers(point)))
   (lower + wanted).filter(point => fits(point))
@@ -158,7 +204,15 @@ fn Planner.offer_furthest(edit self, points: [Point], retry: Int? = none) {
     }
   }
 
-  for point in reverse points.sorted_by(point => steps_from_start(@ladders, point)) {
+  sorted = points.sorted_by(point => steps_from_start(@ladders, point))
+  for i, point in reverse sorted {
+    invariant identical(self, old self)
+    invariant every tried in sorted[i..] {
+      if allows(@ladders, @known, @pilot, tried, @wind) {
+        any offer in @offers { offer.point == tried }
+      }
+    }
+
     if @offers.any(offer => offer.point == point) { continue }
     var offer = @offer_for(point) else continue
     if retry is some(card) { offer.purpose = :retry(card) }

@@ -113,6 +113,16 @@ pub spec fn State.allows(self, point: Point, wind: Wind) -> Bool {
 
 // The cards of a pilot's clean flights, oldest first, even if a change has withdrawn them.
 pub fn State.clean_cards(self, pilot: Str) -> List<Card> {
+  claim every card in result {
+    any number: Int { harms.experience_from(self, pilot, number) == card.point }
+  }
+
+  claim every number: Int {
+    if harms.experience_from(self, pilot, number) is some(flown) {
+      any card in result { card.point == flown }
+    }
+  }
+
   @flown_by.all_with_key(it => it.pilot, pilot).keys().filter_map(number => {
     entry = try @log.get(number)
     if entry.is_clean() { some(entry.card) } else { none }

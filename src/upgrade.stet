@@ -4,6 +4,7 @@ import server/backend { Tx }
 import server/private_rows
 import server/rules { no_caller }
 import ./access
+import ./harms
 import ./logbook
 import ./records { Card, Pilot, PilotName, Stamp }
 import ./state { database, State }
@@ -31,14 +32,17 @@ fn uncounted_report(db: State, number: Int) -> Stamp? {
 
 // A report can't be rewritten, so it's made again with the same name and time.
 fn repeat_report(edit db: State, number: Int) {
-  if db.is_upgraded { return }
+  if db.is_upgraded or db.has_roster { return }
   reported = uncounted_report(db, number) else return
   logbook.report_late_trouble(edit db, number, reported)
 }
 
 fn finish(edit db: State, edit tx: Tx) {
+  claim if (old db).is_valid() { db.is_valid() }
+
   if db.has_roster { return }
   db.has_roster = true
+  prove if (old db).is_valid() { db.is_valid() }
   apply_aircraft_rules(edit db, logbook.stamp(tx))
   enroll_pilots(edit db, edit tx)
   if db.is_open_beyond_experience() {
@@ -48,12 +52,33 @@ fn finish(edit db: State, edit tx: Tx) {
 
 // The last release's data is under these already, and may rightly have a card open above a cap.
 fn apply_aircraft_rules(edit db: State, upgraded: Stamp) {
+  claim if (old db).is_valid() { db.is_valid() }
+
   if db.is_upgraded { return }
   db.is_upgraded = true
   withdrawing.apply_new_parts(edit db.log, db.ladders, db.changes)
+
+  // A flight that this withdraws is still experience.
+  prove every pilot: Text {
+    every number: Int {
+      harms.experience_from(db, pilot, number) == harms.experience_from(old db, pilot, number)
+    }
+  }
+
+  prove if (old db).is_valid() { db.has_a_fit_pilot() }
+  prove if (old db).is_valid() { db.is_fresh() }
+  prove if (old db).is_valid() { db.is_clear_of_trouble() }
   if db.open_card is some(card) and not may_stay_open(db, card) {
+    prove if (old db).is_valid() {
+      db.ladders.start() is some(start) and card.point.covers(start)
+    }
+
     logbook.close_card(edit db, :rules_changed, upgraded)
   }
+
+  prove if (old db).is_valid() { db.is_filed() }
+  prove if (old db).is_valid() { db.is_numbered() }
+  prove if (old db).is_valid() { db.is_fresh() }
 }
 
 // What a card says can't be altered, so one that shows too high a wind limit has to go.
@@ -67,6 +92,8 @@ fn may_stay_open(db: State, card: Card) -> Bool {
 // The names on old cards become the roster. This reads them for nobody, and saves them as
 // privately as they were.
 fn enroll_pilots(edit db: State, edit tx: Tx) {
+  claim if (old db).is_valid() { db.is_valid() }
+
   var ids = Map<Text, Text>()
   for (number, stored) in db.pilots.all().to_list() {
     typed = stored.read(private_rows.read_as(stored.owner)) else panic("it's read as its owner")
