@@ -1,7 +1,7 @@
 # Notes
 
 ## Open questions
-There are none.
+- **May one card be a new step for the aircraft on one ladder, and for its pilot on another?** Today it may, since the ticket checks the two apart. If the aircraft has proven (8, 1, 100), and the pilot's own flight at (6, 1, 400) has been withdrawn, they're offered (7, 1, 200). That's further than the aircraft has been, and faster than the pilot has. Its card marks only the distance, and trouble on it caps only that. The alternatives are to mark both ladders, or to refuse it.
 
 ## Rules that always hold
 Who may do what:
