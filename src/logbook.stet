@@ -4,7 +4,7 @@ import server/backend { Tx }
 import ../share/ladders { Axis, Ladder, Point, Wind }
 import ./evidence { Refusal }
 import ./harms
-import ./records { Card, Change, Ending, Entry, LateTrouble, Stamp, StepUp, Superseded }
+import ./records { Card, Change, Ending, Entry, LateTrouble, Stamp, Superseded }
 import ./rules
 import ./state { State }
 import ./terms { Terms }
