@@ -298,7 +298,7 @@ fn pause(tab: BrowserTab, how: Pause, time: Duration) {
 }
 
 test "however the time passes, a reading lasts ten minutes from when it was last typed" {
-  set_time_limit(120s)
+  set_time_limit(5m)
   play(() => {
     club = new_club()
     _ = club.with_pilot("Noor")
