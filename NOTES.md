@@ -1,12 +1,12 @@
 # Notes
 
 ## Open questions
-- **May one card be a new step for the aircraft on one ladder, and for its pilot on another?** Today it may, since the ticket checks the two apart. If the aircraft has proven (8, 1, 100), and the pilot's own flight at (6, 1, 400) has been withdrawn, they're offered (7, 1, 200). That's further than the aircraft has been, and faster than the pilot has. Its card marks only the distance, and trouble on it caps only that. The alternatives are to mark both ladders, or to refuse it.
+- **May a card be handed to a pilot who couldn't be issued it?** The ticket says "any other pilot who isn't retired", but doesn't lift the rules about experience or caps, so today it may not. If Ann has flown (6, 0.5, 20) and Bo hasn't, her card for (6, 1, 20) can't go to him. He's listed, but the hand-over is refused with his name, and her card stays open. Nor can a card go to anyone once a change has lowered a cap under it, though its own pilot may still fly it. The alternative for the cap is to treat the new card as the old one, and let it through.
 
 ## Rules that always hold
 Who may do what:
 - A **supporter** sees the chart, and nothing else. Anyone can make an account, and starts as one, so the chart shows no people's names and no notes.
-- The **crew** also see the ladders, the parts, the roster and the log. They get cards, and record how they went.
+- The **crew** also see the ladders, the parts, the roster and the log. They get cards, hand them over, and record how they went.
 - A **chief engineer** also sets the ladders, keeps the list of parts and the roster, logs changes to parts, and gives out roles.
 - Only the crew and the chief engineer can find out a pilot's name or experience, who flew a card, or what was written about it.
 
@@ -19,7 +19,14 @@ Pilots:
 - A pilot's experience is their own clean flights. One that a change has withdrawn is still experience. One with trouble reported on it never is, even once that's cleared.
 - No card is open for a retired pilot. A card also goes at most one step, on one ladder, beyond the starting level or a single flight in its pilot's experience, for as long as it's open. That needn't be the flight that it builds on, and adds no parts to it.
 - Experience never gets a card past a rule for the aircraft.
+- A card may be a new step for the aircraft on one ladder, and for its pilot on another. It marks only the aircraft's ladder, and trouble on it caps only that.
+- A flight counts toward the experience of just the pilot whose card was recorded as clean.
 - Nobody is deleted from the roster. A card keeps its pilot, and the name that it was issued with.
+
+Hand-overs:
+- A hand-over is all or nothing. Either the open card is scrubbed and the next is open for another pilot, with the same three figures, wind and wind limit, or nothing has changed.
+- The new card is issued under every rule that any card is, and is an ordinary card from then on.
+- Handing over doesn't make the wind reading any fresher, however often the flight changes hands.
 
 Trouble:
 - A troubled flight proves nothing, and withdraws no other result. It holds back every pilot, and any pilot who's allowed the flight may clear it.
@@ -56,7 +63,10 @@ Changes:
 - Trouble stays cleared if a change withdraws the flight that cleared it, but comes back if trouble is reported on that flight.
 - A screen that shows the open card also checks it every 5 seconds, in case its live connection has stalled.
 - Ten minutes after a wind reading was last typed, the form blanks it and its offers, and says to read the wind again, even if the phone slept meanwhile. The chosen pilot stays.
-- A card that won't be flown is scrubbed. Cards don't expire, but after 30 minutes the page says to read the wind again.
+- A card that won't be flown is scrubbed. Cards don't expire, but after 30 minutes the page says to read the wind again. For a flight that has been handed over, that's counted from when its first card was issued.
+- "Hand over" is shown with the open card at the field, if there's another pilot who isn't retired. Nobody is chosen to begin with, or once the card has changed or the chosen pilot is retired. A request is refused if its card is no longer open, or if it's to that card's own pilot.
+- A card that's handed over keeps its pilot's name, and its reason is "Handed over as card N." The new card says "Handed over from card N.", and marks what's new as of then, for its own pilot. Notes that were typed for the old card aren't saved.
+- Trouble that was reported while the old card was open can be cleared by the new one, since that's issued afterward.
 - Changing a ladder withdraws the open card. Results keep the speed, height and distance that were flown, and prove whichever steps now lie within those.
 - Any ladder may be cut off below trouble. That trouble stays uncleared, but has no retry and sets no cap, and the chart says that it's beyond the ladders.
 - If a late report or saved data leaves trouble between two steps, the higher one is where it's flown again, and where the chart marks it. Until it's cleared, any change to that ladder has to put its step back, or end below it. Saving a ladder as it was does nothing, and isn't refused.
