@@ -1,6 +1,6 @@
 import test_tabs { css }
 import server/scenarios { becomes_true, wait }
-import ../share/ladders { at }
+import ../share/ladders { at, Axis }
 import ./cards
 import ./changes
 import ./club { ann_and_bo, Club }
@@ -145,6 +145,25 @@ test "trouble on a step that's new only for the pilot sets no cap" {
     bo.record(bo.issue(at(6.5, 0.5, 20)), :troubled)
     expect ann.issue(at(6.5, 1, 20)) fails e and e.message.contains("trouble on card 4")
     expect ann.issue(at(6, 1, 20)) succeeds
+  })
+}
+
+test "a step for the aircraft on one ladder and its pilot on another marks and caps just the first" {
+  play(() => {
+    (ann, bo) = ann_and_bo()
+    ann.fly_cleanly([at(6.5, 0.3, 20), at(6.5, 0.5, 20), at(6.5, 0.5, 50)])
+    bo.fly_cleanly([at(6, 0.3, 50), at(6, 0.3, 100), at(6, 0.5, 100)])
+    expect ann.change("Rudder").results == [5, 6]
+
+    // That's further than the aircraft has been, and faster than he has.
+    number = bo.issue(at(6.5, 0.5, 100))
+    card = bo.crew.send(Server.cards.latest()).open else panic("it was just issued")
+    expect card.step_up?.axis == Axis.distance and card.pilot_step is none
+
+    bo.record(number, :troubled)
+    could_issue(ann, at(7, 0.3, 20))
+    bo.fly_cleanly([at(6, 0.3, 100)])
+    expect bo.issue(at(6, 0.3, 200)) fails e and e.message.contains("trouble on card 7")
   })
 }
 
