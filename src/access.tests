@@ -29,7 +29,9 @@ test "each role is refused what isn't theirs" with scenarios {
 test "only an engineer can tell what a member's email address is" with scenarios {
   set_time_limit(5m)
   two_worlds.run(play, worlds => {
-    Club { engineer: admin, crew: bo, pilot: _ } = new_club()
+    club = new_club()
+    _ = club.issue(at(7, 0.5, 50))
+    Club { engineer: admin, crew: bo, pilot: _ } = club
     _ = worlds.secretly_either(
       owner: admin,
       outsiders: [bo, anonymous()],
@@ -87,6 +89,7 @@ fn have_a_bad_day(club: Club, pilot: PilotName, story: Str) -> Reply {
 // two_worlds can't make up arguments for these calls, whose refusals might leak too.
 fn try_to_write(outsider: TestClient) {
   _ = outsider.post_call(Server.field.issue(at(7, 0.5, 50), 1, "sam"))
+  _ = outsider.post_call(Server.field.hand_over(Seen.of(1), "sam"))
   _ = outsider.post_call(Server.example_plan.load())
   typed = Edit.of(LadderForm { steps: [] }, LadderForm { steps: [step(6, 3)] })
   _ = outsider.post_call(Server.test_plan.save(:speed, typed))

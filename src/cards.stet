@@ -120,6 +120,9 @@ fn reason(db: State, entry: Entry, status: Status) -> Text {
     (_, :trouble_reported(card)) => "Trouble was reported on card {card}."
     (_, :experience_lost(card)) =>
       "Trouble was reported on card {card}, which leaves this beyond its pilot's experience."
+    (_, :scrubbed)
+      if find(db, entry.card.number + 1) is some(next) and next.hand_over is not none =>
+        "Handed over as card {next.number}."
     else => "It wasn't flown."
   }
 }

@@ -45,6 +45,11 @@ pub fn ann_and_bo() -> (Club, Club) {
   (ann, ann.with_pilot("Bo"))
 }
 
+pub fn ann_bo_and_cy() -> (Club, Club, Club) {
+  (ann, bo) = ann_and_bo()
+  (ann, bo, ann.with_pilot("Cy"))
+}
+
 pub fn Club.part_id(self, name: Str) -> Text {
   @engineer.send(Server.parts.list()).first_where(part => part.name == name)?.id else "no-such-part"
 }
@@ -74,6 +79,11 @@ pub fn Club.issue(self, point: Point, wind: Wind = 1) -> Int {
 
 pub fn Club.record(self, number: Int, outcome: Outcome, note: Str = "Seen from the chase bike.") {
   @crew.send(Server.field.record(Seen.of(number), outcome, note))
+}
+
+// Hands a card to this club's pilot.
+pub fn Club.take_over(self, number: Int) -> Int {
+  @crew.send(Server.field.hand_over(Seen.of(number), @pilot))
 }
 
 pub fn Club.fly_cleanly(self, points: [Point]) {

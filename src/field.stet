@@ -1,4 +1,4 @@
-// What the crew do at the field: enter the wind, get a card, and say how it went.
+// What the crew do at the field: enter the wind, get a card, hand it over, and say how it went.
 import calls { Seen }
 import server/backend { Tx, User }
 import ../share/ladders { Point, Wind }
@@ -70,6 +70,29 @@ export mutation issue(
     pilot,
     point,
     wind,
+    logbook.stamp(tx),
+  ) catch Refusal(refusal) {
+    fail calls.invalid(refusal.message(name))
+  }
+
+  db.pilots.insert(number, access.for_crew(name))
+  number
+}
+
+// Returns the new card's number.
+export mutation hand_over(
+  user: User,
+  edit db: State,
+  edit tx: Tx,
+  card: Seen<Int>,
+  pilot: Text,
+) -> Int {
+  access.permit(tx.role, :fly)
+  name = access.name_of(user, pilots.find(db, pilot))
+  number = logbook.hand_over_card(
+    edit db,
+    card.value,
+    pilot,
     logbook.stamp(tx),
   ) catch Refusal(refusal) {
     fail calls.invalid(refusal.message(name))

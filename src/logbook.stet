@@ -4,7 +4,7 @@ import server/backend { Tx }
 import ../share/ladders { Axis, Ladder, Point, Wind }
 import ./evidence { Refusal }
 import ./harms
-import ./records { Card, Change, Ending, Entry, LateTrouble, Stamp, Superseded }
+import ./records { Card, Change, Ending, Entry, HandOver, LateTrouble, Stamp, Superseded }
 import ./rules
 import ./state { State }
 import ./terms { Terms }
@@ -30,7 +30,14 @@ pub fn terms_for(db: State, pilot: Str, point: Point, wind: Wind) -> Terms {
 }
 
 // Returns the new card's number.
-pub fn issue_card(edit db: State, pilot: Str, point: Point, wind: Wind, issued: Stamp) -> Int {
+pub fn issue_card(
+  edit db: State,
+  pilot: Str,
+  point: Point,
+  wind: Wind,
+  issued: Stamp,
+  hand_over: HandOver? = none,
+) -> Int {
   claim if (old db).is_valid() { db.is_valid() }
 
   // Refusing every card would keep the other rules too.
@@ -64,6 +71,7 @@ pub fn issue_card(edit db: State, pilot: Str, point: Point, wind: Wind, issued: 
     parts: db.ladders.parts_for(point),
     changes_before: db.changes.size(),
     issued,
+    hand_over,
   }
 
   prove every earlier: Int {
@@ -88,6 +96,23 @@ pub fn close_card(edit db: State, ending: Ending, ended: Stamp) {
 
   card = db.open_card.take() else return
   db.log.insert(card.number, Entry { card, ending, ended, last_change: db.changes.size() })
+}
+
+// Scrubs the open card, issues its flight to another pilot, and returns the new card's number. If
+// the rules refuse that card, the store discards the scrub with the rest of the failed change.
+pub fn hand_over_card(edit db: State, number: Int, pilot: Str, handed: Stamp) -> Int {
+  card = match db.open_card {
+    some(open) if open.number == number => open
+    else => fail calls.invalid("Card {number} isn't open, so it can't be handed over.")
+  }
+
+  if db.open_card_pilot() == pilot {
+    fail calls.invalid("Card {number} is already that pilot's. Choose another.")
+  }
+
+  hand_over = HandOver { from: number, first_issued_at: card.wind_read_at() }
+  close_card(edit db, :scrubbed, handed)
+  issue_card(edit db, pilot, card.point, card.wind, handed, hand_over: hand_over)
 }
 
 // Adds trouble to a card that's no longer open, as when a crack is found after the flight. Nobody

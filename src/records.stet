@@ -47,6 +47,10 @@ pub fn StepUp.between(from: Point, to: Point) -> StepUp? {
   StepUp { axis, from: from.along(axis) }
 }
 
+// The card that a flight was handed over from, and when the first of that flight's cards was
+// issued.
+pub data HandOver { from: Int, first_issued_at: Moment }
+
 // A test card, as it was issued. Cards and changes are each numbered from 1.
 pub data Card {
   number: Int,
@@ -59,7 +63,11 @@ pub data Card {
   parts: List<Text>,
   changes_before: Int,  // how many changes had been logged
   issued: Stamp,
+  hand_over: HandOver? = none,
 }
+
+// A hand-over doesn't make the wind reading any fresher.
+pub fn Card.wind_read_at(self) -> Moment { @hand_over?.first_issued_at else @issued.at }
 
 // How a card stopped being open. The crew choose among the first three, and the rest are the
 // reasons for withdrawing it.

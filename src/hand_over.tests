@@ -1,0 +1,189 @@
+// Handing the open card to another pilot.
+import calls { Edit, Seen }
+import tasks
+import server/scenarios { kill, start }
+import ../share/ladders { at, Axis }
+import ./account { joined }
+import ./cards { Sheet }
+import ./changes
+import ./club { ann_and_bo, ann_bo_and_cy, Club }
+import ./field { Outcome }
+import ./flight_log
+import ./main { play }
+import ./pilots
+
+with scenarios
+
+fn sheet(club: Club, number: Int) -> Sheet { club.crew.send(Server.flight_log.story(number)).card }
+
+fn clean_flights(club: Club) -> List<Int> {
+  club.crew.send(Server.pilots.list()).map(flown => flown.flights)
+}
+
+test "the new card has the same wind, and is retired or withdrawn as any other is" {
+  play(() => {
+    (ann, bo) = ann_and_bo()
+    for club in [ann, bo] { club.fly_cleanly([at(6, 0.5, 20)]) }
+    expect bo.take_over(ann.issue(at(6, 1, 20), wind: 2.5)) == 4
+    card = sheet(ann, 4)
+    expect card.pilot == "Bo" and card.point == at(6, 1, 20) and card.builds_on == 2
+    expect card.wind == 2.5 and card.max_wind == 2.5
+
+    ann.set_retired(true)
+    expect ann.statuses() == [:clean, :clean, :scrubbed, :open]
+    expect ann.change("Elevator") == changes.Withdrawal { results: [1, 2], open_card: 4 }
+    expect ann.statuses() == [:in_doubt, :in_doubt, :scrubbed, :withdrawn]
+    expect sheet(ann, 3).pilot == "Ann" and sheet(ann, 3).reason == "Handed over as card 4."
+  })
+}
+
+test "only the open card is handed over, to another pilot, and by the crew or the engineer" {
+  play(() => {
+    (ann, bo, cy) = ann_bo_and_cy()
+    expect bo.take_over(ann.issue(at(6, 0.3, 50), wind: 0)) == 2
+    for number in [1, 3] {
+      expect cy.take_over(number) fails e
+        and e.message == "Card {number} isn't open, so it can't be handed over."
+    }
+
+    expect ann.record(1, :clean) fails e and e.message == "Card 1 has been scrubbed."
+    expect bo.take_over(2) fails e
+      and e.message == "Card 2 is already that pilot's. Choose another."
+    expect Club { ..cy, crew: joined("sam") }.take_over(2) fails e and e.kind is :forbidden
+    expect Club { ..cy, pilot: "nobody" }.take_over(2) fails e and e.kind is :not_found
+    ann.set_retired(true)
+    expect ann.take_over(2) fails e and e.message == "Ann is retired. Choose another pilot."
+    expect ann.statuses() == [:scrubbed, :open] and sheet(ann, 2).pilot == "Bo"
+
+    expect Club { ..cy, crew: cy.engineer }.take_over(2) == 3
+  })
+}
+
+test "a card that's scrubbed and issued again wasn't handed over" {
+  play(() => {
+    (ann, bo) = ann_and_bo()
+    ann.record(bo.take_over(ann.issue(at(6, 0.3, 50))), :scrubbed)
+    _ = ann.issue(at(6, 0.3, 50))
+    expect [1, 2].map(number => sheet(ann, number).reason)
+      == ["Handed over as card 2.", "It wasn't flown."]
+  })
+}
+
+test "a card isn't handed to a pilot whose experience it's beyond, and stays open" {
+  play(() => {
+    (ann, bo) = ann_and_bo()
+    ann.fly_cleanly([at(6, 0.5, 20)])
+    before = sheet(ann, ann.issue(at(6, 1, 20)))
+    expect bo.take_over(2) fails e
+      and e.message == "That's more than one step beyond Bo's experience."
+    expect ann.statuses() == [:clean, :open] and sheet(ann, 2) == before
+    ann.record(2, :clean)
+    expect clean_flights(ann) == [2, 0]
+  })
+}
+
+test "a card that a change has left above a cap can be flown, but not handed over" {
+  play(() => {
+    (ann, bo) = ann_and_bo()
+    ann.fly_cleanly([at(6.5, 0.3, 20), at(6, 0.5, 20), at(6, 1, 20), at(6, 1, 50)])
+    ann.fly_cleanly([at(6, 1, 100), at(6, 2, 100)])
+    bo.fly_cleanly([at(6, 0.5, 20), at(6, 1, 20), at(6.5, 0.3, 20)])
+    ann.record(ann.issue(at(6.5, 0.5, 20)), :troubled)
+    open = bo.take_over(ann.issue(at(6, 2, 20)))
+
+    // Only a flight that needed the rudder had reached 2 m.
+    expect ann.change("Rudder") == changes.Withdrawal { results: [5, 6] }
+    expect ann.take_over(open) fails e and e.message.contains("trouble on card 10")
+    expect bo.record(open, :clean) succeeds
+  })
+}
+
+test "the new card marks what's new by then, and each card keeps the name it was issued with" {
+  play(() => {
+    (ann, bo) = ann_and_bo()
+    ann.fly_cleanly([at(6, 0.3, 50), at(6, 0.3, 100)])
+    ann.record(1, :troubled)
+    _ = ann.issue(at(6, 0.3, 50))
+    expect ann.change("Rudder") == changes.Withdrawal { results: [2] }
+    _ = ann.engineer.send(Server.pilots.rename(ann.pilot, Edit.of("Ann", "Annie")))
+    _ = ann.take_over(bo.take_over(3))
+    expect [3, 4, 5].map(number => (sheet(ann, number).pilot, sheet(ann, number).step_up?.axis))
+      == [("Ann", none), ("Bo", Axis.distance), ("Annie", Axis.distance)]
+  })
+}
+
+test "trouble is cleared by a card that was handed over after its report, and not before" {
+  play(() => {
+    (ann, bo) = ann_and_bo()
+    open = bo.take_over(ann.issue(at(6, 0.5, 20)))
+    ann.record(1, :troubled)
+    if each(false, true) {
+      ann.record(ann.take_over(open), :clean)
+      expect ann.statuses() == [:cleared, :scrubbed, :clean] and clean_flights(ann) == [1, 0]
+    } else {
+      bo.record(open, :clean)
+      expect ann.statuses() == [:troubled, :clean] and clean_flights(ann) == [0, 1]
+    }
+  })
+}
+
+test "if a card is handed to two pilots and recorded at once, just one of those happens" {
+  play(() => {
+    (ann, bo, cy) = ann_bo_and_cy()
+    card = Seen.of(ann.issue(at(6, 0.5, 20)))
+    first = each(0..3)
+    simulate(only: [], () => {
+      replies = tasks.map_index(3, i => match (i + first) % 3 {
+        0 => ann.crew.post_call(Server.field.record(card, :clean, ""))
+        1 => ann.crew.post_call(Server.field.hand_over(card, bo.pilot))
+        else => ann.engineer.post_call(Server.field.hand_over(card, cy.pilot))
+      })
+
+      accepted = [0, 1, 2].filter(i => replies[i].status() == 200).map(i => (i + first) % 3)
+      expect accepted.size == 1
+      if accepted[0] == 0 {
+        expect ann.statuses() == [:clean] and clean_flights(ann) == [1, 0, 0]
+      } else {
+        expect ann.statuses() == [:scrubbed, :open] and clean_flights(ann) == [0, 0, 0]
+        expect sheet(ann, 2).pilot == if accepted[0] == 1 { "Bo" } else { "Cy" }
+      }
+    })
+  })
+}
+
+test "if a pilot is retired just as a card is handed to them, it isn't left open for them" {
+  play(() => {
+    (ann, bo) = ann_and_bo()
+    card = Seen.of(ann.issue(at(6, 0.5, 20)))
+    handing = each(0, 1)
+    simulate(only: [], () => {
+      replies = tasks.map_index(2, i => if i == handing {
+        ann.crew.post_call(Server.field.hand_over(card, bo.pilot))
+      } else {
+        ann.engineer.post_call(Server.pilots.set_retired(bo.pilot, true))
+      })
+
+      if replies[handing].status() == 200 {
+        expect ann.statuses() == [:scrubbed, :withdrawn]
+      } else {
+        expect replies[handing].contains("Bo is retired") and ann.statuses() == [:open]
+      }
+    })
+  })
+}
+
+test "a hand-over is all or nothing, and is made once, even if the server or its disk fails" {
+  set_time_limit(120s)
+  play(() => {
+    (ann, bo) = ann_and_bo()
+    same_call = ann.crew.with_header("idempotency-key", "to-bo")
+    handing = Server.field.hand_over(Seen.of(ann.issue(at(6, 0.5, 20))), bo.pilot)
+    _ = simulate(() => same_call.post_call(handing))
+    expect ann.statuses() == [:open] or ann.statuses() == [:scrubbed, :open]
+    expect same_call.send(handing) == 2
+    kill()
+    start([])
+    expect ann.statuses() == [:scrubbed, :open] and sheet(ann, 2).pilot == "Bo"
+    expect sheet(ann, 1).reason == "Handed over as card 2."
+  })
+}
