@@ -16,6 +16,7 @@ type Happening =
   | land_cleanly
   | have_trouble
   | scrub
+  | hand_over(PilotId)
   | find_trouble(cards_ago: Small)
   | change(PartId)
   | retire(PilotId)
@@ -45,12 +46,28 @@ fn issue_offer(edit db: State, pilot: Str, choice: Small, wind: Wind) {
   _ = issue_card(edit db, pilot, offers[choice % offers.size].point, wind, records.stamp)
 }
 
+// A change that fails is discarded, as the store would do.
+fn try_hand_over(edit db: State, pilot: Str) {
+  var after = copy db
+  _ = hand_over_card(
+    edit after,
+    db.open_card?.number else db.log.size(),
+    pilot,
+    records.stamp,
+  ) catch _ {
+    return
+  }
+
+  db = after
+}
+
 fn apply(edit db: State, happening: Happening) {
   match happening {
     :issue(pilot, choice, wind) => issue_offer(edit db, pilot.name, choice, Tenths.units(wind))
     :land_cleanly => close_card(edit db, :clean, records.stamp)
     :have_trouble => close_card(edit db, :troubled, records.stamp)
     :scrub => close_card(edit db, :scrubbed, records.stamp)
+    :hand_over(pilot) => try_hand_over(edit db, pilot.name)
     :find_trouble(ago) => report_late_trouble(edit db, db.log.size() - ago, records.stamp)
     :change(part) => {
       _ = change_part(edit db, Change { part: part.name, what: "New.", logged: records.stamp })
@@ -129,6 +146,7 @@ fn follow(edit model: Model, happening: Happening, issued: Card?, closed: Int) {
     :land_cleanly => model.close(:clean)
     :have_trouble => model.close(:troubled)
     :scrub => model.close(:scrubbed)
+    :hand_over(pilot) => model.hand_over(pilot.name)
     :find_trouble(ago) => if ago < closed { model.report(closed - ago) }
     :change(part) => model.change(part.name)
     :retire(pilot) => model.set_retired(pilot.name, true)

@@ -42,6 +42,17 @@ pub fn Model.close(edit self, verdict: Verdict) {
   if verdict is :troubled { @cards[number - 1].changed_since.clear() }
 }
 
+// The wind is taken as calm, since the open card's is within the limit that the new one will have.
+pub fn Model.hand_over(edit self, pilot: Str) {
+  card = @cards.last() else return
+  if card.verdict is not :open or card.pilot == pilot or not @allows(pilot, card.point, 0) {
+    return
+  }
+
+  @close(:scrubbed)
+  @issue(pilot, card.point, card.builds_on)
+}
+
 pub fn Model.report(edit self, number: Int) {
   card = @cards[number - 1]
   @cards[number - 1] = ModelCard {

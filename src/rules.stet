@@ -156,6 +156,20 @@ fn is_over_cap(db: State, trouble: Card, point: Point) -> Bool {
       .any(flight => flight.counts() and flight.card.point.along(axis) >= asked)
 }
 
+// A card that says it was handed over is the flight that was open, for another pilot, and its wind
+// reading is as old as it was.
+pub fn hand_over_is_true(before: State, after: State) -> Bool {
+  card = after.open_card else return true
+  handed = card.hand_over else return true
+  earlier = before.open_card else return false
+  if card == earlier { return true }
+  handed.from == earlier.number
+    and handed.first_issued_at == (earlier.hand_over?.first_issued_at else earlier.issued.at)
+    and (card.point, card.wind, card.max_wind) == (earlier.point, earlier.wind, earlier.max_wind)
+    and after.log.get(earlier.number)?.ending == Ending.scrubbed
+    and after.flown_by.get(card.number) != after.flown_by.get(earlier.number)
+}
+
 pub fn retries_stay_put(before: State, after: State) -> Bool {
   Axis.all.all(axis => {
     ladder = after.ladders.along(axis)

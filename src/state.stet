@@ -280,9 +280,16 @@ pub State is saved_state.Stored {
     is_capped = rules.caps_are_kept(before, after)
     tx.guard_rule("no card is issued above trouble's cap, or left there by a report", is_capped)
 
+    is_same_flight = rules.hand_over_is_true(before, after)
+    tx.guard_rule(
+      "a hand-over scrubs a card, and gives its flight to another pilot",
+      is_same_flight,
+    )
+
     // No mutation is ever stopped by the invariants, since none tries to break them.
     if not tx.skips_proof {
       proved require if before.is_valid() { is_capped }
+      proved require if before.is_valid() { is_same_flight }
       proved require if before.is_valid() { after.is_valid() }
     }
   }

@@ -1,7 +1,7 @@
 // These tests break each rule in `State.rules` on purpose. The mutations never do, so nothing else
 // would notice if a rule were weakened or removed.
 import ../share/ladders { at, Point, sample_ladders }
-import ./records { card_at, LateTrouble, log_of, stamp, Superseded }
+import ./records { card_at, HandOver, LateTrouble, log_of, stamp, Superseded }
 
 // Card 1 was clean at 7 m/s, and card 2 is open for 8 m/s.
 fn sample_state() -> State {
@@ -253,6 +253,61 @@ test "no card is issued above a cap, or left there by a report" {
       entry.late_trouble = LateTrouble { reported: stamp, last_card: 4 }
     })
   }) == rule
+}
+
+const false_hand_over = "a hand-over scrubs a card, and gives its flight to another pilot"
+
+// Card 2 is open for a flight that any pilot is allowed.
+fn before_hand_over(hand_over: HandOver? = none) -> State {
+  State { ..sample_state(), open_card: Card { ..card(2, at(6, 1, 50), none), hand_over } }
+}
+
+fn handed_card(from: Int = 2, first_issued_at: Moment = stamp.at) -> Card {
+  Card { ..card(3, at(6, 1, 50), none), hand_over: HandOver { from, first_issued_at } }
+}
+
+fn broken_by_hand_over(
+  before: State,
+  next: Card,
+  ending: records.Ending = :scrubbed,
+  to: Str = "noor",
+) -> Text? {
+  broken_from(before, db => {
+    close(edit db, ending)
+    issue(edit db, next, to: to)
+  })
+}
+
+test "a hand-over scrubs the open card, and gives the same flight to another pilot" {
+  (rule, before, good) = (false_hand_over, before_hand_over(), handed_card())
+  expect broken_by_hand_over(before, good) is none
+  expect broken_by_hand_over(before, good, ending: :clean) == rule
+  expect broken_by_hand_over(before, good, to: "pia") == rule
+  bad = each(
+    handed_card(from: 1),
+    Card { ..good, point: at(6, 0.5, 50) },
+    Card { ..good, wind: 1 },
+    Card { ..good, max_wind: 1 },
+  )
+
+  expect broken_by_hand_over(before, bad) == rule
+
+  var between = copy before
+  close(edit between, :scrubbed)
+  expect broken_by_hand_over(between, good) == rule
+}
+
+test "a hand-over keeps the time of the flight's first card" {
+  (first, is_second) = (stamp.at - 20m, each(false, true))
+  before = if is_second {
+    before_hand_over(hand_over: HandOver { from: 1, first_issued_at: first })
+  } else {
+    before_hand_over()
+  }
+
+  (right, wrong) = if is_second { (first, stamp.at) } else { (stamp.at, stamp.at + 1m) }
+  expect broken_by_hand_over(before, handed_card(first_issued_at: right)) is none
+  expect broken_by_hand_over(before, handed_card(first_issued_at: wrong)) == false_hand_over
 }
 
 test "an edit doesn't move a retry beyond its trouble" {
