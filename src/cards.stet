@@ -19,7 +19,10 @@ pub data Sheet {
   pilot_step: StepUp?,
   parts: List<Text>,
   pilot: Text,
+  pilot_id: Text?,
   issued_at: Moment,
+  handed_from: Int?,
+  wind_read_at: Moment,
   status: Status,
   reason: Text,
 }
@@ -77,7 +80,10 @@ pub fn sheet(db: State, user: User, card: Card) -> Sheet {
     pilot_step: card.pilot_step,
     parts: parts.map(id => db.part_name(id)),
     pilot: access.pilot(db, user, card.number),
+    pilot_id: db.flown_by.get(card.number),
     issued_at: card.issued.at,
+    handed_from: card.hand_over?.from,
+    wind_read_at: card.wind_read_at(),
     status,
     reason: if entry is some(closed) {
       reason(db, closed, status)

@@ -437,6 +437,10 @@ test "on a phone, Clean and Troubled are wholly above the bottom bar, however lo
     )
     club.edit_ladder(:speed, steps => steps[0].parts.extend(spares))
     _ = club.issue(at(6, 0.5, 20))
+    if each(false, true) {
+      _ = club.with_pilot(PilotName("Maximilian ".repeat(5))).take_over(1)
+    }
+
     tab = club.engineer.open_tab("/field")
     tab.resize(390, 800)
     bar = tab.bounding_box(css("nav"))

@@ -95,7 +95,7 @@ export mutation hand_over(
     pilot,
     logbook.stamp(tx),
   ) catch Refusal(refusal) {
-    fail calls.invalid(refusal.message(name))
+    fail calls.invalid(refusal.message(name), field: "pilot")
   }
 
   db.pilots.insert(number, access.for_crew(name))

@@ -1,7 +1,8 @@
 // Handing the open card to another pilot.
 import calls { Edit, Seen }
 import tasks
-import server/scenarios { kill, start }
+import test_tabs { BrowserTab, css }
+import server/scenarios { becomes_true, kill, start, wait }
 import ../share/ladders { at, Axis }
 import ./account { joined }
 import ./cards { Sheet }
@@ -12,7 +13,7 @@ import ./flight_log
 import ./main { play }
 import ./pilots
 
-with scenarios
+with scenarios, test_tabs
 
 fn sheet(club: Club, number: Int) -> Sheet { club.crew.send(Server.flight_log.story(number)).card }
 
@@ -185,5 +186,195 @@ test "a hand-over is all or nothing, and is made once, even if the server or its
     start([])
     expect ann.statuses() == [:scrubbed, :open] and sheet(ann, 2).pilot == "Bo"
     expect sheet(ann, 1).reason == "Handed over as card 2."
+  })
+}
+
+fn hand_to(tab: BrowserTab, pilot: Str) {
+  tab.type("Another pilot", pilot)
+  tab.click("Hand over")
+}
+
+test "the crew hand a card over at the field, and the flight counts for the pilot who flew it" {
+  play(() => {
+    (ann, _, _) = ann_bo_and_cy()
+    _ = ann.issue(at(6.5, 0.3, 20), wind: 1)
+    (tab, second) = (ann.crew.open_tab("/field"), ann.engineer.open_tab("/field"))
+    expect tab.texts(css("option")) == ["Choose a pilot", "Bo", "Cy"]
+    expect not tab.has_text(css("main"), "Handed over")
+    hand_to(tab, "Bo")
+
+    for screen in [tab, second] {
+      expect becomes_true(1s, () => screen.is_visible("Test card 2"))
+      expect screen.is_visible("Handed over from card 1.")
+      expect screen.texts(css(".figure")) == ["6.5 m/s", "0.3 m", "20 m"]
+      expect screen.texts(css(".is-new > *")) == ["Speed", "6.5 m/s", "Up from 6 m/s"]
+      expect screen.texts(css(".facts dd"))[..2] == ["Bo", "1 m/s, limit 3 m/s"]
+      expect screen.texts(css(".facts .badge")) == ["Landing gear", "Main spar"]
+      expect screen.texts(css("option")) == ["Choose a pilot", "Ann", "Cy"]
+    }
+
+    // Whoever holds the other phone may not have seen that the pilot changed.
+    second.click("Clean")
+    expect ann.statuses() == [:scrubbed, :open]
+    if each(false, true) { second.click("Clean") } else { tab.click("Clean") }
+    expect ann.statuses() == [:scrubbed, :clean] and clean_flights(ann) == [0, 1, 0]
+
+    tab.visit("/log/1")
+    expect tab.texts(css(".stamp")) == ["Scrubbed"] and tab.texts(css(".facts dd"))[0] == "Ann"
+    expect tab.is_visible("Handed over as card 2.")
+  })
+}
+
+test "the other screens that show the open card follow a hand-over" {
+  play(() => {
+    (ann, bo) = ann_and_bo()
+    _ = ann.issue(at(6, 0.5, 20))
+    screens: List<(Text, Text, List<Text>)> = [
+      ("/log/1", "hgroup p, .stamp", ["Handed over as card 2.", "Scrubbed"]),
+      ("/log", "tbody .badge", ["Open", "Scrubbed"]),
+      ("/", ".outlook > :first-child p", ["Card 2: 6 m/s, 0.5 m up, 20 m"]),
+    ]
+
+    (path, place, shown) = screens[each(0..screens.size)]
+    tab = ann.crew.open_tab(path)
+    _ = bo.take_over(1)
+    expect becomes_true(1s, () => tab.texts(css(place)) == shown)
+  })
+}
+
+test "a card can be handed back, and each marks what's new for its own pilot" {
+  play(() => {
+    (ann, _, _) = ann_bo_and_cy()
+    ann.fly_cleanly([at(6, 0.5, 20)])
+    _ = ann.issue(at(6, 0.5, 20), wind: 0)
+    tab = ann.crew.open_tab("/field")
+    expect tab.count(css(".is-new")) == 0
+    hand_to(tab, "Bo")
+    expect tab.is_visible("Test card 3")
+    expect tab.texts(css(".is-new > *")) == ["Height", "0.5 m", "New for the pilot"]
+    hand_to(tab, "Ann")
+    expect tab.is_visible("Test card 4") and tab.is_visible("Handed over from card 3.")
+    expect tab.count(css(".is-new")) == 0
+    expect ann.statuses() == [:clean, :scrubbed, :scrubbed, :open]
+  })
+}
+
+test "the wind reading is old 30 minutes after the first card, however often it's handed over" {
+  set_time_limit(120s)
+  play(() => {
+    (ann, bo, cy) = ann_bo_and_cy()
+    _ = ann.issue(at(6, 0.3, 20), wind: 0)
+    wait(20m)
+    _ = bo.take_over(1)
+    wait(5m)
+    _ = cy.take_over(2)
+    wait(4m)
+    tab = ann.crew.open_tab("/field")
+    expect tab.is_visible("Test card 3") and tab.count(css(".alert")) == 0
+    wait(2m)
+    for screen in [tab, ann.engineer.open_tab("/field")] {
+      expect screen.has_text(css(".alert"), "This card's wind reading is old.")
+    }
+
+    hand_to(tab, "Ann")
+    expect tab.is_visible("Test card 4") and tab.has_text(css(".alert"), "reading is old")
+    ann.record(4, :scrubbed)
+    _ = ann.issue(at(6, 0.3, 20))
+    expect becomes_true(1s, () => tab.is_visible("Test card 5")) and tab.count(css(".alert")) == 0
+  })
+}
+
+test "a retry that's handed over still quotes the trouble, and clears it" {
+  play(() => {
+    (ann, _, _) = ann_bo_and_cy()
+    ann.record(ann.issue(at(6, 0.5, 20), wind: 0), :troubled, note: "Tail flutter.")
+    _ = ann.issue(at(6, 0.5, 20), wind: 0)
+    tab = ann.crew.open_tab("/field")
+    hand_to(tab, "Cy")
+    expect tab.is_visible("Test card 3")
+    expect tab.texts(css(".alert")) == ["Card 1 had trouble here. Tail flutter."]
+    tab.click("Clean")
+    expect ann.statuses() == [:cleared, :scrubbed, :clean]
+  })
+}
+
+test "the crew are told why a hand-over is refused, and can choose again" {
+  play(() => {
+    (ann, _, cy) = ann_bo_and_cy()
+    cy.fly_cleanly([at(6, 0.5, 20)])
+    ann.fly_cleanly([at(6, 0.5, 20)])
+    _ = ann.issue(at(6, 1, 20))
+    tab = ann.crew.open_tab("/field")
+    hand_to(tab, "Bo")
+    expect tab.is_visible("That's more than one step beyond Bo's experience.")
+    expect tab.is_visible("Test card 3")
+    hand_to(tab, "Cy")
+    expect tab.is_visible("Test card 4") and not tab.has_text(css("body"), "experience")
+  })
+}
+
+test "a choice is dropped if its pilot is retired, or if the card changes" {
+  play(() => {
+    (ann, bo, cy) = ann_bo_and_cy()
+    _ = ann.issue(at(6, 0.5, 20))
+    tab = ann.crew.open_tab("/field")
+    tab.type("Another pilot", "Bo")
+    if each(false, true) { bo.set_retired(true) } else { _ = cy.take_over(1) }
+    before = ann.statuses()
+    expect becomes_true(1s, () => tab.value("Another pilot") == "")
+    tab.click("Hand over")
+    expect ann.statuses() == before
+  })
+}
+
+test "a hand-over that arrives after someone else's is refused, and the crew are told" {
+  play(() => {
+    (ann, _, cy) = ann_bo_and_cy()
+    _ = ann.issue(at(6, 0.5, 20))
+    tab = ann.crew.open_tab("/field")
+    tab.set_network(:late_request(1s))
+    hand_to(tab, "Bo")
+    _ = cy.take_over(1)
+    expect becomes_true(5s, () => tab.has_text(css("body"), "Card 1 isn't open"))
+    expect ann.statuses() == [:scrubbed, :open] and sheet(ann, 2).pilot == "Cy"
+  })
+}
+
+test "a card is handed over once, whatever the network does" {
+  play(() => {
+    (ann, _) = ann_and_bo()
+    _ = ann.issue(at(6, 0.5, 20))
+    tab = ann.crew.open_tab("/field")
+    tab.set_network(each(:lost_request(1), :lost_reply(1), :repeat(5s)))
+    hand_to(tab, "Bo")
+    wait(45s)
+    expect ann.statuses() == [:scrubbed, :open] and not tab.has_text(css("body"), "isn't open")
+  })
+}
+
+test "Hand over is only shown with someone to choose, and never moves Clean and Troubled" {
+  set_time_limit(120s)
+  play(() => {
+    (ann, bo, cy) = ann_bo_and_cy()
+    for other in [bo, cy] { other.set_retired(true) }
+    _ = ann.issue(at(6, 0.3, 20), wind: 0)
+    tab = ann.crew.open_tab("/field")
+    tab.resize(390, 800)
+    expect not tab.is_visible("Hand over")
+    (bar, buttons) = (tab.bounding_box(css("nav")), tab.bounding_box(css(".outcomes")))
+    expect buttons.y > 0 and buttons.y + buttons.height <= bar.y
+
+    cy.set_retired(false)
+    expect becomes_true(1s, () => tab.is_visible("Hand over"))
+    expect tab.texts(css("option")) == ["Choose a pilot", "Cy"]
+    expect tab.bounding_box(css(".outcomes")) == buttons
+    card = tab.bounding_box(css(".test-card"))
+
+    // The form is below the fold, so the page goes back up to the new card.
+    hand_to(tab, "Cy")
+    expect tab.is_visible("Handed over from card 1.")
+    handed = tab.bounding_box(css(".test-card"))
+    expect 0 < handed.y <= card.y and handed.height == card.height
+    expect not tab.overflows_horizontally(css("html"))
   })
 }

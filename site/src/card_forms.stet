@@ -1,9 +1,9 @@
-// The two forms that the crew fill in: one before a flight, and one after it.
-import calls
+// The forms that the crew fill in: before a flight, after it, and to change its pilot.
+import calls { Seen }
 import tab
 import ../../share/ladders { Amount, Axis, Ladders, Point, point_by, Wind, wind_text }
 import ../../src/field { Offer }
-import ../../src/pilots { Choices }
+import ../../src/pilots { Choices, ListedPilot }
 import ./layout { Field }
 
 const reading_lasts = 10m
@@ -80,21 +80,7 @@ pub view NewCardForm(choices: Choices, plan: Ladders) {
         on.input={@typed = Typed { at: Clock.now(), monotonic: Clock.monotonic() }}
         required
       />
-      <div>
-        <label>
-          "Pilot"
-          <select
-            name="pilot"
-            data-never-store=""
-            value={@pilot?.id else ""}
-            on.change={@pilot_id = value}
-            required
-          >
-            if @pilot is none { <option value="">"Choose a pilot"</option> }
-            for listed in choices.pilots { <option value={listed.id}>{listed.name}</option> }
-          </select>
-        </label>
-      </div>
+      <PilotPicker label="Pilot" pilots={choices.pilots} chosen={edit @pilot_id}/>
     </div>
     if @has_expired {
       <p class="alert warning" role="status">"That reading is too old. Read the wind again."</p>
@@ -223,4 +209,43 @@ pub view ResultForm(number: Int) {
     </small>
     <button name="outcome" value="scrubbed">"Scrub it, not flown"</button>
   </form>
+}
+
+// Draw this with the card's number as its key, so that a choice isn't carried to the next card.
+pub view HandOverForm(number: Int, others: [ListedPilot]) {
+  var pilot_id = ""
+
+  <form
+    class="card"
+    on.submit={
+      // allow(unchecked-edit): if the card changes, this starts over with nobody chosen.
+      _ = await Server.field.hand_over(Seen.of(number), form)
+
+      // On a phone, this form is far below the new card.
+      Window.scroll_to("field-top")
+    }
+  >
+    <PilotPicker label="Another pilot" pilots={others} chosen={edit @pilot_id}/>
+    <button>"Hand over"</button>
+  </form>
+}
+
+view PilotPicker(label: Str, pilots: [ListedPilot], edit chosen: Text) {
+  live is_listed = pilots.any(listed => listed.id == @chosen)
+
+  <div>
+    <label>
+      {label}
+      <select
+        name="pilot"
+        data-never-store=""
+        value={if @is_listed { @chosen } else { "" }}
+        on.change={@chosen = value}
+        required
+      >
+        if not @is_listed { <option value="">"Choose a pilot"</option> }
+        for listed in pilots { <option value={listed.id}>{listed.name}</option> }
+      </select>
+    </label>
+  </div>
 }

@@ -4,7 +4,7 @@ import ../../share/ladders { Ladders, wind_text }
 import ../../src/cards { Sheet }
 import ../../src/pilots { Choices }
 import ../../src/test_plan
-import ./card_forms { NewCardForm, ResultForm }
+import ./card_forms { HandOverForm, NewCardForm, ResultForm }
 import ./keep_fresh { KeepFresh }
 import ./layout { Shell }
 import ./test_card { TestCard }
@@ -18,7 +18,7 @@ view FieldScreen() at "/field" in Shell {
 
   <title>"At the field"</title>
   <KeepFresh/>
-  <h1>"At the field"</h1>
+  <h1 id="field-top">"At the field"</h1>
 
   // This stays beside the next card, for anyone who last saw the old one.
   if @latest.previous is some(card) and card.status is :withdrawn {
@@ -37,7 +37,13 @@ view FieldScreen() at "/field" in Shell {
     }
     <div class="main-and-side">
       <TestCard card={card}/>
-      <ResultForm number={card.number}/>
+      <div class="stack">
+        <ResultForm number={card.number}/>
+        others = @choices.pilots.filter(pilot => pilot.id != card.pilot_id)
+        if not others.is_empty() {
+          <HandOverForm key={card.number} number={card.number} others={others}/>
+        }
+      </div>
     </div>
   } else if @plan.start() is none {
     <p class="empty">"There are no cards until the chief engineer has set all three ladders."</p>
@@ -77,7 +83,7 @@ view OldWindWarning(card: Sheet) {
     }
   }
 
-  if @now - card.issued_at >= wind_lasts {
+  if @now - card.wind_read_at >= wind_lasts {
     <div class="alert warning" role="status">
       <Icon name={icons.wind}/>
       <p>

@@ -2,6 +2,11 @@
 .is-open { border-top-color: var(--primary) }
 .top { display: flex; align-items: center; justify-content: space-between; gap: 1rem; padding: 1rem 1.25rem }
 .top, h2 { margin: 0 }
+
+/* A second line fits in the padding, so that it doesn't push Clean and Troubled down a phone. */
+.title { display: grid; margin-block: -0.5rem }
+.title > * { line-height: 1.2 }
+
 .stamp { padding: 0.1rem 0.6rem; border: 2px solid; border-radius: 4px; letter-spacing: 0.1em; text-transform: uppercase; rotate: -3deg }
 
 dl, dd { margin: 0 }

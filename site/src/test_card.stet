@@ -7,7 +7,12 @@ import ./pieces { AxisIcon, PartBadges }
 pub view TestCard(card: Sheet) {
   <article class="card test-card is-{card.status.name}" aria-label="Card {card.number}">
     <div class="top">
-      <h2>"Test card {card.number}"</h2>
+      <div class="title">
+        <h2>"Test card {card.number}"</h2>
+        if card.handed_from is some(number) {
+          <small class="muted">"Handed over from card {number}."</small>
+        }
+      </div>
       <strong class="stamp {card.status.tone}">{card.status.label}</strong>
     </div>
     <dl class="figures">
