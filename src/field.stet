@@ -87,6 +87,25 @@ export mutation hand_over(
   card: Seen<Int>,
   pilot: Text,
 ) -> Int {
+  claim if succeeds and (old db).is_valid() {
+    (old db).open_card is some(earlier)
+      and earlier.number == card.value
+      and db.log.row(card.value)?.ending == Ending.scrubbed
+      and db.open_card is some(next)
+      and next.number == card.value + 1
+      and next.hand_over?.from == card.value
+      and db.flown_by.row(next.number) == pilot
+  }
+
+  // Nobody is credited with a flight by a change of seats.
+  claim if succeeds and (old db).is_valid() {
+    every anyone: Text {
+      every flight: Int {
+        harms.experience_from(db, anyone, flight) == harms.experience_from(old db, anyone, flight)
+      }
+    }
+  }
+
   access.permit(tx.role, :fly)
   name = access.name_of(user, pilots.find(db, pilot))
   number = logbook.hand_over_card(
@@ -122,6 +141,21 @@ export mutation record(
   }
 
   claim if succeeds and outcome is not :troubled { (old db).open_card?.number == card.value }
+
+  // A clean flight is added to the experience of its own card's pilot, and nothing else is.
+  claim if succeeds and outcome is :clean {
+    every anyone: Text {
+      every flight: Int {
+        is_theirs = flight == card.value and (old db).flown_by.row(flight) == anyone
+        harms.experience_from(db, anyone, flight)
+          == if is_theirs {
+            (old db).open_card?.point
+          } else {
+            harms.experience_from(old db, anyone, flight)
+          }
+      }
+    }
+  }
 
   access.permit(tx.role, :fly)
   if outcome is :troubled and note.is_blank() {

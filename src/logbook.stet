@@ -51,6 +51,7 @@ pub fn issue_card(
       and card.point == point
       and card.wind == wind
       and card.parts == db.ladders.parts_for(point)
+      and card.hand_over == hand_over
   }
 
   if db.open_card is some(open) {
@@ -101,17 +102,44 @@ pub fn close_card(edit db: State, ending: Ending, ended: Stamp) {
 // Scrubs the open card, issues its flight to another pilot, and returns the new card's number. If
 // the rules refuse that card, the store discards the scrub with the rest of the failed change.
 pub fn hand_over_card(edit db: State, number: Int, pilot: Str, handed: Stamp) -> Int {
+  claim if (old db).is_valid() { db.is_valid() }
+
+  // It's refused only if the same flight couldn't be issued to that pilot.
+  claim if (old db).is_valid() {
+    succeeds
+      == ((old db).open_card is some(open)
+        and open.number == number
+        and (old db).flown_by.row(number) != pilot
+        and (old db).allows_pilot(pilot, open.point, open.wind))
+  }
+
   card = match db.open_card {
     some(open) if open.number == number => open
     else => fail calls.invalid("Card {number} isn't open, so it can't be handed over.")
   }
 
-  if db.open_card_pilot() == pilot {
+  own_pilot = db.flown_by.get(number) else panic("every card has a pilot")
+  if own_pilot == pilot {
     fail calls.invalid("Card {number} is already that pilot's. Choose another.")
   }
 
   hand_over = HandOver { from: number, first_issued_at: card.wind_read_at() }
   close_card(edit db, :scrubbed, handed)
+
+  // A scrubbed card is no evidence, so the same flights are allowed as before.
+  prove every flight: Int {
+    harms.experience_from(db, pilot, flight) == harms.experience_from(old db, pilot, flight)
+  }
+
+  prove every entry: Entry {
+    harms.is_uncleared(db.log, entry) == harms.is_uncleared((old db).log, entry)
+  }
+
+  prove every trouble: Card {
+    harms.is_above_cap(db.ladders, db.log, trouble, card.point)
+      == harms.is_above_cap(db.ladders, (old db).log, trouble, card.point)
+  }
+
   issue_card(edit db, pilot, card.point, card.wind, handed, hand_over: hand_over)
 }
 
