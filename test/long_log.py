@@ -66,3 +66,15 @@ with tempfile.TemporaryDirectory() as folder:
         withdrawn = call("changes/add", part=parts["Main spar"], what="Rebuilt.")
         assert withdrawn["results"] == list(range(1, CARDS + 1))
         assert call("chart/get")["doubts"] == [{"part": "Main spar", "flights": CARDS - CARDS // 7}]
+
+        relief = call("pilots/add", name="Noor")
+        point = call("field/offers", wind=1, pilot=relief)[0]["point"]
+        number = call("field/issue", point=point, wind=1, pilot=pilot)
+        first = call("cards/latest")["open"]
+        for to in [relief, pilot, relief]:
+            number = call("field/hand_over", card=number, pilot=to)
+
+    with serving(f"{folder}/data"):
+        latest = call("cards/latest")
+        assert latest["previous"]["reason"] == f"Handed over as card {CARDS + 4}."
+        assert latest["open"]["pilot"] == "Noor" and latest["open"]["wind_read_at"] == first["issued_at"]
