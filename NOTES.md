@@ -65,7 +65,7 @@ Changes:
 - Ten minutes after a wind reading was last typed, the form blanks it and its offers, and says to read the wind again, even if the phone slept meanwhile. The chosen pilot stays.
 - A card that won't be flown is scrubbed. Cards don't expire, but after 30 minutes the page says to read the wind again. For a flight that has been handed over, that's counted from when its first card was issued.
 - "Hand over" is shown with the open card at the field, if there's another pilot who isn't retired. Nobody is chosen to begin with, or once the card has changed or the chosen pilot is retired. A request is refused if its card is no longer open, or if it's to that card's own pilot.
-- A card that's handed over keeps its pilot's name, and its reason is "Handed over as card N." The new card says "Handed over from card N.", and marks what's new as of then, for its own pilot. Notes that were typed for the old card aren't saved.
+- A card that's handed over keeps its pilot's name, and its reason is "Handed over as card N." The new card says "Handed over from card N.", and marks what's new as of then, for its own pilot. Notes that were typed for the old card aren't saved. Anyone else who was looking at the old card has their first press of Clean, Troubled or Scrub stopped, in case they missed the change.
 - Trouble that was reported while the old card was open can be cleared by the new one, since that's issued afterward.
 - Changing a ladder withdraws the open card. Results keep the speed, height and distance that were flown, and prove whichever steps now lie within those.
 - Any ladder may be cut off below trouble. That trouble stays uncleared, but has no retry and sets no cap, and the chart says that it's beyond the ladders.
