@@ -33,3 +33,43 @@ None of these breaks a written rule, but each could hurt someone. All were seen 
 - A supporter's requests, and demoting or disabling someone whose screen was open.
 - A stalled live connection with replies up to 12 s late, asking for a card with no signal, and a card that changes while a note is being typed.
 - Two engineers editing one ladder, odd figures in the editor, and odd pilots' names.
+
+## 2027-01-08, a second look at the same code (5c80af3)
+Cases start and are written as above. All were seen in Chromium with the built server, and none on a real phone. The two bugs above are still open.
+
+### Bugs, worst first
+**1. On a phone that missed a hand-over, Troubled goes on the old card, and the flight that had the trouble counts.**
+- Input: card 1 is issued to Ann for (6, 0.5, 20). A phone shows it at the field, and loses its signal. Someone else hands it to Bo, and records card 2 as clean. On the first phone, type "Wing dropped" and press Troubled. The signal comes back 3 seconds later.
+- Right answer: the press is stopped, and they're told that the card has changed. NOTES.md says that anyone else who was looking at the old card "has their first press of Clean, Troubled or Scrub stopped, in case they missed the change". It also lets trouble be reported on a scrubbed card, but this person was recording the flight that they had just watched.
+- What happened: it was saved with no notice, on Ann's card 1, which nobody flew. That card is now Troubled, and no longer reads "Handed over as card 2." The phone showed card 2 as Clean, with "This flight counts", and the roster gives Bo the flight. Without a hand-over, the same two results leave nothing proven, and nobody with the experience. Card 1's trouble does hold back the cards past it.
+- If card 2 is still open, it stays open, and that phone's next press of Clean isn't stopped either. It then proves 0.5 m. A stalled live connection did the same, within 5 seconds of the hand-over.
+- Nor is the first press of Clean stopped if the phone's session ends while it shows card 1, and they sign in again after the hand-over.
+
+**2. A phone can show an old card with no warning about its wind.**
+- Input: issue (6, 0.5, 20), and open the field screen. Let the phone sleep for 2 hours, and wake it. In a scene, that's `tab.hide()`, `move_clock(2h)` and `tab.show()`.
+- Right answer: "This card's wind reading is old" shows at once. NOTES.md says that the page warns after 30 minutes, and the ticket's case 4 wants that even on a phone that has only just opened it.
+- What happened: there was no warning for nearly 30 seconds, which is time enough to read the card and put the phone away. Seen in a scene, and in Chromium with its clock moved on.
+- A phone whose clock is wrong is out for longer. With it an hour slow, a card that was over 31 minutes old had no warning, though it had one with the clock right. With it an hour fast, a new card had the warning.
+
+**3. Saving a ladder as it was can withdraw the open card.**
+- Input: issue (6.5, 0.3, 20). In the height ladder's editor, remove step 4, as if by mistake. Add it again, with the same 3 m and limit of 1.5, and save.
+- Right answer: the card stays open. NOTES.md says "Saving a ladder as it was does nothing".
+- What happened: the ladder reads just as before, but the card was withdrawn, with "A ladder was changed."
+
+### For the owner to decide
+- **A part that's typed in the ladder editor, but not picked from the list, is dropped with no notice.** Fly (6, 0.5, 20) and (6, 1, 20). Type "Rudder" in full in the Parts of height step 2, and press "Save ladder". It saves without the part, and a change to Rudder then withdraws nothing. And if no part has the name that's typed, Enter saves the ladder as it stands, which withdraws the open card if anything else was edited.
+- **Naming the wrong part on a step withdraws results and lifts trouble for good, with no preview.** Fly (6, 0.5, 20) and (6, 1, 20), have trouble at (6, 2, 20), and change Cockpit fairing, which withdraws nothing. Name that part on height step 1, and save. All three results are withdrawn, the trouble too, and taking the part off again restores none. "Log a change" lists what it will withdraw, before and after, but the editor does neither. The cards' stories date the withdrawal from the change, and don't mention the edit.
+- **A chosen "Nothing new" can turn into a new step.** Fly (6, 0.5, 20) and (6, 1, 20). Type a wind of 2, and choose "Nothing new". Correct the wind to 2.6, and press Enter. The choice falls back to the suggested flight with no notice, so the card is for (6.5, 0.5, 20), though another "Nothing new" was on offer.
+- **The open card's own page has neither of its warnings.** Have trouble at (6, 0.5, 20), issue that flight again, and wait 31 minutes. The field screen quotes the trouble and says that the wind is old. /log/2 shows the whole card, under "This is the next flight", and says neither. NOTES.md doesn't say which screens have to.
+- **Following the editor's advice loses the unsaved ladder.** For an unknown part it says "Add it under Parts". Go there and come back, and every step and part that was added or removed is as it was before. Typed figures are quoted in a notice, but if only parts were picked, nothing is said.
+
+### Also tried, with nothing found
+- The offers in 2,700 states of 60 random seasons, against NOTES.md and a check of every flight on the ladders: their order, what each marks as new, and that none is missing. A ladder went without an allowed step only while there was trouble, which NOTES.md permits.
+- 25 random seasons saved by each of three earlier releases (51eb8d2, 31a3b4c and 53de075), then opened and flown on by this one. Also, a new release under an open field screen.
+- Two engineers demoting each other at once, inviting an address that has an account, a disabled invitation's link, a new ADMIN_EMAIL, and Back after signing out.
+- Names and notes in the server's log, and in the pages that it draws for a supporter.
+- Winds typed in four locales, typing and pressing before the script has loaded, a phone that sleeps with a request unsent, and a roster that changes under the form.
+- Sorting and searching the log, odd addresses, leaving a report's confirmation by Back, and the screens with 3,000 cards on a 360 by 640 phone.
+- A second server on the same data, a linked or missing folder, and a damaged file, which stops it from starting. With the file cut short, it starts from what's left, and says so in its log.
+
+Backups weren't tried, since `stet deploy docker` needs a tool that this copy of Stet lacks.
