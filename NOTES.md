@@ -1,7 +1,7 @@
 # Notes
 
 ## Open questions
-- **May a card be handed to a pilot who couldn't be issued it?** The ticket says "any other pilot who isn't retired", but doesn't lift the rules about experience or caps, so today it may not. If Ann has flown (6, 0.5, 20) and Bo hasn't, her card for (6, 1, 20) can't go to him. He's listed, but the hand-over is refused with his name, and her card stays open. Nor can a card go to anyone once a change has lowered a cap under it, though its own pilot may still fly it. The alternative for the cap is to treat the new card as the old one, and let it through.
+None.
 
 ## Rules that always hold
 Who may do what:
@@ -26,6 +26,7 @@ Pilots:
 Hand-overs:
 - A hand-over is all or nothing. Either the open card is scrubbed and the next is open for another pilot, with the same three figures, wind and wind limit, or nothing has changed.
 - The new card is issued under every rule that any card is, and is an ordinary card from then on.
+- A card isn't handed to a pilot who couldn't be issued it, for want of experience or because of a cap. The hand-over is refused, and the old card stays open.
 - Handing over doesn't make the wind reading any fresher, however often the flight changes hands.
 
 Trouble:
