@@ -1,17 +1,30 @@
 // A press of Clean, Troubled or Scrub only counts for the card that it was meant for.
-import test_tabs { BrowserTab }
+import test_tabs { BrowserTab, css }
 import server/scenarios { becomes_true, wait }
 import ../share/ladders { at }
-import ./club { ann_and_bo, ann_bo_and_cy }
+import ./club { ann_and_bo, ann_bo_and_cy, Club }
 import ./main { play }
+import ./phones { catch_up, Hearing, lose_touch }
 
 with scenarios, test_tabs
 
-// Unlike `click`, this doesn't wait for a button that's unavailable.
-fn press_now(tab: BrowserTab, button: Str) {
-  tab.hover(button)
+const stopped =
+  "That wasn't saved, because this has changed since you opened it. Please check it and try again."
+
+const buttons: List<Text> = ["Clean", "Troubled", "Scrub it, not flown"]
+
+// A step that names a button waits until that's available, so this names the page and a point.
+fn put_down(tab: BrowserTab, button: Str, with_finger: Bool) {
+  (page, box) = (tab.bounding_box(css("main")), tab.bounding_box(button))
+  (x, y) = (box.x + 20.0 - page.x, box.y + 20.0 - page.y)
+  if with_finger { return tab.finger_down(css("main"), x, y) }
+  tab.point_at(css("main"), x, y)
   tab.pointer_down()
-  tab.pointer_up()
+}
+
+fn tap_now(tab: BrowserTab, button: Str) {
+  put_down(tab, button, true)
+  tab.finger_up()
 }
 
 test "a second tap where the form's button was doesn't record the new card" {
@@ -30,13 +43,11 @@ test "a second tap where the form's button was doesn't record the new card" {
     phone = if each(false, true) { second } else { tab }
     expect becomes_true(6s, () => phone.is_visible("Test card 5"))
     wait(600ms)
-    phone.finger_down("Clean", 20.0, 20.0)
-    phone.finger_up()
+    tap_now(phone, "Clean")
     expect ann.statuses()[4] is :open
     phone.type("Notes", "Not flown yet.")
     wait(1400ms)
-    phone.finger_down("Troubled", 20.0, 20.0)
-    phone.finger_up()
+    tap_now(phone, "Troubled")
     wait(10s)
     expect ann.statuses()[4] is :open
     phone.tap("Clean")
@@ -45,6 +56,7 @@ test "a second tap where the form's button was doesn't record the new card" {
 }
 
 test "a press just after a hand-over does nothing, and the next is still stopped" {
+  set_time_limit(120s)
   play(() => {
     (ann, _) = ann_and_bo()
     _ = ann.issue(at(6, 0.5, 20), wind: 0)
@@ -53,7 +65,7 @@ test "a press just after a hand-over does nothing, and the next is still stopped
     tab.click("Hand over")
     expect becomes_true(1s, () => second.is_visible("Test card 2"))
     wait(1s)
-    press_now(second, "Clean")
+    tap_now(second, "Clean")
     expect not second.is_visible(stopped)
     wait(3s)
     second.click("Clean")
@@ -63,5 +75,107 @@ test "a press just after a hand-over does nothing, and the next is still stopped
   })
 }
 
-const stopped =
-  "That wasn't saved, because this has changed since you opened it. Please check it and try again."
+// The open card has just shown.
+fn expect_a_wait(tab: BrowserTab) {
+  for pause in [0ms, 2700ms] {
+    wait(pause)
+    expect buttons.all(button => tab.is_disabled(button))
+  }
+
+  wait(400ms)
+  expect buttons.all(button => tab.is_enabled(button))
+}
+
+type Replaced = the_form | a_handed_over_card | a_scrubbed_card
+
+test "however a card takes something's place, no press counts until it has had time to be seen" {
+  set_time_limit(5m)
+  play(() => {
+    (ann, bo) = ann_and_bo()
+    (replaced, how) = (Replaced.all[each(0..3)], Hearing.all[each(0..Hearing.all.size)])
+    if replaced is not :the_form { _ = ann.issue(at(6, 0.5, 20)) }
+    tab = ann.engineer.open_tab("/field")
+    lose_touch(ann, tab, how)
+    if replaced is :a_scrubbed_card { ann.record(1, :scrubbed) }
+    number = if replaced is :a_handed_over_card {
+      bo.take_over(1)
+    } else {
+      bo.issue(at(6, 0.5, 20))
+    }
+
+    catch_up(tab, how)
+    expect becomes_true(6s, () => tab.is_visible("How did card {number} go?"))
+    expect_a_wait(tab)
+
+    if replaced is :a_handed_over_card {
+      // A double press is one press.
+      tab.double_click("Clean")
+      expect tab.is_visible(stopped) and ann.statuses() == [:scrubbed, :open]
+    }
+
+    // Whether a scrubbed card's successor is stopped depends on whether the form showed between.
+    if replaced is :a_scrubbed_card { return }
+    tab.click("Clean")
+    expect ann.statuses()[number - 1] is :clean
+  })
+}
+
+test "whoever asks for a card or hands it over waits too, but isn't stopped" {
+  play(() => {
+    (ann, _) = ann_and_bo()
+    tab = ann.crew.open_tab("/field")
+    tab.type("Pilot", "Ann")
+    tab.type("Wind now, m/s", "1")
+    tab.click("Get the test card")
+    expect_a_wait(tab)
+    tab.type("Another pilot", "Bo")
+    tab.click("Hand over")
+    expect_a_wait(tab)
+    tab.click("Clean")
+    expect ann.statuses() == [:scrubbed, :clean]
+  })
+}
+
+test "a press that begins during the wait does nothing, even if it ends afterward" {
+  set_time_limit(120s)
+  play(() => {
+    (ann, _) = ann_and_bo()
+    tab = ann.crew.open_tab("/field")
+    _ = ann.issue(at(6, 0.5, 20))
+    expect becomes_true(1s, () => tab.is_visible("Test card 1"))
+    wait(2s)
+    is_finger = each(false, true)
+    put_down(tab, "Clean", is_finger)
+    expect tab.is_disabled("Clean")
+    wait(1200ms)
+    if is_finger { tab.finger_up() } else { tab.pointer_up() }
+    wait(1s)
+    expect ann.statuses() == [:open]
+    if each(false, true) { tab.tap("Clean") } else { tab.press_in("Clean", "enter") }
+    expect ann.statuses() == [:clean]
+  })
+}
+
+test "a screen that's opened with the card already there has no wait, and stops no press" {
+  play(() => {
+    (ann, bo) = ann_and_bo()
+    was_open = each(false, true)
+    if was_open { _ = ann.issue(at(6, 0.5, 20)) }
+    tab = ann.crew.open_tab("/field")
+    tab.click("Chart")
+    number = if was_open { bo.take_over(1) } else { bo.issue(at(6, 0.5, 20)) }
+    wait(1s)
+    match each(0..3) {
+      0 => tab.visit("/field")
+      1 => tab.click("Field")
+      else => {
+        for link in ["Field", "Chart"] { tab.click(link) }
+        tab.back()
+      }
+    }
+
+    expect buttons.all(button => tab.is_enabled(button))
+    tab.click("Clean")
+    expect ann.statuses()[number - 1] is :clean
+  })
+}
