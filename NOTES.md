@@ -14,6 +14,7 @@ Cards:
 - A card goes at most one step, on one ladder, beyond the starting level or one clean flight that still counts. The best of several flights are never combined. That holds for as long as the card is open.
 - No card is issued in more wind than a step that it passes through allows. Its limit is the lowest among its own three steps and all those below.
 - Only one card is open at a time, since there's one aircraft, and only that card can be recorded as clean.
+- No result is saved by a press that was meant for the form, or for a card that has since been handed over.
 
 Pilots:
 - A pilot's experience is their own clean flights. One that a change has withdrawn is still experience. One with trouble reported on it never is, even once that's cleared.
@@ -64,6 +65,7 @@ Changes:
 - Trouble stays cleared if a change withdraws the flight that cleared it, but comes back if trouble is reported on that flight.
 - A screen that shows the open card also checks it every 5 seconds, in case its live connection has stalled.
 - Ten minutes after a wind reading was last typed, the form blanks it and its offers, and says to read the wind again, even if the phone slept meanwhile. The chosen pilot stays.
+- When a card takes the place of the form or of another card, on anyone's field screen, Clean, Troubled and Scrub are unavailable for three seconds from when it shows. On a phone that was put away, that's from when it's shown again. A press that begins in that time does nothing, and doesn't use up the press that's stopped after a hand-over. A screen that's opened with the card already there has no wait, but Back first shows the screen as it was left, so a card that then replaces that has one.
 - A card that won't be flown is scrubbed. Cards don't expire, but after 30 minutes the page says to read the wind again. For a flight that has been handed over, that's counted from when its first card was issued.
 - "Hand over" is shown with the open card at the field, if there's another pilot who isn't retired. Nobody is chosen to begin with, or once the card has changed or the chosen pilot is retired. A request is refused if its card is no longer open, or if it's to that card's own pilot.
 - A card that's handed over keeps its pilot's name, and its reason is "Handed over as card N." The new card says "Handed over from card N.", and marks what's new as of then, for its own pilot. Notes that were typed for the old card aren't saved. Anyone else who was looking at the old card has their first press of Clean, Troubled or Scrub stopped, in case they missed the change.

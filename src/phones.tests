@@ -7,7 +7,7 @@ import ./club { Club }
 
 pub type Hearing =
   | at_once
-  | by_asking          // Its live connection has stalled.
+  | by_asking  // Its live connection has stalled.
   | with_signal_back
   | out_of_a_pocket
   | after_back         // Back shows the screen as it was left, and then the news.

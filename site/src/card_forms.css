@@ -8,8 +8,11 @@ form { max-width: none }
 .offer[aria-pressed=true] { border-color: var(--primary); box-shadow: 0 0 0 1px var(--primary); background: color-mix(in srgb, var(--primary) 7%, transparent) }
 .for-pilot { font-size: 0.85rem; font-weight: 600; color: var(--primary-text) }
 
+.results { display: grid; gap: inherit }
+.results button:disabled { pointer-events: none }
+
 /* These are pressed with cold fingers. */
-form > button, .outcomes button { width: 100%; min-height: 3rem }
+form > button, .results button { width: 100%; min-height: 3rem }
 .outcomes button { min-height: 4rem; border: 0; font-size: 1.15rem; color: #fff }
 .is-clean { background: #17734a }
 .is-troubled { background: #b42318 }

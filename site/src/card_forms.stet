@@ -2,11 +2,15 @@
 import calls { Seen }
 import tab
 import ../../share/ladders { Amount, Axis, Ladders, Point, point_by, Wind, wind_text }
-import ../../src/field { Offer }
+import ../../src/field { NoteText, Offer, Outcome }
 import ../../src/pilots { Choices, ListedPilot }
+import ./field_visit
 import ./layout { Field }
 
 const reading_lasts = 10m
+
+const card_has_changed =
+  "That wasn't saved, because this has changed since you opened it. Please check it and try again."
 
 // It takes both clocks to tell a reading's age. The monotonic one may stop while a phone sleeps,
 // and the other can be set back.
@@ -182,12 +186,25 @@ view OfferText(offer: Offer, is_first: Bool) {
   <small class="muted">"Builds on {basis} · wind to {wind_text(offer.max_wind)}"</small>
 }
 
-// If another card has taken this one's place while the phone was in a pocket, the first press is
-// stopped, so that one flight's result can't go on the other's card.
+// A press may have been meant for whatever was here before this card. So the buttons wait, and if
+// that was another card, the first press is stopped too.
 pub view ResultForm(number: Int) {
-  live decision = calls.deciding_on(number)
+  var stop_count = 0
+  var began_too_soon = false
+  live is_waiting = field_visit.is_too_new(number)
 
-  <form class="card" on.submit={await Server.field.record(@decision.seen, form)}>
+  fn record(outcome: Outcome, note: NoteText) {
+    if not field_visit.confirm_card(number) {
+      @stop_count += 1
+      fail calls.invalid(card_has_changed)
+    }
+
+    // allow(unchecked-edit): field_visit has stopped a press that was meant for another card.
+    await Server.field.record(Seen.of(number), outcome, note)
+    field_visit.accept_shown_card()
+  }
+
+  <form class="card" on.submit={await record(form)}>
     <h2>"How did card {number} go?"</h2>
     <div>
       <label>
@@ -200,14 +217,27 @@ pub view ResultForm(number: Int) {
         ></textarea>
       </label>
     </div>
-    <div class="pair outcomes">
-      <button name="outcome" value="clean" class="is-clean">"Clean"</button>
-      <button name="outcome" value="troubled" class="is-troubled">"Troubled"</button>
+    // With new buttons after a stop, the page drops the rest of a double press.
+    <div
+      class="results"
+      key={@stop_count}
+      on.pointerdown={@began_too_soon = @is_waiting}
+      // A key's click has no count, and isn't the end of that press.
+      on.click={if @began_too_soon and event.click_count > 0 { event.prevent_default() }}
+    >
+      <div class="pair outcomes">
+        <button disabled={@is_waiting} name="outcome" value="clean" class="is-clean">
+          "Clean"
+        </button>
+        <button disabled={@is_waiting} name="outcome" value="troubled" class="is-troubled">
+          "Troubled"
+        </button>
+      </div>
+      <small class="muted">
+        "Clean means that all three figures were reached, and nothing went wrong."
+      </small>
+      <button disabled={@is_waiting} name="outcome" value="scrubbed">"Scrub it, not flown"</button>
     </div>
-    <small class="muted">
-      "Clean means that all three figures were reached, and nothing went wrong."
-    </small>
-    <button name="outcome" value="scrubbed">"Scrub it, not flown"</button>
   </form>
 }
 
@@ -220,6 +250,7 @@ pub view HandOverForm(number: Int, others: [ListedPilot]) {
     on.submit={
       // allow(unchecked-edit): if the card changes, this starts over with nobody chosen.
       _ = await Server.field.hand_over(Seen.of(number), form)
+      field_visit.accept_shown_card()
 
       // On a phone, this form is far below the new card.
       Window.scroll_to("field-top")

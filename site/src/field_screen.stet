@@ -5,6 +5,7 @@ import ../../src/cards { Sheet }
 import ../../src/pilots { Choices }
 import ../../src/test_plan
 import ./card_forms { HandOverForm, NewCardForm, ResultForm }
+import ./field_visit { FollowCard }
 import ./keep_fresh { KeepFresh }
 import ./layout { Shell }
 import ./test_card { TestCard }
@@ -18,6 +19,7 @@ view FieldScreen() at "/field" in Shell {
 
   <title>"At the field"</title>
   <KeepFresh/>
+  <FollowCard open={@latest.open?.number}/>
   <h1 id="field-top">"At the field"</h1>
 
   // This stays beside the next card, for anyone who last saw the old one.

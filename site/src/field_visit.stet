@@ -1,0 +1,66 @@
+// What the field screen remembers until the crew leave it. A view's own vars won't do: after the
+// browser's Back, a screen shows its old results, and starts over if its queries then bring news.
+import router
+import tab
+
+const time_to_notice = 3s
+
+type Showing = no_card | card(Int)
+
+data Visit {
+  number: Int = 0,
+  noticed: Showing? = none,  // what was there at the start, or has had time to be noticed since
+  meant_card: Int? = none,   // the card that a press is taken to be meant for
+}
+
+var visit = Visit {}
+
+fn end_visit() { @visit = Visit { number: @visit.number + 1 } }
+
+task follow_address {
+  loop {
+    address = router.url
+    await until router.url != address
+    end_visit()
+  }
+}
+
+// The browser may keep a page that it leaves, and bring it back just as it was.
+task follow_document {
+  loop {
+    await Window.wait_for(["pagehide"])
+    end_visit()
+  }
+}
+
+// The field screen draws this, with the number of the card that it shows as open.
+pub view FollowCard(open: Int?) {
+  task wait_for_notice {
+    run while tab.visible
+    restart on open, @visit.number
+
+    if open is some(number) and is_too_new(number) { await sleep(time_to_notice) }
+    @visit.noticed = if open is some(number) { :card(number) } else { :no_card }
+  }
+
+  task take_up_card {
+    run while tab.visible
+    restart on open, @visit.meant_card
+
+    if open is none or @visit.meant_card is none { @visit.meant_card = open }
+  }
+}
+
+// Whether a card has only just taken the place of the form, or of another card.
+pub fn is_too_new(card: Int) -> Bool { @visit.noticed is some(showing) and showing != :card(card) }
+
+// Takes a press for this card. It's false, once, if the card has replaced the one that they knew
+// of.
+pub fn confirm_card(card: Int) -> Bool {
+  meant = @visit.meant_card else card
+  @visit.meant_card = card
+  meant == card
+}
+
+// The card that's shown with the answer to their own save is no surprise.
+pub fn accept_shown_card() { @visit.meant_card = none }
