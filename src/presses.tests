@@ -2,9 +2,12 @@
 import test_tabs { BrowserTab, css }
 import server/scenarios { becomes_true, wait }
 import ../share/ladders { at }
+import ./chart
 import ./club { ann_and_bo, ann_bo_and_cy, Club }
+import ./flight_log
 import ./main { play }
 import ./phones { catch_up, Hearing, lose_touch }
+import ./pilots
 
 with scenarios, test_tabs
 
@@ -177,5 +180,67 @@ test "a screen that's opened with the card already there has no wait, and stops 
     expect buttons.all(button => tab.is_enabled(button))
     tab.click("Clean")
     expect ann.statuses()[number - 1] is :clean
+  })
+}
+
+// Card 1 is Ann's, and the engineer's phone shows it and then loses its signal.
+fn phone_without_signal(ann: Club) -> BrowserTab {
+  _ = ann.issue(at(6, 0.5, 20), wind: 0)
+  tab = ann.engineer.open_tab("/field")
+  tab.set_network(:offline)
+  tab
+}
+
+fn press_troubled(tab: BrowserTab) {
+  tab.type("Notes", "Wing dropped")
+  tab.click("Troubled")
+  wait(3s)
+  tab.set_network(:ok)
+  wait(10s)
+}
+
+fn report_on_own_page(tab: BrowserTab, number: Int) {
+  tab.visit("/log/{number}")
+  tab.type("What went wrong", "Wing dropped")
+  tab.click("Report trouble")
+  tab.click("Report it")
+}
+
+fn unsaved_trouble(number: Int) -> Text {
+  "Nothing was saved. Card 1 was handed over, and card {number} now has that flight. "
+    + "You typed: “Wing dropped”"
+}
+
+test "Troubled saves nothing on a card that was handed over, and the phone says where it belongs" {
+  set_time_limit(120s)
+  play(() => {
+    (ann, bo, _) = ann_bo_and_cy()
+    tab = phone_without_signal(ann)
+    bo.record(bo.take_over(1), :clean)
+    press_troubled(tab)
+    story = ann.crew.send(Server.flight_log.story(1))
+    expect story.card.status is :scrubbed and story.card.reason == "Handed over as card 2."
+    expect not story.events.any(happened => happened.is_note)
+
+    wait(1m)
+    expect tab.is_visible(unsaved_trouble(2))
+    report_on_own_page(tab, 2)
+    expect ann.statuses() == [:scrubbed, :troubled]
+    expect ann.crew.send(Server.pilots.list()).all(flown => flown.flights == 0)
+    expect ann.crew.send(Server.chart.get()) is some(proven) and proven.ladders[1].best is none
+  })
+}
+
+test "a late Troubled is saved if its card wasn't handed over, and any card's own page takes one" {
+  play(() => {
+    (ann, bo) = ann_and_bo()
+    tab = phone_without_signal(ann)
+    ann.record(1, :clean)
+    press_troubled(tab)
+    expect ann.statuses() == [:troubled] and not tab.has_text(css("body"), "Nothing was saved")
+
+    _ = bo.take_over(ann.issue(at(6, 0.5, 20), wind: 0))
+    report_on_own_page(tab, 2)
+    expect ann.statuses() == [:troubled, :troubled, :open]
   })
 }
