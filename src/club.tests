@@ -81,6 +81,11 @@ pub fn Club.record(self, number: Int, outcome: Outcome, note: Str = "Seen from t
   @crew.send(Server.field.record(Seen.of(number), outcome, note))
 }
 
+// Reports trouble from a card's own page.
+pub fn Club.report(self, number: Int) {
+  @crew.send(Server.field.record(Seen.of(number), :troubled, "Found afterward.", :own_page))
+}
+
 // Hands a card to this club's pilot.
 pub fn Club.take_over(self, number: Int) -> Int {
   @crew.send(Server.field.hand_over(Seen.of(number), @pilot))

@@ -16,6 +16,10 @@ pub type Offer = planner.Offer
 pub type NoteText = records.NoteText
 pub type Outcome = clean | troubled | scrubbed
 
+// A press at the field is about the flight that was just watched. One on a card's own page is about
+// that card.
+pub type Screen = field | own_page
+
 table ending_for(outcome: Outcome) -> Ending {
   :clean    => :clean
   :troubled => :troubled
@@ -127,7 +131,22 @@ export mutation record(
   card: Seen<Int>,
   outcome: Outcome,
   note: NoteText,
+  screen: Screen = :field,
 ) {
+  // Nothing from the field goes on a card whose flight has gone to another.
+  claim if succeeds and screen is :field and (old db).is_valid() {
+    not harms.was_handed_over(old db, card.value)
+  }
+
+  // No other trouble is turned away, however late it comes.
+  claim if outcome is :troubled and (old db).is_valid() {
+    is_a_card = (old db).open_card?.number == card.value or (old db).log.row(card.value) is not none
+    is_misplaced = screen is :field and harms.was_handed_over(old db, card.value)
+    if is_a_card and old tx.role >= Role.crew.rank() and not note.is_blank() and not is_misplaced {
+      succeeds
+    }
+  }
+
   // No report is taken and then ignored, whatever had happened to its card before.
   claim if succeeds and outcome is :troubled and (old db).is_valid() {
     db.log.row(card.value) is some(reported) and harms.is_uncleared(db.log, reported)

@@ -117,7 +117,7 @@ test "trouble is cleared by a card that was handed over after its report, and no
   play(() => {
     (ann, bo) = ann_and_bo()
     open = bo.take_over(ann.issue(at(6, 0.5, 20)))
-    ann.record(1, :troubled)
+    ann.report(1)
     if each(false, true) {
       ann.record(ann.take_over(open), :clean)
       expect ann.statuses() == [:cleared, :scrubbed, :clean] and clean_flights(ann) == [1, 0]

@@ -178,6 +178,14 @@ pub spec fn was_issued(db: State, card: Card) -> Bool {
   db.open_card == card or db.log.row(card.number)?.card == card
 }
 
+// `rules.hand_over_is_true` is what makes a hand-over's two cards consecutive.
+pub spec fn was_handed_over(db: State, number: Int) -> Bool {
+  (db.open_card is some(next) and next.number == number + 1 and next.hand_over is not none)
+    or any later: Int {
+      later == number + 1 and db.log.row(later) is some(next) and next.card.hand_over is not none
+    }
+}
+
 // The flight was issued after the trouble, went as fast, high and far, and had none of its own.
 pub spec fn clears(flight: Entry, trouble: Entry) -> Bool {
   is_later = match trouble.late_trouble {

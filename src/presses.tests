@@ -1,10 +1,14 @@
 // A press of Clean, Troubled or Scrub only counts for the card that it was meant for.
+import calls { Seen }
+import tasks
 import test_tabs { BrowserTab, css }
 import server/scenarios { becomes_true, wait }
 import ../share/ladders { at }
+import ./cards
 import ./chart
 import ./club { ann_and_bo, ann_bo_and_cy, Club }
-import ./flight_log
+import ./field
+import ./flight_log { Story }
 import ./main { play }
 import ./phones { catch_up, Hearing, lose_touch }
 import ./pilots
@@ -242,5 +246,85 @@ test "a late Troubled is saved if its card wasn't handed over, and any card's ow
     _ = bo.take_over(ann.issue(at(6, 0.5, 20), wind: 0))
     report_on_own_page(tab, 2)
     expect ann.statuses() == [:troubled, :troubled, :open]
+  })
+}
+
+type Since = nothing | flown | scrubbed | withdrawn | trouble_on_the_first | flown_and_next_issued
+
+test "whatever has happened since a hand-over, a late Troubled changes no card, and is their stop" {
+  set_time_limit(5m)
+  play(() => {
+    (ann, bo, cy) = ann_bo_and_cy()
+    tab = phone_without_signal(ann)
+    var last = bo.take_over(1)
+    if each(false, true) { last = cy.take_over(2) }
+    since = Since.all[each(0..Since.all.size)]
+    match since {
+      :nothing => {}
+      :flown | :flown_and_next_issued => ann.record(last, :clean)
+      :scrubbed => ann.record(last, :scrubbed)
+      :withdrawn => { _ = ann.change("Elevator") }
+      :trouble_on_the_first => ann.report(1)
+    }
+
+    if since is :flown_and_next_issued { _ = ann.issue(at(6, 0.5, 20)) }
+    before = stories(ann)
+    press_troubled(tab)
+    expect stories(ann) == before
+    expect tab.texts(css("[data-kind], #notices, .form-error")) == [unsaved_trouble(last)]
+
+    if ann.crew.send(Server.cards.latest()).open is some(card) {
+      tab.click("Clean")
+      expect ann.statuses()[card.number - 1] is :clean
+    }
+
+    tab.click("Chart")
+    expect tab.is_visible(unsaved_trouble(last))
+    tab.click("Dismiss")
+    expect not tab.has_text(css("body"), "Wing dropped")
+  })
+}
+
+fn stories(club: Club) -> List<Story> {
+  List.filled_by(club.statuses().size, i => club.crew.send(Server.flight_log.story(i + 1)))
+}
+
+test "a Troubled that's overtaken by a hand-over is stopped, with or without a note" {
+  play(() => {
+    (ann, bo) = ann_and_bo()
+    _ = ann.issue(at(6, 0.5, 20))
+    tab = ann.crew.open_tab("/field")
+    note: Text = each("Wing dropped", " ")
+    tab.type("Notes", note)
+    tab.set_network(:late_request(1s))
+    tab.click("Troubled")
+    _ = bo.take_over(1)
+    wait(10s)
+    expect ann.statuses() == [:scrubbed, :open]
+    expect tab.has_text(css("body"), "card 2 now has that flight.")
+    expect tab.has_text(css("body"), "You typed") == not note.is_blank()
+    tab.click("Clean")
+    expect ann.statuses() == [:scrubbed, :clean]
+  })
+}
+
+test "if Troubled is pressed just as its card is handed over, just one of those happens" {
+  play(() => {
+    (ann, bo) = ann_and_bo()
+    card = Seen.of(ann.issue(at(6, 0.5, 20)))
+    handing = each(0, 1)
+    simulate(only: [], () => {
+      replies = tasks.map_index(2, i => if i == handing {
+        ann.crew.post_call(Server.field.hand_over(card, bo.pilot))
+      } else {
+        ann.engineer.post_call(Server.field.record(card, :troubled, "Wing dropped"))
+      })
+
+      if replies[handing].status() == 200 {
+        expect ann.statuses() == [:scrubbed, :open]
+      } else {
+        expect ann.statuses() == [:troubled]
+      }
+    })
   })
 }
