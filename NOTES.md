@@ -61,7 +61,7 @@ Changes:
 - Speeds and winds are in m/s, and heights and distances in meters, all to one decimal place.
 - A club with no parts or ladders can load an example, whose figures are made up.
 - An open card also depends on the parts of the flight that it builds on. Once it has been flown, its result stands by itself.
-- Trouble can be reported on any card at any time, even one that was withdrawn, scrubbed or already recorded. That flight then stops counting, and the open card is withdrawn if it builds on that flight, or is then past trouble, above a cap or beyond its pilot's experience. Any other open card can still be recorded as clean, and counts.
+- Trouble can be reported from any card's own page at any time, even one that was handed over, withdrawn, scrubbed or already recorded. That flight then stops counting, and the open card is withdrawn if it builds on that flight, or is then past trouble, above a cap or beyond its pilot's experience. Any other open card can still be recorded as clean, and counts.
 - Trouble stays cleared if a change withdraws the flight that cleared it, but comes back if trouble is reported on that flight.
 - A screen that shows the open card also checks it every 5 seconds, in case its live connection has stalled.
 - Ten minutes after a wind reading was last typed, the form blanks it and its offers, and says to read the wind again, even if the phone slept meanwhile. The chosen pilot stays.
@@ -69,6 +69,7 @@ Changes:
 - A card that won't be flown is scrubbed. Cards don't expire, but after 30 minutes the page says to read the wind again. For a flight that has been handed over, that's counted from when its first card was issued.
 - "Hand over" is shown with the open card at the field, if there's another pilot who isn't retired. Nobody is chosen to begin with, or once the card has changed or the chosen pilot is retired. A request is refused if its card is no longer open, or if it's to that card's own pilot.
 - A card that's handed over keeps its pilot's name, and its reason is "Handed over as card N." The new card says "Handed over from card N.", and marks what's new as of then, for its own pilot. Notes that were typed for the old card aren't saved. Anyone else who was looking at the old card has their first press of Clean, Troubled or Scrub stopped, in case they missed the change.
+- A Troubled press at the field saves nothing if its card has been handed over by the time it arrives, and that's their stopped press. The page says so, names the card that has the flight then, and shows what was typed. That stays on every screen until it's dismissed or the page is reloaded. A late Troubled on any other card is saved.
 - Trouble that was reported while the old card was open can be cleared by the new one, since that's issued afterward.
 - Changing a ladder withdraws the open card. Results keep the speed, height and distance that were flown, and prove whichever steps now lie within those.
 - Any ladder may be cut off below trouble. That trouble stays uncleared, but has no retry and sets no cap, and the chart says that it's beyond the ladders.

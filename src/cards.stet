@@ -4,6 +4,7 @@ import ../share/ladders { Point, Wind }
 import ../share/status { Status }
 import ./access
 import ./evidence { Evidence }
+import ./harms
 import ./logbook
 import ./records { Card, Entry, StepUp }
 import ./state { State }
@@ -61,6 +62,30 @@ fn trouble_notes(db: State, user: User, number: Int) -> List<Text> {
 
 pub fn find(db: State, number: Int) -> Card? {
   if db.open_card?.number == number { db.open_card } else { db.log.get(number)?.card }
+}
+
+// The card that has this one's flight now, if that has been handed over.
+pub fn handed_to(db: State, number: Int) -> Int? {
+  claim if db.is_valid() and find(db, number) is not none {
+    (result is not none) == harms.was_handed_over(db, number)
+  }
+
+  claim if db.is_valid() and result is some(holder) {
+    holder > number
+      and not harms.was_handed_over(db, holder)
+      and every between in number..holder { harms.was_handed_over(db, between) }
+  }
+
+  if find(db, number) is none { return none }
+  var last = number
+  while find(db, last + 1)?.hand_over is not none {
+    invariant last >= number
+      and every between in number..last { harms.was_handed_over(db, between) }
+
+    last += 1
+  }
+
+  if last == number { none } else { last }
 }
 
 pub fn sheet(db: State, user: User, card: Card) -> Sheet {

@@ -78,12 +78,14 @@ pub fn Club.issue(self, point: Point, wind: Wind = 1) -> Int {
 }
 
 pub fn Club.record(self, number: Int, outcome: Outcome, note: Str = "Seen from the chase bike.") {
-  @crew.send(Server.field.record(Seen.of(number), outcome, note))
+  recorded = @crew.send(Server.field.record(Seen.of(number), outcome, note))
+  expect recorded is :saved
 }
 
 // Reports trouble from a card's own page.
 pub fn Club.report(self, number: Int) {
-  @crew.send(Server.field.record(Seen.of(number), :troubled, "Found afterward.", :own_page))
+  recorded = @crew.send(Server.field.record(Seen.of(number), :troubled, "A crack.", :own_page))
+  expect recorded is :saved
 }
 
 // Hands a card to this club's pilot.

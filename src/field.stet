@@ -3,6 +3,7 @@ import calls { Seen }
 import server/backend { Tx, User }
 import ../share/ladders { Point, Wind }
 import ./access
+import ./cards
 import ./evidence { Refusal }
 import ./harms
 import ./logbook
@@ -19,6 +20,9 @@ pub type Outcome = clean | troubled | scrubbed
 // A press at the field is about the flight that was just watched. One on a card's own page is about
 // that card.
 pub type Screen = field | own_page
+
+// `handed_over` says that nothing was saved, and which card has the flight now.
+pub type Recorded = saved | handed_over(to: Int)
 
 table ending_for(outcome: Outcome) -> Ending {
   :clean    => :clean
@@ -132,10 +136,12 @@ export mutation record(
   outcome: Outcome,
   note: NoteText,
   screen: Screen = :field,
-) {
+) -> Recorded {
   // Nothing from the field goes on a card whose flight has gone to another.
   claim if succeeds and screen is :field and (old db).is_valid() {
-    not harms.was_handed_over(old db, card.value)
+    if harms.was_handed_over(old db, card.value) {
+      result is :handed_over(_) and identical(db, old db)
+    }
   }
 
   // No other trouble is turned away, however late it comes.
@@ -143,17 +149,17 @@ export mutation record(
     is_a_card = (old db).open_card?.number == card.value or (old db).log.row(card.value) is not none
     is_misplaced = screen is :field and harms.was_handed_over(old db, card.value)
     if is_a_card and old tx.role >= Role.crew.rank() and not note.is_blank() and not is_misplaced {
-      succeeds
+      succeeds and result is :saved
     }
   }
 
   // No report is taken and then ignored, whatever had happened to its card before.
-  claim if succeeds and outcome is :troubled and (old db).is_valid() {
+  claim if succeeds and result is :saved and outcome is :troubled and (old db).is_valid() {
     db.log.row(card.value) is some(reported) and harms.is_uncleared(db.log, reported)
   }
 
   // No card that was issued before trouble was known can clear it, however that card ends.
-  claim if succeeds and outcome is :troubled and (old db).is_valid() {
+  claim if succeeds and result is :saved and outcome is :troubled and (old db).is_valid() {
     db.log.row(card.value) is some(reported) and every flight: Entry {
       if harms.was_issued(old db, flight.card) { not harms.clears(flight, reported) }
     }
@@ -177,6 +183,10 @@ export mutation record(
   }
 
   access.permit(tx.role, :fly)
+  if outcome is :troubled and screen is :field and cards.handed_to(db, card.value) is some(next) {
+    return :handed_over(next)
+  }
+
   if outcome is :troubled and note.is_blank() {
     fail calls.invalid("Say what went wrong.", field: "note")
   }
@@ -187,7 +197,7 @@ export mutation record(
   } else {
     entry = db.log.get(number) else fail calls.not_found("There's no card {number}.")
 
-    // Bad news is never turned away, however late it comes.
+    // Bad news isn't turned away for coming late.
     if outcome is not :troubled { fail calls.invalid("Card {number} {why_closed(entry)}.") }
     logbook.report_late_trouble(edit db, number, stamp)
   }
@@ -195,6 +205,8 @@ export mutation record(
   if not note.is_blank() {
     db.notes.insert((number, tx.new_id()), access.for_crew(Note { text: note, written: stamp }))
   }
+
+  :saved
 }
 
 fn why_closed(entry: Entry) -> Text {

@@ -210,9 +210,11 @@ fn report_on_own_page(tab: BrowserTab, number: Int) {
   tab.click("Report it")
 }
 
-fn unsaved_trouble(number: Int) -> Text {
-  "Nothing was saved. Card 1 was handed over, and card {number} now has that flight. "
-    + "You typed: “Wing dropped”"
+fn says_unsaved(tab: BrowserTab, number: Int) -> Bool {
+  tab.texts(css(".unsaved-trouble p")) == [
+    "Nothing was saved. Card 1 was handed over, and card {number} now has that flight.",
+    "You typed: “Wing dropped”",
+  ]
 }
 
 test "Troubled saves nothing on a card that was handed over, and the phone says where it belongs" {
@@ -227,7 +229,7 @@ test "Troubled saves nothing on a card that was handed over, and the phone says 
     expect not story.events.any(happened => happened.is_note)
 
     wait(1m)
-    expect tab.is_visible(unsaved_trouble(2))
+    expect says_unsaved(tab, 2)
     report_on_own_page(tab, 2)
     expect ann.statuses() == [:scrubbed, :troubled]
     expect ann.crew.send(Server.pilots.list()).all(flown => flown.flights == 0)
@@ -271,15 +273,15 @@ test "whatever has happened since a hand-over, a late Troubled changes no card, 
     before = stories(ann)
     press_troubled(tab)
     expect stories(ann) == before
-    expect tab.texts(css("[data-kind], #notices, .form-error")) == [unsaved_trouble(last)]
+    expect says_unsaved(tab, last) and tab.texts(css("#notices, .form-error")).join("") == ""
 
     if ann.crew.send(Server.cards.latest()).open is some(card) {
       tab.click("Clean")
       expect ann.statuses()[card.number - 1] is :clean
     }
 
-    tab.click("Chart")
-    expect tab.is_visible(unsaved_trouble(last))
+    tab.click("Go to card {last}")
+    expect tab.address() == "/log/{last}" and says_unsaved(tab, last)
     tab.click("Dismiss")
     expect not tab.has_text(css("body"), "Wing dropped")
   })
@@ -326,5 +328,23 @@ test "if Troubled is pressed just as its card is handed over, just one of those 
         expect ann.statuses() == [:troubled]
       }
     })
+  })
+}
+
+test "on a phone, the notice of unsaved trouble comes into view, and a long note fits" {
+  set_time_limit(120s)
+  play(() => {
+    (ann, bo) = ann_and_bo()
+    tab = phone_without_signal(ann)
+    tab.resize(390, 800)
+    _ = bo.take_over(1)
+    tab.paste("Notes", "x".repeat(1_000))
+    tab.scroll_by(css(".outcomes"), 0.0, 300.0)
+    tab.click("Troubled")
+    tab.set_network(:ok)
+    wait(10s)
+    bar = tab.bounding_box(css(".shell > header"))
+    expect bar.y + bar.height <= tab.bounding_box(css(".unsaved-trouble")).y < 200.0
+    expect not tab.overflows_horizontally(css("html"))
   })
 }

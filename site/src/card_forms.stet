@@ -6,6 +6,7 @@ import ../../src/field { NoteText, Offer, Outcome }
 import ../../src/pilots { Choices, ListedPilot }
 import ./field_visit
 import ./layout { Field }
+import ./unsaved_trouble
 
 const reading_lasts = 10m
 
@@ -200,7 +201,8 @@ pub view ResultForm(number: Int) {
     }
 
     // allow(unchecked-edit): field_visit has stopped a press that was meant for another card.
-    await Server.field.record(Seen.of(number), outcome, note)
+    recorded = await Server.field.record(Seen.of(number), outcome, note)
+    if recorded is :handed_over(to) { unsaved_trouble.add(number, to, note) }
     field_visit.accept_shown_card()
   }
 

@@ -48,7 +48,7 @@ view TroubleForm(number: Int) {
     }
 
     // allow(unchecked-edit): the number comes from the address, so no refresh can change it.
-    await Server.field.record(Seen.of(number), :troubled, note, :own_page)
+    _ = await Server.field.record(Seen.of(number), :troubled, note, :own_page)
     true
   }
 

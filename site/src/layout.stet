@@ -6,6 +6,7 @@ import widgets/dialog
 import widgets/toasts
 import ../../src/account
 import ./sign_in { SignInAgain }
+import ./unsaved_trouble { UnsavedTroubles }
 
 // Goes around every screen.
 pub view Layout(children: view()) {
@@ -62,7 +63,7 @@ pub view Shell(children: view()) in Layout {
         </a>
       </div>
     </header>
-    <main class="flow">children()</main>
+    <main class="flow"><UnsavedTroubles/> children()</main>
   </div>
 }
 
