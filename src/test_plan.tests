@@ -31,6 +31,35 @@ test "the engineer sets a ladder, and is told of a step that's out of order" wit
   })
 }
 
+fn unpicked(step_name: Str, text: Str) -> Text {
+  "{step_name} has “{text}” typed in its Parts, but not picked. Pick it from the list, or delete it."
+}
+
+test "a ladder isn't saved while a part is typed in it but not picked" with test_tabs {
+  play(() => {
+    club = example_club()
+    club.fly_cleanly([at(6, 0.5, 20), at(6, 1, 20)])
+    _ = club.issue(at(6.5, 0.3, 20))
+    before = club.engineer.send(Server.test_plan.get())
+    tab = club.engineer.open_tab("/ladders/height")
+    tab.type("Wind limit of step 4", "1")
+    for text in ["Rudder", "Tail boom"] {
+      tab.type("Parts of step 2", text)
+      if text == "Rudder" { tab.click("Save ladder") } else { tab.press("enter") }
+      expect club.engineer.send(Server.test_plan.get()) == before and club.statuses()[2] is :open
+      expect tab.is_visible(unpicked("Step 2", text))
+      expect tab.value("Wind limit of step 4") == "1" and tab.value("Parts of step 2") == text
+    }
+
+    tab.type("Parts of step 2", "Rudder")
+    tab.press("enter")
+    tab.click("Save ladder")
+    expect club.statuses()[2] is :withdrawn
+    expect tab.texts(css(".height small"))[0] == "Step 4 · wind to 1 m/s"
+    expect club.change("Rudder").results == [2] and club.statuses()[0] is :clean
+  })
+}
+
 test "a ladder that makes no sense is refused" {
   play(() => {
     club = new_club()
