@@ -1,6 +1,6 @@
 import test_tabs { css, role }
 import server/scenarios { wait }
-import ../share/ladders { at, step }
+import ../share/ladders { at, step, Tenths }
 import ./account { signed_in }
 import ./club { example_club, new_club }
 import ./main { play }
@@ -57,6 +57,89 @@ test "a ladder isn't saved while a part is typed in it but not picked" with test
     expect club.statuses()[2] is :withdrawn
     expect tab.texts(css(".height small"))[0] == "Step 4 · wind to 1 m/s"
     expect club.change("Rudder").results == [2] and club.statuses()[0] is :clean
+  })
+}
+
+type Place = Int where 0 <= it < 5
+
+table Typing | text: Str   | is_a_name: Bool {
+  a_part     | "Rudder"    | true
+  half_a_one | "prop"      | true
+  no_part    | "Tail boom" | true
+  spaces     | " \u{a0} "  | false
+  nothing    | ""          | false
+}
+
+type Editing =
+  | enter(Place, Typing)
+  | pick(Place)
+  | add_after(Place)
+  | remove(Place)
+  | save(by_enter: Bool)
+
+type Edits = List<Editing> where it.size <= 8
+
+test "after any edits, a ladder is saved exactly when no step has unpicked text" (edits: Edits)
+    with test_tabs {
+  set_time_limit(5m)
+  play(() => {
+    club = example_club()
+    tab = club.engineer.open_tab("/ladders/distance")
+    tab.type("Wind limit of step 5", "1")
+    before = club.engineer.send(Server.test_plan.get())
+
+    // What's in each step's Parts. No edit reaches the top step.
+    var typed = List.filled(6, Typing.nothing)
+    for editing in edits + [:save(false)] {
+      position = match editing {
+        :enter(place, _) | :pick(place) | :add_after(place) | :remove(place) => place
+        :save(_) => 0
+      }
+
+      if position > 0 and position >= typed.size - 1 { continue }
+      name: Text = if position == 0 { "start" } else { "step {position}" }
+      match editing {
+        :enter(_, typing) => {
+          tab.type("Parts of {name}", typing.text)
+          typed[position] = typing
+        }
+        :pick(_) => {
+          tab.type("Parts of {name}", "Wing skin")
+          tab.press("enter")
+          tab.press("backspace")
+          typed[position] = :nothing
+        }
+        :add_after(_) => {
+          figures = [name, "step {position + 1}"].map(it => tab.value("Distance of {it}"))
+          halfway =
+            figures.sum(figure => Tenths.read(figure)?.units else panic("it's a figure")) / 2
+          tab.click("Add a step after {name}")
+          tab.type("Distance of step {position + 1}", "{Tenths.units(halfway)}")
+          typed.insert(position + 1, :nothing)
+        }
+        :remove(_) => if typed.size > 2 {
+          tab.click("Remove {name}")
+          _ = typed.remove(position)
+        }
+        :save(by_enter) => {
+          if by_enter {
+            tab.press_in("Distance of start", "enter")
+          } else {
+            tab.click("Save ladder")
+          }
+
+          first = typed.find_where(typing => typing.is_a_name)
+          expect (club.engineer.send(Server.test_plan.get()) == before) == (first is not none)
+          refused = first else return
+          step_name: Text = if refused == 0 { "Start" } else { "Step {refused}" }
+          expect tab.texts(css(".form-error, .field-error"))
+            == [unpicked(step_name, typed[refused].text)]
+          expect tab.value("Wind limit of step {typed.size - 1}") == "1"
+        }
+      }
+
+      wait(1s)
+    }
   })
 }
 
