@@ -42,6 +42,7 @@ Changes:
 - A flight depends on the parts of its three steps, and of every step below them. It also depends on all three starting levels' parts, even if it was flown below them, so no flight counts once one of those has been changed since its card was issued.
 - When a part is changed, every result and open card that depended on it is withdrawn, and nothing else is. So if a change lowers a cap under an open card that didn't depend on the part, that card can still be flown, though it wouldn't be issued again.
 - What's withdrawn never counts again. It has to be flown again.
+- A ladder is never saved without a part that's typed in it.
 - Nothing is ever removed from the log of cards or the log of changes, and what a card said is never altered.
 
 ## Other rules
@@ -74,6 +75,7 @@ Changes:
 - Changing a ladder withdraws the open card. Results keep the speed, height and distance that were flown, and prove whichever steps now lie within those.
 - Any ladder may be cut off below trouble. That trouble stays uncleared, but has no retry and sets no cap, and the chart says that it's beyond the ladders.
 - If a late report or saved data leaves trouble between two steps, the higher one is where it's flown again, and where the chart marks it. Until it's cleared, any change to that ladder has to put its step back, or end below it. Saving a ladder as it was does nothing, and isn't refused.
+- While any step's Parts holds text that hasn't been picked, other than spaces, saving is refused. The editor names the first such step, quotes the text, and keeps all its edits. Enter picks from the list if that has a match. Unpicked text goes with its step if that's removed.
 - When a step is removed in the editor, its parts join the next step up, once each, and show there before saving. The top step's parts go with it, as does any removed step's wind limit. A part can still be taken off by hand.
 - A part that's newly named on a step applies to earlier results too, and withdraws those from before its last change. For that, a clean flight dates from when its card was issued, and trouble from when it was recorded or last reported. Taking a part off a step doesn't free earlier results from it.
 - A change can't be undone or backdated, and is never refused because a screen was out of date.

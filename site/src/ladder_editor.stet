@@ -1,8 +1,10 @@
 // Where the chief engineer sets one ladder's steps.
+import calls { Edit }
 import editing { Draft }
 import icons { Icon }
 import router
 import text_search
+import unicode
 import widgets/combobox
 import ../../share/ladders { Axis, distinct, max_steps, Step }
 import ../../src/account
@@ -51,15 +53,13 @@ view LadderEditor(axis: Axis, saved: LadderForm, all_parts: [NamedPart]) {
     @draft.steps[position].parts.set(distinct(own_parts + parts))
   }
 
-  <form
-    class="card"
-    edits={edit @draft}
-    key={axis}
-    on.submit={
-      await Server.test_plan.save(axis, form)
-      router.push("/ladders")
-    }
-  >
+  fn save(typed: Edit<LadderForm>, searches: List<Search>) {
+    check_all_picked(searches)
+    await Server.test_plan.save(axis, typed)
+    router.push("/ladders")
+  }
+
+  <form class="card" edits={edit @draft} key={axis} on.submit={await save(form)}>
     for i, _step in @draft.steps {
       name = step_name(i).lower_ascii()
       <div class="step">
@@ -98,8 +98,24 @@ view LadderEditor(axis: Axis, saved: LadderForm, all_parts: [NamedPart]) {
   </form>
 }
 
+// What's typed in a step's Parts, which isn't in the draft until it's picked.
+data Search { text: Text }
+
+fn check_all_picked(searches: [Search]) {
+  for position, search in searches {
+    text = unicode.trim(search.text)
+    if text.is_empty() { continue }
+    fail calls.invalid(
+      "{step_name(position)} has “{text}” typed in its Parts, but not picked. "
+        + "Pick it from the list, or delete it.",
+      field: "steps[{position}].parts",
+    )
+  }
+}
+
 view StepFields(axis: Axis, name: Str, edit step: Draft<Step>, all_parts: [NamedPart]) {
   var search = ""
+  live id = @step.id.value() else panic("a step is given its id as it's added")
   live chosen = (@step.parts.value() else []).map(id => combobox.Option {
     value: id,
     label: part_name(all_parts, id),
@@ -135,11 +151,13 @@ view StepFields(axis: Axis, name: Str, edit step: Draft<Step>, all_parts: [Named
     <span class="caption">"Parts"</span>
     <combobox.MultiSelect
       aria-label="Parts of {name}"
+      form-part={edit @step.parts}
       chosen={@chosen}
       options={@matches}
       no_options="No such part. Add it under Parts."
       on.search={@search = value}
       on.change={@step.parts.set(value.map(option => option.value))}
     />
+    <input type="hidden" name="searches[{@id}].text" value={@search}/>
   </div>
 }
