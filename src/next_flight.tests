@@ -39,3 +39,69 @@ test "the wind is blank after a visit to the chart, or to a card's page and Back
     expect tab.is_visible("Test card 2")
   })
 }
+
+type Trip = by_links | link_and_back | back_and_link | back_and_forward | reload | another_document
+
+// The tab came to the field from the chart. `meanwhile` runs while it's away.
+fn take_trip(tab: BrowserTab, trip: Trip, meanwhile: fn()) {
+  match trip {
+    :by_links | :link_and_back => tab.click("Log")
+    :back_and_link | :back_and_forward => tab.back()
+    :reload => {}
+    :another_document => {
+      // Only Chromium keeps a document that it has left, and asking for a box has the test use it.
+      _ = tab.bounding_box(wind)
+      tab.visit("/log")
+    }
+  }
+
+  meanwhile()
+  match trip {
+    :by_links | :back_and_link => tab.click("Field")
+    :link_and_back | :another_document => tab.back()
+    :back_and_forward => tab.forward()
+    :reload => tab.reload()
+  }
+
+  wait(1s)
+}
+
+test "however the crew leave and return, the wind is blank, and nothing offers it back" {
+  set_time_limit(5m)
+  play(() => {
+    (ann, bo, _) = ann_bo_and_cy()
+    ann.fly_cleanly([at(6, 0.3, 20)])
+    tab = ann.crew.open_tab("/")
+    tab.click("Field")
+    tab.type(wind, "1")
+    is_news = each(false, true)
+    take_trip(tab, Trip.all[each(0..Trip.all.size)], () => {
+      if is_news { bo.fly_cleanly([at(6, 0.3, 20)]) }
+    })
+
+    expect not tab.has_text(css("body"), "had typed")
+    expect_no_wind(ann, tab)
+  })
+}
+
+test "a request that's waiting for a signal gets no card once its wind is ten minutes old" {
+  set_time_limit(120s)
+  play(() => {
+    (ann, _, _) = ann_bo_and_cy()
+    tab = ann.crew.open_tab("/field")
+    tab.type("Pilot", "Ann")
+    tab.type(wind, "1")
+    (age, outage, gets_card) =
+      each((590s, 2s, true), (590s, 15s, false), (0s, 15s, true), (0s, 11m, false))
+
+    move_clock(age)
+    tab.set_network(:offline)
+    tab.click("Get the test card")
+
+    // A sleeping phone's clock moves on, but its timers don't.
+    if each(false, true) { move_clock(outage) } else { wait(outage) }
+    tab.set_network(:ok)
+    wait(1m)
+    expect ann.statuses().is_empty() != gets_card
+  })
+}
