@@ -13,6 +13,7 @@ Who may do what:
 Cards:
 - A card goes at most one step, on one ladder, beyond the starting level or one clean flight that still counts. The best of several flights are never combined. That holds for as long as the card is open.
 - No card is issued in more wind than a step that it passes through allows. Its limit is the lowest among its own three steps and all those below.
+- The form never gets a card from a wind that was typed ten or more minutes ago.
 - Only one card is open at a time, since there's one aircraft, and only that card can be recorded as clean.
 - No result is saved by a press that was meant for the form, or for a card that has since been handed over.
 
@@ -65,7 +66,8 @@ Changes:
 - Trouble can be reported from any card's own page at any time, even one that was handed over, withdrawn, scrubbed or already recorded. That flight then stops counting, and the open card is withdrawn if it builds on that flight, or is then past trouble, above a cap or beyond its pilot's experience. Any other open card can still be recorded as clean, and counts.
 - Trouble stays cleared if a change withdraws the flight that cleared it, but comes back if trouble is reported on that flight.
 - A screen that shows the open card also checks it every 5 seconds, in case its live connection has stalled.
-- Ten minutes after a wind reading was last typed, the form blanks it and its offers, and says to read the wind again, even if the phone slept meanwhile. The chosen pilot stays.
+- Ten minutes after a wind reading was last typed, the form blanks it and its offers, and says to read the wind again, even if the phone slept meanwhile. The chosen pilot stays. A request for a card that's still waiting for a signal is given up then.
+- After a visit to another screen, however short and however the crew return, the form starts afresh, with no wind and no offers.
 - When a card takes the place of the form or of another card, on anyone's field screen, Clean, Troubled and Scrub are unavailable for three seconds from when it shows. On a phone that was put away, that's from when it's shown again. A press that begins in that time does nothing, and doesn't use up the press that's stopped after a hand-over. A screen that's opened with the card already there has no wait, but Back first shows the screen as it was left, so a card that then replaces that has one.
 - A card that won't be flown is scrubbed. Cards don't expire, but after 30 minutes the page says to read the wind again. For a flight that has been handed over, that's counted from when its first card was issued.
 - "Hand over" is shown with the open card at the field, if there's another pilot who isn't retired. Nobody is chosen to begin with, or once the card has changed or the chosen pilot is retired. A request is refused if its card is no longer open, or if it's to that card's own pilot.

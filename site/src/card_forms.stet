@@ -17,8 +17,8 @@ const card_has_changed =
 // and the other can be set back.
 data Typed { at: Moment, monotonic: MonotonicTime }
 
-fn Typed.is_old(self) -> Bool {
-  Clock.now() - @at >= reading_lasts or Clock.monotonic() - @monotonic >= reading_lasts
+fn Typed.time_left(self) -> Duration {
+  reading_lasts - max(Clock.now() - @at, Clock.monotonic() - @monotonic)
 }
 
 pub view NewCardForm(choices: Choices, plan: Ladders) {
@@ -44,7 +44,7 @@ pub view NewCardForm(choices: Choices, plan: Ladders) {
   }
 
   fn expire_old_reading() {
-    if @typed is some(last) and last.is_old() {
+    if @typed is some(last) and last.time_left() <= 0s {
       @wind = none
       @typed = none
       @expired_count += 1
@@ -60,16 +60,25 @@ pub view NewCardForm(choices: Choices, plan: Ladders) {
     }
   }
 
+  fn ask_for_card(pilot: Text) {
+    (some(reading), some(last)) =
+      (@wind, @typed) else fail calls.invalid("Enter a wind from 0 to 40 m/s.")
+
+    point = @chosen else fail calls.invalid("There's no flight to issue a card for.")
+
+    // With no signal, the page goes on trying, but mustn't once the reading is old.
+    _ = await calls.with_timeout(last.time_left(), () => {
+      await Server.field.issue(point, reading, pilot)
+    })
+  }
+
   <form
     class="card"
     on.submit={
       // A phone that has just woken may take a press before the task has run.
       expire_old_reading()
-      if @has_expired { return }
-      reading = @wind else fail calls.invalid("Enter a wind from 0 to 40 m/s.")
-      point = @chosen else fail calls.invalid("There's no flight to issue a card for.")
       // allow(unchecked-edit): this adds a card, and the last pilot is only a suggestion.
-      _ = await Server.field.issue(point, reading, form)
+      if not @has_expired { await ask_for_card(form) }
     }
   >
     <h2>"Next flight"</h2>

@@ -61,7 +61,7 @@ view BetweenFlights(previous: Sheet?, choices: Choices, plan: Ladders) {
         "There's no pilot to choose. Ask the chief engineer to add one to the roster."
       </p>
     } else {
-      <NewCardForm choices={choices} plan={plan}/>
+      <NewCardForm key={field_visit.number} choices={choices} plan={plan}/>
     }
     if previous is some(card) {
       <div class="stack">

@@ -15,6 +15,9 @@ data Visit {
 
 var visit = Visit {}
 
+// The page puts back what was typed on a screen when the person returns, but not across a new key.
+pub live number = @visit.number
+
 fn end_visit() { @visit = Visit { number: @visit.number + 1 } }
 
 task follow_address {
@@ -37,10 +40,10 @@ task follow_document {
 pub view FollowCard(open: Int?) {
   task wait_for_notice {
     run while tab.visible
-    restart on open, @visit.number
+    restart on open, @number
 
-    if open is some(number) and is_too_new(number) { await sleep(time_to_notice) }
-    @visit.noticed = if open is some(number) { :card(number) } else { :no_card }
+    if open is some(card) and is_too_new(card) { await sleep(time_to_notice) }
+    @visit.noticed = if open is some(card) { :card(card) } else { :no_card }
   }
 
   task take_up_card {
