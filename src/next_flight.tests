@@ -105,3 +105,21 @@ test "a request that's waiting for a signal gets no card once its wind is ten mi
     expect ann.statuses().is_empty() != gets_card
   })
 }
+
+test "a phone that was put away during Bo's flight begins the next card with Bo" {
+  play(() => {
+    (ann, bo, _) = ann_bo_and_cy()
+    ann.fly_cleanly([at(6, 0.3, 20)])
+    _ = bo.issue(at(6, 0.5, 20), wind: 0)
+    tab = ann.crew.open_tab("/field")
+    tab.hide()
+    bo.record(2, :clean)
+    wait(1s)
+    tab.show()
+    wait(1s)
+    expect tab.value("Pilot") == bo.pilot
+    tab.type(wind, "1")
+    tab.click("Get the test card")
+    expect tab.is_visible("Test card 3") and tab.texts(css(".facts dd"))[0] == "Bo"
+  })
+}
