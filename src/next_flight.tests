@@ -2,8 +2,10 @@
 import test_tabs { BrowserTab, css }
 import server/scenarios { becomes_true, move_clock, wait }
 import ../share/ladders { at }
+import ./account { signed_in }
 import ./club { ann_bo_and_cy, Club }
 import ./main { play }
+import ./phones { catch_up, Hearing, lose_touch }
 
 with scenarios, test_tabs
 
@@ -121,5 +123,77 @@ test "a phone that was put away during Bo's flight begins the next card with Bo"
     tab.type(wind, "1")
     tab.click("Get the test card")
     expect tab.is_visible("Test card 3") and tab.texts(css(".facts dd"))[0] == "Bo"
+  })
+}
+
+// Bo's card 2 is the last, and the phone hears of its end within 6 seconds.
+fn expect_next_pilot(tab: BrowserTab, pilot: Str) {
+  expect becomes_true(6s, () => tab.is_visible("Test card 2") and tab.is_visible("Next flight"))
+  wait(1s)
+  tab.type(wind, "1")
+  if pilot == "" {
+    expect tab.value("Pilot") == "" and tab.is_disabled("Get the test card")
+    return
+  }
+
+  tab.click("Get the test card")
+  expect tab.is_visible("Test card 3") and tab.texts(css(".facts dd"))[0] == pilot
+}
+
+test "however late a phone hears of the last card, the form has its pilot, unless they're retired" {
+  set_time_limit(5m)
+  play(() => {
+    (ann, bo, _) = ann_bo_and_cy()
+    ann.fly_cleanly([at(6, 0.3, 20)])
+    (saw_the_card, is_retired) = each((false, false), (true, false), (true, true))
+    if saw_the_card { _ = bo.issue(at(6, 0.5, 20)) }
+    tab = ann.engineer.open_tab("/field")
+    how = Hearing.all[each(0..Hearing.all.size)]
+    lose_touch(ann, tab, how)
+    if not saw_the_card { _ = bo.issue(at(6, 0.5, 20)) }
+    bo.record(2, :clean)
+
+    // The phone's own session may have ended.
+    if is_retired {
+      Club { ..bo, engineer: signed_in("admin") }.set_retired(true)
+    }
+
+    catch_up(tab, how)
+    expect_next_pilot(tab, if is_retired { "" } else { "Bo" })
+  })
+}
+
+test "a pilot who's chosen by hand stays, however the news of another's flight comes" {
+  set_time_limit(5m)
+  play(() => {
+    (ann, bo, _) = ann_bo_and_cy()
+    ann.fly_cleanly([at(6, 0.3, 20)])
+    tab = ann.engineer.open_tab("/field")
+    how = each(Hearing.by_asking, :with_signal_back, :after_a_slow_back)
+    lose_touch(ann, tab, how)
+    bo.fly_cleanly([at(6, 0.5, 20)])
+    tab.type("Pilot", "Cy")
+    catch_up(tab, how)
+    expect_next_pilot(tab, "Cy")
+  })
+}
+
+test "a choice by hand ends with its form, when a card takes its place or the crew leave" {
+  set_time_limit(5m)
+  play(() => {
+    (ann, bo, _) = ann_bo_and_cy()
+    ann.fly_cleanly([at(6, 0.3, 20)])
+    tab = ann.crew.open_tab("/")
+    tab.click("Field")
+    tab.type("Pilot", "Cy")
+    if Trip.all.get(each(0..=Trip.all.size)) is some(trip) {
+      take_trip(tab, trip, () => bo.fly_cleanly([at(6, 0.5, 20)]))
+    } else {
+      _ = bo.issue(at(6, 0.5, 20))
+      expect becomes_true(1s, () => tab.is_visible("How did card 2 go?"))
+      bo.record(2, :clean)
+    }
+
+    expect_next_pilot(tab, "Bo")
   })
 }
