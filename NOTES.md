@@ -48,7 +48,7 @@ Changes:
 
 ## Other rules
 - A ladder's first step is its starting level, which needs no proof. Each step is higher than the one before, and a ladder has at most 16.
-- The crew choose a pilot who isn't retired. The form begins with the last card's pilot, or with nobody if they're retired or there's no card yet. With nobody to choose, it says to ask the engineer.
+- The crew choose a pilot who isn't retired. Until they do so by hand, the form shows the last card's pilot, however late the phone hears of that card, or nobody if they're retired or there's no card yet. A choice by hand lasts until a card takes the form's place or they leave the screen. Picking the name that's already shown isn't a choice, since a browser doesn't report it. With nobody to choose, it says to ask the engineer.
 - The offers are for the chosen pilot. First comes a troubled flight again, and then a step that's new for the aircraft on each ladder, the one furthest behind first. Each ladder still without a step then offers one that's new only for the pilot, their furthest behind first. Last comes a flight with nothing new for either, or the starting level.
 - An offer goes lower on the other ladders if the wind or the pilot's experience needs that. If any allowed flight is a new step for either, at least one is offered, even if it has to go lower to keep clear of trouble. A step is offered on the ladder that its card will mark as new.
 - A flight is new for a pilot if it's above the starting level, and no single flight in their experience has reached all three figures. If it isn't new for the aircraft too, its offer and its card say so, with the ladder. That goes for a retry as well.

@@ -29,7 +29,7 @@ pub view NewCardForm(choices: Choices, plan: Ladders) {
   var picked: Point? = none
   var is_by_hand = false
   var hand_amounts = Map<Axis, Amount>()
-  var pilot_id: Text = choices.last else ""
+  live pilot_id: Text = field_visit.chosen_pilot else choices.last else ""
 
   // Nobody takes the place of a pilot who's retired, so that the crew have to choose.
   live pilot = choices.pilots.first_where(listed => listed.id == @pilot_id)
@@ -94,7 +94,12 @@ pub view NewCardForm(choices: Choices, plan: Ladders) {
         on.input={@typed = Typed { at: Clock.now(), monotonic: Clock.monotonic() }}
         required
       />
-      <PilotPicker label="Pilot" pilots={choices.pilots} chosen={edit @pilot_id}/>
+      <PilotPicker
+        label="Pilot"
+        pilots={choices.pilots}
+        chosen={@pilot_id}
+        on.choose={field_visit.choose_pilot(value)}
+      />
     </div>
     if @has_expired {
       <p class="alert warning" role="status">"That reading is too old. Read the wind again."</p>
@@ -267,13 +272,18 @@ pub view HandOverForm(number: Int, others: [ListedPilot]) {
       Window.scroll_to("field-top")
     }
   >
-    <PilotPicker label="Another pilot" pilots={others} chosen={edit @pilot_id}/>
+    <PilotPicker
+      label="Another pilot"
+      pilots={others}
+      chosen={@pilot_id}
+      on.choose={@pilot_id = value}
+    />
     <button>"Hand over"</button>
   </form>
 }
 
-view PilotPicker(label: Str, pilots: [ListedPilot], edit chosen: Text) {
-  live is_listed = pilots.any(listed => listed.id == @chosen)
+view PilotPicker(label: Str, pilots: [ListedPilot], chosen: Str, on.choose: Text) {
+  live is_listed = pilots.any(listed => listed.id == chosen)
 
   <div>
     <label>
@@ -281,8 +291,8 @@ view PilotPicker(label: Str, pilots: [ListedPilot], edit chosen: Text) {
       <select
         name="pilot"
         data-never-store=""
-        value={if @is_listed { @chosen } else { "" }}
-        on.change={@chosen = value}
+        value={if @is_listed { chosen } else { "" }}
+        on.change={on.choose(value)}
         required
       >
         if not @is_listed { <option value="">"Choose a pilot"</option> }

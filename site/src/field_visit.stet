@@ -11,12 +11,17 @@ data Visit {
   number: Int = 0,
   noticed: Showing? = none,  // what was there at the start, or has had time to be noticed since
   meant_card: Int? = none,   // the card that a press is taken to be meant for
+  pilot: Text? = none,       // the id of whoever has been chosen by hand for the next flight
 }
 
 var visit = Visit {}
 
 // The page puts back what was typed on a screen when the person returns, but not across a new key.
 pub live number = @visit.number
+
+pub live chosen_pilot = @visit.pilot
+
+pub fn choose_pilot(id: Str) { @visit.pilot = id }
 
 fn end_visit() { @visit = Visit { number: @visit.number + 1 } }
 
@@ -51,6 +56,12 @@ pub view FollowCard(open: Int?) {
     restart on open, @visit.meant_card
 
     if open is none or @visit.meant_card is none { @visit.meant_card = open }
+  }
+
+  task forget_pilot {
+    run while open is not none
+
+    @visit.pilot = none
   }
 }
 
