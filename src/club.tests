@@ -78,7 +78,7 @@ pub fn Club.issue(self, point: Point, wind: Wind = 1) -> Int {
 }
 
 pub fn Club.record(self, number: Int, outcome: Outcome, note: Str = "Seen from the chase bike.") {
-  recorded = @crew.send(Server.field.record(Seen.of(number), outcome, note))
+  recorded = @crew.send(Server.field.record(Seen.of(number), outcome, note, :field))
   expect recorded is :saved
 }
 

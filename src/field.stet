@@ -135,10 +135,10 @@ export mutation record(
   card: Seen<Int>,
   outcome: Outcome,
   note: NoteText,
-  screen: Screen = :field,
+  screen: Screen? = none,  // A page from an earlier release doesn't say.
 ) -> Recorded {
   // Nothing from the field goes on a card whose flight has gone to another.
-  claim if succeeds and screen is :field and (old db).is_valid() {
+  claim if succeeds and screen != Screen.own_page and (old db).is_valid() {
     if harms.was_handed_over(old db, card.value) {
       result is :handed_over(_) and identical(db, old db)
     }
@@ -147,7 +147,7 @@ export mutation record(
   // No other trouble is turned away, however late it comes.
   claim if outcome is :troubled and (old db).is_valid() {
     is_a_card = (old db).open_card?.number == card.value or (old db).log.row(card.value) is not none
-    is_misplaced = screen is :field and harms.was_handed_over(old db, card.value)
+    is_misplaced = screen != Screen.own_page and harms.was_handed_over(old db, card.value)
     if is_a_card and old tx.role >= Role.crew.rank() and not note.is_blank() and not is_misplaced {
       succeeds and result is :saved
     }
@@ -183,7 +183,16 @@ export mutation record(
   }
 
   access.permit(tx.role, :fly)
-  if outcome is :troubled and screen is :field and cards.handed_to(db, card.value) is some(next) {
+  if outcome is :troubled
+      and screen != Screen.own_page
+      and cards.handed_to(db, card.value) is some(next) {
+    // An earlier release's page would take any answer to mean that it was saved.
+    if screen is none {
+      fail calls.invalid(
+        "Nothing was saved, since card {card.value} was handed over. Reload the page, and try again."
+      )
+    }
+
     return :handed_over(next)
   }
 

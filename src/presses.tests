@@ -319,7 +319,7 @@ test "if Troubled is pressed just as its card is handed over, just one of those 
       replies = tasks.map_index(2, i => if i == handing {
         ann.crew.post_call(Server.field.hand_over(card, bo.pilot))
       } else {
-        ann.engineer.post_call(Server.field.record(card, :troubled, "Wing dropped"))
+        ann.engineer.post_call(Server.field.record(card, :troubled, "Wing dropped", :field))
       })
 
       if replies[handing].status() == 200 {
@@ -328,6 +328,17 @@ test "if Troubled is pressed just as its card is handed over, just one of those 
         expect ann.statuses() == [:troubled]
       }
     })
+  })
+}
+
+test "a page from an earlier release is refused Troubled on a card that was handed over" {
+  play(() => {
+    (ann, bo) = ann_and_bo()
+    _ = bo.take_over(ann.issue(at(6, 0.5, 20)))
+    expect ann.crew.send(Server.field.record(Seen.of(1), :troubled, "Wing dropped")) fails e
+      and e.message.starts_with("Nothing was saved, since card 1 was handed over.")
+    expect ann.crew.send(Server.field.record(Seen.of(2), :troubled, "Wing dropped")) is :saved
+    expect ann.statuses() == [:scrubbed, :troubled]
   })
 }
 

@@ -215,7 +215,7 @@ pub view ResultForm(number: Int) {
     }
 
     // allow(unchecked-edit): field_visit has stopped a press that was meant for another card.
-    recorded = await Server.field.record(Seen.of(number), outcome, note)
+    recorded = await Server.field.record(Seen.of(number), outcome, note, :field)
     if recorded is :handed_over(to) { unsaved_trouble.add(number, to, note) }
     field_visit.accept_shown_card()
   }
