@@ -16,7 +16,7 @@ data Visit {
 
 var visit = Visit {}
 
-// The page puts back what was typed on a screen when the person returns, but not across a new key.
+// Use this as a form's key. Without one, the page puts back what was typed on an earlier visit.
 pub live number = @visit.number
 
 pub live chosen_pilot = @visit.pilot
@@ -68,8 +68,7 @@ pub view FollowCard(open: Int?) {
 // Whether a card has only just taken the place of the form, or of another card.
 pub fn is_too_new(card: Int) -> Bool { @visit.noticed is some(showing) and showing != :card(card) }
 
-// Takes a press for this card. It's false, once, if the card has replaced the one that they knew
-// of.
+// Takes a press for this card. It's false, once, if they last knew of another.
 pub fn confirm_card(card: Int) -> Bool {
   meant = @visit.meant_card else card
   @visit.meant_card = card
