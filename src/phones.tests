@@ -1,6 +1,6 @@
 // The ways that a phone at the field can come to hear of what others have done.
 import fake_net
-import test_tabs { BrowserTab }
+import test_tabs { BrowserTab, css }
 import server/scenarios { wait }
 import ./account { sign_in_by_form }
 import ./club { Club }
@@ -31,6 +31,8 @@ pub fn lose_touch(club: Club, tab: BrowserTab, how: Hearing) {
       tab.back()
     }
     :after_signing_in => {
+      // A page that nobody has touched may just reload, which opens the screen afresh.
+      tab.click(css("h1"))
       expect club.engineer.post("/_calls/sign_out", "").status() == 204
     }
   }
