@@ -1,11 +1,10 @@
-import server/saved_state
 import ../share/ladders { points_on, step, Tenths }
 import ./access
 import ./cards
 import ./chart
 import ./model { Model }
 import ./planner
-import ./roles { Role }
+import ./state { change_as }
 
 type PartId = frame | chain | spar | rudder
 type PilotId = ann | bo | cy
@@ -80,14 +79,6 @@ fn apply(edit db: State, happening: Happening) {
   }
 }
 
-fn apply_and_check(edit db: State, happening: Happening) {
-  before = copy db
-  apply(edit db, happening)
-  var tx = saved_state.fake_tx("ann", Moment.epoch(), Role.engineer.rank())
-  saved_state.run_rules(before, db, edit tx)
-  expect tx.broken_rule is none
-}
-
 fn new_season() -> State {
   var db = State { has_roster: true }
   for id in PartId.all { db.parts.put(id.name, records.Part { name: id.name }) }
@@ -112,7 +103,9 @@ test "through any season, every offer can be issued and no rule is broken" (
   set_time_limit(120s)
   var db = new_season()
   for (pilot, choice, wind, happening) in season {
-    for next in lead_up(pilot, choice, wind) + [happening] { apply_and_check(edit db, next) }
+    for next in lead_up(pilot, choice, wind) + [happening] {
+      expect change_as(:engineer, edit db, (draft, _) => apply(edit draft, next)) is none
+    }
   }
 }
 
@@ -204,7 +197,7 @@ test "through any season, the log, the chart and what may be flown agree with a 
 
     for next in lead_up(pilot, choice, wind)[skipped..] + [happening] {
       (was_open, closed) = (db.open_card is not none, db.log.size())
-      apply_and_check(edit db, next)
+      expect change_as(:engineer, edit db, (draft, _) => apply(edit draft, next)) is none
       follow(edit model, next, if was_open { none } else { db.open_card }, closed)
     }
 

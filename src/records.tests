@@ -1,4 +1,6 @@
-pub const stamp = Stamp { user_id: "ann", at: Moment.epoch() }
+import ../share/ladders { Ladders, sample_ladders }
+
+pub const stamp = Stamp { user_id: "kim", at: Moment.epoch() }
 
 pub fn card_at(number: Int, point: Point) -> Card {
   Card {
@@ -11,6 +13,21 @@ pub fn card_at(number: Int, point: Point) -> Card {
     parts: [],
     changes_before: 0,
     issued: stamp,
+  }
+}
+
+// A card with the parts and the wind limit that its steps give it.
+pub fn issued_card(
+  number: Int,
+  point: Point,
+  builds_on: Int? = none,
+  plan: Ladders = sample_ladders(),
+) -> Card {
+  Card {
+    ..card_at(number, point),
+    builds_on,
+    parts: plan.parts_for(point),
+    max_wind: plan.max_wind(point) else panic("it's on the ladders"),
   }
 }
 

@@ -1,31 +1,37 @@
 // These tests break each rule in `State.rules` on purpose. The mutations never do, so nothing else
 // would notice if a rule were weakened or removed.
 import ../share/ladders { at, Point, sample_ladders }
-import ./records { card_at, HandOver, LateTrouble, log_of, stamp, Superseded }
+import ./records { HandOver, issued_card, LateTrouble, log_of, stamp, Superseded }
+
+// Makes a change as Kim in this role or, with none, as the app itself. Returns the name of the
+// first rule that it breaks.
+pub fn change_as(
+  role: Role?,
+  edit db: State,
+  make_edit: fn(edit State, edit saved_state.Tx),
+) -> Text? {
+  before = copy db
+  user_id = if role is none { "" } else { "kim" }
+  var tx = saved_state.fake_tx(user_id, Moment.epoch(), role?.rank() else 0)
+  make_edit(edit db, edit tx)
+  saved_state.run_rules(before, db, edit tx)
+  tx.broken_rule.map(rule => Text("{rule.text()}"))
+}
 
 // Card 1 was clean at 7 m/s, and card 2 is open for 8 m/s.
 fn sample_state() -> State {
   var db = State {
     ladders: sample_ladders(),
-    open_card: card(2, at(8, 0.5, 50), 1),
+    open_card: issued_card(2, at(8, 0.5, 50), builds_on: 1),
     has_roster: true,
   }
 
-  db.log.put(1, Entry { card: card(1, at(7, 0.5, 50), none), ending: :clean, ended: stamp })
+  db.log.put(1, Entry { card: issued_card(1, at(7, 0.5, 50)), ending: :clean, ended: stamp })
   for name in ["Saddle", "Spar"] { db.parts.put(name, Part { name }) }
   for number in 1..=2 { db.flown_by.put(number, "pia") }
   db.pilots.put(1, Private("crew", "Pia"))
   for id in ["pia", "noor"] { db.roster.put(id, pilot(id)) }
   db
-}
-
-fn card(number: Int, point: Point, builds_on: Int?) -> Card {
-  Card {
-    ..card_at(number, point),
-    builds_on,
-    parts: sample_ladders().parts_for(point),
-    max_wind: sample_ladders().max_wind(point) else 0,
-  }
 }
 
 fn pilot(name: Str) -> Pilot { Pilot { name: Private("crew", PilotName(name)) } }
@@ -47,16 +53,14 @@ fn broken(make_edit: fn(edit State), role: Role = :engineer) -> Text? {
 }
 
 fn broken_from(before: State, make_edit: fn(edit State), role: Role = :engineer) -> Text? {
-  var after = copy before, tx = saved_state.fake_tx("ann", Moment.epoch(), role.rank())
-  make_edit(edit after)
-  saved_state.run_rules(before, after, edit tx)
-  tx.broken_rule.map(rule => Text("{rule.text()}"))
+  var db = copy before
+  change_as(role, edit db, (draft, _) => make_edit(edit draft))
 }
 
 test "only an engineer can set someone else's name" {
-  expect broken(db => db.names.put("ann", "Ann"), role: :supporter) is none
-  expect broken(db => db.names.put("bo", "Bo"), role: :crew) is not none
-  expect broken(db => db.names.put("bo", "Bo")) is none
+  expect broken(db => db.names.put("kim", "Kim"), role: :supporter) is none
+  expect broken(db => db.names.put("lee", "Lee"), role: :crew) is not none
+  expect broken(db => db.names.put("lee", "Lee")) is none
 }
 
 test "only an engineer maintains the aircraft" {
@@ -85,11 +89,14 @@ test "the data is upgraded before anyone changes it, and only once" {
   expect broken_from(earlier, db => close(edit db, :clean)) == rule
   expect broken(db => { db.has_roster = false }) == rule
 
-  var after = sample_state(), tx = saved_state.fake_tx("", Moment.epoch(), 0)
-  close(edit after, :rules_changed)
-  before = each(upgraded, earlier)
-  saved_state.run_rules(before, after, edit tx)
-  expect (tx.broken_rule is none) == not before.has_roster
+  var db = each(upgraded, earlier)
+  is_due = not db.has_roster
+  by_the_app = change_as(none, edit db, (draft, _) => {
+    draft.has_roster = true
+    close(edit draft, :rules_changed)
+  })
+
+  expect (by_the_app is none) == is_due
 }
 
 test "history is only added to" {
@@ -134,11 +141,12 @@ fn broken_by_next(ending: records.Ending, next: Card) -> Text? {
 
 test "a card goes one step at most" {
   rule = "a card goes one step at most"
-  expect broken_by_next(:clean, card(3, at(8, 1, 50), 2)) is none
-  expect broken_by_next(:scrubbed, card(3, at(8, 1, 50), 2)) == rule
-  expect broken_by_next(:clean, card(3, at(8, 1, 50), each(1, 9))) == rule
-  expect broken_by_next(:clean, card(3, at(8, 1, 50), none)) == rule
-  expect broken_by_next(:clean, card(3, each(at(8, 2, 50), at(8, 1, 100)), 2)) == rule
+  expect broken_by_next(:clean, issued_card(3, at(8, 1, 50), builds_on: 2)) is none
+  expect broken_by_next(:scrubbed, issued_card(3, at(8, 1, 50), builds_on: 2)) == rule
+  expect broken_by_next(:clean, issued_card(3, at(8, 1, 50), builds_on: each(1, 9))) == rule
+  expect broken_by_next(:clean, issued_card(3, at(8, 1, 50))) == rule
+  expect broken_by_next(:clean, issued_card(3, each(at(8, 2, 50), at(8, 1, 100)), builds_on: 2))
+    == rule
 }
 
 const unfit_pilot = "no card is open for a retired pilot, or beyond its pilot's experience"
@@ -150,7 +158,7 @@ test "a card gets its pilot as it's issued, and that pilot isn't retired" {
   expect broken(db => db.roster.put("pia", Pilot { ..pilot("pia"), is_retired: true })) == rule
   expect broken(db => {
     close(edit db, :clean)
-    issue(edit db, card(3, at(6, 1, 50), none), to: "nobody")
+    issue(edit db, issued_card(3, at(6, 1, 50)), to: "nobody")
   }) == rule
 }
 
@@ -158,7 +166,7 @@ test "a card goes one step at most beyond its own pilot's flights" {
   (to, point) = (each("pia", "noor"), each(at(6, 1, 50), at(7, 1, 50)))
   rule = broken(db => {
     close(edit db, :scrubbed)
-    issue(edit db, card(3, point, 1), to: to)
+    issue(edit db, issued_card(3, point, builds_on: 1), to: to)
   })
 
   expect if to == "noor" and point.speed == 7 { rule == unfit_pilot } else { rule is none }
@@ -166,7 +174,7 @@ test "a card goes one step at most beyond its own pilot's flights" {
 
 test "a withdrawn flight is experience, but not one that had trouble or wasn't flown" {
   var db = sample_state()
-  flown = Entry { card: card(2, at(7, 0.5, 50), none), ending: :clean, ended: stamp }
+  flown = Entry { card: issued_card(2, at(7, 0.5, 50)), ending: :clean, ended: stamp }
   (second, is_experience) = each(
     (Entry { ..flown, withdrawn_by: 1 }, true),
     (Entry { ..flown, ending: :scrubbed }, false),
@@ -183,34 +191,34 @@ test "a withdrawn flight is experience, but not one that had trouble or wasn't f
 
   db.log.put(2, second)
   db.flown_by.put(2, "noor")
-  issue(edit db, card(3, at(8, 0.5, 50), 1), to: "noor")
+  issue(edit db, issued_card(3, at(8, 0.5, 50), builds_on: 1), to: "noor")
   rule = rules.broken_invariant(db)
   expect if is_experience { rule is none } else { rule == unfit_pilot }
 }
 
 test "a card has its steps' wind limit and parts" {
-  good = card(3, at(8, 1, 50), 2)
+  good = issued_card(3, at(8, 1, 50), builds_on: 2)
   bad = each(Card { ..good, wind: 3.1 }, Card { ..good, max_wind: 4 }, Card { ..good, parts: [] })
   expect broken_by_next(:clean, bad) == "a card has its steps' wind limit and parts"
 }
 
 test "no card goes past trouble" {
-  expect broken_by_next(:troubled, card(3, at(8, 0.5, 50), 1)) is none
-  expect broken_by_next(:troubled, card(3, at(8, 1, 50), 1))
+  expect broken_by_next(:troubled, issued_card(3, at(8, 0.5, 50), builds_on: 1)) is none
+  expect broken_by_next(:troubled, issued_card(3, at(8, 1, 50), builds_on: 1))
     == "no card goes past trouble that hasn't been cleared"
 }
 
 test "only a later, clean flight that goes as far lets a card past trouble" {
   var db = sample_state()
   close(edit db, :clean)
-  trouble = Entry { card: card(3, at(6, 1, 50), none), ending: :troubled, ended: stamp }
-  again = Entry { card: card(4, at(6, 1, 50), none), ending: :clean, ended: stamp }
+  trouble = Entry { card: issued_card(3, at(6, 1, 50)), ending: :troubled, ended: stamp }
+  again = Entry { card: issued_card(4, at(6, 1, 50)), ending: :clean, ended: stamp }
   report = LateTrouble { reported: stamp, last_card: 4 }
   (third, fourth, is_allowed) = each(
     (trouble, again, true),
     (trouble, Entry { ..again, withdrawn_by: 1 }, true),
     (trouble, Entry { ..again, ending: :scrubbed }, false),
-    (trouble, Entry { ..again, card: card(4, at(7, 0.5, 50), none) }, false),
+    (trouble, Entry { ..again, card: issued_card(4, at(7, 0.5, 50)) }, false),
     (trouble, Entry { ..again, late_trouble: report, withdrawn_by: 1 }, false),
     (Entry { ..trouble, late_trouble: report }, again, false),
     (Entry { ..trouble, late_trouble: report, withdrawn_by: 1 }, again, true),
@@ -219,7 +227,7 @@ test "only a later, clean flight that goes as far lets a card past trouble" {
   for number in 3..=4 { db.flown_by.put(number, "pia") }
   db.log.put(3, third)
   db.log.put(4, fourth)
-  issue(edit db, card(5, at(7, 1, 50), 1))
+  issue(edit db, issued_card(5, at(7, 1, 50), builds_on: 1))
   rule = rules.broken_invariant(db)
   expect if is_allowed {
     rule is none
@@ -231,16 +239,21 @@ test "only a later, clean flight that goes as far lets a card past trouble" {
 // Card 2 was clean at 1 m, and card 3 was another first at 1 m, but faster.
 fn after_two_climbs(ending: records.Ending) -> State {
   var db = sample_state()
-  db.open_card = card(2, at(6, 1, 50), none)
+  db.open_card = issued_card(2, at(6, 1, 50))
   close(edit db, :clean)
-  climb = Card { ..card(3, at(7, 1, 50), 1), step_up: records.StepUp { axis: :height, from: 0.5 } }
+  climb = Card {
+    ..issued_card(3, at(7, 1, 50), builds_on: 1),
+    step_up: records.StepUp { axis: :height, from: 0.5 },
+  }
+
   db.log.put(3, Entry { card: climb, ending, ended: stamp })
   db
 }
 
 test "no card is issued above a cap, or left there by a report" {
   rule = "no card is issued above trouble's cap, or left there by a report"
-  (higher, further) = (card(4, at(6, 2, 50), 2), card(4, at(6, 1, 100), 2))
+  (higher, further) =
+    (issued_card(4, at(6, 2, 50), builds_on: 2), issued_card(4, at(6, 1, 100), builds_on: 2))
   expect broken_from(after_two_climbs(:troubled), db => issue(edit db, higher)) == rule
   expect broken_from(after_two_climbs(:troubled), db => issue(edit db, further)) is none
   expect broken_from(after_two_climbs(:clean), db => issue(edit db, higher)) is none
@@ -259,11 +272,11 @@ const false_hand_over = "a hand-over scrubs a card, and gives its flight to anot
 
 // Card 2 is open for a flight that any pilot is allowed.
 fn before_hand_over(hand_over: HandOver? = none) -> State {
-  State { ..sample_state(), open_card: Card { ..card(2, at(6, 1, 50), none), hand_over } }
+  State { ..sample_state(), open_card: Card { ..issued_card(2, at(6, 1, 50)), hand_over } }
 }
 
 fn handed_card(from: Int = 2, first_issued_at: Moment = stamp.at) -> Card {
-  Card { ..card(3, at(6, 1, 50), none), hand_over: HandOver { from, first_issued_at } }
+  Card { ..issued_card(3, at(6, 1, 50)), hand_over: HandOver { from, first_issued_at } }
 }
 
 fn broken_by_hand_over(
@@ -379,7 +392,7 @@ test "a flight can't gain a part that has changed since, or miss one that's name
 
 test "a card says truly how many cards and changes came before it" {
   (number, changes_before) = (each(3, 4), each(0..3))
-  next = Card { ..card(number, at(8, 0.5, 50), 1), changes_before }
+  next = Card { ..issued_card(number, at(8, 0.5, 50), builds_on: 1), changes_before }
   rule = broken_from(after_new_saddle(), db => issue(edit db, next))
   expect if number == 3 and changes_before == 1 {
     rule is none
@@ -392,7 +405,7 @@ test "a report of trouble says truly how many cards and changes came before it" 
   (last_card, last_change, is_card_open) = (each(1..5), each(0..3), each(false, true))
   var before = after_new_saddle()
   if is_card_open {
-    issue(edit before, Card { ..card(3, at(6, 1, 50), none), changes_before: 1 })
+    issue(edit before, Card { ..issued_card(3, at(6, 1, 50)), changes_before: 1 })
   }
 
   rule = broken_from(before, db => {

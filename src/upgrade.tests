@@ -3,22 +3,8 @@ import ../share/ladders { at, Ladders, Point, sample_ladders }
 import ./cards
 import ./example_plan
 import ./roles { Role }
-import ./records { card_at, Change, Entry, LateTrouble, stamp, StepUp }
-
-// A card as an earlier release would have issued it.
-fn card(
-  number: Int,
-  point: Point,
-  builds_on: Int? = none,
-  plan: Ladders = sample_ladders(),
-) -> Card {
-  Card {
-    ..card_at(number, point),
-    builds_on,
-    parts: plan.parts_for(point),
-    max_wind: plan.max_wind(point) else panic("it's on the ladders"),
-  }
-}
+import ./records { Change, Entry, issued_card, LateTrouble, stamp, StepUp }
+import ./state { change_as }
 
 // `names` has what was typed on each card.
 fn saved(
@@ -38,20 +24,12 @@ fn saved(
   db
 }
 
-fn change_and_check(edit db: State, make_edit: fn(edit State, edit Tx)) {
-  before = copy db
-  var tx = saved_state.fake_tx("", Moment.epoch(), 0)
-  make_edit(edit db, edit tx)
-  saved_state.run_rules(before, db, edit tx)
-  expect tx.broken_rule is none
-}
-
 fn upgrade(edit db: State) {
   for number in db.log.all().keys() {
-    change_and_check(edit db, (draft, _) => repeat_report(edit draft, number))
+    expect change_as(none, edit db, (draft, _) => repeat_report(edit draft, number)) is none
   }
 
-  change_and_check(edit db, (draft, tx) => finish(edit draft, edit tx))
+  expect change_as(none, edit db, (draft, tx) => finish(edit draft, edit tx)) is none
   expect db.is_upgraded and db.has_roster
 }
 
@@ -60,7 +38,8 @@ fn statuses(db: State) -> List<Str> {
 }
 
 test "a flight from below a starting level gains its parts, and goes if one has been changed" {
-  var db = saved([(card(1, at(6, 1, 50)), :clean)], card(2, at(7, 1, 50), builds_on: 1))
+  var db =
+    saved([(issued_card(1, at(6, 1, 50)), :clean)], issued_card(2, at(7, 1, 50), builds_on: 1))
   db.ladders.speed = ladders.Ladder { steps: [ladders.step(7, 4, ["Chain"])] }
   is_changed = each(false, true)
   if is_changed {
@@ -74,7 +53,7 @@ test "a flight from below a starting level gains its parts, and goes if one has 
 }
 
 test "an open card goes if a lower step has a stricter wind limit than it shows" {
-  var db = saved([], card(1, at(6, 1, 50)))
+  var db = saved([], issued_card(1, at(6, 1, 50)))
   limit: ladders.Wind = each(2.9, 3)
   db.ladders.height = ladders.Ladder { steps: [ladders.step(0.5, limit), ladders.step(1, 3)] }
   upgrade(edit db)
@@ -82,10 +61,12 @@ test "an open card goes if a lower step has a stricter wind limit than it shows"
 }
 
 test "an open card goes if it's above a cap, but not if the last release left it there" {
-  climb = Card { ..card(1, at(7, 1, 50)), step_up: StepUp { axis: :height, from: 0.5 } }
+  climb = Card { ..issued_card(1, at(7, 1, 50)), step_up: StepUp { axis: :height, from: 0.5 } }
   (point, is_upgraded) = (each(at(6, 2, 50), at(6, 1, 100)), each(false, true))
-  var db =
-    saved([(climb, :troubled), (card(2, at(6, 1, 50)), :clean)], card(3, point, builds_on: 2))
+  var db = saved(
+    [(climb, :troubled), (issued_card(2, at(6, 1, 50)), :clean)],
+    issued_card(3, point, builds_on: 2),
+  )
   db.is_upgraded = is_upgraded
   upgrade(edit db)
   expect (db.open_card is none) == (point.height == 2 and not is_upgraded)
@@ -93,7 +74,7 @@ test "an open card goes if it's above a cap, but not if the last release left it
 
 // Card 1 was scrubbed, and trouble was reported on it before any other card had been closed.
 fn with_report(reported: Moment) -> State {
-  var db = saved([(card(1, at(6, 1, 50)), :scrubbed)], card(2, at(6, 1, 50)))
+  var db = saved([(issued_card(1, at(6, 1, 50)), :scrubbed)], issued_card(2, at(6, 1, 50)))
   report = LateTrouble { reported: Stamp { ..stamp, at: reported }, last_card: 1 }
   _ = db.log.update(1, entry => { entry.late_trouble = report })
   db
@@ -123,7 +104,7 @@ test "trouble that's already cleared or withdrawn stays so" {
 }
 
 fn example_ladders() -> Ladders {
-  var db = State {}, tx = saved_state.fake_tx("ann", Moment.epoch(), Role.engineer.rank())
+  var db = State {}, tx = saved_state.fake_tx("kim", Moment.epoch(), Role.engineer.rank())
   example_plan.load(edit db, edit tx)
   db.ladders
 }
@@ -143,10 +124,13 @@ fn roster(db: State) -> List<(Text, List<Int>)> {
 test "the names on old cards become the roster, and a card beyond its pilot's experience goes" {
   (last, is_upgraded) = (PilotName(each("Bo", "ANN")), each(false, true))
   plan = example_ladders()
-  flown = [card(1, at(6, 0.5, 20), plan: plan), card(2, at(6, 1, 20), builds_on: 1, plan: plan)]
+  flown = [
+    issued_card(1, at(6, 0.5, 20), plan: plan),
+    issued_card(2, at(6, 1, 20), builds_on: 1, plan: plan),
+  ]
   var db = saved(
     flown.map(it => (it, records.Ending.clean)),
-    card(3, at(6, 2, 20), builds_on: 2, plan: plan),
+    issued_card(3, at(6, 2, 20), builds_on: 2, plan: plan),
     names: ["Ann", "ann", last],
   )
 
@@ -170,13 +154,11 @@ test "the names on old cards become the roster, and a card beyond its pilot's ex
 
 test "old names are compared and trimmed as the roster's are, however their cards ended" {
   endings: List<records.Ending> = [:scrubbed, :clean, :troubled, :clean, :clean]
-  var db = saved(List.filled_by(5, i => (card(i + 1, at(6, 0.5, 50)), endings[i])), none, names: [
-    " Zoë ",
-    "ZOE\u{308}",
-    "zoë",
-    "Zoe",
-    "\u{a0}Al\u{feff}",
-  ])
+  var db = saved(
+    List.filled_by(5, i => (issued_card(i + 1, at(6, 0.5, 50)), endings[i])),
+    none,
+    names: [" Zoë ", "ZOE\u{308}", "zoë", "Zoe", "\u{a0}Al\u{feff}"],
+  )
 
   upgrade(edit db)
   expect roster(db) == [("Al", [5]), ("Zoe", [4]), ("Zoë", [2])]
