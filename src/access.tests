@@ -31,14 +31,14 @@ test "only an engineer can tell what a member's email address is" with scenarios
   two_worlds.run(play, worlds => {
     club = new_club()
     _ = club.issue(at(7, 0.5, 50))
-    Club { engineer: admin, crew: bo, pilot: _ } = club
+    Club { engineer: admin, crew, pilot_ids: _ } = club
     _ = worlds.secretly_either(
       owner: admin,
-      outsiders: [bo, anonymous()],
+      outsiders: [crew, anonymous()],
       () => admin.post_call(Server.people.invite("Ann", "ann@example.com", :supporter)),
       () => admin.post_call(Server.people.invite("Ann", "amy@example.com", :supporter)),
     )
-    try_to_write(bo)
+    try_to_write(crew)
   })
 }
 
@@ -59,30 +59,30 @@ test "only the crew can tell who flew, or what was written" with scenarios {
 test "only the crew can tell what a pilot's experience is" with scenarios {
   set_time_limit(5m)
   two_worlds.run(play, worlds => {
-    (pia, supporter) = (new_club(), joined("sam"))
-    noor = pia.with_pilot("Noor")
-    pia.fly_cleanly([at(7, 0.5, 50)])
+    (club, supporter) = (new_club(pilots: ["Pia", "Noor"]), joined("sam"))
+    club.fly_cleanly([at(7, 0.5, 50)], by: "Pia")
 
     // The same flight is a repeat for one of them, and a new step for the other.
     _ = worlds.secretly_either(
-      owner: pia.crew,
+      owner: club.crew,
       outsiders: [supporter, anonymous()],
-      () => fly_twice(pia),
-      () => fly_twice(noor),
+      () => fly_twice(club, "Pia"),
+      () => fly_twice(club, "Noor"),
     )
     try_to_write(supporter)
   })
 }
 
 // Leaves the second card open.
-fn fly_twice(club: Club) -> Reply {
-  club.fly_cleanly([at(7, 0.5, 50)])
-  club.crew.post_call(Server.field.issue(at(7, 1, 50), 1, club.pilot))
+fn fly_twice(club: Club, pilot_name: Str) -> Reply {
+  club.fly_cleanly([at(7, 0.5, 50)], by: pilot_name)
+  club.crew.post_call(Server.field.issue(at(7, 1, 50), 1, club.pilot_id(pilot_name)))
 }
 
-fn have_a_bad_day(club: Club, pilot: PilotName, story: Str) -> Reply {
+fn have_a_bad_day(take club: Club, pilot_name: Str, story: Str) -> Reply {
   club.fly_cleanly([at(6, 1, 50)])
-  club.record(club.with_pilot(pilot).issue(at(7, 0.5, 50)), :troubled, note: story)
+  club.add_pilot(pilot_name)
+  club.record(club.issue(at(7, 0.5, 50), to: pilot_name), :troubled, note: story)
   club.engineer.post_call(Server.changes.add(club.part_id("Spar"), story))
 }
 
@@ -110,7 +110,8 @@ fn set_up_users(name: Str) -> Customer {
   (supporter, signed_out, engineer) = (joined(name), joined("old-{name}"), signed_in("admin"))
   expect signed_out.post("/_calls/sign_out", "").status() == 204
   (crew, _) = invited("crew-{name}", :crew)
-  club = Club { engineer, crew }.with_pilot(PilotName("{name}'s pilot"))
+  var club = Club { engineer, crew }
+  club.add_pilot("{name}'s pilot")
   part: Text = "{name}'s wing"
   _ = engineer.send(Server.parts.add(part))
   for axis in Axis.all { club.set_ladder(axis, [step(1, 3, [part]), step(2, 3)]) }

@@ -3,10 +3,10 @@ import test_tabs { BrowserTab, css }
 import server/scenarios { becomes_true, move_clock, wait }
 import ../share/ladders { at, step }
 import ./account { signed_in }
-import ./club { ann_and_bo, example_club, new_club }
+import ./club { example_club, new_club }
 import ./field { Outcome }
 import ./main { play }
-import ./records { PartName, PilotName }
+import ./records { PartName }
 import ./parts
 
 with scenarios, test_tabs
@@ -36,7 +36,7 @@ test "the crew enter the wind, get a card, and record it" {
     tab.type("Notes", "It yawed left.")
     tab.click("Troubled")
     expect tab.texts(css(".stamp")) == ["Troubled"]
-    expect tab.value("Wind now, m/s") == "" and tab.value("Pilot") == club.pilot
+    expect tab.value("Wind now, m/s") == "" and tab.value("Pilot") == club.pilot_id("Pia")
     tab.type("Wind now, m/s", "1")
     expect tab.texts(css(".offer strong"))[0] == "Fly card 2 again"
     tab.click("Get the test card")
@@ -277,7 +277,7 @@ test "a wind that was typed ten minutes ago is blanked with its offers, and the 
     expect not tab.is_visible(stale_wind)
     wait(1m)
     expect tab.value("Wind now, m/s") == "" and tab.count(css(".offer")) == 0
-    expect tab.is_visible(stale_wind) and tab.value("Pilot") == club.pilot
+    expect tab.is_visible(stale_wind) and tab.value("Pilot") == club.pilot_id("Pia")
 
     tab.type("Wind now, m/s", "1")
     expect not tab.is_visible(stale_wind)
@@ -300,8 +300,7 @@ fn pause(tab: BrowserTab, how: Pause, time: Duration) {
 test "however the time passes, a reading lasts ten minutes from when it was last typed" {
   set_time_limit(5m)
   play(() => {
-    club = new_club()
-    _ = club.with_pilot("Noor")
+    club = new_club(pilots: ["Pia", "Noor"])
     tab = club.crew.open_tab("/field")
     tab.type("Pilot", "Pia")
     tab.type("Wind now, m/s", "1")
@@ -332,7 +331,7 @@ test "a press just as the phone wakes doesn't use an old reading" {
     move_clock(2h)
     tab.click("Get the test card")
     expect club.crew.send(Server.cards.latest()).open is none
-    expect tab.is_visible(stale_wind) and tab.value("Pilot") == club.pilot
+    expect tab.is_visible(stale_wind) and tab.value("Pilot") == club.pilot_id("Pia")
   })
 }
 
@@ -347,9 +346,8 @@ test "a reading that doesn't fit is blanked too" {
 
 test "the last card's pilot is chosen to begin with, and nobody takes a retired pilot's place" {
   play(() => {
-    ann = example_club(pilot: "Ann")
-    (bo, cy) = (ann.with_pilot("Bo"), ann.with_pilot("Cy"))
-    tab = ann.crew.open_tab("/field")
+    club = example_club(pilots: ["Ann", "Bo", "Cy"])
+    tab = club.crew.open_tab("/field")
     expect tab.texts(css("option")) == ["Choose a pilot", "Ann", "Bo", "Cy"]
     tab.type("Wind now, m/s", "0")
     expect tab.is_visible("Choose a pilot, to see what they can fly.")
@@ -357,13 +355,13 @@ test "the last card's pilot is chosen to begin with, and nobody takes a retired 
     tab.type("Pilot", "Bo")
     tab.click("Get the test card")
     tab.click("Clean")
-    expect tab.value("Pilot") == bo.pilot and tab.texts(css(".facts dd"))[0] == "Bo"
+    expect tab.value("Pilot") == club.pilot_id("Bo") and tab.texts(css(".facts dd"))[0] == "Bo"
 
-    bo.set_retired(true)
+    club.set_retired("Bo", true)
     if each(false, true) { tab.reload() } else { wait(1s) }
     expect tab.value("Pilot") == "" and tab.texts(css("option")) == ["Choose a pilot", "Ann", "Cy"]
 
-    for other in [ann, cy] { other.set_retired(true) }
+    for name in ["Ann", "Cy"] { club.set_retired(name, true) }
     expect becomes_true(1s, () => tab.has_text(css("main"), "Ask the chief engineer"))
     expect not tab.is_visible("Get the test card")
   })
@@ -377,11 +375,11 @@ fn pick(tab: BrowserTab, speed: Str, height: Str, distance: Str) {
 
 test "the crew can pick a flight by hand, and are told first if it can't be flown" {
   play(() => {
-    (ann, _) = ann_and_bo()
-    for _ in 0..13 { ann.fly_cleanly([ann.offered()[0]]) }
-    expect ann.offered() == [at(8, 3, 800)]
+    club = example_club(pilots: ["Ann", "Bo"])
+    for _ in 0..13 { club.fly_cleanly([club.offered()[0]]) }
+    expect club.offered() == [at(8, 3, 800)]
 
-    tab = ann.crew.open_tab("/field")
+    tab = club.crew.open_tab("/field")
     tab.type("Wind now, m/s", "0")
     tab.type("Pilot", "Bo")
     tab.click("Pick a flight by hand")
@@ -430,7 +428,7 @@ test "a pick follows an edit or trouble that comes while it's on screen, and nee
 test "on a phone, Clean and Troubled are wholly above the bottom bar, however long the card" {
   set_time_limit(120s)
   play(() => {
-    club = example_club(pilot: PilotName("Wilhelmina ".repeat(5)))
+    var club = example_club(pilots: ["Wilhelmina ".repeat(5)])
     spares = List.filled_by(
       each(0, 30),
       i => club.engineer.send(Server.parts.add(PartName("Spare part {i}"))),
@@ -438,7 +436,9 @@ test "on a phone, Clean and Troubled are wholly above the bottom bar, however lo
     club.edit_ladder(:speed, steps => steps[0].parts.extend(spares))
     _ = club.issue(at(6, 0.5, 20))
     if each(false, true) {
-      _ = club.with_pilot(PilotName("Maximilian ".repeat(5))).take_over(1)
+      relief = "Maximilian ".repeat(5)
+      club.add_pilot(relief)
+      _ = club.hand_over(1, to: relief)
     }
 
     tab = club.engineer.open_tab("/field")

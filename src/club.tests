@@ -13,41 +13,41 @@ import ./people { invited }
 import ./pilots { PilotName }
 import ./test_plan { LadderForm }
 
-// `pilot` is the id of whoever its cards are issued to.
-pub data Club { engineer: TestClient, crew: TestClient, pilot: Text = "" }
+// The crew's account is Kim's. Pilots have no accounts, and the helpers take them by the name that
+// they were added with. A card goes to the first of them, unless it says otherwise.
+pub data Club { engineer: TestClient, crew: TestClient, pilot_ids: Map<Text, Text> = Map() }
 
-// The same club, with a new pilot to fly its cards.
-pub fn Club.with_pilot(self, name: PilotName) -> Club {
-  Club { ..self, pilot: @engineer.send(Server.pilots.add(name)) }
+fn club_with(pilot_names: [Str]) -> Club {
+  var club = Club { engineer: signed_in("admin"), crew: invited("kim", :crew).0 }
+  for name in pilot_names { club.add_pilot(name) }
+  club
 }
 
 // This has share/ladders.tests' ladders.
-pub fn new_club() -> Club {
-  club = Club { engineer: signed_in("admin"), crew: invited("bo", :crew).0 }
+pub fn new_club(pilots: [Str] = ["Pia"]) -> Club {
+  club = club_with(pilots)
   for name in ["Frame", "Chain", "Propeller", "Spar", "Elevator", "Rudder", "Saddle"] {
     _ = club.engineer.send(Server.parts.add(name))
   }
 
   for axis in Axis.all { club.set_ladder(axis, sample_ladders().along(axis).steps) }
-  club.with_pilot("Pia")
+  club
 }
 
 // This has the ladders in example_plan.stet.
-pub fn example_club(pilot: PilotName = "Pia") -> Club {
-  club = Club { engineer: signed_in("admin"), crew: invited("bo", :crew).0 }
+pub fn example_club(pilots: [Str] = ["Pia"]) -> Club {
+  club = club_with(pilots)
   club.engineer.send(Server.example_plan.load())
-  club.with_pilot(pilot)
+  club
 }
 
-// The example club twice over, with each of its two pilots to fly the cards.
-pub fn ann_and_bo() -> (Club, Club) {
-  ann = example_club(pilot: "Ann")
-  (ann, ann.with_pilot("Bo"))
+pub fn Club.add_pilot(edit self, name: Str) {
+  @pilot_ids[name] = @engineer.send(Server.pilots.add(PilotName(name)))
 }
 
-pub fn ann_bo_and_cy() -> (Club, Club, Club) {
-  (ann, bo) = ann_and_bo()
-  (ann, bo, ann.with_pilot("Cy"))
+pub fn Club.pilot_id(self, name: Str?) -> Text {
+  wanted = name else return @pilot_ids.values()[0]
+  @pilot_ids.get(wanted) else "no-such-pilot"
 }
 
 pub fn Club.part_id(self, name: Str) -> Text {
@@ -69,12 +69,12 @@ pub fn Club.edit_ladder(self, axis: Axis, make_edit: fn(edit List<Step>)) {
   _ = @engineer.send(Server.test_plan.save(axis, Edit.of(saved, typed)))
 }
 
-pub fn Club.offered(self, wind: Wind = 0) -> List<Point> {
-  @crew.send(Server.field.offers(wind, @pilot)).map(offer => offer.point)
+pub fn Club.offered(self, wind: Wind = 0, to: Str? = none) -> List<Point> {
+  @crew.send(Server.field.offers(wind, @pilot_id(to))).map(offer => offer.point)
 }
 
-pub fn Club.issue(self, point: Point, wind: Wind = 1) -> Int {
-  @crew.send(Server.field.issue(point, wind, @pilot))
+pub fn Club.issue(self, point: Point, wind: Wind = 1, to: Str? = none) -> Int {
+  @crew.send(Server.field.issue(point, wind, @pilot_id(to)))
 }
 
 pub fn Club.record(self, number: Int, outcome: Outcome, note: Str = "Seen from the chase bike.") {
@@ -88,17 +88,16 @@ pub fn Club.report(self, number: Int) {
   expect recorded is :saved
 }
 
-// Hands a card to this club's pilot.
-pub fn Club.take_over(self, number: Int) -> Int {
-  @crew.send(Server.field.hand_over(Seen.of(number), @pilot))
+pub fn Club.hand_over(self, number: Int, to: Str) -> Int {
+  @crew.send(Server.field.hand_over(Seen.of(number), @pilot_id(to)))
 }
 
-pub fn Club.fly_cleanly(self, points: [Point]) {
-  for point in points { @record(@issue(point), :clean) }
+pub fn Club.fly_cleanly(self, points: [Point], by: Str? = none) {
+  for point in points { @record(@issue(point, to: by), :clean) }
 }
 
-pub fn Club.set_retired(self, is_retired: Bool) {
-  @engineer.send(Server.pilots.set_retired(@pilot, is_retired))
+pub fn Club.set_retired(self, pilot_name: Str, is_retired: Bool) {
+  @engineer.send(Server.pilots.set_retired(@pilot_id(pilot_name), is_retired))
 }
 
 // Where each card stands, oldest first.

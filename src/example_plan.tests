@@ -6,7 +6,7 @@ import ./people { invited }
 
 test "the engineer of a new club can load the example, once" with scenarios, test_tabs {
   play(() => {
-    for other in [joined("sam"), invited("bo", :crew).0] {
+    for other in [joined("sam"), invited("kim", :crew).0] {
       expect other.send(Server.example_plan.load()) fails e and e.kind is :forbidden
     }
 

@@ -3,7 +3,7 @@ import server/scenarios { becomes_true, wait }
 import ../share/ladders { at, Axis }
 import ./cards
 import ./changes
-import ./club { ann_and_bo, Club }
+import ./club { Club, example_club }
 import ./main { play }
 import ./pilots
 
@@ -12,101 +12,104 @@ with scenarios
 const beyond_bo = "That's more than one step beyond Bo's experience."
 const beyond_aircraft = "That's more than one step beyond any flight that still counts."
 
-fn could_issue(club: Club, point: Point) { club.record(club.issue(point), :scrubbed) }
+fn could_issue(club: Club, point: Point, to: Str) {
+  club.record(club.issue(point, to: to), :scrubbed)
+}
 
-fn on_roster(club: Club) -> pilots.Flown {
-  listed = club.crew.send(Server.pilots.list()).first_where(it => it.pilot.id == club.pilot)
+fn on_roster(club: Club, name: Str) -> pilots.Flown {
+  listed =
+    club.crew.send(Server.pilots.list()).first_where(it => it.pilot.id == club.pilot_id(name))
   listed else panic("nobody is deleted")
 }
 
 test "a card goes at most one step beyond a single flight of its pilot's" {
   play(() => {
-    (ann, bo) = ann_and_bo()
-    ann.fly_cleanly([at(6.5, 0.3, 20), at(6.5, 0.5, 20), at(6.5, 0.5, 50)])
-    expect bo.issue(at(6.5, 0.5, 20)) fails e and e.message == beyond_bo
-    bo.fly_cleanly([at(6.5, 0.3, 20), at(6, 0.5, 20)])
-    could_issue(bo, at(6.5, 0.5, 20))
-    expect bo.issue(at(6.5, 0.5, 50)) fails e and e.message == beyond_bo
+    club = example_club(pilots: ["Ann", "Bo"])
+    club.fly_cleanly([at(6.5, 0.3, 20), at(6.5, 0.5, 20), at(6.5, 0.5, 50)])
+    expect club.issue(at(6.5, 0.5, 20), to: "Bo") fails e and e.message == beyond_bo
+    club.fly_cleanly([at(6.5, 0.3, 20), at(6, 0.5, 20)], by: "Bo")
+    could_issue(club, at(6.5, 0.5, 20), to: "Bo")
+    expect club.issue(at(6.5, 0.5, 50), to: "Bo") fails e and e.message == beyond_bo
   })
 }
 
 test "a withdrawn flight is still experience, but gets no card past the aircraft's rules" {
   play(() => {
-    (ann, bo) = ann_and_bo()
-    ann.fly_cleanly([at(6, 0.5, 20), at(6, 1, 20), at(6, 2, 20)])
-    expect ann.change("Elevator").results == [1, 2, 3]
-    expect on_roster(ann).flights == 3 and on_roster(ann).best?.height == 2
-    for club in [ann, bo] {
-      expect club.issue(at(6, 1, 20)) fails e and e.message == beyond_aircraft
+    club = example_club(pilots: ["Ann", "Bo"])
+    club.fly_cleanly([at(6, 0.5, 20), at(6, 1, 20), at(6, 2, 20)])
+    expect club.change("Elevator").results == [1, 2, 3]
+    expect on_roster(club, "Ann").flights == 3 and on_roster(club, "Ann").best?.height == 2
+    for name in ["Ann", "Bo"] {
+      expect club.issue(at(6, 1, 20), to: name) fails e and e.message == beyond_aircraft
     }
 
-    bo.fly_cleanly([at(6, 0.5, 20), at(6, 1, 20)])
-    could_issue(ann, at(6, 2, 20))
-    expect ann.issue(at(6, 3, 20)) fails e and e.message == beyond_aircraft
+    club.fly_cleanly([at(6, 0.5, 20), at(6, 1, 20)], by: "Bo")
+    could_issue(club, at(6, 2, 20), to: "Ann")
+    expect club.issue(at(6, 3, 20)) fails e and e.message == beyond_aircraft
   })
 }
 
 test "the flight that gives a pilot their experience adds no parts to the card" {
   play(() => {
-    (ann, bo) = ann_and_bo()
-    ann.fly_cleanly([at(6, 0.3, 50), at(6, 0.3, 100), at(6, 0.5, 100), at(6, 1, 100)])
-    bo.fly_cleanly([at(6, 0.5, 20), at(6, 1, 20)])
-    expect ann.issue(at(6, 2, 20)) == 7
-    card = ann.crew.send(Server.cards.latest()).open else panic("it was just issued")
+    club = example_club(pilots: ["Ann", "Bo"])
+    club.fly_cleanly([at(6, 0.3, 50), at(6, 0.3, 100), at(6, 0.5, 100), at(6, 1, 100)])
+    club.fly_cleanly([at(6, 0.5, 20), at(6, 1, 20)], by: "Bo")
+    expect club.issue(at(6, 2, 20)) == 7
+    card = club.crew.send(Server.cards.latest()).open else panic("it was just issued")
     expect card.builds_on == 6 and not card.parts.has("Rudder")
-    expect ann.change("Rudder") == changes.Withdrawal { results: [2, 3, 4] }
-    expect ann.statuses()[6] is :open
+    expect club.change("Rudder") == changes.Withdrawal { results: [2, 3, 4] }
+    expect club.statuses()[6] is :open
   })
 }
 
 test "a report takes a flight out of its pilot's experience for good" with test_tabs {
   play(() => {
-    (ann, bo) = ann_and_bo()
-    ann.fly_cleanly([at(6.5, 0.3, 20), at(6.5, 0.5, 20), at(6, 1, 20)])
-    bo.fly_cleanly([at(6.5, 0.3, 20), at(6.5, 0.5, 20)])
-    expect bo.issue(at(6, 1, 20)) == 6
-    expect bo.crew.send(Server.cards.latest()).open?.builds_on == 3
+    club = example_club(pilots: ["Ann", "Bo"])
+    club.fly_cleanly([at(6.5, 0.3, 20), at(6.5, 0.5, 20), at(6, 1, 20)])
+    club.fly_cleanly([at(6.5, 0.3, 20), at(6.5, 0.5, 20)], by: "Bo")
+    expect club.issue(at(6, 1, 20), to: "Bo") == 6
+    expect club.crew.send(Server.cards.latest()).open?.builds_on == 3
 
-    tab = bo.crew.open_tab("/field")
-    bo.record(5, :troubled)
+    tab = club.crew.open_tab("/field")
+    club.record(5, :troubled)
     expect becomes_true(1s, () => tab.texts(css(".stamp")) == ["Withdrawn"])
     expect tab.is_visible(
       "Card 6 is withdrawn. Don't fly it. "
         + "Trouble was reported on card 5, which leaves this beyond its pilot's experience."
     )
-    expect on_roster(bo).flights == 1
+    expect on_roster(club, "Bo").flights == 1
 
-    expect ann.issue(at(6.5, 1, 20)) fails e and e.message.contains("trouble on card 5")
-    could_issue(ann, at(6, 2, 20))
-    ann.fly_cleanly([at(6.5, 0.5, 20)])
-    expect ann.statuses()[4] is :cleared
-    expect bo.issue(at(6, 1, 20)) fails e and e.message == beyond_bo
+    expect club.issue(at(6.5, 1, 20)) fails e and e.message.contains("trouble on card 5")
+    could_issue(club, at(6, 2, 20), to: "Ann")
+    club.fly_cleanly([at(6.5, 0.5, 20)])
+    expect club.statuses()[4] is :cleared
+    expect club.issue(at(6, 1, 20), to: "Bo") fails e and e.message == beyond_bo
   })
 }
 
 test "a report leaves the open card alone if its pilot has another flight that's near enough" {
   play(() => {
-    (ann, bo) = ann_and_bo()
-    ann.fly_cleanly([at(6.5, 0.3, 20), at(6.5, 0.5, 20), at(6, 1, 20)])
-    bo.fly_cleanly([at(6, 0.5, 20), at(6.5, 0.5, 20)])
-    _ = bo.issue(at(6, 1, 20))
-    bo.record(5, :troubled)
-    expect bo.statuses()[5] is :open
+    club = example_club(pilots: ["Ann", "Bo"])
+    club.fly_cleanly([at(6.5, 0.3, 20), at(6.5, 0.5, 20), at(6, 1, 20)])
+    club.fly_cleanly([at(6, 0.5, 20), at(6.5, 0.5, 20)], by: "Bo")
+    _ = club.issue(at(6, 1, 20), to: "Bo")
+    club.record(5, :troubled)
+    expect club.statuses()[5] is :open
   })
 }
 
 test "the roster gives each pilot's clean flights, the last one's date, and their bests"
     with test_tabs {
   play(() => {
-    (ann, bo) = ann_and_bo()
-    ann.fly_cleanly([at(6.5, 0.3, 20), at(6, 0.5, 20)])
+    club = example_club(pilots: ["Ann", "Bo"])
+    club.fly_cleanly([at(6.5, 0.3, 20), at(6, 0.5, 20)])
     wait(24h)
-    ann.fly_cleanly([at(6, 0.3, 50)])
+    club.fly_cleanly([at(6, 0.3, 50)])
     wait(24h)
-    ann.record(ann.issue(at(6, 1, 20)), :troubled)
-    could_issue(ann, at(7, 0.3, 20))
-    _ = bo.issue(at(6, 0.3, 50))
-    expect ann.crew.open_tab("/pilots").texts(css("tbody tr > *")) == [
+    club.record(club.issue(at(6, 1, 20)), :troubled)
+    could_issue(club, at(7, 0.3, 20), to: "Ann")
+    _ = club.issue(at(6, 0.3, 50), to: "Bo")
+    expect club.crew.open_tab("/pilots").texts(css("tbody tr > *")) == [
       "Ann", "3", "Mar 2, 2027", "6.5 m/s", "0.5 m", "50 m",
       "Bo", "0", "—", "—", "—", "—",
     ]
@@ -115,9 +118,9 @@ test "the roster gives each pilot's clean flights, the last one's date, and thei
 
 test "a card says which ladder is new, if that's new only for its pilot" with test_tabs {
   play(() => {
-    (ann, bo) = ann_and_bo()
-    ann.fly_cleanly([at(6.5, 0.3, 20), at(6.5, 0.5, 20)])
-    tab = bo.crew.open_tab("/field")
+    club = example_club(pilots: ["Ann", "Bo"])
+    club.fly_cleanly([at(6.5, 0.3, 20), at(6.5, 0.5, 20)])
+    tab = club.crew.open_tab("/field")
     flights: List<(Point, List<Text>)> = [
       (at(6, 0.3, 20), []),
       (at(6.5, 0.3, 20), ["Speed", "6.5 m/s", "New for the pilot"]),
@@ -129,49 +132,49 @@ test "a card says which ladder is new, if that's new only for its pilot" with te
     ]
 
     for (point, marked) in flights {
-      number = bo.issue(point)
+      number = club.issue(point, to: "Bo")
       expect becomes_true(1s, () => tab.is_visible("How did card {number} go?"))
       expect tab.texts(css(".is-new > *")) == marked
-      bo.record(number, :clean)
+      club.record(number, :clean)
     }
   })
 }
 
 test "trouble on a step that's new only for the pilot sets no cap" {
   play(() => {
-    (ann, bo) = ann_and_bo()
-    ann.fly_cleanly([at(6.5, 0.3, 20), at(6.5, 0.5, 20)])
-    bo.fly_cleanly([at(6.5, 0.3, 20)])
-    bo.record(bo.issue(at(6.5, 0.5, 20)), :troubled)
-    expect ann.issue(at(6.5, 1, 20)) fails e and e.message.contains("trouble on card 4")
-    expect ann.issue(at(6, 1, 20)) succeeds
+    club = example_club(pilots: ["Ann", "Bo"])
+    club.fly_cleanly([at(6.5, 0.3, 20), at(6.5, 0.5, 20)])
+    club.fly_cleanly([at(6.5, 0.3, 20)], by: "Bo")
+    club.record(club.issue(at(6.5, 0.5, 20), to: "Bo"), :troubled)
+    expect club.issue(at(6.5, 1, 20)) fails e and e.message.contains("trouble on card 4")
+    expect club.issue(at(6, 1, 20)) succeeds
   })
 }
 
 test "a step for the aircraft on one ladder and its pilot on another marks and caps just the first" {
   play(() => {
-    (ann, bo) = ann_and_bo()
-    ann.fly_cleanly([at(6.5, 0.3, 20), at(6.5, 0.5, 20), at(6.5, 0.5, 50)])
-    bo.fly_cleanly([at(6, 0.3, 50), at(6, 0.3, 100), at(6, 0.5, 100)])
-    expect ann.change("Rudder").results == [5, 6]
+    club = example_club(pilots: ["Ann", "Bo"])
+    club.fly_cleanly([at(6.5, 0.3, 20), at(6.5, 0.5, 20), at(6.5, 0.5, 50)])
+    club.fly_cleanly([at(6, 0.3, 50), at(6, 0.3, 100), at(6, 0.5, 100)], by: "Bo")
+    expect club.change("Rudder").results == [5, 6]
 
     // That's further than the aircraft has been, and faster than he has.
-    number = bo.issue(at(6.5, 0.5, 100))
-    card = bo.crew.send(Server.cards.latest()).open else panic("it was just issued")
+    number = club.issue(at(6.5, 0.5, 100), to: "Bo")
+    card = club.crew.send(Server.cards.latest()).open else panic("it was just issued")
     expect card.step_up?.axis == Axis.distance and card.pilot_step is none
 
-    bo.record(number, :troubled)
-    could_issue(ann, at(7, 0.3, 20))
-    bo.fly_cleanly([at(6, 0.3, 100)])
-    expect bo.issue(at(6, 0.3, 200)) fails e and e.message.contains("trouble on card 7")
+    club.record(number, :troubled)
+    could_issue(club, at(7, 0.3, 20), to: "Ann")
+    club.fly_cleanly([at(6, 0.3, 100)], by: "Bo")
+    expect club.issue(at(6, 0.3, 200), to: "Bo") fails e and e.message.contains("trouble on card 7")
   })
 }
 
 test "the offers follow the chosen pilot" with test_tabs {
   play(() => {
-    (ann, _) = ann_and_bo()
-    ann.fly_cleanly([at(6.5, 0.3, 20), at(6.5, 0.5, 20), at(6.5, 0.5, 50)])
-    tab = ann.crew.open_tab("/field")
+    club = example_club(pilots: ["Ann", "Bo"])
+    club.fly_cleanly([at(6.5, 0.3, 20), at(6.5, 0.5, 20), at(6.5, 0.5, 50)])
+    tab = club.crew.open_tab("/field")
     tab.type("Wind now, m/s", "0")
     anns = [at(6.5, 0.5, 100), at(7, 0.5, 50), at(6.5, 1, 50), at(6.5, 0.5, 50)]
     expect tab.texts(css(".offer .point")) == anns.map(point => point.text())

@@ -267,7 +267,7 @@ test "if trouble is reported just as a card past it is asked for, that card isn'
       replies = tasks.map_index(2, i => if i == first {
         club.engineer.post_call(Server.field.record(Seen.of(1), :troubled, "A crack."))
       } else {
-        club.crew.post_call(Server.field.issue(at(7, 1, 50), 1, club.pilot))
+        club.crew.post_call(Server.field.issue(at(7, 1, 50), 1, club.pilot_id("Pia")))
       })
 
       expect replies[first].status() == 200
@@ -292,9 +292,9 @@ test "changing a ladder withdraws the open card, but saving it as it was doesn't
 test "three people ask for a card at once, and one is issued" {
   play(() => {
     club = new_club()
-    crew = [copy club.crew, copy club.engineer, invited("cy", :crew).0]
+    crew = [copy club.crew, copy club.engineer, invited("lee", :crew).0]
     simulate(only: [], () => {
-      asking = Server.field.issue(at(7, 0.5, 50), 1, club.pilot)
+      asking = Server.field.issue(at(7, 0.5, 50), 1, club.pilot_id("Pia"))
       replies = tasks.map_index(crew.size, i => crew[i].post_call(asking))
       expect replies.count(reply => reply.status() == 200) == 1
       expect replies.count(reply => reply.contains("Card 1 is already open")) == 2
@@ -306,7 +306,7 @@ test "a card is issued once and outlasts a restart, even if the server or its di
   play(() => {
     club = new_club()
     same_call = club.crew.with_header("idempotency-key", "first-card")
-    asking = Server.field.issue(at(7, 0.5, 50), 1, club.pilot)
+    asking = Server.field.issue(at(7, 0.5, 50), 1, club.pilot_id("Pia"))
     _ = simulate(() => same_call.post_call(asking))
     expect same_call.send(asking) == 1
     kill()

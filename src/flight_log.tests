@@ -48,7 +48,8 @@ test "a crack that's found the next day goes on the card, and its story keeps bo
     expect tab.texts(css(".event p"))
       == ["Issued", "Recorded as clean", "Smooth.", "Trouble reported", "Found a crack."]
     bylines = tab.texts(css(".event small"))
-    expect bylines[1].starts_with("bo · Mar 1") and bylines[3].starts_with("Chief engineer · Mar 2")
+    expect bylines[1].starts_with("kim · Mar 1")
+      and bylines[3].starts_with("Chief engineer · Mar 2")
   })
 }
 

@@ -7,7 +7,7 @@ import ../share/ladders { at, Axis }
 import ./account { joined }
 import ./cards { Sheet }
 import ./changes
-import ./club { ann_and_bo, ann_bo_and_cy, Club }
+import ./club { Club, example_club }
 import ./field { Outcome }
 import ./flight_log
 import ./main { play }
@@ -23,130 +23,132 @@ fn clean_flights(club: Club) -> List<Int> {
 
 test "the new card has the same wind, and is retired or withdrawn as any other is" {
   play(() => {
-    (ann, bo) = ann_and_bo()
-    for club in [ann, bo] { club.fly_cleanly([at(6, 0.5, 20)]) }
-    expect bo.take_over(ann.issue(at(6, 1, 20), wind: 2.5)) == 4
-    card = sheet(ann, 4)
+    club = example_club(pilots: ["Ann", "Bo"])
+    for name in ["Ann", "Bo"] { club.fly_cleanly([at(6, 0.5, 20)], by: name) }
+    expect club.hand_over(club.issue(at(6, 1, 20), wind: 2.5), to: "Bo") == 4
+    card = sheet(club, 4)
     expect card.pilot == "Bo" and card.point == at(6, 1, 20) and card.builds_on == 2
     expect card.wind == 2.5 and card.max_wind == 2.5
 
-    ann.set_retired(true)
-    expect ann.statuses() == [:clean, :clean, :scrubbed, :open]
-    expect ann.change("Elevator") == changes.Withdrawal { results: [1, 2], open_card: 4 }
-    expect ann.statuses() == [:in_doubt, :in_doubt, :scrubbed, :withdrawn]
-    expect sheet(ann, 3).pilot == "Ann" and sheet(ann, 3).reason == "Handed over as card 4."
+    club.set_retired("Ann", true)
+    expect club.statuses() == [:clean, :clean, :scrubbed, :open]
+    expect club.change("Elevator") == changes.Withdrawal { results: [1, 2], open_card: 4 }
+    expect club.statuses() == [:in_doubt, :in_doubt, :scrubbed, :withdrawn]
+    expect sheet(club, 3).pilot == "Ann" and sheet(club, 3).reason == "Handed over as card 4."
   })
 }
 
 test "only the open card is handed over, to another pilot, and by the crew or the engineer" {
   play(() => {
-    (ann, bo, cy) = ann_bo_and_cy()
-    expect bo.take_over(ann.issue(at(6, 0.3, 50), wind: 0)) == 2
+    club = example_club(pilots: ["Ann", "Bo", "Cy"])
+    expect club.hand_over(club.issue(at(6, 0.3, 50), wind: 0), to: "Bo") == 2
     for number in [1, 3] {
-      expect cy.take_over(number) fails e
+      expect club.hand_over(number, to: "Cy") fails e
         and e.message == "Card {number} isn't open, so it can't be handed over."
     }
 
-    expect ann.record(1, :clean) fails e and e.message == "Card 1 has been scrubbed."
-    expect bo.take_over(2) fails e
+    expect club.record(1, :clean) fails e and e.message == "Card 1 has been scrubbed."
+    expect club.hand_over(2, to: "Bo") fails e
       and e.message == "Card 2 is already that pilot's. Choose another."
-    expect Club { ..cy, crew: joined("sam") }.take_over(2) fails e and e.kind is :forbidden
-    expect Club { ..cy, pilot: "nobody" }.take_over(2) fails e and e.kind is :not_found
-    ann.set_retired(true)
-    expect ann.take_over(2) fails e and e.message == "Ann is retired. Choose another pilot."
-    expect ann.statuses() == [:scrubbed, :open] and sheet(ann, 2).pilot == "Bo"
+    expect Club { ..club, crew: joined("sam") }.hand_over(2, to: "Cy") fails e
+      and e.kind is :forbidden
+    expect club.hand_over(2, to: "Nobody") fails e and e.kind is :not_found
+    club.set_retired("Ann", true)
+    expect club.hand_over(2, to: "Ann") fails e
+      and e.message == "Ann is retired. Choose another pilot."
+    expect club.statuses() == [:scrubbed, :open] and sheet(club, 2).pilot == "Bo"
 
-    expect Club { ..cy, crew: cy.engineer }.take_over(2) == 3
+    expect Club { ..club, crew: club.engineer }.hand_over(2, to: "Cy") == 3
   })
 }
 
 test "a card that's scrubbed and issued again wasn't handed over" {
   play(() => {
-    (ann, bo) = ann_and_bo()
-    ann.record(bo.take_over(ann.issue(at(6, 0.3, 50))), :scrubbed)
-    _ = ann.issue(at(6, 0.3, 50))
-    expect [1, 2].map(number => sheet(ann, number).reason)
+    club = example_club(pilots: ["Ann", "Bo"])
+    club.record(club.hand_over(club.issue(at(6, 0.3, 50)), to: "Bo"), :scrubbed)
+    _ = club.issue(at(6, 0.3, 50))
+    expect [1, 2].map(number => sheet(club, number).reason)
       == ["Handed over as card 2.", "It wasn't flown."]
   })
 }
 
 test "a card isn't handed to a pilot whose experience it's beyond, and stays open" {
   play(() => {
-    (ann, bo) = ann_and_bo()
-    ann.fly_cleanly([at(6, 0.5, 20)])
-    before = sheet(ann, ann.issue(at(6, 1, 20)))
-    expect bo.take_over(2) fails e
+    club = example_club(pilots: ["Ann", "Bo"])
+    club.fly_cleanly([at(6, 0.5, 20)])
+    before = sheet(club, club.issue(at(6, 1, 20)))
+    expect club.hand_over(2, to: "Bo") fails e
       and e.message == "That's more than one step beyond Bo's experience."
-    expect ann.statuses() == [:clean, :open] and sheet(ann, 2) == before
-    ann.record(2, :clean)
-    expect clean_flights(ann) == [2, 0]
+    expect club.statuses() == [:clean, :open] and sheet(club, 2) == before
+    club.record(2, :clean)
+    expect clean_flights(club) == [2, 0]
   })
 }
 
 test "a card that a change has left above a cap can be flown, but not handed over" {
   play(() => {
-    (ann, bo) = ann_and_bo()
-    ann.fly_cleanly([at(6.5, 0.3, 20), at(6, 0.5, 20), at(6, 1, 20), at(6, 1, 50)])
-    ann.fly_cleanly([at(6, 1, 100), at(6, 2, 100)])
-    bo.fly_cleanly([at(6, 0.5, 20), at(6, 1, 20), at(6.5, 0.3, 20)])
-    ann.record(ann.issue(at(6.5, 0.5, 20)), :troubled)
-    open = bo.take_over(ann.issue(at(6, 2, 20)))
+    club = example_club(pilots: ["Ann", "Bo"])
+    club.fly_cleanly([at(6.5, 0.3, 20), at(6, 0.5, 20), at(6, 1, 20), at(6, 1, 50)])
+    club.fly_cleanly([at(6, 1, 100), at(6, 2, 100)])
+    club.fly_cleanly([at(6, 0.5, 20), at(6, 1, 20), at(6.5, 0.3, 20)], by: "Bo")
+    club.record(club.issue(at(6.5, 0.5, 20)), :troubled)
+    open = club.hand_over(club.issue(at(6, 2, 20)), to: "Bo")
 
     // Only a flight that needed the rudder had reached 2 m.
-    expect ann.change("Rudder") == changes.Withdrawal { results: [5, 6] }
-    expect ann.take_over(open) fails e and e.message.contains("trouble on card 10")
-    expect bo.record(open, :clean) succeeds
+    expect club.change("Rudder") == changes.Withdrawal { results: [5, 6] }
+    expect club.hand_over(open, to: "Ann") fails e and e.message.contains("trouble on card 10")
+    expect club.record(open, :clean) succeeds
   })
 }
 
 test "the new card marks what's new by then, and each card keeps the name it was issued with" {
   play(() => {
-    (ann, bo) = ann_and_bo()
-    ann.fly_cleanly([at(6, 0.3, 50), at(6, 0.3, 100)])
-    ann.record(1, :troubled)
-    _ = ann.issue(at(6, 0.3, 50))
-    expect ann.change("Rudder") == changes.Withdrawal { results: [2] }
-    _ = ann.engineer.send(Server.pilots.rename(ann.pilot, Edit.of("Ann", "Annie")))
-    _ = ann.take_over(bo.take_over(3))
-    expect [3, 4, 5].map(number => (sheet(ann, number).pilot, sheet(ann, number).step_up?.axis))
+    club = example_club(pilots: ["Ann", "Bo"])
+    club.fly_cleanly([at(6, 0.3, 50), at(6, 0.3, 100)])
+    club.record(1, :troubled)
+    _ = club.issue(at(6, 0.3, 50))
+    expect club.change("Rudder") == changes.Withdrawal { results: [2] }
+    _ = club.engineer.send(Server.pilots.rename(club.pilot_id("Ann"), Edit.of("Ann", "Annie")))
+    _ = club.hand_over(club.hand_over(3, to: "Bo"), to: "Ann")
+    expect [3, 4, 5].map(number => (sheet(club, number).pilot, sheet(club, number).step_up?.axis))
       == [("Ann", none), ("Bo", Axis.distance), ("Annie", Axis.distance)]
   })
 }
 
 test "trouble is cleared by a card that was handed over after its report, and not before" {
   play(() => {
-    (ann, bo) = ann_and_bo()
-    open = bo.take_over(ann.issue(at(6, 0.5, 20)))
-    ann.report(1)
+    club = example_club(pilots: ["Ann", "Bo"])
+    open = club.hand_over(club.issue(at(6, 0.5, 20)), to: "Bo")
+    club.report(1)
     if each(false, true) {
-      ann.record(ann.take_over(open), :clean)
-      expect ann.statuses() == [:cleared, :scrubbed, :clean] and clean_flights(ann) == [1, 0]
+      club.record(club.hand_over(open, to: "Ann"), :clean)
+      expect club.statuses() == [:cleared, :scrubbed, :clean] and clean_flights(club) == [1, 0]
     } else {
-      bo.record(open, :clean)
-      expect ann.statuses() == [:troubled, :clean] and clean_flights(ann) == [0, 1]
+      club.record(open, :clean)
+      expect club.statuses() == [:troubled, :clean] and clean_flights(club) == [0, 1]
     }
   })
 }
 
 test "if a card is handed to two pilots and recorded at once, just one of those happens" {
   play(() => {
-    (ann, bo, cy) = ann_bo_and_cy()
-    card = Seen.of(ann.issue(at(6, 0.5, 20)))
+    club = example_club(pilots: ["Ann", "Bo", "Cy"])
+    card = Seen.of(club.issue(at(6, 0.5, 20)))
     first = each(0..3)
     simulate(only: [], () => {
       replies = tasks.map_index(3, i => match (i + first) % 3 {
-        0 => ann.crew.post_call(Server.field.record(card, :clean, ""))
-        1 => ann.crew.post_call(Server.field.hand_over(card, bo.pilot))
-        else => ann.engineer.post_call(Server.field.hand_over(card, cy.pilot))
+        0 => club.crew.post_call(Server.field.record(card, :clean, ""))
+        1 => club.crew.post_call(Server.field.hand_over(card, club.pilot_id("Bo")))
+        else => club.engineer.post_call(Server.field.hand_over(card, club.pilot_id("Cy")))
       })
 
       accepted = [0, 1, 2].filter(i => replies[i].status() == 200).map(i => (i + first) % 3)
       expect accepted.size == 1
       if accepted[0] == 0 {
-        expect ann.statuses() == [:clean] and clean_flights(ann) == [1, 0, 0]
+        expect club.statuses() == [:clean] and clean_flights(club) == [1, 0, 0]
       } else {
-        expect ann.statuses() == [:scrubbed, :open] and clean_flights(ann) == [0, 0, 0]
-        expect sheet(ann, 2).pilot == if accepted[0] == 1 { "Bo" } else { "Cy" }
+        expect club.statuses() == [:scrubbed, :open] and clean_flights(club) == [0, 0, 0]
+        expect sheet(club, 2).pilot == if accepted[0] == 1 { "Bo" } else { "Cy" }
       }
     })
   })
@@ -154,20 +156,20 @@ test "if a card is handed to two pilots and recorded at once, just one of those 
 
 test "if a pilot is retired just as a card is handed to them, it isn't left open for them" {
   play(() => {
-    (ann, bo) = ann_and_bo()
-    card = Seen.of(ann.issue(at(6, 0.5, 20)))
+    club = example_club(pilots: ["Ann", "Bo"])
+    card = Seen.of(club.issue(at(6, 0.5, 20)))
     handing = each(0, 1)
     simulate(only: [], () => {
       replies = tasks.map_index(2, i => if i == handing {
-        ann.crew.post_call(Server.field.hand_over(card, bo.pilot))
+        club.crew.post_call(Server.field.hand_over(card, club.pilot_id("Bo")))
       } else {
-        ann.engineer.post_call(Server.pilots.set_retired(bo.pilot, true))
+        club.engineer.post_call(Server.pilots.set_retired(club.pilot_id("Bo"), true))
       })
 
       if replies[handing].status() == 200 {
-        expect ann.statuses() == [:scrubbed, :withdrawn]
+        expect club.statuses() == [:scrubbed, :withdrawn]
       } else {
-        expect replies[handing].contains("Bo is retired") and ann.statuses() == [:open]
+        expect replies[handing].contains("Bo is retired") and club.statuses() == [:open]
       }
     })
   })
@@ -176,16 +178,16 @@ test "if a pilot is retired just as a card is handed to them, it isn't left open
 test "a hand-over is all or nothing, and is made once, even if the server or its disk fails" {
   set_time_limit(120s)
   play(() => {
-    (ann, bo) = ann_and_bo()
-    same_call = ann.crew.with_header("idempotency-key", "to-bo")
-    handing = Server.field.hand_over(Seen.of(ann.issue(at(6, 0.5, 20))), bo.pilot)
+    club = example_club(pilots: ["Ann", "Bo"])
+    same_call = club.crew.with_header("idempotency-key", "to-bo")
+    handing = Server.field.hand_over(Seen.of(club.issue(at(6, 0.5, 20))), club.pilot_id("Bo"))
     _ = simulate(() => same_call.post_call(handing))
-    expect ann.statuses() == [:open] or ann.statuses() == [:scrubbed, :open]
+    expect club.statuses() == [:open] or club.statuses() == [:scrubbed, :open]
     expect same_call.send(handing) == 2
     kill()
     start([])
-    expect ann.statuses() == [:scrubbed, :open] and sheet(ann, 2).pilot == "Bo"
-    expect sheet(ann, 1).reason == "Handed over as card 2."
+    expect club.statuses() == [:scrubbed, :open] and sheet(club, 2).pilot == "Bo"
+    expect sheet(club, 1).reason == "Handed over as card 2."
   })
 }
 
@@ -196,9 +198,9 @@ fn hand_to(tab: BrowserTab, pilot: Str) {
 
 test "the crew hand a card over at the field, and the flight counts for the pilot who flew it" {
   play(() => {
-    (ann, _, _) = ann_bo_and_cy()
-    _ = ann.issue(at(6.5, 0.3, 20), wind: 1)
-    (tab, second) = (ann.crew.open_tab("/field"), ann.engineer.open_tab("/field"))
+    club = example_club(pilots: ["Ann", "Bo", "Cy"])
+    _ = club.issue(at(6.5, 0.3, 20), wind: 1)
+    (tab, second) = (club.crew.open_tab("/field"), club.engineer.open_tab("/field"))
     expect tab.texts(css("option")) == ["Choose a pilot", "Bo", "Cy"]
     expect not tab.has_text(css("main"), "Handed over")
     hand_to(tab, "Bo")
@@ -215,9 +217,9 @@ test "the crew hand a card over at the field, and the flight counts for the pilo
 
     // Whoever holds the other phone may not have seen that the pilot changed.
     second.click("Clean")
-    expect ann.statuses() == [:scrubbed, :open]
+    expect club.statuses() == [:scrubbed, :open]
     if each(false, true) { second.click("Clean") } else { tab.click("Clean") }
-    expect ann.statuses() == [:scrubbed, :clean] and clean_flights(ann) == [0, 1, 0]
+    expect club.statuses() == [:scrubbed, :clean] and clean_flights(club) == [0, 1, 0]
 
     tab.visit("/log/1")
     expect tab.texts(css(".stamp")) == ["Scrubbed"] and tab.texts(css(".facts dd"))[0] == "Ann"
@@ -227,8 +229,8 @@ test "the crew hand a card over at the field, and the flight counts for the pilo
 
 test "the other screens that show the open card follow a hand-over" {
   play(() => {
-    (ann, bo) = ann_and_bo()
-    _ = ann.issue(at(6, 0.5, 20))
+    club = example_club(pilots: ["Ann", "Bo"])
+    _ = club.issue(at(6, 0.5, 20))
     screens: List<(Text, Text, List<Text>)> = [
       ("/log/1", "hgroup p, .stamp", ["Handed over as card 2.", "Scrubbed"]),
       ("/log", "tbody .badge", ["Open", "Scrubbed"]),
@@ -236,18 +238,18 @@ test "the other screens that show the open card follow a hand-over" {
     ]
 
     (path, place, shown) = screens[each(0..screens.size)]
-    tab = ann.crew.open_tab(path)
-    _ = bo.take_over(1)
+    tab = club.crew.open_tab(path)
+    _ = club.hand_over(1, to: "Bo")
     expect becomes_true(1s, () => tab.texts(css(place)) == shown)
   })
 }
 
 test "a card can be handed back, and each marks what's new for its own pilot" {
   play(() => {
-    (ann, _, _) = ann_bo_and_cy()
-    ann.fly_cleanly([at(6, 0.5, 20)])
-    _ = ann.issue(at(6, 0.5, 20), wind: 0)
-    tab = ann.crew.open_tab("/field")
+    club = example_club(pilots: ["Ann", "Bo", "Cy"])
+    club.fly_cleanly([at(6, 0.5, 20)])
+    _ = club.issue(at(6, 0.5, 20), wind: 0)
+    tab = club.crew.open_tab("/field")
     expect tab.count(css(".is-new")) == 0
     hand_to(tab, "Bo")
     expect tab.is_visible("Test card 3")
@@ -255,56 +257,56 @@ test "a card can be handed back, and each marks what's new for its own pilot" {
     hand_to(tab, "Ann")
     expect tab.is_visible("Test card 4") and tab.is_visible("Handed over from card 3.")
     expect tab.count(css(".is-new")) == 0
-    expect ann.statuses() == [:clean, :scrubbed, :scrubbed, :open]
+    expect club.statuses() == [:clean, :scrubbed, :scrubbed, :open]
   })
 }
 
 test "the wind reading is old 30 minutes after the first card, however often it's handed over" {
   set_time_limit(120s)
   play(() => {
-    (ann, bo, cy) = ann_bo_and_cy()
-    _ = ann.issue(at(6, 0.3, 20), wind: 0)
+    club = example_club(pilots: ["Ann", "Bo", "Cy"])
+    _ = club.issue(at(6, 0.3, 20), wind: 0)
     wait(20m)
-    _ = bo.take_over(1)
+    _ = club.hand_over(1, to: "Bo")
     wait(5m)
-    _ = cy.take_over(2)
+    _ = club.hand_over(2, to: "Cy")
     wait(4m)
-    tab = ann.crew.open_tab("/field")
+    tab = club.crew.open_tab("/field")
     expect tab.is_visible("Test card 3") and tab.count(css(".alert")) == 0
     wait(2m)
-    for screen in [tab, ann.engineer.open_tab("/field")] {
+    for screen in [tab, club.engineer.open_tab("/field")] {
       expect screen.has_text(css(".alert"), "This card's wind reading is old.")
     }
 
     hand_to(tab, "Ann")
     expect tab.is_visible("Test card 4") and tab.has_text(css(".alert"), "reading is old")
-    ann.record(4, :scrubbed)
-    _ = ann.issue(at(6, 0.3, 20))
+    club.record(4, :scrubbed)
+    _ = club.issue(at(6, 0.3, 20))
     expect becomes_true(1s, () => tab.is_visible("Test card 5")) and tab.count(css(".alert")) == 0
   })
 }
 
 test "a retry that's handed over still quotes the trouble, and clears it" {
   play(() => {
-    (ann, _, _) = ann_bo_and_cy()
-    ann.record(ann.issue(at(6, 0.5, 20), wind: 0), :troubled, note: "Tail flutter.")
-    _ = ann.issue(at(6, 0.5, 20), wind: 0)
-    tab = ann.crew.open_tab("/field")
+    club = example_club(pilots: ["Ann", "Bo", "Cy"])
+    club.record(club.issue(at(6, 0.5, 20), wind: 0), :troubled, note: "Tail flutter.")
+    _ = club.issue(at(6, 0.5, 20), wind: 0)
+    tab = club.crew.open_tab("/field")
     hand_to(tab, "Cy")
     expect tab.is_visible("Test card 3")
     expect tab.texts(css(".alert")) == ["Card 1 had trouble here. Tail flutter."]
     tab.click("Clean")
-    expect ann.statuses() == [:cleared, :scrubbed, :clean]
+    expect club.statuses() == [:cleared, :scrubbed, :clean]
   })
 }
 
 test "the crew are told why a hand-over is refused, and can choose again" {
   play(() => {
-    (ann, _, cy) = ann_bo_and_cy()
-    cy.fly_cleanly([at(6, 0.5, 20)])
-    ann.fly_cleanly([at(6, 0.5, 20)])
-    _ = ann.issue(at(6, 1, 20))
-    tab = ann.crew.open_tab("/field")
+    club = example_club(pilots: ["Ann", "Bo", "Cy"])
+    club.fly_cleanly([at(6, 0.5, 20)], by: "Cy")
+    club.fly_cleanly([at(6, 0.5, 20)])
+    _ = club.issue(at(6, 1, 20))
+    tab = club.crew.open_tab("/field")
     hand_to(tab, "Bo")
     expect tab.is_visible("That's more than one step beyond Bo's experience.")
     expect tab.is_visible("Test card 3")
@@ -315,56 +317,56 @@ test "the crew are told why a hand-over is refused, and can choose again" {
 
 test "a choice is dropped if its pilot is retired, or if the card changes" {
   play(() => {
-    (ann, bo, cy) = ann_bo_and_cy()
-    _ = ann.issue(at(6, 0.5, 20))
-    tab = ann.crew.open_tab("/field")
+    club = example_club(pilots: ["Ann", "Bo", "Cy"])
+    _ = club.issue(at(6, 0.5, 20))
+    tab = club.crew.open_tab("/field")
     tab.type("Another pilot", "Bo")
-    if each(false, true) { bo.set_retired(true) } else { _ = cy.take_over(1) }
-    before = ann.statuses()
+    if each(false, true) { club.set_retired("Bo", true) } else { _ = club.hand_over(1, to: "Cy") }
+    before = club.statuses()
     expect becomes_true(1s, () => tab.value("Another pilot") == "")
     tab.click("Hand over")
-    expect ann.statuses() == before
+    expect club.statuses() == before
   })
 }
 
 test "a hand-over that arrives after someone else's is refused, and the crew are told" {
   play(() => {
-    (ann, _, cy) = ann_bo_and_cy()
-    _ = ann.issue(at(6, 0.5, 20))
-    tab = ann.crew.open_tab("/field")
+    club = example_club(pilots: ["Ann", "Bo", "Cy"])
+    _ = club.issue(at(6, 0.5, 20))
+    tab = club.crew.open_tab("/field")
     tab.set_network(:late_request(1s))
     hand_to(tab, "Bo")
-    _ = cy.take_over(1)
+    _ = club.hand_over(1, to: "Cy")
     expect becomes_true(5s, () => tab.has_text(css("body"), "Card 1 isn't open"))
-    expect ann.statuses() == [:scrubbed, :open] and sheet(ann, 2).pilot == "Cy"
+    expect club.statuses() == [:scrubbed, :open] and sheet(club, 2).pilot == "Cy"
   })
 }
 
 test "a card is handed over once, whatever the network does" {
   play(() => {
-    (ann, _) = ann_and_bo()
-    _ = ann.issue(at(6, 0.5, 20))
-    tab = ann.crew.open_tab("/field")
+    club = example_club(pilots: ["Ann", "Bo"])
+    _ = club.issue(at(6, 0.5, 20))
+    tab = club.crew.open_tab("/field")
     tab.set_network(each(:lost_request(1), :lost_reply(1), :repeat(5s)))
     hand_to(tab, "Bo")
     wait(45s)
-    expect ann.statuses() == [:scrubbed, :open] and not tab.has_text(css("body"), "isn't open")
+    expect club.statuses() == [:scrubbed, :open] and not tab.has_text(css("body"), "isn't open")
   })
 }
 
 test "Hand over is only shown with someone to choose, and never moves Clean and Troubled" {
   set_time_limit(120s)
   play(() => {
-    (ann, bo, cy) = ann_bo_and_cy()
-    for other in [bo, cy] { other.set_retired(true) }
-    _ = ann.issue(at(6, 0.3, 20), wind: 0)
-    tab = ann.crew.open_tab("/field")
+    club = example_club(pilots: ["Ann", "Bo", "Cy"])
+    for name in ["Bo", "Cy"] { club.set_retired(name, true) }
+    _ = club.issue(at(6, 0.3, 20), wind: 0)
+    tab = club.crew.open_tab("/field")
     tab.resize(390, 800)
     expect not tab.is_visible("Hand over")
     (bar, buttons) = (tab.bounding_box(css("nav")), tab.bounding_box(css(".outcomes")))
     expect buttons.y > 0 and buttons.y + buttons.height <= bar.y
 
-    cy.set_retired(false)
+    club.set_retired("Cy", false)
     expect becomes_true(1s, () => tab.is_visible("Hand over"))
     expect tab.texts(css("option")) == ["Choose a pilot", "Cy"]
     expect tab.bounding_box(css(".outcomes")) == buttons

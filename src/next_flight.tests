@@ -3,7 +3,7 @@ import test_tabs { BrowserTab, css }
 import server/scenarios { becomes_true, move_clock, wait }
 import ../share/ladders { at }
 import ./account { signed_in }
-import ./club { ann_bo_and_cy, Club }
+import ./club { Club, example_club }
 import ./main { play }
 import ./phones { catch_up, Hearing, lose_touch }
 
@@ -21,20 +21,20 @@ fn expect_no_wind(club: Club, tab: BrowserTab) {
 test "the wind is blank after a visit to the chart, or to a card's page and Back" {
   set_time_limit(120s)
   play(() => {
-    (ann, _, _) = ann_bo_and_cy()
-    ann.fly_cleanly([at(6, 0.3, 20)])
-    tab = ann.crew.open_tab("/field")
+    club = example_club(pilots: ["Ann", "Bo", "Cy"])
+    club.fly_cleanly([at(6, 0.3, 20)])
+    tab = club.crew.open_tab("/field")
     tab.type(wind, "1")
     tab.click("Chart")
     wait(11m)
     tab.click("Field")
-    expect_no_wind(ann, tab)
+    expect_no_wind(club, tab)
 
     tab.type(wind, "1")
     tab.click("Read its notes, or report trouble.")
     wait(5s)
     tab.back()
-    expect_no_wind(ann, tab)
+    expect_no_wind(club, tab)
 
     tab.type(wind, "1")
     tab.click("Get the test card")
@@ -71,26 +71,26 @@ fn take_trip(tab: BrowserTab, trip: Trip, meanwhile: fn()) {
 test "however the crew leave and return, the wind is blank, and nothing offers it back" {
   set_time_limit(5m)
   play(() => {
-    (ann, bo, _) = ann_bo_and_cy()
-    ann.fly_cleanly([at(6, 0.3, 20)])
-    tab = ann.crew.open_tab("/")
+    club = example_club(pilots: ["Ann", "Bo", "Cy"])
+    club.fly_cleanly([at(6, 0.3, 20)])
+    tab = club.crew.open_tab("/")
     tab.click("Field")
     tab.type(wind, "1")
     is_news = each(false, true)
     take_trip(tab, Trip.all[each(0..Trip.all.size)], () => {
-      if is_news { bo.fly_cleanly([at(6, 0.3, 20)]) }
+      if is_news { club.fly_cleanly([at(6, 0.3, 20)], by: "Bo") }
     })
 
     expect not tab.has_text(css("body"), "had typed")
-    expect_no_wind(ann, tab)
+    expect_no_wind(club, tab)
   })
 }
 
 test "a request that's waiting for a signal gets no card once its wind is ten minutes old" {
   set_time_limit(120s)
   play(() => {
-    (ann, _, _) = ann_bo_and_cy()
-    tab = ann.crew.open_tab("/field")
+    club = example_club(pilots: ["Ann", "Bo", "Cy"])
+    tab = club.crew.open_tab("/field")
     tab.type("Pilot", "Ann")
     tab.type(wind, "1")
     (age, outage, gets_card) =
@@ -104,22 +104,22 @@ test "a request that's waiting for a signal gets no card once its wind is ten mi
     if each(false, true) { move_clock(outage) } else { wait(outage) }
     tab.set_network(:ok)
     wait(1m)
-    expect ann.statuses().is_empty() != gets_card
+    expect club.statuses().is_empty() != gets_card
   })
 }
 
 test "a phone that was put away during Bo's flight begins the next card with Bo" {
   play(() => {
-    (ann, bo, _) = ann_bo_and_cy()
-    ann.fly_cleanly([at(6, 0.3, 20)])
-    _ = bo.issue(at(6, 0.5, 20), wind: 0)
-    tab = ann.crew.open_tab("/field")
+    club = example_club(pilots: ["Ann", "Bo", "Cy"])
+    club.fly_cleanly([at(6, 0.3, 20)])
+    _ = club.issue(at(6, 0.5, 20), wind: 0, to: "Bo")
+    tab = club.crew.open_tab("/field")
     tab.hide()
-    bo.record(2, :clean)
+    club.record(2, :clean)
     wait(1s)
     tab.show()
     wait(1s)
-    expect tab.value("Pilot") == bo.pilot
+    expect tab.value("Pilot") == club.pilot_id("Bo")
     tab.type(wind, "1")
     tab.click("Get the test card")
     expect tab.is_visible("Test card 3") and tab.texts(css(".facts dd"))[0] == "Bo"
@@ -143,19 +143,19 @@ fn expect_next_pilot(tab: BrowserTab, pilot: Str) {
 test "however late a phone hears of the last card, the form has its pilot, unless they're retired" {
   set_time_limit(5m)
   play(() => {
-    (ann, bo, _) = ann_bo_and_cy()
-    ann.fly_cleanly([at(6, 0.3, 20)])
+    club = example_club(pilots: ["Ann", "Bo", "Cy"])
+    club.fly_cleanly([at(6, 0.3, 20)])
     (saw_the_card, is_retired) = each((false, false), (true, false), (true, true))
-    if saw_the_card { _ = bo.issue(at(6, 0.5, 20)) }
-    tab = ann.engineer.open_tab("/field")
+    if saw_the_card { _ = club.issue(at(6, 0.5, 20), to: "Bo") }
+    tab = club.engineer.open_tab("/field")
     how = Hearing.all[each(0..Hearing.all.size)]
-    lose_touch(ann, tab, how)
-    if not saw_the_card { _ = bo.issue(at(6, 0.5, 20)) }
-    bo.record(2, :clean)
+    lose_touch(club, tab, how)
+    if not saw_the_card { _ = club.issue(at(6, 0.5, 20), to: "Bo") }
+    club.record(2, :clean)
 
     // The phone's own session may have ended.
     if is_retired {
-      Club { ..bo, engineer: signed_in("admin") }.set_retired(true)
+      Club { ..club, engineer: signed_in("admin") }.set_retired("Bo", true)
     }
 
     catch_up(tab, how)
@@ -166,12 +166,12 @@ test "however late a phone hears of the last card, the form has its pilot, unles
 test "a pilot who's chosen by hand stays, however the news of another's flight comes" {
   set_time_limit(5m)
   play(() => {
-    (ann, bo, _) = ann_bo_and_cy()
-    ann.fly_cleanly([at(6, 0.3, 20)])
-    tab = ann.engineer.open_tab("/field")
+    club = example_club(pilots: ["Ann", "Bo", "Cy"])
+    club.fly_cleanly([at(6, 0.3, 20)])
+    tab = club.engineer.open_tab("/field")
     how = each(Hearing.by_asking, :with_signal_back, :after_a_slow_back)
-    lose_touch(ann, tab, how)
-    bo.fly_cleanly([at(6, 0.5, 20)])
+    lose_touch(club, tab, how)
+    club.fly_cleanly([at(6, 0.5, 20)], by: "Bo")
     tab.type("Pilot", "Cy")
     catch_up(tab, how)
     expect_next_pilot(tab, "Cy")
@@ -181,17 +181,17 @@ test "a pilot who's chosen by hand stays, however the news of another's flight c
 test "a choice by hand ends with its form, when a card takes its place or the crew leave" {
   set_time_limit(5m)
   play(() => {
-    (ann, bo, _) = ann_bo_and_cy()
-    ann.fly_cleanly([at(6, 0.3, 20)])
-    tab = ann.crew.open_tab("/")
+    club = example_club(pilots: ["Ann", "Bo", "Cy"])
+    club.fly_cleanly([at(6, 0.3, 20)])
+    tab = club.crew.open_tab("/")
     tab.click("Field")
     tab.type("Pilot", "Cy")
     if Trip.all.get(each(0..=Trip.all.size)) is some(trip) {
-      take_trip(tab, trip, () => bo.fly_cleanly([at(6, 0.5, 20)]))
+      take_trip(tab, trip, () => club.fly_cleanly([at(6, 0.5, 20)], by: "Bo"))
     } else {
-      _ = bo.issue(at(6, 0.5, 20))
+      _ = club.issue(at(6, 0.5, 20), to: "Bo")
       expect becomes_true(1s, () => tab.is_visible("How did card 2 go?"))
-      bo.record(2, :clean)
+      club.record(2, :clean)
     }
 
     expect_next_pilot(tab, "Bo")

@@ -24,7 +24,7 @@ test "the engineer lists the parts, in order and each only once" with test_tabs 
 
 test "the crew can read the parts but not add one, and a supporter can do neither" with test_tabs {
   play(() => {
-    ((crew, _), supporter) = (invited("bo", :crew), joined("sam"))
+    ((crew, _), supporter) = (invited("kim", :crew), joined("sam"))
     expect crew.send(Server.parts.list()).is_empty()
     expect not crew.open_tab("/parts").is_visible("Add part")
     expect crew.send(Server.parts.add("Wing")) fails e

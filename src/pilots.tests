@@ -3,7 +3,7 @@ import test_tabs { css }
 import server/scenarios { becomes_true }
 import ../share/ladders { at }
 import ./account { joined, signed_in }
-import ./club { ann_and_bo, example_club }
+import ./club { example_club }
 import ./field
 import ./flight_log
 import ./main { play }
@@ -52,7 +52,7 @@ test "a pilot's name has 1 to 60 characters" with test_tabs {
 test "the crew can read the roster but not change it, and a supporter can't read it"
     with test_tabs {
   play(() => {
-    ((crew, _), supporter) = (invited("bo", :crew), joined("sam"))
+    ((crew, _), supporter) = (invited("kim", :crew), joined("sam"))
     id = signed_in("admin").send(Server.pilots.add("Ann"))
     tab = crew.open_tab("/pilots")
     expect tab.texts(css(".pilot-name")) == ["Ann"]
@@ -71,7 +71,7 @@ test "the crew can read the roster but not change it, and a supporter can't read
 
 test "if two engineers add one name at once, it's added once" {
   play(() => {
-    engineers = [signed_in("admin"), invited("cy", :engineer).0]
+    engineers = [signed_in("admin"), invited("lee", :engineer).0]
     names: List<PilotName> = ["Ann", "ANN"]
     simulate(only: [], () => {
       replies = tasks.map_index(2, i => engineers[i].post_call(Server.pilots.add(names[i])))
@@ -84,26 +84,27 @@ test "if two engineers add one name at once, it's added once" {
 test "a card keeps the name that it was issued with, and goes if its pilot is retired"
     with test_tabs {
   play(() => {
-    (ann, bo) = ann_and_bo()
-    ann.fly_cleanly([at(6, 0.5, 20)])
-    _ = ann.engineer.send(Server.pilots.rename(ann.pilot, Edit.of("Ann", "Anna")))
-    _ = ann.issue(at(6, 1, 20))
-    expect ann.crew.send(Server.flight_log.list()).map(line => line.pilot) == ["Ann", "Anna"]
+    club = example_club(pilots: ["Ann", "Bo"])
+    club.fly_cleanly([at(6, 0.5, 20)])
+    _ = club.engineer.send(Server.pilots.rename(club.pilot_id("Ann"), Edit.of("Ann", "Anna")))
+    _ = club.issue(at(6, 1, 20))
+    expect club.crew.send(Server.flight_log.list()).map(line => line.pilot) == ["Ann", "Anna"]
 
-    tab = ann.crew.open_tab("/field")
-    for is_retired in [true, false] { bo.set_retired(is_retired) }
-    ann.set_retired(false)
-    expect ann.statuses() == [:clean, :open]
+    tab = club.crew.open_tab("/field")
+    for is_retired in [true, false] { club.set_retired("Bo", is_retired) }
+    club.set_retired("Ann", false)
+    expect club.statuses() == [:clean, :open]
 
-    ann.set_retired(true)
+    club.set_retired("Ann", true)
     expect becomes_true(1s, () => tab.texts(css(".stamp")) == ["Withdrawn"])
     expect tab.is_visible("Card 2 is withdrawn. Don't fly it. Its pilot was retired.")
     expect tab.texts(css("option")) == ["Choose a pilot", "Bo"]
-    expect ann.offered().is_empty()
-    expect ann.issue(at(6, 1, 20)) fails e and e.message == "Anna is retired. Choose another pilot."
+    expect club.offered().is_empty()
+    expect club.issue(at(6, 1, 20)) fails e
+      and e.message == "Anna is retired. Choose another pilot."
 
-    ann.set_retired(false)
-    expect ann.issue(at(6, 1, 20)) == 3
+    club.set_retired("Ann", false)
+    expect club.issue(at(6, 1, 20)) == 3
   })
 }
 
@@ -120,9 +121,9 @@ test "if a pilot is retired just as their card is asked for, that card isn't lef
     first = each(0, 1)
     simulate(only: [], () => {
       replies = tasks.map_index(2, i => if i == first {
-        club.engineer.post_call(Server.pilots.set_retired(club.pilot, true))
+        club.engineer.post_call(Server.pilots.set_retired(club.pilot_id("Pia"), true))
       } else {
-        club.crew.post_call(Server.field.issue(at(6, 0.3, 20), 0, club.pilot))
+        club.crew.post_call(Server.field.issue(at(6, 0.3, 20), 0, club.pilot_id("Pia")))
       })
 
       expect replies[first].status() == 200

@@ -6,7 +6,7 @@ import server/scenarios { becomes_true, wait }
 import ../share/ladders { at }
 import ./cards
 import ./chart
-import ./club { ann_and_bo, ann_bo_and_cy, Club }
+import ./club { Club, example_club }
 import ./field
 import ./flight_log { Story }
 import ./main { play }
@@ -37,9 +37,9 @@ fn tap_now(tab: BrowserTab, button: Str) {
 test "a second tap where the form's button was doesn't record the new card" {
   set_time_limit(120s)
   play(() => {
-    (ann, _, _) = ann_bo_and_cy()
-    ann.fly_cleanly([at(6.5, 0.3, 20), at(7, 0.3, 20), at(7.5, 0.3, 20), at(8, 0.3, 20)])
-    (tab, second) = (ann.crew.open_tab("/field"), ann.engineer.open_tab("/field"))
+    club = example_club(pilots: ["Ann", "Bo", "Cy"])
+    club.fly_cleanly([at(6.5, 0.3, 20), at(7, 0.3, 20), at(7.5, 0.3, 20), at(8, 0.3, 20)])
+    (tab, second) = (club.crew.open_tab("/field"), club.engineer.open_tab("/field"))
     for phone in [tab, second] { phone.resize(390, 800) }
     tab.type("Wind now, m/s", "1")
     delay = each(0s, 5s)
@@ -51,23 +51,23 @@ test "a second tap where the form's button was doesn't record the new card" {
     expect becomes_true(6s, () => phone.is_visible("Test card 5"))
     wait(600ms)
     tap_now(phone, "Clean")
-    expect ann.statuses()[4] is :open
+    expect club.statuses()[4] is :open
     phone.type("Notes", "Not flown yet.")
     wait(1400ms)
     tap_now(phone, "Troubled")
     wait(10s)
-    expect ann.statuses()[4] is :open
+    expect club.statuses()[4] is :open
     phone.tap("Clean")
-    expect ann.statuses()[4] is :clean
+    expect club.statuses()[4] is :clean
   })
 }
 
 test "a press just after a hand-over does nothing, and the next is still stopped" {
   set_time_limit(120s)
   play(() => {
-    (ann, _) = ann_and_bo()
-    _ = ann.issue(at(6, 0.5, 20), wind: 0)
-    (tab, second) = (ann.crew.open_tab("/field"), ann.engineer.open_tab("/field"))
+    club = example_club(pilots: ["Ann", "Bo"])
+    _ = club.issue(at(6, 0.5, 20), wind: 0)
+    (tab, second) = (club.crew.open_tab("/field"), club.engineer.open_tab("/field"))
     tab.type("Another pilot", "Bo")
     tab.click("Hand over")
     expect becomes_true(1s, () => second.is_visible("Test card 2"))
@@ -76,9 +76,9 @@ test "a press just after a hand-over does nothing, and the next is still stopped
     expect not second.is_visible(stopped)
     wait(3s)
     second.click("Clean")
-    expect second.is_visible(stopped) and ann.statuses() == [:scrubbed, :open]
+    expect second.is_visible(stopped) and club.statuses() == [:scrubbed, :open]
     second.click("Clean")
-    expect ann.statuses() == [:scrubbed, :clean]
+    expect club.statuses() == [:scrubbed, :clean]
   })
 }
 
@@ -98,16 +98,16 @@ type Replaced = the_form | a_handed_over_card | a_scrubbed_card
 test "however a card takes something's place, no press counts until it has had time to be seen" {
   set_time_limit(5m)
   play(() => {
-    (ann, bo) = ann_and_bo()
+    club = example_club(pilots: ["Ann", "Bo"])
     (replaced, how) = (Replaced.all[each(0..3)], Hearing.all[each(0..Hearing.all.size)])
-    if replaced is not :the_form { _ = ann.issue(at(6, 0.5, 20)) }
-    tab = ann.engineer.open_tab("/field")
-    lose_touch(ann, tab, how)
-    if replaced is :a_scrubbed_card { ann.record(1, :scrubbed) }
+    if replaced is not :the_form { _ = club.issue(at(6, 0.5, 20)) }
+    tab = club.engineer.open_tab("/field")
+    lose_touch(club, tab, how)
+    if replaced is :a_scrubbed_card { club.record(1, :scrubbed) }
     number = if replaced is :a_handed_over_card {
-      bo.take_over(1)
+      club.hand_over(1, to: "Bo")
     } else {
-      bo.issue(at(6, 0.5, 20))
+      club.issue(at(6, 0.5, 20), to: "Bo")
     }
 
     catch_up(tab, how)
@@ -117,20 +117,20 @@ test "however a card takes something's place, no press counts until it has had t
     if replaced is :a_handed_over_card {
       // A double press is one press.
       tab.double_click("Clean")
-      expect tab.is_visible(stopped) and ann.statuses() == [:scrubbed, :open]
+      expect tab.is_visible(stopped) and club.statuses() == [:scrubbed, :open]
     }
 
     // Whether a scrubbed card's successor is stopped depends on whether the form showed between.
     if replaced is :a_scrubbed_card { return }
     tab.click("Clean")
-    expect ann.statuses()[number - 1] is :clean
+    expect club.statuses()[number - 1] is :clean
   })
 }
 
 test "whoever asks for a card or hands it over waits too, but isn't stopped" {
   play(() => {
-    (ann, _) = ann_and_bo()
-    tab = ann.crew.open_tab("/field")
+    club = example_club(pilots: ["Ann", "Bo"])
+    tab = club.crew.open_tab("/field")
     tab.type("Pilot", "Ann")
     tab.type("Wind now, m/s", "1")
     tab.click("Get the test card")
@@ -139,16 +139,16 @@ test "whoever asks for a card or hands it over waits too, but isn't stopped" {
     tab.click("Hand over")
     expect_a_wait(tab)
     tab.click("Clean")
-    expect ann.statuses() == [:scrubbed, :clean]
+    expect club.statuses() == [:scrubbed, :clean]
   })
 }
 
 test "a press that begins during the wait does nothing, even if it ends afterward" {
   set_time_limit(120s)
   play(() => {
-    (ann, _) = ann_and_bo()
-    tab = ann.crew.open_tab("/field")
-    _ = ann.issue(at(6, 0.5, 20))
+    club = example_club(pilots: ["Ann", "Bo"])
+    tab = club.crew.open_tab("/field")
+    _ = club.issue(at(6, 0.5, 20))
     expect becomes_true(1s, () => tab.is_visible("Test card 1"))
     wait(2s)
     is_finger = each(false, true)
@@ -157,20 +157,25 @@ test "a press that begins during the wait does nothing, even if it ends afterwar
     wait(1200ms)
     if is_finger { tab.finger_up() } else { tab.pointer_up() }
     wait(1s)
-    expect ann.statuses() == [:open]
+    expect club.statuses() == [:open]
     if each(false, true) { tab.tap("Clean") } else { tab.press_in("Clean", "enter") }
-    expect ann.statuses() == [:clean]
+    expect club.statuses() == [:clean]
   })
 }
 
 test "a screen that's opened with the card already there has no wait, and stops no press" {
   play(() => {
-    (ann, bo) = ann_and_bo()
+    club = example_club(pilots: ["Ann", "Bo"])
     was_open = each(false, true)
-    if was_open { _ = ann.issue(at(6, 0.5, 20)) }
-    tab = ann.crew.open_tab("/field")
+    if was_open { _ = club.issue(at(6, 0.5, 20)) }
+    tab = club.crew.open_tab("/field")
     tab.click("Chart")
-    number = if was_open { bo.take_over(1) } else { bo.issue(at(6, 0.5, 20)) }
+    number = if was_open {
+      club.hand_over(1, to: "Bo")
+    } else {
+      club.issue(at(6, 0.5, 20), to: "Bo")
+    }
+
     wait(1s)
     match each(0..3) {
       0 => tab.visit("/field")
@@ -183,14 +188,14 @@ test "a screen that's opened with the card already there has no wait, and stops 
 
     expect buttons.all(button => tab.is_enabled(button))
     tab.click("Clean")
-    expect ann.statuses()[number - 1] is :clean
+    expect club.statuses()[number - 1] is :clean
   })
 }
 
 // Card 1 is Ann's, and the engineer's phone shows it and then loses its signal.
-fn phone_without_signal(ann: Club) -> BrowserTab {
-  _ = ann.issue(at(6, 0.5, 20), wind: 0)
-  tab = ann.engineer.open_tab("/field")
+fn phone_without_signal(club: Club) -> BrowserTab {
+  _ = club.issue(at(6, 0.5, 20), wind: 0)
+  tab = club.engineer.open_tab("/field")
   tab.set_network(:offline)
   tab
 }
@@ -220,34 +225,34 @@ fn says_unsaved(tab: BrowserTab, number: Int) -> Bool {
 test "Troubled saves nothing on a card that was handed over, and the phone says where it belongs" {
   set_time_limit(120s)
   play(() => {
-    (ann, bo, _) = ann_bo_and_cy()
-    tab = phone_without_signal(ann)
-    bo.record(bo.take_over(1), :clean)
+    club = example_club(pilots: ["Ann", "Bo", "Cy"])
+    tab = phone_without_signal(club)
+    club.record(club.hand_over(1, to: "Bo"), :clean)
     press_troubled(tab)
-    story = ann.crew.send(Server.flight_log.story(1))
+    story = club.crew.send(Server.flight_log.story(1))
     expect story.card.status is :scrubbed and story.card.reason == "Handed over as card 2."
     expect not story.events.any(happened => happened.is_note)
 
     wait(1m)
     expect says_unsaved(tab, 2)
     report_on_own_page(tab, 2)
-    expect ann.statuses() == [:scrubbed, :troubled]
-    expect ann.crew.send(Server.pilots.list()).all(flown => flown.flights == 0)
-    expect ann.crew.send(Server.chart.get()) is some(proven) and proven.ladders[1].best is none
+    expect club.statuses() == [:scrubbed, :troubled]
+    expect club.crew.send(Server.pilots.list()).all(flown => flown.flights == 0)
+    expect club.crew.send(Server.chart.get()) is some(proven) and proven.ladders[1].best is none
   })
 }
 
 test "a late Troubled is saved if its card wasn't handed over, and any card's own page takes one" {
   play(() => {
-    (ann, bo) = ann_and_bo()
-    tab = phone_without_signal(ann)
-    ann.record(1, :clean)
+    club = example_club(pilots: ["Ann", "Bo"])
+    tab = phone_without_signal(club)
+    club.record(1, :clean)
     press_troubled(tab)
-    expect ann.statuses() == [:troubled] and not tab.has_text(css("body"), "Nothing was saved")
+    expect club.statuses() == [:troubled] and not tab.has_text(css("body"), "Nothing was saved")
 
-    _ = bo.take_over(ann.issue(at(6, 0.5, 20), wind: 0))
+    _ = club.hand_over(club.issue(at(6, 0.5, 20), wind: 0), to: "Bo")
     report_on_own_page(tab, 2)
-    expect ann.statuses() == [:troubled, :troubled, :open]
+    expect club.statuses() == [:troubled, :troubled, :open]
   })
 }
 
@@ -256,28 +261,28 @@ type Since = nothing | flown | scrubbed | withdrawn | trouble_on_the_first | flo
 test "whatever has happened since a hand-over, a late Troubled changes no card, and is their stop" {
   set_time_limit(5m)
   play(() => {
-    (ann, bo, cy) = ann_bo_and_cy()
-    tab = phone_without_signal(ann)
-    var last = bo.take_over(1)
-    if each(false, true) { last = cy.take_over(2) }
+    club = example_club(pilots: ["Ann", "Bo", "Cy"])
+    tab = phone_without_signal(club)
+    var last = club.hand_over(1, to: "Bo")
+    if each(false, true) { last = club.hand_over(2, to: "Cy") }
     since = Since.all[each(0..Since.all.size)]
     match since {
       :nothing => {}
-      :flown | :flown_and_next_issued => ann.record(last, :clean)
-      :scrubbed => ann.record(last, :scrubbed)
-      :withdrawn => { _ = ann.change("Elevator") }
-      :trouble_on_the_first => ann.report(1)
+      :flown | :flown_and_next_issued => club.record(last, :clean)
+      :scrubbed => club.record(last, :scrubbed)
+      :withdrawn => { _ = club.change("Elevator") }
+      :trouble_on_the_first => club.report(1)
     }
 
-    if since is :flown_and_next_issued { _ = ann.issue(at(6, 0.5, 20)) }
-    before = stories(ann)
+    if since is :flown_and_next_issued { _ = club.issue(at(6, 0.5, 20)) }
+    before = stories(club)
     press_troubled(tab)
-    expect stories(ann) == before
+    expect stories(club) == before
     expect says_unsaved(tab, last) and tab.texts(css("#notices, .form-error")).join("") == ""
 
-    if ann.crew.send(Server.cards.latest()).open is some(card) {
+    if club.crew.send(Server.cards.latest()).open is some(card) {
       tab.click("Clean")
-      expect ann.statuses()[card.number - 1] is :clean
+      expect club.statuses()[card.number - 1] is :clean
     }
 
     tab.click("Go to card {last}")
@@ -293,39 +298,39 @@ fn stories(club: Club) -> List<Story> {
 
 test "a Troubled that's overtaken by a hand-over is stopped, with or without a note" {
   play(() => {
-    (ann, bo) = ann_and_bo()
-    _ = ann.issue(at(6, 0.5, 20))
-    tab = ann.crew.open_tab("/field")
+    club = example_club(pilots: ["Ann", "Bo"])
+    _ = club.issue(at(6, 0.5, 20))
+    tab = club.crew.open_tab("/field")
     note: Text = each("Wing dropped", " ")
     tab.type("Notes", note)
     tab.set_network(:late_request(1s))
     tab.click("Troubled")
-    _ = bo.take_over(1)
+    _ = club.hand_over(1, to: "Bo")
     wait(10s)
-    expect ann.statuses() == [:scrubbed, :open]
+    expect club.statuses() == [:scrubbed, :open]
     expect tab.has_text(css("body"), "card 2 now has that flight.")
     expect tab.has_text(css("body"), "You typed") == not note.is_blank()
     tab.click("Clean")
-    expect ann.statuses() == [:scrubbed, :clean]
+    expect club.statuses() == [:scrubbed, :clean]
   })
 }
 
 test "if Troubled is pressed just as its card is handed over, just one of those happens" {
   play(() => {
-    (ann, bo) = ann_and_bo()
-    card = Seen.of(ann.issue(at(6, 0.5, 20)))
+    club = example_club(pilots: ["Ann", "Bo"])
+    card = Seen.of(club.issue(at(6, 0.5, 20)))
     handing = each(0, 1)
     simulate(only: [], () => {
       replies = tasks.map_index(2, i => if i == handing {
-        ann.crew.post_call(Server.field.hand_over(card, bo.pilot))
+        club.crew.post_call(Server.field.hand_over(card, club.pilot_id("Bo")))
       } else {
-        ann.engineer.post_call(Server.field.record(card, :troubled, "Wing dropped", :field))
+        club.engineer.post_call(Server.field.record(card, :troubled, "Wing dropped", :field))
       })
 
       if replies[handing].status() == 200 {
-        expect ann.statuses() == [:scrubbed, :open]
+        expect club.statuses() == [:scrubbed, :open]
       } else {
-        expect ann.statuses() == [:troubled]
+        expect club.statuses() == [:troubled]
       }
     })
   })
@@ -333,22 +338,22 @@ test "if Troubled is pressed just as its card is handed over, just one of those 
 
 test "a page from an earlier release is refused Troubled on a card that was handed over" {
   play(() => {
-    (ann, bo) = ann_and_bo()
-    _ = bo.take_over(ann.issue(at(6, 0.5, 20)))
-    expect ann.crew.send(Server.field.record(Seen.of(1), :troubled, "Wing dropped")) fails e
+    club = example_club(pilots: ["Ann", "Bo"])
+    _ = club.hand_over(club.issue(at(6, 0.5, 20)), to: "Bo")
+    expect club.crew.send(Server.field.record(Seen.of(1), :troubled, "Wing dropped")) fails e
       and e.message.starts_with("Nothing was saved, since card 1 was handed over.")
-    expect ann.crew.send(Server.field.record(Seen.of(2), :troubled, "Wing dropped")) is :saved
-    expect ann.statuses() == [:scrubbed, :troubled]
+    expect club.crew.send(Server.field.record(Seen.of(2), :troubled, "Wing dropped")) is :saved
+    expect club.statuses() == [:scrubbed, :troubled]
   })
 }
 
 test "on a phone, the notice of unsaved trouble comes into view, and a long note fits" {
   set_time_limit(120s)
   play(() => {
-    (ann, bo) = ann_and_bo()
-    tab = phone_without_signal(ann)
+    club = example_club(pilots: ["Ann", "Bo"])
+    tab = phone_without_signal(club)
     tab.resize(390, 800)
-    _ = bo.take_over(1)
+    _ = club.hand_over(1, to: "Bo")
     tab.paste("Notes", "x".repeat(1_000))
     tab.scroll_by(css(".outcomes"), 0.0, 300.0)
     tab.click("Troubled")

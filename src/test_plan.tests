@@ -300,7 +300,7 @@ test "an edit can't move a retry beyond its trouble, but can cut a ladder off" w
     tab.click("Remove step 4")
     tab.click("Save ladder")
     expect tab.texts(css(".distance .amount"))[0] == "200 m"
-    expect club.crew.send(Server.field.offers(0, club.pilot))
+    expect club.crew.send(Server.field.offers(0, club.pilot_id("Pia")))
       .all(offer => offer.purpose is not :retry(_))
     tab.visit("/")
     trouble = css(".outlook > :last-child p")
@@ -309,7 +309,7 @@ test "an edit can't move a retry beyond its trouble, but can cut a ladder off" w
     expect club.edit_ladder(:distance, steps => steps.push(step(800, 2))) fails e
       and e.message == refusal
     club.edit_ladder(:distance, steps => steps.extend([step(400, 2), step(800, 2)]))
-    retry = club.crew.send(Server.field.offers(0, club.pilot))[0]
+    retry = club.crew.send(Server.field.offers(0, club.pilot_id("Pia")))[0]
     expect retry.purpose is :retry(4) and retry.point == at(6, 0.3, 400)
     tab.reload()
     expect tab.texts(trouble) == ["Card 4: 6 m/s, 0.3 m up, 400 m"]
