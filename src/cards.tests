@@ -123,7 +123,7 @@ test "a card's own page says why it was withdrawn, and stops offering to record 
         "A ladder was changed."
       }
       else => {
-        club.record(1, :troubled)
+        club.report(1)
         "Trouble was reported on card 1."
       }
     }
@@ -222,7 +222,7 @@ test "a warning of trouble doesn't quote the note from when the flight seemed cl
   play(() => {
     club = new_club()
     club.record(club.issue(at(7, 0.5, 50)), :clean, note: "Smooth, no problems.")
-    club.record(1, :troubled, note: "The spar has a crack.")
+    club.report(1, note: "The spar has a crack.")
     _ = club.issue(at(7, 0.5, 50))
     expect club.crew.open_tab("/field").texts(css(".alert"))
       == ["Card 1 had trouble here. The spar has a crack."]
@@ -242,7 +242,7 @@ test "a warning quotes every report of trouble and no other note, however its ca
     }
 
     later: List<Text> = ["A crack.", "Another."]
-    for note in later { club.record(number, :troubled, note: note) }
+    for note in later { club.report(number, note: note) }
     _ = club.issue(at(7, 0.5, 50))
     first: List<Text> = if outcome == Outcome.troubled { ["At the field."] } else { [] }
     expect club.crew.send(Server.cards.latest()).cautions
@@ -413,7 +413,7 @@ test "a pick follows an edit or trouble that comes while it's on screen, and nee
     pick(tab, "6", "1", "20")
     expect tab.texts(css(".offer strong")) == ["One step higher"]
 
-    club.record(1, :troubled)
+    club.report(1)
     expect becomes_true(1s, () => tab.has_text(css(".verdict"), "trouble on card 1"))
     club.edit_ladder(:height, steps => { steps[2].amount = 1.2 })
     expect becomes_true(1s, () => tab.texts(css(".offer .point")) == ["6 m/s, 0.3 m up, 20 m"])

@@ -72,7 +72,7 @@ test "withdrawing the flight that cleared some trouble doesn't bring the trouble
     club = new_club()
     club.record(club.issue(at(7, 0.5, 50)), :scrubbed)
     club.set_ladder(:speed, [step(6, 4), step(7.5, 4, ["Saddle"])])
-    club.record(1, :troubled)
+    club.report(1)
     club.fly_cleanly([at(7.5, 0.5, 50), at(6, 0.5, 100)])
     club.set_ladder(:speed, [step(6, 4), step(7, 4)])
     _ = club.issue(at(7, 0.5, 100))
@@ -83,7 +83,7 @@ test "withdrawing the flight that cleared some trouble doesn't bring the trouble
 test "a flight never counts if its part is changed just as it's recorded" {
   play(() => {
     club = new_club()
-    recording = Server.field.record(Seen.of(club.issue(at(7, 0.5, 50))), :clean, "")
+    recording = Server.field.record(Seen.of(club.issue(at(7, 0.5, 50))), :clean, "", :field)
     changing = Server.changes.add(club.part_id("Chain"), "New links.")
     first = each(0, 1)
     simulate(only: [], () => {

@@ -98,7 +98,7 @@ test "the chart follows a late report of trouble" {
     tab = joined("sam").open_tab("/")
 
     // A flight that had trouble was never proof, so it leaves nothing in doubt.
-    club.record(3, :troubled)
+    club.report(3)
     expect becomes_true(1s, () => tab.texts(css(".best")) == ["6 m/s", "0.5 m", "200 m"])
     expect tab.texts(css(".distance li"))
       == ["50 proven", "100 proven", "200 proven", "400 not proven"]
@@ -116,7 +116,7 @@ test "the chart follows an edit that moves the steps, and trouble that's then fo
     // No flight is on a step now, and the second turns out to have needed the old saddle.
     club.set_ladder(:distance, [step(75, 4), step(150, 4, ["Saddle"]), step(500, 4), step(600, 4)])
     expect becomes_true(1s, () => tab.texts(css(".best")) == ["6 m/s", "0.5 m", "100 m"])
-    club.record(3, :troubled)
+    club.report(3)
     expect becomes_true(1s, () => not tab.is_visible("There's none."))
     expect tab.texts(css(".distance li"))
       == ["75 proven", "150 back in doubt", "500 not proven", "600 not proven"]

@@ -77,14 +77,15 @@ pub fn Club.issue(self, point: Point, wind: Wind = 1, to: Str? = none) -> Int {
   @crew.send(Server.field.issue(point, wind, @pilot_id(to)))
 }
 
+// Presses Clean, Troubled or Scrub at the field.
 pub fn Club.record(self, number: Int, outcome: Outcome, note: Str = "Seen from the chase bike.") {
   recorded = @crew.send(Server.field.record(Seen.of(number), outcome, note, :field))
   expect recorded is :saved
 }
 
-// Reports trouble from a card's own page.
-pub fn Club.report(self, number: Int) {
-  recorded = @crew.send(Server.field.record(Seen.of(number), :troubled, "A crack.", :own_page))
+// Reports trouble from a closed card's own page.
+pub fn Club.report(self, number: Int, note: Str = "A crack.") {
+  recorded = @crew.send(Server.field.record(Seen.of(number), :troubled, note, :own_page))
   expect recorded is :saved
 }
 

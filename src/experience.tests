@@ -71,7 +71,7 @@ test "a report takes a flight out of its pilot's experience for good" with test_
     expect club.crew.send(Server.cards.latest()).open?.builds_on == 3
 
     tab = club.crew.open_tab("/field")
-    club.record(5, :troubled)
+    club.report(5)
     expect becomes_true(1s, () => tab.texts(css(".stamp")) == ["Withdrawn"])
     expect tab.is_visible(
       "Card 6 is withdrawn. Don't fly it. "
@@ -93,7 +93,7 @@ test "a report leaves the open card alone if its pilot has another flight that's
     club.fly_cleanly([at(6.5, 0.3, 20), at(6.5, 0.5, 20), at(6, 1, 20)])
     club.fly_cleanly([at(6, 0.5, 20), at(6.5, 0.5, 20)], by: "Bo")
     _ = club.issue(at(6, 1, 20), to: "Bo")
-    club.record(5, :troubled)
+    club.report(5)
     expect club.statuses()[5] is :open
   })
 }

@@ -1,6 +1,7 @@
 import tasks
 import server/scenarios { kill, start }
 import ../share/ladders { at, step }
+import ../share/status { Status }
 import ./cards
 import ./club { Club, example_club, new_club }
 import ./main { play }
@@ -57,11 +58,41 @@ test "trouble that's found later stops a flight counting, and withdraws a card t
     club = new_club()
     club.fly_cleanly([at(7, 0.5, 50), at(6, 1, 50), at(6, 0.5, 100)])
     number = club.issue(at(8, 0.5, 50))
-    club.record(2, :troubled)
+    club.report(2)
     expect club.issue(at(6, 0.5, 50)) fails e and e.message.contains("Card 4 is already open")
-    club.record(1, :troubled)
+    club.report(1)
     expect club.record(number, :clean) fails e and e.message.contains("withdrawn")
     expect club.issue(at(8, 0.5, 50)) fails e and e.message.contains("trouble on card 1")
+  })
+}
+
+// With no screen, the call is from an earlier release's page.
+test "a result is saved from any screen, and so is late trouble, however its card had ended" {
+  set_time_limit(120s)
+  play(() => {
+    club = new_club()
+    screen: Screen? = each(none, :field, :own_page)
+    (outcome, status): (Outcome?, Status) =
+      each((none, :withdrawn), (:clean, :clean), (:troubled, :troubled), (:scrubbed, :scrubbed))
+
+    card = Seen.of(club.issue(at(7, 0.5, 50)))
+    if outcome is some(pressed) {
+      expect club.crew.send(Server.field.record(card, pressed, "At first.", screen)) is :saved
+    } else {
+      _ = club.change("Chain")
+    }
+
+    expect club.statuses() == [status]
+
+    _ = club.change("Chain")
+    club.fly_cleanly([at(6, 1, 50)])
+    _ = club.issue(at(7, 1, 50))
+    expect club.crew.send(Server.field.record(card, :troubled, "A crack.", screen)) is :saved
+    expect club.statuses() == [:troubled, :clean, :withdrawn]
+    _ = club.issue(at(7, 0.5, 50))
+    first: List<Text> = if status is :troubled { ["At first."] } else { [] }
+    expect club.crew.send(Server.cards.latest()).cautions.map(it => it.notes)
+      == [first + ["A crack."]]
   })
 }
 
@@ -91,7 +122,7 @@ test "a late report withdraws an open card that's then above a cap" {
     club.fly_cleanly([at(6, 1, 20)])
     _ = club.issue(at(6, 2, 20))
     expect club.crew.send(Server.cards.latest()).open?.builds_on == 5
-    club.record(4, :troubled)
+    club.report(4)
     expect club.statuses()[3..] == [:troubled, :clean, :withdrawn]
   })
 }
@@ -134,7 +165,7 @@ test "two troubles can each cap the other's retry, until a change withdraws one"
     club = club_at_one_meter(:clean)
     club.fly_cleanly([at(6, 1, 20), at(6, 2, 20), at(6.5, 2, 20)])
     _ = club.change("Main spar")
-    for number in [4, 7] { club.record(number, :troubled) }
+    for number in [4, 7] { club.report(number) }
     club.fly_cleanly([at(6, 0.5, 20), at(6, 1, 20), at(6.5, 1, 20)])
     expect club.issue(at(7, 1, 20)) fails e and e.message.contains("trouble on card 7")
     expect club.issue(at(6.5, 2, 20)) fails e and e.message.contains("trouble on card 4")
@@ -148,7 +179,7 @@ test "flights from before trouble was found don't clear it" {
     club = new_club()
     club.fly_cleanly([at(7, 0.5, 50), at(7, 1, 50)])
     _ = club.issue(at(7, 2, 50))
-    club.record(1, :troubled)
+    club.report(1)
     expect club.issue(at(7, 2, 50)) fails e and e.message.contains("trouble on card 1")
     club.fly_cleanly([at(7, 0.5, 50), at(7, 2, 50)])
   })
@@ -160,7 +191,7 @@ test "a card that was open when trouble was reported counts, but doesn't clear i
     (hop, past) = (at(6, 0.5, 20), at(6, 1, 20))
     club.record(club.issue(hop), :scrubbed)
     _ = club.issue(hop)
-    club.record(1, :troubled)
+    club.report(1)
     club.record(2, :clean)
     expect club.statuses() == [:troubled, :clean]
     expect club.issue(past) fails e and e.message.contains("trouble on card 1")
@@ -181,7 +212,7 @@ test "trouble that's reported after a change holds cards back, however its card 
     club.fly_cleanly([at(6, 1, 50)])
     open = club.issue(past)
 
-    club.record(1, :troubled)
+    club.report(1)
     expect club.record(open, :clean) fails e and e.message.contains("withdrawn")
     _ = club.change("Rudder")
     expect club.issue(past) fails e and e.message.contains("trouble on card 1")
@@ -204,7 +235,7 @@ test "a new report counts, even on a card whose earlier trouble was cleared" {
     for _ in 0..2 {
       club.fly_cleanly([hop])
       open = club.issue(past)
-      club.record(1, :troubled)
+      club.report(1)
       expect club.record(open, :clean) fails e and e.message.contains("withdrawn")
       expect club.issue(past) fails e and e.message.contains("trouble on card 1")
     }
@@ -217,7 +248,7 @@ test "naming a part doesn't let a change from before a report withdraw it" {
     club.fly_cleanly([at(7, 0.5, 50), at(6, 1, 50)])
     is_changed_first = each(false, true)
     if is_changed_first { _ = club.change("Saddle") }
-    club.record(1, :troubled)
+    club.report(1)
     if not is_changed_first { _ = club.change("Saddle") }
     club.set_ladder(:speed, [step(6, 4), step(7, 4, ["Saddle"])])
     if is_changed_first {
@@ -251,7 +282,10 @@ test "if two people record a card at once and disagree, trouble wins" {
     outcomes = each([Outcome.clean, Outcome.troubled], [Outcome.troubled, Outcome.clean])
     crew = [copy club.crew, copy club.engineer]
     simulate(only: [], () => {
-      _ = tasks.map_index(2, i => crew[i].post_call(Server.field.record(card, outcomes[i], "Hm.")))
+      _ = tasks.map_index(
+        2,
+        i => crew[i].post_call(Server.field.record(card, outcomes[i], "Hm.", :field)),
+      )
       expect club.issue(at(8, 0.5, 50)) fails e and e.message.contains("trouble on card 1")
     })
   })
@@ -265,7 +299,7 @@ test "if trouble is reported just as a card past it is asked for, that card isn'
     first = each(0, 1)
     simulate(only: [], () => {
       replies = tasks.map_index(2, i => if i == first {
-        club.engineer.post_call(Server.field.record(Seen.of(1), :troubled, "A crack."))
+        club.engineer.post_call(Server.field.record(Seen.of(1), :troubled, "A crack.", :own_page))
       } else {
         club.crew.post_call(Server.field.issue(at(7, 1, 50), 1, club.pilot_id("Pia")))
       })

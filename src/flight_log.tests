@@ -61,7 +61,7 @@ test "a report after a change leaves that change in the card's story, and in the
       wait(1m)
       _ = club.change("Chain")
       wait(1m)
-      club.record(1, :troubled, note: found)
+      club.report(1, note: found)
     }
 
     tab = club.crew.open_tab("/log/1")

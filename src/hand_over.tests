@@ -105,7 +105,7 @@ test "the new card marks what's new by then, and each card keeps the name it was
   play(() => {
     club = example_club(pilots: ["Ann", "Bo"])
     club.fly_cleanly([at(6, 0.3, 50), at(6, 0.3, 100)])
-    club.record(1, :troubled)
+    club.report(1)
     _ = club.issue(at(6, 0.3, 50))
     expect club.change("Rudder") == changes.Withdrawal { results: [2] }
     _ = club.engineer.send(Server.pilots.rename(club.pilot_id("Ann"), Edit.of("Ann", "Annie")))
@@ -137,7 +137,7 @@ test "if a card is handed to two pilots and recorded at once, just one of those 
     first = each(0..3)
     simulate(only: [], () => {
       replies = tasks.map_index(3, i => match (i + first) % 3 {
-        0 => club.crew.post_call(Server.field.record(card, :clean, ""))
+        0 => club.crew.post_call(Server.field.record(card, :clean, "", :field))
         1 => club.crew.post_call(Server.field.hand_over(card, club.pilot_id("Bo")))
         else => club.engineer.post_call(Server.field.hand_over(card, club.pilot_id("Cy")))
       })

@@ -270,7 +270,7 @@ test "trouble that's reported between steps is flown again at the higher, which 
     club = example_club()
     club.fly_cleanly([at(6.5, 0.3, 20), at(6.5, 0.5, 20)])
     club.edit_ladder(:height, steps => { steps[1].amount = 0.7 })
-    club.record(2, :troubled)
+    club.report(2)
     expect club.offered()[0] == at(6.5, 0.7, 20)
     club.fly_cleanly([at(6, 0.7, 20)])
     expect club.issue(at(6, 1, 20)) fails e and e.message.contains("trouble on card 2")

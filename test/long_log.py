@@ -45,7 +45,8 @@ def fly(number, pilot):
     offers = call("field/offers", wind=1, pilot=pilot)
     point = offers[number % len(offers)]["point"]
     assert call("field/issue", point=point, wind=1, pilot=pilot) == number
-    call("field/record", card=number, outcome="clean" if number % 7 else "troubled", note="Flown.")
+    outcome = "clean" if number % 7 else "troubled"
+    call("field/record", card=number, outcome=outcome, note="Flown.", screen="field")
 
 
 # play.sh starts beside this script, and takes a second or two. Its clean-up can race with Chromium's
