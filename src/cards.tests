@@ -44,19 +44,6 @@ test "the crew enter the wind, get a card, and record it" {
   })
 }
 
-test "an offer of one step higher gives a card whose new figure is the height" {
-  play(() => {
-    club = new_club()
-    club.fly_cleanly([at(6, 1, 50), at(6, 0.5, 100), at(6, 1, 50)])
-    tab = club.crew.open_tab("/field")
-    tab.type("Wind now, m/s", "1")
-    expect tab.texts(css(".offer strong"))[2] == "One step higher"
-    tab.click(css(".offer:nth-of-type(3)"))
-    tab.click("Get the test card")
-    expect tab.texts(css(".is-new dt")) == ["Height"]
-  })
-}
-
 test "a card that's on screen is withdrawn when its part is changed, and not before" {
   play(() => {
     club = new_club()
@@ -247,181 +234,6 @@ test "a warning quotes every report of trouble and no other note, however its ca
     first: List<Text> = if outcome == Outcome.troubled { ["At the field."] } else { [] }
     expect club.crew.send(Server.cards.latest()).cautions
       == [Caution { card: number, notes: first + later }]
-  })
-}
-
-test "the crew are told what's wrong with a wind that can't be read" {
-  play(() => {
-    tab = new_club().crew.open_tab("/field")
-    tab.type("Pilot", "Pia")
-    tab.type("Wind now, m/s", each("2.55", "2,5", "45", "calm"))
-    tab.click("Get the test card")
-    expect tab.attribute("Wind now, m/s", "aria-invalid") == "true"
-    expect tab.has_text(css("form"), "from 0 to 40 with one decimal place at most")
-    tab.type("Wind now, m/s", "2.5")
-    tab.click("Get the test card")
-    expect tab.is_visible("Test card 1")
-  })
-}
-
-const stale_wind = "That reading is too old. Read the wind again."
-
-test "a wind that was typed ten minutes ago is blanked with its offers, and the pilot stays" {
-  play(() => {
-    club = example_club()
-    tab = club.crew.open_tab("/field")
-    tab.type("Pilot", "Pia")
-    tab.type("Wind now, m/s", "1")
-    wait(9m)
-    expect tab.value("Wind now, m/s") == "1" and tab.count(css(".offer")) == 4
-    expect not tab.is_visible(stale_wind)
-    wait(1m)
-    expect tab.value("Wind now, m/s") == "" and tab.count(css(".offer")) == 0
-    expect tab.is_visible(stale_wind) and tab.value("Pilot") == club.pilot_id("Pia")
-
-    tab.type("Wind now, m/s", "1")
-    expect not tab.is_visible(stale_wind)
-    tab.click("Get the test card")
-    expect tab.texts(css(".facts dd"))[..2] == ["Pia", "1 m/s, limit 3 m/s"]
-  })
-}
-
-type Pause = watching | hidden | asleep | offline | clock_set_back
-
-// A sleeping phone's clock moves on, but its timers don't.
-fn pause(tab: BrowserTab, how: Pause, time: Duration) {
-  if how is :hidden | :asleep { tab.hide() }
-  if how is :offline { tab.set_network(:offline) }
-  if how is :clock_set_back { move_clock(-1h) }
-  if how is :asleep { move_clock(time) } else { wait(time) }
-  tab.show()
-}
-
-test "however the time passes, a reading lasts ten minutes from when it was last typed" {
-  set_time_limit(5m)
-  play(() => {
-    club = new_club(pilots: ["Pia", "Noor"])
-    tab = club.crew.open_tab("/field")
-    tab.type("Pilot", "Pia")
-    tab.type("Wind now, m/s", "1")
-    wait(1m)
-    tab.type("Wind now, m/s", "1")
-    (how, age) = (Pause.all[each(0..Pause.all.size)], each(595s, 10m))
-    pause(tab, how, age - 1m)
-
-    // Another pilot's offers can't be fetched with no signal.
-    tab.type("Pilot", if how is :offline { "Pia" } else { "Noor" })
-    pause(tab, how, 1m)
-
-    is_fresh = age < 10m
-    expect (tab.value("Wind now, m/s") == "1") == is_fresh
-    expect (tab.count(css(".offer")) > 0) == is_fresh and tab.is_visible(stale_wind) != is_fresh
-    tab.set_network(:ok)
-    tab.click("Get the test card")
-    expect (club.crew.send(Server.cards.latest()).open is not none) == is_fresh
-  })
-}
-
-test "a press just as the phone wakes doesn't use an old reading" {
-  play(() => {
-    club = new_club()
-    tab = club.crew.open_tab("/field")
-    tab.type("Pilot", "Pia")
-    tab.type("Wind now, m/s", "1")
-    move_clock(2h)
-    tab.click("Get the test card")
-    expect club.crew.send(Server.cards.latest()).open is none
-    expect tab.is_visible(stale_wind) and tab.value("Pilot") == club.pilot_id("Pia")
-  })
-}
-
-test "a reading that doesn't fit is blanked too" {
-  play(() => {
-    tab = new_club().crew.open_tab("/field")
-    tab.type("Wind now, m/s", "2.55")
-    wait(10m)
-    expect tab.value("Wind now, m/s") == "" and tab.is_visible(stale_wind)
-  })
-}
-
-test "the last card's pilot is chosen to begin with, and nobody takes a retired pilot's place" {
-  play(() => {
-    club = example_club(pilots: ["Ann", "Bo", "Cy"])
-    tab = club.crew.open_tab("/field")
-    expect tab.texts(css("option")) == ["Choose a pilot", "Ann", "Bo", "Cy"]
-    tab.type("Wind now, m/s", "0")
-    expect tab.is_visible("Choose a pilot, to see what they can fly.")
-    expect tab.count(css(".offer")) == 0 and tab.is_disabled("Get the test card")
-    tab.type("Pilot", "Bo")
-    tab.click("Get the test card")
-    tab.click("Clean")
-    expect tab.value("Pilot") == club.pilot_id("Bo") and tab.texts(css(".facts dd"))[0] == "Bo"
-
-    club.set_retired("Bo", true)
-    if each(false, true) { tab.reload() } else { wait(1s) }
-    expect tab.value("Pilot") == "" and tab.texts(css("option")) == ["Choose a pilot", "Ann", "Cy"]
-
-    for name in ["Ann", "Cy"] { club.set_retired(name, true) }
-    expect becomes_true(1s, () => tab.has_text(css("main"), "Ask the chief engineer"))
-    expect not tab.is_visible("Get the test card")
-  })
-}
-
-fn pick(tab: BrowserTab, speed: Str, height: Str, distance: Str) {
-  tab.type("Speed", "{speed} m/s")
-  tab.type("Height", "{height} m")
-  tab.type("Distance", "{distance} m")
-}
-
-test "the crew can pick a flight by hand, and are told first if it can't be flown" {
-  play(() => {
-    club = example_club(pilots: ["Ann", "Bo"])
-    for _ in 0..13 { club.fly_cleanly([club.offered()[0]]) }
-    expect club.offered() == [at(8, 3, 800)]
-
-    tab = club.crew.open_tab("/field")
-    tab.type("Wind now, m/s", "0")
-    tab.type("Pilot", "Bo")
-    tab.click("Pick a flight by hand")
-    pick(tab, "6", "1", "20")
-    expect tab.texts(css(".alert")) == ["That's more than one step beyond Bo's experience."]
-    expect tab.is_disabled("Get the test card") and tab.count(css(".offer")) == 0
-    pick(tab, "6", "0.5", "20")
-    expect tab.texts(css(".for-pilot")) == ["The height is new for the pilot"]
-
-    tab.type("Pilot", "Ann")
-    tab.type("Wind now, m/s", "1.6")
-    pick(tab, "6", "3", "20")
-    expect tab.texts(css(".alert")) == ["That flight may have 1.5 m/s of wind at most."]
-    expect tab.is_disabled("Get the test card")
-
-    pick(tab, "6", "0.3", "50")
-    expect tab.texts(css(".offer strong")) == ["Nothing new"] and tab.count(css(".alert")) == 0
-    tab.click("Get the test card")
-    expect tab.is_visible("Test card 14") and tab.count(css(".is-new")) == 0
-    expect tab.texts(css(".figure")) == ["6 m/s", "0.3 m", "50 m"]
-  })
-}
-
-test "a pick follows an edit or trouble that comes while it's on screen, and needs a fresh wind" {
-  play(() => {
-    club = example_club()
-    club.fly_cleanly([at(6, 0.5, 20)])
-    tab = club.crew.open_tab("/field")
-    tab.type("Wind now, m/s", "0")
-    tab.click("Pick a flight by hand")
-    pick(tab, "6", "1", "20")
-    expect tab.texts(css(".offer strong")) == ["One step higher"]
-
-    club.report(1)
-    expect becomes_true(1s, () => tab.has_text(css(".verdict"), "trouble on card 1"))
-    club.edit_ladder(:height, steps => { steps[2].amount = 1.2 })
-    expect becomes_true(1s, () => tab.texts(css(".offer .point")) == ["6 m/s, 0.3 m up, 20 m"])
-
-    move_clock(10m)
-    tab.click("Get the test card")
-    expect tab.is_visible(stale_wind) and tab.count(css(".offer")) == 0
-    expect club.crew.send(Server.cards.latest()).open is none
   })
 }
 

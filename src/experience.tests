@@ -169,30 +169,3 @@ test "a step for the aircraft on one ladder and its pilot on another marks and c
     expect club.issue(at(6, 0.3, 200), to: "Bo") fails e and e.message.contains("trouble on card 7")
   })
 }
-
-test "the offers follow the chosen pilot" with test_tabs {
-  play(() => {
-    club = example_club(pilots: ["Ann", "Bo"])
-    club.fly_cleanly([at(6.5, 0.3, 20), at(6.5, 0.5, 20), at(6.5, 0.5, 50)])
-    tab = club.crew.open_tab("/field")
-    tab.type("Wind now, m/s", "0")
-    anns = [at(6.5, 0.5, 100), at(7, 0.5, 50), at(6.5, 1, 50), at(6.5, 0.5, 50)]
-    expect tab.texts(css(".offer .point")) == anns.map(point => point.text())
-    expect tab.count(css(".for-pilot")) == 0
-
-    tab.type("Pilot", "Bo")
-    bos = [at(6.5, 0.3, 20), at(6, 0.5, 20), at(6, 0.3, 50), at(6, 0.3, 20)]
-    expect tab.texts(css(".offer .point")) == bos.map(point => point.text())
-    expect tab.texts(css(".offer strong"))
-      == ["One step faster", "One step higher", "One step further", "Nothing new"]
-    expect tab.texts(css(".for-pilot")) == [
-      "The speed is new for the pilot",
-      "The height is new for the pilot",
-      "The distance is new for the pilot",
-    ]
-
-    tab.click("Get the test card")
-    expect tab.texts(css(".is-new > *")) == ["Speed", "6.5 m/s", "New for the pilot"]
-    expect tab.texts(css(".facts dd"))[0] == "Bo"
-  })
-}

@@ -1,9 +1,10 @@
-// The ways that a phone at the field can come to hear of what others have done.
+// Helpers for the scenes here: the ways that a phone at the field can come to hear of what others
+// have done, and that it can leave the screen and return.
 import fake_net
 import test_tabs { BrowserTab, css }
 import server/scenarios { wait }
-import ./account { sign_in_by_form }
-import ./club { Club }
+import ../account { sign_in_by_form }
+import ../club { Club }
 
 pub type Hearing =
   | at_once
@@ -48,4 +49,36 @@ pub fn catch_up(tab: BrowserTab, how: Hearing) {
     :after_signing_in => sign_in_by_form(tab, "admin", "a-password")
     else => tab.set_network(:ok)
   }
+}
+
+pub type Trip =
+  | by_links
+  | link_and_back
+  | back_and_link
+  | back_and_forward
+  | reload
+  | another_document
+
+// The tab came to the field from the chart. `meanwhile` runs while it's away.
+pub fn take_trip(tab: BrowserTab, trip: Trip, meanwhile: fn()) {
+  match trip {
+    :by_links | :link_and_back => tab.click("Log")
+    :back_and_link | :back_and_forward => tab.back()
+    :reload => {}
+    :another_document => {
+      // Only Chromium keeps a document that it has left, and asking for a box has the test use it.
+      _ = tab.bounding_box("Wind now, m/s")
+      tab.visit("/log")
+    }
+  }
+
+  meanwhile()
+  match trip {
+    :by_links | :back_and_link => tab.click("Field")
+    :link_and_back | :another_document => tab.back()
+    :back_and_forward => tab.forward()
+    :reload => tab.reload()
+  }
+
+  wait(1s)
 }

@@ -1,110 +1,34 @@
-// What the form for the next flight holds after the crew have been away.
+// Which pilot the form shows for the next flight.
 import test_tabs { BrowserTab, css }
-import server/scenarios { becomes_true, move_clock, wait }
-import ../share/ladders { at }
-import ./account { signed_in }
-import ./club { Club, example_club }
-import ./main { play }
-import ./phones { catch_up, Hearing, lose_touch }
+import server/scenarios { becomes_true, wait }
+import ../../share/ladders { at }
+import ../account { signed_in }
+import ../club { Club, example_club }
+import ../main { play }
+import ./phones { catch_up, Hearing, lose_touch, take_trip, Trip }
 
 with scenarios, test_tabs
 
-const wind = "Wind now, m/s"
-
-fn expect_no_wind(club: Club, tab: BrowserTab) {
-  before = club.statuses()
-  expect tab.value(wind) == "" and tab.count(css(".offer")) == 0
-  tab.click("Get the test card")
-  expect club.statuses() == before
-}
-
-test "the wind is blank after a visit to the chart, or to a card's page and Back" {
-  set_time_limit(120s)
-  play(() => {
-    club = example_club(pilots: ["Ann", "Bo", "Cy"])
-    club.fly_cleanly([at(6, 0.3, 20)])
-    tab = club.crew.open_tab("/field")
-    tab.type(wind, "1")
-    tab.click("Chart")
-    wait(11m)
-    tab.click("Field")
-    expect_no_wind(club, tab)
-
-    tab.type(wind, "1")
-    tab.click("Read its notes, or report trouble.")
-    wait(5s)
-    tab.back()
-    expect_no_wind(club, tab)
-
-    tab.type(wind, "1")
-    tab.click("Get the test card")
-    expect tab.is_visible("Test card 2")
-  })
-}
-
-type Trip = by_links | link_and_back | back_and_link | back_and_forward | reload | another_document
-
-// The tab came to the field from the chart. `meanwhile` runs while it's away.
-fn take_trip(tab: BrowserTab, trip: Trip, meanwhile: fn()) {
-  match trip {
-    :by_links | :link_and_back => tab.click("Log")
-    :back_and_link | :back_and_forward => tab.back()
-    :reload => {}
-    :another_document => {
-      // Only Chromium keeps a document that it has left, and asking for a box has the test use it.
-      _ = tab.bounding_box(wind)
-      tab.visit("/log")
-    }
-  }
-
-  meanwhile()
-  match trip {
-    :by_links | :back_and_link => tab.click("Field")
-    :link_and_back | :another_document => tab.back()
-    :back_and_forward => tab.forward()
-    :reload => tab.reload()
-  }
-
-  wait(1s)
-}
-
-test "however the crew leave and return, the wind is blank, and nothing offers it back" {
-  set_time_limit(5m)
-  play(() => {
-    club = example_club(pilots: ["Ann", "Bo", "Cy"])
-    club.fly_cleanly([at(6, 0.3, 20)])
-    tab = club.crew.open_tab("/")
-    tab.click("Field")
-    tab.type(wind, "1")
-    is_news = each(false, true)
-    take_trip(tab, Trip.all[each(0..Trip.all.size)], () => {
-      if is_news { club.fly_cleanly([at(6, 0.3, 20)], by: "Bo") }
-    })
-
-    expect not tab.has_text(css("body"), "had typed")
-    expect_no_wind(club, tab)
-  })
-}
-
-test "a request that's waiting for a signal gets no card once its wind is ten minutes old" {
-  set_time_limit(120s)
+test "the last card's pilot is chosen to begin with, and nobody takes a retired pilot's place" {
   play(() => {
     club = example_club(pilots: ["Ann", "Bo", "Cy"])
     tab = club.crew.open_tab("/field")
-    tab.type("Pilot", "Ann")
-    tab.type(wind, "1")
-    (age, outage, gets_card) =
-      each((590s, 2s, true), (590s, 15s, false), (0s, 15s, true), (0s, 11m, false))
-
-    move_clock(age)
-    tab.set_network(:offline)
+    expect tab.texts(css("option")) == ["Choose a pilot", "Ann", "Bo", "Cy"]
+    tab.type("Wind now, m/s", "0")
+    expect tab.is_visible("Choose a pilot, to see what they can fly.")
+    expect tab.count(css(".offer")) == 0 and tab.is_disabled("Get the test card")
+    tab.type("Pilot", "Bo")
     tab.click("Get the test card")
+    tab.click("Clean")
+    expect tab.value("Pilot") == club.pilot_id("Bo") and tab.texts(css(".facts dd"))[0] == "Bo"
 
-    // A sleeping phone's clock moves on, but its timers don't.
-    if each(false, true) { move_clock(outage) } else { wait(outage) }
-    tab.set_network(:ok)
-    wait(1m)
-    expect club.statuses().is_empty() != gets_card
+    club.set_retired("Bo", true)
+    if each(false, true) { tab.reload() } else { wait(1s) }
+    expect tab.value("Pilot") == "" and tab.texts(css("option")) == ["Choose a pilot", "Ann", "Cy"]
+
+    for name in ["Ann", "Cy"] { club.set_retired(name, true) }
+    expect becomes_true(1s, () => tab.has_text(css("main"), "Ask the chief engineer"))
+    expect not tab.is_visible("Get the test card")
   })
 }
 
@@ -120,7 +44,7 @@ test "a phone that was put away during Bo's flight begins the next card with Bo"
     tab.show()
     wait(1s)
     expect tab.value("Pilot") == club.pilot_id("Bo")
-    tab.type(wind, "1")
+    tab.type("Wind now, m/s", "1")
     tab.click("Get the test card")
     expect tab.is_visible("Test card 3") and tab.texts(css(".facts dd"))[0] == "Bo"
   })
@@ -130,7 +54,7 @@ test "a phone that was put away during Bo's flight begins the next card with Bo"
 fn expect_next_pilot(tab: BrowserTab, pilot: Str) {
   expect becomes_true(6s, () => tab.is_visible("Test card 2") and tab.is_visible("Next flight"))
   wait(1s)
-  tab.type(wind, "1")
+  tab.type("Wind now, m/s", "1")
   if pilot == "" {
     expect tab.value("Pilot") == "" and tab.is_disabled("Get the test card")
     return

@@ -3,15 +3,15 @@ import calls { Seen }
 import tasks
 import test_tabs { BrowserTab, css }
 import server/scenarios { becomes_true, wait }
-import ../share/ladders { at }
-import ./cards
-import ./chart
-import ./club { Club, example_club }
-import ./field
-import ./flight_log { Story }
-import ./main { play }
+import ../../share/ladders { at }
+import ../cards
+import ../chart
+import ../club { Club, example_club }
+import ../field
+import ../flight_log { Story }
+import ../main { play }
 import ./phones { catch_up, Hearing, lose_touch }
-import ./pilots
+import ../pilots
 
 with scenarios, test_tabs
 

@@ -3,15 +3,15 @@ import calls { Edit, Seen }
 import tasks
 import test_tabs { BrowserTab, css }
 import server/scenarios { becomes_true, kill, start, wait }
-import ../share/ladders { at, Axis }
-import ./account { joined }
-import ./cards { Sheet }
-import ./changes
-import ./club { Club, example_club }
-import ./field { Outcome }
-import ./flight_log
-import ./main { play }
-import ./pilots
+import ../../share/ladders { at, Axis }
+import ../account { joined }
+import ../cards { Sheet }
+import ../changes
+import ../club { Club, example_club }
+import ../field { Outcome }
+import ../flight_log
+import ../main { play }
+import ../pilots
 
 with scenarios, test_tabs
 
