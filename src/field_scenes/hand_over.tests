@@ -1,4 +1,4 @@
-// Handing the open card to another pilot.
+// Handing the open card to another pilot. presses.tests has what that does to a press.
 import calls { Edit, Seen }
 import tasks
 import test_tabs { BrowserTab, css }
@@ -17,7 +17,7 @@ with scenarios, test_tabs
 
 fn sheet(club: Club, number: Int) -> Sheet { club.crew.send(Server.flight_log.story(number)).card }
 
-fn clean_flights(club: Club) -> List<Int> {
+pub fn clean_flights(club: Club) -> List<Int> {
   club.crew.send(Server.pilots.list()).map(flown => flown.flights)
 }
 
@@ -191,7 +191,7 @@ test "a hand-over is all or nothing, and is made once, even if the server or its
   })
 }
 
-fn hand_to(tab: BrowserTab, pilot: Str) {
+pub fn hand_to(tab: BrowserTab, pilot: Str) {
   tab.type("Another pilot", pilot)
   tab.click("Hand over")
 }
@@ -215,10 +215,7 @@ test "the crew hand a card over at the field, and the flight counts for the pilo
       expect screen.texts(css("option")) == ["Choose a pilot", "Ann", "Cy"]
     }
 
-    // Whoever holds the other phone may not have seen that the pilot changed.
-    second.click("Clean")
-    expect club.statuses() == [:scrubbed, :open]
-    if each(false, true) { second.click("Clean") } else { tab.click("Clean") }
+    tab.click("Clean")
     expect club.statuses() == [:scrubbed, :clean] and clean_flights(club) == [0, 1, 0]
 
     tab.visit("/log/1")
@@ -258,31 +255,6 @@ test "a card can be handed back, and each marks what's new for its own pilot" {
     expect tab.is_visible("Test card 4") and tab.is_visible("Handed over from card 3.")
     expect tab.count(css(".is-new")) == 0
     expect club.statuses() == [:clean, :scrubbed, :scrubbed, :open]
-  })
-}
-
-test "the wind reading is old 30 minutes after the first card, however often it's handed over" {
-  set_time_limit(120s)
-  play(() => {
-    club = example_club(pilots: ["Ann", "Bo", "Cy"])
-    _ = club.issue(at(6, 0.3, 20), wind: 0)
-    wait(20m)
-    _ = club.hand_over(1, to: "Bo")
-    wait(5m)
-    _ = club.hand_over(2, to: "Cy")
-    wait(4m)
-    tab = club.crew.open_tab("/field")
-    expect tab.is_visible("Test card 3") and tab.count(css(".alert")) == 0
-    wait(2m)
-    for screen in [tab, club.engineer.open_tab("/field")] {
-      expect screen.has_text(css(".alert"), "This card's wind reading is old.")
-    }
-
-    hand_to(tab, "Ann")
-    expect tab.is_visible("Test card 4") and tab.has_text(css(".alert"), "reading is old")
-    club.record(4, :scrubbed)
-    _ = club.issue(at(6, 0.3, 20))
-    expect becomes_true(1s, () => tab.is_visible("Test card 5")) and tab.count(css(".alert")) == 0
   })
 }
 

@@ -6,10 +6,11 @@ import server/scenarios { becomes_true, wait }
 import ../../share/ladders { at }
 import ../cards
 import ../chart
-import ../club { Club, example_club }
+import ../club { Club, example_club, new_club }
 import ../field
 import ../flight_log { Story }
 import ../main { play }
+import ./hand_over { clean_flights, hand_to }
 import ./phones { catch_up, Hearing, lose_touch }
 import ../pilots
 
@@ -33,6 +34,20 @@ fn tap_now(tab: BrowserTab, button: Str) {
   put_down(tab, button, true)
   tab.finger_up()
 }
+
+test "a card is recorded once, whatever the network does" {
+  play(() => {
+    club = new_club()
+    _ = club.issue(at(7, 0.5, 50))
+    tab = club.crew.open_tab("/field")
+    tab.set_network(each(:lost_request(1), :lost_reply(1), :repeat(5s)))
+    tab.click("Clean")
+    wait(45s)
+    expect tab.texts(css(".stamp")) == ["Clean"] and not tab.has_text(css("body"), "already")
+  })
+}
+
+// The wait for a card that has just appeared.
 
 test "a second tap where the form's button was doesn't record the new card" {
   set_time_limit(120s)
@@ -59,26 +74,6 @@ test "a second tap where the form's button was doesn't record the new card" {
     expect club.statuses()[4] is :open
     phone.tap("Clean")
     expect club.statuses()[4] is :clean
-  })
-}
-
-test "a press just after a hand-over does nothing, and the next is still stopped" {
-  set_time_limit(120s)
-  play(() => {
-    club = example_club(pilots: ["Ann", "Bo"])
-    _ = club.issue(at(6, 0.5, 20), wind: 0)
-    (tab, second) = (club.crew.open_tab("/field"), club.engineer.open_tab("/field"))
-    tab.type("Another pilot", "Bo")
-    tab.click("Hand over")
-    expect becomes_true(1s, () => second.is_visible("Test card 2"))
-    wait(1s)
-    tap_now(second, "Clean")
-    expect not second.is_visible(stopped)
-    wait(3s)
-    second.click("Clean")
-    expect second.is_visible(stopped) and club.statuses() == [:scrubbed, :open]
-    second.click("Clean")
-    expect club.statuses() == [:scrubbed, :clean]
   })
 }
 
@@ -135,8 +130,7 @@ test "whoever asks for a card or hands it over waits too, but isn't stopped" {
     tab.type("Wind now, m/s", "1")
     tab.click("Get the test card")
     expect_a_wait(tab)
-    tab.type("Another pilot", "Bo")
-    tab.click("Hand over")
+    hand_to(tab, "Bo")
     expect_a_wait(tab)
     tab.click("Clean")
     expect club.statuses() == [:scrubbed, :clean]
@@ -191,6 +185,59 @@ test "a screen that's opened with the card already there has no wait, and stops 
     expect club.statuses()[number - 1] is :clean
   })
 }
+
+// The stopped press, on a screen that has heard of the new card.
+
+test "after a hand-over, the other phone's first press is stopped, and either's next one counts" {
+  play(() => {
+    club = example_club(pilots: ["Ann", "Bo", "Cy"])
+    _ = club.issue(at(6.5, 0.3, 20))
+    (tab, second) = (club.crew.open_tab("/field"), club.engineer.open_tab("/field"))
+    hand_to(tab, "Bo")
+    expect becomes_true(1s, () => second.is_visible("Test card 2"))
+    second.click("Clean")
+    expect second.is_visible(stopped) and club.statuses() == [:scrubbed, :open]
+    if each(false, true) { second.click("Clean") } else { tab.click("Clean") }
+    expect club.statuses() == [:scrubbed, :clean] and clean_flights(club) == [0, 1, 0]
+  })
+}
+
+test "a press just after a hand-over does nothing, and the next is still stopped" {
+  set_time_limit(120s)
+  play(() => {
+    club = example_club(pilots: ["Ann", "Bo"])
+    _ = club.issue(at(6, 0.5, 20), wind: 0)
+    (tab, second) = (club.crew.open_tab("/field"), club.engineer.open_tab("/field"))
+    hand_to(tab, "Bo")
+    expect becomes_true(1s, () => second.is_visible("Test card 2"))
+    wait(1s)
+    tap_now(second, "Clean")
+    expect not second.is_visible(stopped)
+    wait(3s)
+    second.click("Clean")
+    expect second.is_visible(stopped) and club.statuses() == [:scrubbed, :open]
+    second.click("Clean")
+    expect club.statuses() == [:scrubbed, :clean]
+  })
+}
+
+test "a result doesn't go on a card that has replaced the one in someone's pocket" {
+  play(() => {
+    club = new_club()
+    _ = club.issue(at(7, 0.5, 50))
+    tab = club.crew.open_tab("/field")
+    tab.hide()
+    club.record(1, :clean)
+    _ = club.issue(at(8, 0.5, 50))
+    wait(each(0s, 1m))
+    tab.show()
+    wait(1s)
+    tab.click("Clean")
+    expect club.crew.send(Server.cards.latest()).open?.number == 2
+  })
+}
+
+// The stopped press, on a screen that hasn't heard of a hand-over yet.
 
 // Card 1 is Ann's, and the engineer's phone shows it and then loses its signal.
 fn phone_without_signal(club: Club) -> BrowserTab {
