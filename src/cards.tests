@@ -2,7 +2,7 @@
 import test_tabs { css }
 import server/scenarios
 import ../share/ladders { at }
-import ./club { new_club }
+import ./club { example_club, new_club }
 import ./field { Outcome }
 import ./main { play }
 
@@ -48,5 +48,28 @@ test "a warning quotes every report of trouble and no other note, however its ca
     first: List<Text> = if outcome == Outcome.troubled { ["At the field."] } else { [] }
     expect club.crew.send(Server.cards.latest()).cautions
       == [Caution { card: number, notes: first + later }]
+  })
+}
+
+test "trouble on the flight that cleared another brings that back, and a retry warns of both" {
+  play(() => {
+    (club, hop) = (example_club(pilots: ["Ann", "Bo", "Cy"]), at(6, 0.5, 20))
+    club.record(club.issue(hop, wind: 0), :troubled, note: "Tail flutter.")
+    club.record(club.issue(hop, wind: 0, to: "Bo"), :clean, note: "Smooth.")
+    tab = club.crew.open_tab("/log/1")
+    expect tab.is_visible("A later clean flight has gone at least as far.")
+    tab.visit("/log/2")
+    expect tab.is_visible("This flight counts.")
+
+    tab.type("What went wrong", "A crack.")
+    tab.click("Report trouble")
+    tab.click("Report it")
+    expect club.statuses() == [:troubled, :troubled]
+    _ = club.issue(hop, wind: 0)
+    tab.visit("/field")
+    expect tab.texts(css(".alert"))
+      == ["Card 1 had trouble here. Tail flutter.", "Card 2 had trouble here. A crack."]
+    tab.click("Clean")
+    expect club.statuses() == [:cleared, :cleared, :clean]
   })
 }

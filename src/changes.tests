@@ -132,3 +132,17 @@ test "the engineer sees what a change will withdraw, and the crew see what it di
       and e.kind is :forbidden
   })
 }
+
+test "a change's text has up to 500 characters" with test_tabs {
+  play(() => {
+    club = example_club()
+    tab = club.engineer.open_tab("/parts")
+    tab.click("Log a change to Rudder")
+    tab.type("What was done", "é".repeat(501))
+    tab.click("Log the change")
+    expect tab.is_visible("Say what was done, in up to 500 characters.")
+    tab.type("What was done", "é".repeat(500))
+    tab.click("Log the change")
+    expect club.crew.send(Server.changes.list()).map(change => change.what) == ["é".repeat(500)]
+  })
+}

@@ -73,3 +73,18 @@ test "a report after a change leaves that change in the card's story, and in the
     expect club.crew.send(Server.changes.list()).map(it => it.withdrew.results) == [[1], [1]]
   })
 }
+
+test "a note has up to 1,000 characters, and a longer one leaves its card open" {
+  play(() => {
+    club = new_club()
+    _ = club.issue(at(7, 0.5, 50))
+    tab = club.crew.open_tab("/field")
+    tab.type("Notes", "é".repeat(1_001))
+    tab.click("Clean")
+    expect tab.is_visible("Keep this to 1,000 characters.") and club.statuses() == [:open]
+    tab.type("Notes", "é".repeat(1_000))
+    tab.click("Clean")
+    tab.visit("/log/1")
+    expect tab.texts(css(".event p")) == ["Issued", "Recorded as clean", "é".repeat(1_000)]
+  })
+}

@@ -22,6 +22,19 @@ test "the engineer lists the parts, in order and each only once" with test_tabs 
   })
 }
 
+test "a part's name has up to 40 characters" with test_tabs {
+  play(() => {
+    tab = signed_in("admin").open_tab("/parts")
+    for size in [40, 41] {
+      tab.type("New part", "é".repeat(size))
+      tab.click("Add part")
+    }
+
+    expect tab.is_visible("Enter a name of up to 40 characters.")
+    expect tab.texts(css(".part-name")) == ["é".repeat(40)]
+  })
+}
+
 test "the crew can read the parts but not add one, and a supporter can do neither" with test_tabs {
   play(() => {
     ((crew, _), supporter) = (invited("kim", :crew), joined("sam"))

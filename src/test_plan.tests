@@ -2,6 +2,7 @@ import test_tabs { css, role }
 import server/scenarios { wait }
 import ../share/ladders { at, step, Tenths }
 import ./account { signed_in }
+import ./cards
 import ./club { example_club, new_club }
 import ./main { play }
 import ./parts
@@ -198,6 +199,23 @@ test "a removed step's parts join the next step up, and the top step's go with i
     tab.click("Save ladder")
     expect tab.texts(css(".distance .amount"))[0] == "400 m"
     expect tab.texts(css(".distance .badge")) == ["Drive chain", "Rudder"]
+  })
+}
+
+test "a removed step's wind limit goes with it, though its parts stay" with test_tabs {
+  play(() => {
+    club = example_club(pilots: ["Ann", "Bo", "Cy"])
+    club.edit_ladder(:height, steps => { steps[1].max_wind = 1 })
+    club.record(club.issue(at(6, 0.5, 20), wind: 0), :clean)
+    expect club.issue(at(6, 1, 20), wind: 2.5) fails e
+      and e.message == "That flight may have 1 m/s of wind at most."
+
+    tab = club.engineer.open_tab("/ladders/height")
+    tab.click("Remove step 1")
+    tab.click("Save ladder")
+    expect club.issue(at(6, 1, 20), wind: 2.5) == 2
+    card = club.crew.send(Server.cards.latest()).open else panic("it was just issued")
+    expect card.max_wind == 2.5 and card.parts == ["Elevator", "Landing gear", "Main spar"]
   })
 }
 

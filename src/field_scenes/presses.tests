@@ -4,6 +4,7 @@ import tasks
 import test_tabs { BrowserTab, css }
 import server/scenarios { becomes_true, wait }
 import ../../share/ladders { at }
+import ../account { joined, sign_in_by_form }
 import ../cards
 import ../chart
 import ../club { Club, example_club, new_club }
@@ -286,6 +287,60 @@ test "Troubled saves nothing on a card that was handed over, and the phone says 
     expect club.statuses() == [:scrubbed, :troubled]
     expect club.crew.send(Server.pilots.list()).all(flown => flown.flights == 0)
     expect club.crew.send(Server.chart.get()) is some(proven) and proven.ladders[1].best is none
+  })
+}
+
+test "each unsaved Troubled has its own notice, and none is left for whoever signs in next" {
+  set_time_limit(120s)
+  play(() => {
+    club = example_club(pilots: ["Ann", "Bo", "Cy"])
+    _ = joined("sam")
+    _ = club.issue(at(6, 0.5, 20), wind: 0)
+    tab = club.engineer.open_tab("/field")
+    for i, (pilot_name, note) in [("Bo", "Wing dropped"), ("Cy", "Chain slipped")] {
+      tab.set_network(:offline)
+      _ = club.hand_over(i + 1, to: pilot_name)
+      tab.type("Notes", note)
+      tab.click("Troubled")
+      tab.set_network(:ok)
+      wait(15s)
+    }
+
+    expect club.statuses() == [:scrubbed, :scrubbed, :open]
+    expect tab.texts(css(".unsaved-trouble a")) == ["Go to card 2", "Go to card 3"]
+    tab.click(css("#unsaved-1 button"))
+    expect tab.texts(css(".unsaved-trouble p")) == [
+      "Nothing was saved. Card 2 was handed over, and card 3 now has that flight.",
+      "You typed: “Chain slipped”",
+    ]
+
+    tab.click("Your account")
+    expect tab.has_text(css("body"), "Chain slipped")
+    tab.click("Sign out")
+    sign_in_by_form(tab, "sam", "a-password")
+    expect tab.has_text(css("main"), "You're a supporter.")
+    expect not tab.has_text(css("body"), "Chain slipped")
+  })
+}
+
+test "a late Scrub of a card that was handed over is refused, and leaves the new card open" {
+  play(() => {
+    club = example_club(pilots: ["Ann", "Bo", "Cy"])
+    tab = phone_without_signal(club)
+    _ = club.hand_over(1, to: "Bo")
+    tab.type("Notes", "Too gusty")
+    tab.click("Scrub it, not flown")
+    wait(3s)
+    tab.set_network(:ok)
+    expect becomes_true(10s, () => tab.has_text(css("body"), "Card 1 has been scrubbed."))
+    expect not stories(club)[0].events.any(happened => happened.is_note)
+    expect club.statuses() == [:scrubbed, :open]
+
+    club.record(2, :clean)
+    for outcome in [field.Outcome.clean, field.Outcome.scrubbed] {
+      expect club.record(2, outcome) fails e
+        and e.message == "Card 2 has already been recorded as clean."
+    }
   })
 }
 

@@ -1,7 +1,7 @@
 // The field screen as a whole, and how it fits a phone. Each of its rules has a file of its own
 // here.
 import test_tabs { css }
-import server/scenarios
+import server/scenarios { becomes_true, wait }
 import ../../share/ladders { at }
 import ../account { signed_in }
 import ../club { example_club, new_club }
@@ -41,6 +41,23 @@ test "the crew enter the wind, get a card, and record it" {
     expect tab.texts(css(".offer strong"))[0] == "Fly card 2 again"
     tab.click("Get the test card")
     expect tab.texts(css(".alert")) == ["Card 2 had trouble here. It yawed left."]
+  })
+}
+
+test "after someone else's flight, the form comes back afresh, with that flight's pilot" {
+  play(() => {
+    club = example_club(pilots: ["Ann", "Bo", "Cy"])
+    club.record(club.issue(at(6, 0.3, 20), wind: 0), :clean)
+    tab = club.engineer.open_tab("/field")
+    tab.type("Wind now, m/s", "1")
+    tab.click("Pick a flight by hand")
+    expect tab.is_checked("Pick a flight by hand")
+    _ = club.issue(at(6, 0.5, 20), wind: 0, to: "Bo")
+    wait(1m)
+    club.record(2, :clean)
+    expect becomes_true(1s, () => tab.is_visible("Next flight"))
+    expect tab.value("Wind now, m/s") == "" and tab.count(css(".offer")) == 0
+    expect not tab.is_checked("Pick a flight by hand") and tab.value("Pilot") == club.pilot_id("Bo")
   })
 }
 

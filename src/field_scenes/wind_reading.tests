@@ -189,3 +189,20 @@ test "however the crew leave and return, the wind is blank, and nothing offers i
     expect_no_wind(club, tab)
   })
 }
+
+test "pressing Field at the field isn't a visit, and doesn't make the wind any fresher" {
+  play(() => {
+    club = example_club(pilots: ["Ann", "Bo", "Cy"])
+    club.record(club.issue(at(6, 0.3, 20), wind: 0), :clean)
+    tab = club.crew.open_tab("/field")
+    tab.type("Wind now, m/s", "1")
+    tab.type("Pilot", "Cy")
+    wait(6m)
+    tab.click("Field")
+    expect tab.value("Wind now, m/s") == "1" and tab.count(css(".offer")) == 4
+    expect tab.value("Pilot") == club.pilot_id("Cy")
+    wait(4m + 1s)
+    expect tab.value("Wind now, m/s") == "" and tab.count(css(".offer")) == 0
+    expect tab.is_visible(stale_wind) and tab.value("Pilot") == club.pilot_id("Cy")
+  })
+}
