@@ -20,6 +20,11 @@
   .main-and-side { grid-template-columns: minmax(0, 3fr) minmax(0, 2fr) }
 }
 
+/* The buttons of the forms at the field are pressed with cold fingers. */
+.field-form { max-width: none }
+.field-form .pair { display: grid; grid-template-columns: 1fr 1fr; gap: 0.75rem }
+.field-form > button { width: 100%; min-height: 3rem }
+
 /* The top bar drops its longest words when it's short of room. */
 @media (width < 70rem) { .account-name { display: none } }
 @media (40rem <= width < 60rem) { .brand > span { display: none } }

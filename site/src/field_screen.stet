@@ -4,10 +4,12 @@ import ../../share/ladders { Ladders, wind_text }
 import ../../src/cards { Sheet }
 import ../../src/pilots { Choices }
 import ../../src/test_plan
-import ./card_forms { HandOverForm, NewCardForm, ResultForm }
 import ./field_visit { FollowCard }
+import ./hand_over_form { HandOverForm }
 import ./keep_fresh { KeepFresh }
 import ./layout { Shell }
+import ./new_card_form { NewCardForm }
+import ./result_form { ResultForm }
 import ./test_card { TestCard }
 
 const wind_lasts = 30m

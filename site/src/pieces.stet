@@ -18,6 +18,8 @@ pub view PartBadges(names: [Text]) {
   </span>
 }
 
+pub view CardButton(...button) {<button class="primary" ...>"Get the test card"</button>}
+
 pub fn part_name(all_parts: [NamedPart], id: Str) -> Text {
   all_parts.first_where(part => part.id == id)?.name else "A removed part"
 }
