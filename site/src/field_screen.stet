@@ -1,6 +1,6 @@
 // The screen that the crew keep open at the field.
 import icons { Icon }
-import ../../share/ladders { Ladders, wind_text }
+import ../../share/ladders { Ladders }
 import ../../src/cards { Sheet }
 import ../../src/pilots { Choices }
 import ../../src/test_plan
@@ -9,10 +9,9 @@ import ./hand_over_form { HandOverForm }
 import ./keep_fresh { KeepFresh }
 import ./layout { Shell }
 import ./new_card_form { NewCardForm }
+import ./old_wind_warning { OldWindWarning }
 import ./result_form { ResultForm }
 import ./test_card { TestCard }
-
-const wind_lasts = 30m
 
 view FieldScreen() at "/field" in Shell {
   live latest = await Server.cards.latest()
@@ -75,24 +74,4 @@ view BetweenFlights(previous: Sheet?, choices: Choices, plan: Ladders) {
       </div>
     }
   </div>
-}
-
-view OldWindWarning(card: Sheet) {
-  var now = Clock.now()
-
-  task tick {
-    loop {
-      await sleep(30s)
-      @now = Clock.now()
-    }
-  }
-
-  if @now - card.wind_read_at >= wind_lasts {
-    <div class="alert warning" role="status">
-      <Icon name={icons.wind}/>
-      <p>
-        "This card's wind reading is old. Scrub it if the wind is now over {wind_text(card.max_wind)}."
-      </p>
-    </div>
-  }
 }
