@@ -4,12 +4,14 @@ import ../../share/ladders { Ladders }
 import ../../src/cards { Sheet }
 import ../../src/pilots { Choices }
 import ../../src/test_plan
-import ./field_visit { FollowCard }
+import ./field_visit
 import ./hand_over_form { HandOverForm }
 import ./keep_fresh { KeepFresh }
 import ./layout { Shell }
 import ./new_card_form { NewCardForm }
+import ./next_pilot
 import ./old_wind_warning { OldWindWarning }
+import ./presses { FollowCard }
 import ./result_form { ResultForm }
 import ./test_card { TestCard }
 
@@ -17,6 +19,12 @@ view FieldScreen() at "/field" in Shell {
   live latest = await Server.cards.latest()
   live plan = await Server.test_plan.get()
   live choices = await Server.pilots.choices()
+
+  task forget_chosen_pilot {
+    run while @latest.open is not none
+
+    next_pilot.forget_choice()
+  }
 
   <title>"At the field"</title>
   <KeepFresh/>

@@ -2,8 +2,8 @@
 import calls { Seen }
 import ../../src/field
 import ../../src/pilots { ListedPilot }
-import ./field_visit
 import ./pilot_picker { PilotPicker }
+import ./presses
 
 // Draw this with the card's number as its key, so that a choice isn't carried to the next card.
 pub view HandOverForm(number: Int, others: [ListedPilot]) {
@@ -14,7 +14,7 @@ pub view HandOverForm(number: Int, others: [ListedPilot]) {
     on.submit={
       // allow(unchecked-edit): if the card changes, this starts over with nobody chosen.
       _ = await Server.field.hand_over(Seen.of(number), form)
-      field_visit.accept_shown_card()
+      presses.expect_shown_card()
 
       // On a phone, this form is far below the new card.
       Window.scroll_to("field-top")
@@ -23,7 +23,7 @@ pub view HandOverForm(number: Int, others: [ListedPilot]) {
     <PilotPicker
       label="Another pilot"
       pilots={others}
-      chosen={@pilot_id}
+      chosen_id={@pilot_id}
       on.choose={@pilot_id = value}
     />
     <button>"Hand over"</button>

@@ -3,21 +3,16 @@ import calls
 import ../../share/ladders { Amount, Axis, Ladders, Point }
 import ../../src/field
 import ../../src/pilots { Choices }
-import ./field_visit
 import ./hand_pick { CheckedPick, on_ladders, StepPickers }
+import ./next_pilot { NextPilotPicker }
 import ./offers { chosen_offer, OfferButtons }
 import ./pieces { CardButton }
-import ./pilot_picker { PilotPicker }
 import ./wind_reading { Reading, WindField }
 
 pub view NewCardForm(choices: Choices, plan: Ladders) {
   var reading = Reading.blank()
   live wind = @reading.wind
-
-  live pilot_id: Text = field_visit.chosen_pilot else choices.last else ""
-
-  // Nobody takes the place of a pilot who's retired, so that the crew have to choose.
-  live pilot = choices.pilots.first_where(listed => listed.id == @pilot_id)
+  live pilot = next_pilot.among(choices)
 
   var is_by_hand = false
   var picked_steps = Map<Axis, Amount>()
@@ -53,12 +48,7 @@ pub view NewCardForm(choices: Choices, plan: Ladders) {
     <h2>"Next flight"</h2>
     <div class="pair">
       <WindField reading={edit @reading}/>
-      <PilotPicker
-        label="Pilot"
-        pilots={choices.pilots}
-        chosen={@pilot_id}
-        on.choose={field_visit.choose_pilot(value)}
-      />
+      <NextPilotPicker choices={choices}/>
     </div>
     if @reading.has_expired() {
       <p class="alert warning" role="status">"That reading is too old. Read the wind again."</p>

@@ -1,8 +1,8 @@
 // The list from which the crew choose a pilot, for a new card or a hand-over.
 import ../../src/pilots { ListedPilot }
 
-pub view PilotPicker(label: Str, pilots: [ListedPilot], chosen: Str, on.choose: Text) {
-  live is_listed = pilots.any(listed => listed.id == chosen)
+pub view PilotPicker(label: Str, pilots: [ListedPilot], chosen_id: Str, on.choose: Text) {
+  live is_listed = pilots.any(listed => listed.id == chosen_id)
 
   <div>
     <label>
@@ -10,7 +10,7 @@ pub view PilotPicker(label: Str, pilots: [ListedPilot], chosen: Str, on.choose: 
       <select
         name="pilot"
         data-never-store=""
-        value={if @is_listed { chosen } else { "" }}
+        value={if @is_listed { chosen_id } else { "" }}
         on.change={on.choose(value)}
         required
       >
