@@ -43,7 +43,7 @@ pub fn name_of(user: User, pilot: Pilot) -> PilotName {
 }
 
 pub fn pilot(db: State, user: User, card: Int) -> Text {
-  stored = db.pilots.get(card) else return ""
+  stored = db.name_on_card.get(card) else return ""
   as_crew(user, stored) else ""
 }
 

@@ -105,7 +105,7 @@ pub fn sheet(db: State, user: User, card: Card) -> Sheet {
     pilot_step: card.pilot_step,
     parts: parts.map(id => db.part_name(id)),
     pilot: access.pilot(db, user, card.number),
-    pilot_id: db.flown_by.get(card.number),
+    pilot_id: db.issued_to.get(card.number),
     issued_at: card.issued.at,
     handed_from: card.hand_over?.from,
     wind_read_at: card.wind_read_at(),

@@ -83,7 +83,7 @@ export mutation issue(
     fail calls.invalid(refusal.message(name))
   }
 
-  db.pilots.insert(number, access.for_crew(name))
+  db.name_on_card.insert(number, access.for_crew(name))
   number
 }
 
@@ -102,7 +102,7 @@ export mutation hand_over(
       and db.open_card is some(next)
       and next.number == card.value + 1
       and next.hand_over?.from == card.value
-      and db.flown_by.row(next.number) == pilot
+      and db.issued_to.row(next.number) == pilot
   }
 
   // Nobody is credited with a flight by a change of seats.
@@ -125,7 +125,7 @@ export mutation hand_over(
     fail calls.invalid(refusal.message(name), field: "pilot")
   }
 
-  db.pilots.insert(number, access.for_crew(name))
+  db.name_on_card.insert(number, access.for_crew(name))
   number
 }
 
@@ -171,7 +171,7 @@ export mutation record(
   claim if succeeds and outcome is :clean {
     every anyone: Text {
       every flight: Int {
-        is_theirs = flight == card.value and (old db).flown_by.row(flight) == anyone
+        is_theirs = flight == card.value and (old db).issued_to.row(flight) == anyone
         harms.experience_from(db, anyone, flight)
           == if is_theirs {
             (old db).open_card?.point

@@ -72,7 +72,7 @@ pub proof fn no_card_has_too_much_wind(db: State, axis: Axis) {
 pub proof fn no_card_is_too_much_for_its_pilot(db: State) {
   require db.is_valid()
   claim if db.open_card is some(card) {
-    db.flown_by.row(card.number) is some(pilot)
+    db.issued_to.row(card.number) is some(pilot)
       and is_flying(db, pilot)
       and is_within_experience(db, pilot, card.point)
   }
@@ -95,7 +95,7 @@ pub spec fn is_within_experience(db: State, pilot: Str, point: Point) -> Bool {
 // A card's flight, if this pilot flew it cleanly, and trouble has never been reported on it.
 pub spec fn experience_from(db: State, pilot: Str, number: Int) -> Point? {
   flight = try db.log.row(number)
-  is_theirs = db.flown_by.row(number) == pilot
+  is_theirs = db.issued_to.row(number) == pilot
   if is_theirs and flight.ending is :clean and flight.late_trouble is none {
     flight.card.point
   } else {

@@ -47,7 +47,7 @@ pub fn issue_card(
 
   claim if succeeds {
     db.open_card is some(card)
-      and db.flown_by.row(card.number) == pilot
+      and db.issued_to.row(card.number) == pilot
       and card.point == point
       and card.wind == wind
       and card.parts == db.ladders.parts_for(point)
@@ -60,7 +60,7 @@ pub fn issue_card(
 
   Terms { builds_on, max_wind, step_up, pilot_step } = terms_for(db, pilot, point, wind)
   number = db.log.size() + 1
-  db.flown_by.insert(number, pilot)
+  db.issued_to.insert(number, pilot)
   db.open_card = Card {
     number,
     point,
@@ -109,7 +109,7 @@ pub fn hand_over_card(edit db: State, number: Int, pilot: Str, handed: Stamp) ->
     succeeds
       == ((old db).open_card is some(open)
         and open.number == number
-        and (old db).flown_by.row(number) != pilot
+        and (old db).issued_to.row(number) != pilot
         and (old db).allows_pilot(pilot, open.point, open.wind))
   }
 
@@ -118,12 +118,12 @@ pub fn hand_over_card(edit db: State, number: Int, pilot: Str, handed: Stamp) ->
     else => fail calls.invalid("Card {number} isn't open, so it can't be handed over.")
   }
 
-  own_pilot = db.flown_by.get(number) else panic("every card has a pilot")
+  own_pilot = db.issued_to.get(number) else panic("every card has a pilot")
   if own_pilot == pilot {
     fail calls.invalid("Card {number} is already that pilot's. Choose another.")
   }
 
-  hand_over = HandOver { from: number, first_issued_at: card.wind_read_at() }
+  hand_over = HandOver { from: number, wind_read_at: card.wind_read_at() }
   close_card(edit db, :scrubbed, handed)
 
   // A scrubbed card is no evidence, so the same flights are allowed as before.

@@ -80,7 +80,7 @@ fn apply(edit db: State, happening: Happening) {
 }
 
 fn new_season() -> State {
-  var db = State { has_roster: true }
+  var db = State { has_finished_upgrade: true }
   for id in PartId.all { db.parts.put(id.name, records.Part { name: id.name }) }
   for id in PilotId.all {
     db.roster.put(id.name, records.Pilot { name: access.for_crew(records.PilotName(id.name)) })

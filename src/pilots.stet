@@ -36,7 +36,7 @@ export query choices(user: User, db: State) -> Choices {
   access.permit(user.role, :fly)
   Choices {
     pilots: by_name(db, user).filter(pilot => not pilot.is_retired),
-    last: db.flown_by.get(db.log.size()),
+    last: db.issued_to.get(db.log.size()),
   }
 }
 

@@ -47,9 +47,9 @@ pub fn StepUp.between(from: Point, to: Point) -> StepUp? {
   StepUp { axis, from: from.along(axis) }
 }
 
-// The card that a flight was handed over from, and when the first of that flight's cards was
-// issued.
-pub data HandOver { from: Int, first_issued_at: Moment }
+// The card that a flight was handed over from, and that card's `wind_read_at`.
+pub data HandOver { from: Int, wind_read_at: Moment }
+pub HandOver is store.Row { wind_read_at as "first_issued_at" }
 
 // A test card, as it was issued. Cards and changes are each numbered from 1.
 pub data Card {
@@ -66,8 +66,8 @@ pub data Card {
   hand_over: HandOver? = none,
 }
 
-// A hand-over doesn't make the wind reading any fresher.
-pub fn Card.wind_read_at(self) -> Moment { @hand_over?.first_issued_at else @issued.at }
+// When the flight's first card was issued. A hand-over doesn't make the reading any fresher.
+pub fn Card.wind_read_at(self) -> Moment { @hand_over?.wind_read_at else @issued.at }
 
 // How a card stopped being open. The crew choose among the first three, and the rest are the
 // reasons for withdrawing it.

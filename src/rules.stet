@@ -55,7 +55,7 @@ fn open_card_has_a_fit_pilot(db: State) -> Bool {
   claim result == db.has_a_fit_pilot()
 
   card = db.open_card else return true
-  pilot = db.flown_by.get(card.number) else return false
+  pilot = db.issued_to.get(card.number) else return false
   db.roster.get(pilot) is some(listed)
     and not listed.is_retired
     and has_flown_near(db, pilot, card.point)
@@ -66,7 +66,7 @@ fn has_flown_near(db: State, pilot: Str, point: Point) -> Bool {
 
   if db.ladders.start() is some(start) and db.ladders.is_within_a_step(start, point) { return true }
   db.log.all().keys().any(number => {
-    db.flown_by.get(number) == pilot
+    db.issued_to.get(number) == pilot
       and db.log.get(number) is some(flight)
       and flight.is_clean()
       and db.ladders.is_within_a_step(flight.card.point, point)
@@ -164,10 +164,10 @@ pub fn hand_over_is_true(before: State, after: State) -> Bool {
   earlier = before.open_card else return false
   if card == earlier { return true }
   handed.from == earlier.number
-    and handed.first_issued_at == (earlier.hand_over?.first_issued_at else earlier.issued.at)
+    and handed.wind_read_at == (earlier.hand_over?.wind_read_at else earlier.issued.at)
     and (card.point, card.wind, card.max_wind) == (earlier.point, earlier.wind, earlier.max_wind)
     and after.log.get(earlier.number)?.ending == Ending.scrubbed
-    and after.flown_by.get(card.number) != after.flown_by.get(earlier.number)
+    and after.issued_to.get(card.number) != after.issued_to.get(earlier.number)
 }
 
 pub fn retries_stay_put(before: State, after: State) -> Bool {

@@ -23,19 +23,27 @@ pub type State {
   pub changes: store.Table<Int, Change> = store.Table(),                            // by number
   pub ladders: Ladders = Ladders {},
   pub open_card: Card? = none,
-  pub log: store.Table<Int, Entry> = store.Table(),  // by card number, as are the next three
-  // a pilot's id
-  pub flown_by: store.Table<Int, Text, store.InMemory, CardIndexes> = store.Table(),
-  pub pilots: store.Table<Int, Private<PilotName>> = store.Table(),  // their name at the time
-  pub notes: store.Table<(Int, Text), Private<Note>> = store.Table(),
   pub roster: store.Table<Text, Pilot> = store.Table(),  // by id
 
+  // These go by card number. `log` has the closed cards, and the rest cover the open one too.
+  pub log: store.Table<Int, Entry> = store.Table(),
+  // a pilot's id
+  pub issued_to: store.Table<Int, Text, store.InMemory, CardIndexes> = store.Table(),
+  pub name_on_card: store.Table<Int, Private<PilotName>> = store.Table(),
+  pub notes: store.Table<(Int, Text), Private<Note>> = store.Table(),
+
   // upgrade.stet sets both at the first start. The release before the roster set only the first.
-  pub is_upgraded: Bool = false,
-  pub has_roster: Bool = false,
+  pub has_applied_aircraft_rules: Bool = false,
+  pub has_finished_upgrade: Bool = false,
 }
 
-pub State is store.Tables
+// These are still saved under the names that earlier releases gave them.
+pub State is store.Tables {
+  name_on_card as "pilots"
+  issued_to as "flown_by"
+  has_applied_aircraft_rules as "is_upgraded"
+  has_finished_upgrade as "has_roster"
+}
 
 pub fn State.evidence(self) -> Evidence {
   claim if @is_filed() {
@@ -123,7 +131,7 @@ pub fn State.clean_cards(self, pilot: Str) -> List<Card> {
     }
   }
 
-  @flown_by.all_with_key(it => it.pilot, pilot).keys().filter_map(number => {
+  @issued_to.all_with_key(it => it.pilot, pilot).keys().filter_map(number => {
     entry = try @log.get(number)
     if entry.is_clean() { some(entry.card) } else { none }
   })
@@ -153,7 +161,7 @@ pub fn State.is_flying(self, pilot: Str) -> Bool {
   @roster.get(pilot)?.is_retired == false
 }
 
-pub fn State.open_card_pilot(self) -> Text? { @flown_by.get(try @open_card?.number) }
+pub fn State.open_card_pilot(self) -> Text? { @issued_to.get(try @open_card?.number) }
 
 pub fn State.part_name(self, id: Str) -> Text {
   @parts.get(id)?.name else panic("a part that anything names can't be removed")
@@ -202,18 +210,21 @@ pub State is saved_state.Stored {
       ladders: _,
       open_card,
       log,
-      flown_by,
-      pilots,
+      issued_to,
+      name_on_card,
       notes,
       roster,
-      is_upgraded: _,
-      has_roster,
+      has_applied_aircraft_rules: _,
+      has_finished_upgrade,
     } = after
 
     is_engineer = tx.role >= Role.engineer.rank()
 
-    is_upgrading = not before.has_roster and tx.user_id == ""
-    tx.guard_rule("the data is upgraded before anyone changes it", has_roster or is_upgrading)
+    is_upgrading = not before.has_finished_upgrade and tx.user_id == ""
+    tx.guard_rule(
+      "the data is upgraded before anyone changes it",
+      has_finished_upgrade or is_upgrading,
+    )
 
     only_own_name = names.all_changes(before.names, (member_id, _, _) => member_id == tx.user_id)
     tx.guard_rule("only an engineer can set someone else's name", only_own_name or is_engineer)
@@ -241,13 +252,13 @@ pub State is saved_state.Stored {
 
     only_added = rules.cards_are_kept(before, after)
       and changes.all_old_rows(before.changes, _ => false)
-      and flown_by.all_old_rows(before.flown_by, _ => false)
-      and pilots.all_old_rows(before.pilots, _ => false)
+      and issued_to.all_old_rows(before.issued_to, _ => false)
+      and name_on_card.all_old_rows(before.name_on_card, _ => false)
       and notes.all_old_rows(before.notes, _ => false)
     kept_history = tx.keeps_rule("history is only added to", only_added)
     proved require kept_history
 
-    only_new_card = flown_by.all_changes(before.flown_by, (number, _, _) => {
+    only_new_card = issued_to.all_changes(before.issued_to, (number, _, _) => {
       open_card?.number == number and open_card != before.open_card
     })
 
@@ -297,7 +308,7 @@ pub State is saved_state.Stored {
   // These are also tested on all the saved rows when a new release starts. Rows from before the
   // upgrade are tested by its last change instead.
   fn invariants(before: State, after: State, edit checks: saved_state.Checks) {
-    if not after.has_roster { return }
+    if not after.has_finished_upgrade { return }
 
     // With a guard for each, the prover lost track of which had passed.
     broken = rules.broken_invariant(after)
@@ -319,7 +330,7 @@ pub spec fn State.is_valid(self) -> Bool {
 
 pub spec fn State.has_a_fit_pilot(self) -> Bool {
   if @open_card is some(card) {
-    @flown_by.row(card.number) is some(pilot)
+    @issued_to.row(card.number) is some(pilot)
       and harms.is_flying(self, pilot)
       and harms.is_within_experience(self, pilot, card.point)
   }

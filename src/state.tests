@@ -23,13 +23,13 @@ fn sample_state() -> State {
   var db = State {
     ladders: sample_ladders(),
     open_card: issued_card(2, at(8, 0.5, 50), builds_on: 1),
-    has_roster: true,
+    has_finished_upgrade: true,
   }
 
   db.log.put(1, Entry { card: issued_card(1, at(7, 0.5, 50)), ending: :clean, ended: stamp })
   for name in ["Saddle", "Spar"] { db.parts.put(name, Part { name }) }
-  for number in 1..=2 { db.flown_by.put(number, "pia") }
-  db.pilots.put(1, Private("crew", "Pia"))
+  for number in 1..=2 { db.issued_to.put(number, "pia") }
+  db.name_on_card.put(1, Private("crew", "Pia"))
   for id in ["pia", "noor"] { db.roster.put(id, pilot(id)) }
   db
 }
@@ -39,7 +39,7 @@ fn pilot(name: Str) -> Pilot { Pilot { name: Private("crew", PilotName(name)) } 
 // Opens a card with none of `issue_card`'s checks.
 fn issue(edit db: State, next: Card, to: Str = "pia") {
   db.open_card = next
-  db.flown_by.put(next.number, to)
+  db.issued_to.put(next.number, to)
 }
 
 fn close(edit db: State, ending: records.Ending) {
@@ -85,14 +85,14 @@ test "only the crew handle cards" {
 
 test "the data is upgraded before anyone changes it, and only once" {
   rule = "the data is upgraded before anyone changes it"
-  (upgraded, earlier) = (sample_state(), State { ..sample_state(), has_roster: false })
+  (upgraded, earlier) = (sample_state(), State { ..sample_state(), has_finished_upgrade: false })
   expect broken_from(earlier, db => close(edit db, :clean)) == rule
-  expect broken(db => { db.has_roster = false }) == rule
+  expect broken(db => { db.has_finished_upgrade = false }) == rule
 
   var db = each(upgraded, earlier)
-  is_due = not db.has_roster
+  is_due = not db.has_finished_upgrade
   by_the_app = change_as(none, edit db, (draft, _) => {
-    draft.has_roster = true
+    draft.has_finished_upgrade = true
     close(edit draft, :rules_changed)
   })
 
@@ -102,8 +102,11 @@ test "the data is upgraded before anyone changes it, and only once" {
 test "history is only added to" {
   rule = "history is only added to"
   expect broken(db => db.log.remove(1)) == rule
-  expect broken(db => db.pilots.remove(1)) == rule
-  for number in 1..=2 { expect broken(db => db.flown_by.put(number, "noor")) == rule }
+  expect broken(db => db.name_on_card.remove(1)) == rule
+  for number in 1..=2 {
+    expect broken(db => db.issued_to.put(number, "noor")) == rule
+  }
+
   expect broken(db => { db.open_card = none }) == rule
   expect broken(db => {
     _ = db.log.update(1, entry => { entry.card.point.height = 2 })
@@ -153,7 +156,7 @@ const unfit_pilot = "no card is open for a retired pilot, or beyond its pilot's 
 
 test "a card gets its pilot as it's issued, and that pilot isn't retired" {
   rule = unfit_pilot
-  expect broken(db => db.flown_by.put(3, "noor")) == "a card gets its pilot as it's issued"
+  expect broken(db => db.issued_to.put(3, "noor")) == "a card gets its pilot as it's issued"
   expect broken(db => db.roster.put("noor", Pilot { ..pilot("noor"), is_retired: true })) is none
   expect broken(db => db.roster.put("pia", Pilot { ..pilot("pia"), is_retired: true })) == rule
   expect broken(db => {
@@ -190,7 +193,7 @@ test "a withdrawn flight is experience, but not one that had trouble or wasn't f
   )
 
   db.log.put(2, second)
-  db.flown_by.put(2, "noor")
+  db.issued_to.put(2, "noor")
   issue(edit db, issued_card(3, at(8, 0.5, 50), builds_on: 1), to: "noor")
   rule = rules.broken_invariant(db)
   expect if is_experience { rule is none } else { rule == unfit_pilot }
@@ -224,7 +227,7 @@ test "only a later, clean flight that goes as far lets a card past trouble" {
     (Entry { ..trouble, late_trouble: report, withdrawn_by: 1 }, again, true),
   )
 
-  for number in 3..=4 { db.flown_by.put(number, "pia") }
+  for number in 3..=4 { db.issued_to.put(number, "pia") }
   db.log.put(3, third)
   db.log.put(4, fourth)
   issue(edit db, issued_card(5, at(7, 1, 50), builds_on: 1))
@@ -275,8 +278,8 @@ fn before_hand_over(hand_over: HandOver? = none) -> State {
   State { ..sample_state(), open_card: Card { ..issued_card(2, at(6, 1, 50)), hand_over } }
 }
 
-fn handed_card(from: Int = 2, first_issued_at: Moment = stamp.at) -> Card {
-  Card { ..issued_card(3, at(6, 1, 50)), hand_over: HandOver { from, first_issued_at } }
+fn handed_card(from: Int = 2, wind_read_at: Moment = stamp.at) -> Card {
+  Card { ..issued_card(3, at(6, 1, 50)), hand_over: HandOver { from, wind_read_at } }
 }
 
 fn broken_by_hand_over(
@@ -313,14 +316,14 @@ test "a hand-over scrubs the open card, and gives the same flight to another pil
 test "a hand-over keeps the time of the flight's first card" {
   (first, is_second) = (stamp.at - 20m, each(false, true))
   before = if is_second {
-    before_hand_over(hand_over: HandOver { from: 1, first_issued_at: first })
+    before_hand_over(hand_over: HandOver { from: 1, wind_read_at: first })
   } else {
     before_hand_over()
   }
 
   (right, wrong) = if is_second { (first, stamp.at) } else { (stamp.at, stamp.at + 1m) }
-  expect broken_by_hand_over(before, handed_card(first_issued_at: right)) is none
-  expect broken_by_hand_over(before, handed_card(first_issued_at: wrong)) == false_hand_over
+  expect broken_by_hand_over(before, handed_card(wind_read_at: right)) is none
+  expect broken_by_hand_over(before, handed_card(wind_read_at: wrong)) == false_hand_over
 }
 
 test "an edit doesn't move a retry beyond its trouble" {

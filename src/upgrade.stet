@@ -12,7 +12,7 @@ import ./withdrawing
 
 // If this is cut short, the next start takes up what's left.
 pub fn run() {
-  if database.state().has_roster { return }
+  if database.state().has_finished_upgrade { return }
   for number in database.state().log.all().keys() {
     if uncounted_report(database.state(), number) is none { continue }
     database.change(no_caller(), (draft, _) => repeat_report(edit draft, number))
@@ -32,7 +32,7 @@ fn uncounted_report(db: State, number: Int) -> Stamp? {
 
 // A report can't be rewritten, so it's made again with the same name and time.
 fn repeat_report(edit db: State, number: Int) {
-  if db.is_upgraded or db.has_roster { return }
+  if db.has_applied_aircraft_rules or db.has_finished_upgrade { return }
   reported = uncounted_report(db, number) else return
   logbook.report_late_trouble(edit db, number, reported)
 }
@@ -40,8 +40,8 @@ fn repeat_report(edit db: State, number: Int) {
 fn finish(edit db: State, edit tx: Tx) {
   claim if (old db).is_valid() { db.is_valid() }
 
-  if db.has_roster { return }
-  db.has_roster = true
+  if db.has_finished_upgrade { return }
+  db.has_finished_upgrade = true
   prove if (old db).is_valid() { db.is_valid() }
   apply_aircraft_rules(edit db, logbook.stamp(tx))
   enroll_pilots(edit db, edit tx)
@@ -54,8 +54,8 @@ fn finish(edit db: State, edit tx: Tx) {
 fn apply_aircraft_rules(edit db: State, upgraded: Stamp) {
   claim if (old db).is_valid() { db.is_valid() }
 
-  if db.is_upgraded { return }
-  db.is_upgraded = true
+  if db.has_applied_aircraft_rules { return }
+  db.has_applied_aircraft_rules = true
   withdrawing.apply_new_parts(edit db.log, db.ladders, db.changes)
 
   // A flight that this withdraws is still experience.
@@ -95,7 +95,7 @@ fn enroll_pilots(edit db: State, edit tx: Tx) {
   claim if (old db).is_valid() { db.is_valid() }
 
   var ids = Map<Text, Text>()
-  for (number, stored) in db.pilots.all().to_list() {
+  for (number, stored) in db.name_on_card.all().to_list() {
     typed = stored.read(private_rows.read_as(stored.owner)) else panic("it's read as its owner")
     name_key = unicode.name_key(typed)
     if not ids.has(name_key) {
@@ -104,6 +104,6 @@ fn enroll_pilots(edit db: State, edit tx: Tx) {
       db.roster.insert(ids[name_key], Pilot { name: access.for_crew(name) })
     }
 
-    db.flown_by.insert(number, ids[name_key])
+    db.issued_to.insert(number, ids[name_key])
   }
 }

@@ -18,7 +18,7 @@ fn saved(
   }
 
   for number in 1..=(open?.number else closed.size) {
-    db.pilots.put(number, access.for_crew(names[number - 1]))
+    db.name_on_card.put(number, access.for_crew(names[number - 1]))
   }
 
   db
@@ -30,7 +30,7 @@ fn upgrade(edit db: State) {
   }
 
   expect change_as(none, edit db, (draft, tx) => finish(edit draft, edit tx)) is none
-  expect db.is_upgraded and db.has_roster
+  expect db.has_applied_aircraft_rules and db.has_finished_upgrade
 }
 
 fn statuses(db: State) -> List<Str> {
@@ -62,14 +62,14 @@ test "an open card goes if a lower step has a stricter wind limit than it shows"
 
 test "an open card goes if it's above a cap, but not if the last release left it there" {
   climb = Card { ..issued_card(1, at(7, 1, 50)), step_up: StepUp { axis: :height, from: 0.5 } }
-  (point, is_upgraded) = (each(at(6, 2, 50), at(6, 1, 100)), each(false, true))
+  (point, had_aircraft_rules) = (each(at(6, 2, 50), at(6, 1, 100)), each(false, true))
   var db = saved(
     [(climb, :troubled), (issued_card(2, at(6, 1, 50)), :clean)],
     issued_card(3, point, builds_on: 2),
   )
-  db.is_upgraded = is_upgraded
+  db.has_applied_aircraft_rules = had_aircraft_rules
   upgrade(edit db)
-  expect (db.open_card is none) == (point.height == 2 and not is_upgraded)
+  expect (db.open_card is none) == (point.height == 2 and not had_aircraft_rules)
 }
 
 // Card 1 was scrubbed, and trouble was reported on it before any other card had been closed.
@@ -122,7 +122,7 @@ fn roster(db: State) -> List<(Text, List<Int>)> {
 }
 
 test "the names on old cards become the roster, and a card beyond its pilot's experience goes" {
-  (last, is_upgraded) = (PilotName(each("Bo", "ANN")), each(false, true))
+  (last, had_aircraft_rules) = (PilotName(each("Bo", "ANN")), each(false, true))
   plan = example_ladders()
   flown = [
     issued_card(1, at(6, 0.5, 20), plan: plan),
@@ -135,9 +135,9 @@ test "the names on old cards become the roster, and a card beyond its pilot's ex
   )
 
   db.ladders = plan
-  db.is_upgraded = is_upgraded
+  db.has_applied_aircraft_rules = had_aircraft_rules
   upgrade(edit db)
-  expect db.pilots.all().values().map(revealed) == ["Ann", "ann", last]
+  expect db.name_on_card.all().values().map(revealed) == ["Ann", "ann", last]
   if last == "Bo" {
     expect roster(db) == [("Ann", [1, 2]), ("Bo", [])]
     expect statuses(db).join(" ") == "clean clean withdrawn"

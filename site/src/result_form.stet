@@ -14,6 +14,7 @@ pub view ResultForm(number: Int) {
     presses.expect_shown_card()
   }
 
+  // allow(unchecked-edit): the notes start blank, and replace nothing.
   <form class="card field-form" on.submit={await record(form)}>
     <h2>"How did card {number} go?"</h2>
     <div>
