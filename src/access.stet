@@ -42,7 +42,7 @@ pub fn name_of(user: User, pilot: Pilot) -> PilotName {
   as_crew(user, pilot.name) else fail calls.forbidden(refusal(:read_records))
 }
 
-pub fn pilot(db: State, user: User, card: Int) -> Text {
+pub fn name_on_card(db: State, user: User, card: Int) -> Text {
   stored = db.name_on_card.get(card) else return ""
   as_crew(user, stored) else ""
 }

@@ -1,4 +1,5 @@
 // Cards as the crew read them.
+import json { Json }
 import server/backend { User }
 import ../share/ladders { Point, Wind }
 import ../share/status { Status }
@@ -19,7 +20,7 @@ pub data Sheet {
   step_up: StepUp?,
   pilot_step: StepUp?,
   parts: List<Text>,
-  pilot: Text,
+  pilot_name: Text,
   pilot_id: Text?,
   issued_at: Moment,
   handed_from: Int?,
@@ -27,6 +28,9 @@ pub data Sheet {
   status: Status,
   reason: Text,
 }
+
+// An open page reads the name as `pilot`.
+pub Sheet is Json { pilot_name as "pilot" }
 
 // What was written about trouble that the open card will meet again.
 pub data Caution { card: Int, notes: List<Text> }
@@ -104,7 +108,7 @@ pub fn sheet(db: State, user: User, card: Card) -> Sheet {
     step_up: card.step_up,
     pilot_step: card.pilot_step,
     parts: parts.map(id => db.part_name(id)),
-    pilot: access.pilot(db, user, card.number),
+    pilot_name: access.name_on_card(db, user, card.number),
     pilot_id: db.issued_to.get(card.number),
     issued_at: card.issued.at,
     handed_from: card.hand_over?.from,

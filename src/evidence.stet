@@ -100,7 +100,7 @@ pub fn Evidence.has_reached(self, axis: Axis, amount: Amount) -> Bool {
   @clean.any(flight => flight.point.along(axis) >= amount)
 }
 
-pub data Clearance { builds_on: Int?, from: Point, max_wind: Wind }
+pub data Approval { builds_on: Int?, from: Point, max_wind: Wind }
 
 pub type Refusal =
   | off_the_ladders
@@ -111,15 +111,15 @@ pub type Refusal =
   | retired
   | beyond_experience
 
-pub fn Refusal.message(self, pilot: Str) -> Text {
+pub fn Refusal.message(self, pilot_name: Str) -> Text {
   match self {
     :off_the_ladders => "That flight isn't on the ladders as they are now."
     :too_windy(limit) => "That flight may have {wind_text(limit)} of wind at most."
     :past_trouble(card) => "That goes past the trouble on card {card}, which hasn't been cleared."
     :above_cap(card) => "That step has to wait until the trouble on card {card} has been cleared."
     :too_far => "That's more than one step beyond any flight that still counts."
-    :retired => "{pilot} is retired. Choose another pilot."
-    :beyond_experience => "That's more than one step beyond {pilot}'s experience."
+    :retired => "{pilot_name} is retired. Choose another pilot."
+    :beyond_experience => "That's more than one step beyond {pilot_name}'s experience."
   }
 }
 
@@ -133,7 +133,7 @@ pub spec fn Evidence.allows(self, ladders: Ladders, point: Point, wind: Wind) ->
 }
 
 // Decides whether a flight may have a card. Whatever the planner proposes has to pass this.
-pub fn Evidence.clear(self, ladders: Ladders, point: Point, wind: Wind) -> Clearance {
+pub fn Evidence.approve(self, ladders: Ladders, point: Point, wind: Wind) -> Approval {
   claim succeeds == @allows(ladders, point, wind)
   claim if succeeds {
     ladders.max_wind(point) == result.max_wind
@@ -152,11 +152,11 @@ pub fn Evidence.clear(self, ladders: Ladders, point: Point, wind: Wind) -> Clear
   if @cap_below(ladders, point) is some(card) { fail Refusal.above_cap(card) }
 
   if ladders.start() is some(start) and ladders.is_within_a_step(start, point) {
-    return Clearance { builds_on: none, from: start, max_wind }
+    return Approval { builds_on: none, from: start, max_wind }
   }
 
   basis = nearest(@clean, ladders, point) else fail Refusal.too_far
-  Clearance { builds_on: basis.number, from: basis.point, max_wind }
+  Approval { builds_on: basis.number, from: basis.point, max_wind }
 }
 
 // A flight that the point is within a step of. One that went no further than the point is

@@ -2,7 +2,7 @@ import ../share/ladders { at, sample_ladders }
 import ./records { log_of }
 
 fn basis(log: [Entry], point: Point, wind: Wind = 0) -> Int? {
-  Evidence(log).clear(sample_ladders(), point, wind).builds_on
+  Evidence(log).approve(sample_ladders(), point, wind).builds_on
 }
 
 test "with nothing flown, a card goes at most one step beyond the start" {

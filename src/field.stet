@@ -13,6 +13,9 @@ import ./records { Ending, Entry, Note }
 import ./roles { Role }
 import ./state { State }
 
+// The exports here call this `pilot`, and not `pilot_id`, since an open page sends it by that name.
+pub type PilotId = Text
+
 pub type Offer = planner.Offer
 pub type NoteText = records.NoteText
 pub type Outcome = clean | troubled | scrubbed
@@ -30,7 +33,7 @@ table ending_for(outcome: Outcome) -> Ending {
   :scrubbed => :scrubbed
 }
 
-export query offers(user: User, db: State, wind: Wind?, pilot: Text) -> List<Offer> {
+export query offers(user: User, db: State, wind: Wind?, pilot: PilotId) -> List<Offer> {
   claim if succeeds { user.role >= Role.crew.rank() }
   claim if succeeds and db.is_valid() and wind is some(reading) {
     (every offer in result { db.allows_pilot(pilot, offer.point, reading) })
@@ -47,7 +50,7 @@ export query offers(user: User, db: State, wind: Wind?, pilot: Text) -> List<Off
 pub type Verdict = allowed(Offer) | refused(reason: Text)
 
 // Says whether a flight that's picked by hand could have a card.
-export query check(user: User, db: State, point: Point, wind: Wind, pilot: Text) -> Verdict {
+export query check(user: User, db: State, point: Point, wind: Wind, pilot: PilotId) -> Verdict {
   claim if succeeds { user.role >= Role.crew.rank() }
   claim if succeeds and db.is_valid() {
     (result is :allowed(_)) == db.allows_pilot(pilot, point, wind)
@@ -69,7 +72,7 @@ export mutation issue(
   edit tx: Tx,
   point: Point,
   wind: Wind,
-  pilot: Text,
+  pilot: PilotId,
 ) -> Int {
   access.permit(tx.role, :fly)
   name = access.name_of(user, pilots.find(db, pilot))
@@ -93,7 +96,7 @@ export mutation hand_over(
   edit db: State,
   edit tx: Tx,
   card: Seen<Int>,
-  pilot: Text,
+  pilot: PilotId,
 ) -> Int {
   claim if succeeds and (old db).is_valid() {
     (old db).open_card is some(earlier)

@@ -1,5 +1,6 @@
 // The log of every card, and each card's story.
 import calls
+import json { Json }
 import server/backend { User }
 import ../share/ladders { Point, Wind }
 import ../share/status { Status }
@@ -9,7 +10,17 @@ import ./cards { Sheet }
 import ./records { Ending, Entry, Stamp }
 import ./state { State }
 
-pub data Line { number: Int, at: Moment, point: Point, wind: Wind, pilot: Text, status: Status }
+pub data Line {
+  number: Int,
+  at: Moment,
+  point: Point,
+  wind: Wind,
+  pilot_name: Text,
+  status: Status,
+}
+
+// An open page reads the name as `pilot`.
+pub Line is Json { pilot_name as "pilot" }
 
 export query list(user: User, db: State) -> List<Line> {
   access.permit(user.role, :read_records)
@@ -21,7 +32,7 @@ export query list(user: User, db: State) -> List<Line> {
     at: card.issued.at,
     point: card.point,
     wind: card.wind,
-    pilot: access.pilot(db, user, card.number),
+    pilot_name: access.name_on_card(db, user, card.number),
     status,
   })
 }

@@ -72,30 +72,30 @@ pub proof fn no_card_has_too_much_wind(db: State, axis: Axis) {
 pub proof fn no_card_is_too_much_for_its_pilot(db: State) {
   require db.is_valid()
   claim if db.open_card is some(card) {
-    db.issued_to.row(card.number) is some(pilot)
-      and is_flying(db, pilot)
-      and is_within_experience(db, pilot, card.point)
+    db.issued_to.row(card.number) is some(pilot_id)
+      and is_flying(db, pilot_id)
+      and is_within_experience(db, pilot_id, card.point)
   }
 }
 
-pub spec fn is_flying(db: State, pilot: Str) -> Bool {
-  db.roster.row(pilot) is some(listed) and not listed.is_retired
+pub spec fn is_flying(db: State, pilot_id: Str) -> Bool {
+  db.roster.row(pilot_id) is some(listed) and not listed.is_retired
 }
 
 // The point is within a step of the starting level, or of a single flight in the pilot's
 // experience.
-pub spec fn is_within_experience(db: State, pilot: Str, point: Point) -> Bool {
+pub spec fn is_within_experience(db: State, pilot_id: Str, point: Point) -> Bool {
   (db.ladders.start() is some(level) and db.ladders.is_within_a_step(level, point))
     or any number: Int {
-      experience_from(db, pilot, number) is some(flown)
+      experience_from(db, pilot_id, number) is some(flown)
         and db.ladders.is_within_a_step(flown, point)
     }
 }
 
 // A card's flight, if this pilot flew it cleanly, and trouble has never been reported on it.
-pub spec fn experience_from(db: State, pilot: Str, number: Int) -> Point? {
+pub spec fn experience_from(db: State, pilot_id: Str, number: Int) -> Point? {
   flight = try db.log.row(number)
-  is_theirs = db.issued_to.row(number) == pilot
+  is_theirs = db.issued_to.row(number) == pilot_id
   if is_theirs and flight.ending is :clean and flight.late_trouble is none {
     flight.card.point
   } else {

@@ -13,8 +13,8 @@ import ./withdrawing
 pub fn stamp(tx: Tx) -> Stamp { Stamp { user_id: tx.user_id, at: tx.now } }
 
 // Fails with a Refusal if the rules don't let this pilot have a card for the flight.
-pub fn terms_for(db: State, pilot: Str, point: Point, wind: Wind) -> Terms {
-  claim if db.is_valid() { succeeds == db.allows_pilot(pilot, point, wind) }
+pub fn terms_for(db: State, pilot_id: Str, point: Point, wind: Wind) -> Terms {
+  claim if db.is_valid() { succeeds == db.allows_pilot(pilot_id, point, wind) }
   claim if db.is_valid() and succeeds {
     db.ladders.max_wind(point) == result.max_wind and match result.builds_on {
       some(number) => db.log.row(number) is some(flight)
@@ -24,15 +24,15 @@ pub fn terms_for(db: State, pilot: Str, point: Point, wind: Wind) -> Terms {
     }
   }
 
-  found = terms.of(db.ladders, db.evidence(), db.experience(pilot), point, wind)
-  if not db.is_flying(pilot) { fail Refusal.retired }
+  found = terms.of(db.ladders, db.evidence(), db.experience(pilot_id), point, wind)
+  if not db.is_flying(pilot_id) { fail Refusal.retired }
   found
 }
 
 // Returns the new card's number.
 pub fn issue_card(
   edit db: State,
-  pilot: Str,
+  pilot_id: Str,
   point: Point,
   wind: Wind,
   issued: Stamp,
@@ -42,12 +42,12 @@ pub fn issue_card(
 
   // Refusing every card would keep the other rules too.
   claim if (old db).is_valid() {
-    succeeds == ((old db).open_card is none and (old db).allows_pilot(pilot, point, wind))
+    succeeds == ((old db).open_card is none and (old db).allows_pilot(pilot_id, point, wind))
   }
 
   claim if succeeds {
     db.open_card is some(card)
-      and db.issued_to.row(card.number) == pilot
+      and db.issued_to.row(card.number) == pilot_id
       and card.point == point
       and card.wind == wind
       and card.parts == db.ladders.parts_for(point)
@@ -58,9 +58,9 @@ pub fn issue_card(
     fail calls.invalid("Card {open.number} is already open. Record it or scrub it first.")
   }
 
-  Terms { builds_on, max_wind, step_up, pilot_step } = terms_for(db, pilot, point, wind)
+  Terms { builds_on, max_wind, step_up, pilot_step } = terms_for(db, pilot_id, point, wind)
   number = db.log.size() + 1
-  db.issued_to.insert(number, pilot)
+  db.issued_to.insert(number, pilot_id)
   db.open_card = Card {
     number,
     point,
@@ -76,8 +76,8 @@ pub fn issue_card(
   }
 
   prove every earlier: Int {
-    if harms.experience_from(old db, pilot, earlier) is some(flown) {
-      harms.experience_from(db, pilot, earlier) == flown
+    if harms.experience_from(old db, pilot_id, earlier) is some(flown) {
+      harms.experience_from(db, pilot_id, earlier) == flown
     }
   }
 
@@ -101,7 +101,7 @@ pub fn close_card(edit db: State, ending: Ending, ended: Stamp) {
 
 // Scrubs the open card, issues its flight to another pilot, and returns the new card's number. If
 // the rules refuse that card, the store discards the scrub with the rest of the failed change.
-pub fn hand_over_card(edit db: State, number: Int, pilot: Str, handed: Stamp) -> Int {
+pub fn hand_over_card(edit db: State, number: Int, pilot_id: Str, handed: Stamp) -> Int {
   claim if (old db).is_valid() { db.is_valid() }
 
   // It's refused only if the same flight couldn't be issued to that pilot.
@@ -109,8 +109,8 @@ pub fn hand_over_card(edit db: State, number: Int, pilot: Str, handed: Stamp) ->
     succeeds
       == ((old db).open_card is some(open)
         and open.number == number
-        and (old db).issued_to.row(number) != pilot
-        and (old db).allows_pilot(pilot, open.point, open.wind))
+        and (old db).issued_to.row(number) != pilot_id
+        and (old db).allows_pilot(pilot_id, open.point, open.wind))
   }
 
   card = match db.open_card {
@@ -118,8 +118,8 @@ pub fn hand_over_card(edit db: State, number: Int, pilot: Str, handed: Stamp) ->
     else => fail calls.invalid("Card {number} isn't open, so it can't be handed over.")
   }
 
-  own_pilot = db.issued_to.get(number) else panic("every card has a pilot")
-  if own_pilot == pilot {
+  own_pilot_id = db.issued_to.get(number) else panic("every card has a pilot")
+  if own_pilot_id == pilot_id {
     fail calls.invalid("Card {number} is already that pilot's. Choose another.")
   }
 
@@ -128,7 +128,7 @@ pub fn hand_over_card(edit db: State, number: Int, pilot: Str, handed: Stamp) ->
 
   // A scrubbed card is no evidence, so the same flights are allowed as before.
   prove every flight: Int {
-    harms.experience_from(db, pilot, flight) == harms.experience_from(old db, pilot, flight)
+    harms.experience_from(db, pilot_id, flight) == harms.experience_from(old db, pilot_id, flight)
   }
 
   prove every entry: Entry {
@@ -140,7 +140,7 @@ pub fn hand_over_card(edit db: State, number: Int, pilot: Str, handed: Stamp) ->
       == harms.is_above_cap(db.ladders, (old db).log, trouble, card.point)
   }
 
-  issue_card(edit db, pilot, card.point, card.wind, handed, hand_over: hand_over)
+  issue_card(edit db, pilot_id, card.point, card.wind, handed, hand_over: hand_over)
 }
 
 // Adds trouble to a card that's no longer open, as when a crack is found after the flight. Nobody
@@ -182,7 +182,7 @@ pub fn report_late_trouble(edit db: State, number: Int, reported: Stamp) {
 pub fn set_retired(edit db: State, id: Str, is_retired: Bool, changed: Stamp) {
   claim if (old db).is_valid() { db.is_valid() }
 
-  if is_retired and db.open_card_pilot() == id { close_card(edit db, :pilot_retired, changed) }
+  if is_retired and db.open_card_pilot_id() == id { close_card(edit db, :pilot_retired, changed) }
   _ = db.roster.update(id, pilot => { pilot.is_retired = is_retired })
 }
 
@@ -199,10 +199,10 @@ pub fn change_part(edit db: State, change: Change) -> Int {
   withdrawing.withdraw_results(edit db.log, change.part, number)
 
   // A flight that's withdrawn is still experience.
-  prove every pilot: Text {
+  prove every pilot_id: Text {
     every flight: Int {
-      if harms.experience_from(old db, pilot, flight) is some(flown) {
-        harms.experience_from(db, pilot, flight) == flown
+      if harms.experience_from(old db, pilot_id, flight) is some(flown) {
+        harms.experience_from(db, pilot_id, flight) == flown
       }
     }
   }

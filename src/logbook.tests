@@ -7,19 +7,19 @@ import ./planner
 import ./state { change_as }
 
 type PartId = frame | chain | spar | rudder
-type PilotId = ann | bo | cy
+type Who = ann | bo | cy  // Each case's `name` serves as a pilot's id.
 type Small = Int where 0 <= it < 4
 
 type Happening =
-  | issue(pilot: PilotId, offer: Small, wind: Small)
+  | issue(who: Who, offer: Small, wind: Small)
   | land_cleanly
   | have_trouble
   | scrub
-  | hand_over(PilotId)
+  | hand_over(Who)
   | find_trouble(cards_ago: Small)
   | change(PartId)
-  | retire(PilotId)
-  | bring_back(PilotId)
+  | retire(Who)
+  | bring_back(Who)
   | edit_ladder(Axis, List<(Small, PartId?)>)
 
 // Each row has the gap above the last step, and the part that it names.
@@ -34,24 +34,24 @@ fn ladder_of(rows: [(Small, PartId?)]) -> Ladder {
   Ladder { steps }
 }
 
-fn offers_for(db: State, pilot: Str, wind: Wind) -> List<planner.Offer> {
-  if not db.is_flying(pilot) { return [] }
-  planner.offers(db.ladders, db.evidence(), db.experience(pilot), wind)
+fn offers_for(db: State, pilot_id: Str, wind: Wind) -> List<planner.Offer> {
+  if not db.is_flying(pilot_id) { return [] }
+  planner.offers(db.ladders, db.evidence(), db.experience(pilot_id), wind)
 }
 
-fn issue_offer(edit db: State, pilot: Str, choice: Small, wind: Wind) {
-  offers = offers_for(db, pilot, wind)
+fn issue_offer(edit db: State, pilot_id: Str, choice: Small, wind: Wind) {
+  offers = offers_for(db, pilot_id, wind)
   if db.open_card is not none or offers.is_empty() { return }
-  _ = issue_card(edit db, pilot, offers[choice % offers.size].point, wind, records.stamp)
+  _ = issue_card(edit db, pilot_id, offers[choice % offers.size].point, wind, records.stamp)
 }
 
 // A change that fails is discarded, as the store would do.
-fn try_hand_over(edit db: State, pilot: Str) {
+fn try_hand_over(edit db: State, pilot_id: Str) {
   var after = copy db
   _ = hand_over_card(
     edit after,
     db.open_card?.number else db.log.size(),
-    pilot,
+    pilot_id,
     records.stamp,
   ) catch _ {
     return
@@ -62,17 +62,17 @@ fn try_hand_over(edit db: State, pilot: Str) {
 
 fn apply(edit db: State, happening: Happening) {
   match happening {
-    :issue(pilot, choice, wind) => issue_offer(edit db, pilot.name, choice, Tenths.units(wind))
+    :issue(who, choice, wind) => issue_offer(edit db, who.name, choice, Tenths.units(wind))
     :land_cleanly => close_card(edit db, :clean, records.stamp)
     :have_trouble => close_card(edit db, :troubled, records.stamp)
     :scrub => close_card(edit db, :scrubbed, records.stamp)
-    :hand_over(pilot) => try_hand_over(edit db, pilot.name)
+    :hand_over(who) => try_hand_over(edit db, who.name)
     :find_trouble(ago) => report_late_trouble(edit db, db.log.size() - ago, records.stamp)
     :change(part) => {
       _ = change_part(edit db, Change { part: part.name, what: "New.", logged: records.stamp })
     }
-    :retire(pilot) => set_retired(edit db, pilot.name, true, records.stamp)
-    :bring_back(pilot) => set_retired(edit db, pilot.name, false, records.stamp)
+    :retire(who) => set_retired(edit db, who.name, true, records.stamp)
+    :bring_back(who) => set_retired(edit db, who.name, false, records.stamp)
     :edit_ladder(axis, rows) => set_ladder(edit db, axis, ladder_of(rows), records.stamp) catch e {
       expect e.message.contains("has uncleared trouble")
     }
@@ -82,7 +82,7 @@ fn apply(edit db: State, happening: Happening) {
 fn new_season() -> State {
   var db = State { has_finished_upgrade: true }
   for id in PartId.all { db.parts.put(id.name, records.Part { name: id.name }) }
-  for id in PilotId.all {
+  for id in Who.all {
     db.roster.put(id.name, records.Pilot { name: access.for_crew(records.PilotName(id.name)) })
   }
 
@@ -93,34 +93,37 @@ fn new_season() -> State {
 }
 
 // Each happening follows a clean flight and a new card, since most do little without those.
-fn lead_up(pilot: PilotId, choice: Small, wind: Small) -> List<Happening> {
-  [:issue(pilot, choice, 0), :land_cleanly, :issue(pilot, choice, wind)]
+fn lead_up(who: Who, choice: Small, wind: Small) -> List<Happening> {
+  [:issue(who, choice, 0), :land_cleanly, :issue(who, choice, wind)]
 }
 
 test "through any season, every offer can be issued and no rule is broken" (
-  season: List<(PilotId, Small, Small, Happening)>,
+  season: List<(Who, Small, Small, Happening)>,
 ) {
   set_time_limit(120s)
   var db = new_season()
-  for (pilot, choice, wind, happening) in season {
-    for next in lead_up(pilot, choice, wind) + [happening] {
+  for (who, choice, wind, happening) in season {
+    for next in lead_up(who, choice, wind) + [happening] {
       expect change_as(:engineer, edit db, (draft, _) => apply(edit draft, next)) is none
     }
   }
 }
 
-fn compare_offers_with_cards(db: State, model: Model, pilot: Str, wind: Wind) {
-  for offer in offers_for(db, pilot, wind) {
+fn compare_offers_with_cards(db: State, model: Model, pilot_id: Str, wind: Wind) {
+  for offer in offers_for(db, pilot_id, wind) {
     var after = copy db
     close_card(edit after, :scrubbed, records.stamp)
-    _ = issue_card(edit after, pilot, offer.point, wind, records.stamp)
+    _ = issue_card(edit after, pilot_id, offer.point, wind, records.stamp)
     card = after.open_card else panic("it was just issued")
     expect card.builds_on == offer.builds_on and card.max_wind == offer.max_wind
-    novelty = model.novelty(pilot, card.point)
+    novelty = model.novelty(pilot_id, card.point)
     expect (card.step_up is not none) == (novelty is :for_aircraft)
     expect (card.pilot_step is not none) == (novelty is :only_for_pilot)
     expect card.pilot_step?.axis == offer.new_for_pilot
-    if card.pilot_step is some(step) { expect model.is_pilots_step(pilot, card.point, step.axis) }
+    if card.pilot_step is some(step) {
+      expect model.is_pilots_step(pilot_id, card.point, step.axis)
+    }
+
     match offer.purpose {
       :step(axis) => expect card.step_up?.axis == axis or card.pilot_step?.axis == axis
       :repeat => expect novelty is :nothing_new
@@ -133,17 +136,17 @@ fn compare_offers_with_cards(db: State, model: Model, pilot: Str, wind: Wind) {
 // The model is only told which card was issued, since the rules leave that choice open.
 fn follow(edit model: Model, happening: Happening, issued: Card?, closed: Int) {
   match happening {
-    :issue(pilot, _, _) => if issued is some(card) {
-      model.issue(pilot.name, card.point, card.builds_on)
+    :issue(who, _, _) => if issued is some(card) {
+      model.issue(who.name, card.point, card.builds_on)
     }
     :land_cleanly => model.close(:clean)
     :have_trouble => model.close(:troubled)
     :scrub => model.close(:scrubbed)
-    :hand_over(pilot) => model.hand_over(pilot.name)
+    :hand_over(who) => model.hand_over(who.name)
     :find_trouble(ago) => if ago < closed { model.report(closed - ago) }
     :change(part) => model.change(part.name)
-    :retire(pilot) => model.set_retired(pilot.name, true)
-    :bring_back(pilot) => model.set_retired(pilot.name, false)
+    :retire(who) => model.set_retired(who.name, true)
+    :bring_back(who) => model.set_retired(who.name, false)
     :edit_ladder(axis, rows) => model.set_ladder(axis, ladder_of(rows))
   }
 }
@@ -157,37 +160,37 @@ fn compare(db: State, model: Model) {
   expect chart.of(db) == model.chart()
 }
 
-fn compare_for_pilot(db: State, model: Model, pilot: Str, wind: Wind) {
-  expect db.clean_cards(pilot).map(card => card.point) == model.experience(pilot)
+fn compare_for_pilot(db: State, model: Model, pilot_id: Str, wind: Wind) {
+  expect db.clean_cards(pilot_id).map(card => card.point) == model.experience(pilot_id)
 
   points = points_on(db.ladders)
-  allowed = points.filter(point => model.allows(pilot, point, wind))
+  allowed = points.filter(point => model.allows(pilot_id, point, wind))
   expect allowed == points.filter(point => {
-    _ = terms_for(db, pilot, point, wind) catch _ { return false }
+    _ = terms_for(db, pilot_id, point, wind) catch _ { return false }
     true
   })
 
-  offered = offers_for(db, pilot, wind)
+  offered = offers_for(db, pilot_id, wind)
   expect offered.is_empty() == allowed.is_empty() and offered.all(offer => allowed.has(offer.point))
-  expect offered.any(offer => model.novelty(pilot, offer.point) is not :nothing_new)
-    == allowed.any(point => model.novelty(pilot, point) is not :nothing_new)
+  expect offered.any(offer => model.novelty(pilot_id, offer.point) is not :nothing_new)
+    == allowed.any(point => model.novelty(pilot_id, point) is not :nothing_new)
 
   // After the retries come the aircraft's steps, the pilot's and a repeat, with no heading twice.
   rest = offered.filter(offer => offer.purpose is not :retry(_))
-  kinds = rest.map(offer => Int(model.novelty(pilot, offer.point)))
+  kinds = rest.map(offer => Int(model.novelty(pilot_id, offer.point)))
   expect kinds == kinds.sorted() and offered[offered.size - rest.size..] == rest
   expect rest.all(offer => rest.count(other => other.purpose == offer.purpose) == 1)
 }
 
 // A turn is a happening, after none, some or all of a clean flight and a new card.
-type Season = List<(Small, PilotId, Small, Small, Happening)> where it.size <= 25
+type Season = List<(Small, Who, Small, Small, Happening)> where it.size <= 25
 
 test "through any season, the log, the chart and what may be flown agree with a model" (
   season: Season,
 ) {
   set_time_limit(5m)
   var db = new_season(), model = Model(db.ladders)
-  for (skipped, pilot, choice, wind, drawn) in season {
+  for (skipped, who, choice, wind, drawn) in season {
     // A ladder is kept short, to try all of its points, and can't be saved with no steps.
     happening = match drawn {
       :edit_ladder(_, []) => continue
@@ -195,14 +198,14 @@ test "through any season, the log, the chart and what may be flown agree with a 
       else => drawn
     }
 
-    for next in lead_up(pilot, choice, wind)[skipped..] + [happening] {
+    for next in lead_up(who, choice, wind)[skipped..] + [happening] {
       (was_open, closed) = (db.open_card is not none, db.log.size())
       expect change_as(:engineer, edit db, (draft, _) => apply(edit draft, next)) is none
       follow(edit model, next, if was_open { none } else { db.open_card }, closed)
     }
 
     compare(db, model)
-    for id in PilotId.all {
+    for id in Who.all {
       compare_for_pilot(db, model, id.name, Tenths.units(wind))
       compare_offers_with_cards(db, model, id.name, Tenths.units(wind))
     }

@@ -10,7 +10,7 @@ pub type Verdict = open | clean | troubled | scrubbed | withdrawn
 
 // "Since" means since it was issued, or its trouble was recorded or last reported.
 data ModelCard {
-  pilot: Text,
+  pilot_id: Text,
   point: Point,
   builds_on: Int?,
   new_ladder: Axis?,
@@ -25,13 +25,13 @@ pub type Model { ladders: Ladders, cards: List<ModelCard> = [], retired: Set<Tex
 
 pub fn Model.new(plan: Ladders) -> Model { Model { ladders: plan } }
 
-pub fn Model.issue(edit self, pilot: Str, point: Point, builds_on: Int?) {
+pub fn Model.issue(edit self, pilot_id: Str, point: Point, builds_on: Int?) {
   from = if builds_on is some(basis) { @cards[basis - 1].point } else { @start() }
   is_repeat = @flights(:clean).any(flight => matches(flight.point, point))
   new_ladder = Axis.all.first_where(axis => point.along(axis) > from.along(axis) and not is_repeat)
   number = @cards.size + 1
   for edit card in @cards { card.issued_since.push(number) }
-  @cards.push(ModelCard { pilot, point, builds_on, new_ladder })
+  @cards.push(ModelCard { pilot_id, point, builds_on, new_ladder })
   @settle()
 }
 
@@ -43,20 +43,22 @@ pub fn Model.close(edit self, verdict: Verdict) {
 }
 
 // The wind is taken as calm, since the open card's is within the limit that the new one will have.
-pub fn Model.hand_over(edit self, pilot: Str) {
+pub fn Model.hand_over(edit self, pilot_id: Str) {
   card = @cards.last() else return
-  if card.verdict is not :open or card.pilot == pilot or not @allows(pilot, card.point, 0) {
+  if card.verdict is not :open
+      or card.pilot_id == pilot_id
+      or not @allows(pilot_id, card.point, 0) {
     return
   }
 
   @close(:scrubbed)
-  @issue(pilot, card.point, card.builds_on)
+  @issue(pilot_id, card.point, card.builds_on)
 }
 
 pub fn Model.report(edit self, number: Int) {
   card = @cards[number - 1]
   @cards[number - 1] = ModelCard {
-    pilot: card.pilot,
+    pilot_id: card.pilot_id,
     point: card.point,
     builds_on: card.builds_on,
     new_ladder: card.new_ladder,
@@ -73,8 +75,8 @@ pub fn Model.change(edit self, part: Str) {
   @settle()
 }
 
-pub fn Model.set_retired(edit self, pilot: Str, is_retired: Bool) {
-  if is_retired { @retired.add(pilot) } else { @retired.swap_remove(pilot) }
+pub fn Model.set_retired(edit self, pilot_id: Str, is_retired: Bool) {
+  if is_retired { @retired.add(pilot_id) } else { @retired.swap_remove(pilot_id) }
   @settle()
 }
 
@@ -108,7 +110,7 @@ fn Model.settle(edit self) {
   last = @cards.last() else return
   has_lost_basis = last.builds_on is some(basis) and @status(basis) is not :clean
   if last.lost_to is not none or has_lost_basis or @is_held_back(last.point) { @close(:withdrawn) }
-  if not @suits(last.pilot, last.point) { @close(:withdrawn) }
+  if not @suits(last.pilot_id, last.point) { @close(:withdrawn) }
 }
 
 pub fn Model.status(self, number: Int) -> Status {
@@ -174,21 +176,23 @@ fn Model.is_beyond_ladders(self, point: Point) -> Bool {
   Axis.all.any(axis => @amounts(axis).all(it => it < point.along(axis)))
 }
 
-pub fn Model.experience(self, pilot: Str) -> List<Point> {
-  @cards.filter(card => card.pilot == pilot and card.verdict is :clean).map(card => card.point)
+pub fn Model.experience(self, pilot_id: Str) -> List<Point> {
+  @cards
+    .filter(card => card.pilot_id == pilot_id and card.verdict is :clean)
+    .map(card => card.point)
 }
 
-fn Model.suits(self, pilot: Str, point: Point) -> Bool {
-  not @retired.has(pilot)
-    and (@experience(pilot) + [@start()]).any(flown => @steps_up(flown, point) <= 1)
+fn Model.suits(self, pilot_id: Str, point: Point) -> Bool {
+  not @retired.has(pilot_id)
+    and (@experience(pilot_id) + [@start()]).any(flown => @steps_up(flown, point) <= 1)
 }
 
 pub type Novelty = for_aircraft | only_for_pilot | nothing_new
 
-pub fn Model.novelty(self, pilot: Str, point: Point) -> Novelty {
+pub fn Model.novelty(self, pilot_id: Str, point: Point) -> Novelty {
   if point == @start() { return :nothing_new }
   if not @flights(:clean).any(flight => matches(flight.point, point)) { return :for_aircraft }
-  if @experience(pilot).any(flown => matches(flown, point)) {
+  if @experience(pilot_id).any(flown => matches(flown, point)) {
     :nothing_new
   } else {
     :only_for_pilot
@@ -196,14 +200,14 @@ pub fn Model.novelty(self, pilot: Str, point: Point) -> Novelty {
 }
 
 // Whether a flight is one step up this ladder from the start, or from one of the pilot's flights.
-pub fn Model.is_pilots_step(self, pilot: Str, point: Point, axis: Axis) -> Bool {
-  (@experience(pilot) + [@start()]).any(
+pub fn Model.is_pilots_step(self, pilot_id: Str, point: Point, axis: Axis) -> Bool {
+  (@experience(pilot_id) + [@start()]).any(
     flown => @steps_up(flown, point) == 1 and point.along(axis) > flown.along(axis)
   )
 }
 
 // The point has to be on the ladders.
-pub fn Model.allows(self, pilot: Str, point: Point, wind: Wind) -> Bool {
+pub fn Model.allows(self, pilot_id: Str, point: Point, wind: Wind) -> Bool {
   is_too_windy = Axis.all.any(axis => {
     @ladders.along(axis).steps
       .any(step => step.amount <= point.along(axis) and wind > step.max_wind)
@@ -215,7 +219,7 @@ pub fn Model.allows(self, pilot: Str, point: Point, wind: Wind) -> Bool {
     and not is_too_windy
     and not @is_held_back(point)
     and not @is_above_a_cap(point)
-    and @suits(pilot, point)
+    and @suits(pilot_id, point)
 }
 
 fn Model.steps_up(self, from: Point, to: Point) -> Int {

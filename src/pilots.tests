@@ -88,7 +88,7 @@ test "a card keeps the name that it was issued with, and goes if its pilot is re
     club.fly_cleanly([at(6, 0.5, 20)])
     _ = club.engineer.send(Server.pilots.rename(club.pilot_id("Ann"), Edit.of("Ann", "Anna")))
     _ = club.issue(at(6, 1, 20))
-    expect club.crew.send(Server.flight_log.list()).map(line => line.pilot) == ["Ann", "Anna"]
+    expect club.crew.send(Server.flight_log.list()).map(line => line.pilot_name) == ["Ann", "Anna"]
 
     tab = club.crew.open_tab("/field")
     for is_retired in [true, false] { club.set_retired("Bo", is_retired) }

@@ -30,50 +30,56 @@ pub fn Offer.new(point: Point, card: Terms) -> Offer {
 type Planner {
   ladders: Ladders,
   known: Evidence,
-  pilot: Experience,
+  experience: Experience,
   wind: Wind,
   offers: List<Offer> = [],
 }
-  claim every offer in @offers { allows(@ladders, @known, @pilot, offer.point, @wind) }
+  claim every offer in @offers { allows(@ladders, @known, @experience, offer.point, @wind) }
 
 spec fn allows(
   ladders: Ladders,
   known: Evidence,
-  pilot: Experience,
+  experience: Experience,
   point: Point,
   wind: Wind,
 ) -> Bool {
-  known.allows(ladders, point, wind) and pilot.allows(ladders, point)
+  known.allows(ladders, point, wind) and experience.allows(ladders, point)
 }
 
 // Whether a flight is a new step for the aircraft or for the pilot.
-pub fn is_new(ladders: Ladders, known: Evidence, pilot: Experience, point: Point) -> Bool {
+pub fn is_new(ladders: Ladders, known: Evidence, experience: Experience, point: Point) -> Bool {
   // The planner and its claims both call this, so only this claim would notice a slip in it.
   spec is_unproven = every flight in known.clean { not flight.point.covers(point) }
-  spec is_unflown = every flight in pilot.flights { not flight.point.covers(point) }
+  spec is_unflown = every flight in experience.flights { not flight.point.covers(point) }
   claim result == (ladders.start() != point and (is_unproven or is_unflown))
 
-  ladders.start() != point and not (pilot.has_reached(point) and known.proves(point))
+  ladders.start() != point and not (experience.has_reached(point) and known.proves(point))
 }
 
 // The first offer is the one that's recommended. Trouble comes first, then a step on each ladder
 // for the aircraft or else for the pilot, and last a flight with nothing new in it.
-pub fn offers(ladders: Ladders, known: Evidence, pilot: Experience, wind: Wind) -> List<Offer> {
-  claim every offer in result { allows(ladders, known, pilot, offer.point, wind) }
+pub fn offers(
+  ladders: Ladders,
+  known: Evidence,
+  experience: Experience,
+  wind: Wind,
+) -> List<Offer> {
+  claim every offer in result { allows(ladders, known, experience, offer.point, wind) }
 
   // The crew are only told that nothing can be flown if that's so.
   claim every point: Point {
-    if allows(ladders, known, pilot, point, wind) { not result.is_empty() }
+    if allows(ladders, known, experience, point, wind) { not result.is_empty() }
   }
 
   claim every point: Point {
-    if allows(ladders, known, pilot, point, wind) and is_new(ladders, known, pilot, point) {
-      any offer in result { is_new(ladders, known, pilot, offer.point) }
+    if allows(ladders, known, experience, point, wind)
+        and is_new(ladders, known, experience, point) {
+      any offer in result { is_new(ladders, known, experience, offer.point) }
     }
   }
 
   start = ladders.start() else return []
-  var planner = Planner { ladders, known, pilot, wind }, bases = Set.of([start])
+  var planner = Planner { ladders, known, experience, wind }, bases = Set.of([start])
   for flight in known.clean {
     invariant bases.has(start)
 
@@ -81,7 +87,13 @@ pub fn offers(ladders: Ladders, known: Evidence, pilot: Experience, wind: Wind) 
   }
 
   for trouble in reverse known.troubles {
-    invariant identical(planner, Planner { ladders, known, pilot, wind, offers: planner.offers })
+    invariant identical(planner, Planner {
+      ladders,
+      known,
+      experience,
+      wind,
+      offers: planner.offers,
+    })
 
     if rounded_up(ladders, trouble.point) is some(point) {
       planner.offer_furthest([point], retry: trouble.number)
@@ -89,14 +101,15 @@ pub fn offers(ladders: Ladders, known: Evidence, pilot: Experience, wind: Wind) 
   }
 
   grid = ladders.points()
-  new_points = grid.filter(point => is_new(ladders, known, pilot, point))
+  new_points = grid.filter(point => is_new(ladders, known, experience, point))
   planner.offer_aircraft_steps(bases, new_points)
   planner.offer_pilot_steps(new_points)
   planner.offer_some_step(new_points)
   planner.offer_repeat(bases, grid)
 
   prove every point: Point {
-    if allows(ladders, known, pilot, point, wind) and is_new(ladders, known, pilot, point) {
+    if allows(ladders, known, experience, point, wind)
+        and is_new(ladders, known, experience, point) {
       new_points.has(point)
     }
   }
@@ -125,7 +138,7 @@ fn Planner.offer_aircraft_steps(edit self, bases: Set<Point>, new_points: [Point
 
   // A point can be a step up different ladders from different flights. Its card names just one, so
   // that's the ladder that it's offered on.
-  steps = fitted(ahead, new_points, point => @pilot.basis(@ladders, point) is not none)
+  steps = fitted(ahead, new_points, point => @experience.basis(@ladders, point) is not none)
     .filter(point => not @known.proves(point))
     .filter_map(point => @offer_for(point))
   for axis in furthest_behind_first(@ladders, @known.clean) {
@@ -140,8 +153,8 @@ fn Planner.offer_pilot_steps(edit self, new_points: [Point]) {
 
   steps = new_points
     .filter(point => @known.proves(point))
-    .map(point => (point, @pilot.step_up(@ladders, point)?.axis))
-  for axis in furthest_behind_first(@ladders, @pilot.flights) {
+    .map(point => (point, @experience.step_up(@ladders, point)?.axis))
+  for axis in furthest_behind_first(@ladders, @experience.flights) {
     if @offers.any(offer => offer.purpose == Purpose.step(axis)) { continue }
     @offer_furthest(steps.filter(step => step.1 == axis).map(step => step.0))
   }
@@ -149,15 +162,15 @@ fn Planner.offer_pilot_steps(edit self, new_points: [Point]) {
 
 // Trouble may have held back every step from the furthest flights, and left one lower down.
 fn Planner.offer_some_step(edit self, new_points: [Point]) {
-  proved require every point in new_points { is_new(@ladders, @known, @pilot, point) }
+  proved require every point in new_points { is_new(@ladders, @known, @experience, point) }
   claim identical(self, Planner { ..old self, offers: @offers })
   claim every point in new_points {
-    if allows(@ladders, @known, @pilot, point, @wind) {
-      any offer in @offers { is_new(@ladders, @known, @pilot, offer.point) }
+    if allows(@ladders, @known, @experience, point, @wind) {
+      any offer in @offers { is_new(@ladders, @known, @experience, offer.point) }
     }
   }
 
-  if @offers.any(offer => is_new(@ladders, @known, @pilot, offer.point)) { return }
+  if @offers.any(offer => is_new(@ladders, @known, @experience, offer.point)) { return }
   @offer_furthest(new_points)
 }
 
@@ -171,13 +184,13 @@ fn Planner.offer_repeat(edit self, bases: Set<Point>, grid: [Point]) {
   }
 
   flown = points_from(bases, @ladders, @wind, none)
-  repeats = fitted(flown, grid, point => not is_new(@ladders, @known, @pilot, point))
+  repeats = fitted(flown, grid, point => not is_new(@ladders, @known, @experience, point))
   prove if @ladders.start() is some(start)
       and bases.has(start)
       and @known.allows(@ladders, start, @wind) {
     point_from(start, @ladders, @wind, none) == start
       and repeats.has(start)
-      and @pilot.allows(@ladders, start)
+      and @experience.allows(@ladders, start)
   }
 
   @offer_furthest(repeats)
@@ -199,7 +212,7 @@ fn Planner.offer_furthest(edit self, points: [Point], retry: Int? = none) {
   claim identical(self, Planner { ..old self, offers: @offers })
   claim every offer in old @offers { @offers.has(offer) }
   claim every point in points {
-    if allows(@ladders, @known, @pilot, point, @wind) {
+    if allows(@ladders, @known, @experience, point, @wind) {
       any offer in @offers { points.has(offer.point) }
     }
   }
@@ -208,7 +221,7 @@ fn Planner.offer_furthest(edit self, points: [Point], retry: Int? = none) {
   for i, point in reverse sorted {
     invariant identical(self, old self)
     invariant every tried in sorted[i..] {
-      if allows(@ladders, @known, @pilot, tried, @wind) {
+      if allows(@ladders, @known, @experience, tried, @wind) {
         any offer in @offers { offer.point == tried }
       }
     }
@@ -222,10 +235,10 @@ fn Planner.offer_furthest(edit self, points: [Point], retry: Int? = none) {
 }
 
 fn Planner.offer_for(self, point: Point) -> Offer? {
-  claim (result is not none) == allows(@ladders, @known, @pilot, point, @wind)
+  claim (result is not none) == allows(@ladders, @known, @experience, point, @wind)
   claim if result is some(offer) { offer.point == point }
 
-  card = terms.of(@ladders, @known, @pilot, point, @wind) catch _ { return none }
+  card = terms.of(@ladders, @known, @experience, point, @wind) catch _ { return none }
   Offer(point, card)
 }
 

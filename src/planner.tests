@@ -150,19 +150,20 @@ test "in any wind and on any ladders, something is offered just when a flight is
     (point_at(speed, height, distance), if is_clean { Ending.clean } else { Ending.troubled })
   })))
 
-  pilot = experience_of(own.map(((speed, height, distance)) => point_at(speed, height, distance)))
+  experience =
+    experience_of(own.map(((speed, height, distance)) => point_at(speed, height, distance)))
 
   for tenths in 0..=4 {
     wind: Wind = Tenths.units(tenths)
     allowed = points_on(plan).filter(point => {
-      _ = terms.of(plan, known, pilot, point, wind) catch _ { return false }
+      _ = terms.of(plan, known, experience, point, wind) catch _ { return false }
       true
     })
 
-    found = offers(plan, known, pilot, wind).map(offer => offer.point)
+    found = offers(plan, known, experience, wind).map(offer => offer.point)
     expect found.is_empty() == allowed.is_empty()
     expect found.all(point => allowed.has(point)) and Set.of(found).size == found.size
-    expect found.any(point => is_new(plan, known, pilot, point))
-      == allowed.any(point => is_new(plan, known, pilot, point))
+    expect found.any(point => is_new(plan, known, experience, point))
+      == allowed.any(point => is_new(plan, known, experience, point))
   }
 }

@@ -29,10 +29,10 @@ pub type PilotName = Text
 pub data Pilot { name: Private<PilotName>, is_retired: Bool = false }
 
 // Finds a pilot's cards, in a table that has each card's pilot.
-pub data CardIndexes { pilot: store.Index<Text> }
+pub data CardIndexes { pilot_id: store.Index<Text> }
 
 pub CardIndexes is store.Indexes<Int, Text> {
-  fn add_keys(edit self, _card: Int, pilot: Text) { @pilot.add(pilot) }
+  fn add_keys(edit self, _card: Int, pilot_id: Text) { @pilot_id.add(pilot_id) }
 }
 
 pub type NoteText = Text where it.char_count() <= 1_000, "Keep this to 1,000 characters."

@@ -55,18 +55,18 @@ fn open_card_has_a_fit_pilot(db: State) -> Bool {
   claim result == db.has_a_fit_pilot()
 
   card = db.open_card else return true
-  pilot = db.issued_to.get(card.number) else return false
-  db.roster.get(pilot) is some(listed)
+  pilot_id = db.issued_to.get(card.number) else return false
+  db.roster.get(pilot_id) is some(listed)
     and not listed.is_retired
-    and has_flown_near(db, pilot, card.point)
+    and has_flown_near(db, pilot_id, card.point)
 }
 
-fn has_flown_near(db: State, pilot: Str, point: Point) -> Bool {
-  claim result == harms.is_within_experience(db, pilot, point)
+fn has_flown_near(db: State, pilot_id: Str, point: Point) -> Bool {
+  claim result == harms.is_within_experience(db, pilot_id, point)
 
   if db.ladders.start() is some(start) and db.ladders.is_within_a_step(start, point) { return true }
   db.log.all().keys().any(number => {
-    db.issued_to.get(number) == pilot
+    db.issued_to.get(number) == pilot_id
       and db.log.get(number) is some(flight)
       and flight.is_clean()
       and db.ladders.is_within_a_step(flight.card.point, point)

@@ -97,10 +97,10 @@ pub fn State.evidence(self) -> Evidence {
 }
 
 // Whether the rules let a pilot have a card for a flight, said of the saved rows.
-pub spec fn State.allows_pilot(self, pilot: Str, point: Point, wind: Wind) -> Bool {
+pub spec fn State.allows_pilot(self, pilot_id: Str, point: Point, wind: Wind) -> Bool {
   @allows(point, wind)
-    and harms.is_flying(self, pilot)
-    and harms.is_within_experience(self, pilot, point)
+    and harms.is_flying(self, pilot_id)
+    and harms.is_within_experience(self, pilot_id, point)
 }
 
 // Whether the rules for the aircraft allow a flight.
@@ -120,48 +120,48 @@ pub spec fn State.allows(self, point: Point, wind: Wind) -> Bool {
 }
 
 // The cards of a pilot's clean flights, oldest first, even if a change has withdrawn them.
-pub fn State.clean_cards(self, pilot: Str) -> List<Card> {
+pub fn State.clean_cards(self, pilot_id: Str) -> List<Card> {
   claim every card in result {
-    any number: Int { harms.experience_from(self, pilot, number) == card.point }
+    any number: Int { harms.experience_from(self, pilot_id, number) == card.point }
   }
 
   claim every number: Int {
-    if harms.experience_from(self, pilot, number) is some(flown) {
+    if harms.experience_from(self, pilot_id, number) is some(flown) {
       any card in result { card.point == flown }
     }
   }
 
-  @issued_to.all_with_key(it => it.pilot, pilot).keys().filter_map(number => {
+  @issued_to.all_with_key(it => it.pilot_id, pilot_id).keys().filter_map(number => {
     entry = try @log.get(number)
     if entry.is_clean() { some(entry.card) } else { none }
   })
 }
 
-pub fn State.experience(self, pilot: Str) -> Experience {
+pub fn State.experience(self, pilot_id: Str) -> Experience {
   claim every point: Point {
-    result.allows(@ladders, point) == harms.is_within_experience(self, pilot, point)
+    result.allows(@ladders, point) == harms.is_within_experience(self, pilot_id, point)
   }
 
   Experience {
-    flights: @clean_cards(pilot).map(card => Flight { number: card.number, point: card.point }),
+    flights: @clean_cards(pilot_id).map(card => Flight { number: card.number, point: card.point }),
   }
 }
 
 // Whether the open card, if it has a pilot, is more than a step beyond their experience.
 pub fn State.is_open_beyond_experience(self) -> Bool {
   @open_card is some(card)
-    and @open_card_pilot() is some(pilot)
-    and @experience(pilot).basis(@ladders, card.point) is none
+    and @open_card_pilot_id() is some(pilot_id)
+    and @experience(pilot_id).basis(@ladders, card.point) is none
 }
 
 // Whether a pilot is on the roster, and isn't retired.
-pub fn State.is_flying(self, pilot: Str) -> Bool {
-  claim result == harms.is_flying(self, pilot)
+pub fn State.is_flying(self, pilot_id: Str) -> Bool {
+  claim result == harms.is_flying(self, pilot_id)
 
-  @roster.get(pilot)?.is_retired == false
+  @roster.get(pilot_id)?.is_retired == false
 }
 
-pub fn State.open_card_pilot(self) -> Text? { @issued_to.get(try @open_card?.number) }
+pub fn State.open_card_pilot_id(self) -> Text? { @issued_to.get(try @open_card?.number) }
 
 pub fn State.part_name(self, id: Str) -> Text {
   @parts.get(id)?.name else panic("a part that anything names can't be removed")
@@ -330,9 +330,9 @@ pub spec fn State.is_valid(self) -> Bool {
 
 pub spec fn State.has_a_fit_pilot(self) -> Bool {
   if @open_card is some(card) {
-    @issued_to.row(card.number) is some(pilot)
-      and harms.is_flying(self, pilot)
-      and harms.is_within_experience(self, pilot, card.point)
+    @issued_to.row(card.number) is some(pilot_id)
+      and harms.is_flying(self, pilot_id)
+      and harms.is_within_experience(self, pilot_id, card.point)
   }
 }
 

@@ -59,9 +59,9 @@ fn apply_aircraft_rules(edit db: State, upgraded: Stamp) {
   withdrawing.apply_new_parts(edit db.log, db.ladders, db.changes)
 
   // A flight that this withdraws is still experience.
-  prove every pilot: Text {
+  prove every pilot_id: Text {
     every number: Int {
-      harms.experience_from(db, pilot, number) == harms.experience_from(old db, pilot, number)
+      harms.experience_from(db, pilot_id, number) == harms.experience_from(old db, pilot_id, number)
     }
   }
 

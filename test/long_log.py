@@ -5,10 +5,10 @@ from support.server import call, data_folder, serving
 CARDS = 1000
 
 
-def fly(number, pilot):
-    offers = call("field/offers", wind=1, pilot=pilot)
+def fly(number, pilot_id):
+    offers = call("field/offers", wind=1, pilot=pilot_id)
     point = offers[number % len(offers)]["point"]
-    assert call("field/issue", point=point, wind=1, pilot=pilot) == number
+    assert call("field/issue", point=point, wind=1, pilot=pilot_id) == number
     outcome = "clean" if number % 7 else "troubled"
     call("field/record", card=number, outcome=outcome, note="Flown.", screen="field")
 
@@ -16,10 +16,10 @@ def fly(number, pilot):
 with data_folder() as data:
     with serving(data):
         call("example_plan/load")
-        pilot = call("pilots/add", name="Pia")
+        pilot_id = call("pilots/add", name="Pia")
         parts = {part["name"]: part["id"] for part in call("parts/list")}
         for number in range(1, CARDS + 1):
-            fly(number, pilot)
+            fly(number, pilot_id)
 
     with serving(data):
         assert len(call("flight_log/list")) == CARDS
@@ -28,11 +28,11 @@ with data_folder() as data:
         assert withdrawn["results"] == list(range(1, CARDS + 1))
         assert call("chart/get")["doubts"] == [{"part": "Main spar", "flights": CARDS - CARDS // 7}]
 
-        relief = call("pilots/add", name="Noor")
-        point = call("field/offers", wind=1, pilot=relief)[0]["point"]
-        number = call("field/issue", point=point, wind=1, pilot=pilot)
+        relief_id = call("pilots/add", name="Noor")
+        point = call("field/offers", wind=1, pilot=relief_id)[0]["point"]
+        number = call("field/issue", point=point, wind=1, pilot=pilot_id)
         first = call("cards/latest")["open"]
-        for to in [relief, pilot, relief]:
+        for to in [relief_id, pilot_id, relief_id]:
             number = call("field/hand_over", card=number, pilot=to)
 
     with serving(data):

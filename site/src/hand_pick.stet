@@ -29,8 +29,8 @@ pub view StepPickers(plan: Ladders, point: Point, edit amounts: Map<Axis, Amount
 }
 
 // What the rules make of a flight that's picked by hand, and the button that asks for its card.
-pub view CheckedPick(point: Point, wind: Wind, pilot: Str) {
-  live verdict = Server.field.check(point, wind, pilot)
+pub view CheckedPick(point: Point, wind: Wind, pilot_id: Str) {
+  live verdict = Server.field.check(point, wind, pilot_id)
 
   <div class="verdict" role="status">
     match @verdict {

@@ -21,7 +21,7 @@ data Row {
 Row is fields.Fields
 
 fn row_for(line: Line) -> Row {
-  Line { number, at, point, wind, pilot, status } = line
+  Line { number, at, point, wind, pilot_name, status } = line
   Row {
     number,
     status,
@@ -29,7 +29,7 @@ fn row_for(line: Line) -> Row {
     height: point.height,
     distance: point.distance,
     wind,
-    pilot,
+    pilot: pilot_name,
     at,
   }
 }

@@ -1,7 +1,7 @@
 // The form in which the crew ask for the next flight's card. It needs a wind, a pilot and a flight.
 import calls
 import ../../share/ladders { Amount, Axis, Ladders, Point }
-import ../../src/field
+import ../../src/field { PilotId }
 import ../../src/pilots { Choices }
 import ./hand_pick { CheckedPick, on_ladders, StepPickers }
 import ./next_pilot { NextPilotPicker }
@@ -24,7 +24,7 @@ pub view NewCardForm(choices: Choices, plan: Ladders) {
     chosen_offer(@offered else [], @pressed_offer)
   }
 
-  fn ask_for_card(pilot: Text) {
+  fn ask_for_card(pilot: PilotId) {
     (some(wind_now), some(time_left)) =
       (@wind, @reading.time_left()) else fail calls.invalid("Enter a wind from 0 to 40 m/s.")
 
@@ -71,7 +71,7 @@ pub view NewCardForm(choices: Choices, plan: Ladders) {
     }
     <OfferButtons offers={@offered else []} pressed={edit @pressed_offer}/>
     if @is_by_hand and @flight is some(point) and @wind is some(wind) and @pilot is some(pilot) {
-      <CheckedPick point={point} wind={wind} pilot={pilot.id}/>
+      <CheckedPick point={point} wind={wind} pilot_id={pilot.id}/>
     } else {
       // This can be pressed with no wind, so that the form points to a reading that doesn't fit.
       <CardButton disabled={@wind is not none and (@flight is none or @pilot is none)}/>

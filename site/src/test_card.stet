@@ -28,7 +28,7 @@ pub view TestCard(card: Sheet) {
       }
     </dl>
     <dl class="facts">
-      <div><dt>"Pilot"</dt><dd>{card.pilot}</dd></div>
+      <div><dt>"Pilot"</dt><dd>{card.pilot_name}</dd></div>
       <div><dt>"Wind"</dt><dd>"{wind_text(card.wind)}, limit {wind_text(card.max_wind)}"</dd></div>
       <div>
         <dt>"Builds on"</dt>

@@ -27,14 +27,14 @@ test "the new card has the same wind, and is retired or withdrawn as any other i
     for name in ["Ann", "Bo"] { club.fly_cleanly([at(6, 0.5, 20)], by: name) }
     expect club.hand_over(club.issue(at(6, 1, 20), wind: 2.5), to: "Bo") == 4
     card = sheet(club, 4)
-    expect card.pilot == "Bo" and card.point == at(6, 1, 20) and card.builds_on == 2
+    expect card.pilot_name == "Bo" and card.point == at(6, 1, 20) and card.builds_on == 2
     expect card.wind == 2.5 and card.max_wind == 2.5
 
     club.set_retired("Ann", true)
     expect club.statuses() == [:clean, :clean, :scrubbed, :open]
     expect club.change("Elevator") == changes.Withdrawal { results: [1, 2], open_card: 4 }
     expect club.statuses() == [:in_doubt, :in_doubt, :scrubbed, :withdrawn]
-    expect sheet(club, 3).pilot == "Ann" and sheet(club, 3).reason == "Handed over as card 4."
+    expect sheet(club, 3).pilot_name == "Ann" and sheet(club, 3).reason == "Handed over as card 4."
   })
 }
 
@@ -56,7 +56,7 @@ test "only the open card is handed over, to another pilot, and by the crew or th
     club.set_retired("Ann", true)
     expect club.hand_over(2, to: "Ann") fails e
       and e.message == "Ann is retired. Choose another pilot."
-    expect club.statuses() == [:scrubbed, :open] and sheet(club, 2).pilot == "Bo"
+    expect club.statuses() == [:scrubbed, :open] and sheet(club, 2).pilot_name == "Bo"
 
     expect Club { ..club, crew: club.engineer }.hand_over(2, to: "Cy") == 3
   })
@@ -110,8 +110,9 @@ test "the new card marks what's new by then, and each card keeps the name it was
     expect club.change("Rudder") == changes.Withdrawal { results: [2] }
     _ = club.engineer.send(Server.pilots.rename(club.pilot_id("Ann"), Edit.of("Ann", "Annie")))
     _ = club.hand_over(club.hand_over(3, to: "Bo"), to: "Ann")
-    expect [3, 4, 5].map(number => (sheet(club, number).pilot, sheet(club, number).step_up?.axis))
-      == [("Ann", none), ("Bo", Axis.distance), ("Annie", Axis.distance)]
+    expect [3, 4, 5].map(
+      number => (sheet(club, number).pilot_name, sheet(club, number).step_up?.axis)
+    ) == [("Ann", none), ("Bo", Axis.distance), ("Annie", Axis.distance)]
   })
 }
 
@@ -148,7 +149,7 @@ test "if a card is handed to two pilots and recorded at once, just one of those 
         expect club.statuses() == [:clean] and clean_flights(club) == [1, 0, 0]
       } else {
         expect club.statuses() == [:scrubbed, :open] and clean_flights(club) == [0, 0, 0]
-        expect sheet(club, 2).pilot == if accepted[0] == 1 { "Bo" } else { "Cy" }
+        expect sheet(club, 2).pilot_name == if accepted[0] == 1 { "Bo" } else { "Cy" }
       }
     })
   })
@@ -186,13 +187,13 @@ test "a hand-over is all or nothing, and is made once, even if the server or its
     expect same_call.send(handing) == 2
     kill()
     start([])
-    expect club.statuses() == [:scrubbed, :open] and sheet(club, 2).pilot == "Bo"
+    expect club.statuses() == [:scrubbed, :open] and sheet(club, 2).pilot_name == "Bo"
     expect sheet(club, 1).reason == "Handed over as card 2."
   })
 }
 
-pub fn hand_to(tab: BrowserTab, pilot: Str) {
-  tab.type("Another pilot", pilot)
+pub fn hand_to(tab: BrowserTab, pilot_name: Str) {
+  tab.type("Another pilot", pilot_name)
   tab.click("Hand over")
 }
 
@@ -310,7 +311,7 @@ test "a hand-over that arrives after someone else's is refused, and the crew are
     hand_to(tab, "Bo")
     _ = club.hand_over(1, to: "Cy")
     expect becomes_true(5s, () => tab.has_text(css("body"), "Card 1 isn't open"))
-    expect club.statuses() == [:scrubbed, :open] and sheet(club, 2).pilot == "Cy"
+    expect club.statuses() == [:scrubbed, :open] and sheet(club, 2).pilot_name == "Cy"
   })
 }
 

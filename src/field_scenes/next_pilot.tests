@@ -51,17 +51,17 @@ test "a phone that was put away during Bo's flight begins the next card with Bo"
 }
 
 // Bo's card 2 is the last, and the phone hears of its end within 6 seconds.
-fn expect_next_pilot(tab: BrowserTab, pilot: Str) {
+fn expect_next_pilot(tab: BrowserTab, pilot_name: Str) {
   expect becomes_true(6s, () => tab.is_visible("Test card 2") and tab.is_visible("Next flight"))
   wait(1s)
   tab.type("Wind now, m/s", "1")
-  if pilot == "" {
+  if pilot_name == "" {
     expect tab.value("Pilot") == "" and tab.is_disabled("Get the test card")
     return
   }
 
   tab.click("Get the test card")
-  expect tab.is_visible("Test card 3") and tab.texts(css(".facts dd"))[0] == pilot
+  expect tab.is_visible("Test card 3") and tab.texts(css(".facts dd"))[0] == pilot_name
 }
 
 test "however late a phone hears of the last card, the form has its pilot, unless they're retired" {
