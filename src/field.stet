@@ -57,7 +57,7 @@ export query check(user: User, db: State, point: Point, wind: Wind, pilot: Pilot
   }
 
   access.permit(user.role, :fly)
-  name = access.name_of(user, pilots.find(db, pilot))
+  name = pilots.name_of(db, user, pilot)
   card = logbook.terms_for(db, pilot, point, wind) catch refusal {
     return :refused(refusal.message(name))
   }
@@ -75,19 +75,10 @@ export mutation issue(
   pilot: PilotId,
 ) -> Int {
   access.permit(tx.role, :fly)
-  name = access.name_of(user, pilots.find(db, pilot))
-  number = logbook.issue_card(
-    edit db,
-    pilot,
-    point,
-    wind,
-    logbook.stamp(tx),
-  ) catch Refusal(refusal) {
+  name = pilots.name_of(db, user, pilot)
+  logbook.issue_card(edit db, pilot, point, wind, logbook.stamp(tx)) catch Refusal(refusal) {
     fail calls.invalid(refusal.message(name))
   }
-
-  db.name_on_card.insert(number, access.for_crew(name))
-  number
 }
 
 // Returns the new card's number.
@@ -118,18 +109,10 @@ export mutation hand_over(
   }
 
   access.permit(tx.role, :fly)
-  name = access.name_of(user, pilots.find(db, pilot))
-  number = logbook.hand_over_card(
-    edit db,
-    card.value,
-    pilot,
-    logbook.stamp(tx),
-  ) catch Refusal(refusal) {
+  name = pilots.name_of(db, user, pilot)
+  logbook.hand_over_card(edit db, card.value, pilot, logbook.stamp(tx)) catch Refusal(refusal) {
     fail calls.invalid(refusal.message(name), field: "pilot")
   }
-
-  db.name_on_card.insert(number, access.for_crew(name))
-  number
 }
 
 export mutation record(

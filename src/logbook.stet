@@ -29,7 +29,7 @@ pub fn terms_for(db: State, pilot_id: Str, point: Point, wind: Wind) -> Terms {
   found
 }
 
-// Returns the new card's number.
+// Opens a card, saves who it's for and their name as it is now, and returns its number.
 pub fn issue_card(
   edit db: State,
   pilot_id: Str,
@@ -59,8 +59,10 @@ pub fn issue_card(
   }
 
   Terms { builds_on, max_wind, step_up, pilot_step } = terms_for(db, pilot_id, point, wind)
+  pilot = db.roster.get(pilot_id) else panic("only a pilot on the roster is given terms")
   number = db.log.size() + 1
   db.issued_to.insert(number, pilot_id)
+  db.name_on_card.insert(number, pilot.name)
   db.open_card = Card {
     number,
     point,

@@ -78,7 +78,9 @@ export mutation set_retired(edit db: State, edit tx: Tx, id: Text, is_retired: B
   logbook.set_retired(edit db, id, is_retired, logbook.stamp(tx))
 }
 
-pub fn find(db: State, id: Str) -> Pilot {
+pub fn name_of(db: State, user: User, id: Str) -> PilotName { access.name_of(user, find(db, id)) }
+
+fn find(db: State, id: Str) -> Pilot {
   db.roster.get(id) else fail calls.not_found("That pilot isn't on the roster.")
 }
 
