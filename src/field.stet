@@ -9,7 +9,7 @@ import ./harms
 import ./logbook
 import ./pilots
 import ./planner
-import ./records { Ending, Entry, Note }
+import ./records { Ending, Entry, Note, Stamp }
 import ./roles { Role }
 import ./state { State }
 
@@ -115,6 +115,7 @@ export mutation hand_over(
   }
 }
 
+// Closes the open card with its result, or reports trouble on a card that has been closed.
 export mutation record(
   edit db: State,
   edit tx: Tx,
@@ -169,32 +170,16 @@ export mutation record(
   }
 
   access.permit(tx.role, :fly)
-  if outcome is :troubled
-      and screen != Screen.own_page
-      and cards.handed_to(db, card.value) is some(next) {
-    // An earlier release's page would take any answer to mean that it was saved.
-    if screen is none {
-      fail calls.invalid(
-        "Nothing was saved, since card {card.value} was handed over. Reload the page, and try again."
-      )
-    }
-
-    return :handed_over(next)
-  }
-
-  if outcome is :troubled and note.is_blank() {
-    fail calls.invalid("Say what went wrong.", field: "note")
-  }
-
   (number, stamp) = (card.value, logbook.stamp(tx))
+  if outcome is :troubled {
+    if belongs_on(db, number, screen) is some(holder) { return turn_away(number, holder, screen) }
+    if note.is_blank() { fail calls.invalid("Say what went wrong.", field: "note") }
+  }
+
   if db.open_card?.number == number {
     logbook.close_card(edit db, ending_for(outcome), stamp)
   } else {
-    entry = db.log.get(number) else fail calls.not_found("There's no card {number}.")
-
-    // Bad news isn't turned away for coming late.
-    if outcome is not :troubled { fail calls.invalid("Card {number} {why_closed(entry)}.") }
-    logbook.report_late_trouble(edit db, number, stamp)
+    take_late_report(edit db, number, outcome, stamp)
   }
 
   if not note.is_blank() {
@@ -202,6 +187,27 @@ export mutation record(
   }
 
   :saved
+}
+
+// The card that a press belongs on, if it was made at the field for one that has been handed over.
+fn belongs_on(db: State, number: Int, screen: Screen?) -> Int? {
+  if screen == Screen.own_page { none } else { cards.handed_to(db, number) }
+}
+
+// Tells the page that nothing was saved. An earlier release's page would take any answer to mean
+// that it was, so that gets a refusal.
+fn turn_away(number: Int, holder: Int, screen: Screen?) -> Recorded {
+  if screen is not none { return :handed_over(holder) }
+  fail calls.invalid(
+    "Nothing was saved, since card {number} was handed over. Reload the page, and try again."
+  )
+}
+
+// A closed card takes no result but trouble, since bad news isn't turned away for coming late.
+fn take_late_report(edit db: State, number: Int, outcome: Outcome, reported: Stamp) {
+  entry = db.log.get(number) else fail calls.not_found("There's no card {number}.")
+  if outcome is not :troubled { fail calls.invalid("Card {number} {why_closed(entry)}.") }
+  logbook.report_late_trouble(edit db, number, reported)
 }
 
 fn why_closed(entry: Entry) -> Text {
