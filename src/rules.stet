@@ -1,10 +1,45 @@
 // The tests that `State.rules` makes of every change. They're written apart from the code that
 // makes the changes, so that one slip can't be in both.
+import server/saved_state { Tx }
 import server/store
 import ../share/ladders { Amount, Axis, Ladder, Ladders, Point }
 import ./harms
 import ./records { Card, Ending, Entry, Superseded }
+import ./roles { Role }
 import ./state { State }
+
+pub fn upgrade_comes_first(before: State, after: State, tx: Tx) -> Bool {
+  after.has_finished_upgrade or is_upgrading(before, tx)
+}
+
+fn is_upgrading(before: State, tx: Tx) -> Bool {
+  not before.has_finished_upgrade and tx.user_id == ""
+}
+
+fn is_engineer(tx: Tx) -> Bool { tx.role >= Role.engineer.rank() }
+
+pub fn may_set_names(before: State, after: State, tx: Tx) -> Bool {
+  only_own_name = after.names.all_changes(before.names, (user_id, _, _) => user_id == tx.user_id)
+  only_own_name or is_engineer(tx)
+}
+
+pub fn may_change_aircraft(before: State, after: State, tx: Tx) -> Bool {
+  same_aircraft = after.parts.all_changes(before.parts, (_, _, _) => false)
+    and after.changes.all_changes(before.changes, (_, _, _) => false)
+    and after.ladders == before.ladders
+  same_aircraft or is_engineer(tx)
+}
+
+pub fn may_change_roster(before: State, after: State, tx: Tx) -> Bool {
+  same_roster = after.roster.all_changes(before.roster, (_, _, _) => false)
+  same_roster or is_engineer(tx) or is_upgrading(before, tx)
+}
+
+pub fn may_change_cards(before: State, after: State, tx: Tx) -> Bool {
+  same_cards =
+    after.open_card == before.open_card and after.log.all_changes(before.log, (_, _, _) => false)
+  same_cards or tx.role >= Role.crew.rank() or is_upgrading(before, tx)
+}
 
 // Names the first thing that should always be true of the records, and isn't.
 pub fn broken_invariant(db: State) -> Literal? {
@@ -187,7 +222,35 @@ fn has_steps_for_trouble(rows: store.Table<Int, Entry>, axis: Axis, ladder: Ladd
   })
 }
 
-pub fn cards_are_kept(before: State, after: State) -> Bool {
+pub fn pilots_are_kept(before: State, after: State) -> Bool {
+  after.roster.all_changes(before.roster, (_, _, pilot) => pilot is not none)
+}
+
+// The upgrade gives old cards their pilots.
+pub fn pilot_comes_with_card(before: State, after: State, tx: Tx) -> Bool {
+  only_new_card = after.issued_to.all_changes(before.issued_to, (number, _, _) => {
+    after.open_card?.number == number and after.open_card != before.open_card
+  })
+
+  only_new_card or is_upgrading(before, tx)
+}
+
+pub fn named_parts_stay(before: State, after: State) -> Bool {
+  after.parts.all_changes(
+    before.parts,
+    (id, _, part) => part is not none or not after.names_part(id),
+  )
+}
+
+pub fn history_is_kept(before: State, after: State) -> Bool {
+  cards_are_kept(before, after)
+    and after.changes.all_old_rows(before.changes, _ => false)
+    and after.issued_to.all_old_rows(before.issued_to, _ => false)
+    and after.name_on_card.all_old_rows(before.name_on_card, _ => false)
+    and after.notes.all_old_rows(before.notes, _ => false)
+}
+
+fn cards_are_kept(before: State, after: State) -> Bool {
   open_card_is_kept = match before.open_card {
     some(card) => after.open_card == card or after.log.get(card.number)?.card == card
     none => true
@@ -226,8 +289,16 @@ pub fn only_adds_to(earlier: Entry, entry: Entry) -> Bool {
     and earlier.added_parts.all(part => entry.added_parts.has(part))
 }
 
+pub fn withdrawals_are_exact(before: State, after: State) -> Bool {
+  withdrawals_have_a_cause(before, after)
+    and after.changes.all_changes(before.changes, (number, _, added) => {
+      change = added else return true
+      withdraws_exactly(before, after, number, change.part)
+    })
+}
+
 // A new change withdraws every result and open card that depended on its part, and no others.
-pub fn withdraws_exactly(before: State, after: State, number: Int, part: Str) -> Bool {
+fn withdraws_exactly(before: State, after: State, number: Int, part: Str) -> Bool {
   results_are_right = before.log.all().keys().all(key => {
     entry = before.log.get(key) else return true
     expected = if entry.stands() and entry.depends_on(part) {
@@ -250,7 +321,7 @@ pub fn withdraws_exactly(before: State, after: State, number: Int, part: Str) ->
 
 // A result is only ever withdrawn by a later change to a part that it depends on. For trouble, that
 // means later than every report of it.
-pub fn withdrawals_have_a_cause(before: State, after: State) -> Bool {
+fn withdrawals_have_a_cause(before: State, after: State) -> Bool {
   after.log.all_changes(before.log, (_, earlier, later) => {
     entry = later else return true
     number = entry.withdrawn_by else return true

@@ -201,106 +201,36 @@ pub State is saved_state.Stored {
   staff_role = Role.engineer.rank()  // The lowest rank for an export that takes `Staff`.
 
   // This runs after every change, whichever mutation, job or sign-up made it. If a rule is broken,
-  // nothing is saved.
+  // nothing is saved. The functions below name the rules, and rules.stet has the test for each.
+  //
+  // `keeps_rule` and `guard_rule` both check their rule at every change. Use `keeps_rule`, with its
+  // `proved require`, if the rule can also be proved whatever the saved rows are. If it can't, use
+  // `guard_rule`, and say why.
   fn rules(before: State, after: State, edit tx: saved_state.Tx) {
+    // A new field won't compile until it's listed here, as a reminder to give it rules.
     State {
-      names,
-      parts,
-      changes,
+      names: _,
+      parts: _,
+      changes: _,
       ladders: _,
-      open_card,
-      log,
-      issued_to,
-      name_on_card,
-      notes,
-      roster,
+      open_card: _,
+      roster: _,
+      log: _,
+      issued_to: _,
+      name_on_card: _,
+      notes: _,
       has_applied_aircraft_rules: _,
-      has_finished_upgrade,
+      has_finished_upgrade: _,
     } = after
 
-    is_engineer = tx.role >= Role.engineer.rank()
-
-    is_upgrading = not before.has_finished_upgrade and tx.user_id == ""
-    tx.guard_rule(
-      "the data is upgraded before anyone changes it",
-      has_finished_upgrade or is_upgrading,
-    )
-
-    only_own_name = names.all_changes(before.names, (member_id, _, _) => member_id == tx.user_id)
-    tx.guard_rule("only an engineer can set someone else's name", only_own_name or is_engineer)
-
-    same_aircraft = parts.all_changes(before.parts, (_, _, _) => false)
-      and changes.all_changes(before.changes, (_, _, _) => false)
-      and after.ladders == before.ladders
-    kept_engineer =
-      tx.keeps_rule("only an engineer maintains the aircraft", same_aircraft or is_engineer)
-    proved require kept_engineer
-
-    same_roster = roster.all_changes(before.roster, (_, _, _) => false)
-    may_keep_roster = is_engineer or is_upgrading
-    kept_roster = tx.keeps_rule("only an engineer keeps the roster", same_roster or may_keep_roster)
-    proved require kept_roster
-
-    nobody_goes = roster.all_changes(before.roster, (_, _, pilot) => pilot is not none)
-    kept_pilots = tx.keeps_rule("nobody is deleted from the roster", nobody_goes)
-    proved require kept_pilots
-
-    same_cards = open_card == before.open_card and log.all_changes(before.log, (_, _, _) => false)
-    may_handle_cards = tx.role >= Role.crew.rank() or is_upgrading
-    kept_crew = tx.keeps_rule("only the crew handle cards", same_cards or may_handle_cards)
-    proved require kept_crew
-
-    only_added = rules.cards_are_kept(before, after)
-      and changes.all_old_rows(before.changes, _ => false)
-      and issued_to.all_old_rows(before.issued_to, _ => false)
-      and name_on_card.all_old_rows(before.name_on_card, _ => false)
-      and notes.all_old_rows(before.notes, _ => false)
-    kept_history = tx.keeps_rule("history is only added to", only_added)
-    proved require kept_history
-
-    only_new_card = issued_to.all_changes(before.issued_to, (number, _, _) => {
-      open_card?.number == number and open_card != before.open_card
-    })
-
-    kept_flights =
-      tx.keeps_rule("a card gets its pilot as it's issued", only_new_card or is_upgrading)
-    proved require kept_flights
-
-    is_exact = rules.withdrawals_have_a_cause(before, after)
-      and changes.all_changes(before.changes, (number, _, added) => {
-        change = added else return true
-        rules.withdraws_exactly(before, after, number, change.part)
-      })
-
-    kept_exact = tx.keeps_rule("a change withdraws exactly what depended on the part", is_exact)
-    proved require kept_exact
-
-    named_parts_stay =
-      parts.all_changes(before.parts, (id, _, part) => part is not none or not after.names_part(id))
-    kept_parts = tx.keeps_rule("a part that anything names isn't removed", named_parts_stay)
-    proved require kept_parts
-
-    is_in_order = rules.order_is_recorded(before, after)
-    kept_order = tx.keeps_rule("the order of events is recorded truly", is_in_order)
-    proved require kept_order
-
-    retries_stay = rules.retries_stay_put(before, after)
-    kept_retries = tx.keeps_rule("an edit doesn't move a retry beyond its trouble", retries_stay)
-    proved require kept_retries
-
-    is_capped = rules.caps_are_kept(before, after)
-    tx.guard_rule("no card is issued above trouble's cap, or left there by a report", is_capped)
-
-    is_same_flight = rules.hand_over_is_true(before, after)
-    tx.guard_rule(
-      "a hand-over scrubs a card, and gives its flight to another pilot",
-      is_same_flight,
-    )
+    guard_upgrade(before, after, edit tx)
+    keep_to_roles(before, after, edit tx)
+    keep_history(before, after, edit tx)
+    keep_withdrawals_and_retries(before, after, edit tx)
+    guard_open_card(before, after, edit tx)
 
     // No mutation is ever stopped by the invariants, since none tries to break them.
     if not tx.skips_proof {
-      proved require if before.is_valid() { is_capped }
-      proved require if before.is_valid() { is_same_flight }
       proved require if before.is_valid() { after.is_valid() }
     }
   }
@@ -314,6 +244,89 @@ pub State is saved_state.Stored {
     broken = rules.broken_invariant(after)
     checks.guard_rule(broken else "the records are valid", broken is none)
     proved require if before.is_valid() and checks.have_passed() { after.is_valid() }
+  }
+}
+
+// This can't be proved of a single change. It holds because main upgrades before it serves anyone.
+fn guard_upgrade(before: State, after: State, edit tx: saved_state.Tx) {
+  is_in_turn = rules.upgrade_comes_first(before, after, tx)
+  tx.guard_rule("the data is upgraded before anyone changes it", is_in_turn)
+}
+
+// Who may change what.
+fn keep_to_roles(before: State, after: State, edit tx: saved_state.Tx) {
+  kept_names = tx.keeps_rule(
+    "only an engineer can set someone else's name",
+    rules.may_set_names(before, after, tx),
+  )
+  proved require kept_names
+
+  kept_aircraft = tx.keeps_rule(
+    "only an engineer maintains the aircraft",
+    rules.may_change_aircraft(before, after, tx),
+  )
+  proved require kept_aircraft
+
+  kept_roster =
+    tx.keeps_rule("only an engineer keeps the roster", rules.may_change_roster(before, after, tx))
+  proved require kept_roster
+
+  kept_cards =
+    tx.keeps_rule("only the crew handle cards", rules.may_change_cards(before, after, tx))
+  proved require kept_cards
+}
+
+// What has happened stays on record, in its order.
+fn keep_history(before: State, after: State, edit tx: saved_state.Tx) {
+  kept_pilots =
+    tx.keeps_rule("nobody is deleted from the roster", rules.pilots_are_kept(before, after))
+  proved require kept_pilots
+
+  kept_history = tx.keeps_rule("history is only added to", rules.history_is_kept(before, after))
+  proved require kept_history
+
+  kept_flights = tx.keeps_rule(
+    "a card gets its pilot as it's issued",
+    rules.pilot_comes_with_card(before, after, tx),
+  )
+  proved require kept_flights
+
+  kept_parts =
+    tx.keeps_rule("a part that anything names isn't removed", rules.named_parts_stay(before, after))
+  proved require kept_parts
+
+  kept_order =
+    tx.keeps_rule("the order of events is recorded truly", rules.order_is_recorded(before, after))
+  proved require kept_order
+}
+
+// What a change or a ladder's edit does to results.
+fn keep_withdrawals_and_retries(before: State, after: State, edit tx: saved_state.Tx) {
+  kept_exact = tx.keeps_rule(
+    "a change withdraws exactly what depended on the part",
+    rules.withdrawals_are_exact(before, after),
+  )
+  proved require kept_exact
+
+  kept_retries = tx.keeps_rule(
+    "an edit doesn't move a retry beyond its trouble",
+    rules.retries_stay_put(before, after),
+  )
+  proved require kept_retries
+}
+
+// These are proved too, but only if the saved rows were valid before the change.
+fn guard_open_card(before: State, after: State, edit tx: saved_state.Tx) {
+  is_capped = rules.caps_are_kept(before, after)
+  tx.guard_rule("no card is issued above trouble's cap, or left there by a report", is_capped)
+
+  is_same_flight = rules.hand_over_is_true(before, after)
+  tx.guard_rule("a hand-over scrubs a card, and gives its flight to another pilot", is_same_flight)
+
+  // Only a test skips the proofs, to break a rule on purpose.
+  if not tx.skips_proof {
+    proved require if before.is_valid() { is_capped }
+    proved require if before.is_valid() { is_same_flight }
   }
 }
 
