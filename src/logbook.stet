@@ -240,4 +240,9 @@ pub fn set_ladder(edit db: State, axis: Axis, ladder: Ladder, changed: Stamp) {
   close_card(edit db, :ladder_changed, changed)
   db.ladders.set(axis, ladder)
   withdrawing.apply_new_parts(edit db.log, db.ladders, db.changes)
+
+  prove db.open_card is none
+  prove if (old db).is_valid() { db.is_filed() }
+  prove if (old db).is_valid() { db.is_numbered() }
+  prove if (old db).is_valid() { db.is_fresh() }
 }
