@@ -53,7 +53,7 @@ The next flight:
 The open card:
 - A card that reaches uncleared trouble quotes what was written about that trouble, and no other notes.
 - A screen that shows the open card also checks it every 5 seconds, in case its live connection has stalled.
-- A card that won't be flown is scrubbed. Cards don't expire, but the field screen warns once a card's wind reading is 30 minutes old.
+- Cards don't expire, but the field screen warns once a card's wind reading is 30 minutes old.
 - "Hand over" is shown with the open card at the field, if there's another pilot who isn't retired. Nobody is chosen to begin with, or once the card has changed or the chosen pilot is retired. Afterward the old card says "Handed over as card N.", and the new one "Handed over from card N." Notes that were typed for the old card aren't saved.
 
 Trouble:
@@ -63,17 +63,14 @@ Trouble:
 - If a late report or saved data leaves trouble between two steps, the higher one is where it's flown again, and where the chart marks it.
 
 Ladders and parts:
-- A ladder's first step is its starting level, which needs no proof. Each step is higher than the one before, and a ladder has at most 16.
-- Speeds and winds are in m/s, and heights and distances in meters, all to one decimal place.
 - Wind isn't a fourth ladder, so a clean flight in calm air counts in any wind.
-- A club with no parts or ladders can load an example, whose figures are made up.
 - Changing a ladder withdraws the open card. Results keep the speed, height and distance that were flown, and prove whichever steps now lie within those. Saving a ladder as it was does nothing, and isn't refused.
-- When a step is removed in the editor, its parts join the next step up, once each, and show there before saving. The top step's parts go with it, as does any removed step's wind limit.
+- When a step is removed in the editor, its parts join the next step up, once each, and show there before saving. The top step's parts go with it.
 - A part that's newly named on a step applies to earlier results too, and withdraws those from before its last change. For that, a clean flight dates from when its card was issued, and trouble from when it was recorded or last reported. Taking a part off a step doesn't free earlier results from it.
 - A change can't be undone or backdated, and is never refused because a screen was out of date.
 - Renaming a part withdraws nothing, and a part can only be removed if no step, card or change names it.
 
 The chart and the roster:
 - A step is proven if a flight that counts reached it, and back in doubt if only a clean flight that's been withdrawn did. The starting level is never shown as in doubt, and nor is a flight that went no further. The chart's count of proven steps leaves out the start, and says so.
-- The roster gives each pilot's number of clean flights, the date that the last one's card was issued, and their best figure on each ladder, all from their experience. Pilots need no account.
-- Two parts can't share a name, and nor can two pilots, even if one is retired. Names are compared ignoring case and the spaces around them. A pilot's has up to 60 characters.
+- The roster gives each pilot's number of clean flights, the date that the last one's card was issued, and their best figure on each ladder, all from their experience.
+- Two parts can't share a name, and nor can two pilots, even if one is retired. Names are compared ignoring case and the spaces around them.
