@@ -269,6 +269,14 @@ fn cards_are_kept(before: State, after: State) -> Bool {
 pub fn only_adds_to(earlier: Entry, entry: Entry) -> Bool {
   claim if result and entry.counts() { earlier.counts() }
 
+  // This is the case that naming a part needs, for a proof that can't see the code below.
+  claim if entry
+        == (Entry { ..earlier, added_parts: entry.added_parts, withdrawn_by: entry.withdrawn_by })
+      and earlier.added_parts.all(part => entry.added_parts.has(part))
+      and (earlier.withdrawn_by is none or entry.withdrawn_by == earlier.withdrawn_by) {
+    result
+  }
+
   same_result = entry.superseded == earlier.superseded
     and entry.late_trouble == earlier.late_trouble
     and (earlier.withdrawn_by is none or entry.withdrawn_by == earlier.withdrawn_by)

@@ -2,6 +2,7 @@
 import server/store
 import ../share/ladders { Ladders }
 import ./records { Change, Entry }
+import ./rules
 import ./state { is_watched, none_changed_since }
 
 pub type Entries = store.Table<Int, Entry>
@@ -46,6 +47,13 @@ pub fn apply_new_parts(edit log: Entries, ladders: Ladders, changes: Changes) {
   }
 
   claim every number: Int { stays_fresh((old log).row(number), log.row(number), changes) }
+
+  // This comes of `follows`, but the proof that history is only added to can miss that.
+  claim every number: Int {
+    if log.row(number) is some(entry) {
+      (old log).row(number) is some(earlier) and rules.only_adds_to(earlier, entry)
+    }
+  }
 
   keys = log.all().keys()
   for done, key in keys {
